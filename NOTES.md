@@ -1,0 +1,51 @@
+# Notes
+
+## Open questions
+1. **What if someone didn't pick up, and no different caller is free?** The brief doesn't say. They
+   wait for one. After 15 minutes the caller who missed them may be given them again, since
+   otherwise a club with one volunteer would never try twice.
+2. **Do the limits hold for each notice, or for the whole club?** We took the stricter reading. With
+   two notices open, a person is still on one list at most, and a caller still has three calls at
+   most. Someone who needs both is phoned about one and then the other. Acknowledging one notice
+   doesn't stop a call about the other, which they haven't heard.
+3. **Who is a volunteer?** Whoever offers to make calls about a notice, on the page. Someone who was
+   phoned can sign in and offer too, but a caller can't offer for them.
+4. **Who can't "be reached", so that their calls are handed on?** We took it to include a caller who
+   goes quiet. One who has calls and records nothing for 20 minutes loses them to the others.
+
+## Rules that must always hold
+
+### Who may see and do what
+- **A visitor** can sign in or reset a password, and sees nothing else. Nobody joins without an
+  invitation.
+- **A member** sees the notices that were sent to them, and how many people have heard each. They
+  acknowledge a notice, reply to it, offer to make calls, record their own calls, hand them back, and
+  change their own name and number.
+- **A phone-only member** is on the roll but has no account. They're phoned like anyone else.
+- **A leader** also keeps the roll, posts and closes notices, sees every notice with who remains
+  unreached, and may phone anyone on it. Any leader can look after any notice.
+- **An admin** is a leader who also gives out roles.
+- **Someone who has left** can't sign in, and is neither phoned nor given calls.
+
+### Calls
+- Nobody is on two callers' lists at once.
+- Nobody has more than three people to call.
+- Only someone who has acknowledged the news, and has offered to help, is given calls about it.
+- Nobody is on a list for news that they've heard, so acknowledging takes you off at once.
+- Nobody is on a list for a notice that's closed.
+- A call goes to the free volunteer who has the fewest outstanding.
+- Someone who didn't pick up goes next to a different caller whenever one is free, even a busier one.
+- Nobody is left waiting while a volunteer is free to phone them.
+- Calls that are handed back go to other volunteers.
+
+### The record
+- Only a leader posts a notice, and its words never change afterwards.
+- Nobody is dropped from a notice. Whoever hasn't heard is shown to the leaders as unreached.
+- Only you can acknowledge for yourself, or offer your own help.
+- You only count as phoned on the word of someone who has acknowledged the news, and who is a leader
+  or was given your call. A voicemail doesn't count.
+
+### Privacy
+- Your number is seen only by you, the leaders, and the caller who has you on their list right now.
+- Your replies are seen only by you and the leaders.
+- Your email address is seen only by the leaders.
