@@ -1,16 +1,24 @@
 // Signing in, and a user's own account.
+import calls { Edit }
 import server/backend { Password, Session, User }
+import ./access
 import ./roles { Role }
+import ./roll { Details }
 import ./state { database, State }
 
-pub type UserName = state.UserName
+pub data Me { id: Text, details: Details, role: Role }
 
-pub fn name_of(db: State, user_id: Str) -> Text { db.names.get(user_id) else "" }
+export query me(user: User, db: State) -> Me {
+  viewer = access.viewer(db, user)
+  person = access.person_to_change(db, viewer, viewer.id)
+  details = roll.details_of(db, viewer, viewer.id, person)
+  Me { id: viewer.id, details, role: roles.with_rank(user.role) }
+}
 
-export query my_name(user: User, db: State) -> Text { name_of(db, user.id) }
-
-export query is_staff(user: User) -> Bool { user.role >= Role.leader.rank() }
-export query is_admin(user: User) -> Bool { user.role >= Role.admin.rank() }
+export mutation update(user: User, edit db: State, change: Edit<Details>) -> Details {
+  viewer = access.viewer(db, user)
+  roll.update(edit db, viewer, viewer.id, change)
+}
 
 export mutation sign_in(edit session: Session, email: Text, password: Password) by anyone {
   safe to repeat

@@ -44,3 +44,18 @@ test "signing in takes the right password, which its owner can change" with scen
     expect tab.is_visible("Your password has been changed.")
   })
 }
+
+test "a member changes their own name and number, but not to nonsense" with scenarios, test_tabs {
+  play(() => {
+    ann = joined("ann")
+    tab = ann.open_tab("/account")
+    tab.type("Name", "Ann Lee")
+    tab.type("Phone number", "ask Hemi")
+    tab.click("Save")
+    expect tab.is_visible("Enter a phone number, such as 021 555 0123.")
+    tab.type("Phone number", "03 555 0100")
+    tab.click("Save")
+    expect ann.send(Server.account.me()).details
+      == Details { name: "Ann Lee", phone: "03 555 0100" }
+  })
+}

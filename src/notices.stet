@@ -1,6 +1,7 @@
 // Posting news, and the board that shows it.
 import server/backend { Staff, Tx, User }
-import ./account
+import ./access
+import ./roll
 import ./state { Headline, Message, Notice, State }
 
 pub data News { key id: Text, headline: Text, message: Text, author: Text, posted_at: Moment }
@@ -9,7 +10,7 @@ pub data News { key id: Text, headline: Text, message: Text, author: Text, poste
 export query board(_: User, db: State) -> List<News> {
   db.notices.all().reversed().map(row => {
     Notice { headline, message, author_id, posted_at } = row.value()
-    News { id: row.key(), headline, message, author: account.name_of(db, author_id), posted_at }
+    News { id: row.key(), headline, message, author: roll.name_of(db, author_id), posted_at }
   })
 }
 
@@ -23,7 +24,7 @@ export mutation post(
   db.notices.insert(tx.new_id(), Notice {
     headline,
     message,
-    author_id: staff.id,
+    author_id: access.leader(db, staff).id,
     posted_at: tx.now,
   })
 }

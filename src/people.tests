@@ -1,60 +1,106 @@
-import test_tabs { open_tab }
+import calls { Edit }
 import server/scenarios { TestClient, anonymous, checkpoint }
 import ./account { mailed_code, signed_in }
 import ./main { play }
 import ./people
 import ./reset
-import ./roles { Role }
 
-// Returns someone whom the admin has invited, and their account's id.
+with scenarios
+
+pub fn named(name: Str) -> Name { Name.of(name) else panic("that isn't a name") }
+
+// Each name has a number of its own, so that a test notices if the wrong one is shown.
+pub fn phone_of(name: Str) -> Phone {
+  code = name.bytes.sum(byte => Int(byte)) * 37 % 10_000
+  Phone.of("021 555 {code.zero_pad(4)}") else panic("that's a phone number")
+}
+
+// Adds someone who has no account, and returns their id.
+pub fn phone_only(leader: TestClient, name: Str) -> Text {
+  leader.send(Server.people.add(named(name), phone_of(name), none))
+}
+
+// Returns someone whom the admin has invited, and their id.
 pub fn invited(name: Str, role: Role = :member) -> (TestClient, Text) {
   (admin, since) = (signed_in("admin"), checkpoint())
-  admin.send(Server.people.invite(name, "{name}@example.com", role))
-  anonymous().send(Server.reset.set_password(mailed_code(name, since), "a-password"))
-  (signed_in(name), id_of(admin, name))
+  login = name.cut(' ').0
+  id = admin.send(Server.people.add(named(name), phone_of(name), "{login}@example.com"))
+  anonymous().send(Server.reset.set_password(mailed_code(login, since), "a-password"))
+  if role is not :member { admin.send(Server.people.set_role(id, role)) }
+  (signed_in(login), id)
 }
 
-fn id_of(staff: TestClient, name: Str) -> Text {
-  everyone = staff.send(Server.people.list())
-  copy (everyone.first_where(it => it.email == "{name}@example.com") else panic("not listed")).id
+fn entry_of(leader: TestClient, name: Str) -> Entry {
+  everyone = leader.send(Server.people.list())
+  copy (everyone.first_where(it => it.details.name == name) else panic("not listed"))
 }
 
-test "an admin invites someone as a leader, demotes them, and disables them"
-    with scenarios, test_tabs {
+test "an admin makes someone a leader, demotes them, and records that they've left" {
   play(() => {
-    (office, since) = (signed_in("admin").open_tab("/account"), checkpoint())
-    office.click("People")
-    office.type("Their name", "ann")
-    office.type("Their email", "ann@example.com")
-    office.type("Their role", "leader")
-    office.click("Invite")
-    anonymous().send(Server.reset.set_password(mailed_code("ann", since), "a-password"))
-
-    ann = signed_in("ann")
+    ((ann, id), admin) = (invited("ann", :leader), signed_in("admin"))
     expect ann.send(Server.people.list()).size == 2
-    office.click("Make ann@example.com member")
+    admin.send(Server.people.set_role(id, :member))
     expect ann.send(Server.people.list()) fails e and e.kind is :forbidden
-    office.click("Disable ann@example.com")
-    expect ann.send(Server.people.list()) fails e and e.kind is :signed_out
+    admin.send(Server.people.set_left(id, true))
+    expect ann.send(Server.account.me()) fails e and e.kind is :signed_out
+    admin.send(Server.people.set_left(id, false))
+    expect signed_in("ann").send(Server.account.me()).details.name == "ann"
   })
 }
 
-test "a leader can't give a role, or change their equals or an admin" with scenarios {
+test "a leader can't give a role, or remove their equals or an admin" {
   play(() => {
     ((ann, _), _) = (invited("ann", :leader), invited("bo", :leader))
-    inviting = Server.people.invite("cy", "cy@example.com", :leader)
-    expect ann.send(inviting) fails e and e.kind is :forbidden
-    for person in ann.send(Server.people.list()) {
-      expect ann.send(Server.people.set_disabled(person.id, true)) fails e and e.kind is :forbidden
+    for entry in ann.send(Server.people.list()) {
+      expect not entry.may_manage
+      expect ann.send(Server.people.set_left(entry.id, true)) fails e and e.kind is :forbidden
     }
+
+    (_, cy_id) = invited("cy")
+    expect ann.send(Server.people.set_role(cy_id, :leader)) fails e and e.kind is :forbidden
   })
 }
 
-test "an admin can disable another, even the first, but not themselves" with scenarios {
+test "an admin can remove another, even the first, but not themselves" {
   play(() => {
     ((ann, ann_id), first) = (invited("ann", :admin), signed_in("admin"))
-    ann.send(Server.people.set_disabled(id_of(ann, "admin"), true))
+    ann.send(Server.people.set_left(entry_of(ann, "Admin").id, true))
     expect first.send(Server.people.list()) fails e and e.kind is :signed_out
-    expect ann.send(Server.people.set_disabled(ann_id, true)) fails e and e.kind is :forbidden
+    expect ann.send(Server.people.set_left(ann_id, true)) fails e and e.kind is :forbidden
+  })
+}
+
+test "a phone-only member can be invited later, and only the newest link works" {
+  play(() => {
+    (admin, since) = (signed_in("admin"), checkpoint())
+    id = phone_only(admin, "ann")
+    expect entry_of(admin, "ann").standing is :phone_only
+    admin.send(Server.people.invite(id, "typo@example.com"))
+    wrong_link = mailed_code("typo", since)
+    admin.send(Server.people.invite(id, "ann@example.com"))
+    expect entry_of(admin, "ann").standing is :invited
+    expect anonymous().send(Server.reset.set_password(wrong_link, "a-password")) fails _
+
+    anonymous().send(Server.reset.set_password(mailed_code("ann", since), "a-password"))
+    expect signed_in("ann").send(Server.account.me()).id == id
+    expect admin.send(Server.people.invite(id, "thief@example.com")) fails e
+      and e.message == "ann can already sign in."
+  })
+}
+
+test "two people on the roll can't have the same name or the same address" {
+  play(() => {
+    admin = signed_in("admin")
+    id = admin.send(Server.people.add("Ann Lee", "021 555 0001", "ann@example.com"))
+    expect admin.send(Server.people.add("ann lee", "021 555 0002", none)) fails e
+      and e.message == "ann lee is already on the roll."
+    expect admin.send(Server.people.add("Bo", "021 555 0002", "ANN@example.com")) fails e
+      and e.message == "Someone else on the roll has that address."
+
+    details = entry_of(admin, "Ann Lee").details
+    renaming = Edit.of(details, Details { ..details, name: "Admin" })
+    expect admin.send(Server.people.update(id, renaming)) fails e
+      and e.message == "Admin is already on the roll."
+    expect admin.send(Server.people.list()).size == 2
   })
 }

@@ -1,7 +1,8 @@
 // These tests break each rule on purpose. The mutations never do, so nothing else would notice if
 // a rule were weakened or removed.
+import server/private_rows { Private }
 import server/saved_state
-import ./state { Notice }
+import ./state { Notice, Person }
 
 const notice = Notice {
   headline: "Trip is off",
@@ -13,6 +14,10 @@ const notice = Notice {
 // Returns the rule that `user_id` would break by this edit, or "" if there's none. Lee is a leader.
 fn broken_by(user_id: Str, make_edit: fn(edit State)) -> Text {
   var before = State {}
+  for id in ["lee", "ann", "bo"] {
+    before.people.insert(id, Person { name: "Name", account_id: id })
+  }
+
   before.notices.insert("news", notice)
   role: Role = if user_id == "lee" { :leader } else { :member }
   var after = copy before, tx = saved_state.fake_tx(user_id, Moment.epoch(), role.rank())
@@ -21,10 +26,20 @@ fn broken_by(user_id: Str, make_edit: fn(edit State)) -> Text {
   if tx.broken_rule is some(rule) { "{rule.text()}" } else { "" }
 }
 
-test "only a leader can set someone else's name" {
-  expect broken_by(each("ann", "lee"), db => db.names.put("ann", "Ann")) == ""
-  expect broken_by("bo", db => db.names.put("ann", "Ann"))
-    == "only a leader can set someone else's name"
+test "only a leader changes someone else's details" {
+  ann = Person { name: "Ann", account_id: "ann" }
+  rule = "only a leader changes someone else's details"
+  expect broken_by(each("ann", "lee"), db => db.people.put("ann", ann)) == ""
+  expect broken_by("bo", db => db.people.put("ann", ann)) == rule
+  expect broken_by("bo", db => db.phones.put("ann", Private("ann", "021 555 0123"))) == rule
+}
+
+test "only a leader says who has left, and nobody is removed from the roll" {
+  gone = Person { name: "Ann", account_id: "ann", has_left: true }
+  expect broken_by("lee", db => db.people.put("ann", gone)) == ""
+  expect broken_by("ann", db => db.people.put("ann", gone))
+    == "only a leader gives out accounts, or says who has left"
+  expect broken_by("lee", db => db.people.remove("ann")) == "nobody is removed from the roll"
 }
 
 test "only a leader posts a notice, and its words never change" {

@@ -1,12 +1,14 @@
 // What the server saves. rules.stet has the rules that every change to it has to follow.
 import server/members
+import server/private_rows { Private }
 import server/saved_state
 import server/store
+import ../share/phone { Phone }
 import ./roles { Role }
 import ./rules
 
 // A form shows the message that follows each `where`.
-pub type UserName = Text
+pub type Name = Text
   where not it.is_blank() and it.char_count() <= 100, "Enter a name of up to 100 characters."
 
 pub type Headline = Text
@@ -15,11 +17,23 @@ pub type Headline = Text
 pub type Message = Text
   where not it.is_blank() and it.char_count() <= 2_000, "Enter a message of up to 2,000 characters."
 
+// Someone on the club's roll. One with no account can only be phoned.
+pub data Person { name: Name, account_id: Text? = none, has_left: Bool = false }
+
+pub data PersonIndexes { account: store.Index<Text> }
+
+pub PersonIndexes is store.Indexes<Text, Person> {
+  fn add_keys(edit self, _id: Text, person: Person) {
+    if person.account_id is some(account_id) { @account.add_unique(account_id) }
+  }
+}
+
 pub data Notice { headline: Headline, message: Message, author_id: Text, posted_at: Moment }
 
+// Every id of a person here is their id on the roll, and not their account's.
 pub type State {
-  // By user id. Show these to others, and not email addresses.
-  pub names: store.Table<Text, UserName> = store.Table(),
+  pub people: store.Table<Text, Person, store.InMemory, PersonIndexes> = store.Table(),  // by id
+  pub phones: store.Table<Text, Private<Phone>> = store.Table(),  // by person
   pub notices: store.Table<Text, Notice> = store.Table(),  // by id, so the oldest is first
 }
 

@@ -1,26 +1,53 @@
 // A user's own account.
+import editing { Draft }
+import widgets/toasts
 import ../../src/account
+import ../../src/roll { Details }
 import ./layout { Field, Shell }
 
 view AccountScreen() at "/account" in Shell {
-  live is_staff = await Server.account.is_staff()
-  var is_changed = false
+  live me = await Server.account.me()
 
   <title>"Your account"</title>
-  <nav class="row">
-    <a href="/">"Back"</a>
-    if @is_staff { <a href="/people">"People"</a> }
-  </nav>
   <h1>"Your account"</h1>
+  <div class="columns">
+    <DetailsForm details={@me.details}/>
+    <PasswordForm/>
+  </div>
+}
+
+view DetailsForm(details: Details) {
+  var draft = Draft.of(details)
+
+  <form
+    class="card"
+    edits={edit @draft}
+    key={1}
+    on.submit={
+      await Server.account.update(form)
+      toasts.show("Your details have been saved.", kind: :success)
+    }
+  >
+    <h2>"How to reach you"</h2>
+    <Field label="Name" value={edit @draft.name} required autocomplete="name"/>
+    <Field label="Phone number" value={edit @draft.phone} type="tel" autocomplete="tel"/>
+    <p class="muted">
+      "Your number is shown to the leaders, and to whoever is asked to phone you."
+    </p>
+    <footer><button class="primary">"Save"</button></footer>
+  </form>
+}
+
+view PasswordForm() {
   <form
     class="card"
     on.submit={
-      @is_changed = false
       await Server.account.change_password(form)
       form.reset()
-      @is_changed = true
+      toasts.show("Your password has been changed.", kind: :success)
     }
   >
+    <h2>"Password"</h2>
     <Field
       label="Current password"
       name="old_password"
@@ -35,9 +62,6 @@ view AccountScreen() at "/account" in Shell {
       required
       autocomplete="new-password"
     />
-    <button class="primary">"Change password"</button>
-    <p role="status">
-      if @is_changed { "Your password has been changed." }
-    </p>
+    <footer><button>"Change password"</button></footer>
   </form>
 }

@@ -4,7 +4,6 @@ import site
 import ./account_screen
 import ./board_screen
 import ./layout { Brand, Layout }
-import ./people_screen
 import ./reset_screens
 import ./sign_in { Welcome }
 

@@ -1,0 +1,52 @@
+// The roll has everyone in the club, whether or not they have an account. These are the changes to
+// it that several mutations share.
+import calls { Edit }
+import unicode
+import server/backend { Tx }
+import server/private_rows { Private }
+import ../share/phone { Phone }
+import ./access { Viewer }
+import ./state { Name, Person, State }
+
+pub data Details { name: Name, phone: Phone? }
+
+pub fn name_of(db: State, person_id: Str) -> Text {
+  db.people.get(person_id)?.name else panic("nobody is removed from the roll")
+}
+
+pub fn details_of(db: State, viewer: Viewer, person_id: Str, person: Person) -> Details {
+  Details { name: person.name, phone: access.phone(db, viewer, person_id) }
+}
+
+// Returns the new person's id.
+pub fn add(edit db: State, edit tx: Tx, name: Name, phone: Phone) -> Text {
+  check_is_new(db, name)
+  id = tx.new_id()
+  db.people.insert(id, Person { name })
+  db.phones.put(id, Private(id, phone))
+  id
+}
+
+// Someone who was entered twice would be phoned twice, so namesakes have to be told apart.
+fn check_is_new(db: State, name: Str) {
+  wanted = unicode.name_key(name)
+  if db.people.all().values().any(person => unicode.name_key(person.name) == wanted) {
+    fail calls.invalid("{name} is already on the roll.", field: "name")
+  }
+}
+
+pub fn update(edit db: State, viewer: Viewer, id: Str, change: Edit<Details>) -> Details {
+  person = access.person_to_change(db, viewer, id)
+  details = change.over(details_of(db, viewer, id, person))
+  if unicode.name_key(details.name) != unicode.name_key(person.name) {
+    check_is_new(db, details.name)
+  }
+
+  db.people.put(id, Person { ..person, name: details.name })
+  match details.phone {
+    some(phone) => db.phones.put(id, Private(id, phone))
+    none => db.phones.remove(id)
+  }
+
+  details
+}
