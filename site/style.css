@@ -11,8 +11,8 @@
 
 .brand { display: inline-flex; align-items: center; gap: .5rem; color: inherit; text-decoration: none }
 .brand { font: 700 1.25rem var(--font-heading) }
-.me { display: inline-flex; align-items: center; gap: .5rem; color: inherit; text-decoration: none }
-.shell > main { max-width: 68rem }
+.phone { white-space: nowrap; font-variant-numeric: tabular-nums }
+.person { display: inline-flex; align-items: center; gap: .5rem; color: inherit; text-decoration: none }
 
 /* Signing in */
 .welcome {

@@ -23,7 +23,7 @@ pub fn phone_only(leader: TestClient, name: Str) -> Text {
 // Returns someone whom the admin has invited, and their id.
 pub fn invited(name: Str, role: Role = :member) -> (TestClient, Text) {
   (admin, since) = (signed_in("admin"), checkpoint())
-  login = name.cut(' ').0
+  login = name.cut(' ').0.lower_ascii()
   id = admin.send(Server.people.add(named(name), phone_of(name), "{login}@example.com"))
   anonymous().send(Server.reset.set_password(mailed_code(login, since), "a-password"))
   if role is not :member { admin.send(Server.people.set_role(id, role)) }

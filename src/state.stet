@@ -1,11 +1,12 @@
 // What the server saves. rules.stet has the rules that every change to it has to follow.
+part rules
+
 import server/members
 import server/private_rows { Private }
-import server/saved_state
+import server/saved_state { Tx }
 import server/store
 import ../share/phone { Phone }
 import ./roles { Role }
-import ./rules
 
 // A form shows the message that follows each `where`.
 pub type Name = Text
@@ -38,16 +39,6 @@ pub type State {
 }
 
 pub State is store.Tables
-
-pub State is saved_state.Stored {
-  keeps_members = true
-  keeps_jobs = true
-  staff_role = Role.leader.rank()  // The lowest rank for an export that takes `Staff`.
-
-  fn rules(before: State, after: State, edit tx: saved_state.Tx) {
-    rules.check_change(before, after, edit tx)
-  }
-}
 
 pub const database = saved_state.Database<State>.new()
 

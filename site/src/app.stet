@@ -5,6 +5,7 @@ import ./account_screen
 import ./board_screen
 import ./layout { Brand, Layout }
 import ./reset_screens
+import ./roll_screen
 import ./sign_in { Welcome }
 
 const config = site.Config {}
@@ -18,7 +19,9 @@ view ErrorPage(error: CallError) at else in Layout {
   } else {
     <main class="flow narrow">
       <Brand/>
-      <h1>{error.message}</h1>
+      <h1>
+        if error.kind is :forbidden { "Only a leader can see that." } else { {error.message} }
+      </h1>
       <a href="/">"Go to the board"</a>
     </main>
   }

@@ -2,6 +2,7 @@
 import avatar { Avatar }
 import icons { Icon }
 import router
+import widgets/dialog
 import widgets/toasts
 import ../../src/account
 import ./sign_in { SignInAgain }
@@ -32,9 +33,14 @@ pub view Shell(children: view()) in Layout {
         <a href="/" aria-current={if @section == "" { "page" }}>
           <Icon name={icons.megaphone}/>"Board"
         </a>
+        if @me.role is not :member {
+          <a href="/roll" aria-current={if @section == "roll" { "page" }}>
+            <Icon name={icons.users}/>"Roll"
+          </a>
+        }
       </nav>
       <div class="row">
-        <a class="me" href="/account" aria-label="Your account">
+        <a class="person" href="/account" aria-label="Your account">
           <Avatar name={@me.details.name}/>
           <span class="wide-only">{@me.details.name}</span>
         </a>
@@ -43,6 +49,7 @@ pub view Shell(children: view()) in Layout {
     </header>
     <main class="flow">children()</main>
   </div>
+  <dialog.ConfirmDialog/>
   <toasts.ToastList/>
 }
 
@@ -59,3 +66,18 @@ pub view Brand() {
 // An input and its label. If what's typed is refused, Stet puts the reason after the label, inside
 // the div.
 pub view Field(label: Str, ...input) {<div><label>{label} <input .../></label></div>}
+
+pub view FormButtons(submit: Str, on.cancel) {
+  <footer>
+    <button type="button" on.click={on.cancel()}>"Cancel"</button>
+    <button class="primary">{submit}</button>
+  </footer>
+}
+
+pub view PhoneLink(phone: Str?) {
+  if phone is some(number) {
+    <a class="phone" href={Href.tel(number)}>{number}</a>
+  } else {
+    <span class="muted">"No number"</span>
+  }
+}

@@ -1,8 +1,5 @@
 // These tests break each rule on purpose. The mutations never do, so nothing else would notice if
 // a rule were weakened or removed.
-import server/private_rows { Private }
-import server/saved_state
-import ./state { Notice, Person }
 
 const notice = Notice {
   headline: "Trip is off",
