@@ -6,6 +6,7 @@
 :root {
   --font-heading: Charter, "Bitstream Charter", "Iowan Old Style", Cambria, Georgia, serif;
   --font-size: 1rem;
+  --inset: clamp(1rem, 3vw, 1.75rem);
   --marker: #f26a1b;
 }
 
@@ -13,6 +14,29 @@
 .brand { font: 700 1.25rem var(--font-heading) }
 .phone { white-space: nowrap; font-variant-numeric: tabular-nums }
 .person { display: inline-flex; align-items: center; gap: .5rem; color: inherit; text-decoration: none }
+
+/* A notice */
+.notice { overflow: hidden; border: 1px solid var(--border); border-radius: 1rem; background: var(--card) }
+.notice.unread { border-color: var(--marker); box-shadow: 0 0 0 3px color-mix(in srgb, var(--marker) 18%, transparent) }
+.news { display: flex; flex-wrap: wrap; gap: 1.25rem 3rem; padding: var(--inset) }
+.news > aside { display: grid; flex: 1 1 14rem; align-content: start; justify-items: start; gap: .6rem }
+.news-text { flex: 999 1 24rem; min-width: 0; overflow-wrap: anywhere }
+.news-text h2 { margin-bottom: .25rem; font: 700 1.6rem/1.2 var(--font-heading) }
+.message { max-width: 44rem; margin-top: .9rem; font-size: 1.1rem; line-height: 1.55; white-space: pre-line }
+.part { display: grid; gap: 1rem; padding: 1.1rem var(--inset); border-top: 1px solid var(--border) }
+.part { background: color-mix(in srgb, var(--background) 70%, var(--card)) }
+.unread .part { background: color-mix(in srgb, var(--marker) 7%, var(--card)) }
+.done, .deadline { display: flex; align-items: center; gap: .45rem }
+.done svg, .deadline svg { flex: none }
+.done svg { color: var(--primary-text) }
+.deadline { font-size: .9rem }
+.tally strong { font: 700 1.6rem var(--font-heading) }
+.markers { display: flex; flex-wrap: wrap; gap: .25rem }
+.markers span { width: 1rem; height: .95rem; background: var(--marker); clip-path: polygon(50% 0, 100% 100%, 0 100%) }
+.markers .heard { background: var(--primary-text); clip-path: circle(45%) }
+.quiet-board { padding-block: 3rem min(26%, 16rem); border-radius: 1rem; background: url(/ranges.svg) bottom / 100% auto no-repeat }
+.posting { width: 100%; max-width: 42rem; margin-inline: auto }
+.posting textarea { min-height: 7rem }
 
 /* Signing in */
 .welcome {

@@ -1,23 +1,27 @@
 // Who may see and do what. Queries and mutations ask these functions, and don't test the user
 // themselves.
 import calls
-import server/backend { Staff, User }
+import server/backend { Staff, Tx, User }
 import server/private_rows
 import ../share/phone { Phone }
 import ./roles { Role }
-import ./state { Person, State }
+import ./state { Notice, Person, State }
 
 // Whoever is asking, by their id on the roll. Only this module can make one.
 pub check Viewer { pub readonly id: Text, pub readonly is_leader: Bool }
 
-pub fn viewer(db: State, user: User) -> Viewer {
-  (id, _) = db.people.find(it => it.account, user.id)
+pub fn viewer(db: State, user: User) -> Viewer { on_roll(db, user.id, user.role) }
+pub fn leader(db: State, staff: Staff) -> Viewer { on_roll(db, staff.id, staff.role) }
+
+// Whoever a change is being made for, as the rules will see them.
+pub fn acting(db: State, tx: Tx) -> Viewer { on_roll(db, tx.user_id, tx.role) }
+
+fn on_roll(db: State, account_id: Str, rank: Int) -> Viewer {
+  (id, _) = db.people.find(it => it.account, account_id)
     else fail calls.forbidden("You aren't on the club's roll.")
 
-  Viewer { id, is_leader: user.role >= Role.leader.rank() }
+  Viewer { id, is_leader: rank >= Role.leader.rank() }
 }
-
-pub fn leader(db: State, staff: Staff) -> Viewer { viewer(db, User.of_staff(staff)) }
 
 // ## People
 
@@ -34,4 +38,20 @@ pub fn phone(db: State, viewer: Viewer, person_id: Str) -> Phone? {
   if not viewer.is_leader and viewer.id != person_id { return none }
   stored = try db.phones.get(person_id)
   copy try stored.read(private_rows.read_as(person_id))
+}
+
+// ## Notices
+
+fn may_read(db: State, viewer: Viewer, notice_id: Str) -> Bool {
+  viewer.is_leader or db.recipients.has((notice_id, viewer.id))
+}
+
+pub fn notice(db: State, viewer: Viewer, id: Str) -> Notice {
+  if db.notices.get(id) is some(found) and may_read(db, viewer, id) { return found }
+  fail calls.not_found("There's no such notice.")
+}
+
+// The notices that the viewer may read, oldest first.
+pub fn notice_ids(db: State, viewer: Viewer) -> List<Text> {
+  db.notices.all().keys().filter(id => may_read(db, viewer, id))
 }

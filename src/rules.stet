@@ -9,7 +9,7 @@ pub State is saved_state.Stored {
 
   fn rules(before: State, after: State, edit tx: Tx) {
     // A new table won't compile until it's listed here.
-    State { people, phones, notices } = after
+    State { people, phones, notices, recipients } = after
     is_leader = tx.role >= Role.leader.rank()
 
     only_own_details = people.all_changes(before.people, (id, _, _) => after.is_user(tx, id))
@@ -36,6 +36,17 @@ pub State is saved_state.Stored {
     same_words = notices.all_old_rows(before.notices, _ => false)
     kept_words = tx.keeps_rule("a notice's words never change", same_words)
     proved require kept_words
+
+    nobody_dropped = recipients.all_changes(before.recipients, (_, _, now) => now is not none)
+    kept_recipients = tx.keeps_rule("nobody is dropped from a notice", nobody_dropped)
+    proved require kept_recipients
+
+    own_word = recipients.all_changes(before.recipients, (key, was, now) => {
+      was?.acknowledged_at == now?.acknowledged_at or after.is_user(tx, key.1)
+    })
+
+    kept_own_word = tx.keeps_rule("only you can acknowledge for yourself", own_word)
+    proved require kept_own_word
   }
 }
 

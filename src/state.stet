@@ -29,13 +29,27 @@ pub PersonIndexes is store.Indexes<Text, Person> {
   }
 }
 
-pub data Notice { headline: Headline, message: Message, author_id: Text, posted_at: Moment }
+pub data Notice {
+  headline: Headline,
+  message: Message,
+  author_id: Text,
+  posted_at: Moment,
+  needed_by: Moment? = none,
+}
+
+// One person's part in one notice.
+pub data Recipient { acknowledged_at: Moment? = none }
+
+pub fn Recipient.has_heard(self) -> Bool { @acknowledged_at is not none }
 
 // Every id of a person here is their id on the roll, and not their account's.
 pub type State {
   pub people: store.Table<Text, Person, store.InMemory, PersonIndexes> = store.Table(),  // by id
   pub phones: store.Table<Text, Private<Phone>> = store.Table(),  // by person
   pub notices: store.Table<Text, Notice> = store.Table(),  // by id, so the oldest is first
+
+  // By notice and person.
+  pub recipients: store.Table<(Text, Text), Recipient> = store.Table(),
 }
 
 pub State is store.Tables

@@ -16,6 +16,7 @@ fn broken_by(user_id: Str, make_edit: fn(edit State)) -> Text {
   }
 
   before.notices.insert("news", notice)
+  before.recipients.insert(("news", "bo"), Recipient {})
   role: Role = if user_id == "lee" { :leader } else { :member }
   var after = copy before, tx = saved_state.fake_tx(user_id, Moment.epoch(), role.rank())
   make_edit(edit after)
@@ -46,4 +47,14 @@ test "only a leader posts a notice, and its words never change" {
   reworded = Notice { ..notice, message: "The river is down." }
   expect broken_by("lee", db => db.notices.put("news", reworded)) == "a notice's words never change"
   expect broken_by("lee", db => db.notices.remove("news")) == "a notice's words never change"
+}
+
+test "nobody is dropped from a notice, and only you can acknowledge for yourself" {
+  expect broken_by("lee", db => db.recipients.remove(("news", "bo")))
+    == "nobody is dropped from a notice"
+
+  acknowledged = Recipient { acknowledged_at: Moment.epoch() }
+  expect broken_by("bo", db => db.recipients.put(("news", "bo"), acknowledged)) == ""
+  expect broken_by(each("ann", "lee"), db => db.recipients.put(("news", "bo"), acknowledged))
+    == "only you can acknowledge for yourself"
 }

@@ -4,6 +4,7 @@ import site
 import ./account_screen
 import ./board_screen
 import ./layout { Brand, Layout }
+import ./post_screen
 import ./reset_screens
 import ./roll_screen
 import ./sign_in { Welcome }

@@ -1,25 +1,26 @@
-// The first screen, which has the club's news.
+// The first screen, which has the news that's being passed round.
 import icons { Icon }
-import widgets/relative_time { RelativeTime }
+import ../../src/account
+import ../../src/board
 import ./layout { Shell }
-import ../../src/notices
+import ./notice_card { NoticeCard }
 
 view BoardScreen() at "/" in Shell {
-  live board = await Server.notices.board()
+  live cards = await Server.board.cards()
+  live me = await Server.account.me()
+  live is_leader = @me.role is not :member
 
-  <h1>"Notice board"</h1>
-  if @board.is_empty() {
-    <div class="empty">
-      <Icon name={icons.mountain_snow}/>
+  <header>
+    <h1>"Notice board"</h1>
+    if @is_leader {
+      <a class="button" href="/notices/new"><Icon name={icons.megaphone}/>"Post news"</a>
+    }
+  </header>
+  if @cards.is_empty() {
+    <div class="empty quiet-board">
       <h2>"No news is good news"</h2>
       <p>"When a trip changes, you'll see it here."</p>
     </div>
   }
-  for news in @board {
-    <article class="card stack">
-      <h2>{news.headline}</h2>
-      <p class="muted">"{news.author}, " <RelativeTime at={news.posted_at} is_past={true}/></p>
-      <p>{news.message}</p>
-    </article>
-  }
+  for card in @cards key card.news.id { <NoticeCard card={card}/> }
 }

@@ -1,0 +1,71 @@
+// Where a leader writes a notice, and says who needs to hear it.
+import router
+import widgets/combobox { Option }
+import ../../src/notices { Audience }
+import ../../src/people
+import ./layout { Field, FormButtons, Shell }
+import ./people_picker { PeoplePicker }
+
+view PostScreen() at "/notices/new" in Shell {
+  live everyone = await Server.people.list()
+  live members = @everyone.filter(entry => entry.standing is not :left)
+  var is_for_everyone = true
+  var chosen = List<Option>()
+  live audience: Audience = if @is_for_everyone {
+    :everyone
+  } else {
+    :chosen(@chosen.map(it => it.value))
+  }
+
+  <title>"Post news"</title>
+
+  // allow(unchecked-edit): this only ever adds a notice.
+  <form
+    class="card posting"
+    on.submit={
+      _ = await Server.notices.post(@audience, form)
+      router.push("/")
+    }
+  >
+    <h1>"Post news"</h1>
+    <Field
+      label="Headline"
+      name="headline"
+      placeholder="Saturday's trip is off"
+      required
+      autocomplete="off"
+    />
+    <div>
+      <label>"Message" <textarea name="message" rows="5" required></textarea></label>
+      <small class="muted">
+        "Callers will read this out, so say what has changed and what people should do."
+      </small>
+    </div>
+    <fieldset>
+      <legend>"Who needs to hear?"</legend>
+      <label>
+        <input
+          type="radio"
+          name="who"
+          checked={@is_for_everyone}
+          on.change={@is_for_everyone = true}
+        />
+        "The whole club ({@members.size})"
+      </label>
+      <label>
+        <input
+          type="radio"
+          name="who"
+          checked={not @is_for_everyone}
+          on.change={@is_for_everyone = false}
+        />
+        "Just the people on the trip"
+      </label>
+      if not @is_for_everyone {
+        <PeoplePicker label="People on the trip" people={@members} chosen={edit @chosen}/>
+      }
+    </fieldset>
+    <Field label="Everyone needs to know by (optional)" name="needed_by" type="datetime-local"/>
+    <FormButtons submit="Post it" on.cancel={router.push("/")}/>
+  </form>
+}

@@ -1,0 +1,30 @@
+// A notice as it's shown to anyone who may see it.
+import ./access { Viewer }
+import ./roll
+import ./state { State }
+
+pub data News {
+  key id: Text,
+  headline: Text,
+  message: Text,
+  author: Text,
+  posted_at: Moment,
+  needed_by: Moment?,
+  recipient_count: Int,
+  heard_count: Int,
+}
+
+pub fn describe(db: State, viewer: Viewer, id: Str) -> News {
+  notice = access.notice(db, viewer, id)
+  recipients = db.recipients.all().under(id).values()
+  News {
+    id,
+    headline: notice.headline,
+    message: notice.message,
+    author: roll.name_of(db, notice.author_id),
+    posted_at: notice.posted_at,
+    needed_by: notice.needed_by,
+    recipient_count: recipients.size,
+    heard_count: recipients.count(recipient => recipient.has_heard()),
+  }
+}
