@@ -7,9 +7,13 @@ pub State is saved_state.Stored {
   keeps_jobs = true
   staff_role = Role.leader.rank()  // The lowest rank for an export that takes `Staff`.
 
+  fn add_to_change(_before: State, edit after: State, edit tx: Tx) {
+    mending.mend(edit after, tx.now)
+  }
+
   fn rules(before: State, after: State, edit tx: Tx) {
     // A new table won't compile until it's listed here.
-    State { people, phones, notices, recipients } = after
+    State { people, phones, notices, recipients, calls: _, asked: _ } = after
     is_leader = tx.role >= Role.leader.rank()
 
     only_own_details = people.all_changes(before.people, (id, _, _) => after.is_user(tx, id))
@@ -48,9 +52,40 @@ pub State is saved_state.Stored {
     kept_own_word = tx.keeps_rule("only you can acknowledge for yourself", own_word)
     proved require kept_own_word
   }
+
+  // These are about the callers' lists as they stand. They don't use mending.stet's tests, so that
+  // a mistake there can't be in both.
+  fn invariants(before: State, after: State, edit checks: saved_state.Checks) {
+    at_most_three = after.calls.all_new_values(
+      before.calls,
+      call => call.caller_id,
+      caller_id => { after.calls.count_by(it => it.caller, caller_id) <= 3 },
+    )
+    checks.guard_rule("nobody has more than three people to call", at_most_three)
+
+    only_unheard = after.all_calls((person_id, call) => {
+      after.recipients.get((call.notice_id, person_id)) is some(person)
+        and person.acknowledged_at is none
+    })
+
+    checks.guard_rule("nobody is on a list for news that they've heard", only_unheard)
+
+    only_volunteers = after.all_calls((_, call) => {
+      after.recipients.get((call.notice_id, call.caller_id)) is some(caller)
+        and caller.acknowledged_at is not none
+        and caller.help is :offered
+    })
+
+    checks.guard_rule("only an informed volunteer has calls", only_volunteers)
+  }
 }
 
 // Whether the change is being made by this person.
 fn State.is_user(self, tx: Tx, person_id: Str) -> Bool {
   @people.get(person_id)?.account_id == some(tx.user_id)
+}
+
+// There are at most three calls for each volunteer, so it's cheap to test them all.
+fn State.all_calls(self, is_right: fn(Text, Call) -> Bool) -> Bool {
+  @calls.all().to_list().all(((person_id, call)) => is_right(person_id, call))
 }

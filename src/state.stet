@@ -6,6 +6,7 @@ import server/private_rows { Private }
 import server/saved_state { Tx }
 import server/store
 import ../share/phone { Phone }
+import ./mending
 import ./roles { Role }
 
 // A form shows the message that follows each `where`.
@@ -37,10 +38,31 @@ pub data Notice {
   needed_by: Moment? = none,
 }
 
+// Whether someone is making calls about a notice.
+pub type Help = not_offered | offered | handed_back
+
 // One person's part in one notice.
-pub data Recipient { acknowledged_at: Moment? = none }
+pub data Recipient { acknowledged_at: Moment? = none, help: Help = :not_offered }
+  where help == :not_offered or acknowledged_at is not none
 
 pub fn Recipient.has_heard(self) -> Bool { @acknowledged_at is not none }
+
+pub data RecipientIndexes { volunteers: store.Index<Text> }  // by notice
+
+pub RecipientIndexes is store.Indexes<(Text, Text), Recipient> {
+  fn add_keys(edit self, key: (Text, Text), recipient: Recipient) {
+    if recipient.help is :offered { @volunteers.add(key.0) }
+  }
+}
+
+// A place on a caller's list.
+pub data Call { notice_id: Text, caller_id: Text }
+
+pub data CallIndexes { caller: store.Index<Text> }
+
+pub CallIndexes is store.Indexes<Text, Call> {
+  fn add_keys(edit self, _person_id: Text, call: Call) { @caller.add(call.caller_id) }
+}
 
 // Every id of a person here is their id on the roll, and not their account's.
 pub type State {
@@ -49,7 +71,14 @@ pub type State {
   pub notices: store.Table<Text, Notice> = store.Table(),  // by id, so the oldest is first
 
   // By notice and person.
-  pub recipients: store.Table<(Text, Text), Recipient> = store.Table(),
+  pub recipients: store.Table<(Text, Text), Recipient, store.InMemory, RecipientIndexes> =
+    store.Table(),
+
+  // By the person who is to be phoned, so nobody can be on two callers' lists.
+  pub calls: store.Table<Text, Call, store.InMemory, CallIndexes> = store.Table(),
+
+  // When each call was last given out, by notice, caller and person.
+  pub asked: store.Table<(Text, Text, Text), Moment> = store.Table(),
 }
 
 pub State is store.Tables

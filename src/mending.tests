@@ -1,0 +1,90 @@
+// These run `mend` on a State with no server. People's ids are their names.
+import server/private_rows { Private }
+import ./state { Help, Notice, Person, Recipient }
+
+const start = Moment.epoch()
+
+// A club in which everyone has a phone and has been sent the notice "news".
+fn club(names: [Text]) -> State {
+  var db = State {}
+  for name in names {
+    db.people.insert(name, Person { name: "Name" })
+    db.phones.insert(name, Private(name, "021 555 0123"))
+  }
+
+  post(edit db, "news")
+  db
+}
+
+fn post(edit db: State, id: Str, needed_by: Moment? = none) {
+  notice = Notice { headline: "Off", message: "Rain.", author_id: "", posted_at: start, needed_by }
+  db.notices.insert(id, notice)
+  for name in db.people.all().keys() { db.recipients.insert((id, name), Recipient {}) }
+}
+
+fn acknowledge(edit db: State, names: [Text], help: Help, notices: [Text] = ["news"]) {
+  for notice in notices {
+    for name in names {
+      db.recipients.put((notice, name), Recipient { acknowledged_at: start, help })
+    }
+  }
+
+  mend(edit db, start)
+}
+
+fn list_of(db: State, caller: Str) -> Text {
+  db.calls.all_with_key(it => it.caller, caller).keys().join("")
+}
+
+test "a volunteer gets three calls, and another as each is finished" {
+  var db = club(["A", "B", "p", "q", "r", "s"])
+  acknowledge(edit db, ["B"], :not_offered)
+  expect db.calls.size() == 0
+  acknowledge(edit db, ["A"], :offered)
+  expect list_of(db, "A") == "pqr" and list_of(db, "B") == ""
+  acknowledge(edit db, ["q"], :not_offered)
+  expect list_of(db, "A") == "prs"
+}
+
+test "calls that are handed back go to whoever has the fewest" {
+  var db = club(["A", "B", "C", "p", "q", "r", "s"])
+  acknowledge(edit db, ["A", "B", "C"], :not_offered)
+  acknowledge(edit db, ["A"], :offered)
+  acknowledge(edit db, ["B", "C"], :offered)
+  expect (list_of(db, "A"), list_of(db, "B"), list_of(db, "C")) == ("pqr", "s", "")
+  acknowledge(edit db, ["A"], :handed_back)
+  expect (list_of(db, "A"), list_of(db, "B"), list_of(db, "C")) == ("", "qs", "pr")
+}
+
+test "those with no account are phoned first, and nobody who has left or has no number" {
+  var db = club(["A", "p", "q", "r", "s", "t", "u"])
+  for name in ["p", "q"] {
+    db.people.put(name, Person { name: "Name", account_id: name })
+  }
+
+  db.people.put("r", Person { name: "Name", has_left: true })
+  db.phones.remove("s")
+  acknowledge(edit db, ["A"], :offered)
+  expect list_of(db, "A") == "ptu"
+}
+
+test "with two notices, a person is still on one list, and a caller still has three calls" {
+  var db = club(["A", "B", "p", "q", "r", "s"])
+  post(edit db, "more")
+  acknowledge(edit db, ["A", "B"], :not_offered, ["news", "more"])
+  acknowledge(edit db, ["A"], :offered, ["news"])
+  acknowledge(edit db, ["B"], :offered, ["more"])
+  expect (list_of(db, "A"), list_of(db, "B")) == ("pqr", "s")
+  acknowledge(edit db, ["A"], :offered, ["more"])
+  acknowledge(edit db, ["p"], :not_offered, ["news"])
+  expect (list_of(db, "A"), list_of(db, "B")) == ("qr", "ps")
+  expect db.calls.get("p")?.notice_id == "more"
+}
+
+test "the notice that's needed soonest is phoned round first" {
+  var db = club(["A", "p"])
+  post(edit db, "later", start + 2h)
+  post(edit db, "sooner", start + 1h)
+  acknowledge(edit db, ["A"], :offered, ["news", "later", "sooner"])
+  expect db.calls.get("p")?.notice_id == "sooner"
+}
