@@ -2,10 +2,10 @@
 // themselves.
 import calls
 import server/backend { Staff, Tx, User }
-import server/private_rows
+import server/private_rows { Private }
 import ../share/phone { Phone }
 import ./roles { Role }
-import ./state { Notice, Person, State }
+import ./state { Notice, Person, Recipient, Reply, State }
 
 // Whoever is asking, by their id on the roll. Only this module can make one.
 pub check Viewer { pub readonly id: Text, pub readonly is_leader: Bool }
@@ -33,9 +33,14 @@ pub fn person_to_change(db: State, viewer: Viewer, id: Str) -> Person {
 
 // Returns none if they have no number, or if the viewer may not see it.
 pub fn phone(db: State, viewer: Viewer, person_id: Str) -> Phone? {
-  claim if result is not none { viewer.is_leader or viewer.id == person_id }
+  claim if result is not none {
+    viewer.is_leader
+      or viewer.id == person_id
+      or (db.calls.row(person_id) is some(call) and call.caller_id == viewer.id)
+  }
 
-  if not viewer.is_leader and viewer.id != person_id { return none }
+  is_their_caller = db.calls.get(person_id)?.caller_id == viewer.id
+  if not (viewer.is_leader or viewer.id == person_id or is_their_caller) { return none }
   stored = try db.phones.get(person_id)
   copy try stored.read(private_rows.read_as(person_id))
 }
@@ -54,4 +59,29 @@ pub fn notice(db: State, viewer: Viewer, id: Str) -> Notice {
 // The notices that the viewer may read, oldest first.
 pub fn notice_ids(db: State, viewer: Viewer) -> List<Text> {
   db.notices.all().keys().filter(id => may_read(db, viewer, id))
+}
+
+// Returns none if the viewer may not read it.
+pub fn reply(viewer: Viewer, stored: Private<Reply>) -> Reply? {
+  claim (result is not none) == (viewer.is_leader or stored.owner == viewer.id)
+
+  reader = private_rows.read_as(if viewer.is_leader { stored.owner } else { viewer.id })
+  copy try stored.read(reader)
+}
+
+// ## Calls
+
+// A caller may still record a call that has since been handed on, as when the person rings back.
+pub fn person_to_phone(db: State, viewer: Viewer, notice_id: Str, person_id: Str) -> Recipient {
+  _ = notice(db, viewer, notice_id)
+  if db.recipients.get((notice_id, viewer.id))?.acknowledged_at is none {
+    fail calls.forbidden("Acknowledge the news yourself before you pass it on.")
+  }
+
+  if not viewer.is_leader and not db.asked.has((notice_id, viewer.id, person_id)) {
+    fail calls.forbidden("That person isn't on your list.")
+  }
+
+  db.recipients.get((notice_id, person_id))
+    else fail calls.not_found("They weren't sent this notice.")
 }

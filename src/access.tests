@@ -3,8 +3,11 @@ import server/scenarios { anonymous }
 import server/two_worlds
 import ./account { joined, signed_in }
 import ./main { play }
-import ./notices { posting }
-import ./people { invited }
+import ./notices { Audience, posting }
+import ./people { invited, phone_only }
+import ./phoning
+import ./state { ReplyText }
+import ./board
 
 // This fails if a user can see or change what's another's, or use what's only for staff. It finds
 // each export by itself, so keep it when you replace the example. If the app is meant to share
@@ -45,9 +48,13 @@ fn set_up_users(name: Str) -> Customer {
   ((clerk, _), (leaver, leaver_id)) =
     (invited("clerk-{name}", :leader), invited("left-{name}", :leader))
   first_session.send(Server.account.change_password("a-password", "a-password"))
-  _ = admin.send(Server.notices.post(:chosen([user_id, leaver_id]), posting("News for {name}")))
+  (user, callee_id) = (signed_in(name), phone_only(admin, "callee-{name}"))
+  audience: Audience = :chosen([user_id, leaver_id, callee_id])
+  notice_id = admin.send(Server.notices.post(audience, posting("News for {name}")))
+  user.send(Server.board.acknowledge(notice_id, true, ReplyText.of("Thanks from {name}")))
+  user.send(Server.phoning.reached(notice_id, callee_id, ReplyText.of("Told by {name}")))
   Customer {
-    people: [signed_in(name)],
+    people: [user],
     staff: [copy admin, copy clerk],  // They may see every user's data.
     staff_only: ["/_calls/people/*", "/_calls/notices/*"],
     refused: [(signed_out, "/_calls/account/me"), (clerk, only_for_admins)],

@@ -1,28 +1,73 @@
 // The notice board as one person sees it, and how they answer a notice.
 import server/backend { Tx, User }
-import ./access
+import ../share/phone { Phone }
+import ./access { Viewer }
 import ./news { News }
-import ./state { Recipient, State }
+import ./replies { ShownReply }
+import ./roll
+import ./state { Recipient, ReplyText, State }
+
+pub type Help = state.Help
+
+// Someone on the viewer's list.
+pub data Callee { key id: Text, name: Text, phone: Phone? }
 
 // A notice, with the viewer's own part in it.
-pub data Card { news: News, has_acknowledged: Bool }
+pub data Card {
+  news: News,
+  has_acknowledged: Bool,
+  phoned_by: Text?,
+  help: Help,
+  to_call: List<Callee>,
+  replies: List<ShownReply>,
+}
 
 // Gives what the viewer has yet to acknowledge first, and otherwise the newest first.
 export query cards(user: User, db: State) -> List<Card> {
   viewer = access.viewer(db, user)
-  found = access.notice_ids(db, viewer).map(id => Card {
-    news: news.describe(db, viewer, id),
-    has_acknowledged: db.recipients.get((id, viewer.id))?.acknowledged_at is not none,
-  })
-
+  found = access.notice_ids(db, viewer).map(id => card_for(db, viewer, id))
   found.reversed().sorted_by(card => card.has_acknowledged)
 }
 
-// A leader can acknowledge a notice that wasn't sent to them, which adds them to it.
-export mutation acknowledge(user: User, edit db: State, edit tx: Tx, notice_id: Text) {
+fn card_for(db: State, viewer: Viewer, notice_id: Str) -> Card {
+  own = db.recipients.get((notice_id, viewer.id)) else Recipient {}
+  Card {
+    news: news.describe(db, viewer, notice_id),
+    has_acknowledged: own.acknowledged_at is not none,
+    phoned_by: own.phoned.map(it => roll.name_of(db, it.caller_id)),
+    help: own.help,
+    to_call: to_call(db, viewer, notice_id),
+    replies: replies.given_by(db, viewer, notice_id, viewer.id),
+  }
+}
+
+// Gives the newest call last, so that the others keep their order.
+fn to_call(db: State, viewer: Viewer, notice_id: Str) -> List<Callee> {
+  var ids = db.calls.all_with_key(it => it.caller, viewer.id).keys()
+  ids.retain(id => db.calls.get(id)?.notice_id == some(notice_id))
+  ids.sort_by(id => db.asked.get((notice_id, viewer.id, id)) else Moment.epoch())
+  ids.map(id => Callee { id, name: roll.name_of(db, id), phone: access.phone(db, viewer, id) })
+}
+
+// This is also how someone offers to help later on. It never withdraws an offer, which may have
+// been made since on another device. A leader can acknowledge a notice that wasn't sent to them,
+// which adds them to it.
+export mutation acknowledge(
+  user: User,
+  edit db: State,
+  edit tx: Tx,
+  notice_id: Text,
+  can_call: Bool,
+  reply: ReplyText? = none,
+) {
   viewer = access.viewer(db, user)
   _ = access.notice(db, viewer, notice_id)
-  var recipient = db.recipients.get((notice_id, viewer.id)) else Recipient {}
-  recipient.acknowledged_at = recipient.acknowledged_at else tx.now
-  db.recipients.put((notice_id, viewer.id), recipient)
+  own = db.recipients.get((notice_id, viewer.id)) else Recipient {}
+  db.recipients.put((notice_id, viewer.id), Recipient {
+    ..own,
+    acknowledged_at: own.acknowledged_at else tx.now,
+    help: if can_call { :offered } else { own.help },
+  })
+
+  if reply is some(text) { replies.add(edit db, edit tx, notice_id, viewer.id, text) }
 }

@@ -17,8 +17,8 @@ import ./people
 import ./routes
 import ./state { database }
 
-// Only access.stet can look at a saved phone number.
-claim never uses private_rows.read_as except [access.phone]
+// Only access.stet can look at a saved phone number or reply.
+claim never uses private_rows.read_as except [access.phone, access.reply]
 
 fn main() {
   system.private_file_modes()  // so that this machine's other users can't read what it saves

@@ -4,7 +4,12 @@ import server/backend { Staff, Tx }
 import ./access
 import ./state { Headline, Message, Notice, Recipient, State }
 
-pub data Posting { headline: Headline, message: Message, needed_by: Moment? = none }
+pub data Posting {
+  headline: Headline,
+  message: Message,
+  needed_by: Moment? = none,
+  can_call: Bool = false,
+}
 
 // `everyone` is whoever is in the club when the notice is posted.
 pub type Audience = everyone | chosen(List<Text>)
@@ -18,7 +23,7 @@ export mutation post(
   posting: Posting,
 ) -> Text {
   author = access.acting(db, tx)
-  Posting { headline, message, needed_by } = posting
+  Posting { headline, message, needed_by, can_call } = posting
   if needed_by is some(deadline) and deadline <= tx.now {
     fail calls.invalid("That time has already passed.", field: "needed_by")
   }
@@ -37,7 +42,11 @@ export mutation post(
     posted_at: tx.now,
   })
 
-  db.recipients.insert((id, author.id), Recipient { acknowledged_at: tx.now })
+  db.recipients.insert((id, author.id), Recipient {
+    acknowledged_at: tx.now,
+    help: if can_call { :offered } else { :not_offered },
+  })
+
   add_recipients(edit db, id, others)
   id
 }

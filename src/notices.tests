@@ -54,7 +54,7 @@ test "a notice for one trip is hidden from the rest of the club" with test_tabs 
     [card] = ann.send(Server.board.cards()) else panic("Ann has one notice")
     expect card.news.recipient_count == 2
     expect bo.send(Server.board.cards()).is_empty()
-    expect bo.send(Server.board.acknowledge(card.news.id)) fails e and e.kind is :not_found
+    expect bo.send(Server.board.acknowledge(card.news.id, false)) fails e and e.kind is :not_found
   })
 }
 
@@ -64,7 +64,7 @@ test "what you haven't acknowledged comes first, and then the newest" with test_
     ids = ["First", "Second", "Third"].map(
       it => admin.send(Server.notices.post(:everyone, posting(it)))
     )
-    ann.send(Server.board.acknowledge(ids[2]))
+    ann.send(Server.board.acknowledge(ids[2], false))
     expect ann.open_tab("/").texts(css("article h2")) == ["Second", "First", "Third"]
   })
 }

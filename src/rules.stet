@@ -13,7 +13,7 @@ pub State is saved_state.Stored {
 
   fn rules(before: State, after: State, edit tx: Tx) {
     // A new table won't compile until it's listed here.
-    State { people, phones, notices, recipients, calls: _, asked: _ } = after
+    State { people, phones, notices, recipients, calls: _, asked: _, replies } = after
     is_leader = tx.role >= Role.leader.rank()
 
     only_own_details = people.all_changes(before.people, (id, _, _) => after.is_user(tx, id))
@@ -51,38 +51,66 @@ pub State is saved_state.Stored {
 
     kept_own_word = tx.keeps_rule("only you can acknowledge for yourself", own_word)
     proved require kept_own_word
+
+    own_offer = recipients.all_changes(before.recipients, (key, was, now) => {
+      now?.help != :offered or was?.help == :offered or after.is_user(tx, key.1)
+    })
+
+    kept_own_offer = tx.keeps_rule("only you can offer your help", own_offer)
+    proved require kept_own_offer
+
+    vouched_for = recipients.all_changes(before.recipients, (key, was, now) => {
+      call = now?.phoned else return true
+      was?.phoned == call or before.may_vouch(tx, key.0, call.caller_id, key.1)
+    })
+
+    kept_vouched = tx.keeps_rule("you only count as phoned on your caller's word", vouched_for)
+    proved require kept_vouched
+
+    tx.guard_rule("a reply is never changed", replies.all_old_rows(before.replies, _ => false))
   }
 
-  // These are about the callers' lists as they stand. They don't use mending.stet's tests, so that
-  // a mistake there can't be in both.
   fn invariants(before: State, after: State, edit checks: saved_state.Checks) {
-    at_most_three = after.calls.all_new_values(
-      before.calls,
-      call => call.caller_id,
-      caller_id => { after.calls.count_by(it => it.caller, caller_id) <= 3 },
-    )
-    checks.guard_rule("nobody has more than three people to call", at_most_three)
-
-    only_unheard = after.all_calls((person_id, call) => {
-      after.recipients.get((call.notice_id, person_id)) is some(person)
-        and person.acknowledged_at is none
-    })
-
-    checks.guard_rule("nobody is on a list for news that they've heard", only_unheard)
-
-    only_volunteers = after.all_calls((_, call) => {
-      after.recipients.get((call.notice_id, call.caller_id)) is some(caller)
-        and caller.acknowledged_at is not none
-        and caller.help is :offered
-    })
-
-    checks.guard_rule("only an informed volunteer has calls", only_volunteers)
+    checks.guard_rule("nobody has more than three people to call", after.lists_are_short(before))
+    checks.guard_rule("nobody is on a list for news that they've heard", after.lists_are_needed())
+    checks.guard_rule("only an informed volunteer has calls", after.callers_are_willing())
   }
 }
 
 // Whether the change is being made by this person.
 fn State.is_user(self, tx: Tx, person_id: Str) -> Bool {
   @people.get(person_id)?.account_id == some(tx.user_id)
+}
+
+fn State.may_vouch(self, tx: Tx, notice_id: Str, caller_id: Str, person_id: Str) -> Bool {
+  @is_user(tx, caller_id)
+    and @recipients.get((notice_id, caller_id))?.acknowledged_at is not none
+    and (tx.role >= Role.leader.rank() or @asked.has((notice_id, caller_id, person_id)))
+}
+
+// ## The callers' lists
+// These don't use mending.stet's tests or its limit, so that one mistake can't be in both.
+
+fn State.lists_are_short(self, before: State) -> Bool {
+  @calls.all_new_values(
+    before.calls,
+    call => call.caller_id,
+    id => @calls.count_by(it => it.caller, id) <= 3,
+  )
+}
+
+fn State.lists_are_needed(self) -> Bool {
+  @all_calls((person_id, call) => {
+    person = @recipients.get((call.notice_id, person_id)) else return false
+    person.acknowledged_at is none and person.phoned is none
+  })
+}
+
+fn State.callers_are_willing(self) -> Bool {
+  @all_calls((_, call) => {
+    caller = @recipients.get((call.notice_id, call.caller_id)) else return false
+    caller.acknowledged_at is not none and caller.help is :offered
+  })
 }
 
 // There are at most three calls for each volunteer, so it's cheap to test them all.

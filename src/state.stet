@@ -19,6 +19,9 @@ pub type Headline = Text
 pub type Message = Text
   where not it.is_blank() and it.char_count() <= 2_000, "Enter a message of up to 2,000 characters."
 
+pub type ReplyText = Text
+  where not it.is_blank() and it.char_count() <= 500, "Enter a reply of up to 500 characters."
+
 // Someone on the club's roll. One with no account can only be phoned.
 pub data Person { name: Name, account_id: Text? = none, has_left: Bool = false }
 
@@ -41,11 +44,16 @@ pub data Notice {
 // Whether someone is making calls about a notice.
 pub type Help = not_offered | offered | handed_back
 
-// One person's part in one notice.
-pub data Recipient { acknowledged_at: Moment? = none, help: Help = :not_offered }
-  where help == :not_offered or acknowledged_at is not none
+pub data Phoning { caller_id: Text, at: Moment }
 
-pub fn Recipient.has_heard(self) -> Bool { @acknowledged_at is not none }
+// One person's part in one notice. `phoned` is the call that first gave them the news.
+pub data Recipient {
+  acknowledged_at: Moment? = none,
+  phoned: Phoning? = none,
+  help: Help = :not_offered,
+} where help == :not_offered or acknowledged_at is not none
+
+pub fn Recipient.has_heard(self) -> Bool { @acknowledged_at is not none or @phoned is not none }
 
 pub data RecipientIndexes { volunteers: store.Index<Text> }  // by notice
 
@@ -64,6 +72,9 @@ pub CallIndexes is store.Indexes<Text, Call> {
   fn add_keys(edit self, _person_id: Text, call: Call) { @caller.add(call.caller_id) }
 }
 
+// `taken_by` is the caller who wrote it down, unless it was made on the page.
+pub data Reply { text: ReplyText, at: Moment, taken_by: Text? }
+
 // Every id of a person here is their id on the roll, and not their account's.
 pub type State {
   pub people: store.Table<Text, Person, store.InMemory, PersonIndexes> = store.Table(),  // by id
@@ -79,6 +90,9 @@ pub type State {
 
   // When each call was last given out, by notice, caller and person.
   pub asked: store.Table<(Text, Text, Text), Moment> = store.Table(),
+
+  // By notice, person and id.
+  pub replies: store.Table<(Text, Text, Text), Private<Reply>> = store.Table(),
 }
 
 pub State is store.Tables

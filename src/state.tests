@@ -8,15 +8,26 @@ const notice = Notice {
   posted_at: Moment.epoch(),
 }
 
-// Returns the rule that `user_id` would break by this edit, or "" if there's none. Lee is a leader.
-fn broken_by(user_id: Str, make_edit: fn(edit State)) -> Text {
-  var before = State {}
-  for id in ["lee", "ann", "bo"] {
-    before.people.insert(id, Person { name: "Name", account_id: id })
+fn example() -> State {
+  var db = State {}
+  for id in ["lee", "ann", "bo", "cy", "di"] {
+    db.people.insert(id, Person { name: "Name", account_id: id })
   }
 
-  before.notices.insert("news", notice)
-  before.recipients.insert(("news", "bo"), Recipient {})
+  db.notices.insert("news", notice)
+  for id in ["bo", "cy"] { db.recipients.insert(("news", id), Recipient {}) }
+  for id in ["lee", "ann", "di"] {
+    db.recipients.insert(("news", id), Recipient { acknowledged_at: Moment.epoch() })
+  }
+
+  db.asked.insert(("news", "ann", "bo"), Moment.epoch())
+  db.asked.insert(("news", "cy", "bo"), Moment.epoch())
+  db
+}
+
+// Returns the rule that `user_id` would break by this edit, or "" if there's none. Lee is a leader.
+fn broken_by(user_id: Str, make_edit: fn(edit State)) -> Text {
+  before = example()
   role: Role = if user_id == "lee" { :leader } else { :member }
   var after = copy before, tx = saved_state.fake_tx(user_id, Moment.epoch(), role.rank())
   make_edit(edit after)
@@ -57,4 +68,40 @@ test "nobody is dropped from a notice, and only you can acknowledge for yourself
   expect broken_by("bo", db => db.recipients.put(("news", "bo"), acknowledged)) == ""
   expect broken_by(each("ann", "lee"), db => db.recipients.put(("news", "bo"), acknowledged))
     == "only you can acknowledge for yourself"
+}
+
+test "only you can offer your help" {
+  offering = Recipient { acknowledged_at: Moment.epoch(), help: :offered }
+  expect broken_by("ann", db => db.recipients.put(("news", "ann"), offering)) == ""
+  expect broken_by("lee", db => db.recipients.put(("news", "ann"), offering))
+    == "only you can offer your help"
+}
+
+fn phone_bo(edit db: State, caller_id: Str) {
+  db.recipients.put(("news", "bo"), Recipient { phoned: Phoning { caller_id, at: Moment.epoch() } })
+}
+
+// Ann and Cy were both given Bo's call, but Cy hasn't acknowledged the news. Di wasn't given it.
+test "you only count as phoned on your caller's word" {
+  rule = "you only count as phoned on your caller's word"
+  for id in ["ann", "lee"] { expect broken_by(id, db => phone_bo(edit db, id)) == "" }
+  for id in ["cy", "di"] { expect broken_by(id, db => phone_bo(edit db, id)) == rule }
+  expect broken_by("lee", db => phone_bo(edit db, "ann")) == rule
+}
+
+// `mend` would repair these lists before the rules saw them, so the tests ask each rule directly.
+fn with_calls(caller_id: Str, person_ids: [Text]) -> State {
+  var db = example()
+  db.recipients.put(("news", "ann"), Recipient { acknowledged_at: Moment.epoch(), help: :offered })
+  for id in person_ids { db.calls.put(id, Call { notice_id: "news", caller_id }) }
+  db
+}
+
+test "a list has up to three people who haven't heard, and belongs to a volunteer" {
+  expect with_calls("ann", ["p", "q", "r"]).lists_are_short(example())
+  expect not with_calls("ann", ["p", "q", "r", "s"]).lists_are_short(example())
+  expect with_calls("ann", ["bo"]).lists_are_needed()
+  expect not with_calls("ann", ["bo", each("di", "stranger")]).lists_are_needed()
+  expect with_calls("ann", ["bo"]).callers_are_willing()
+  expect not with_calls(each("cy", "di"), ["bo"]).callers_are_willing()
 }

@@ -13,7 +13,7 @@ pub view NoticeCard(card: Card) {
       if card.has_acknowledged {
         <p class="done"><Icon name={icons.circle_check}/>"You've acknowledged this."</p>
       } else {
-        <button class="primary" on.click={await Server.board.acknowledge(card.news.id)}>
+        <button class="primary" on.click={await Server.board.acknowledge(card.news.id, false)}>
           "Got it"
         </button>
       }

@@ -1,0 +1,63 @@
+import server/scenarios
+import ./main { play }
+import ./scenes { call_off_trip }
+import ./people
+
+with scenarios
+
+test "a volunteer works through their list, and hands back the rest" {
+  play(() => {
+    trip = call_off_trip(["Ann", "Bo"], ["Pat", "Quin", "Rua", "Sam"])
+    trip.volunteer("Ann")
+    expect trip.list_of("Ann") == ["Pat", "Quin", "Rua"]
+    trip.reach("Ann", "Quin")
+    expect trip.list_of("Ann") == ["Pat", "Rua", "Sam"]
+
+    trip.volunteer("Bo")
+    trip.client("Ann").send(Server.phoning.hand_back())
+    expect trip.list_of("Ann").is_empty() and trip.list_of("Bo") == ["Pat", "Rua", "Sam"]
+    expect trip.card("Lee").news.heard_count == 4
+  })
+}
+
+test "only a leader, or someone who was given the call, can record it" {
+  play(() => {
+    trip = call_off_trip(["Ann", "Bo"], ["Pat", "Quin"])
+    expect trip.reach("Bo", "Pat") fails e
+      and e.message == "Acknowledge the news yourself before you pass it on."
+    trip.acknowledge("Bo")
+    trip.volunteer("Ann")
+    expect trip.reach("Bo", "Pat") fails e and e.message == "That person isn't on your list."
+    trip.reach("Lee", "Pat")
+    expect trip.list_of("Ann") == ["Quin"]
+  })
+}
+
+test "a call that's finished after it was handed on still counts" {
+  play(() => {
+    trip = call_off_trip(["Ann", "Bo"], ["Pat"])
+    for name in ["Ann", "Bo"] { trip.volunteer(name) }
+    trip.client("Ann").send(Server.phoning.hand_back())
+    expect trip.list_of("Bo") == ["Pat"]
+    trip.reach("Ann", "Pat")
+    expect trip.list_of("Bo").is_empty()
+  })
+}
+
+test "acknowledging again from an old screen doesn't withdraw an offer" {
+  play(() => {
+    trip = call_off_trip(["Ann"], ["Pat"])
+    trip.volunteer("Ann")
+    trip.acknowledge("Ann")
+    expect trip.list_of("Ann") == ["Pat"]
+  })
+}
+
+test "someone who leaves the club loses their calls, and isn't phoned" {
+  play(() => {
+    trip = call_off_trip(["Ann", "Bo"], ["Pat", "Quin"])
+    for name in ["Ann", "Bo"] { trip.volunteer(name) }
+    for name in ["Ann", "Pat"] { trip.lee.send(Server.people.set_left(trip.id(name), true)) }
+    expect trip.list_of("Bo") == ["Quin"]
+  })
+}

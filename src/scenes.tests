@@ -1,0 +1,52 @@
+// What the scenes about calls share.
+import test_tabs { BrowserTab, css }
+import server/scenarios { TestClient }
+import ./board { Card }
+import ./notices { posting }
+import ./people { invited, phone_only }
+import ./phoning
+
+// Lee, a leader, has told some members and some phone-only people that the trip is off.
+pub data Trip {
+  lee: TestClient,
+  notice_id: Text,
+  ids: Map<Text, Text>,
+  clients: Map<Text, TestClient>,
+}
+
+pub fn call_off_trip(members: [Text], by_phone: [Text]) -> Trip {
+  (lee, lee_id) = invited("Lee", :leader)
+  var ids = Map<Text, Text>(), clients = Map<Text, TestClient>()
+  (clients["Lee"], ids["Lee"]) = (copy lee, lee_id)
+  for name in members { (clients[name], ids[name]) = invited(name) }
+  for name in by_phone { ids[name] = phone_only(lee, name) }
+  notice_id = lee.send(Server.notices.post(:chosen(ids.values()), posting("Trip is off")))
+  Trip { lee, notice_id, ids, clients }
+}
+
+pub fn Trip.id(self, name: Str) -> Text { @ids.get(name) else panic("{name} isn't on the trip") }
+
+pub fn Trip.client(self, name: Str) -> TestClient {
+  @clients.get(name) else panic("{name} has no account")
+}
+
+pub fn Trip.open_board(self, name: Str) -> BrowserTab { @client(name).open_tab("/") }
+
+pub fn Trip.card(self, name: Str) -> Card {
+  cards = @client(name).send(Server.board.cards())
+  cards.first_where(card => card.news.id == @notice_id) else panic("it's not on the board")
+}
+
+pub fn Trip.list_of(self, name: Str) -> List<Text> { @card(name).to_call.map(it => it.name) }
+
+pub fn Trip.acknowledge(self, name: Str) {
+  @client(name).send(Server.board.acknowledge(@notice_id, false))
+}
+
+pub fn Trip.volunteer(self, name: Str) {
+  @client(name).send(Server.board.acknowledge(@notice_id, true))
+}
+
+pub fn Trip.reach(self, caller: Str, name: Str) {
+  @client(caller).send(Server.phoning.reached(@notice_id, @id(name), none))
+}
