@@ -34,6 +34,22 @@
 .markers { display: flex; flex-wrap: wrap; gap: .25rem }
 .markers span { width: 1rem; height: .95rem; background: var(--marker); clip-path: polygon(50% 0, 100% 100%, 0 100%) }
 .markers .heard { background: var(--primary-text); clip-path: circle(45%) }
+.part h3 { font: 700 1.2rem var(--font-heading) }
+.part textarea { min-height: 2.5rem; background: var(--card) }
+.answers button, .calls button { min-height: 2.75rem }
+.answers button { flex: 0 1 17rem }
+.own-replies { gap: .4rem; padding-block: .8rem; font-size: .925rem }
+.reply { overflow-wrap: anywhere; white-space: pre-line }
+.own-replies .reply { color: var(--muted-foreground) }
+.calls { display: grid; grid-template-columns: repeat(auto-fill, minmax(min(17rem, 100%), 1fr)); gap: 1rem; margin: 0; padding: 0; list-style: none }
+.calls:empty { display: none }
+.calls > li { display: flex; flex-direction: column; gap: .8rem; margin: 0; padding: 1rem; border: 1px solid var(--border); border-radius: .75rem; background: var(--card) }
+.calls .person { gap: .8rem; overflow-wrap: anywhere }
+.calls h4 { font-size: 1.05rem }
+.calls .phone { font-size: 1.35rem; font-weight: 600 }
+.calls .row { flex-wrap: nowrap; margin-top: auto }
+.calls .row > button:not(.icon) { flex: 1 }
+@media (max-width: 40rem) { .answers button { flex: 1 1 100% } }
 .quiet-board { padding-block: 3rem min(26%, 16rem); border-radius: 1rem; background: url(/ranges.svg) bottom / 100% auto no-repeat }
 .posting { width: 100%; max-width: 42rem; margin-inline: auto }
 .posting textarea { min-height: 7rem }

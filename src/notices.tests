@@ -34,7 +34,7 @@ test "a notice goes to the whole club, and counts who has acknowledged it" with 
     expect becomes_true(5s, () => tab.texts(css("article h2")) == ["Trip is off"])
     expect tab.texts(css(".message")) == ["The river is up."]
     expect tab.texts(css(".tally")) == ["1 of 3 have heard"]
-    tab.click("Got it")
+    tab.click("Got it, but I can't call")
     expect tab.texts(css(".tally")) == ["2 of 3 have heard"]
     expect tab.count(css(".markers span")) == 3 and tab.count(css(".markers .heard")) == 2
   })
@@ -44,7 +44,7 @@ test "a notice for one trip is hidden from the rest of the club" with test_tabs 
   play(() => {
     (ann, bo) = (joined("Ann"), joined("Bo"))
     tab = write_notice(signed_in("admin"))
-    tab.click("Just the people on the trip")
+    tab.type("Who needs to hear?", "Just the people on the trip")
     tab.click("Post it")
     expect tab.is_visible("There's nobody but you to tell. Add some people first.")
     tab.type("People on the trip", "an")

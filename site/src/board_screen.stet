@@ -9,7 +9,13 @@ view BoardScreen() at "/" in Shell {
   live cards = await Server.board.cards()
   live me = await Server.account.me()
   live is_leader = @me.role is not :member
+  live to_do =
+    @cards.sum(card => card.to_call.size) + @cards.count(card => not card.has_acknowledged)
 
+  // The count shows in the tab's title, for someone who has left the page open behind another.
+  <title>
+    if @to_do > 0 { "({@to_do}) Notice board" } else { "Notice board" }
+  </title>
   <header>
     <h1>"Notice board"</h1>
     if @is_leader {

@@ -6,12 +6,14 @@ import ../../src/people
 import ./layout { Field, FormButtons, Shell }
 import ./people_picker { PeoplePicker }
 
+type Who = everyone | chosen
+
 view PostScreen() at "/notices/new" in Shell {
   live everyone = await Server.people.list()
   live members = @everyone.filter(entry => entry.standing is not :left)
-  var is_for_everyone = true
+  var who = Who.everyone
   var chosen = List<Option>()
-  live audience: Audience = if @is_for_everyone {
+  live audience: Audience = if @who is :everyone {
     :everyone
   } else {
     :chosen(@chosen.map(it => it.value))
@@ -41,31 +43,18 @@ view PostScreen() at "/notices/new" in Shell {
         "Callers will read this out, so say what has changed and what people should do."
       </small>
     </div>
-    <fieldset>
-      <legend>"Who needs to hear?"</legend>
-      <label>
-        <input
-          type="radio"
-          name="who"
-          checked={@is_for_everyone}
-          on.change={@is_for_everyone = true}
-        />
-        "The whole club ({@members.size})"
-      </label>
-      <label>
-        <input
-          type="radio"
-          name="who"
-          checked={not @is_for_everyone}
-          on.change={@is_for_everyone = false}
-        />
-        "Just the people on the trip"
-      </label>
-      if not @is_for_everyone {
-        <PeoplePicker label="People on the trip" people={@members} chosen={edit @chosen}/>
-      }
-    </fieldset>
+    <label>
+      "Who needs to hear?"
+      <select value={edit @who}>
+        <option value="everyone">"The whole club ({@members.size})"</option>
+        <option value="chosen">"Just the people on the trip"</option>
+      </select>
+    </label>
+    if @who is :chosen {
+      <PeoplePicker label="People on the trip" people={@members} chosen={edit @chosen}/>
+    }
     <Field label="Everyone needs to know by (optional)" name="needed_by" type="datetime-local"/>
+    <label><input type="checkbox" name="can_call" checked/> "I'll make calls too"</label>
     <FormButtons submit="Post it" on.cancel={router.push("/")}/>
   </form>
 }

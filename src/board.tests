@@ -1,0 +1,77 @@
+// Scenes on a member's board.
+import test_tabs { BrowserTab, css }
+import server/scenarios { becomes_true }
+import ./main { play }
+import ./people { phone_of }
+import ./scenes { call_off_trip }
+import ./phoning
+
+with scenarios, test_tabs
+
+pub fn list_on(tab: BrowserTab) -> List<Text> { tab.texts(css(".calls h4")) }
+
+test "a volunteer sees three names and numbers, and the next once they've reached one" {
+  play(() => {
+    tab = call_off_trip(["Ann"], ["Pat", "Quin", "Rua", "Sam"]).open_board("Ann")
+    tab.click("Got it, and I can make calls")
+    expect list_on(tab) == ["Pat", "Quin", "Rua"]
+    expect tab.texts(css(".calls a")) == ["Pat", "Quin", "Rua"].map(name => Text(phone_of(name)))
+    expect tab.title() == "(3) Notice board"
+
+    tab.click("Reached Quin")
+    tab.click("They've heard")
+    expect list_on(tab) == ["Pat", "Rua", "Sam"]
+    expect tab.texts(css(".tally")) == ["3 of 6 have heard"]
+  })
+}
+
+test "someone who can't call is given nobody, and can change their mind twice" {
+  play(() => {
+    tab = call_off_trip(["Ann"], ["Pat", "Quin"]).open_board("Ann")
+    tab.click("Got it, but I can't call")
+    expect list_on(tab).is_empty() and tab.is_visible("2 people have yet to hear.")
+    tab.click("I can make calls")
+    expect list_on(tab) == ["Pat", "Quin"]
+    tab.click("Hand my calls back")
+    expect list_on(tab).is_empty()
+    expect tab.is_visible("You've handed your calls back. 2 people have yet to hear.")
+  })
+}
+
+test "acknowledging takes you off your caller's screen, and a reply they were typing is kept" {
+  play(() => {
+    trip = call_off_trip(["Ann", "Bo"], [])
+    (ann, bo) = (trip.open_board("Ann"), trip.open_board("Bo"))
+    ann.click("Got it, and I can make calls")
+    ann.click("Reached Bo")
+    ann.type("Any reply for the leaders?", "Has the club's stove")
+    bo.type("Reply to the leaders (optional)", "Count me out")
+    bo.click("Got it, but I can't call")
+    expect becomes_true(5s, () => list_on(ann).is_empty())
+    ann.click("They've heard")
+
+    bo.click("Send a reply")
+    bo.type("Your reply", "Next week, maybe")
+    bo.click("Send")
+    expect bo.texts(css(".reply")) == [
+      "You replied: “Count me out”",
+      "Ann passed on: “Has the club's stove”",
+      "You replied: “Next week, maybe”",
+    ]
+    expect bo.texts(css(".tally")) == ["All 3 have heard"]
+    expect trip.card("Bo").phoned_by is none and trip.card("Ann").replies.is_empty()
+  })
+}
+
+test "someone who was phoned can sign in and carry the news further" {
+  play(() => {
+    trip = call_off_trip(["Ann", "Bo", "Cy"], [])
+    trip.volunteer("Ann")
+    trip.reach("Ann", "Bo")
+    trip.client("Ann").send(Server.phoning.hand_back())
+    tab = trip.open_board("Bo")
+    expect tab.is_visible("Ann phoned you about this.")
+    tab.click("Got it, and I can make calls")
+    expect list_on(tab) == ["Cy"]
+  })
+}
