@@ -2,3 +2,6 @@
 
 // How many people a volunteer may have to call at once.
 pub const max_calls = 3
+
+// How long it is before a caller who got no answer may be given the same person again.
+pub const redial_wait = 15m

@@ -52,6 +52,7 @@ fn set_up_users(name: Str) -> Customer {
   audience: Audience = :chosen([user_id, leaver_id, callee_id])
   notice_id = admin.send(Server.notices.post(audience, posting("News for {name}")))
   user.send(Server.board.acknowledge(notice_id, true, ReplyText.of("Thanks from {name}")))
+  user.send(Server.phoning.missed(notice_id, callee_id, :no_answer))
   user.send(Server.phoning.reached(notice_id, callee_id, ReplyText.of("Told by {name}")))
   Customer {
     people: [user],

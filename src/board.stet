@@ -2,15 +2,19 @@
 import server/backend { Tx, User }
 import ../share/phone { Phone }
 import ./access { Viewer }
-import ./news { News }
+import ./news { News, Try }
+import ./phoning
 import ./replies { ShownReply }
 import ./roll
-import ./state { Recipient, ReplyText, State }
+import ./state { Call, Recipient, ReplyText, State }
 
 pub type Help = state.Help
 
 // Someone on the viewer's list.
-pub data Callee { key id: Text, name: Text, phone: Phone? }
+pub data Callee { key id: Text, name: Text, phone: Phone?, tries: List<Try> }
+
+// Someone who was on the viewer's list and still hasn't heard, so may ring them back.
+pub data Contact { key id: Text, name: Text }
 
 // A notice, with the viewer's own part in it.
 pub data Card {
@@ -19,6 +23,7 @@ pub data Card {
   phoned_by: Text?,
   help: Help,
   to_call: List<Callee>,
+  earlier: List<Contact>,
   replies: List<ShownReply>,
 }
 
@@ -37,6 +42,7 @@ fn card_for(db: State, viewer: Viewer, notice_id: Str) -> Card {
     phoned_by: own.phoned.map(it => roll.name_of(db, it.caller_id)),
     help: own.help,
     to_call: to_call(db, viewer, notice_id),
+    earlier: earlier(db, viewer, notice_id),
     replies: replies.given_by(db, viewer, notice_id, viewer.id),
   }
 }
@@ -46,7 +52,20 @@ fn to_call(db: State, viewer: Viewer, notice_id: Str) -> List<Callee> {
   var ids = db.calls.all_with_key(it => it.caller, viewer.id).keys()
   ids.retain(id => db.calls.get(id)?.notice_id == some(notice_id))
   ids.sort_by(id => db.asked.get((notice_id, viewer.id, id)) else Moment.epoch())
-  ids.map(id => Callee { id, name: roll.name_of(db, id), phone: access.phone(db, viewer, id) })
+  ids.map(id => Callee {
+    id,
+    name: roll.name_of(db, id),
+    phone: access.phone(db, viewer, id),
+    tries: news.tries(db, notice_id, id),
+  })
+}
+
+fn earlier(db: State, viewer: Viewer, notice_id: Str) -> List<Contact> {
+  db.asked.all().under((notice_id, viewer.id)).keys().filter_map(((_, _, id)) => {
+    is_on_list = db.calls.get(id) == some(Call { notice_id, caller_id: viewer.id })
+    if is_on_list or (try db.recipients.get((notice_id, id))).has_heard() { return none }
+    Contact { id, name: roll.name_of(db, id) }
+  })
 }
 
 // This is also how someone offers to help later on. It never withdraws an offer, which may have
@@ -69,5 +88,6 @@ export mutation acknowledge(
     help: if can_call { :offered } else { own.help },
   })
 
+  phoning.forget_misses(edit db, viewer.id)
   if reply is some(text) { replies.add(edit db, edit tx, notice_id, viewer.id, text) }
 }

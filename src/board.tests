@@ -75,3 +75,25 @@ test "someone who was phoned can sign in and carry the news further" {
     expect list_on(tab) == ["Cy"]
   })
 }
+
+test "the next caller sees the last try, and the first can record a call back" {
+  play(() => {
+    trip = call_off_trip(["Ann", "Bo"], ["Pat", "Quin"])
+    for name in ["Ann", "Bo"] { trip.volunteer(name) }
+    (ann, bo) = (trip.open_board("Ann"), trip.open_board("Bo"))
+    ann.click("No answer from Pat")
+    ann.click("More for Quin")
+    ann.click("Left a message")
+    expect list_on(ann).is_empty()
+    expect becomes_true(5s, () => list_on(bo) == ["Pat", "Quin"])
+    [first, second] = bo.texts(css(".last-try")) else panic("each has been tried")
+    expect first.starts_with("Ann got no answer at 9:00")
+      and second.starts_with("Ann left a message")
+    expect bo.texts(css(".tally")) == ["3 of 5 have heard"]
+
+    ann.click("Pat rang back")
+    ann.click("They've heard")
+    expect ann.texts(css(".earlier button")) == ["Quin"]
+    expect becomes_true(5s, () => list_on(bo) == ["Quin"])
+  })
+}

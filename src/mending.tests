@@ -1,6 +1,6 @@
 // These run `mend` on a State with no server. People's ids are their names.
 import server/private_rows { Private }
-import ./state { Help, Notice, Person, Recipient }
+import ./state { Help, Miss, Notice, Person, Recipient }
 
 const start = Moment.epoch()
 
@@ -87,4 +87,24 @@ test "the notice that's needed soonest is phoned round first" {
   post(edit db, "sooner", start + 1h)
   acknowledge(edit db, ["A"], :offered, ["news", "later", "sooner"])
   expect db.calls.get("p")?.notice_id == "sooner"
+}
+
+test "long after a miss, a busier caller still comes before the one who missed" {
+  var db = club(["A", "B", "p", "q", "r"])
+  db.last_missed.put("r", "A")
+  acknowledge(edit db, ["A", "B"], :not_offered)
+  for name in ["p", "q"] {
+    db.calls.put(name, Call { notice_id: "news", caller_id: "B" })
+  }
+
+  acknowledge(edit db, ["A", "B"], :offered)
+  expect (list_of(db, "A"), list_of(db, "B")) == ("", "pqr")
+}
+
+test "everyone gets one try before anyone gets a second" {
+  var db = club(["A", "p", "q", "r", "s"])
+  miss = Miss { caller_id: "B", at: start, kind: :no_answer }
+  db.recipients.put(("news", "p"), Recipient { misses: [miss] })
+  acknowledge(edit db, ["A"], :offered)
+  expect list_of(db, "A") == "qrs"
 }

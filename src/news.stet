@@ -1,7 +1,7 @@
 // A notice as it's shown to anyone who may see it.
 import ./access { Viewer }
 import ./roll
-import ./state { State }
+import ./state { MissKind, State }
 
 pub data News {
   key id: Text,
@@ -27,4 +27,16 @@ pub fn describe(db: State, viewer: Viewer, id: Str) -> News {
     recipient_count: recipients.size,
     heard_count: recipients.count(recipient => recipient.has_heard()),
   }
+}
+
+// A call that didn't get through, as it's shown to the next caller and the leaders.
+pub data Try { caller: Text, at: Moment, kind: MissKind }
+
+pub fn tries(db: State, notice_id: Str, person_id: Str) -> List<Try> {
+  recipient = db.recipients.get((notice_id, person_id)) else return []
+  recipient.misses.map(miss => Try {
+    caller: roll.name_of(db, miss.caller_id),
+    at: miss.at,
+    kind: miss.kind,
+  })
 }

@@ -1,8 +1,13 @@
 // What a caller records. mending.stet then decides who phones whom next.
+import calls
 import server/backend { Tx, User }
+import ../share/limits { redial_wait }
 import ./access
 import ./replies
-import ./state { Phoning, ReplyText, State }
+import ./roll
+import ./state { Miss, Phoning, ReplyText, State }
+
+pub type MissKind = state.MissKind
 
 // The person may have heard some other way while the phone was ringing. That stands, and their
 // reply is still kept.
@@ -21,9 +26,38 @@ export mutation reached(
     db.recipients.put((notice_id, person_id), recipient)
   }
 
+  forget_misses(edit db, person_id)
   if reply is some(text) {
     replies.add(edit db, edit tx, notice_id, person_id, text, taken_by: caller.id)
   }
+}
+
+export mutation missed(
+  user: User,
+  edit db: State,
+  edit tx: Tx,
+  notice_id: Text,
+  person_id: Text,
+  kind: MissKind,
+) {
+  caller = access.viewer(db, user)
+  var recipient = access.person_to_phone(db, caller, notice_id, person_id)
+  if recipient.has_heard() {
+    fail calls.invalid(
+      "{roll.name_of(db, person_id)} has heard now, so there's no need to try again."
+    )
+  }
+
+  recipient.misses.push(Miss { caller_id: caller.id, at: tx.now, kind })
+  db.recipients.put((notice_id, person_id), recipient)
+  db.last_missed.put(person_id, caller.id)
+  db.rests.put((person_id, caller.id), tx.now + redial_wait)
+}
+
+// Once someone has been in touch, any caller may be given them about other news.
+pub fn forget_misses(edit db: State, person_id: Str) {
+  db.last_missed.remove(person_id)
+  _ = db.rests.remove_range(:under(person_id))
 }
 
 // Someone who has to stop can't make calls about another notice either, so this covers them all.

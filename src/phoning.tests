@@ -1,4 +1,4 @@
-import server/scenarios
+import server/scenarios { kill, start, wait }
 import ./main { play }
 import ./scenes { call_off_trip }
 import ./people
@@ -59,5 +59,53 @@ test "someone who leaves the club loses their calls, and isn't phoned" {
     for name in ["Ann", "Bo"] { trip.volunteer(name) }
     for name in ["Ann", "Pat"] { trip.lee.send(Server.people.set_left(trip.id(name), true)) }
     expect trip.list_of("Bo") == ["Quin"]
+  })
+}
+
+test "someone who didn't pick up goes to a different caller, even a busier one" {
+  play(() => {
+    trip = call_off_trip(["Ann", "Bo"], ["Pat", "Quin", "Rua", "Sam"])
+    for name in ["Ann", "Bo"] { trip.volunteer(name) }
+    trip.reach("Ann", "Pat")
+    expect trip.list_of("Ann") == ["Quin", "Rua"] and trip.list_of("Bo") == ["Sam"]
+    trip.miss("Bo", "Sam")
+    expect trip.list_of("Ann") == ["Quin", "Rua", "Sam"] and trip.list_of("Bo").is_empty()
+  })
+}
+
+test "with no other caller, the same one tries again after 15 minutes, even across a restart" {
+  play(() => {
+    trip = call_off_trip(["Ann"], ["Pat"])
+    trip.volunteer("Ann")
+    trip.miss("Ann", "Pat")
+    wait(14m)
+    kill()
+    start([])
+    expect trip.list_of("Ann").is_empty()
+    wait(61s)
+    expect trip.list_of("Ann") == ["Pat"]
+  })
+}
+
+test "two callers don't pass a dead phone straight back and forth" {
+  play(() => {
+    trip = call_off_trip(["Ann", "Bo"], ["Pat"])
+    for name in ["Ann", "Bo"] { trip.volunteer(name) }
+    trip.miss("Ann", "Pat")
+    wait(5m)
+    trip.miss("Bo", "Pat")
+    expect trip.list_of("Ann").is_empty() and trip.list_of("Bo").is_empty()
+    wait(11m)
+    expect trip.list_of("Ann") == ["Pat"]
+  })
+}
+
+test "a miss from an old screen can't put back someone who has heard" {
+  play(() => {
+    trip = call_off_trip(["Ann", "Bo"], [])
+    trip.volunteer("Ann")
+    trip.acknowledge("Bo")
+    expect trip.miss("Ann", "Bo") fails e
+      and e.message == "Bo has heard now, so there's no need to try again."
   })
 }

@@ -9,6 +9,7 @@ import ./people
 import ./phoning
 import ./reset
 import ./state { database }
+import ./timers
 
 // To keep one user from filling the server, add `calls_per_tenant` (`stet doc OVERLOAD`).
 pub fn config() -> http.Config {
@@ -26,6 +27,7 @@ pub fn add(edit router: backend.Router) {
   phoning.add_routes(edit router)
   reset.add_routes(edit router)
   backend.add_sign_out(edit router, database)
+  timers.start(edit router)
   router.background(() => account_mail.send_links(database))
 }
 

@@ -13,7 +13,18 @@ pub State is saved_state.Stored {
 
   fn rules(before: State, after: State, edit tx: Tx) {
     // A new table won't compile until it's listed here.
-    State { people, phones, notices, recipients, calls: _, asked: _, replies } = after
+    State {
+      people,
+      phones,
+      notices,
+      recipients,
+      calls: _,
+      asked: _,
+      last_missed: _,
+      rests: _,
+      replies,
+    } = after
+
     is_leader = tx.role >= Role.leader.rank()
 
     only_own_details = people.all_changes(before.people, (id, _, _) => after.is_user(tx, id))

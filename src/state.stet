@@ -46,10 +46,16 @@ pub type Help = not_offered | offered | handed_back
 
 pub data Phoning { caller_id: Text, at: Moment }
 
+pub type MissKind = no_answer | left_message
+
+// A call that didn't get through.
+pub data Miss { caller_id: Text, at: Moment, kind: MissKind }
+
 // One person's part in one notice. `phoned` is the call that first gave them the news.
 pub data Recipient {
   acknowledged_at: Moment? = none,
   phoned: Phoning? = none,
+  misses: List<Miss> = [],
   help: Help = :not_offered,
 } where help == :not_offered or acknowledged_at is not none
 
@@ -72,6 +78,13 @@ pub CallIndexes is store.Indexes<Text, Call> {
   fn add_keys(edit self, _person_id: Text, call: Call) { @caller.add(call.caller_id) }
 }
 
+// For a table whose rows are each the time at which a timer removes them.
+pub data TimerIndexes { ends: store.Due }
+
+pub TimerIndexes is store.Indexes<(Text, Text), Moment> {
+  fn add_keys(edit self, _key: (Text, Text), time: Moment) { @ends.add(time) }
+}
+
 // `taken_by` is the caller who wrote it down, unless it was made on the page.
 pub data Reply { text: ReplyText, at: Moment, taken_by: Text? }
 
@@ -90,6 +103,13 @@ pub type State {
 
   // When each call was last given out, by notice, caller and person.
   pub asked: store.Table<(Text, Text, Text), Moment> = store.Table(),
+
+  // The caller who last got no answer from each person. This and `rests` go by the person and not
+  // the notice, since an unanswered phone is unanswered whatever the call was about.
+  pub last_missed: store.Table<Text, Text> = store.Table(),
+
+  // Until when a caller isn't to be given someone who didn't pick up, by person and caller.
+  pub rests: store.Table<(Text, Text), Moment, store.InMemory, TimerIndexes> = store.Table(),
 
   // By notice, person and id.
   pub replies: store.Table<(Text, Text, Text), Private<Reply>> = store.Table(),

@@ -2,16 +2,18 @@
 import avatar { Avatar }
 import icons { Icon }
 import widgets/dialog { Dialog }
+import widgets/menus { Menu, MenuItem }
 import widgets/toasts
-import ../../src/board { Callee, Card }
-import ../../src/phoning
+import ../../src/board { Callee, Card, Contact }
+import ../../src/phoning { MissKind }
 import ./layout { FormButtons, PhoneLink }
+import ./news_parts { LastTry }
 
 pub view CallList(card: Card) {
   live is_complete = card.news.heard_count == card.news.recipient_count
 
   // The form is kept here, so that it stays open if the call leaves the list meanwhile.
-  var reached: Callee? = none
+  var reached: Contact? = none
 
   if card.help is :offered and not @is_complete {
     <section class="part" aria-label="Your calls">
@@ -28,11 +30,29 @@ pub view CallList(card: Card) {
         </p>
       }
       <ul class="calls">
-        for callee in card.to_call { <CallTile callee={callee} on.reach={@reached = callee}/> }
+        for callee in card.to_call {
+          <CallTile
+            notice_id={card.news.id}
+            callee={callee}
+            on.reach={@reached = Contact { id: callee.id, name: callee.name }}
+          />
+        }
       </ul>
     </section>
   } else if not @is_complete {
     <Offer card={card}/>
+  }
+  if not card.earlier.is_empty() {
+    <div class="part">
+      <div class="row earlier">
+        <p class="muted">"Did someone ring you back?"</p>
+        for person in card.earlier {
+          <button class="small" aria-label="{person.name} rang back" on.click={@reached = person}>
+            <Icon name={icons.phone_incoming}/>{person.name}
+          </button>
+        }
+      </div>
+    </div>
   }
   if @reached is some(callee) {
     <ReachedForm
@@ -60,18 +80,36 @@ view Offer(card: Card) {
   </div>
 }
 
-view CallTile(callee: Callee, on.reach) {
+view CallTile(notice_id: Str, callee: Callee, on.reach) {
   <li>
     <div class="person">
       <Avatar name={callee.name}/>
       <div><h4>{callee.name}</h4><PhoneLink phone={callee.phone}/></div>
     </div>
+    <LastTry tries={callee.tries}/>
     <div class="row">
       <button class="primary" aria-label="Reached {callee.name}" on.click={on.reach()}>
         <Icon name={icons.check}/>"Reached"
       </button>
+      <button
+        aria-label="No answer from {callee.name}"
+        on.click={await record_miss(notice_id, callee.id, callee.name, :no_answer)}
+      >
+        <Icon name={icons.phone_missed}/>"No answer"
+      </button>
+      <Menu aria-label="More for {callee.name}" class="ghost icon">
+        view label() { <Icon name={icons.ellipsis_vertical}/> }
+        <MenuItem on.click={await record_miss(notice_id, callee.id, callee.name, :left_message)}>
+          "Left a message"
+        </MenuItem>
+      </Menu>
     </div>
   </li>
+}
+
+pub fn record_miss(notice_id: Text, person_id: Text, name: Text, kind: MissKind) {
+  await Server.phoning.missed(notice_id, person_id, kind)
+  toasts.show("Thanks for trying. {name} will be tried again.")
 }
 
 pub view ReachedForm(notice_id: Str, person_id: Str, name: Str, on.close) {

@@ -2,7 +2,7 @@
 import icons { Icon }
 import locale
 import widgets/relative_time { RelativeTime }
-import ../../src/news { News }
+import ../../src/news { News, Try }
 
 pub view NewsText(news: News) {
   <div class="news-text">
@@ -44,6 +44,20 @@ view Deadline(at: Moment) {
     <Icon name={icons.alarm_clock}/>
     if at <= @now { "Overdue since {when(at)}" } else { "Needed by {when(at)}" }
   </p>
+}
+
+// Says how the latest try went, and how many there have been.
+pub view LastTry(tries: [Try]) {
+  last = tries.last() else return
+
+  <small class="last-try">
+    match last.kind {
+      :no_answer => "{last.caller} got no answer"
+      :left_message => "{last.caller} left a message"
+    }
+    " at {locale.moment_time(last.at)}"
+    if tries.size > 1 { " ({tries.size} tries so far)" }
+  </small>
 }
 
 pub fn when(at: Moment) -> Text {
