@@ -5,3 +5,6 @@ pub const max_calls = 3
 
 // How long it is before a caller who got no answer may be given the same person again.
 pub const redial_wait = 15m
+
+// How long a caller who has calls may record nothing, before those are handed on.
+pub const quiet_limit = 20m

@@ -47,6 +47,7 @@
 .calls .person { gap: .8rem; overflow-wrap: anywhere }
 .calls h4 { font-size: 1.05rem }
 .calls .phone { font-size: 1.35rem; font-weight: 600 }
+.record-by { font-size: .9rem }
 .last-try { display: block; color: var(--muted-foreground) }
 .calls .row { flex-wrap: nowrap; margin-top: auto }
 .calls .row > button:not(.icon) { flex: 1 }

@@ -23,6 +23,7 @@ pub data Card {
   phoned_by: Text?,
   help: Help,
   to_call: List<Callee>,
+  record_by: Moment?,
   earlier: List<Contact>,
   replies: List<ShownReply>,
 }
@@ -42,6 +43,7 @@ fn card_for(db: State, viewer: Viewer, notice_id: Str) -> Card {
     phoned_by: own.phoned.map(it => roll.name_of(db, it.caller_id)),
     help: own.help,
     to_call: to_call(db, viewer, notice_id),
+    record_by: db.record_by.get(viewer.id),
     earlier: earlier(db, viewer, notice_id),
     replies: replies.given_by(db, viewer, notice_id, viewer.id),
   }

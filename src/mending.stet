@@ -1,11 +1,12 @@
 // Shares out the calls. Mutations only record what has happened, such as that someone has heard or
 // has offered to help. `mend` then runs as part of every change, and puts the callers' lists right.
-import ../share/limits { max_calls }
+import ../share/limits { max_calls, quiet_limit }
 import ./state { Call, State }
 
 pub fn mend(edit db: State, now: Moment) {
   take_back_calls(edit db)
   give_out_calls(edit db, now)
+  time_callers(edit db, now)
 }
 
 // Takes people off a list once they no longer need the call, or their caller has stopped or has
@@ -24,6 +25,17 @@ fn give_out_calls(edit db: State, now: Moment) {
     caller_id = next_caller(db, notice_id, person_id) else continue
     db.calls.put(person_id, Call { notice_id, caller_id })
     db.asked.put((notice_id, caller_id, person_id), now)
+  }
+}
+
+// A caller's time runs only while they have someone to call.
+fn time_callers(edit db: State, now: Moment) {
+  for caller_id in db.record_by.all().keys() {
+    if outstanding(db, caller_id) == 0 { db.record_by.remove(caller_id) }
+  }
+
+  for call in db.calls.all().values() {
+    if not db.record_by.has(call.caller_id) { db.record_by.put(call.caller_id, now + quiet_limit) }
   }
 }
 

@@ -5,7 +5,7 @@ import ../share/limits { redial_wait }
 import ./access
 import ./replies
 import ./roll
-import ./state { Miss, Phoning, ReplyText, State }
+import ./state { Help, Miss, Phoning, Recipient, ReplyText, State }
 
 pub type MissKind = state.MissKind
 
@@ -27,6 +27,7 @@ export mutation reached(
   }
 
   forget_misses(edit db, person_id)
+  restart_time(edit db, caller.id)
   if reply is some(text) {
     replies.add(edit db, edit tx, notice_id, person_id, text, taken_by: caller.id)
   }
@@ -52,7 +53,11 @@ export mutation missed(
   db.recipients.put((notice_id, person_id), recipient)
   db.last_missed.put(person_id, caller.id)
   db.rests.put((person_id, caller.id), tx.now + redial_wait)
+  restart_time(edit db, caller.id)
 }
+
+// `mend` gives the caller a new time if they still have calls.
+fn restart_time(edit db: State, caller_id: Str) { db.record_by.remove(caller_id) }
 
 // Once someone has been in touch, any caller may be given them about other news.
 pub fn forget_misses(edit db: State, person_id: Str) {
@@ -60,13 +65,20 @@ pub fn forget_misses(edit db: State, person_id: Str) {
   _ = db.rests.remove_range(:under(person_id))
 }
 
-// Someone who has to stop can't make calls about another notice either, so this covers them all.
 export mutation hand_back(user: User, edit db: State) {
-  caller = access.viewer(db, user)
+  stand_down(edit db, access.viewer(db, user).id, :handed_back)
+}
+
+// Someone who has to stop can't make calls about another notice either, so this covers them all.
+pub fn stand_down(edit db: State, caller_id: Str, why: Help) {
+  require why is :handed_back | :went_quiet
+
   for notice_id in db.notices.all().keys() {
-    var recipient = db.recipients.get((notice_id, caller.id)) else continue
-    if recipient.help is not :offered { continue }
-    recipient.help = :handed_back
-    db.recipients.put((notice_id, caller.id), recipient)
+    recipient = db.recipients.get((notice_id, caller_id)) else continue
+    if recipient.help is :offered {
+      db.recipients.put((notice_id, caller_id), Recipient { ..recipient, help: why })
+    }
   }
+
+  db.record_by.remove(caller_id)
 }

@@ -27,7 +27,7 @@ pub fn add(edit router: backend.Router) {
   phoning.add_routes(edit router)
   reset.add_routes(edit router)
   backend.add_sign_out(edit router, database)
-  timers.start(edit router)
+  timers.add_to(edit router)
   router.background(() => account_mail.send_links(database))
 }
 

@@ -19,6 +19,7 @@ pub State is saved_state.Stored {
       notices,
       recipients,
       calls: _,
+      record_by: _,
       asked: _,
       last_missed: _,
       rests: _,

@@ -42,7 +42,7 @@ pub data Notice {
 }
 
 // Whether someone is making calls about a notice.
-pub type Help = not_offered | offered | handed_back
+pub type Help = not_offered | offered | handed_back | went_quiet
 
 pub data Phoning { caller_id: Text, at: Moment }
 
@@ -78,11 +78,16 @@ pub CallIndexes is store.Indexes<Text, Call> {
   fn add_keys(edit self, _person_id: Text, call: Call) { @caller.add(call.caller_id) }
 }
 
-// For a table whose rows are each the time at which a timer removes them.
-pub data TimerIndexes { ends: store.Due }
+pub data RestIndexes { ends: store.Due }
 
-pub TimerIndexes is store.Indexes<(Text, Text), Moment> {
-  fn add_keys(edit self, _key: (Text, Text), time: Moment) { @ends.add(time) }
+pub RestIndexes is store.Indexes<(Text, Text), Moment> {
+  fn add_keys(edit self, _key: (Text, Text), until: Moment) { @ends.add(until) }
+}
+
+pub data RecordByIndexes { due: store.Due }
+
+pub RecordByIndexes is store.Indexes<Text, Moment> {
+  fn add_keys(edit self, _caller_id: Text, time: Moment) { @due.add(time) }
 }
 
 // `taken_by` is the caller who wrote it down, unless it was made on the page.
@@ -101,6 +106,9 @@ pub type State {
   // By the person who is to be phoned, so nobody can be on two callers' lists.
   pub calls: store.Table<Text, Call, store.InMemory, CallIndexes> = store.Table(),
 
+  // When each caller who has calls will be taken to have gone quiet.
+  pub record_by: store.Table<Text, Moment, store.InMemory, RecordByIndexes> = store.Table(),
+
   // When each call was last given out, by notice, caller and person.
   pub asked: store.Table<(Text, Text, Text), Moment> = store.Table(),
 
@@ -109,7 +117,7 @@ pub type State {
   pub last_missed: store.Table<Text, Text> = store.Table(),
 
   // Until when a caller isn't to be given someone who didn't pick up, by person and caller.
-  pub rests: store.Table<(Text, Text), Moment, store.InMemory, TimerIndexes> = store.Table(),
+  pub rests: store.Table<(Text, Text), Moment, store.InMemory, RestIndexes> = store.Table(),
 
   // By notice, person and id.
   pub replies: store.Table<(Text, Text, Text), Private<Reply>> = store.Table(),

@@ -1,6 +1,7 @@
 // The people whom the viewer has been asked to phone about a notice.
 import avatar { Avatar }
 import icons { Icon }
+import locale
 import widgets/dialog { Dialog }
 import widgets/menus { Menu, MenuItem }
 import widgets/toasts
@@ -38,6 +39,11 @@ pub view CallList(card: Card) {
           />
         }
       </ul>
+      if card.record_by is some(time) and not card.to_call.is_empty() {
+        <p class="muted record-by">
+          "Read out the message, and record how each call went. If we don't hear from you by {locale.moment_time(time)}, we'll hand these on."
+        </p>
+      }
     </section>
   } else if not @is_complete {
     <Offer card={card}/>
@@ -71,6 +77,9 @@ view Offer(card: Card) {
     <div class="row">
       <p>
         if card.help is :handed_back { "You've handed your calls back. " }
+        if card.help is :went_quiet {
+          "We didn't hear from you for a while, so we handed your calls on. "
+        }
         "{@unheard.with_noun("person has", "people have")} yet to hear."
       </p>
       <button class="end" on.click={await Server.board.acknowledge(card.news.id, true)}>

@@ -1,0 +1,63 @@
+import test_tabs { css }
+import server/scenarios { kill, start, wait }
+import ./board { list_on }
+import ./main { play }
+import ./scenes { call_off_trip }
+
+with scenarios
+
+test "a caller who records nothing for 20 minutes has their calls handed on" with test_tabs {
+  play(() => {
+    trip = call_off_trip(["Ann", "Bo"], ["Pat", "Quin"])
+    for name in ["Ann", "Bo"] { trip.volunteer(name) }
+    expect trip.open_board("Ann").has_text(css(".record-by"), "9:20")
+    wait(19m)
+    expect trip.list_of("Ann") == ["Pat", "Quin"]
+    wait(61s)
+    expect trip.list_of("Bo") == ["Pat", "Quin"]
+
+    tab = trip.open_board("Ann")
+    expect list_on(tab).is_empty()
+    expect tab.has_text(css("article"), "We didn't hear from you for a while")
+    tab.click("I can make calls")
+    trip.miss("Bo", "Pat")
+    expect trip.list_of("Ann") == ["Pat"]
+  })
+}
+
+test "each call that's recorded starts the 20 minutes again" {
+  play(() => {
+    trip = call_off_trip(["Ann"], ["Pat", "Quin", "Rua"])
+    trip.volunteer("Ann")
+    wait(19m)
+    trip.reach("Ann", "Pat")
+    wait(19m)
+    trip.miss("Ann", "Quin")
+    wait(14m)
+    expect trip.list_of("Ann") == ["Rua"]
+    wait(7m)
+    expect trip.card("Ann").help is :went_quiet
+  })
+}
+
+test "a volunteer who has nobody to call isn't counted as quiet" {
+  play(() => {
+    trip = call_off_trip(["Ann", "Bo"], [])
+    trip.volunteer("Ann")
+    trip.acknowledge("Bo")
+    wait(1h)
+    expect trip.card("Ann").help is :offered
+  })
+}
+
+test "a limit that passes while the server is down is acted on once it's back" {
+  play(() => {
+    trip = call_off_trip(["Ann", "Bo"], ["Pat"])
+    for name in ["Ann", "Bo"] { trip.volunteer(name) }
+    kill()
+    wait(1h)
+    start([])
+    wait(5s)
+    expect trip.list_of("Ann").is_empty() and trip.list_of("Bo") == ["Pat"]
+  })
+}
