@@ -83,4 +83,4 @@ pub fn outstanding(db: State, caller_id: Str) -> Int {
   db.calls.count_by(it => it.caller, caller_id)
 }
 
-fn is_in_club(db: State, person_id: Str) -> Bool { db.people.get(person_id)?.has_left == false }
+pub fn is_in_club(db: State, person_id: Str) -> Bool { db.people.get(person_id)?.has_left == false }

@@ -7,6 +7,7 @@ import ./board
 import ./notices
 import ./people
 import ./phoning
+import ./progress
 import ./reset
 import ./state { database }
 import ./timers
@@ -25,6 +26,7 @@ pub fn add(edit router: backend.Router) {
   notices.add_routes(edit router)
   people.add_routes(edit router)
   phoning.add_routes(edit router)
+  progress.add_routes(edit router)
   reset.add_routes(edit router)
   backend.add_sign_out(edit router, database)
   timers.add_to(edit router)

@@ -5,6 +5,7 @@ import ./account_screen
 import ./board_screen
 import ./layout { Brand, Layout }
 import ./post_screen
+import ./progress_screen
 import ./reset_screens
 import ./roll_screen
 import ./sign_in { Welcome }

@@ -28,5 +28,5 @@ view BoardScreen() at "/" in Shell {
       <p>"When a trip changes, you'll see it here."</p>
     </div>
   }
-  for card in @cards key card.news.id { <NoticeCard card={card}/> }
+  for card in @cards key card.news.id { <NoticeCard card={card} is_leader={@is_leader}/> }
 }

@@ -7,11 +7,16 @@ import ./call_list { CallList }
 import ./layout { FormButtons }
 import ./news_parts { NewsText, Tally }
 
-pub view NoticeCard(card: Card) {
+pub view NoticeCard(card: Card, is_leader: Bool) {
   <article class="notice" class.unread={not card.has_acknowledged} aria-label={card.news.headline}>
     <div class="news">
       <NewsText news={card.news}/>
-      <aside><Tally news={card.news}/></aside>
+      <aside>
+        <Tally news={card.news}/>
+        if is_leader {
+          <a class="button" href="/notices/{card.news.id}">"See who has heard"</a>
+        }
+      </aside>
     </div>
     if card.has_acknowledged {
       <CallList card={card}/>

@@ -1,0 +1,108 @@
+// The people who haven't heard, whom a leader may phone in person.
+import fields
+import icons { Icon }
+import extra/data_table
+import widgets/menus { Menu, MenuItem }
+import ../../src/board { Contact }
+import ../../src/progress { Progress, Unreached }
+import ./call_list { ReachedForm, record_miss }
+import ./layout { PhoneLink }
+import ./news_parts { LastTry }
+
+// What the table sorts by.
+data Row { id: Text, name: Text, phone: Text, status: Text, tries: Int }
+
+Row is fields.Fields
+
+fn row_for(person: Unreached) -> Row {
+  Row {
+    id: person.id,
+    name: person.name,
+    phone: person.phone else "",
+    status: status_label(person),
+    tries: person.tries.size,
+  }
+}
+
+fn status_label(person: Unreached) -> Text {
+  match person.status {
+    :with_caller(caller) => "On {caller}'s list"
+    :with_other_notice(caller) => "{caller} has them for other news"
+    :waiting => if person.tries.is_empty() {
+      "Waiting for a caller"
+    } else {
+      "Waiting for another try"
+    }
+    :no_number => "Needs a number"
+    :left => "Has left the club"
+  }
+}
+
+pub view UnreachedTable(progress: Progress) {
+  live by_id = Map.of(progress.unreached, person => (copy person.id, copy person))
+  live columns = [
+    data_table.column("name", "Name"),
+    data_table.column("phone", "Phone", sortable: false),
+    data_table.column("status", "Where it stands"),
+    data_table.column("tries", "Tries"),
+    data_table.actions_column("Actions"),
+  ]
+  live table =
+    data_table.table(progress.unreached.map(row_for), row => row.id, @columns, default_sort: "name")
+  var reached: Contact? = none
+
+  <data_table.Table table={@table} label="Still to reach">
+    view cell(row, field) {
+      person = @by_id.get(row.id) else return
+      match field {
+        "name" => <strong>{row.name}</strong>
+        "phone" => <PhoneLink phone={person.phone}/>
+        "status" => <StatusBadge person={person}/>
+        "tries" => if person.tries.is_empty() {
+          <small class="muted">"None yet"</small>
+        } else {
+          <LastTry tries={person.tries}/>
+        }
+        else => if progress.may_phone {
+          <Actions
+            notice_id={progress.news.id}
+            person={person}
+            on.reach={@reached = Contact { id: row.id, name: row.name }}
+          />
+        }
+      }
+    }
+  </data_table.Table>
+  if @table.page_count > 1 { <data_table.Footer table={@table}/> }
+  if @reached is some(person) {
+    <ReachedForm
+      notice_id={progress.news.id}
+      person_id={person.id}
+      name={person.name}
+      on.close={@reached = none}
+    />
+  }
+}
+
+view StatusBadge(person: Unreached) {
+  live tone: Literal = match person.status {
+    :with_caller(_) => "success"
+    :waiting | :with_other_notice(_) => "warning"
+    else => "danger"
+  }
+
+  <span class="badge {@tone}">{status_label(person)}</span>
+}
+
+view Actions(notice_id: Text, person: Unreached, on.reach) {
+  <Menu aria-label="Actions for {person.name}" class="ghost icon">
+    view label() { <Icon name={icons.ellipsis}/> }
+    <MenuItem on.click={on.reach()}>"I reached them"</MenuItem>
+    <MenuItem on.click={await record_miss(notice_id, person.id, person.name, :no_answer)}>
+      "I got no answer"
+    </MenuItem>
+    <MenuItem on.click={await record_miss(notice_id, person.id, person.name, :left_message)}>
+      "I left a message"
+    </MenuItem>
+  </Menu>
+}

@@ -1,0 +1,91 @@
+// How far a notice has got, for the leaders.
+import server/backend { Staff }
+import ../share/phone { Phone }
+import ./access { Viewer }
+import ./mending
+import ./news { News, Try }
+import ./replies { ShownReply }
+import ./roll
+import ./state { Call, Help, Recipient, State }
+
+// Where things stand with someone who hasn't heard. A caller is given by name.
+pub type Status = with_caller(Text) | with_other_notice(Text) | waiting | no_number | left
+
+pub data Unreached { key id: Text, name: Text, phone: Phone?, status: Status, tries: List<Try> }
+
+// `phoned_by` is an id, and is none for someone who first read it on the page.
+pub data Heard { key id: Text, name: Text, at: Moment, phoned_by: Text? }
+
+pub data Caller { key id: Text, name: Text, help: Help, to_call: List<Text>, reached_count: Int }
+
+pub data Progress {
+  news: News,
+  author_id: Text,
+  may_phone: Bool,
+  unreached: List<Unreached> = [],
+  heard: List<Heard> = [],  // in the order that they heard
+  callers: List<Caller> = [],
+  replies: List<ShownReply> = [],  // newest first
+}
+
+export query of_notice(staff: Staff, db: State, id: Text) -> Progress {
+  viewer = access.leader(db, staff)
+  var progress = Progress {
+    news: news.describe(db, viewer, id),
+    author_id: access.notice(db, viewer, id).author_id,
+    may_phone: db.recipients.get((id, viewer.id))?.acknowledged_at is not none,
+  }
+
+  recipients = db.recipients.all().under(id).to_list()
+  for ((_, person_id), recipient) in recipients {
+    match heard(db, person_id, recipient) {
+      some(person) => progress.heard.push(person)
+      none => progress.unreached.push(unreached(db, viewer, id, person_id))
+    }
+
+    progress.replies.append(replies.given_by(db, viewer, id, person_id))
+  }
+
+  for ((_, person_id), recipient) in recipients {
+    if recipient.help is :not_offered { continue }
+    progress.callers.push(caller(db, progress, person_id, recipient.help))
+  }
+
+  progress.heard.sort_by(person => person.at)
+  progress.replies = progress.replies.sorted_by(reply => reply.id).reversed()
+  progress
+}
+
+fn heard(db: State, id: Str, recipient: Recipient) -> Heard? {
+  at = recipient.phoned?.at else try recipient.acknowledged_at
+  Heard { id, name: roll.name_of(db, id), at, phoned_by: recipient.phoned?.caller_id }
+}
+
+fn unreached(db: State, viewer: Viewer, notice_id: Str, id: Str) -> Unreached {
+  Unreached {
+    id,
+    name: roll.name_of(db, id),
+    phone: access.phone(db, viewer, id),
+    status: status(db, notice_id, id),
+    tries: news.tries(db, notice_id, id),
+  }
+}
+
+fn status(db: State, notice_id: Str, person_id: Str) -> Status {
+  if not mending.is_in_club(db, person_id) { return :left }
+  if not db.phones.has(person_id) { return :no_number }
+  call = db.calls.get(person_id) else return :waiting
+  name = roll.name_of(db, call.caller_id)
+  if call.notice_id == notice_id { :with_caller(name) } else { :with_other_notice(name) }
+}
+
+fn caller(db: State, progress: Progress, id: Str, help: Help) -> Caller {
+  on_list = some(Call { notice_id: progress.news.id, caller_id: id })
+  Caller {
+    id,
+    name: roll.name_of(db, id),
+    help: if help is :offered and not mending.is_in_club(db, id) { :handed_back } else { help },
+    to_call: progress.unreached.filter(it => db.calls.get(it.id) == on_list).map(it => it.name),
+    reached_count: progress.heard.count(person => person.phoned_by == id),
+  }
+}

@@ -1,0 +1,96 @@
+// Scenes on the screen where a leader follows a notice.
+import calls { Edit }
+import test_tabs { BrowserTab, css }
+import server/scenarios { becomes_true }
+import ./account { signed_in }
+import ./main { play }
+import ./notices { posting }
+import ./people { phone_of }
+import ./roll { Details, column }
+import ./scenes { Trip, call_off_trip }
+import ./phoning
+import ./board
+
+with scenarios, test_tabs
+
+pub fn open_progress(trip: Trip) -> BrowserTab { trip.lee.open_tab("/notices/{trip.notice_id}") }
+
+fn figures(tab: BrowserTab) -> List<Text> { tab.texts(css(".stats dd")) }
+
+test "the leader sees who remains unreached, and why" {
+  play(() => {
+    trip =
+      call_off_trip(["Ann", "Bo", "Cy", "Di", "Ed"], ["Pat", "Quin", "Rua", "Sam", "Tui", "Uma"])
+    for name in ["Bo", "Cy"] { trip.acknowledge(name) }
+    details = Details { name: "Di", phone: phone_of("Di") }
+    _ = trip.client("Di")
+      .send(Server.account.update(Edit.of(details, Details { name: "Di", phone: none })))
+    trip.volunteer("Ann")
+    trip.miss("Ann", "Pat")
+    for name in ["Quin", "Rua"] { trip.reach("Ann", name) }
+
+    tab = trip.open_board("Lee")
+    tab.click("See who has heard")
+    expect tab.texts(css(".tally")) == ["6 of 12 have heard"]
+    expect figures(tab) == ["4", "2", "3", "2", "1"]
+    expect column(tab, 1) == ["Di", "Ed", "Pat", "Sam", "Tui", "Uma"]
+    expect column(tab, 2)[..3] == ["No number", phone_of("Ed"), phone_of("Pat")]
+    expect column(tab, 3) == [
+      "Needs a number", "Waiting for a caller", "Waiting for another try", "On Ann's list",
+      "On Ann's list", "On Ann's list",
+    ]
+    expect column(tab, 4)[1] == "None yet" and column(tab, 4)[2].starts_with("Ann got no answer")
+  })
+}
+
+test "the leader is warned when nobody is calling, and can finish the job alone" {
+  play(() => {
+    trip = call_off_trip(["Ann"], ["Pat"])
+    trip.volunteer("Ann")
+    tab = open_progress(trip)
+    expect tab.count(css(".alert")) == 0
+    trip.client("Ann").send(Server.phoning.hand_back())
+    expect becomes_true(5s, () => tab.has_text(css("main"), "Nobody is making calls."))
+
+    for item in ["I got no answer", "I left a message"] {
+      tab.click("Actions for Pat")
+      tab.click(item)
+    }
+
+    expect column(tab, 4)[0].starts_with("Lee left a message")
+      and column(tab, 4)[0].ends_with("(2 tries so far)")
+    tab.click("Actions for Pat")
+    tab.click("I reached them")
+    tab.click("They've heard")
+    expect tab.texts(css(".alert")) == ["Everyone has heard. Ka pai!"]
+    expect figures(tab) == ["2", "1", "0", "0", "0"]
+  })
+}
+
+test "someone who is on a list for other news is shown as waiting" {
+  play(() => {
+    trip = call_off_trip(["Ann"], ["Pat"])
+    trip.volunteer("Ann")
+    id = trip.lee.send(Server.notices.post(:chosen([trip.id("Pat")]), posting("Hut is full")))
+    tab = trip.lee.open_tab("/notices/{id}")
+    expect column(tab, 3) == ["Ann has them for other news"]
+    expect figures(tab) == ["1", "0", "0", "1", "0"]
+  })
+}
+
+test "another leader has to acknowledge the news before they phone, and a member can't look" {
+  play(() => {
+    trip = call_off_trip(["Ann"], ["Pat"])
+    admin = signed_in("admin")
+    tab = admin.open_tab("/notices/{trip.notice_id}")
+    expect not tab.is_visible("Actions for Pat")
+    expect admin.send(Server.phoning.reached(trip.notice_id, trip.id("Pat"), none)) fails e
+      and e.kind is :forbidden
+    admin.send(Server.board.acknowledge(trip.notice_id, false))
+    expect becomes_true(5s, () => tab.is_visible("Actions for Pat"))
+
+    expect not trip.open_board("Ann").is_visible("See who has heard")
+    expect trip.client("Ann").send(Server.progress.of_notice(trip.notice_id)) fails e
+      and e.kind is :forbidden
+  })
+}
