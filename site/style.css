@@ -17,6 +17,8 @@
 
 /* A notice */
 .notice { overflow: hidden; border: 1px solid var(--border); border-radius: 1rem; background: var(--card) }
+.notice { display: block }
+.notice > *, .part > * { max-width: none; margin-block: 0 }
 .notice.unread { border-color: var(--marker); box-shadow: 0 0 0 3px color-mix(in srgb, var(--marker) 18%, transparent) }
 .news { display: flex; flex-wrap: wrap; gap: 1.25rem 3rem; padding: var(--inset) }
 .news > aside { display: grid; flex: 1 1 14rem; align-content: start; justify-items: start; gap: .6rem }
@@ -45,7 +47,7 @@
 .calls:empty { display: none }
 .calls > li { display: flex; flex-direction: column; gap: .8rem; margin: 0; padding: 1rem; border: 1px solid var(--border); border-radius: .75rem; background: var(--card) }
 .calls .person { gap: .8rem; overflow-wrap: anywhere }
-.calls h4 { font-size: 1.05rem }
+.calls h4 { margin: 0; font-size: 1.05rem }
 .calls .phone { font-size: 1.35rem; font-weight: 600 }
 .record-by { font-size: .9rem }
 .last-try { display: block; color: var(--muted-foreground) }
@@ -55,6 +57,12 @@
 .quiet-board { padding-block: 3rem min(26%, 16rem); border-radius: 1rem; background: url(/ranges.svg) bottom / 100% auto no-repeat }
 .posting { width: 100%; max-width: 42rem; margin-inline: auto }
 .posting textarea { min-height: 7rem }
+
+/* A notice's progress */
+.notice + .stats { margin-top: 1.75rem }
+.callers small, .replies small { white-space: normal }
+.phone-tree { max-height: 34rem }
+.phone-tree svg { color: var(--primary-text) }
 
 /* Signing in */
 .welcome {

@@ -1,7 +1,7 @@
 // Scenes on the screen where a leader follows a notice.
 import calls { Edit }
 import test_tabs { BrowserTab, css }
-import server/scenarios { becomes_true }
+import server/scenarios { becomes_true, wait }
 import ./account { signed_in }
 import ./main { play }
 import ./notices { posting }
@@ -92,5 +92,34 @@ test "another leader has to acknowledge the news before they phone, and a member
     expect not trip.open_board("Ann").is_visible("See who has heard")
     expect trip.client("Ann").send(Server.progress.of_notice(trip.notice_id)) fails e
       and e.kind is :forbidden
+  })
+}
+
+test "the leader sees each reply, what each caller is doing, and who told whom" {
+  play(() => {
+    trip = call_off_trip(["Ann", "Bo", "Cy"], ["Pat", "Quin", "Rua"])
+    trip.client("Ann").send(Server.board.acknowledge(trip.notice_id, true, "I have the van"))
+    trip.reach("Ann", "Pat")
+    trip.reach("Ann", "Bo")
+    trip.client("Ann").send(Server.phoning.hand_back())
+    wait(2m)
+    trip.volunteer("Bo")
+    trip.client("Bo").send(Server.phoning.reached(trip.notice_id, trip.id("Rua"), "Needs a lift"))
+
+    tab = open_progress(trip)
+    expect tab.texts(css(".replies p")) == ["Needs a lift", "I have the van"]
+    expect tab.texts(css(".replies small")).map(it => Text(it.cut(':').0))
+      == ["Rua, through Bo, 9", "Ann, 9"]
+    expect tab.texts(css(".callers strong")) == ["Bo", "Ann"]
+    expect tab.texts(css(".callers small")) == ["Ringing Cy and Quin", "Has stopped calling"]
+    expect tab.texts(css(".callers .badge")) == ["1 reached", "2 reached"]
+    for name, level in Map.of(
+      [("Lee", 1), ("Ann", 2), ("Pat", 3), ("Bo", 3), ("Rua", 4)],
+      it => it,
+    ) {
+      expect tab.attribute(css("[role=treeitem]", showing: name), "aria-level") == "{level}"
+    }
+
+    expect tab.count(css("[role=treeitem]")) == 5
   })
 }

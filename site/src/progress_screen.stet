@@ -3,6 +3,7 @@ import icons { Icon }
 import ../../src/progress { Progress }
 import ./layout { Shell }
 import ./news_parts { NewsText, Tally }
+import ./progress_panels { Callers, Replies, Tree }
 import ./unreached_table { UnreachedTable }
 
 view ProgressScreen(id: Text) at "/notices/{id}" in Shell {
@@ -24,6 +25,11 @@ view ProgressScreen(id: Text) at "/notices/{id}" in Shell {
       <UnreachedTable progress={@progress}/>
     </section>
   }
+  <div class="columns">
+    <Replies replies={@progress.replies}/>
+    <Callers callers={@progress.callers}/>
+    <Tree progress={@progress}/>
+  </div>
 }
 
 // Everyone is counted in exactly one of these.

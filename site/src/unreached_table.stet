@@ -10,7 +10,7 @@ import ./layout { PhoneLink }
 import ./news_parts { LastTry }
 
 // What the table sorts by.
-data Row { id: Text, name: Text, phone: Text, status: Text, tries: Int }
+data Row { id: Text, name: Text, phone: Text, status: Text, tries: Text }
 
 Row is fields.Fields
 
@@ -20,7 +20,7 @@ fn row_for(person: Unreached) -> Row {
     name: person.name,
     phone: person.phone else "",
     status: status_label(person),
-    tries: person.tries.size,
+    tries: person.tries.size.zero_pad(3),
   }
 }
 
@@ -86,7 +86,7 @@ pub view UnreachedTable(progress: Progress) {
 
 view StatusBadge(person: Unreached) {
   live tone: Literal = match person.status {
-    :with_caller(_) => "success"
+    :with_caller(_) => "hue-1"
     :waiting | :with_other_notice(_) => "warning"
     else => "danger"
   }
