@@ -24,6 +24,7 @@
 .news > aside { display: grid; flex: 1 1 14rem; align-content: start; justify-items: start; gap: .6rem }
 .news-text { flex: 999 1 24rem; min-width: 0; overflow-wrap: anywhere }
 .news-text h2 { margin-bottom: .25rem; font: 700 1.6rem/1.2 var(--font-heading) }
+.news-text .badge { margin-bottom: .6rem }
 .message { max-width: 44rem; margin-top: .9rem; font-size: 1.1rem; line-height: 1.55; white-space: pre-line }
 .part { display: grid; gap: 1rem; padding: 1.1rem var(--inset); border-top: 1px solid var(--border) }
 .part { background: color-mix(in srgb, var(--background) 70%, var(--card)) }

@@ -47,7 +47,7 @@ pub fn phone(db: State, viewer: Viewer, person_id: Str) -> Phone? {
 
 // ## Notices
 
-fn may_read(db: State, viewer: Viewer, notice_id: Str) -> Bool {
+pub fn may_read(db: State, viewer: Viewer, notice_id: Str) -> Bool {
   viewer.is_leader or db.recipients.has((notice_id, viewer.id))
 }
 
@@ -56,9 +56,15 @@ pub fn notice(db: State, viewer: Viewer, id: Str) -> Notice {
   fail calls.not_found("There's no such notice.")
 }
 
-// The notices that the viewer may read, oldest first.
-pub fn notice_ids(db: State, viewer: Viewer) -> List<Text> {
-  db.notices.all().keys().filter(id => may_read(db, viewer, id))
+// For anything that would change a notice, or someone's part in it.
+pub fn open_notice(db: State, viewer: Viewer, id: Str) -> Notice {
+  found = notice(db, viewer, id)
+  if found.closed_at is none { return found }
+  if db.notices.count_by(it => it.updates, id) > 0 {
+    fail calls.invalid("That news has changed. Please read the update on the board.")
+  }
+
+  fail calls.invalid("A leader has closed that notice.")
 }
 
 // Returns none if the viewer may not read it.
@@ -73,7 +79,7 @@ pub fn reply(viewer: Viewer, stored: Private<Reply>) -> Reply? {
 
 // A caller may still record a call that has since been handed on, as when the person rings back.
 pub fn person_to_phone(db: State, viewer: Viewer, notice_id: Str, person_id: Str) -> Recipient {
-  _ = notice(db, viewer, notice_id)
+  _ = open_notice(db, viewer, notice_id)
   if db.recipients.get((notice_id, viewer.id))?.acknowledged_at is none {
     fail calls.forbidden("Acknowledge the news yourself before you pass it on.")
   }

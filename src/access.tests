@@ -50,7 +50,8 @@ fn set_up_users(name: Str) -> Customer {
   first_session.send(Server.account.change_password("a-password", "a-password"))
   (user, callee_id) = (signed_in(name), phone_only(admin, "callee-{name}"))
   audience: Audience = :chosen([user_id, leaver_id, callee_id])
-  notice_id = admin.send(Server.notices.post(audience, posting("News for {name}")))
+  old_id = admin.send(Server.notices.post(audience, posting("Old news for {name}")))
+  notice_id = admin.send(Server.notices.post_update(old_id, posting("News for {name}")))
   user.send(Server.board.acknowledge(notice_id, true, ReplyText.of("Thanks from {name}")))
   user.send(Server.phoning.missed(notice_id, callee_id, :no_answer))
   user.send(Server.phoning.reached(notice_id, callee_id, ReplyText.of("Told by {name}")))

@@ -31,7 +31,9 @@ pub data Card {
 // Gives what the viewer has yet to acknowledge first, and otherwise the newest first.
 export query cards(user: User, db: State) -> List<Card> {
   viewer = access.viewer(db, user)
-  found = access.notice_ids(db, viewer).map(id => card_for(db, viewer, id))
+  found = db.open_notice_ids()
+    .filter(id => access.may_read(db, viewer, id))
+    .map(id => card_for(db, viewer, id))
   found.reversed().sorted_by(card => card.has_acknowledged)
 }
 
@@ -70,6 +72,23 @@ fn earlier(db: State, viewer: Viewer, notice_id: Str) -> List<Contact> {
   })
 }
 
+// `next` is what to pass as `before` for the following page, if there is one.
+pub data PastPage { notices: List<News>, next: Text? }
+
+const page_size = 20
+
+export query past(user: User, db: State, before: Text?) -> PastPage {
+  viewer = access.viewer(db, user)
+  var ids = db.notices.all_with_key(it => it.is_open, false).reversed().keys()
+  ids.retain(id => access.may_read(db, viewer, id) and (before is none or id < (before else "")))
+  has_more = ids.size > page_size
+  ids.truncate(page_size)
+  PastPage {
+    notices: ids.map(id => news.describe(db, viewer, id)),
+    next: if has_more { copy ids.last() } else { none },
+  }
+}
+
 // This is also how someone offers to help later on. It never withdraws an offer, which may have
 // been made since on another device. A leader can acknowledge a notice that wasn't sent to them,
 // which adds them to it.
@@ -82,7 +101,7 @@ export mutation acknowledge(
   reply: ReplyText? = none,
 ) {
   viewer = access.viewer(db, user)
-  _ = access.notice(db, viewer, notice_id)
+  _ = access.open_notice(db, viewer, notice_id)
   own = db.recipients.get((notice_id, viewer.id)) else Recipient {}
   db.recipients.put((notice_id, viewer.id), Recipient {
     ..own,

@@ -41,7 +41,7 @@ fn time_callers(edit db: State, now: Moment) {
 
 // Everyone who needs a call, as a notice and a person, with the most pressing first.
 fn queue(db: State) -> List<(Text, Text)> {
-  var unheard = db.recipients.all().keys()
+  var unheard = db.open_notice_ids().flat_map(id => db.recipients.all().under(id).keys())
   unheard.retain(((notice_id, person_id)) => needs_call(db, notice_id, person_id))
   unheard.sorted_by(((notice_id, person_id)) => place_in_queue(db, notice_id, person_id))
 }
@@ -72,7 +72,8 @@ fn may_call(db: State, notice_id: Str, caller_id: Str, person_id: Str) -> Bool {
 
 pub fn needs_call(db: State, notice_id: Str, person_id: Str) -> Bool {
   recipient = db.recipients.get((notice_id, person_id)) else return false
-  not recipient.has_heard() and is_in_club(db, person_id) and db.phones.has(person_id)
+  is_open = db.notices.get(notice_id) is some(notice) and notice.closed_at is none
+  is_open and not recipient.has_heard() and is_in_club(db, person_id) and db.phones.has(person_id)
 }
 
 pub fn is_volunteer(db: State, notice_id: Str, person_id: Str) -> Bool {

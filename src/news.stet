@@ -10,6 +10,9 @@ pub data News {
   author: Text,
   posted_at: Moment,
   needed_by: Moment?,
+  closed_at: Moment?,
+  is_update: Bool,
+  has_update: Bool,
   recipient_count: Int,
   heard_count: Int,
 }
@@ -24,6 +27,9 @@ pub fn describe(db: State, viewer: Viewer, id: Str) -> News {
     author: roll.name_of(db, notice.author_id),
     posted_at: notice.posted_at,
     needed_by: notice.needed_by,
+    closed_at: notice.closed_at,
+    is_update: notice.updates is not none,
+    has_update: db.notices.count_by(it => it.updates, id) > 0,
     recipient_count: recipients.size,
     heard_count: recipients.count(recipient => recipient.has_heard()),
   }

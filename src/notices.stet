@@ -1,7 +1,8 @@
 // What a leader does to a notice.
-import calls
+import calls { Seen }
 import server/backend { Staff, Tx }
 import ./access
+import ./mending
 import ./state { Headline, Message, Notice, Recipient, State }
 
 pub data Posting {
@@ -14,7 +15,7 @@ pub data Posting {
 // `everyone` is whoever is in the club when the notice is posted.
 pub type Audience = everyone | chosen(List<Text>)
 
-// Returns the new notice's id. Its author counts as having acknowledged it.
+// Returns the new notice's id.
 export mutation post(
   _: Staff,
   edit db: State,
@@ -22,13 +23,59 @@ export mutation post(
   audience: Audience,
   posting: Posting,
 ) -> Text {
+  person_ids = members_in(db, audience)
+  publish(edit db, edit tx, person_ids, posting)
+}
+
+// People have acknowledged a notice's words, so those are never edited. An update closes the notice
+// instead, which stops its calls, and everyone on it has to hear afresh.
+export mutation post_update(
+  staff: Staff,
+  edit db: State,
+  edit tx: Tx,
+  id: Text,
+  posting: Posting,
+) -> Text {
+  earlier = access.open_notice(db, access.leader(db, staff), id)
+  db.notices.put(id, Notice { ..earlier, closed_at: tx.now })
+  var person_ids = db.recipients.all().under(id).keys().map(key => key.1)
+  person_ids.retain(person_id => mending.is_in_club(db, person_id))
+  publish(edit db, edit tx, person_ids, posting, updates: id)
+}
+
+export mutation add_people(staff: Staff, edit db: State, id: Text, person_ids: List<Text>) {
+  _ = access.open_notice(db, access.leader(db, staff), id)
+  if person_ids.is_empty() { fail calls.invalid("Choose who to add.") }
+  chosen = members_in(db, :chosen(person_ids))
+  add_recipients(edit db, id, chosen)
+}
+
+// What a leader saw when they chose to close a notice. If people have been added since, they're
+// asked to look again.
+pub data Closing { key id: Text, recipient_count: Int }
+
+export mutation close(staff: Staff, edit db: State, edit tx: Tx, seen: Seen<Closing>) {
+  id = seen.value.id
+  notice = access.open_notice(db, access.leader(db, staff), id)
+  seen.check_unchanged(Closing { id, recipient_count: db.recipients.count_under(id) })
+  db.notices.put(id, Notice { ..notice, closed_at: tx.now })
+}
+
+// The author counts as having acknowledged their own notice.
+fn publish(
+  edit db: State,
+  edit tx: Tx,
+  person_ids: [Text],
+  posting: Posting,
+  updates: Text? = none,
+) -> Text {
   author = access.acting(db, tx)
   Posting { headline, message, needed_by, can_call } = posting
   if needed_by is some(deadline) and deadline <= tx.now {
     fail calls.invalid("That time has already passed.", field: "needed_by")
   }
 
-  others = members_in(db, audience).filter(id => id != author.id)
+  others = person_ids.filter(id => id != author.id)
   if others.is_empty() {
     fail calls.invalid("There's nobody but you to tell. Add some people first.")
   }
@@ -40,6 +87,7 @@ export mutation post(
     needed_by,
     author_id: author.id,
     posted_at: tx.now,
+    updates,
   })
 
   db.recipients.insert((id, author.id), Recipient {

@@ -4,6 +4,9 @@ import ./account { joined, signed_in }
 import ./board
 import ./main { play }
 import ./people { invited, phone_only }
+import ./progress { open_progress }
+import ./roll { column }
+import ./scenes { call_off_trip }
 
 with scenarios
 
@@ -94,5 +97,88 @@ test "only a leader can post, and only to people who are in the club" {
     admin.send(Server.people.set_left(ann_id, true))
     expect admin.send(Server.notices.post(:chosen([ann_id]), posting("Off"))) fails e
       and e.message == "Ann has left the club."
+  })
+}
+
+test "closing a notice stops its calls, and keeps the record of who never heard" with test_tabs {
+  play(() => {
+    trip = call_off_trip(["Ann", "Bo"], ["Pat"])
+    trip.volunteer("Ann")
+    tab = open_progress(trip)
+    tab.click("Close this notice")
+    expect tab.is_visible("2 people haven't heard, and nobody will be asked to phone them.")
+    tab.click("Close it")
+    expect tab.is_visible("Never reached") and column(tab, 1) == ["Bo", "Pat"]
+    expect not tab.is_visible("Actions for Pat") and not tab.is_visible("Add people")
+
+    closed = "A leader has closed that notice."
+    expect trip.reach("Ann", "Pat") fails e and e.message == closed
+    expect trip.volunteer("Bo") fails e and e.message == closed
+    expect trip.lee.send(Server.notices.add_people(trip.notice_id, [trip.id("Bo")])) fails e
+      and e.message == closed
+
+    anns = trip.open_board("Ann")
+    expect anns.is_visible("No news is good news")
+    anns.click("Past")
+    expect anns.texts(css("article h2")) == ["Trip is off"]
+    expect anns.texts(css(".tally")) == ["2 of 4 have heard"]
+    expect joined("Cy").send(Server.board.past(none)).notices.is_empty()
+  })
+}
+
+test "an update has to be heard afresh, and the old news can't be passed on" with test_tabs {
+  play(() => {
+    trip = call_off_trip(["Ann"], ["Pat", "Quin"])
+    _ = joined("Outsider")
+    trip.volunteer("Ann")
+    trip.reach("Ann", "Pat")
+    tab = open_progress(trip)
+    tab.click("Post an update")
+    expect tab.value("Message") == "The river is up."
+    tab.type("Headline", "Trip is back on")
+    tab.click("Post it")
+    expect tab.texts(css("article h2")) == ["Trip is back on"]
+    expect tab.texts(css(".tally")) == ["1 of 4 have heard"]
+    expect tab.texts(css(".calls h4")) == ["Ann", "Pat", "Quin"]
+
+    changed = "That news has changed. Please read the update on the board."
+    expect trip.reach("Ann", "Quin") fails e and e.message == changed
+    expect trip.lee.send(Server.notices.post_update(trip.notice_id, posting("Again"))) fails e
+      and e.message == changed
+  })
+}
+
+test "someone who is added later is phoned, and stops a closing that overlooked them"
+    with test_tabs {
+  play(() => {
+    trip = call_off_trip(["Ann"], [])
+    _ = phone_only(trip.lee, "Pat")
+    trip.volunteer("Ann")
+    tab = open_progress(trip)
+    tab.click("Add people")
+    tab.type("People to add", "pa")
+    tab.click(role(:option, "Pat"))
+    tab.click("Add them")
+    expect trip.list_of("Ann") == ["Pat"]
+
+    trip.lee.send(Server.notices.add_people(trip.notice_id, [trip.id("Ann")]))
+    expect trip.card("Ann").has_acknowledged
+    seen = Seen.of(Closing { id: trip.notice_id, recipient_count: 2 })
+    expect trip.lee.send(Server.notices.close(seen)) fails e and e.message.contains("changed")
+  })
+}
+
+test "the second page of past notices starts where the first one ends" {
+  play(() => {
+    (admin, ann) = (signed_in("admin"), joined("Ann"))
+    var id = admin.send(Server.notices.post(:everyone, posting("1")))
+    for number in 2..=23 {
+      id = admin.send(Server.notices.post_update(id, posting("{number}")))
+    }
+
+    first = ann.send(Server.board.past(none))
+    expect first.notices.size == 20 and first.notices[0].headline == "22"
+    second = ann.send(Server.board.past(first.next))
+    expect second.notices.map(it => it.headline) == ["2", "1"] and second.next is none
   })
 }

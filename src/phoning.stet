@@ -73,7 +73,7 @@ export mutation hand_back(user: User, edit db: State) {
 pub fn stand_down(edit db: State, caller_id: Str, why: Help) {
   require why is :handed_back | :went_quiet
 
-  for notice_id in db.notices.all().keys() {
+  for notice_id in db.open_notice_ids() {
     recipient = db.recipients.get((notice_id, caller_id)) else continue
     if recipient.help is :offered {
       db.recipients.put((notice_id, caller_id), Recipient { ..recipient, help: why })

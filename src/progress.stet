@@ -9,7 +9,7 @@ import ./roll
 import ./state { Call, Help, Recipient, State }
 
 // Where things stand with someone who hasn't heard. A caller is given by name.
-pub type Status = with_caller(Text) | with_other_notice(Text) | waiting | no_number | left
+pub type Status = with_caller(Text) | with_other_notice(Text) | waiting | no_number | left | closed
 
 pub data Unreached { key id: Text, name: Text, phone: Phone?, status: Status, tries: List<Try> }
 
@@ -30,10 +30,12 @@ pub data Progress {
 
 export query of_notice(staff: Staff, db: State, id: Text) -> Progress {
   viewer = access.leader(db, staff)
+  notice = access.notice(db, viewer, id)
   var progress = Progress {
     news: news.describe(db, viewer, id),
-    author_id: access.notice(db, viewer, id).author_id,
-    may_phone: db.recipients.get((id, viewer.id))?.acknowledged_at is not none,
+    author_id: notice.author_id,
+    may_phone: notice.closed_at is none
+      and db.recipients.get((id, viewer.id))?.acknowledged_at is not none,
   }
 
   recipients = db.recipients.all().under(id).to_list()
@@ -72,6 +74,7 @@ fn unreached(db: State, viewer: Viewer, notice_id: Str, id: Str) -> Unreached {
 }
 
 fn status(db: State, notice_id: Str, person_id: Str) -> Status {
+  if db.notices.get(notice_id)?.closed_at is not none { return :closed }
   if not mending.is_in_club(db, person_id) { return :left }
   if not db.phones.has(person_id) { return :no_number }
   call = db.calls.get(person_id) else return :waiting

@@ -46,10 +46,14 @@ pub State is saved_state.Stored {
     proved require kept_people
 
     by_leader = notices.all_changes(before.notices, (_, _, _) => is_leader)
-    kept_by_leader = tx.keeps_rule("only a leader posts a notice", by_leader)
+    kept_by_leader = tx.keeps_rule("only a leader posts or closes a notice", by_leader)
     proved require kept_by_leader
 
-    same_words = notices.all_old_rows(before.notices, _ => false)
+    same_words = notices.all_changes(before.notices, (_, was, now) => {
+      earlier = was else return true
+      now is some(later) and later == Notice { ..earlier, closed_at: later.closed_at }
+    })
+
     kept_words = tx.keeps_rule("a notice's words never change", same_words)
     proved require kept_words
 
@@ -85,6 +89,7 @@ pub State is saved_state.Stored {
   fn invariants(before: State, after: State, edit checks: saved_state.Checks) {
     checks.guard_rule("nobody has more than three people to call", after.lists_are_short(before))
     checks.guard_rule("nobody is on a list for news that they've heard", after.lists_are_needed())
+    checks.guard_rule("nobody is on a list for a notice that's closed", after.lists_are_current())
     checks.guard_rule("only an informed volunteer has calls", after.callers_are_willing())
   }
 }
@@ -116,6 +121,10 @@ fn State.lists_are_needed(self) -> Bool {
     person = @recipients.get((call.notice_id, person_id)) else return false
     person.acknowledged_at is none and person.phoned is none
   })
+}
+
+fn State.lists_are_current(self) -> Bool {
+  @all_calls((_, call) => @notices.get(call.notice_id) is some(notice) and notice.closed_at is none)
 }
 
 fn State.callers_are_willing(self) -> Bool {

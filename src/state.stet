@@ -39,6 +39,17 @@ pub data Notice {
   author_id: Text,
   posted_at: Moment,
   needed_by: Moment? = none,
+  closed_at: Moment? = none,
+  updates: Text? = none,  // the id of the notice that this took the place of
+}
+
+pub data NoticeIndexes { is_open: store.Index<Bool>, updates: store.Index<Text> }
+
+pub NoticeIndexes is store.Indexes<Text, Notice> {
+  fn add_keys(edit self, _id: Text, notice: Notice) {
+    @is_open.add(notice.closed_at is none)
+    if notice.updates is some(earlier_id) { @updates.add_unique(earlier_id) }
+  }
 }
 
 // Whether someone is making calls about a notice.
@@ -97,7 +108,7 @@ pub data Reply { text: ReplyText, at: Moment, taken_by: Text? }
 pub type State {
   pub people: store.Table<Text, Person, store.InMemory, PersonIndexes> = store.Table(),  // by id
   pub phones: store.Table<Text, Private<Phone>> = store.Table(),  // by person
-  pub notices: store.Table<Text, Notice> = store.Table(),  // by id, so the oldest is first
+  pub notices: store.Table<Text, Notice, store.InMemory, NoticeIndexes> = store.Table(),  // by id
 
   // By notice and person.
   pub recipients: store.Table<(Text, Text), Recipient, store.InMemory, RecipientIndexes> =
@@ -124,6 +135,11 @@ pub type State {
 }
 
 pub State is store.Tables
+
+// Gives the oldest first.
+pub fn State.open_notice_ids(self) -> List<Text> {
+  @notices.all_with_key(it => it.is_open, true).keys()
+}
 
 pub const database = saved_state.Database<State>.new()
 

@@ -51,9 +51,15 @@ test "only a leader says who has left, and nobody is removed from the roll" {
   expect broken_by("lee", db => db.people.remove("ann")) == "nobody is removed from the roll"
 }
 
-test "only a leader posts a notice, and its words never change" {
+test "only a leader posts or closes a notice, and its words never change" {
   expect broken_by("lee", db => db.notices.put("more", notice)) == ""
-  expect broken_by("ann", db => db.notices.put("more", notice)) == "only a leader posts a notice"
+  expect broken_by("ann", db => db.notices.put("more", notice))
+    == "only a leader posts or closes a notice"
+
+  closed = Notice { ..notice, closed_at: Moment.epoch() }
+  expect broken_by("lee", db => db.notices.put("news", closed)) == ""
+  expect broken_by("ann", db => db.notices.put("news", closed))
+    == "only a leader posts or closes a notice"
 
   reworded = Notice { ..notice, message: "The river is down." }
   expect broken_by("lee", db => db.notices.put("news", reworded)) == "a notice's words never change"
@@ -104,4 +110,11 @@ test "a list has up to three people who haven't heard, and belongs to a voluntee
   expect not with_calls("ann", ["bo", each("di", "stranger")]).lists_are_needed()
   expect with_calls("ann", ["bo"]).callers_are_willing()
   expect not with_calls(each("cy", "di"), ["bo"]).callers_are_willing()
+}
+
+test "nobody is on a list for a notice that's closed" {
+  var db = with_calls("ann", ["bo"])
+  expect db.lists_are_current()
+  db.notices.put("news", Notice { ..notice, closed_at: Moment.epoch() })
+  expect not db.lists_are_current()
 }

@@ -4,6 +4,7 @@ import site
 import ./account_screen
 import ./board_screen
 import ./layout { Brand, Layout }
+import ./past_screen
 import ./post_screen
 import ./progress_screen
 import ./reset_screens

@@ -33,6 +33,9 @@ pub view Shell(children: view()) in Layout {
         <a href="/" aria-current={if @section == "" { "page" }}>
           <Icon name={icons.megaphone}/>"Board"
         </a>
+        <a href="/past" aria-current={if @section == "past" { "page" }}>
+          <Icon name={icons.archive}/>"Past"
+        </a>
         if @me.role is not :member {
           <a href="/roll" aria-current={if @section == "roll" { "page" }}>
             <Icon name={icons.users}/>"Roll"

@@ -6,6 +6,13 @@ import ../../src/news { News, Try }
 
 pub view NewsText(news: News) {
   <div class="news-text">
+    if news.closed_at is some(time) {
+      <span class="badge">
+        if news.has_update { "Replaced by an update" } else { "Closed" } " at {when(time)}"
+      </span>
+    } else if news.is_update {
+      <span class="badge warning">"Update: this replaces earlier news"</span>
+    }
     <h2>{news.headline}</h2>
     <p class="muted">"From {news.author}, " <RelativeTime at={news.posted_at} is_past={true}/></p>
     <p class="message">{news.message}</p>
@@ -27,7 +34,9 @@ pub view Tally(news: News) {
   <div class="markers" aria-hidden="true">
     for i in 0..news.recipient_count { <span class.heard={i < news.heard_count}></span> }
   </div>
-  if news.needed_by is some(deadline) and not @is_complete { <Deadline at={deadline}/> }
+  if news.needed_by is some(deadline) and not @is_complete and news.closed_at is none {
+    <Deadline at={deadline}/>
+  }
 }
 
 view Deadline(at: Moment) {

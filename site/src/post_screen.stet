@@ -1,8 +1,9 @@
-// Where a leader writes a notice, and says who needs to hear it.
+// Where a leader writes a notice, or an update that takes the place of one.
 import router
 import widgets/combobox { Option }
 import ../../src/notices { Audience }
 import ../../src/people
+import ../../src/progress
 import ./layout { Field, FormButtons, Shell }
 import ./people_picker { PeoplePicker }
 
@@ -30,31 +31,63 @@ view PostScreen() at "/notices/new" in Shell {
     }
   >
     <h1>"Post news"</h1>
-    <Field
-      label="Headline"
-      name="headline"
-      placeholder="Saturday's trip is off"
-      required
-      autocomplete="off"
-    />
-    <div>
-      <label>"Message" <textarea name="message" rows="5" required></textarea></label>
-      <small class="muted">
-        "Callers will read this out, so say what has changed and what people should do."
-      </small>
-    </div>
-    <label>
-      "Who needs to hear?"
-      <select value={edit @who}>
-        <option value="everyone">"The whole club ({@members.size})"</option>
-        <option value="chosen">"Just the people on the trip"</option>
-      </select>
-    </label>
-    if @who is :chosen {
-      <PeoplePicker label="People on the trip" people={@members} chosen={edit @chosen}/>
-    }
-    <Field label="Everyone needs to know by (optional)" name="needed_by" type="datetime-local"/>
-    <label><input type="checkbox" name="can_call" checked/> "I'll make calls too"</label>
+    <PostingFields>
+      <label>
+        "Who needs to hear?"
+        <select value={edit @who}>
+          <option value="everyone">"The whole club ({@members.size})"</option>
+          <option value="chosen">"Just the people on the trip"</option>
+        </select>
+      </label>
+      if @who is :chosen {
+        <PeoplePicker label="People on the trip" people={@members} chosen={edit @chosen}/>
+      }
+    </PostingFields>
     <FormButtons submit="Post it" on.cancel={router.push("/")}/>
   </form>
+}
+
+view UpdateScreen(id: Text) at "/notices/{id}/update" in Shell {
+  live earlier = await Server.progress.of_notice(id)
+
+  <title>"Post an update"</title>
+
+  // allow(unchecked-edit): this adds a notice, and is refused if the earlier one has been closed.
+  <form
+    class="card posting"
+    on.submit={
+      _ = await Server.notices.post_update(id, form)
+      router.push("/")
+    }
+  >
+    <h1>"Post an update"</h1>
+    <p class="muted">
+      "This closes “{@earlier.news.headline}” and goes to the same people, who will all need to hear it afresh. Some may have missed the first, so give the whole story."
+    </p>
+    <PostingFields
+      headline={@earlier.news.headline}
+      message={@earlier.news.message}
+    ></PostingFields>
+    <FormButtons submit="Post it" on.cancel={router.push("/notices/{id}")}/>
+  </form>
+}
+
+view PostingFields(headline: Str = "", message: Str = "", children: view()) {
+  <Field
+    label="Headline"
+    name="headline"
+    value={headline}
+    placeholder="Saturday's trip is off"
+    required
+    autocomplete="off"
+  />
+  <div>
+    <label>"Message" <textarea name="message" value={message} rows="5" required></textarea></label>
+    <small class="muted">
+      "Callers will read this out, so say what has changed and what people should do."
+    </small>
+  </div>
+  children()
+  <Field label="Everyone needs to know by (optional)" name="needed_by" type="datetime-local"/>
+  <label><input type="checkbox" name="can_call" checked/> "I'll make calls too"</label>
 }

@@ -3,6 +3,7 @@ import icons { Icon }
 import ../../src/progress { Progress }
 import ./layout { Shell }
 import ./news_parts { NewsText, Tally }
+import ./notice_actions { NoticeActions }
 import ./progress_panels { Callers, Replies, Tree }
 import ./unreached_table { UnreachedTable }
 
@@ -16,12 +17,15 @@ view ProgressScreen(id: Text) at "/notices/{id}" in Shell {
       <NewsText news={@progress.news}/>
       <aside><Tally news={@progress.news}/></aside>
     </div>
+    if @progress.news.closed_at is none { <NoticeActions progress={@progress}/> }
   </article>
   <Figures progress={@progress}/>
   <Advice progress={@progress}/>
   if not @progress.unreached.is_empty() {
     <section class="stack">
-      <h2>"Still to reach"</h2>
+      <h2>
+        if @progress.news.closed_at is none { "Still to reach" } else { "Never reached" }
+      </h2>
       <UnreachedTable progress={@progress}/>
     </section>
   }
@@ -52,7 +56,7 @@ view Figures(progress: Progress) {
 view Advice(progress: Progress) {
   if progress.unreached.is_empty() {
     <p class="alert success"><Icon name={icons.circle_check}/>"Everyone has heard. Ka pai!"</p>
-  } else if not progress.may_phone {
+  } else if not progress.may_phone and progress.news.closed_at is none {
     <p class="alert">
       <span>
         "To phone people yourself, first " <a href="/">"acknowledge this on the board"</a> "."

@@ -35,6 +35,7 @@ fn status_label(person: Unreached) -> Text {
     }
     :no_number => "Needs a number"
     :left => "Has left the club"
+    :closed => "Not reached"
   }
 }
 

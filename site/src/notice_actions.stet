@@ -1,0 +1,75 @@
+// What a leader can do to a notice that's open.
+import calls
+import icons { Icon }
+import widgets/combobox { Option }
+import widgets/dialog { Dialog }
+import ../../src/notices { Closing }
+import ../../src/people
+import ../../src/progress { Progress }
+import ./layout { FormButtons }
+import ./people_picker { PeoplePicker }
+
+pub view NoticeActions(progress: Progress) {
+  live closing = Closing { id: progress.news.id, recipient_count: progress.news.recipient_count }
+  live decision = calls.deciding_on(@closing)
+  var is_adding = false
+
+  <div class="part">
+    <div class="row">
+      <button on.click={@is_adding = true}><Icon name={icons.user_plus}/>"Add people"</button>
+      <a class="button" href="/notices/{progress.news.id}/update">
+        <Icon name={icons.pencil}/>"Post an update"
+      </a>
+      <button
+        class="end"
+        class.primary={progress.unreached.is_empty()}
+        on.click={
+          if await confirm_closing(progress.unreached.size) {
+            await Server.notices.close(@decision.seen)
+          }
+        }
+      >
+        <Icon name={icons.archive}/>"Close this notice"
+      </button>
+    </div>
+  </div>
+  if @is_adding {
+    <AddPeopleForm progress={progress} on.close={@is_adding = false}/>
+  }
+}
+
+fn confirm_closing(unreached: Int) -> Bool {
+  detail = if unreached == 0 {
+    "It will move to the past notices."
+  } else {
+    "{unreached.with_noun("person hasn't", "people haven't")} heard, and nobody will be asked to phone them."
+  }
+
+  await dialog.confirm(
+    "Close this notice?",
+    detail: detail,
+    accept: "Close it",
+    is_destructive: unreached > 0,
+  )
+}
+
+view AddPeopleForm(progress: Progress, on.close) {
+  live everyone = Server.people.list()
+  live included = Set.of(progress.heard.map(it => it.id) + progress.unreached.map(it => it.id))
+  live others =
+    (@everyone else []).filter(it => it.standing is not :left and not @included.has(it.id))
+  var chosen = List<Option>()
+
+  <Dialog aria-label="Add people" on.close={on.close()}>
+    <form
+      on.submit={
+        await Server.notices.add_people(progress.news.id, @chosen.map(it => it.value))
+        on.close()
+      }
+    >
+      <h2>"Who else needs to hear?"</h2>
+      <PeoplePicker label="People to add" people={@others} chosen={edit @chosen}/>
+      <FormButtons submit="Add them" on.cancel={on.close()}/>
+    </form>
+  </Dialog>
+}
