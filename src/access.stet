@@ -88,6 +88,22 @@ pub fn person_to_phone(db: State, viewer: Viewer, notice_id: Str, person_id: Str
     fail calls.forbidden("That person isn't on your list.")
   }
 
+  recipient(db, viewer, notice_id, person_id)
+}
+
+pub fn call_to_take_back(db: State, viewer: Viewer, notice_id: Str, person_id: Str) -> Recipient {
+  _ = open_notice(db, viewer, notice_id)
+  caller_id = db.recipients.get((notice_id, person_id))?.phoned?.caller_id
+  if not viewer.is_leader and caller_id != viewer.id {
+    fail calls.forbidden("Only their caller or a leader can undo that.")
+  }
+
+  recipient(db, viewer, notice_id, person_id)
+}
+
+// Someone's part in an open notice. It's for a mutation to change, and not for showing.
+pub fn recipient(db: State, viewer: Viewer, notice_id: Str, person_id: Str) -> Recipient {
+  _ = open_notice(db, viewer, notice_id)
   db.recipients.get((notice_id, person_id))
     else fail calls.not_found("They weren't sent this notice.")
 }

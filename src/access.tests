@@ -54,11 +54,14 @@ fn set_up_users(name: Str) -> Customer {
   notice_id = admin.send(Server.notices.post_update(old_id, posting("News for {name}")))
   user.send(Server.board.acknowledge(notice_id, true, ReplyText.of("Thanks from {name}")))
   user.send(Server.phoning.missed(notice_id, callee_id, :no_answer))
-  user.send(Server.phoning.reached(notice_id, callee_id, ReplyText.of("Told by {name}")))
+  _ = user.send(Server.phoning.reached(notice_id, callee_id, ReplyText.of("Told by {name}")))
   Customer {
     people: [user],
     staff: [copy admin, copy clerk],  // They may see every user's data.
-    staff_only: ["/_calls/people/*", "/_calls/notices/*", "/_calls/progress/*"],
+    staff_only: [
+      "/_calls/people/*", "/_calls/notices/*", "/_calls/progress/*",
+      "/_calls/corrections/set_paused",
+    ],
     refused: [(signed_out, "/_calls/account/me"), (clerk, only_for_admins)],
     leavers: [(leaver, admin.new_call(Server.people.set_left(leaver_id, true)))],
   }

@@ -73,7 +73,11 @@ fn may_call(db: State, notice_id: Str, caller_id: Str, person_id: Str) -> Bool {
 pub fn needs_call(db: State, notice_id: Str, person_id: Str) -> Bool {
   recipient = db.recipients.get((notice_id, person_id)) else return false
   is_open = db.notices.get(notice_id) is some(notice) and notice.closed_at is none
-  is_open and not recipient.has_heard() and is_in_club(db, person_id) and db.phones.has(person_id)
+  is_open
+    and not recipient.has_heard()
+    and recipient.hold is none
+    and is_in_club(db, person_id)
+    and db.phones.has(person_id)
 }
 
 pub fn is_volunteer(db: State, notice_id: Str, person_id: Str) -> Bool {

@@ -9,8 +9,8 @@ import ./state { Help, Miss, Phoning, Recipient, ReplyText, State }
 
 pub type MissKind = state.MissKind
 
-// The person may have heard some other way while the phone was ringing. That stands, and their
-// reply is still kept.
+// Returns whether this call is what gave them the news. They may have heard some other way while
+// the phone was ringing. That stands, and their reply is still kept.
 export mutation reached(
   user: User,
   edit db: State,
@@ -18,10 +18,11 @@ export mutation reached(
   notice_id: Text,
   person_id: Text,
   reply: ReplyText?,
-) {
+) -> Bool {
   caller = access.viewer(db, user)
   var recipient = access.person_to_phone(db, caller, notice_id, person_id)
-  if not recipient.has_heard() {
+  is_news = not recipient.has_heard()
+  if is_news {
     recipient.phoned = Phoning { caller_id: caller.id, at: tx.now }
     db.recipients.put((notice_id, person_id), recipient)
   }
@@ -31,6 +32,8 @@ export mutation reached(
   if reply is some(text) {
     replies.add(edit db, edit tx, notice_id, person_id, text, taken_by: caller.id)
   }
+
+  is_news
 }
 
 export mutation missed(
@@ -50,6 +53,7 @@ export mutation missed(
   }
 
   recipient.misses.push(Miss { caller_id: caller.id, at: tx.now, kind })
+  if kind is :wrong_number and recipient.hold is none { recipient.hold = :wrong_number }
   db.recipients.put((notice_id, person_id), recipient)
   db.last_missed.put(person_id, caller.id)
   db.rests.put((person_id, caller.id), tx.now + redial_wait)

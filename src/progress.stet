@@ -9,12 +9,20 @@ import ./roll
 import ./state { Call, Help, Recipient, State }
 
 // Where things stand with someone who hasn't heard. A caller is given by name.
-pub type Status = with_caller(Text) | with_other_notice(Text) | waiting | no_number | left | closed
+pub type Status =
+  | with_caller(Text)
+  | with_other_notice(Text)
+  | waiting
+  | wrong_number
+  | paused
+  | no_number
+  | left
+  | closed
 
 pub data Unreached { key id: Text, name: Text, phone: Phone?, status: Status, tries: List<Try> }
 
 // `phoned_by` is an id, and is none for someone who first read it on the page.
-pub data Heard { key id: Text, name: Text, at: Moment, phoned_by: Text? }
+pub data Heard { key id: Text, name: Text, at: Moment, phoned_by: Text?, has_acknowledged: Bool }
 
 pub data Caller { key id: Text, name: Text, help: Help, to_call: List<Text>, reached_count: Int }
 
@@ -60,7 +68,13 @@ export query of_notice(staff: Staff, db: State, id: Text) -> Progress {
 
 fn heard(db: State, id: Str, recipient: Recipient) -> Heard? {
   at = recipient.phoned?.at else try recipient.acknowledged_at
-  Heard { id, name: roll.name_of(db, id), at, phoned_by: recipient.phoned?.caller_id }
+  Heard {
+    id,
+    name: roll.name_of(db, id),
+    at,
+    phoned_by: recipient.phoned?.caller_id,
+    has_acknowledged: recipient.acknowledged_at is not none,
+  }
 }
 
 fn unreached(db: State, viewer: Viewer, notice_id: Str, id: Str) -> Unreached {
@@ -77,6 +91,12 @@ fn status(db: State, notice_id: Str, person_id: Str) -> Status {
   if db.notices.get(notice_id)?.closed_at is not none { return :closed }
   if not mending.is_in_club(db, person_id) { return :left }
   if not db.phones.has(person_id) { return :no_number }
+  match db.recipients.get((notice_id, person_id))?.hold {
+    some(:wrong_number) => return :wrong_number
+    some(:paused) => return :paused
+    none => {}
+  }
+
   call = db.calls.get(person_id) else return :waiting
   name = roll.name_of(db, call.caller_id)
   if call.notice_id == notice_id { :with_caller(name) } else { :with_other_notice(name) }

@@ -104,7 +104,8 @@ test "the leader sees each reply, what each caller is doing, and who told whom" 
     trip.client("Ann").send(Server.phoning.hand_back())
     wait(2m)
     trip.volunteer("Bo")
-    trip.client("Bo").send(Server.phoning.reached(trip.notice_id, trip.id("Rua"), "Needs a lift"))
+    _ = trip.client("Bo")
+      .send(Server.phoning.reached(trip.notice_id, trip.id("Rua"), "Needs a lift"))
 
     tab = open_progress(trip)
     expect tab.texts(css(".replies p")) == ["Needs a lift", "I have the van"]

@@ -6,7 +6,8 @@ import server/backend { Tx }
 import server/private_rows { Private }
 import ../share/phone { Phone }
 import ./access { Viewer }
-import ./state { Name, Person, State }
+import ./phoning
+import ./state { Name, Person, Recipient, State }
 
 pub data Details { name: Name, phone: Phone? }
 
@@ -37,7 +38,8 @@ fn check_is_new(db: State, name: Str) {
 
 pub fn update(edit db: State, viewer: Viewer, id: Str, change: Edit<Details>) -> Details {
   person = access.person_to_change(db, viewer, id)
-  details = change.over(details_of(db, viewer, id, person))
+  saved = details_of(db, viewer, id, person)
+  details = change.over(saved)
   if unicode.name_key(details.name) != unicode.name_key(person.name) {
     check_is_new(db, details.name)
   }
@@ -48,5 +50,17 @@ pub fn update(edit db: State, viewer: Viewer, id: Str, change: Edit<Details>) ->
     none => db.phones.remove(id)
   }
 
+  if details.phone != saved.phone { try_new_number(edit db, id) }
   details
+}
+
+// What callers found on the old number says nothing about the new one.
+fn try_new_number(edit db: State, person_id: Str) {
+  phoning.forget_misses(edit db, person_id)
+  for notice_id in db.open_notice_ids() {
+    recipient = db.recipients.get((notice_id, person_id)) else continue
+    if recipient.hold == :wrong_number {
+      db.recipients.put((notice_id, person_id), Recipient { ..recipient, hold: none })
+    }
+  }
 }

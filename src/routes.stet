@@ -4,6 +4,7 @@ import server/http
 import ./account
 import ./account_mail
 import ./board
+import ./corrections
 import ./notices
 import ./people
 import ./phoning
@@ -23,6 +24,7 @@ pub fn config() -> http.Config {
 pub fn add(edit router: backend.Router) {
   account.add_routes(edit router)
   board.add_routes(edit router)
+  corrections.add_routes(edit router)
   notices.add_routes(edit router)
   people.add_routes(edit router)
   phoning.add_routes(edit router)

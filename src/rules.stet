@@ -83,6 +83,13 @@ pub State is saved_state.Stored {
     kept_vouched = tx.keeps_rule("you only count as phoned on your caller's word", vouched_for)
     proved require kept_vouched
 
+    rightly_undone = recipients.all_changes(before.recipients, (_, was, now) => {
+      call = was?.phoned else return true
+      now?.phoned == call or is_leader or before.is_user(tx, call.caller_id)
+    })
+
+    tx.guard_rule("only its caller or a leader undoes a call", rightly_undone)
+
     tx.guard_rule("a reply is never changed", replies.all_old_rows(before.replies, _ => false))
   }
 

@@ -48,7 +48,7 @@ pub fn Trip.volunteer(self, name: Str) {
 }
 
 pub fn Trip.reach(self, caller: Str, name: Str) {
-  @client(caller).send(Server.phoning.reached(@notice_id, @id(name), none))
+  _ = @client(caller).send(Server.phoning.reached(@notice_id, @id(name), none))
 }
 
 pub fn Trip.miss(self, caller: Str, name: Str) {

@@ -57,16 +57,20 @@ pub type Help = not_offered | offered | handed_back | went_quiet
 
 pub data Phoning { caller_id: Text, at: Moment }
 
-pub type MissKind = no_answer | left_message
+pub type MissKind = no_answer | left_message | wrong_number
 
 // A call that didn't get through.
 pub data Miss { caller_id: Text, at: Moment, kind: MissKind }
+
+// Why nobody is being asked to phone someone who hasn't heard.
+pub type Hold = wrong_number | paused
 
 // One person's part in one notice. `phoned` is the call that first gave them the news.
 pub data Recipient {
   acknowledged_at: Moment? = none,
   phoned: Phoning? = none,
   misses: List<Miss> = [],
+  hold: Hold? = none,
   help: Help = :not_offered,
 } where help == :not_offered or acknowledged_at is not none
 

@@ -26,8 +26,7 @@ fn example() -> State {
 }
 
 // Returns the rule that `user_id` would break by this edit, or "" if there's none. Lee is a leader.
-fn broken_by(user_id: Str, make_edit: fn(edit State)) -> Text {
-  before = example()
+fn broken_by(user_id: Str, make_edit: fn(edit State), before: State = example()) -> Text {
   role: Role = if user_id == "lee" { :leader } else { :member }
   var after = copy before, tx = saved_state.fake_tx(user_id, Moment.epoch(), role.rank())
   make_edit(edit after)
@@ -117,4 +116,25 @@ test "nobody is on a list for a notice that's closed" {
   expect db.lists_are_current()
   db.notices.put("news", Notice { ..notice, closed_at: Moment.epoch() })
   expect not db.lists_are_current()
+}
+
+test "only its caller or a leader undoes a call, and a reply is never changed" {
+  var before = example()
+  phone_bo(edit before, "ann")
+  key = ("news", "bo", "1")
+  before.replies.put(key, Private("bo", Reply {
+    text: "Thanks",
+    at: Moment.epoch(),
+    taken_by: none,
+  }))
+
+  expect broken_by(
+    each("ann", "lee"),
+    db => db.recipients.put(("news", "bo"), Recipient {}),
+    before: before,
+  ) == ""
+  expect broken_by("di", db => db.recipients.put(("news", "bo"), Recipient {}), before: before)
+    == "only its caller or a leader undoes a call"
+  expect broken_by("lee", db => db.replies.remove(key), before: before)
+    == "a reply is never changed"
 }

@@ -9,6 +9,7 @@ import ../../src/board { Callee, Card, Contact }
 import ../../src/phoning { MissKind }
 import ./layout { FormButtons, PhoneLink }
 import ./news_parts { LastTry }
+import ../../src/corrections
 
 pub view CallList(card: Card) {
   live is_complete = card.news.heard_count == card.news.recipient_count
@@ -111,6 +112,9 @@ view CallTile(notice_id: Str, callee: Callee, on.reach) {
         <MenuItem on.click={await record_miss(notice_id, callee.id, callee.name, :left_message)}>
           "Left a message"
         </MenuItem>
+        <MenuItem on.click={await record_miss(notice_id, callee.id, callee.name, :wrong_number)}>
+          "Wrong number"
+        </MenuItem>
       </Menu>
     </div>
   </li>
@@ -118,7 +122,13 @@ view CallTile(notice_id: Str, callee: Callee, on.reach) {
 
 pub fn record_miss(notice_id: Text, person_id: Text, name: Text, kind: MissKind) {
   await Server.phoning.missed(notice_id, person_id, kind)
-  toasts.show("Thanks for trying. {name} will be tried again.")
+  next = if kind is :wrong_number {
+    "The leaders will see that {name}'s number is wrong."
+  } else {
+    "{name} will be tried again."
+  }
+
+  toasts.show("Thanks for trying. {next}")
 }
 
 pub view ReachedForm(notice_id: Str, person_id: Str, name: Str, on.close) {
@@ -126,8 +136,12 @@ pub view ReachedForm(notice_id: Str, person_id: Str, name: Str, on.close) {
     <form
       key={person_id}
       on.submit={
-        await Server.phoning.reached(notice_id, person_id, form)
-        toasts.show("{name} has heard. Thank you!", kind: :success)
+        was_news = await Server.phoning.reached(notice_id, person_id, form)
+        if was_news {
+          offer_undo(notice_id, person_id, name)
+        } else {
+          toasts.show("{name} had already heard. Thanks all the same.")
+        }
         on.close()
       }
     >
@@ -137,4 +151,12 @@ pub view ReachedForm(notice_id: Str, person_id: Str, name: Str, on.close) {
       <FormButtons submit="They've heard" on.cancel={on.close()}/>
     </form>
   </Dialog>
+}
+
+action offer_undo(notice_id: Text, person_id: Text, name: Text) {
+  overlap if running
+
+  if await toasts.show_with_button("{name} has heard. Thank you!", "Undo", kind: :success) {
+    await Server.corrections.not_reached(notice_id, person_id)
+  }
 }

@@ -63,6 +63,7 @@ pub view LastTry(tries: [Try]) {
     match last.kind {
       :no_answer => "{last.caller} got no answer"
       :left_message => "{last.caller} left a message"
+      :wrong_number => "{last.caller} got a wrong number"
     }
     " at {locale.moment_time(last.at)}"
     if tries.size > 1 { " ({tries.size} tries so far)" }

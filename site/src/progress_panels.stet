@@ -3,8 +3,10 @@ import avatar { Avatar }
 import icons { Icon }
 import locale
 import extra/tree_view
+import widgets/dialog
 import ../../src/progress { Caller, Heard, Progress }
 import ../../src/replies { ShownReply }
+import ../../src/corrections
 
 pub view Replies(replies: [ShownReply]) {
   <section class="stack" aria-label="Replies">
@@ -74,8 +76,26 @@ pub view Tree(progress: Progress) {
         <Icon name={icon}/>
         <tree_view.Label row={row}/>
       }
+      view buttons(row) {
+        if progress.news.closed_at is none
+            and progress.heard.any(it => it.id == row.id and not it.has_acknowledged) {
+          <button
+            class="small"
+            aria-label="{row.label} hasn't heard"
+            on.click={await undo(progress.news.id, row.id, row.label)}
+          >
+            "Hasn't heard"
+          </button>
+        }
+      }
     </tree_view.Tree>
   </section>
+}
+
+fn undo(notice_id: Text, person_id: Text, name: Text) {
+  if await dialog.confirm("Was {name} recorded by mistake?", accept: "Phone them again") {
+    await Server.corrections.not_reached(notice_id, person_id)
+  }
 }
 
 // Whoever read the notice on the page had it from its author. Nobody can phone before they've

@@ -8,6 +8,9 @@ import ../../src/progress { Progress, Unreached }
 import ./call_list { ReachedForm, record_miss }
 import ./layout { PhoneLink }
 import ./news_parts { LastTry }
+import ./roll_forms { EditForm }
+import ../../src/people
+import ../../src/corrections
 
 // What the table sorts by.
 data Row { id: Text, name: Text, phone: Text, status: Text, tries: Text }
@@ -33,6 +36,8 @@ fn status_label(person: Unreached) -> Text {
     } else {
       "Waiting for another try"
     }
+    :wrong_number => "Wrong number"
+    :paused => "Calls paused"
     :no_number => "Needs a number"
     :left => "Has left the club"
     :closed => "Not reached"
@@ -51,6 +56,7 @@ pub view UnreachedTable(progress: Progress) {
   live table =
     data_table.table(progress.unreached.map(row_for), row => row.id, @columns, default_sort: "name")
   var reached: Contact? = none
+  var editing_id: Text? = none
 
   <data_table.Table table={@table} label="Still to reach">
     view cell(row, field) {
@@ -69,12 +75,14 @@ pub view UnreachedTable(progress: Progress) {
             notice_id={progress.news.id}
             person={person}
             on.reach={@reached = Contact { id: row.id, name: row.name }}
+            on.edit={@editing_id = row.id}
           />
         }
       }
     }
   </data_table.Table>
   if @table.page_count > 1 { <data_table.Footer table={@table}/> }
+  if @editing_id is some(id) { <NumberEditor id={id} on.close={@editing_id = none}/> }
   if @reached is some(person) {
     <ReachedForm
       notice_id={progress.news.id}
@@ -82,6 +90,14 @@ pub view UnreachedTable(progress: Progress) {
       name={person.name}
       on.close={@reached = none}
     />
+  }
+}
+
+view NumberEditor(id: Text, on.close) {
+  live everyone = Server.people.list()
+
+  if (@everyone else []).first_where(it => it.id == id) is some(entry) {
+    <EditForm entry={entry} on.close={on.close()}/>
   }
 }
 
@@ -95,7 +111,9 @@ view StatusBadge(person: Unreached) {
   <span class="badge {@tone}">{status_label(person)}</span>
 }
 
-view Actions(notice_id: Text, person: Unreached, on.reach) {
+view Actions(notice_id: Text, person: Unreached, on.reach, on.edit) {
+  live is_held = person.status is :paused | :wrong_number
+
   <Menu aria-label="Actions for {person.name}" class="ghost icon">
     view label() { <Icon name={icons.ellipsis}/> }
     <MenuItem on.click={on.reach()}>"I reached them"</MenuItem>
@@ -104,6 +122,11 @@ view Actions(notice_id: Text, person: Unreached, on.reach) {
     </MenuItem>
     <MenuItem on.click={await record_miss(notice_id, person.id, person.name, :left_message)}>
       "I left a message"
+    </MenuItem>
+    <hr/>
+    <MenuItem on.click={on.edit()}>"Change their number"</MenuItem>
+    <MenuItem on.click={Server.corrections.set_paused(notice_id, person.id, not @is_held)}>
+      if @is_held { "Resume their calls" } else { "Pause their calls" }
     </MenuItem>
   </Menu>
 }

@@ -1,0 +1,33 @@
+// For when the ordinary round of calls isn't right for someone.
+import calls
+import server/backend { Staff, User }
+import ./access
+import ./roll
+import ./state { State }
+
+// A leader stops the calls to someone who can't be phoned, such as one who is already in the hills.
+// They still count as unreached. Resuming also undoes a report of a wrong number.
+export mutation set_paused(
+  staff: Staff,
+  edit db: State,
+  notice_id: Text,
+  person_id: Text,
+  is_paused: Bool,
+) {
+  var recipient = access.recipient(db, access.leader(db, staff), notice_id, person_id)
+  recipient.hold = if is_paused { some(:paused) } else { none }
+  db.recipients.put((notice_id, person_id), recipient)
+}
+
+// Takes back a record that someone was reached, so that they're phoned after all.
+export mutation not_reached(user: User, edit db: State, notice_id: Text, person_id: Text) {
+  var recipient = access.call_to_take_back(db, access.viewer(db, user), notice_id, person_id)
+  if recipient.acknowledged_at is not none {
+    fail calls.invalid(
+      "{roll.name_of(db, person_id)} has acknowledged it on the page, so they have heard."
+    )
+  }
+
+  recipient.phoned = none
+  db.recipients.put((notice_id, person_id), recipient)
+}

@@ -1,0 +1,80 @@
+import test_tabs { css }
+import server/scenarios { wait }
+import ./board { list_on }
+import ./main { play }
+import ./progress { open_progress }
+import ./roll { column }
+import ./scenes { call_off_trip }
+
+with scenarios
+
+test "a wrong number isn't handed on until a leader has corrected it" with test_tabs {
+  play(() => {
+    trip = call_off_trip(["Ann", "Bo"], ["Pat"])
+    for name in ["Ann", "Bo"] { trip.volunteer(name) }
+    anns = trip.open_board("Ann")
+    anns.click("More for Pat")
+    anns.click("Wrong number")
+    expect list_on(anns).is_empty() and trip.list_of("Bo").is_empty()
+
+    tab = open_progress(trip)
+    expect column(tab, 3) == ["Wrong number"]
+    tab.click("Actions for Pat")
+    tab.click("Change their number")
+    tab.type("Phone number", "03 555 0199")
+    tab.click("Save")
+    expect trip.card("Bo").to_call.map(it => it.phone) == [some("03 555 0199")]
+  })
+}
+
+test "someone whose calls are paused is still shown as unreached" with test_tabs {
+  play(() => {
+    trip = call_off_trip(["Ann"], ["Pat"])
+    trip.volunteer("Ann")
+    tab = open_progress(trip)
+    tab.click("Actions for Pat")
+    tab.click("Pause their calls")
+    expect trip.list_of("Ann").is_empty()
+    expect column(tab, 3) == ["Calls paused"] and tab.texts(css(".tally")) == ["2 of 3 have heard"]
+
+    resuming = Server.corrections.set_paused(trip.notice_id, trip.id("Pat"), false)
+    expect trip.client("Ann").send(resuming) fails e and e.kind is :forbidden
+    tab.click("Actions for Pat")
+    tab.click("Resume their calls")
+    expect trip.list_of("Ann") == ["Pat"]
+  })
+}
+
+test "a caller who records the wrong person can undo it, and so can a leader" with test_tabs {
+  play(() => {
+    trip = call_off_trip(["Ann"], ["Pat", "Quin"])
+    trip.volunteer("Ann")
+    anns = trip.open_board("Ann")
+    anns.click("Reached Pat")
+    anns.click("They've heard")
+    anns.click("Undo")
+    expect list_on(anns) == ["Quin", "Pat"]
+
+    trip.reach("Ann", "Quin")
+    tab = open_progress(trip)
+    tab.hover(css("[role=treeitem]", showing: "Quin"))
+    tab.click("Quin hasn't heard")
+    tab.click("Phone them again")
+    expect column(tab, 1) == ["Pat", "Quin"]
+  })
+}
+
+test "nobody else can undo a call, and nor can anyone once the person has acknowledged" {
+  play(() => {
+    trip = call_off_trip(["Ann", "Bo", "Cy"], [])
+    trip.volunteer("Ann")
+    trip.acknowledge("Bo")
+    trip.reach("Ann", "Cy")
+    undoing = Server.corrections.not_reached(trip.notice_id, trip.id("Cy"))
+    expect trip.client("Bo").send(undoing) fails e
+      and e.message == "Only their caller or a leader can undo that."
+    trip.acknowledge("Cy")
+    expect trip.lee.send(undoing) fails e
+      and e.message == "Cy has acknowledged it on the page, so they have heard."
+  })
+}
