@@ -3,6 +3,7 @@ import calls { Seen }
 import server/backend { Staff, Tx }
 import ./access
 import ./mending
+import ./news_mail
 import ./state { Headline, Message, Notice, Recipient, State }
 
 pub data Posting {
@@ -43,11 +44,17 @@ export mutation post_update(
   publish(edit db, edit tx, person_ids, posting, updates: id)
 }
 
-export mutation add_people(staff: Staff, edit db: State, id: Text, person_ids: List<Text>) {
+export mutation add_people(
+  staff: Staff,
+  edit db: State,
+  edit tx: Tx,
+  id: Text,
+  person_ids: List<Text>,
+) {
   _ = access.open_notice(db, access.leader(db, staff), id)
   if person_ids.is_empty() { fail calls.invalid("Choose who to add.") }
   chosen = members_in(db, :chosen(person_ids))
-  add_recipients(edit db, id, chosen)
+  add_recipients(edit db, edit tx, id, chosen)
 }
 
 // What a leader saw when they chose to close a notice. If people have been added since, they're
@@ -95,7 +102,7 @@ fn publish(
     help: if can_call { :offered } else { :not_offered },
   })
 
-  add_recipients(edit db, id, others)
+  add_recipients(edit db, edit tx, id, others)
   id
 }
 
@@ -111,9 +118,10 @@ fn members_in(db: State, audience: Audience) -> List<Text> {
   ids
 }
 
-fn add_recipients(edit db: State, notice_id: Str, person_ids: [Text]) {
+fn add_recipients(edit db: State, edit tx: Tx, notice_id: Str, person_ids: [Text]) {
   for person_id in person_ids {
     if db.recipients.has((notice_id, person_id)) { continue }
     db.recipients.insert((notice_id, person_id), Recipient {})
+    news_mail.queue(db, edit tx, notice_id, person_id)
   }
 }

@@ -5,6 +5,7 @@ import ./account
 import ./account_mail
 import ./board
 import ./corrections
+import ./news_mail
 import ./notices
 import ./people
 import ./phoning
@@ -33,6 +34,7 @@ pub fn add(edit router: backend.Router) {
   backend.add_sign_out(edit router, database)
   timers.add_to(edit router)
   router.background(() => account_mail.send_links(database))
+  router.background(() => news_mail.send_all())
 }
 
 // Says who sent each request.

@@ -1,0 +1,61 @@
+// The email that tells members there's news on the board. Being sent it doesn't count as hearing.
+import error
+import json { Json }
+import smtp
+import server/backend { Tx }
+import server/jobs
+import server/mail
+import ./mail_settings { Mailer }
+import ./roll
+import ./state { database, State }
+
+data Letter { notice_id: Text, person_id: Text }
+
+Letter is Json { is_saved = true }
+
+data Letters {}
+
+Letters is jobs.Queue {
+  name = "news"
+  Value = Letter
+}
+
+pub fn queue(db: State, edit tx: Tx, notice_id: Str, person_id: Str) {
+  if db.people.get(person_id)?.account_id is none { return }
+  Letters {}.add(edit tx, notice_id, Letter { notice_id, person_id })
+}
+
+// Sends the letters until the server stops. account_mail.stet logs what's wrong with the settings.
+pub fn send_all() {
+  mailer = mail_settings.mailer() catch _ { return }
+  site_url = mail_settings.site_url() catch _ { return }
+  Letters {}.run_calls(database, :one_peer, job => send(mailer, site_url, job))
+}
+
+// A letter that has been held up, as by an outage, is dropped once its news is out of date.
+fn send(mailer: Mailer, site_url: Href, job: jobs.Job<Letter>) {
+  db = database.state()
+  notice = db.notices.get(job.value.notice_id) else panic("a notice is never removed")
+  person = db.people.get(job.value.person_id) else panic("nobody is removed from the roll")
+  if notice.closed_at is not none or person.has_left { return }
+
+  account = database.members().get(person.account_id else return) else return
+  address = smtp.Address.parse_international(account.name)
+    else fail jobs.give_up(error.other("bad address"))
+  letter = smtp.Mail {
+    sender: smtp.Mailbox { name: "Phone Tree", address: mailer.sender },
+    to: [smtp.Mailbox { name: "", address }],
+    subject: notice.headline.words().list().join(" "),
+    text: """
+      {notice.message}
+
+      From {roll.name_of(db, notice.author_id)}
+
+      Please let us know that you've seen this, so that nobody has to phone you:
+      {site_url}
+
+      """,
+  }
+
+  jobs.require_sent(mail.try_send_smtp(mailer.relay, job.idempotency_key, letter))
+}
