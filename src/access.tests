@@ -36,7 +36,7 @@ test "only a leader can tell what a member's email address and number are" with 
 // List what a lower role may use after `except`, so that a route that's added later is refused too.
 const only_for_admins = """
   /_calls/people/* except /_calls/people/list /_calls/people/invite /_calls/people/add
-  /_calls/people/update /_calls/people/set_left
+  /_calls/people/add_list /_calls/people/update /_calls/people/set_left
   """
 
 // This is called for each of two users, on one server. If the test can't make an export work, it

@@ -11,6 +11,7 @@ import server/password_reset
 import ../share/phone { Phone }
 import ./access
 import ./account_mail
+import ./pasted_roll { Newcomer }
 import ./roles { Role }
 import ./roll { Details }
 import ./state { database, Name, Person, State }
@@ -69,20 +70,40 @@ fn may_manage(staff: Staff, member: Member) -> Bool {
 }
 
 // Someone with no email address is only ever phoned. Checking the mail settings needs a port, which
-// a transaction can't use. So this returns `After`, and Newcomer's `save` is the transaction.
-export mutation add(_: Staff, name: Name, phone: Phone, email: Text?) -> After<Newcomer, Text> {
+// a transaction can't use. So this returns `After`, and Addition's `save` is the transaction.
+export mutation add(_: Staff, name: Name, phone: Phone, email: Text?) -> After<Addition, Text> {
   if email is not none { account_mail.check_can_send() }
-  After(Newcomer { name, phone, email })
+  After(Addition { newcomer: Newcomer { name, phone, email } })
 }
 
-data Newcomer { name: Name, phone: Phone, email: Text? }
+data Addition { newcomer: Newcomer }
 
-Newcomer is backend.Change {
+Addition is backend.Change {
   fn save(self, staff: Staff, edit db: State, edit tx: Tx) -> Text {
-    id = roll.add(edit db, edit tx, @name, @phone)
-    if @email is some(email) { send_invitation(staff, edit db, edit tx, id, email) }
-    id
+    enroll(staff, edit db, edit tx, @newcomer)
   }
+}
+
+// Adds everyone in a pasted list, or else nobody, and returns how many there were.
+export mutation add_list(_: Staff, list: Text) -> After<Additions, Int> {
+  newcomers = pasted_roll.parse(list)
+  if newcomers.any(it => it.email is not none) { account_mail.check_can_send() }
+  After(Additions { newcomers })
+}
+
+data Additions { newcomers: List<Newcomer> }
+
+Additions is backend.Change {
+  fn save(self, staff: Staff, edit db: State, edit tx: Tx) -> Int {
+    for newcomer in @newcomers { _ = enroll(staff, edit db, edit tx, newcomer) }
+    @newcomers.size
+  }
+}
+
+fn enroll(staff: Staff, edit db: State, edit tx: Tx, newcomer: Newcomer) -> Text {
+  id = roll.add(edit db, edit tx, newcomer.name, newcomer.phone)
+  if newcomer.email is some(email) { send_invitation(staff, edit db, edit tx, id, email) }
+  id
 }
 
 // Mails someone a link to choose a password. Until they've used it, this sends a new one.
@@ -113,7 +134,7 @@ fn send_invitation(staff: Staff, edit db: State, edit tx: Tx, id: Str, email: St
   }
 
   if tx.members.any_by_name(email) is not none {
-    fail calls.invalid("Someone else on the roll has that address.", field: "email")
+    fail calls.invalid("Someone else on the roll has the address {email}.", field: "email")
   }
 
   member = password_reset.invite(edit tx, email, members.as_staff(staff), database)

@@ -95,7 +95,7 @@ test "two people on the roll can't have the same name or the same address" {
     expect admin.send(Server.people.add("ann lee", "021 555 0002", none)) fails e
       and e.message == "ann lee is already on the roll."
     expect admin.send(Server.people.add("Bo", "021 555 0002", "ANN@example.com")) fails e
-      and e.message == "Someone else on the roll has that address."
+      and e.message == "Someone else on the roll has the address ANN@example.com."
 
     details = entry_of(admin, "Ann Lee").details
     renaming = Edit.of(details, Details { ..details, name: "Admin" })

@@ -69,3 +69,20 @@ test "a member isn't offered the roll, and is refused if they go there" {
     expect tab.texts(css("h1")) == ["Only a leader can see that."]
   })
 }
+
+test "a pasted list is added whole, or not at all" {
+  play(() => {
+    tab = signed_in("admin").open_tab("/roll")
+    tab.click("Paste a list")
+    tab.type(css("textarea"), "Bo, 03 555 0102, bo@example.com\nCy")
+    tab.click("Add them all")
+    expect tab.has_text(css("dialog"), "Line 2 needs a name and a phone number")
+    tab.type(css("textarea"), "Bo, 03 555 0102, bo@example.com\nbo, 03 555 0103")
+    tab.click("Add them all")
+    expect tab.has_text(css("dialog"), "bo is already on the roll.")
+    tab.type(css("textarea"), "Bo, 03 555 0102, bo@example.com\nCy\t03 555 0103")
+    tab.click("Add them all")
+    expect tab.is_visible("Added 2 people to the roll.")
+    expect column(tab, 4) == ["Signs in", "Invited", "Phone only"]
+  })
+}

@@ -26,6 +26,34 @@ pub view AddForm(on.close) {
   </Dialog>
 }
 
+pub view PasteForm(on.close) {
+  <Dialog aria-label="Paste a list" on.close={on.close()}>
+    <form
+      on.submit={
+        count = await Server.people.add_list(form)
+        toasts.show("Added {count.with_noun("person", "people")} to the roll.", kind: :success)
+        on.close()
+      }
+    >
+      <h2>"Paste a list"</h2>
+      <p class="muted">
+        "Copy the rows from your spreadsheet, or type a line for each person: a name, a number, and an email address if they should be invited."
+      </p>
+      <label>
+        "Members"
+        <textarea
+          name="list"
+          placeholder="Joan Petrie, 04 555 0187"
+          required
+          autofocus
+          data-never-store=""
+        ></textarea>
+      </label>
+      <FormButtons submit="Add them all" on.cancel={on.close()}/>
+    </form>
+  </Dialog>
+}
+
 pub view EditForm(entry: Entry, on.close) {
   var draft = Draft.of(entry.details)
 

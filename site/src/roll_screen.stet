@@ -9,7 +9,7 @@ import ../../src/account
 import ../../src/people { Entry, Standing }
 import ../../src/roles { Role }
 import ./layout { PhoneLink, Shell }
-import ./roll_forms { AddForm, EditForm, InviteForm }
+import ./roll_forms { AddForm, EditForm, InviteForm, PasteForm }
 
 // What the table shows, sorts and searches by.
 data Row { id: Text, name: Text, phone: Text, email: Text, standing: Text, role: Text }
@@ -40,7 +40,7 @@ fn row_for(entry: Entry) -> Row {
   }
 }
 
-type OpenForm = add | details(id: Text) | invite(id: Text)
+type OpenForm = add | paste | details(id: Text) | invite(id: Text)
 
 view RollScreen() at "/roll" in Shell {
   live everyone = await Server.people.list()
@@ -68,6 +68,9 @@ view RollScreen() at "/roll" in Shell {
         "{@current.with_noun("member", "members")}, of whom {@offline} can only be reached by phone"
       </p>
     </hgroup>
+    <button on.click={@open_form = :paste}>
+      <Icon name={icons.clipboard_paste}/>"Paste a list"
+    </button>
     <button class="primary" on.click={@open_form = :add}>
       <Icon name={icons.user_plus}/>"Add someone"
     </button>
@@ -96,6 +99,7 @@ view RollScreen() at "/roll" in Shell {
   </DataTable>
   match @open_form {
     some(:add) => <AddForm on.close={@open_form = none}/>
+    some(:paste) => <PasteForm on.close={@open_form = none}/>
     some(:details(id)) => if @by_id.get(id) is some(entry) {
       <EditForm entry={entry} on.close={@open_form = none}/>
     }
