@@ -1,13 +1,18 @@
+import calls { Edit, Seen }
 import server/access_test { Customer }
+import server/request_search
 import server/scenarios { anonymous }
 import server/two_worlds
 import ./account { joined, signed_in }
 import ./main { play }
-import ./notices { Audience, posting }
-import ./people { invited, phone_only }
+import ./notices { Audience, Closing, posting }
+import ./people { invited, phone_of, phone_only }
 import ./phoning
+import ./roll { Details }
+import ./scenes { Trip, call_off_trip }
 import ./state { ReplyText }
 import ./board
+import ./corrections
 
 // This fails if a user can see or change what's another's, or use what's only for staff. It finds
 // each export by itself, so keep it when you replace the example. If the app is meant to share
@@ -17,20 +22,90 @@ test "each route keeps users apart" with scenarios {
   access_test.run(play, set_up_users, [:shared("/_calls/reset/*")])
 }
 
-// The test above lets a `:shared` route send anything. This one plays a scene twice, changing only
-// a secret, and fails if any route then sends an outsider something different. Copy it for each
-// thing that your app hides, such as a private title or a bid.
-test "only a leader can tell what a member's email address and number are" with scenarios {
+// Each of the next tests plays a scene twice, changing only a secret, and fails if any route then
+// sends an outsider something different.
+test "a member can't tell the number or the address of someone who isn't on their list"
+    with scenarios {
   set_time_limit(5m)
   two_worlds.run(play, worlds => {
-    (admin, (bo, _)) = (signed_in("admin"), invited("bo"))
+    trip = busy_trip()
     _ = worlds.secretly_either(
-      owner: admin,
-      outsiders: [bo, anonymous()],
-      () => admin.post_call(Server.people.add("Ann", "021 555 0123", "ann@example.com")),
-      () => admin.post_call(Server.people.add("Ann", "021 555 0199", "amy@example.com")),
+      owner: trip.lee,
+      outsiders: [trip.client("Ann"), anonymous()],
+      () => trip.lee.post_call(Server.people.add("Zoe", "021 555 0123", "zoe@example.com")),
+      () => trip.lee.post_call(Server.people.add("Zoe", "021 555 0199", "zed@example.com")),
     )
+    try_corrections(trip, "Ann")
   })
+}
+
+test "a volunteer can't tell the number of someone whom another has phoned" with scenarios {
+  set_time_limit(5m)
+  two_worlds.run(play, worlds => {
+    trip = busy_trip()
+    trip.reach("Ann", "Pat")
+    pat = Details { name: "Pat", phone: phone_of("Pat") }
+    change_to = [
+      Details { name: "Pat", phone: "03 555 0101" },
+      Details { name: "Pat", phone: "03 555 0102" },
+    ]
+    _ = worlds.secretly_either(
+      owner: trip.lee,
+      outsiders: [trip.client("Bo"), anonymous()],
+      () => trip.lee.post_call(Server.people.update(trip.id("Pat"), Edit.of(pat, change_to[0]))),
+      () => trip.lee.post_call(Server.people.update(trip.id("Pat"), Edit.of(pat, change_to[1]))),
+    )
+    try_corrections(trip, "Bo")
+  })
+}
+
+test "another member can't tell that someone has replied" with scenarios {
+  set_time_limit(5m)
+  two_worlds.run(play, worlds => {
+    trip = busy_trip()
+    _ = worlds.secretly(
+      owner: trip.client("Bo"),
+      outsiders: [trip.client("Ann"), anonymous()],
+      () => trip.client("Bo")
+        .post_call(Server.board.acknowledge(trip.notice_id, false, "I'm unwell")),
+    )
+    try_corrections(trip, "Ann")
+  })
+}
+
+// Ann and Bo are both volunteers, and Pat is on Ann's list.
+fn busy_trip() -> Trip {
+  trip = call_off_trip(["Ann", "Bo"], ["Pat"])
+  for name in ["Ann", "Bo"] { trip.volunteer(name) }
+  trip
+}
+
+// two_worlds can't make up arguments for these.
+fn try_corrections(trip: Trip, outsider: Str) {
+  (client, pat_id) = (trip.client(outsider), trip.id("Pat"))
+  expect client.post_call(Server.corrections.set_paused(trip.notice_id, pat_id, true)).status()
+    == 403
+  expect client.post_call(Server.corrections.not_reached(trip.notice_id, pat_id)).status() == 403
+  expect client.post_call(Server.people.add_list("Yan, 03 555 0103")).status() == 403
+}
+
+test "a caller has someone's number only while they're on the list" with scenarios {
+  play(() => {
+    trip = busy_trip()
+    expect sees_pats_number(trip, "Ann") and not sees_pats_number(trip, "Bo")
+    trip.miss("Ann", "Pat")
+    expect sees_pats_number(trip, "Bo") and not sees_pats_number(trip, "Ann")
+  })
+}
+
+fn sees_pats_number(trip: Trip, name: Str) -> Bool {
+  trip.client(name).post_call(Server.board.cards()).contains(phone_of("Pat"))
+}
+
+test "no request breaks a rule, or makes the server panic" (seed: request_search.Seed)
+    with scenarios {
+  set_time_limit(5m)
+  request_search.run(play, seed, set_up_users)
 }
 
 // List what a lower role may use after `except`, so that a route that's added later is refused too.
@@ -55,6 +130,9 @@ fn set_up_users(name: Str) -> Customer {
   user.send(Server.board.acknowledge(notice_id, true, ReplyText.of("Thanks from {name}")))
   user.send(Server.phoning.missed(notice_id, callee_id, :no_answer))
   _ = user.send(Server.phoning.reached(notice_id, callee_id, ReplyText.of("Told by {name}")))
+  _ = admin.send(Server.people.add_list("pasted-{name}, 03 555 0100"))
+  spare_id = admin.send(Server.notices.post(:chosen([user_id]), posting("Spare news for {name}")))
+  admin.send(Server.notices.close(Seen.of(Closing { id: spare_id, recipient_count: 2 })))
   Customer {
     people: [user],
     staff: [copy admin, copy clerk],  // They may see every user's data.
