@@ -2,7 +2,6 @@
 import calls { Seen }
 import server/backend { Staff, Tx }
 import ./access
-import ./mending
 import ./news_mail
 import ./state { Headline, Message, Notice, Recipient, State }
 
@@ -40,7 +39,7 @@ export mutation post_update(
   earlier = access.open_notice(db, access.leader(db, staff), id)
   db.notices.put(id, Notice { ..earlier, closed_at: tx.now })
   var person_ids = db.recipients.all().under(id).keys().map(key => key.1)
-  person_ids.retain(person_id => mending.is_in_club(db, person_id))
+  person_ids.retain(person_id => db.is_in_club(person_id))
   publish(edit db, edit tx, person_ids, posting, updates: id)
 }
 
@@ -107,8 +106,7 @@ fn publish(
 }
 
 fn members_in(db: State, audience: Audience) -> List<Text> {
-  :chosen(ids) =
-    audience else return db.people.all().keys().filter(id => db.people.get(id)?.has_left == false)
+  :chosen(ids) = audience else return db.people.all().keys().filter(id => db.is_in_club(id))
 
   for id in ids {
     person = db.people.get(id) else fail calls.invalid("Someone you chose isn't on the roll.")

@@ -2,7 +2,6 @@
 import server/backend { Staff }
 import ../share/phone { Phone }
 import ./access { Viewer }
-import ./mending
 import ./news { News, Try }
 import ./replies { ShownReply }
 import ./roll
@@ -89,7 +88,7 @@ fn unreached(db: State, viewer: Viewer, notice_id: Str, id: Str) -> Unreached {
 
 fn status(db: State, notice_id: Str, person_id: Str) -> Status {
   if db.notices.get(notice_id)?.closed_at is not none { return :closed }
-  if not mending.is_in_club(db, person_id) { return :left }
+  if not db.is_in_club(person_id) { return :left }
   if not db.phones.has(person_id) { return :no_number }
   match db.recipients.get((notice_id, person_id))?.hold {
     some(:wrong_number) => return :wrong_number
@@ -107,7 +106,7 @@ fn caller(db: State, progress: Progress, id: Str, help: Help) -> Caller {
   Caller {
     id,
     name: roll.name_of(db, id),
-    help: if help is :offered and not mending.is_in_club(db, id) { :handed_back } else { help },
+    help: if help is :offered and not db.is_in_club(id) { :handed_back } else { help },
     to_call: progress.unreached.filter(it => db.calls.get(it.id) == on_list).map(it => it.name),
     reached_count: progress.heard.count(person => person.phoned_by == id),
   }

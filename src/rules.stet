@@ -30,16 +30,19 @@ pub State is saved_state.Stored {
 
     only_own_details = people.all_changes(before.people, (id, _, _) => after.is_user(tx, id))
       and phones.all_changes(before.phones, (id, _, _) => after.is_user(tx, id))
-    tx.guard_rule("only a leader changes someone else's details", is_leader or only_own_details)
+    kept_details =
+      tx.keeps_rule("only a leader changes someone else's details", is_leader or only_own_details)
+    proved require kept_details
 
     only_renamed = people.all_changes(before.people, (_, was, now) => {
       was is none or (was?.account_id == now?.account_id and was?.has_left == now?.has_left)
     })
 
-    tx.guard_rule(
+    kept_accounts = tx.keeps_rule(
       "only a leader gives out accounts, or says who has left",
       is_leader or only_renamed,
     )
+    proved require kept_accounts
 
     nobody_removed = people.all_changes(before.people, (_, _, now) => now is not none)
     kept_people = tx.keeps_rule("nobody is removed from the roll", nobody_removed)
@@ -88,16 +91,30 @@ pub State is saved_state.Stored {
       now?.phoned == call or is_leader or before.is_user(tx, call.caller_id)
     })
 
-    tx.guard_rule("only its caller or a leader undoes a call", rightly_undone)
+    kept_undoing = tx.keeps_rule("only its caller or a leader undoes a call", rightly_undone)
+    proved require kept_undoing
 
-    tx.guard_rule("a reply is never changed", replies.all_old_rows(before.replies, _ => false))
+    kept_replies =
+      tx.keeps_rule("a reply is never changed", replies.all_old_rows(before.replies, _ => false))
+    proved require kept_replies
   }
 
   fn invariants(before: State, after: State, edit checks: saved_state.Checks) {
-    checks.guard_rule("nobody has more than three people to call", after.lists_are_short(before))
-    checks.guard_rule("nobody is on a list for news that they've heard", after.lists_are_needed())
-    checks.guard_rule("nobody is on a list for a notice that's closed", after.lists_are_current())
-    checks.guard_rule("only an informed volunteer has calls", after.callers_are_willing())
+    kept_short =
+      checks.keeps_rule("nobody has more than three people to call", after.lists_are_short(before))
+    proved require kept_short
+
+    kept_needed =
+      checks.keeps_rule("nobody is on a list for news that they've heard", after.lists_are_needed())
+    proved require kept_needed
+
+    kept_current =
+      checks.keeps_rule("nobody is on a list for a notice that's closed", after.lists_are_current())
+    proved require kept_current
+
+    kept_willing =
+      checks.keeps_rule("only an informed volunteer has calls", after.callers_are_willing())
+    proved require kept_willing
   }
 }
 
@@ -119,7 +136,7 @@ fn State.lists_are_short(self, before: State) -> Bool {
   @calls.all_new_values(
     before.calls,
     call => call.caller_id,
-    id => @calls.count_by(it => it.caller, id) <= 3,
+    id => @calls.all().to_list().count(entry => entry.1.caller_id == id) <= 3,
   )
 }
 

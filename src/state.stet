@@ -140,6 +140,8 @@ pub type State {
 
 pub State is store.Tables
 
+pub fn State.is_in_club(self, person_id: Str) -> Bool { @people.get(person_id)?.has_left == false }
+
 // Gives the oldest first.
 pub fn State.open_notice_ids(self) -> List<Text> {
   @notices.all_with_key(it => it.is_open, true).keys()

@@ -1,0 +1,66 @@
+// Who needs a call, and in what order.
+import ./mending_spec { awaits_call }
+import ./state { State }
+
+pub fn needs_call(db: State, notice_id: Str, person_id: Str) -> Bool {
+  recipient = db.recipients.get((notice_id, person_id)) else return false
+  is_open = db.notices.get(notice_id) is some(notice) and notice.closed_at is none
+  is_open
+    and not recipient.has_heard()
+    and recipient.hold is none
+    and db.is_in_club(person_id)
+    and db.phones.has(person_id)
+}
+
+// Everyone who needs a call, as a notice and a person, with the most pressing first.
+pub fn in_order(db: State) -> List<(Text, Text)> {
+  claim every notice_id: Text {
+    every person_id: Text {
+      result.has((notice_id, person_id)) == awaits_call(db, notice_id, person_id)
+    }
+  }
+
+  var unheard = open_recipients(db)
+  unheard.retain(((notice_id, person_id)) => needs_call(db, notice_id, person_id))
+  unheard.sorted_by(((notice_id, person_id)) => place_in_queue(db, notice_id, person_id))
+}
+
+fn open_recipients(db: State) -> List<(Text, Text)> {
+  claim every notice_id: Text {
+    every person_id: Text {
+      if awaits_call(db, notice_id, person_id) { result.has((notice_id, person_id)) }
+    }
+  }
+
+  notice_ids = db.open_notice_ids()
+  prove every id: Text {
+    if db.notices.row(id) is some(notice) and notice.closed_at is none { notice_ids.has(id) }
+  }
+
+  var keys = List<(Text, Text)>()
+  for done, notice_id in notice_ids {
+    invariant every i in 0..done {
+      every id: Text {
+        if db.recipients.row((notice_ids[i], id)) is not none { keys.has((notice_ids[i], id)) }
+      }
+    }
+
+    more = db.recipients.all().under(notice_id).keys()
+    prove every id: Text {
+      if db.recipients.row((notice_id, id)) is not none { more.has((notice_id, id)) }
+    }
+
+    keys.append(more)
+  }
+
+  keys
+}
+
+// Everyone gets one try before anyone gets a second, so that a few dead phones can't use up the
+// callers. Then the earliest deadline goes first, and then those who have no other way to hear.
+fn place_in_queue(db: State, notice_id: Str, person_id: Str) -> (Int, Bool, Moment, Bool) {
+  tries = db.recipients.get((notice_id, person_id))?.misses.size else 0
+  needed_by = db.notices.get(notice_id)?.needed_by
+  has_account = db.people.get(person_id)?.account_id is not none
+  (tries, needed_by is none, needed_by else Moment.epoch(), has_account)
+}

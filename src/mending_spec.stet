@@ -1,0 +1,79 @@
+// The club's rules about who phones whom, in the terms that the claims use. None of this
+// runs. It's written apart from the code on purpose, so that one slip can't change both.
+import ./state { Call, State }
+
+pub spec fn calls_held(db: State, caller_id: Text) -> Int {
+  db.calls.entries().count(entry => entry.1.caller_id == caller_id)
+}
+
+// They haven't heard an open notice, and there's nothing to stop someone from phoning them.
+pub spec fn awaits_call(db: State, notice_id: Text, person_id: Text) -> Bool {
+  db.notices.row(notice_id) is some(notice)
+    and notice.closed_at is none
+    and db.recipients.row((notice_id, person_id)) is some(recipient)
+    and recipient.acknowledged_at is none
+    and recipient.phoned is none
+    and recipient.hold is none
+    and db.people.row(person_id) is some(person)
+    and not person.has_left
+    and db.phones.row(person_id) is not none
+}
+
+// They're an informed volunteer, and haven't just tried this person.
+pub spec fn is_willing(db: State, notice_id: Text, caller_id: Text, person_id: Text) -> Bool {
+  db.recipients.row((notice_id, caller_id)) is some(caller)
+    and caller.acknowledged_at is not none
+    and caller.help is :offered
+    and db.people.row(caller_id) is some(person)
+    and not person.has_left
+    and db.rests.row((person_id, caller_id)) is none
+}
+
+pub spec fn is_free(db: State, notice_id: Text, caller_id: Text, person_id: Text) -> Bool {
+  is_willing(db, notice_id, caller_id, person_id) and calls_held(db, caller_id) < 3
+}
+
+// If any free caller isn't the one who last missed this person, then nor is the chosen one, and the
+// chosen one has no more calls than they do.
+pub spec fn is_fair_choice(db: State, notice_id: Text, chosen_id: Text, person_id: Text) -> Bool {
+  missed_by = db.last_missed.row(person_id)
+  is_free(db, notice_id, chosen_id, person_id) and every other_id: Text {
+    if is_free(db, notice_id, other_id, person_id) and missed_by != some(other_id) {
+      missed_by != some(chosen_id) and calls_held(db, chosen_id) <= calls_held(db, other_id)
+    }
+  }
+}
+
+pub spec fn is_sound(db: State, person_id: Text, call: Call) -> Bool {
+  awaits_call(db, call.notice_id, person_id)
+    and is_willing(db, call.notice_id, call.caller_id, person_id)
+}
+
+pub spec fn all_calls_are_sound(db: State) -> Bool {
+  every person_id: Text {
+    if db.calls.row(person_id) is some(call) { is_sound(db, person_id, call) }
+  }
+}
+
+// They're on a list, or else no volunteer is free to take them.
+pub spec fn is_seen_to(db: State, notice_id: Text, person_id: Text) -> Bool {
+  db.calls.row(person_id) is not none
+    or every caller_id: Text { not is_free(db, notice_id, caller_id, person_id) }
+}
+
+pub spec fn nobody_is_left_waiting(db: State) -> Bool {
+  every notice_id: Text {
+    every person_id: Text {
+      if awaits_call(db, notice_id, person_id) { is_seen_to(db, notice_id, person_id) }
+    }
+  }
+}
+
+// Whoever has been given a call since `before` has no more than three.
+pub spec fn nobody_is_overloaded(before: State, db: State) -> Bool {
+  every person_id: Text {
+    if db.calls.row(person_id) is some(call) and before.calls.row(person_id) != some(call) {
+      calls_held(db, call.caller_id) <= 3
+    }
+  }
+}
