@@ -12,18 +12,19 @@
 
 .brand { display: inline-flex; align-items: center; gap: .5rem; color: inherit; text-decoration: none }
 .brand { font: 700 1.25rem var(--font-heading) }
+main > .alert { max-width: none }
+.columns > form { align-self: start }
 .phone { white-space: nowrap; font-variant-numeric: tabular-nums }
 .person { display: inline-flex; align-items: center; gap: .5rem; color: inherit; text-decoration: none }
 
 /* A notice */
-.notice { overflow: hidden; border: 1px solid var(--border); border-radius: 1rem; background: var(--card) }
-.notice { display: block }
-.notice > *, .part > * { max-width: none; margin-block: 0 }
+.notice { display: block; overflow: hidden; border: 1px solid var(--border); border-radius: 1rem; background: var(--card) }
+.notice > :not(dialog), .part > * { max-width: none; margin-block: 0 }
 .notice.unread { border-color: var(--marker); box-shadow: 0 0 0 3px color-mix(in srgb, var(--marker) 18%, transparent) }
 .news { display: flex; flex-wrap: wrap; gap: 1.25rem 3rem; padding: var(--inset) }
 .news > aside { display: grid; flex: 1 1 14rem; align-content: start; justify-items: start; gap: .6rem }
 .news-text { flex: 999 1 24rem; min-width: 0; overflow-wrap: anywhere }
-.news-text h2 { margin-bottom: .25rem; font: 700 1.6rem/1.2 var(--font-heading) }
+.news-text h2 { margin-block: 0 .25rem; font: 700 1.6rem/1.2 var(--font-heading) }
 .news-text .badge { margin-bottom: .6rem }
 .message { max-width: 44rem; margin-top: .9rem; font-size: 1.1rem; line-height: 1.55; white-space: pre-line }
 .part { display: grid; gap: 1rem; padding: 1.1rem var(--inset); border-top: 1px solid var(--border) }
@@ -36,6 +37,8 @@
 .tally strong { font: 700 1.6rem var(--font-heading) }
 .markers { display: flex; flex-wrap: wrap; gap: .25rem }
 .markers span { width: 1rem; height: .95rem; background: var(--marker); clip-path: polygon(50% 0, 100% 100%, 0 100%) }
+.markers.many { gap: 2px }
+.markers.many span { width: .45rem; height: .45rem }
 .markers .heard { background: var(--primary-text); clip-path: circle(45%) }
 .part h3 { font: 700 1.2rem var(--font-heading) }
 .part textarea { min-height: 2.5rem; background: var(--card) }
@@ -57,10 +60,19 @@
 @media (max-width: 40rem) { .answers button { flex: 1 1 100% } }
 .quiet-board { padding-block: 3rem min(26%, 16rem); border-radius: 1rem; background: url(/ranges.svg) bottom / 100% auto no-repeat }
 .posting { width: 100%; max-width: 42rem; margin-inline: auto }
+.posting > h1, .posting > p { margin-block: 0 }
 .posting textarea { min-height: 7rem }
 
 /* A notice's progress */
-.notice + .stats { margin-top: 1.75rem }
+.stats { margin-top: 1.75rem }
+@media (max-width: 40rem) {
+  .stats { grid-template-columns: 1fr; gap: 0; margin-top: 1rem }
+  .stats > div { display: flex; flex-direction: row; align-items: baseline; justify-content: space-between; padding-block: .3rem }
+  .stats dd { margin: 0; font-size: 1.25rem }
+  .part .end { margin-inline-start: 0 }
+  .part .row { justify-content: space-between }
+  .notice-actions > * { flex-grow: 1 }
+}
 .callers small, .replies small { white-space: normal }
 .phone-tree { max-height: 34rem }
 .phone-tree svg { color: var(--primary-text) }

@@ -19,6 +19,7 @@ pub data Contact { key id: Text, name: Text }
 // A notice, with the viewer's own part in it.
 pub data Card {
   news: News,
+  is_recipient: Bool,  // A leader also sees the notices that weren't sent to them.
   has_acknowledged: Bool,
   phoned_by: Text?,
   help: Help,
@@ -34,13 +35,14 @@ export query cards(user: User, db: State) -> List<Card> {
   found = db.open_notice_ids()
     .filter(id => access.may_read(db, viewer, id))
     .map(id => card_for(db, viewer, id))
-  found.reversed().sorted_by(card => card.has_acknowledged)
+  found.reversed().sorted_by(card => card.has_acknowledged or not card.is_recipient)
 }
 
 fn card_for(db: State, viewer: Viewer, notice_id: Str) -> Card {
   own = db.recipients.get((notice_id, viewer.id)) else Recipient {}
   Card {
     news: news.describe(db, viewer, notice_id),
+    is_recipient: db.recipients.has((notice_id, viewer.id)),
     has_acknowledged: own.acknowledged_at is not none,
     phoned_by: own.phoned.map(it => roll.name_of(db, it.caller_id)),
     help: own.help,

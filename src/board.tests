@@ -1,6 +1,7 @@
 // Scenes on a member's board.
 import test_tabs { BrowserTab, css }
 import server/scenarios { becomes_true }
+import ./account { signed_in }
 import ./main { play }
 import ./people { phone_of }
 import ./scenes { call_off_trip }
@@ -95,5 +96,19 @@ test "the next caller sees the last try, and the first can record a call back" {
     ann.click("They've heard")
     expect ann.texts(css(".earlier button")) == ["Quin"]
     expect becomes_true(5s, () => list_on(bo) == ["Quin"])
+  })
+}
+
+test "a leader isn't pressed to acknowledge another trip's news, but is asked for a number" {
+  play(() => {
+    _ = call_off_trip(["Ann"], [])
+    tab = signed_in("admin").open_tab("/")
+    expect tab.title() == "Notice board" and tab.count(css(".unread")) == 0
+    expect tab.has_text(css("article"), "This wasn't sent to you.")
+    tab.click("Check your name and add your number.")
+    tab.type("Phone number", "03 555 0100")
+    tab.click("Save")
+    tab.click("Board")
+    expect tab.count(css(".alert")) == 0
   })
 }

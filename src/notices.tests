@@ -72,7 +72,8 @@ test "what you haven't acknowledged comes first, and then the newest" with test_
   })
 }
 
-test "a deadline can't be in the past, and shows once it's overdue" with test_tabs {
+test "a deadline can't be in the past, outlasts an update, and shows once it's overdue"
+    with test_tabs {
   play(() => {
     _ = joined("Ann")
     tab = write_notice(signed_in("admin"))
@@ -82,6 +83,9 @@ test "a deadline can't be in the past, and shows once it's overdue" with test_ta
     tab.type("Everyone needs to know by (optional)", "2027-03-01T09:10")
     tab.click("Post it")
     expect tab.has_text(css(".deadline"), "Needed by 9:10")
+    tab.click("See who has heard")
+    tab.click("Post an update")
+    tab.click("Post it")
     wait(11m)
     expect tab.has_text(css(".deadline"), "Overdue since 9:10")
   })

@@ -30,7 +30,7 @@ pub view Shell(children: view()) in Layout {
     <header>
       <Brand/>
       <nav>
-        <a href="/" aria-current={if @section == "" { "page" }}>
+        <a href="/" aria-current={if @section is "" | "notices" { "page" }}>
           <Icon name={icons.megaphone}/>"Board"
         </a>
         <a href="/past" aria-current={if @section == "past" { "page" }}>

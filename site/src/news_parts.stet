@@ -31,7 +31,7 @@ pub view Tally(news: News) {
     }
     " have heard"
   </p>
-  <div class="markers" aria-hidden="true">
+  <div class="markers" class.many={news.recipient_count > 60} aria-hidden="true">
     for i in 0..news.recipient_count { <span class.heard={i < news.heard_count}></span> }
   </div>
   if news.needed_by is some(deadline) and not @is_complete and news.closed_at is none {

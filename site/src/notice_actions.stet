@@ -15,7 +15,7 @@ pub view NoticeActions(progress: Progress) {
   var is_adding = false
 
   <div class="part">
-    <div class="row">
+    <div class="row notice-actions">
       <button on.click={@is_adding = true}><Icon name={icons.user_plus}/>"Add people"</button>
       <a class="button" href="/notices/{progress.news.id}/update">
         <Icon name={icons.pencil}/>"Post an update"

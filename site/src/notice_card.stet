@@ -7,8 +7,10 @@ import ./call_list { CallList }
 import ./layout { FormButtons }
 import ./news_parts { NewsText, Tally }
 
+pub fn is_unread(card: Card) -> Bool { card.is_recipient and not card.has_acknowledged }
+
 pub view NoticeCard(card: Card, is_leader: Bool) {
-  <article class="notice" class.unread={not card.has_acknowledged} aria-label={card.news.headline}>
+  <article class="notice" class.unread={is_unread(card)} aria-label={card.news.headline}>
     <div class="news">
       <NewsText news={card.news}/>
       <aside>
@@ -32,6 +34,11 @@ view AcknowledgeForm(card: Card) {
   <form class="part" on.submit={await Server.board.acknowledge(card.news.id, form)}>
     if card.phoned_by is some(caller) {
       <p class="done"><Icon name={icons.phone_incoming}/>"{caller} phoned you about this."</p>
+    }
+    if not card.is_recipient {
+      <p class="muted">
+        "This wasn't sent to you. Acknowledge it if you'd like to help with the calls."
+      </p>
     }
     <label>"Reply to the leaders (optional)" <textarea name="reply" rows="1"></textarea></label>
     <div class="row answers">

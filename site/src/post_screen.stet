@@ -67,12 +67,18 @@ view UpdateScreen(id: Text) at "/notices/{id}/update" in Shell {
     <PostingFields
       headline={@earlier.news.headline}
       message={@earlier.news.message}
+      needed_by={@earlier.news.needed_by}
     ></PostingFields>
     <FormButtons submit="Post it" on.cancel={router.push("/notices/{id}")}/>
   </form>
 }
 
-view PostingFields(headline: Str = "", message: Str = "", children: view()) {
+view PostingFields(
+  headline: Str = "",
+  message: Str = "",
+  needed_by: Moment? = none,
+  children: view(),
+) {
   <Field
     label="Headline"
     name="headline"
@@ -88,6 +94,11 @@ view PostingFields(headline: Str = "", message: Str = "", children: view()) {
     </small>
   </div>
   children()
-  <Field label="Everyone needs to know by (optional)" name="needed_by" type="datetime-local"/>
+  <Field
+    label="Everyone needs to know by (optional)"
+    name="needed_by"
+    value={needed_by}
+    type="datetime-local"
+  />
   <label><input type="checkbox" name="can_call" checked/> "I'll make calls too"</label>
 }

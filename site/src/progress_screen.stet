@@ -19,8 +19,8 @@ view ProgressScreen(id: Text) at "/notices/{id}" in Shell {
     </div>
     if @progress.news.closed_at is none { <NoticeActions progress={@progress}/> }
   </article>
-  <Figures progress={@progress}/>
   <Advice progress={@progress}/>
+  <Figures progress={@progress}/>
   if not @progress.unreached.is_empty() {
     <section class="stack">
       <h2>
