@@ -11,7 +11,7 @@ import ./reset_screens
 import ./roll_screen
 import ./sign_in { Welcome }
 
-const config = site.Config {}
+const config = site.Config { render: :in_browser }
 
 // This takes a screen's place if there's no such address, or if a query that the screen awaits is
 // refused.

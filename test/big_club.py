@@ -1,0 +1,108 @@
+#!/usr/bin/env python3
+"""Phones round a club of 500 on the built server, with 30 volunteers working at once."""
+import json
+import os
+import re
+import subprocess
+import tempfile
+import time
+import urllib.error
+import urllib.request
+import uuid
+from concurrent.futures import ThreadPoolExecutor
+
+MEMBERS, VOLUNTEERS, PASSWORD = 500, 30, "a-long-password"
+URL = f"http://127.0.0.1:{os.environ['PORT']}"
+
+
+class Client:
+    cookie = ""
+
+    def call(self, name, **arguments):
+        headers = {
+            "Content-Type": "application/json",
+            "Cookie": self.cookie,
+            "Idempotency-Key": str(uuid.uuid4()),
+            "Origin": URL,
+        }
+        request = urllib.request.Request(f"{URL}/_calls/{name}", json.dumps(arguments).encode(), headers)
+        try:
+            with urllib.request.urlopen(request, timeout=60) as reply:
+                self.cookie = reply.headers.get("Set-Cookie", self.cookie).split(";")[0]
+                return json.load(reply)
+        except urllib.error.HTTPError as refusal:
+            raise AssertionError(f"{name}: {refusal.code} {refusal.read()}") from None
+
+
+def signed_in(login):
+    client = Client()
+    client.call("account/sign_in", email=f"{login}@example.com", password=PASSWORD)
+    return client
+
+
+def wait_for(what, find):
+    for _ in range(600):
+        if found := find():
+            return found
+        time.sleep(0.1)
+    raise AssertionError(f"gave up waiting for {what}")
+
+
+def is_serving():
+    try:
+        return urllib.request.urlopen(f"{URL}/healthz", timeout=5).status == 200
+    except OSError:
+        return False
+
+
+def set_up_club(admin, log_path):
+    """Returns the volunteers, who accept the invitations that the server prints."""
+    emails = [f"m{i}@example.com" if i < VOLUNTEERS else "" for i in range(MEMBERS)]
+    lines = [f"Member {i}, 021 555 {i:04}, {email}" for i, email in enumerate(emails)]
+    assert admin.call("people/add_list", list="\n".join(lines)) == MEMBERS
+
+    def all_codes():
+        with open(log_path) as log:
+            codes = set(re.findall(r"/reset#([\w.-]+)", log.read()))
+        return codes if len(codes) == VOLUNTEERS else None
+
+    for code in wait_for("the invitations", all_codes):
+        Client().call("reset/set_password", code=code, password=PASSWORD)
+    return [signed_in(f"m{i}") for i in range(VOLUNTEERS)]
+
+
+def make_calls(volunteer, notice_id):
+    """Returns the names that this volunteer rang."""
+    names = []
+    while to_call := volunteer.call("board/cards")[0]["to_call"]:
+        assert len(to_call) <= 3
+        assert volunteer.call("phoning/reached", notice_id=notice_id, person_id=to_call[0]["id"], reply=None)
+        names.append(to_call[0]["name"])
+    return names
+
+
+def phone_round(log_path):
+    wait_for("the server", is_serving)
+    admin = signed_in("admin")
+    volunteers = set_up_club(admin, log_path)
+    posting = {"headline": "Trip is off", "message": "The river is up.", "needed_by": None, "can_call": False}
+    notice_id = admin.call("notices/post", audience="everyone", posting=posting)
+
+    started = time.time()
+    with ThreadPoolExecutor(VOLUNTEERS) as pool:
+        list(pool.map(lambda it: it.call("board/acknowledge", notice_id=notice_id, can_call=True), volunteers))
+        rung = sum(pool.map(lambda it: make_calls(it, notice_id), volunteers), [])
+
+    assert sorted(rung) == sorted(f"Member {i}" for i in range(VOLUNTEERS, MEMBERS))
+    assert admin.call("progress/of_notice", id=notice_id)["unreached"] == []
+    print(f"{len(rung)} calls were recorded in {time.time() - started:.1f} s")
+
+
+with tempfile.TemporaryDirectory() as folder, open(f"{folder}/log", "w") as log:
+    settings = {"ADMIN_EMAIL": "admin@example.com", "ADMIN_PASSWORD": PASSWORD, "SMTP": "log"}
+    server = subprocess.Popen([os.environ["PROGRAM"]], cwd=folder, env=os.environ | settings, stdout=log, stderr=log)
+    try:
+        phone_round(log.name)
+    finally:
+        server.kill()
+        server.wait()
