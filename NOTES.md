@@ -49,3 +49,26 @@
 - Your number is seen only by you, the leaders, and the caller who has you on their list right now.
 - Your replies are seen only by you and the leaders.
 - Your email address is seen only by the leaders.
+
+## Other rules that a user would notice
+- Everyone gets one try before anyone gets a second. After that, the notice with the earliest
+  deadline goes first, and then the people who have no account.
+- Between equally busy volunteers, a call goes to whoever has been given the fewest on that notice.
+- A call stays with its caller when another volunteer turns up, since they may be dialling it.
+- No caller is given the same person again within 15 minutes of missing them.
+- Handing calls back, or going quiet, withdraws your offer on every open notice. You can offer again.
+- A caller can still record a call that has been handed on, as when the person rings back. If the
+  person had already heard, only their reply is added.
+- A wrong number stops that notice's calls to the person, until the number is changed or a leader
+  resumes them. A leader can also pause someone's calls. Either way they count as unreached.
+- The caller or a leader can undo "reached", unless the person has since acknowledged on the page.
+- A notice's author counts as having heard. Another leader who acknowledges it is added to it.
+- "The whole club" is whoever is on the roll when the notice is posted. A leader can add more later.
+- Someone who leaves the club still counts as unreached on a notice that they hadn't heard.
+- An update closes the notice that it replaces, and goes to the same people, apart from any who have
+  left. Everyone has to hear, and volunteer, afresh.
+- A deadline has to be in the future. Once it passes, the notice is marked overdue and the calls go
+  on. Only a leader closes a notice, and a closed one can't be reopened or acknowledged.
+- Members who have an account or an invitation are emailed each notice. That doesn't count as hearing.
+- No two people on the roll have the same name or email address, though they may share a phone.
+- Times are shown in the reader's own time zone.
