@@ -27,7 +27,8 @@ These hold for every change that the server can make, assuming that Stet's store
 
 Nobody can be on two lists, since the calls are saved under the person who is to be phoned.
 
-These are proved of `mend`, which shares out the calls as part of every change:
+These are proved of `mend`, which shares out the calls as part of every change. A volunteer is *free*
+for someone if they have fewer than three calls, and haven't just tried that person.
 - A call goes to the free volunteer with the fewest outstanding, except that the caller who last got
   no answer from that person is passed over whenever another is free.
 - Nobody who can be phoned is left waiting while a volunteer is free to ring them.

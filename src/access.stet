@@ -39,6 +39,10 @@ pub fn phone(db: State, viewer: Viewer, person_id: Str) -> Phone? {
       or (db.calls.row(person_id) is some(call) and call.caller_id == viewer.id)
   }
 
+  claim if result is some(number) {
+    db.phones.row(person_id) is some(saved) and saved.read(private_rows.read_as(person_id)) == number
+  }
+
   is_their_caller = db.calls.get(person_id)?.caller_id == viewer.id
   if not (viewer.is_leader or viewer.id == person_id or is_their_caller) { return none }
   stored = try db.phones.get(person_id)

@@ -186,3 +186,14 @@ test "the second page of past notices starts where the first one ends" {
     expect second.notices.map(it => it.headline) == ["2", "1"] and second.next is none
   })
 }
+
+test "someone who has left stays unreached on a notice, but isn't sent its update" {
+  play(() => {
+    trip = call_off_trip(["Ann"], ["Pat"])
+    trip.lee.send(Server.people.set_left(trip.id("Pat"), true))
+    unreached = trip.lee.send(Server.progress.of_notice(trip.notice_id)).unreached
+    expect unreached.map(it => it.status) == [:waiting, :left]
+    id = trip.lee.send(Server.notices.post_update(trip.notice_id, posting("Back on")))
+    expect trip.lee.send(Server.progress.of_notice(id)).unreached.map(it => it.name) == ["Ann"]
+  })
+}

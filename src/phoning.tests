@@ -2,6 +2,7 @@ import server/scenarios { kill, start, wait }
 import ./main { play }
 import ./scenes { call_off_trip }
 import ./people
+import ./corrections
 
 with scenarios
 
@@ -107,5 +108,18 @@ test "a miss from an old screen can't put back someone who has heard" {
     trip.acknowledge("Bo")
     expect trip.miss("Ann", "Bo") fails e
       and e.message == "Bo has heard now, so there's no need to try again."
+  })
+}
+
+test "after the 15 minutes, a different caller is still preferred to the one who missed" {
+  play(() => {
+    trip = call_off_trip(["Ann", "Bo"], ["Pat", "Quin", "Rua", "Sam"])
+    for name in ["Ann", "Bo"] { trip.volunteer(name) }
+    trip.lee.send(Server.corrections.set_paused(trip.notice_id, trip.id("Sam"), true))
+    trip.miss("Bo", "Sam")
+    wait(16m)
+    trip.reach("Ann", "Pat")
+    trip.lee.send(Server.corrections.set_paused(trip.notice_id, trip.id("Sam"), false))
+    expect trip.list_of("Ann") == ["Quin", "Rua", "Sam"] and trip.list_of("Bo").is_empty()
   })
 }
