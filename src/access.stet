@@ -40,7 +40,8 @@ pub fn phone(db: State, viewer: Viewer, person_id: Str) -> Phone? {
   }
 
   claim if result is some(number) {
-    db.phones.row(person_id) is some(saved) and saved.read(private_rows.read_as(person_id)) == number
+    db.phones.row(person_id) is some(saved)
+      and saved.read(private_rows.read_as(person_id)) == number
   }
 
   is_their_caller = db.calls.get(person_id)?.caller_id == viewer.id

@@ -1,5 +1,5 @@
 // What the scenes about calls share.
-import test_tabs { BrowserTab, css }
+import test_tabs { BrowserTab }
 import server/scenarios { TestClient }
 import ./board { Card }
 import ./notices { posting }
