@@ -1,10 +1,13 @@
+import calls { Edit }
 import test_tabs { css }
 import server/scenarios { wait }
 import ./board { list_on }
 import ./main { play }
-import ./progress { open_progress }
-import ./roll { column }
-import ./scenes { call_off_trip }
+import ./people { phone_of }
+import ./progress { Status, open_progress }
+import ./roll { Details, column }
+import ./scenes { Trip, call_off_trip }
+import ./account
 
 with scenarios
 
@@ -76,5 +79,37 @@ test "nobody else can undo a call, and nor can anyone once the person has acknow
     trip.acknowledge("Cy")
     expect trip.lee.send(undoing) fails e
       and e.message == "Cy has acknowledged it on the page, so they have heard."
+  })
+}
+
+fn status_of(trip: Trip, name: Str) -> Status? {
+  unreached = trip.lee.send(Server.progress.of_notice(trip.notice_id)).unreached
+  unreached.first_where(it => it.name == name)?.status
+}
+
+test "a new number doesn't lift a leader's pause, whoever enters it" {
+  play(() => {
+    trip = call_off_trip(["Ann", "Bo"], [])
+    trip.volunteer("Ann")
+    trip.set_paused("Bo", true)
+    details = Details { name: "Bo", phone: phone_of("Bo") }
+    change = Edit.of(details, Details { ..details, phone: "03 555 0199" })
+    _ = if each("Bo", "Lee") == "Bo" {
+      trip.client("Bo").send(Server.account.update(change))
+    } else {
+      trip.lee.send(Server.people.update(trip.id("Bo"), change))
+    }
+
+    expect status_of(trip, "Bo") == :paused and trip.list_of("Ann").is_empty()
+  })
+}
+
+test "a wrong number doesn't take the place of a leader's pause" {
+  play(() => {
+    trip = call_off_trip(["Ann"], ["Pat"])
+    trip.volunteer("Ann")
+    trip.set_paused("Pat", true)
+    trip.miss(each("Ann", "Lee"), "Pat", kind: :wrong_number)
+    expect status_of(trip, "Pat") == :paused
   })
 }

@@ -2,7 +2,6 @@ import server/scenarios { kill, start, wait }
 import ./main { play }
 import ./scenes { call_off_trip }
 import ./people
-import ./corrections
 
 with scenarios
 
@@ -18,6 +17,18 @@ test "a volunteer works through their list, and hands back the rest" {
     trip.client("Ann").send(Server.phoning.hand_back())
     expect trip.list_of("Ann").is_empty() and trip.list_of("Bo") == ["Pat", "Rua", "Sam"]
     expect trip.card("Lee").news.heard_count == 4
+  })
+}
+
+test "handing calls back covers every open notice" {
+  play(() => {
+    trip = call_off_trip(["Ann"], ["Pat"])
+    hut = trip.with_more_news()
+    for news in [trip, hut] { news.volunteer("Ann") }
+    trip.client("Ann").send(Server.phoning.hand_back())
+    for news in [trip, hut] {
+      expect news.card("Ann").help is :handed_back and news.list_of("Ann").is_empty()
+    }
   })
 }
 
@@ -115,11 +126,11 @@ test "after the 15 minutes, a different caller is still preferred to the one who
   play(() => {
     trip = call_off_trip(["Ann", "Bo"], ["Pat", "Quin", "Rua", "Sam"])
     for name in ["Ann", "Bo"] { trip.volunteer(name) }
-    trip.lee.send(Server.corrections.set_paused(trip.notice_id, trip.id("Sam"), true))
-    trip.miss("Bo", "Sam")
+    trip.set_paused("Sam", true)
+    trip.miss("Bo", "Sam", kind: each(:no_answer, :left_message, :wrong_number))
     wait(16m)
     trip.reach("Ann", "Pat")
-    trip.lee.send(Server.corrections.set_paused(trip.notice_id, trip.id("Sam"), false))
+    trip.set_paused("Sam", false)
     expect trip.list_of("Ann") == ["Quin", "Rua", "Sam"] and trip.list_of("Bo").is_empty()
   })
 }

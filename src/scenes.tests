@@ -2,9 +2,10 @@
 import test_tabs { BrowserTab }
 import server/scenarios { TestClient }
 import ./board { Card }
+import ./corrections
 import ./notices { posting }
 import ./people { invited, phone_only }
-import ./phoning
+import ./phoning { MissKind }
 
 // Lee, a leader, has told some members and some phone-only people that the trip is off.
 pub data Trip {
@@ -51,6 +52,16 @@ pub fn Trip.reach(self, caller: Str, name: Str) {
   _ = @client(caller).send(Server.phoning.reached(@notice_id, @id(name), none))
 }
 
-pub fn Trip.miss(self, caller: Str, name: Str) {
-  @client(caller).send(Server.phoning.missed(@notice_id, @id(name), :no_answer))
+pub fn Trip.miss(self, caller: Str, name: Str, kind: MissKind = :no_answer) {
+  @client(caller).send(Server.phoning.missed(@notice_id, @id(name), kind))
+}
+
+pub fn Trip.set_paused(self, name: Str, is_paused: Bool) {
+  @lee.send(Server.corrections.set_paused(@notice_id, @id(name), is_paused))
+}
+
+// Returns the same trip, with a second notice in place of the first, which stays open.
+pub fn Trip.with_more_news(self) -> Trip {
+  notice_id = @lee.send(Server.notices.post(:chosen(@ids.values()), posting("Hut is full")))
+  Trip { ..self, notice_id }
 }

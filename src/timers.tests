@@ -25,6 +25,24 @@ test "a caller who records nothing for 20 minutes has their calls handed on" wit
   })
 }
 
+test "a quiet caller loses their calls about every open notice" {
+  play(() => {
+    trip = call_off_trip(["Ann", "Bo"], ["Pat", "Quin"])
+    hut = trip.with_more_news()
+    trip.reach("Lee", "Quin")
+    for news in [trip, hut] { news.acknowledge("Bo") }
+    for news in [trip, hut] { news.volunteer("Ann") }
+    expect trip.list_of("Ann") == ["Pat"] and hut.list_of("Ann") == ["Quin"]
+    hut.volunteer("Bo")
+    wait(20m + 1s)
+    for news in [trip, hut] {
+      expect news.card("Ann").help is :went_quiet and news.list_of("Ann").is_empty()
+    }
+
+    expect hut.list_of("Bo") == ["Pat", "Quin"]
+  })
+}
+
 test "each call that's recorded starts the 20 minutes again" {
   play(() => {
     trip = call_off_trip(["Ann"], ["Pat", "Quin", "Rua"])
