@@ -62,6 +62,7 @@
 - A wrong number stops that notice's calls to the person, until the number is changed or a leader
   resumes them. A leader can also pause someone's calls. Either way they count as unreached.
 - The caller or a leader can undo "reached", unless the person has since acknowledged on the page.
+  Their missed calls then count again, apart from any made before they heard some other notice.
 - A notice's author counts as having heard. Another leader who acknowledges it is added to it.
 - "The whole club" is whoever is on the roll when the notice is posted. A leader can add more later.
 - Someone who leaves the club still counts as unreached on a notice that they hadn't heard.

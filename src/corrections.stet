@@ -1,7 +1,8 @@
 // For when the ordinary round of calls isn't right for someone.
 import calls
-import server/backend { Staff, User }
+import server/backend { Staff, Tx, User }
 import ./access
+import ./phoning
 import ./roll
 import ./state { State }
 
@@ -20,7 +21,13 @@ export mutation set_paused(
 }
 
 // Takes back a record that someone was reached, so that they're phoned after all.
-export mutation not_reached(user: User, edit db: State, notice_id: Text, person_id: Text) {
+export mutation not_reached(
+  user: User,
+  edit db: State,
+  edit tx: Tx,
+  notice_id: Text,
+  person_id: Text,
+) {
   var recipient = access.call_to_take_back(db, access.viewer(db, user), notice_id, person_id)
   if recipient.acknowledged_at is not none {
     fail calls.invalid(
@@ -28,6 +35,8 @@ export mutation not_reached(user: User, edit db: State, notice_id: Text, person_
     )
   }
 
+  if recipient.phoned is none { return }
   recipient.phoned = none
   db.recipients.put((notice_id, person_id), recipient)
+  phoning.recall_misses(edit db, person_id, tx.now)
 }

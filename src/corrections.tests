@@ -3,6 +3,7 @@ import test_tabs { css }
 import server/scenarios { wait }
 import ./board { list_on }
 import ./main { play }
+import ./notices { posting }
 import ./people { phone_of }
 import ./progress { Status, open_progress }
 import ./roll { Details, column }
@@ -79,6 +80,52 @@ test "nobody else can undo a call, and nor can anyone once the person has acknow
     trip.acknowledge("Cy")
     expect trip.lee.send(undoing) fails e
       and e.message == "Cy has acknowledged it on the page, so they have heard."
+  })
+}
+
+fn undo(trip: Trip, caller: Str, name: Str) {
+  trip.client(caller).send(Server.corrections.not_reached(trip.notice_id, trip.id(name)))
+}
+
+test "after an undo, someone who didn't pick up still goes to a different caller" {
+  play(() => {
+    trip = call_off_trip(["Ann", "Bo"], ["Pat", "Quin"])
+    for name in ["Ann", "Bo"] { trip.volunteer(name) }
+    for name in ["Pat", "Quin"] { trip.miss("Ann", name) }
+    wait(each(1m, 16m))
+    trip.reach("Ann", "Pat")
+    undo(trip, "Ann", "Pat")
+    expect trip.list_of("Ann").is_empty() and trip.list_of("Bo") == ["Quin", "Pat"]
+  })
+}
+
+test "after an undo, a caller still waits out their 15 minutes, even if that was for older news" {
+  play(() => {
+    var trip = call_off_trip(["Ann"], ["Pat"])
+    trip.volunteer("Ann")
+    trip.miss("Ann", "Pat")
+    wait(10m)
+    trip.notice_id = trip.lee.send(Server.notices.post_update(trip.notice_id, posting("Back on")))
+    trip.volunteer("Ann")
+    trip.reach("Lee", "Pat")
+    undo(trip, "Lee", "Pat")
+    wait(4m)
+    expect trip.list_of("Ann").is_empty()
+    wait(61s)
+    expect trip.list_of("Ann") == ["Pat"]
+  })
+}
+
+test "an undo doesn't bring back a miss from before the person last heard some news" {
+  play(() => {
+    trip = call_off_trip(["Ann"], ["Pat"])
+    hut = trip.with_more_news()
+    for news in [trip, hut] { news.volunteer("Ann") }
+    trip.miss("Ann", "Pat")
+    wait(1m)
+    for news in [trip, hut] { news.reach("Lee", "Pat") }
+    undo(hut, "Lee", "Pat")
+    expect hut.list_of("Ann") == ["Pat"]
   })
 }
 

@@ -69,6 +69,19 @@ pub fn forget_misses(edit db: State, person_id: Str) {
   _ = db.rests.remove_range(:under(person_id))
 }
 
+// A call that was recorded by mistake made `forget_misses` run for nothing. This brings back the
+// misses since the person really did hear some news.
+pub fn recall_misses(edit db: State, person_id: Str, now: Moment) {
+  parts = db.notices.all().keys().filter_map(id => db.recipients.get((id, person_id)))
+  times_heard = parts.filter_map(it => it.acknowledged_at) + parts.filter_map(it => it.phoned?.at)
+  for miss in parts.flat_map(it => it.misses).sorted_by(miss => miss.at) {
+    if times_heard.any(time => time > miss.at) { continue }
+    db.last_missed.put(person_id, miss.caller_id)
+    until = miss.at + redial_wait
+    if until > now { db.rests.put((person_id, miss.caller_id), until) }
+  }
+}
+
 export mutation hand_back(user: User, edit db: State) {
   stand_down(edit db, access.viewer(db, user).id, :handed_back)
 }
