@@ -60,6 +60,21 @@ pub State is saved_state.Stored {
     kept_words = tx.keeps_rule("a notice's words never change", same_words)
     proved require kept_words
 
+    stays_closed = notices.all_old_rows(before.notices, notice => notice.closed_at is none)
+    kept_closed = tx.keeps_rule("a closed notice is never reopened", stays_closed)
+    proved require kept_closed
+
+    only_while_open = recipients.all_changes(before.recipients, (key, _, _) => after.is_open(key.0))
+      and replies.all_changes(before.replies, (key, _, _) => after.is_open(key.0))
+    kept_record = tx.keeps_rule("a notice's record only changes while it's open", only_while_open)
+    proved require kept_record
+
+    // Being on a notice is what lets a member read it.
+    added_by_leader =
+      recipients.all_changes(before.recipients, (_, was, _) => was is not none or is_leader)
+    kept_audience = tx.keeps_rule("only a leader adds someone to a notice", added_by_leader)
+    proved require kept_audience
+
     nobody_dropped = recipients.all_changes(before.recipients, (_, _, now) => now is not none)
     kept_recipients = tx.keeps_rule("nobody is dropped from a notice", nobody_dropped)
     proved require kept_recipients
@@ -70,6 +85,15 @@ pub State is saved_state.Stored {
 
     kept_own_word = tx.keeps_rule("only you can acknowledge for yourself", own_word)
     proved require kept_own_word
+
+    stays_acknowledged = recipients.all_changes(before.recipients, (_, was, now) => {
+      was?.acknowledged_at is none
+        or (now?.acknowledged_at == was?.acknowledged_at and now?.phoned == was?.phoned)
+    })
+
+    kept_acknowledged =
+      tx.keeps_rule("once you've acknowledged, how you heard is settled", stays_acknowledged)
+    proved require kept_acknowledged
 
     own_offer = recipients.all_changes(before.recipients, (key, was, now) => {
       now?.help != :offered or was?.help == :offered or after.is_user(tx, key.1)
@@ -121,6 +145,10 @@ pub State is saved_state.Stored {
 // Whether the change is being made by this person.
 fn State.is_user(self, tx: Tx, person_id: Str) -> Bool {
   @people.get(person_id)?.account_id == some(tx.user_id)
+}
+
+fn State.is_open(self, notice_id: Str) -> Bool {
+  @notices.get(notice_id) is some(notice) and notice.closed_at is none
 }
 
 fn State.may_vouch(self, tx: Tx, notice_id: Str, caller_id: Str, person_id: Str) -> Bool {

@@ -75,6 +75,54 @@ test "nobody is dropped from a notice, and only you can acknowledge for yourself
     == "only you can acknowledge for yourself"
 }
 
+test "a closed notice is never reopened, and its record never changes" {
+  var before = example()
+  before.notices.put("news", Notice { ..notice, closed_at: Moment.epoch() })
+  expect broken_by("lee", db => db.notices.put("news", notice), before: before)
+    == "a closed notice is never reopened"
+
+  rule = "a notice's record only changes while it's open"
+  acknowledged = Recipient { acknowledged_at: Moment.epoch() }
+  expect broken_by("bo", db => db.recipients.put(("news", "bo"), acknowledged), before: before)
+    == rule
+  expect broken_by("bo", db => add_reply(edit db, "bo"), before: before) == rule
+}
+
+fn add_reply(edit db: State, person_id: Str, taken_by: Text? = none) {
+  reply = Reply { text: "Thanks", at: Moment.epoch(), taken_by }
+  db.replies.put(("news", person_id, "1"), Private(person_id, reply))
+}
+
+test "only a leader adds someone to a notice" {
+  var before = example()
+  before.recipients.remove(("news", "bo"))
+  expect broken_by("lee", db => db.recipients.put(("news", "bo"), Recipient {}), before: before)
+    == ""
+  expect broken_by(
+    each("ann", "bo"),
+    db => db.recipients.put(("news", "bo"), Recipient {}),
+    before: before,
+  ) == "only a leader adds someone to a notice"
+}
+
+test "once you've acknowledged, how you heard is settled" {
+  var before = example()
+  phoned = Phoning { caller_id: "ann", at: Moment.epoch() }
+  both = Recipient { acknowledged_at: Moment.epoch(), phoned }
+  before.recipients.put(("news", "bo"), both)
+  rule = "once you've acknowledged, how you heard is settled"
+  expect broken_by(
+    "bo",
+    db => db.recipients.put(("news", "bo"), Recipient { phoned }),
+    before: before,
+  ) == rule
+  expect broken_by(
+    each("ann", "lee"),
+    db => db.recipients.put(("news", "bo"), Recipient { ..both, phoned: none }),
+    before: before,
+  ) == rule
+}
+
 test "only you can offer your help" {
   offering = Recipient { acknowledged_at: Moment.epoch(), help: :offered }
   expect broken_by("ann", db => db.recipients.put(("news", "ann"), offering)) == ""
@@ -121,13 +169,7 @@ test "nobody is on a list for a notice that's closed" {
 test "only its caller or a leader undoes a call, and a reply is never changed" {
   var before = example()
   phone_bo(edit before, "ann")
-  key = ("news", "bo", "1")
-  before.replies.put(key, Private("bo", Reply {
-    text: "Thanks",
-    at: Moment.epoch(),
-    taken_by: none,
-  }))
-
+  add_reply(edit before, "bo")
   expect broken_by(
     each("ann", "lee"),
     db => db.recipients.put(("news", "bo"), Recipient {}),
@@ -135,6 +177,6 @@ test "only its caller or a leader undoes a call, and a reply is never changed" {
   ) == ""
   expect broken_by("di", db => db.recipients.put(("news", "bo"), Recipient {}), before: before)
     == "only its caller or a leader undoes a call"
-  expect broken_by("lee", db => db.replies.remove(key), before: before)
+  expect broken_by("lee", db => db.replies.remove(("news", "bo", "1")), before: before)
     == "a reply is never changed"
 }
