@@ -33,10 +33,6 @@ fn open_recipients(db: State) -> List<(Text, Text)> {
   }
 
   notice_ids = db.open_notice_ids()
-  prove every id: Text {
-    if db.notices.row(id) is some(notice) and notice.closed_at is none { notice_ids.has(id) }
-  }
-
   var keys = List<(Text, Text)>()
   for done, notice_id in notice_ids {
     invariant every i in 0..done {

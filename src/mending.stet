@@ -5,7 +5,7 @@ import ./call_queue
 import ./callers
 import ./mending_spec {
   all_calls_are_sound, calls_held, is_fair_choice, is_seen_to, is_sound, nobody_is_left_waiting,
-  nobody_is_overloaded,
+  nobody_is_overloaded, only_calls_are_noted,
 }
 import ./state { Call, State }
 
@@ -13,6 +13,7 @@ pub fn mend(edit db: State, now: Moment) {
   claim all_calls_are_sound(db)
   claim nobody_is_overloaded(old db, db)
   claim nobody_is_left_waiting(db)
+  claim only_calls_are_noted(old db, db)
 
   // A call never moves while its caller may be dialling it.
   claim every person_id: Text {
@@ -45,6 +46,7 @@ fn take_back_calls(edit db: State) {
 fn give_out_calls(edit db: State, now: Moment) {
   proved require all_calls_are_sound(db)
   claim all_calls_are_sound(db) and nobody_is_overloaded(old db, db) and nobody_is_left_waiting(db)
+  claim only_calls_are_noted(old db, db)
   claim every person_id: Text {
     if (old db).calls.row(person_id) is some(call) { db.calls.row(person_id) == call }
   }
@@ -52,6 +54,7 @@ fn give_out_calls(edit db: State, now: Moment) {
   waiting = call_queue.in_order(db)
   for done, (notice_id, person_id) in waiting {
     invariant all_calls_are_sound(db) and nobody_is_overloaded(old db, db)
+    invariant only_calls_are_noted(old db, db)
     invariant every id: Text {
       if (old db).calls.row(id) is some(call) { db.calls.row(id) == call }
     }
@@ -69,6 +72,8 @@ fn give(edit db: State, person_id: Text, call: Call, now: Moment) {
   proved require db.calls.row(person_id) is none
   proved require is_fair_choice(db, call.notice_id, call.caller_id, person_id)
   claim db.calls.row(person_id) == call and db.calls.differs_only_at((old db).calls, person_id)
+  claim db.asked.row((call.notice_id, call.caller_id, person_id)) == now
+    and db.asked.differs_only_at((old db).asked, (call.notice_id, call.caller_id, person_id))
   claim identical(db, State { ..old db, calls: db.calls, asked: db.asked })
   claim every id: Text {
     calls_held(db, id) == calls_held(old db, id) + if id == call.caller_id { 1 } else { 0 }

@@ -6,10 +6,13 @@ pub spec fn calls_held(db: State, caller_id: Text) -> Int {
   db.calls.entries().count(entry => entry.1.caller_id == caller_id)
 }
 
+pub spec fn is_open(db: State, notice_id: Text) -> Bool {
+  db.notices.row(notice_id) is some(notice) and notice.closed_at is none
+}
+
 // They haven't heard an open notice, and there's nothing to stop someone from phoning them.
 pub spec fn awaits_call(db: State, notice_id: Text, person_id: Text) -> Bool {
-  db.notices.row(notice_id) is some(notice)
-    and notice.closed_at is none
+  is_open(db, notice_id)
     and db.recipients.row((notice_id, person_id)) is some(recipient)
     and recipient.acknowledged_at is none
     and recipient.phoned is none
@@ -75,5 +78,15 @@ pub spec fn nobody_is_overloaded(before: State, db: State) -> Bool {
     if db.calls.row(person_id) is some(call) and before.calls.row(person_id) != some(call) {
       calls_held(db, call.caller_id) <= 3
     }
+  }
+}
+
+// A row in `asked` lets a caller say that someone has heard, so each new one is a call on their
+// list.
+pub spec fn only_calls_are_noted(before: State, db: State) -> Bool {
+  every key: (Text, Text, Text) {
+    db.asked.row(key) == before.asked.row(key)
+      or (db.asked.row(key) is not none
+        and db.calls.row(key.2) == Call { notice_id: key.0, caller_id: key.1 })
   }
 }

@@ -117,6 +117,12 @@ fn members_in(db: State, audience: Audience) -> List<Text> {
 }
 
 fn add_recipients(edit db: State, edit tx: Tx, notice_id: Str, person_ids: [Text]) {
+  claim every key: (Text, Text) {
+    was = (old db).recipients.row(key)
+    is_new = was is none and key.0 == notice_id and person_ids.has(key.1)
+    db.recipients.row(key) == if is_new { some(Recipient {}) } else { was }
+  }
+
   for person_id in person_ids {
     if db.recipients.has((notice_id, person_id)) { continue }
     db.recipients.insert((notice_id, person_id), Recipient {})

@@ -6,6 +6,7 @@ import server/backend { Tx }
 import server/private_rows { Private }
 import ../share/phone { Phone }
 import ./access { Viewer }
+import ./mending_spec { is_open }
 import ./phoning
 import ./state { Name, Person, Recipient, State }
 
@@ -56,11 +57,37 @@ pub fn update(edit db: State, viewer: Viewer, id: Str, change: Edit<Details>) ->
 
 // What callers found on the old number says nothing about the new one.
 fn try_new_number(edit db: State, person_id: Str) {
+  claim every key: (Text, Text) {
+    was = (old db).recipients.row(key)
+    db.recipients.row(key)
+      == if key.1 == person_id and is_open(db, key.0) { without_wrong_number(was) } else { was }
+  }
+
   phoning.forget_misses(edit db, person_id)
-  for notice_id in db.open_notice_ids() {
+  notice_ids = db.open_notice_ids()
+  for done, notice_id in notice_ids {
+    invariant every key: (Text, Text) {
+      was = (old db).recipients.row(key)
+      db.recipients.row(key)
+        == if key.1 == person_id and notice_ids[..done].has(key.0) {
+          without_wrong_number(was)
+        } else {
+          was
+        }
+    }
+
     recipient = db.recipients.get((notice_id, person_id)) else continue
     if recipient.hold == :wrong_number {
       db.recipients.put((notice_id, person_id), Recipient { ..recipient, hold: none })
     }
+  }
+}
+
+// A leader's pause stays.
+spec fn without_wrong_number(row: Recipient?) -> Recipient? {
+  if row is some(part) and part.hold == :wrong_number {
+    Recipient { ..part, hold: none }
+  } else {
+    row
   }
 }

@@ -7,7 +7,18 @@ pub State is saved_state.Stored {
   keeps_jobs = true
   staff_role = Role.leader.rank()  // The lowest rank for an export that takes `Staff`.
 
-  fn add_to_change(_before: State, edit after: State, edit tx: Tx) {
+  // `rules` can't tell a mutation's edits from those of `mend`, so these two are tested before it.
+  fn add_to_change(before: State, edit after: State, edit tx: Tx) {
+    kept_lists = tx.keeps_rule(
+      "nobody picks their own calls, or anyone else's",
+      after.lists_are_untouched(before),
+    )
+    proved require kept_lists
+
+    kept_times =
+      tx.keeps_rule("only you restart your 20 minutes", after.times_are_rightly_ended(before, tx))
+    proved require kept_times
+
     mending.mend(edit after, tx.now)
   }
 
@@ -102,6 +113,18 @@ pub State is saved_state.Stored {
     kept_own_offer = tx.keeps_rule("only you can offer your help", own_offer)
     proved require kept_own_offer
 
+    kept_offers = tx.keeps_rule(
+      "your offer only ends if you hand back or go quiet",
+      after.offers_are_rightly_ended(before, tx),
+    )
+    proved require kept_offers
+
+    kept_stopping = tx.keeps_rule(
+      "a caller who stops does so on every open notice",
+      after.offers_end_together(before),
+    )
+    proved require kept_stopping
+
     vouched_for = recipients.all_changes(before.recipients, (key, was, now) => {
       call = now?.phoned else return true
       was?.phoned == call or before.may_vouch(tx, key.0, call.caller_id, key.1)
@@ -155,38 +178,4 @@ fn State.may_vouch(self, tx: Tx, notice_id: Str, caller_id: Str, person_id: Str)
   @is_user(tx, caller_id)
     and @recipients.get((notice_id, caller_id))?.acknowledged_at is not none
     and (tx.role >= Role.leader.rank() or @asked.has((notice_id, caller_id, person_id)))
-}
-
-// ## The callers' lists
-// These don't use mending.stet's tests or its limit, so that one mistake can't be in both.
-
-fn State.lists_are_short(self, before: State) -> Bool {
-  @calls.all_new_values(
-    before.calls,
-    call => call.caller_id,
-    id => @calls.all().to_list().count(entry => entry.1.caller_id == id) <= 3,
-  )
-}
-
-fn State.lists_are_needed(self) -> Bool {
-  @all_calls((person_id, call) => {
-    person = @recipients.get((call.notice_id, person_id)) else return false
-    person.acknowledged_at is none and person.phoned is none
-  })
-}
-
-fn State.lists_are_current(self) -> Bool {
-  @all_calls((_, call) => @notices.get(call.notice_id) is some(notice) and notice.closed_at is none)
-}
-
-fn State.callers_are_willing(self) -> Bool {
-  @all_calls((_, call) => {
-    caller = @recipients.get((call.notice_id, call.caller_id)) else return false
-    caller.acknowledged_at is not none and caller.help is :offered
-  })
-}
-
-// There are at most three calls for each volunteer, so it's cheap to test them all.
-fn State.all_calls(self, is_right: fn(Text, Call) -> Bool) -> Bool {
-  @calls.all().to_list().all(((person_id, call)) => is_right(person_id, call))
 }

@@ -1,5 +1,6 @@
 // What the server saves. rules.stet has the rules that every change to it has to follow.
 part rules
+part call_rules
 
 import server/members
 import server/private_rows { Private }
@@ -7,6 +8,7 @@ import server/saved_state { Tx }
 import server/store
 import ../share/phone { Phone }
 import ./mending
+import ./mending_spec { is_open }
 import ./roles { Role }
 
 // A form shows the message that follows each `where`.
@@ -144,6 +146,8 @@ pub fn State.is_in_club(self, person_id: Str) -> Bool { @people.get(person_id)?.
 
 // Gives the oldest first.
 pub fn State.open_notice_ids(self) -> List<Text> {
+  claim every id: Text { result.has(id) == is_open(self, id) }
+
   @notices.all_with_key(it => it.is_open, true).keys()
 }
 

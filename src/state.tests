@@ -180,3 +180,72 @@ test "only its caller or a leader undoes a call, and a reply is never changed" {
   expect broken_by("lee", db => db.replies.remove(("news", "bo", "1")), before: before)
     == "a reply is never changed"
 }
+
+// Ann and Di are volunteers. Ann has Bo's call, and has until `due` to record it.
+fn ann_is_calling(due: Moment = Moment.epoch() + 1ms) -> State {
+  var db = with_calls("ann", ["bo"])
+  db.phones.put("bo", Private("bo", "021 555 0123"))
+  db.record_by.put("ann", due)
+  set_help(edit db, "di", :offered)
+  db
+}
+
+fn set_help(edit db: State, id: Str, help: Help, notice_id: Str = "news") {
+  db.recipients.put((notice_id, id), Recipient { acknowledged_at: Moment.epoch(), help })
+}
+
+test "nobody picks their own calls, or anyone else's" {
+  (rule, before, user) =
+    ("nobody picks their own calls, or anyone else's", ann_is_calling(), each("di", "lee"))
+  expect broken_by(user, db => db.asked.put(("news", user, "bo"), Moment.epoch()), before: before)
+    == rule
+  expect broken_by(user, db => db.asked.remove(("news", "ann", "bo")), before: before) == rule
+  expect broken_by(
+    user,
+    db => db.calls.put("bo", Call { notice_id: "news", caller_id: "di" }),
+    before: before,
+  ) == rule
+  expect broken_by(user, db => db.calls.remove("bo"), before: before) == rule
+}
+
+test "only you restart your 20 minutes, and nobody shortens or stretches them" {
+  (rule, before) = ("only you restart your 20 minutes", ann_is_calling())
+  expect broken_by("ann", db => db.record_by.remove("ann"), before: before) == ""
+  expect broken_by(each("di", "lee", ""), db => db.record_by.remove("ann"), before: before) == rule
+  expect broken_by(
+    each("ann", "di"),
+    db => db.record_by.put("ann", Moment.epoch() + each(0s, 9h)),
+    before: before,
+  ) == rule
+  expect broken_by(
+    "",
+    db => db.record_by.remove("ann"),
+    before: ann_is_calling(due: Moment.epoch()),
+  ) == ""
+}
+
+test "your offer only ends if you hand back or go quiet" {
+  (rule, before) = ("your offer only ends if you hand back or go quiet", ann_is_calling())
+  expect broken_by("ann", db => set_help(edit db, "ann", :handed_back), before: before) == ""
+  for help in [Help.handed_back, :went_quiet, :not_offered] {
+    expect broken_by(each("di", "lee", ""), db => set_help(edit db, "ann", help), before: before)
+      == rule
+  }
+
+  expect broken_by(
+    "",
+    db => set_help(edit db, "ann", :went_quiet),
+    before: ann_is_calling(due: Moment.epoch()),
+  ) == ""
+}
+
+test "a caller who stops does so on every open notice" {
+  var before = ann_is_calling()
+  before.notices.put("more", notice)
+  set_help(edit before, "ann", :offered, notice_id: "more")
+  expect broken_by(
+    "ann",
+    db => set_help(edit db, "ann", :handed_back, notice_id: "more"),
+    before: before,
+  ) == "a caller who stops does so on every open notice"
+}

@@ -11,6 +11,13 @@ pub fn add_to(edit router: backend.Router) {
 
 fn end_rest(edit db: State, edit _tx: Tx, key: (Text, Text)) { db.rests.remove(key) }
 
-fn hand_on(edit db: State, edit _tx: Tx, caller_id: Str) {
+fn hand_on(edit db: State, edit tx: Tx, caller_id: Str) {
+  check_is_due(db.record_by.get(caller_id), tx.now)
   phoning.stand_down(edit db, caller_id, :went_quiet)
+}
+
+// The rules only let a timer act once its time has come, and a proof doesn't know that `when_due`
+// waits for that.
+fn check_is_due(time: Moment?, now: Moment) {
+  if not (time is some(due) and due <= now) { panic("a timer only runs once it's due") }
 }
