@@ -73,14 +73,33 @@ pub fn forget_misses(edit db: State, person_id: Str) {
 // A call that was recorded by mistake made `forget_misses` run for nothing. This brings back the
 // misses since the person really did hear some news.
 pub fn recall_misses(edit db: State, person_id: Str, now: Moment) {
+  claim only_misses_are_recalled(old db, db, person_id)
+
   parts = db.notices.all().keys().filter_map(id => db.recipients.get((id, person_id)))
   times_heard = parts.filter_map(it => it.acknowledged_at) + parts.filter_map(it => it.phoned?.at)
   for miss in parts.flat_map(it => it.misses).sorted_by(miss => miss.at) {
+    invariant only_misses_are_recalled(old db, db, person_id)
+
     if times_heard.any(time => time > miss.at) { continue }
+    prove db.has_miss(person_id, it => it == miss)
     db.last_missed.put(person_id, miss.caller_id)
     until = miss.at + redial_wait
     if until > now { db.rests.put((person_id, miss.caller_id), until) }
   }
+}
+
+spec fn only_misses_are_recalled(before: State, db: State, person_id: Text) -> Bool {
+  (every id: Text {
+    row = db.last_missed.row(id)
+    row == before.last_missed.row(id)
+      or (id == person_id and db.has_miss(id, miss => row == miss.caller_id))
+  })
+    and (every key: (Text, Text) {
+      row = db.rests.row(key)
+      row == before.rests.row(key)
+        or (key.0 == person_id
+          and db.has_miss(key.0, miss => miss.caller_id == key.1 and row == miss.at + 15m))
+    })
 }
 
 export mutation hand_back(user: User, edit db: State) {

@@ -46,12 +46,13 @@ pub fn update(edit db: State, viewer: Viewer, id: Str, change: Edit<Details>) ->
   }
 
   db.people.put(id, Person { ..person, name: details.name })
+  old_number = db.phones.get(id)
   match details.phone {
     some(phone) => db.phones.put(id, Private(id, phone))
     none => db.phones.remove(id)
   }
 
-  if details.phone != saved.phone { try_new_number(edit db, id) }
+  if db.phones.get(id) != old_number { try_new_number(edit db, id) }
   details
 }
 

@@ -141,6 +141,32 @@ pub State is saved_state.Stored {
     kept_undoing = tx.keeps_rule("only its caller or a leader undoes a call", rightly_undone)
     proved require kept_undoing
 
+    kept_misses = tx.keeps_rule(
+      "a missed call is recorded by its caller, and never changed",
+      after.misses_are_vouched_for(before, tx),
+    )
+    proved require kept_misses
+
+    kept_handing_on =
+      tx.keeps_rule("every missed call counts against its caller", after.misses_are_noted(before))
+    proved require kept_handing_on
+
+    kept_last_missed = tx.keeps_rule(
+      "who last missed someone follows the record",
+      after.last_missed_is_right(before, tx),
+    )
+    proved require kept_last_missed
+
+    kept_rests =
+      tx.keeps_rule("a caller's 15 minutes follow the record", after.rests_are_right(before, tx))
+    proved require kept_rests
+
+    kept_holds = tx.keeps_rule(
+      "only a leader or a wrong number stops someone's calls",
+      after.holds_are_right(before, tx),
+    )
+    proved require kept_holds
+
     kept_replies =
       tx.keeps_rule("a reply is never changed", replies.all_old_rows(before.replies, _ => false))
     proved require kept_replies

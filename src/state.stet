@@ -1,6 +1,7 @@
 // What the server saves. rules.stet has the rules that every change to it has to follow.
 part rules
 part call_rules
+part miss_rules
 
 import server/members
 import server/private_rows { Private }

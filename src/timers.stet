@@ -9,7 +9,10 @@ pub fn add_to(edit router: backend.Router) {
   router.background(() => jobs.when_due(database, db => db.record_by.times(it => it.due), hand_on))
 }
 
-fn end_rest(edit db: State, edit _tx: Tx, key: (Text, Text)) { db.rests.remove(key) }
+fn end_rest(edit db: State, edit tx: Tx, key: (Text, Text)) {
+  check_is_due(db.rests.get(key), tx.now)
+  db.rests.remove(key)
+}
 
 fn hand_on(edit db: State, edit tx: Tx, caller_id: Str) {
   check_is_due(db.record_by.get(caller_id), tx.now)
