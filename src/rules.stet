@@ -167,6 +167,12 @@ pub State is saved_state.Stored {
     )
     proved require kept_holds
 
+    kept_signed = tx.keeps_rule(
+      "a reply is your own, or names the caller who took it",
+      after.replies_are_signed(before, tx),
+    )
+    proved require kept_signed
+
     kept_replies =
       tx.keeps_rule("a reply is never changed", replies.all_old_rows(before.replies, _ => false))
     proved require kept_replies
@@ -204,4 +210,15 @@ fn State.may_vouch(self, tx: Tx, notice_id: Str, caller_id: Str, person_id: Str)
   @is_user(tx, caller_id)
     and @recipients.get((notice_id, caller_id))?.acknowledged_at is not none
     and (tx.role >= Role.leader.rank() or @asked.has((notice_id, caller_id, person_id)))
+}
+
+fn State.replies_are_signed(self, before: State, tx: Tx) -> Bool {
+  @replies.all_changes(before.replies, ((notice_id, person_id, _), _, now) => {
+    stored = now else return true
+    reply = stored.read(private_rows.read_as(person_id)) else return false
+    match reply.taken_by {
+      some(caller_id) => before.may_vouch(tx, notice_id, caller_id, person_id)
+      none => before.is_user(tx, person_id)
+    }
+  })
 }

@@ -249,3 +249,22 @@ test "a caller who stops does so on every open notice" {
     before: before,
   ) == "a caller who stops does so on every open notice"
 }
+
+test "a reply is your own, or names the caller who took it" {
+  rule = "a reply is your own, or names the caller who took it"
+  expect broken_by("bo", db => add_reply(edit db, "bo")) == ""
+  expect broken_by(each("ann", "di", "lee"), db => add_reply(edit db, "bo")) == rule
+  for id in ["ann", "lee"] {
+    expect broken_by(id, db => add_reply(edit db, "bo", taken_by: id)) == ""
+  }
+
+  for id in ["cy", "di"] {
+    expect broken_by(id, db => add_reply(edit db, "bo", taken_by: id)) == rule
+  }
+
+  expect broken_by(each("bo", "lee"), db => add_reply(edit db, "bo", taken_by: "ann")) == rule
+
+  // Whoever owns the row can read it.
+  anns = Private("ann", Reply { text: "Thanks", at: Moment.epoch(), taken_by: "ann" })
+  expect broken_by("ann", db => db.replies.put(("news", "bo", "1"), anns)) == rule
+}
