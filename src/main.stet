@@ -18,7 +18,11 @@ import ./routes
 import ./state { database }
 
 // Only access.stet can show a saved phone number or reply. One rule also looks at who took a reply.
-claim never uses private_rows.read_as except [access.phone, access.reply, state.State.replies_are_signed]
+claim never uses private_rows.read_as except [
+  access.phone,
+  access.reply,
+  state.State.replies_are_signed,
+]
 
 fn main() {
   system.private_file_modes()  // so that this machine's other users can't read what it saves

@@ -5,7 +5,7 @@ import ./call_queue
 import ./callers
 import ./mending_spec {
   all_calls_are_sound, calls_held, is_fair_choice, is_seen_to, is_sound, nobody_is_left_waiting,
-  nobody_is_overloaded, only_calls_are_noted,
+  nobody_is_overloaded, only_calls_are_noted, has_calls, new_calls_are_right, callers_are_timed,
 }
 import ./state { Call, State }
 
@@ -14,6 +14,8 @@ pub fn mend(edit db: State, now: Moment) {
   claim nobody_is_overloaded(old db, db)
   claim nobody_is_left_waiting(db)
   claim only_calls_are_noted(old db, db)
+  claim new_calls_are_right(old db, db)
+  claim callers_are_timed(old db, db, now)
 
   // A call never moves while its caller may be dialling it.
   claim every person_id: Text {
@@ -46,7 +48,7 @@ fn take_back_calls(edit db: State) {
 fn give_out_calls(edit db: State, now: Moment) {
   proved require all_calls_are_sound(db)
   claim all_calls_are_sound(db) and nobody_is_overloaded(old db, db) and nobody_is_left_waiting(db)
-  claim only_calls_are_noted(old db, db)
+  claim only_calls_are_noted(old db, db) and new_calls_are_right(old db, db)
   claim every person_id: Text {
     if (old db).calls.row(person_id) is some(call) { db.calls.row(person_id) == call }
   }
@@ -54,7 +56,7 @@ fn give_out_calls(edit db: State, now: Moment) {
   waiting = call_queue.in_order(db)
   for done, (notice_id, person_id) in waiting {
     invariant all_calls_are_sound(db) and nobody_is_overloaded(old db, db)
-    invariant only_calls_are_noted(old db, db)
+    invariant only_calls_are_noted(old db, db) and new_calls_are_right(old db, db)
     invariant every id: Text {
       if (old db).calls.row(id) is some(call) { db.calls.row(id) == call }
     }
@@ -85,11 +87,28 @@ fn give(edit db: State, person_id: Text, call: Call, now: Moment) {
 
 // A caller's time runs only while they have someone to call.
 fn time_callers(edit db: State, now: Moment) {
-  for caller_id in db.record_by.all().keys() {
-    if db.calls.count_by(it => it.caller, caller_id) == 0 { db.record_by.remove(caller_id) }
+  claim callers_are_timed(old db, db, now)
+
+  caller_ids = db.calls.all().values().map(call => call.caller_id)
+  prove every id: Text { caller_ids.has(id) == has_calls(db, id) }
+
+  timed_ids = db.record_by.all().keys()
+  for done, timed_id in timed_ids {
+    invariant every id: Text {
+      is_ended = timed_ids[..done].has(id) and not caller_ids.has(id)
+      db.record_by.row(id) == if is_ended { none } else { (old db).record_by.row(id) }
+    }
+
+    if not caller_ids.has(timed_id) { db.record_by.remove(timed_id) }
   }
 
-  for call in db.calls.all().values() {
-    if not db.record_by.has(call.caller_id) { db.record_by.put(call.caller_id, now + quiet_limit) }
+  for done, caller_id in caller_ids {
+    invariant every id: Text {
+      kept = if caller_ids.has(id) { (old db).record_by.row(id) } else { none }
+      db.record_by.row(id)
+        == if kept is none and caller_ids[..done].has(id) { some(now + 20m) } else { kept }
+    }
+
+    if not db.record_by.has(caller_id) { db.record_by.put(caller_id, now + quiet_limit) }
   }
 }

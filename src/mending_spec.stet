@@ -6,6 +6,10 @@ pub spec fn calls_held(db: State, caller_id: Text) -> Int {
   db.calls.entries().count(entry => entry.1.caller_id == caller_id)
 }
 
+pub spec fn has_calls(db: State, caller_id: Text) -> Bool {
+  any person_id: Text { db.calls.row(person_id)?.caller_id == caller_id }
+}
+
 pub spec fn is_open(db: State, notice_id: Text) -> Bool {
   db.notices.row(notice_id) is some(notice) and notice.closed_at is none
 }
@@ -88,5 +92,28 @@ pub spec fn only_calls_are_noted(before: State, db: State) -> Bool {
     db.asked.row(key) == before.asked.row(key)
       or (db.asked.row(key) is not none
         and db.calls.row(key.2) == Call { notice_id: key.0, caller_id: key.1 })
+  }
+}
+
+// Each new call can be recorded by its caller. And however several were shared out at once, nobody
+// has gone back to the caller who missed them while another is still free.
+pub spec fn new_calls_are_right(before: State, db: State) -> Bool {
+  every person_id: Text {
+    if db.calls.row(person_id) is some(call) and before.calls.row(person_id) != some(call) {
+      db.asked.row((call.notice_id, call.caller_id, person_id)) is not none
+        and every other_id: Text {
+          if other_id != call.caller_id and is_free(db, call.notice_id, other_id, person_id) {
+            db.last_missed.row(person_id) != some(call.caller_id)
+          }
+        }
+    }
+  }
+}
+
+// Just those who have calls are timed. New calls don't restart a time that's already running.
+pub spec fn callers_are_timed(before: State, db: State, now: Moment) -> Bool {
+  every id: Text {
+    db.record_by.row(id)
+      == if has_calls(db, id) { some(before.record_by.row(id) else (now + 20m)) } else { none }
   }
 }
