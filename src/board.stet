@@ -2,11 +2,13 @@
 import server/backend { Tx, User }
 import ../share/phone { Phone }
 import ./access { Viewer }
+import ./mending_spec { is_open }
 import ./news { News, Try }
 import ./phoning
+import ./recording_spec { adds_reply, id_of, may_read }
 import ./replies { ShownReply }
 import ./roll
-import ./state { Call, Recipient, ReplyText, State }
+import ./state { Call, Recipient, Reply, ReplyText, State }
 
 pub type Help = state.Help
 
@@ -102,6 +104,17 @@ export mutation acknowledge(
   can_call: Bool,
   reply: ReplyText? = none,
 ) {
+  claim succeeds == (is_open(old db, notice_id) and may_read(old db, user, notice_id))
+  claim if succeeds and id_of(old db, user.id) is some(id) {
+    was_offered = (old db).recipients.row((notice_id, id))?.help == :offered
+    db.recipients.row((notice_id, id)) is some(part)
+      and part.acknowledged_at is not none
+      and (part.help is :offered) == (can_call or was_offered)
+      and if reply is some(text) {
+        adds_reply(old db, db, notice_id, id, Reply { text, at: tx.now, taken_by: none })
+      }
+  }
+
   viewer = access.viewer(db, user)
   _ = access.open_notice(db, viewer, notice_id)
   own = db.recipients.get((notice_id, viewer.id)) else Recipient {}

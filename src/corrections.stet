@@ -3,8 +3,9 @@ import calls
 import server/backend { Staff, Tx, User }
 import ./access
 import ./phoning
+import ./recording_spec { is_unreached }
 import ./roll
-import ./state { State }
+import ./state { Hold, State }
 
 // A leader stops the calls to someone who can't be phoned, such as one who is already in the hills.
 // They still count as unreached. Resuming also undoes a report of a wrong number.
@@ -15,6 +16,11 @@ export mutation set_paused(
   person_id: Text,
   is_paused: Bool,
 ) {
+  claim if succeeds {
+    db.recipients.row((notice_id, person_id))?.hold
+      == if is_paused { some(Hold.paused) } else { none }
+  }
+
   var recipient = access.recipient(db, access.leader(db, staff), notice_id, person_id)
   recipient.hold = if is_paused { some(:paused) } else { none }
   db.recipients.put((notice_id, person_id), recipient)
@@ -28,6 +34,9 @@ export mutation not_reached(
   notice_id: Text,
   person_id: Text,
 ) {
+  claim if succeeds { is_unreached(db, notice_id, person_id) }
+  claim phoning.only_misses_are_recalled(old db, db, person_id)
+
   var recipient = access.call_to_take_back(db, access.viewer(db, user), notice_id, person_id)
   if recipient.acknowledged_at is not none {
     fail calls.invalid(

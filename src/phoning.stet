@@ -4,9 +4,10 @@ import server/backend { Tx, User }
 import ../share/limits { redial_wait }
 import ./access
 import ./mending_spec { is_open }
+import ./recording_spec { has_heard, adds_reply, id_of, is_unreached, may_record_call }
 import ./replies
 import ./roll
-import ./state { Help, Miss, Phoning, Recipient, ReplyText, State }
+import ./state { Help, Miss, Phoning, Recipient, Reply, ReplyText, State }
 
 pub type MissKind = state.MissKind
 
@@ -20,6 +21,19 @@ export mutation reached(
   person_id: Text,
   reply: ReplyText?,
 ) -> Bool {
+  spec user_id = id_of(old db, user.id)
+  claim succeeds == may_record_call(old db, user, notice_id, person_id)
+  claim if succeeds {
+    has_heard(db, notice_id, person_id)
+      and result == not has_heard(old db, notice_id, person_id)
+      and user_id is some(id)
+      and db.record_by.row(id) is none
+  }
+
+  claim if succeeds and reply is some(text) {
+    adds_reply(old db, db, notice_id, person_id, Reply { text, at: tx.now, taken_by: user_id })
+  }
+
   caller = access.viewer(db, user)
   var recipient = access.person_to_phone(db, caller, notice_id, person_id)
   is_news = not recipient.has_heard()
@@ -45,6 +59,21 @@ export mutation missed(
   person_id: Text,
   kind: MissKind,
 ) {
+  spec was = (old db).recipients.row((notice_id, person_id))
+  claim succeeds
+    == (may_record_call(old db, user, notice_id, person_id)
+      and is_unreached(old db, notice_id, person_id))
+
+  // Even a voicemail leaves them unreached.
+  claim if succeeds {
+    is_unreached(db, notice_id, person_id)
+      and id_of(old db, user.id) is some(caller_id)
+      and db.record_by.row(caller_id) is none
+      and db.recipients.row((notice_id, person_id)) is some(part)
+      and part.misses == (was?.misses else []) + [Miss { caller_id, at: tx.now, kind }]
+      and (part.hold is not none) == (kind is :wrong_number or was?.hold is not none)
+  }
+
   caller = access.viewer(db, user)
   var recipient = access.person_to_phone(db, caller, notice_id, person_id)
   if recipient.has_heard() {
@@ -88,7 +117,7 @@ pub fn recall_misses(edit db: State, person_id: Str, now: Moment) {
   }
 }
 
-spec fn only_misses_are_recalled(before: State, db: State, person_id: Text) -> Bool {
+pub spec fn only_misses_are_recalled(before: State, db: State, person_id: Text) -> Bool {
   (every id: Text {
     row = db.last_missed.row(id)
     row == before.last_missed.row(id)
@@ -103,6 +132,13 @@ spec fn only_misses_are_recalled(before: State, db: State, person_id: Text) -> B
 }
 
 export mutation hand_back(user: User, edit db: State) {
+  claim succeeds == (id_of(old db, user.id) is not none)
+  claim if id_of(old db, user.id) is some(id) {
+    every notice_id: Text {
+      if is_open(db, notice_id) { db.recipients.row((notice_id, id))?.help != :offered }
+    }
+  }
+
   stand_down(edit db, access.viewer(db, user).id, :handed_back)
 }
 

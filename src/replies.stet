@@ -2,6 +2,7 @@
 import server/backend { Tx }
 import server/private_rows { Private }
 import ./access { Viewer }
+import ./recording_spec { adds_reply }
 import ./roll
 import ./state { Reply, ReplyText, State }
 
@@ -16,6 +17,8 @@ pub fn add(
   text: ReplyText,
   taken_by: Text? = none,
 ) {
+  claim adds_reply(old db, db, notice_id, person_id, Reply { text, at: tx.now, taken_by })
+
   reply = Reply { text, at: tx.now, taken_by }
   db.replies.insert((notice_id, person_id, tx.new_id()), Private(person_id, reply))
 }

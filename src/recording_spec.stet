@@ -1,0 +1,53 @@
+// Who may record what, in the terms that the mutations' claims use. None of this runs. It's written
+// apart from access.stet on purpose, so that one slip can't change both.
+import server/backend { User }
+import server/private_rows
+import ./mending_spec { is_open }
+import ./roles { Role }
+import ./state { Reply, State }
+
+// Their id on the roll.
+pub spec fn id_of(db: State, account_id: Text) -> Text? {
+  db.people.find(it => it.account, account_id)?.0
+}
+
+pub spec fn is_leader(user: User) -> Bool { user.role >= Role.leader.rank() }
+
+pub spec fn has_heard(db: State, notice_id: Text, person_id: Text) -> Bool {
+  db.recipients.row((notice_id, person_id)) is some(part)
+    and (part.acknowledged_at is not none or part.phoned is not none)
+}
+
+pub spec fn is_unreached(db: State, notice_id: Text, person_id: Text) -> Bool {
+  db.recipients.row((notice_id, person_id)) is not none and not has_heard(db, notice_id, person_id)
+}
+
+pub spec fn may_read(db: State, user: User, notice_id: Text) -> Bool {
+  id_of(db, user.id) is some(id)
+    and (is_leader(user) or db.recipients.row((notice_id, id)) is not none)
+}
+
+pub spec fn may_record_call(db: State, user: User, notice_id: Text, person_id: Text) -> Bool {
+  id_of(db, user.id) is some(caller_id)
+    and is_open(db, notice_id)
+    and db.recipients.row((notice_id, person_id)) is not none
+    and db.recipients.row((notice_id, caller_id))?.acknowledged_at is not none
+    and (is_leader(user) or db.asked.row((notice_id, caller_id, person_id)) is not none)
+}
+
+// This is the only reply that has been saved since `before`.
+pub spec fn adds_reply(
+  before: State,
+  db: State,
+  notice_id: Text,
+  person_id: Text,
+  reply: Reply,
+) -> Bool {
+  any id: Text {
+    key = (notice_id, person_id, id)
+    before.replies.row(key) is none
+      and db.replies.differs_only_at(before.replies, key)
+      and db.replies.row(key) is some(stored)
+      and stored.read(private_rows.read_as(person_id)) == reply
+  }
+}
