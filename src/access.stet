@@ -4,6 +4,7 @@ import calls
 import server/backend { Staff, Tx, User }
 import server/private_rows { Private }
 import ../share/phone { Phone }
+import ./recording_spec { id_of }
 import ./roles { Role }
 import ./state { Notice, Person, Recipient, Reply, State }
 
@@ -17,6 +18,13 @@ pub fn leader(db: State, staff: Staff) -> Viewer { on_roll(db, staff.id, staff.r
 pub fn acting(db: State, tx: Tx) -> Viewer { on_roll(db, tx.user_id, tx.role) }
 
 fn on_roll(db: State, account_id: Str, rank: Int) -> Viewer {
+  claim succeeds == (id_of(db, account_id) is not none)
+  claim if succeeds {
+    id_of(db, account_id) == result.id
+      and db.people.row(result.id)?.account_id == some(account_id)
+      and result.is_leader == (rank >= Role.leader.rank())
+  }
+
   (id, _) = db.people.find(it => it.account, account_id)
     else fail calls.forbidden("You aren't on the club's roll.")
 

@@ -33,6 +33,16 @@ pub data Card {
 
 // Gives what the viewer has yet to acknowledge first, and otherwise the newest first.
 export query cards(user: User, db: State) -> List<Card> {
+  claim if succeeds {
+    every id: Text {
+      result.any(card => card.news.id == id) == (is_open(db, id) and may_read(db, user, id))
+    }
+  }
+
+  claim if succeeds and id_of(db, user.id) is some(id) {
+    every card in result { is_list_of(db, id, card.news.id, card.to_call) }
+  }
+
   viewer = access.viewer(db, user)
   found = db.open_notice_ids()
     .filter(id => access.may_read(db, viewer, id))
@@ -41,6 +51,10 @@ export query cards(user: User, db: State) -> List<Card> {
 }
 
 fn card_for(db: State, viewer: Viewer, notice_id: Str) -> Card {
+  claim if succeeds {
+    result.news.id == notice_id and is_list_of(db, viewer.id, notice_id, result.to_call)
+  }
+
   own = db.recipients.get((notice_id, viewer.id)) else Recipient {}
   Card {
     news: news.describe(db, viewer, notice_id),
@@ -57,7 +71,11 @@ fn card_for(db: State, viewer: Viewer, notice_id: Str) -> Card {
 
 // Gives the newest call last, so that the others keep their order.
 fn to_call(db: State, viewer: Viewer, notice_id: Str) -> List<Callee> {
+  claim is_list_of(db, viewer.id, notice_id, result)
+
   var ids = db.calls.all_with_key(it => it.caller, viewer.id).keys()
+  prove every id: Text { ids.has(id) == (db.calls.row(id)?.caller_id == viewer.id) }
+
   ids.retain(id => db.calls.get(id)?.notice_id == some(notice_id))
   ids.sort_by(id => db.asked.get((notice_id, viewer.id, id)) else Moment.epoch())
   ids.map(id => Callee {
@@ -66,6 +84,12 @@ fn to_call(db: State, viewer: Viewer, notice_id: Str) -> List<Callee> {
     phone: access.phone(db, viewer, id),
     tries: news.tries(db, notice_id, id),
   })
+}
+
+spec fn is_list_of(db: State, caller_id: Text, notice_id: Text, list: [Callee]) -> Bool {
+  every id: Text {
+    list.any(it => it.id == id) == (db.calls.row(id) == Call { notice_id, caller_id })
+  }
 }
 
 fn earlier(db: State, viewer: Viewer, notice_id: Str) -> List<Contact> {
@@ -82,6 +106,10 @@ pub data PastPage { notices: List<News>, next: Text? }
 const page_size = 20
 
 export query past(user: User, db: State, before: Text?) -> PastPage {
+  claim if succeeds {
+    every it in result.notices { may_read(db, user, it.id) }
+  }
+
   viewer = access.viewer(db, user)
   var ids = db.notices.all_with_key(it => it.is_open, false).reversed().keys()
   ids.retain(id => access.may_read(db, viewer, id) and (before is none or id < (before else "")))

@@ -3,6 +3,7 @@ import server/backend { Staff }
 import ../share/phone { Phone }
 import ./access { Viewer }
 import ./news { News, Try }
+import ./recording_spec { is_unreached }
 import ./replies { ShownReply }
 import ./roll
 import ./state { Call, Help, Recipient, State }
@@ -36,6 +37,12 @@ pub data Progress {
 }
 
 export query of_notice(staff: Staff, db: State, id: Text) -> Progress {
+  claim if succeeds {
+    every person_id: Text {
+      result.unreached.any(it => it.id == person_id) == is_unreached(db, id, person_id)
+    }
+  }
+
   viewer = access.leader(db, staff)
   notice = access.notice(db, viewer, id)
   var progress = Progress {
@@ -46,7 +53,17 @@ export query of_notice(staff: Staff, db: State, id: Text) -> Progress {
   }
 
   recipients = db.recipients.all().under(id).to_list()
-  for ((_, person_id), recipient) in recipients {
+  prove every person_id: Text {
+    is_unreached(db, id, person_id)
+      == recipients.any(row => row.0.1 == person_id and not row.1.has_heard())
+  }
+
+  for done, ((_, person_id), recipient) in recipients {
+    invariant every other_id: Text {
+      progress.unreached.any(it => it.id == other_id)
+        == recipients[..done].any(row => row.0.1 == other_id and not row.1.has_heard())
+    }
+
     match heard(db, person_id, recipient) {
       some(person) => progress.heard.push(person)
       none => progress.unreached.push(unreached(db, viewer, id, person_id))
