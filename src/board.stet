@@ -78,6 +78,10 @@ fn to_call(db: State, viewer: Viewer, notice_id: Str) -> List<Callee> {
 
   ids.retain(id => db.calls.get(id)?.notice_id == some(notice_id))
   ids.sort_by(id => db.asked.get((notice_id, viewer.id, id)) else Moment.epoch())
+  prove every id: Text {
+    ids.has(id) == (db.calls.row(id) == Call { notice_id, caller_id: viewer.id })
+  }
+
   ids.map(id => Callee {
     id,
     name: roll.name_of(db, id),
