@@ -1,129 +1,372 @@
-// Plays random evenings with two notices against the real server. It keeps its own plain account of
-// what people have done, and after every step checks the lists that they're shown against that.
+// Plays random evenings against the real server, and keeps a paper tree beside it. After every step
+// and every timer, what people are shown has to be just what's on the paper. The paper also says
+// which steps are refused, and when each timer is due.
+import calls { Edit, Seen }
 import random
 import server/scenarios { kill, start, wait }
-import ./board
+import ../share/phone { Phone }
+import ./account { signed_in }
+import ./board { Card }
 import ./main { play }
-import ./notices { posting }
-import ./phoning
+import ./notices { Closing, Posting, posting }
+import ./paper_tree { Listing, PaperTree, by_phone, everyone, leader, members }
+import ./people { named, phone_of }
+import ./progress { Status }
+import ./roll { Details }
 import ./scenes { Trip, call_off_trip }
+import ./state { Help, MissKind }
+import ./phoning
+import ./corrections
 
-const members: List<Text> = ["Ann", "Bo", "Cy", "Di"]
-const by_phone: List<Text> = ["Pat", "Quin", "Rua", "Sam", "Tui", "Uma"]
+// Each step has a beat to itself. Timers then fall on beats too, whatever a request's few
+// milliseconds add.
+const beat = 10s
 
-data Listing { person: Text, caller: Text, notice: Text }
+data Evening { trip: Trip, paper: PaperTree, notice_ids: List<Text>, rng: random.Rng }
 
-data Evening {
-  heard: Set<(Text, Text)> = Set(),        // a notice and a person
-  offered: Set<(Text, Text)> = Set(),      // a notice and a caller
-  just_missed: Set<(Text, Text)> = Set(),  // a person and a caller
-  last_missed: Map<Text, Text> = Map(),
-  lists: List<Listing> = [],
+// ## What people are shown
+
+data Board {
+  member: Text,
+  notice_id: Text,
+  help: Help,
+  to_call: List<(Text, Text)>,  // a name and a number
+  may_ring_back: List<Text>,
+  beats_left: Int?,
 }
 
-fn Evening.load(self, caller: Str) -> Int { @lists.count(it => it.caller == caller) }
+data Unreached { notice_id: Text, name: Text, status: Status, tried_by: List<Text> }
+data Shown { boards: List<Board> = [], unreached: List<Unreached> = [] }
 
-fn Evening.free_callers(self, notice: Text, person: Text) -> List<Text> {
-  members.filter(caller => {
-    @offered.has((notice, caller)) and @load(caller) < 3 and not @just_missed.has((person, caller))
-  })
-}
-
-fn Evening.hear(edit self, notice: Text, person: Text) {
-  @heard.add((notice, person))
-  @last_missed.swap_remove(person)
-  for caller in members { @just_missed.swap_remove((person, caller)) }
-}
-
-fn Evening.stop(edit self, notices: [Text], caller: Text) {
-  for notice in notices { @offered.swap_remove((notice, caller)) }
-}
-
-fn lists_shown(trip: Trip) -> List<Listing> {
-  members.flat_map(caller => trip.client(caller).send(Server.board.cards()).flat_map(card => {
-    card.to_call.map(it => Listing { person: it.name, caller, notice: card.news.id })
-  }))
-}
-
-fn Evening.check_lists(self, notices: [Text]) {
-  for Listing { person, caller, notice } in @lists {
-    expect @lists.count(it => it.person == person) == 1
-    expect @load(caller) <= 3
-    expect @offered.has((notice, caller)) and not @heard.has((notice, person))
-    expect not @just_missed.has((person, caller))
+fn Evening.shown(self) -> Shown {
+  var shown = Shown {}
+  for member in members.filter(name => not @paper.left.has(name)) {
+    for card in @trip.client(member).send(Server.board.cards()).sorted_by(it => it.news.id) {
+      shown.boards.push(Board {
+        member,
+        notice_id: card.news.id,
+        help: card.help,
+        to_call: card.to_call.map(it => (copy it.name, Text(it.phone else ""))).sorted(),
+        may_ring_back: card.earlier.map(it => it.name),
+        beats_left: card.record_by.map(time => beats_until(@paper, time)),
+      })
+    }
   }
 
-  for notice in notices {
-    for person in members + by_phone {
-      is_waiting = not @heard.has((notice, person)) and not @lists.any(it => it.person == person)
-      if is_waiting { expect @free_callers(notice, person).is_empty() }
+  for notice in @paper.open_notices() {
+    notice_id = @notice_ids[notice]
+    for it in @trip.lee.send(Server.progress.of_notice(notice_id)).unreached {
+      shown.unreached.push(Unreached {
+        notice_id,
+        name: it.name,
+        status: it.status,
+        tried_by: it.tries.map(miss => miss.caller),
+      })
+    }
+  }
+
+  shown
+}
+
+fn beats_until(paper: PaperTree, time: Moment) -> Int { (time - paper.now).ms() / beat.ms() }
+
+fn expected(paper: PaperTree, notice_ids: [Text]) -> Shown {
+  var shown = Shown {}
+  for member in members.filter(name => not paper.left.has(name)) {
+    for notice in paper.open_notices() {
+      part = paper.part(notice, member) else continue
+      list = paper.lists.filter(it => it.notice == notice and it.caller == member)
+      shown.boards.push(Board {
+        member,
+        notice_id: notice_ids[notice],
+        help: part.help,
+        to_call: list
+          .map(it => (copy it.person, copy (paper.numbers.get(it.person) else "")))
+          .sorted(),
+        may_ring_back: everyone.filter(person => {
+          call = Listing { notice, caller: member, person }
+          paper.given.has(call) and not list.has(call) and paper.is_unreached(notice, person)
+        }),
+        beats_left: paper.timers.get(:quiet(member)).map(time => beats_until(paper, time)),
+      })
+    }
+  }
+
+  for notice in paper.open_notices() {
+    for name in everyone.filter(it => paper.is_unreached(notice, it)) {
+      misses = paper.part(notice, name)?.misses else []
+      shown.unreached.push(Unreached {
+        notice_id: notice_ids[notice],
+        name,
+        status: status_of(paper, notice, name),
+        tried_by: misses.map(it => it.by),
+      })
+    }
+  }
+
+  shown
+}
+
+fn status_of(paper: PaperTree, notice: Int, name: Text) -> Status {
+  hold = paper.part(notice, name)?.hold
+  if paper.left.has(name) { return :left }
+  if not paper.numbers.has(name) { return :no_number }
+  if hold is not none {
+    return if hold == :paused { :paused } else { :wrong_number }
+  }
+
+  call = paper.lists.first_where(it => it.person == name) else return :waiting
+  if call.notice == notice { :with_caller(call.caller) } else { :with_other_notice(call.caller) }
+}
+
+// `possible` has more than one tree only if several timers were due at once.
+fn Evening.check(edit self, possible: [PaperTree]) {
+  shown = @shown()
+  @paper = copy (possible.first_where(it => expected(it, @notice_ids) == shown) else possible[0])
+  expect shown == expected(@paper, @notice_ids)
+  check_lists(@paper)
+}
+
+// The paper could share a mistake with the server, so this asks whether anyone is harmed.
+fn check_lists(paper: PaperTree) {
+  for Listing { person, caller, notice } in paper.lists {
+    expect paper.lists.count(it => it.person == person) == 1
+    expect paper.load(caller) <= 3
+    expect paper.part(notice, caller)?.help == :offered and paper.is_unreached(notice, person)
+    expect not paper.timers.has(:rest(person, caller))
+    expect paper.timers.get(:quiet(caller)) is some(time) and time <= paper.now + 20m
+  }
+
+  for notice in paper.open_notices() {
+    for person in everyone {
+      is_waiting =
+        paper.needs_call(notice, person) and not paper.lists.any(it => it.person == person)
+      if is_waiting { expect paper.free_callers(notice, person).is_empty() }
     }
   }
 }
 
-// The order in which several calls were given out can't be seen, so this judges lone ones.
-fn Evening.check_fair(self, earlier: [Listing]) {
-  [given] = @lists.filter(it => not earlier.has(it)) else return
-  missed_by = @last_missed.get(given.person)
-  for other in @free_callers(given.notice, given.person) {
-    if other == given.caller or missed_by == other { continue }
-    expect missed_by != given.caller and @load(given.caller) - 1 <= @load(other)
+// ## Time
+
+// Stops at each timer on the way, and ends on a beat that has none.
+fn Evening.pass_time(edit self, length: Duration) {
+  var end = @paper.now + length
+  while @paper.timers.values().min() is some(due) and due <= end {
+    wait(due + 2s - Clock.now())
+    @paper.now = due
+    @check(@paper.after_timers())
+    if due == end { end += beat }
   }
+
+  wait(end - Clock.now())
+  @paper.now = end
 }
 
-fn Evening.make_call(edit self, trip: Trip, call: Listing, is_answered: Bool) {
-  (client, person_id) = (trip.client(call.caller), trip.id(call.person))
-  if is_answered {
-    expect client.send(Server.phoning.reached(call.notice, person_id, none))
-    @hear(call.notice, call.person)
+// ## Steps
+
+table Step    | weight: Int {
+  acknowledge | 16
+  call        | 22
+  stray_call  | 6
+  undo        | 6
+  hand_back   | 2
+  pause       | 5
+  new_number  | 5
+  leave       | 3
+  post        | 1
+  update      | 1
+  add_person  | 1
+  close       | 1
+  restart     | 1
+  wait        | 7
+}
+
+fn Evening.pick<T: Copy>(edit self, choices: [T]) -> T { copy choices[@rng.below(choices.size)] }
+
+// Picks one of `likely` three times in four.
+fn Evening.favor<T: Copy>(edit self, likely: [T], others: [T]) -> T {
+  @pick(if likely.is_empty() or @rng.below(4) == 0 { others } else { likely })
+}
+
+// Any failure but a refusal fails the test.
+fn is_accepted(send: fn() fails calls.CallError) -> Bool {
+  send() catch e {
+    expect e.kind is :invalid | :forbidden | :not_found | :signed_out
+    return false
+  }
+
+  true
+}
+
+fn Evening.take_step(edit self) {
+  step = if @paper.open_notices().size < 2 {
+    Step.post
   } else {
-    client.send(Server.phoning.missed(call.notice, person_id, :no_answer))
-    @just_missed.add((call.person, call.caller))
-    @last_missed[call.person] = call.caller
+    @pick(Step.all.flat_map(it => List.filled(it.weight, it)))
+  }
+
+  notice = @favor(@paper.open_notices(), List.filled_by(@paper.sheets.size, i => i))
+  stray = Listing { notice, caller: @pick(members), person: @pick(everyone) }
+  match step {
+    :acknowledge => @acknowledge(notice, stray.caller)
+    :call => @record_call(@favor(copy @paper.lists, [stray]))
+    :stray_call => @record_call(@favor(@paper.given.into_list(), [stray]))
+    :undo => @undo(stray)
+    :hand_back => {
+      client = @trip.client(stray.caller)
+      expect is_accepted(() => client.send(Server.phoning.hand_back()))
+        == @paper.hand_back(stray.caller)
+    }
+    :pause => @pause(notice)
+    :new_number => @change_number(notice)
+    :leave => @leave_or_return()
+    :post => @post(updates: none)
+    :update => @post(updates: notice)
+    :add_person => {
+      adding = Server.notices.add_people(@notice_ids[notice], [@trip.id(stray.person)])
+      expect is_accepted(() => @trip.lee.send(adding)) == @paper.add_person(notice, stray.person)
+    }
+    :close => {
+      seen = Seen.of(Closing {
+        id: @notice_ids[notice],
+        recipient_count: @paper.sheets[notice].parts.size,
+      })
+
+      expect is_accepted(() => @trip.lee.send(Server.notices.close(seen))) == @paper.close(notice)
+    }
+    :restart => {
+      kill()
+      start([])
+    }
+    :wait => @pass_time(@pick([4m, 9m, 16m]))
   }
 }
 
-// This is long enough for a second try. timers.tests checks who then counts as having gone quiet.
-fn Evening.pause(edit self, trip: Trip) {
-  wait(16m)
-  @just_missed = Set()
-  for caller in members {
-    cards = trip.client(caller).send(Server.board.cards())
-    for card in cards {
-      if card.help is :went_quiet { @offered.swap_remove((card.news.id, caller)) }
-    }
+fn Evening.acknowledge(edit self, notice: Int, name: Text) {
+  can_call = @rng.below(6) > 0
+  request = Server.board.acknowledge(@notice_ids[notice], can_call)
+  expect is_accepted(() => @trip.client(name).send(request))
+    == @paper.acknowledge(name, notice, can_call)
+}
+
+fn Evening.record_call(edit self, call: Listing) {
+  (client, notice_id, id) =
+    (@trip.client(call.caller), @notice_ids[call.notice], @trip.id(call.person))
+  if @rng.below(3) == 0 {
+    was_unreached = @paper.is_unreached(call.notice, call.person)
+    accepted = is_accepted(() => {
+      was_news = client.send(Server.phoning.reached(notice_id, id, none))
+      expect was_news == was_unreached
+    })
+
+    expect accepted == @paper.reach(call)
+  } else {
+    kind = @favor([MissKind.no_answer, :left_message], [:wrong_number])
+    expect is_accepted(() => client.send(Server.phoning.missed(notice_id, id, kind)))
+      == @paper.miss(call, kind)
   }
+}
+
+fn Evening.undo(edit self, stray: Listing) {
+  phoned = everyone.filter(name => @paper.part(stray.notice, name)?.phoned is not none)
+  person = @favor(phoned, everyone)
+  caller = @favor([@paper.part(stray.notice, person)?.phoned?.by else Text(leader)], members)
+  request = Server.corrections.not_reached(@notice_ids[stray.notice], @trip.id(person))
+  expect is_accepted(() => @trip.client(caller).send(request))
+    == @paper.undo(Listing { ..stray, caller, person })
+}
+
+// Half the time, this is someone whose calls are on hold.
+fn Evening.pick_held(edit self, notice: Int) -> Text {
+  held = everyone.filter(name => @paper.part(notice, name)?.hold is not none)
+  @pick(if held.is_empty() or @rng.below(2) == 0 { everyone } else { held })
+}
+
+fn Evening.pause(edit self, notice: Int) {
+  person = @pick_held(notice)
+  is_paused = @paper.part(notice, person)?.hold is none or @rng.below(4) == 0
+  request = Server.corrections.set_paused(@notice_ids[notice], @trip.id(person), is_paused)
+  expect is_accepted(() => @trip.lee.send(request)) == @paper.set_paused(notice, person, is_paused)
+}
+
+// The number may also be removed, or saved as it was.
+fn Evening.change_number(edit self, notice: Int) {
+  person = @pick_held(notice)
+  saved = Details { name: named(person), phone: Phone.of(@paper.numbers.get(person) else "") }
+  phone = @favor([Phone.of("03 555 0{100 + @rng.below(900)}")], [none, saved.phone])
+  change = Edit.of(saved, Details { ..saved, phone })
+  by = if members.has(person) and @rng.below(2) == 0 { copy person } else { Text(leader) }
+  request = if by == person {
+    Server.account.update(change)
+  } else {
+    Server.people.update(@trip.id(person), change)
+  }
+
+  expect is_accepted(() => { _ = @trip.client(by).send(request) })
+    == @paper.set_number(by, person, phone.map(it => Text(it)))
+}
+
+fn Evening.leave_or_return(edit self) {
+  person = @favor(everyone.filter(name => @paper.left.has(name)), everyone[1..])
+  is_leaving = not @paper.left.has(person)
+  @trip.lee.send(Server.people.set_left(@trip.id(person), is_leaving))
+  if is_leaving {
+    @paper.left.add(person)
+  } else {
+    @paper.left.swap_remove(person)
+    if members.has(person) { @trip.clients[person] = signed_in(person.lower_ascii()) }
+  }
+}
+
+fn Evening.post(edit self, updates: Int?) {
+  needed_by = if @rng.below(2) == 0 { some(@paper.now + 10m * (1 + @rng.below(9))) } else { none }
+  can_call = @rng.below(3) == 0
+  news = Posting { ..posting("Hut is full"), needed_by, can_call }
+  var names = List<Text>()
+  for name in everyone {
+    if not @paper.left.has(name) and @rng.below(6) > 0 { names.push(name) }
+  }
+
+  (request, is_allowed) = match updates {
+    some(notice) => (
+      Server.notices.post_update(@notice_ids[notice], news),
+      @paper.post_update(notice, needed_by, can_call),
+    )
+    none => (
+      Server.notices.post(:chosen(names.map(name => @trip.id(name))), news),
+      @paper.post(names, needed_by, can_call),
+    )
+  }
+
+  expect is_accepted(() => @notice_ids.push(@trip.lee.send(request))) == is_allowed
+}
+
+fn play_evening(seed: Int) {
+  play(() => {
+    trip = call_off_trip(members[1..], by_phone)
+    var paper = PaperTree {
+      now: Moment.epoch() + 1ms * Clock.now().ms(),  // The server counts whole milliseconds.
+      numbers: Map.of(everyone, name => (copy name, Text(phone_of(name)))),
+    }
+
+    expect paper.post(everyone, none, false)
+    var evening = Evening { notice_ids: [copy trip.notice_id], trip, paper, rng: random.new(seed) }
+    for _ in 0..100 {
+      evening.pass_time(beat)
+      evening.take_step()
+      evening.paper.share_out()
+      evening.check([copy evening.paper])
+    }
+  })
 }
 
 test "the lists follow the rules all evening" with scenarios {
   set_time_limit(5m)
-  var rng = random.new(each(1..=12))
-  play(() => {
-    trip = call_off_trip(members, by_phone)
-    second = trip.lee.send(Server.notices.post(:chosen(trip.ids.values()), posting("Hut is full")))
-    notices: List<Text> = [trip.notice_id, second]
-    var evening = Evening {}
-    for _ in 0..60 {
-      (member, notice, roll) = (members[rng.below(4)], notices[rng.below(2)], rng.below(20))
-      if roll < 6 {
-        trip.client(member).send(Server.board.acknowledge(notice, roll < 5))
-        evening.hear(notice, member)
-        if roll < 5 { evening.offered.add((notice, member)) }
-      } else if roll == 6 {
-        trip.client(member).send(Server.phoning.hand_back())
-        evening.stop(notices, member)
-      } else if roll == 7 {
-        kill()
-        start([])
-      } else if roll < 10 {
-        evening.pause(trip)
-      } else if not evening.lists.is_empty() {
-        evening.make_call(trip, copy evening.lists[rng.below(evening.lists.size)], roll < 13)
-      }
+  play_evening(each(1..=12))
+}
 
-      earlier = replace(edit evening.lists, lists_shown(trip))
-      evening.check_lists(notices)
-      if roll is not 8 | 9 { evening.check_fair(earlier) }
-    }
-  })
+// `stet test --for 5m` tries new ones.
+test "they do on any other evening too" (seed: u32) with scenarios {
+  set_time_limit(5m)
+  play_evening(seed)
 }

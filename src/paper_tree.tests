@@ -1,0 +1,257 @@
+// The phone tree as a leader might keep it on paper, by the rules in NOTES.md. It calls none of the
+// server's code. People go by name and notices by number. Each method that records something
+// returns whether that's allowed.
+import ./state { Help, Hold, MissKind }
+
+pub const leader = "Lee"
+pub const members: List<Text> = ["Lee", "Ann", "Bo", "Cy", "Di"]
+pub const by_phone: List<Text> = ["Pat", "Quin", "Rua", "Sam", "Tui", "Uma"]
+pub const everyone: List<Text> = members + by_phone
+
+pub data Event { by: Text, at: Moment }
+
+pub data Part {
+  acknowledged_at: Moment? = none,
+  phoned: Event? = none,
+  misses: List<Event> = [],
+  hold: Hold? = none,
+  help: Help = :not_offered,
+}
+
+pub data Sheet { parts: Map<Text, Part>, needed_by: Moment?, is_open: Bool = true }
+pub data Listing { notice: Int, caller: Text, person: Text }
+pub type Timer = rest(person: Text, caller: Text) | quiet(caller: Text)
+
+pub data PaperTree {
+  now: Moment,
+  numbers: Map<Text, Text>,
+  left: Set<Text> = Set(),
+  sheets: List<Sheet> = [],
+  lists: List<Listing> = [],
+  given: Set<Listing> = Set(),
+  last_missed: Map<Text, Text> = Map(),
+  timers: Map<Timer, Moment> = Map(),
+}
+
+pub fn PaperTree.part(self, notice: Int, name: Text) -> Part? {
+  copy @sheets[notice].parts.get(name)
+}
+
+pub fn PaperTree.is_unreached(self, notice: Int, name: Text) -> Bool {
+  @part(notice, name) is some(part) and part.acknowledged_at is none and part.phoned is none
+}
+
+pub fn PaperTree.open_notices(self) -> List<Int> {
+  List.filled_by(@sheets.size, i => i).filter(i => @sheets[i].is_open)
+}
+
+// ## Sharing out the calls
+
+pub fn PaperTree.load(self, caller: Text) -> Int { @lists.count(it => it.caller == caller) }
+
+pub fn PaperTree.needs_call(self, notice: Int, person: Text) -> Bool {
+  @sheets[notice].is_open
+    and @is_unreached(notice, person)
+    and @part(notice, person)?.hold is none
+    and @numbers.has(person)
+    and not @left.has(person)
+}
+
+pub fn PaperTree.is_willing(self, notice: Int, caller: Text, person: Text) -> Bool {
+  @part(notice, caller)?.help == :offered
+    and not @left.has(caller)
+    and not @timers.has(:rest(person, caller))
+}
+
+pub fn PaperTree.free_callers(self, notice: Int, person: Text) -> List<Text> {
+  members.filter(caller => @is_willing(notice, caller, person) and @load(caller) < 3)
+}
+
+pub fn PaperTree.share_out(edit self) {
+  @lists = @lists.filter(
+    it => @needs_call(it.notice, it.person) and @is_willing(it.notice, it.caller, it.person)
+  )
+  for (notice, person) in @queue() {
+    if @lists.any(it => it.person == person) { continue }
+    free = @free_callers(notice, person)
+    others = free.filter(caller => @last_missed.get(person) != caller)
+    choices = if others.is_empty() { free } else { others }
+    caller = choices.min_by(name => (@load(name), @given_count(notice, name))) else continue
+    @lists.push(Listing { notice, caller, person })
+    @given.add(Listing { notice, caller, person })
+  }
+
+  for caller in members {
+    if @load(caller) == 0 {
+      @timers.swap_remove(:quiet(caller))
+    } else if not @timers.has(:quiet(caller)) {
+      @timers[:quiet(caller)] = @now + 20m
+    }
+  }
+}
+
+fn PaperTree.given_count(self, notice: Int, caller: Text) -> Int {
+  everyone.count(person => @given.has(Listing { notice, caller, person }))
+}
+
+fn PaperTree.queue(self) -> List<(Int, Text)> {
+  var queue = @open_notices().flat_map(notice => everyone.map(person => (notice, copy person)))
+  queue.retain(((notice, person)) => @needs_call(notice, person))
+
+  // A sort keeps ties in order, so the last of these counts the most.
+  queue.sort_by(((_, person)) => members.has(person))
+  queue.sort_by(((notice, _)) => @sheets[notice].needed_by else (@now + 9_000h))
+  queue.sort_by(((notice, person)) => @part(notice, person)?.misses.size else 0)
+  queue
+}
+
+// Every way that things could stand once the timers that are due have run, in whatever order.
+pub fn PaperTree.after_timers(self) -> List<PaperTree> {
+  due = @timers.keys().filter(timer => @timers.get(timer) == @now)
+  if due.is_empty() { return [copy self] }
+  due.flat_map(timer => {
+    var next = copy self
+    next.timers.swap_remove(timer)
+    if timer is :quiet(caller) { next.stop(caller, :went_quiet) }
+    next.share_out()
+    next.after_timers()
+  })
+}
+
+// ## What members and callers record
+
+pub fn PaperTree.acknowledge(edit self, name: Text, notice: Int, can_call: Bool) -> Bool {
+  var part = @part(notice, name) else return false
+  if @left.has(name) or not @sheets[notice].is_open { return false }
+  if part.acknowledged_at is none { part.acknowledged_at = @now }
+  if can_call { part.help = :offered }
+  @sheets[notice].parts[name] = part
+  @forget_misses(name)
+  true
+}
+
+pub fn PaperTree.hand_back(edit self, caller: Text) -> Bool {
+  if @left.has(caller) { return false }
+  @stop(caller, :handed_back)
+  true
+}
+
+fn PaperTree.stop(edit self, caller: Text, why: Help) {
+  for edit sheet in @sheets {
+    if sheet.is_open and edit sheet.parts.get(caller) is some(part) and part.help is :offered {
+      part.help = why
+    }
+  }
+}
+
+fn PaperTree.may_record(self, call: Listing) -> Bool {
+  @sheets[call.notice].is_open
+    and not @left.has(call.caller)
+    and @part(call.notice, call.caller)?.acknowledged_at is not none
+    and (call.caller == leader or @given.has(call))
+}
+
+pub fn PaperTree.reach(edit self, call: Listing) -> Bool {
+  var part = @part(call.notice, call.person) else return false
+  if not @may_record(call) { return false }
+  if @is_unreached(call.notice, call.person) { part.phoned = Event { by: call.caller, at: @now } }
+  @sheets[call.notice].parts[call.person] = part
+  @forget_misses(call.person)
+  @timers.swap_remove(:quiet(call.caller))
+  true
+}
+
+pub fn PaperTree.miss(edit self, call: Listing, kind: MissKind) -> Bool {
+  var part = @part(call.notice, call.person) else return false
+  if not @may_record(call) or not @is_unreached(call.notice, call.person) { return false }
+  miss = Event { by: call.caller, at: @now }
+  part.misses.push(miss)
+  if kind is :wrong_number and part.hold != :paused { part.hold = :wrong_number }
+  @sheets[call.notice].parts[call.person] = part
+  @count_miss(call.person, miss)
+  @timers.swap_remove(:quiet(call.caller))
+  true
+}
+
+pub fn PaperTree.undo(edit self, call: Listing) -> Bool {
+  Listing { notice, caller, person } = call
+  var part = @part(notice, person) else return false
+  if @left.has(caller) or not @sheets[notice].is_open or part.acknowledged_at is not none {
+    return false
+  }
+
+  if caller != leader and part.phoned?.by != caller { return false }
+  if part.phoned.take() is none { return true }
+  @sheets[notice].parts[person] = part
+
+  parts = @sheets.filter_map(sheet => copy sheet.parts.get(person))
+  for miss in parts.flat_map(it => it.misses).sorted_by(it => it.at) {
+    has_heard_since = parts.any(
+      it => (it.acknowledged_at else miss.at) > miss.at or (it.phoned?.at else miss.at) > miss.at
+    )
+    if not has_heard_since { @count_miss(person, miss) }
+  }
+
+  true
+}
+
+fn PaperTree.count_miss(edit self, person: Text, miss: Event) {
+  @last_missed[person] = miss.by
+  if @now < miss.at + 15m { @timers[:rest(person, miss.by)] = miss.at + 15m }
+}
+
+fn PaperTree.forget_misses(edit self, person: Text) {
+  @last_missed.swap_remove(person)
+  for caller in members { @timers.swap_remove(:rest(person, caller)) }
+}
+
+pub fn PaperTree.set_number(edit self, by: Text, person: Text, number: Text?) -> Bool {
+  if @left.has(by) { return false }
+  if @numbers.get(person) == number { return true }
+  if number is some(it) { @numbers[person] = it } else { @numbers.swap_remove(person) }
+  @forget_misses(person)
+  for edit sheet in @sheets {
+    if sheet.is_open and edit sheet.parts.get(person) is some(part) and part.hold == :wrong_number {
+      part.hold = none
+    }
+  }
+
+  true
+}
+
+// ## What the leader does
+
+pub fn PaperTree.set_paused(edit self, notice: Int, person: Text, is_paused: Bool) -> Bool {
+  var part = @part(notice, person) else return false
+  if not @sheets[notice].is_open { return false }
+  part.hold = if is_paused { some(:paused) } else { none }
+  @sheets[notice].parts[person] = part
+  true
+}
+
+pub fn PaperTree.post(edit self, names: [Text], needed_by: Moment?, can_call: Bool) -> Bool {
+  if names.any(name => @left.has(name)) or names.all(name => name == leader) { return false }
+  var parts = Map.of(names, name => (copy name, Part {}))
+  parts[leader] = Part {
+    acknowledged_at: @now,
+    help: if can_call { :offered } else { :not_offered },
+  }
+
+  @sheets.push(Sheet { parts, needed_by })
+  true
+}
+
+pub fn PaperTree.post_update(edit self, notice: Int, needed_by: Moment?, can_call: Bool) -> Bool {
+  names = @sheets[notice].parts.keys().filter(name => not @left.has(name))
+  @sheets[notice].is_open and @post(names, needed_by, can_call) and @close(notice)
+}
+
+pub fn PaperTree.add_person(edit self, notice: Int, person: Text) -> Bool {
+  if @left.has(person) or not @sheets[notice].is_open { return false }
+  if @part(notice, person) is none { @sheets[notice].parts[person] = Part {} }
+  true
+}
+
+pub fn PaperTree.close(edit self, notice: Int) -> Bool {
+  replace(edit @sheets[notice].is_open, false)
+}
