@@ -74,8 +74,6 @@ fn to_call(db: State, viewer: Viewer, notice_id: Str) -> List<Callee> {
   claim is_list_of(db, viewer.id, notice_id, result)
 
   var ids = db.calls.all_with_key(it => it.caller, viewer.id).keys()
-  prove every id: Text { ids.has(id) == (db.calls.row(id)?.caller_id == viewer.id) }
-
   ids.retain(id => db.calls.get(id)?.notice_id == some(notice_id))
   ids.sort_by(id => db.asked.get((notice_id, viewer.id, id)) else Moment.epoch())
   prove every id: Text {

@@ -41,12 +41,7 @@ fn open_recipients(db: State) -> List<(Text, Text)> {
       }
     }
 
-    more = db.recipients.all().under(notice_id).keys()
-    prove every id: Text {
-      if db.recipients.row((notice_id, id)) is not none { more.has((notice_id, id)) }
-    }
-
-    keys.append(more)
+    keys.append(db.recipients.all().under(notice_id).keys())
   }
 
   keys

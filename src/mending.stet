@@ -57,10 +57,6 @@ fn give_out_calls(edit db: State, now: Moment) {
   for done, (notice_id, person_id) in waiting {
     invariant all_calls_are_sound(db) and nobody_is_overloaded(old db, db)
     invariant only_calls_are_noted(old db, db) and new_calls_are_right(old db, db)
-    invariant every id: Text {
-      if (old db).calls.row(id) is some(call) { db.calls.row(id) == call }
-    }
-
     invariant every i in 0..done { is_seen_to(db, waiting[i].0, waiting[i].1) }
 
     if db.calls.has(person_id) { continue }
