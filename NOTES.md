@@ -12,6 +12,9 @@
    phoned can sign in and offer too, but a caller can't offer for them.
 4. **Who can't "be reached", so that their calls are handed on?** We took it to include a caller who
    goes quiet. One who has calls and records nothing for 20 minutes loses them to the others.
+5. **Does a missed call still count once the person has been in touch?** The brief doesn't say. It
+   stops counting when they acknowledge or are reached about any notice, or their number changes.
+   The caller who missed them may then be given them at once, even if another is free.
 
 ## Rules that must always hold
 
@@ -37,6 +40,8 @@
 - Someone who didn't pick up goes next to a different caller whenever one is free, even a busier one.
 - Nobody is left waiting while a volunteer is free to phone them.
 - Calls that are handed back go to other volunteers.
+- Nobody picks their own calls. Only you can hand yours back, unless you go quiet.
+- Only a leader pauses or resumes someone's calls. Neither a wrong number nor a new one ends a pause.
 
 ### The record
 - Only a leader posts a notice, and its words never change afterwards.
@@ -44,6 +49,9 @@
 - Only you can acknowledge for yourself, or offer your own help.
 - You only count as phoned on the word of someone who has acknowledged the news, and who is a leader
   or was given your call. A voicemail doesn't count.
+- Only such a caller records a missed call to you, or takes a reply for you, and it bears their name.
+  Neither is ever changed or removed.
+- Only a leader adds someone to a notice. A closed one is never reopened, and its record is fixed.
 
 ### Privacy
 - Your number is seen only by you, the leaders, and the caller who has you on their list right now.
@@ -52,10 +60,13 @@
 
 ## Other rules that a user would notice
 - Everyone gets one try before anyone gets a second. After that, the notice with the earliest
-  deadline goes first, and then the people who have no account.
-- Between equally busy volunteers, a call goes to whoever has been given the fewest on that notice.
+  deadline goes first, and then the people who have no account. Ties go to the older notice, and
+  then to whoever was put on the roll first.
+- Between equally busy volunteers, a call goes to whoever has been given the fewest on that notice,
+  and then to whoever was put on the roll first.
 - A call stays with its caller when another volunteer turns up, since they may be dialling it.
-- No caller is given the same person again within 15 minutes of missing them.
+- No caller is given the same person again within 15 minutes of missing them, while that miss still
+  counts (question 5).
 - Handing calls back, or going quiet, withdraws your offer on every open notice. You can offer again.
 - A caller can still record a call that has been handed on, as when the person rings back. If the
   person had already heard, only their reply is added.

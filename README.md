@@ -18,39 +18,77 @@ makes someone a leader, and admins can demote or remove each other.
 `stet test` runs the tests, and `stet prove` the proofs. They need Node 22.15 or later, and Chromium.
 
 ## What's proved
-These hold for every change that the server can make, assuming that Stet's store works as it says:
+The proofs assume that Stet's store and sign-in work as they say, and cover calls that return. They
+stop at what the server saves and sends, and say nothing of the page.
+
+**Of every change that the server can make,** including any that's added later:
 - Nobody is given more than three calls, and only an informed volunteer has any.
 - Nobody is on a list for news that they've heard, or for a notice that's closed.
-- Only you can acknowledge for yourself or offer your help. You only count as phoned on the word of
-  someone who has acknowledged the news, and who is a leader or was given your call.
-- Only a leader posts or closes a notice, its words never change, and nobody is dropped from it.
+- No button picks who gets a call, or notes that one was given. Only `mend` does, as below.
+- Only you can acknowledge for yourself, which is final, or offer your help. Your offer ends only if
+  you hand your calls back or your time has run out, and then on every open notice. Nobody else can
+  restart your time while it's running.
+- You only count as phoned on the word of someone who has acknowledged the news, and who is a leader
+  or was given your call. Only such a caller records missing you, or takes a reply for you, and
+  always in their own name. A missed call or a reply is never changed or removed.
+- Every missed call, of any kind, makes its caller the one who last missed you, and starts their 15
+  minutes. That's only forgotten early if you have a new number, or if you've heard an open notice
+  and the change is yours or such a caller's. An undo can only bring back a miss that's on record.
+- Only a leader pauses or resumes your calls. A wrong number never replaces a pause, and only a
+  leader or a new number lifts it.
+- Only a leader posts or closes a notice, or adds people to it. Its words never change, and nobody
+  is dropped from it. Once it's closed, it can't be reopened and its record is fixed.
+- Only a leader changes someone else's name or number, or says that someone has left.
 
-Nobody can be on two lists, since the calls are saved under the person who is to be phoned.
+The store also tests each of those as it saves. Nobody can be on two lists, since the calls are saved
+under the person who is to be phoned.
 
-These are proved of `mend`, which shares out the calls as part of every change. A volunteer is *free*
-for someone if they have fewer than three calls, and haven't just tried that person.
+**Of `mend`,** which shares out the calls as part of every change. A volunteer is *free* for someone
+if they have fewer than three calls, and haven't just tried that person.
 - A call goes to the free volunteer with the fewest outstanding, except that the caller who last got
   no answer from that person is passed over whenever another is free.
 - Nobody who can be phoned is left waiting while a volunteer is free to ring them.
+- Nobody who has left is phoned or given calls, and nobody is phoned whose calls are on hold.
 - A call that's still needed stays with its caller until they stop or have tried it.
+- You're only noted as having been given a call when it's put on your list.
+- Everyone who has calls has a time to record one by. It starts at 20 minutes, and being given more
+  calls doesn't move it.
 
-A saved number or reply can only be read through two functions. It's proved that they show a number
-only to its owner, their current caller and the leaders, and a reply only to its owner and the
-leaders. That each screen asks as the right person is only tested.
+**Of today's mutations and queries:**
+- Acknowledging, handing back, and recording a call as reached or missed are accepted exactly when
+  they're allowed, and save what they say, with any reply. A voicemail leaves the person unreached.
+  A pause or an undo that's accepted takes effect, and a new number never lifts a pause.
+- When a leader is sent the unreached, they're exactly the notice's people who haven't heard.
+- A member's board has exactly the open notices that were sent to them, and exactly their own calls.
+  Their past notices have none that weren't sent to them.
+
+A saved number or reply can only be shown through two functions. They show a number only to its
+owner, their current caller and the leaders, and a reply only to its owner and the leaders. One rule
+also looks inside a reply, to see who took it. That each screen asks as the right person, and gives
+nothing away by a count or a refusal, is only tested.
 
 ## What's only tested
-- That each button records what it says, such as an acknowledgement, a missed call or a hand-back.
-  The proofs above start from what has been recorded.
-- The 15-minute and 20-minute timers, and the order in which people are phoned.
-- Who may see a notice or an email address, and that the leaders' screens refuse a member.
+- That the 15-minute and 20-minute timers run when they're due. That neither runs early is checked
+  each time.
+- The order in which people are phoned, and ties between equally busy callers.
+- That missed calls are forgotten when they should be, and that an undo brings back the right ones.
+- Who a notice or an update goes to, and that a valid post, closing, pause, undo or change to the
+  roll is accepted.
+- Who may see an email address, and that the leaders' screens refuse a member.
 - The mail, and everything on the page, including its counts, lists and tree.
 - People acting at once, lost replies, restarts, and a club of 500 on the built server.
 
+src/busy_evening.tests tries the first four on random evenings. After every step and every timer, it
+compares the boards and the leader's list with src/paper_tree.tests, a plain version of the rules.
+
 ## Finding your way
-- src/state.stet has the saved data, src/rules.stet its rules, and src/access.stet who may do what.
+- src/state.stet has the saved data, and src/access.stet who may do what.
+- src/rules.stet lists the rules for every change. The longer ones are in call_rules.stet and
+  miss_rules.stet.
 - src/mending.stet shares out the calls, with call_queue.stet and callers.stet. Their claims are in
-  the terms of src/mending_spec.stet.
-- site/src/app.stet is where the page starts. share/limits.stet has the two waiting times.
+  the terms of src/mending_spec.stet, and the mutations' in those of src/recording_spec.stet.
+- site/src/app.stet is where the page starts. share/limits.stet has the two waiting times, which the
+  rules, the specs and the paper tree restate.
 
 The page uses Stet's look, data table, tree view, dialogs, menus, toasts and MultiSelect. It leaves
 out tabs, since a leader needs the unreached, the callers and the replies in sight together.
