@@ -27,7 +27,7 @@ stop at what the server saves and sends, and say nothing of the page.
 - No button picks who gets a call, or notes that one was given. Only `mend` does, as below.
 - Only you can acknowledge for yourself, which is final, or offer your help. Your offer ends only if
   you hand your calls back or your time has run out, and then on every open notice. Nobody else can
-  restart your time while it's running.
+  restart your time while it's running and you still have calls.
 - You only count as phoned on the word of someone who has acknowledged the news, and who is a leader
   or was given your call. Only such a caller records missing you, or takes a reply for you, and
   always in their own name. A missed call or a reply is never changed or removed.
@@ -48,7 +48,7 @@ if they have fewer than three calls, and haven't just tried that person.
 - A call goes to the free volunteer with the fewest outstanding, except that the caller who last got
   no answer from that person is passed over whenever another is free.
 - Nobody who can be phoned is left waiting while a volunteer is free to ring them.
-- Nobody who has left is phoned or given calls, and nobody is phoned whose calls are on hold.
+- Nobody who has left is on a list or has one, and nobody is on a list while their calls are on hold.
 - A call that's still needed stays with its caller until they stop or have tried it.
 - You're only noted as having been given a call when it's put on your list.
 - Everyone who has calls has a time to record one by. It starts at 20 minutes, and being given more

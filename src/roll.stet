@@ -38,6 +38,10 @@ fn check_is_new(db: State, name: Str) {
 }
 
 pub fn update(edit db: State, viewer: Viewer, id: Str, change: Edit<Details>) -> Details {
+  claim every key: (Text, Text) {
+    if (old db).recipients.row(key)?.hold == :paused { db.recipients.row(key)?.hold == :paused }
+  }
+
   person = access.person_to_change(db, viewer, id)
   saved = details_of(db, viewer, id, person)
   details = change.over(saved)
