@@ -1,7 +1,9 @@
+import calls { Edit }
 import server/scenarios { kill, start, wait }
 import ./main { play }
+import ./people { phone_of }
+import ./roll { Details }
 import ./scenes { call_off_trip }
-import ./people
 
 with scenarios
 
@@ -132,5 +134,27 @@ test "after the 15 minutes, a different caller is still preferred to the one who
     trip.reach("Ann", "Pat")
     trip.set_paused("Sam", false)
     expect trip.list_of("Ann") == ["Quin", "Rua", "Sam"] and trip.list_of("Bo").is_empty()
+  })
+}
+
+test "a different caller is preferred even if the person has been in touch about something else" {
+  play(() => {
+    trip = call_off_trip(["Ann", "Bo", "Cy"], ["Pat"])
+    hut = trip.with_more_news()
+    for name in ["Ann", "Bo"] { trip.volunteer(name) }
+    trip.set_paused("Cy", true)
+    for name in ["Pat", "Cy"] { trip.miss("Ann", name) }
+    details = Details { name: "Cy", phone: phone_of("Cy") }
+    new_number = Edit.of(details, Details { ..details, phone: "03 555 0199" })
+    match each(1..=3) {
+      1 => hut.acknowledge("Cy")
+      2 => hut.reach("Lee", "Cy")
+      else => {
+        _ = trip.lee.send(Server.people.update(trip.id("Cy"), new_number))
+      }
+    }
+
+    trip.set_paused("Cy", false)
+    expect trip.list_of("Ann").is_empty() and trip.list_of("Bo") == ["Pat", "Cy"]
   })
 }
