@@ -40,10 +40,17 @@ pub spec fn is_free(db: State, notice_id: Text, caller_id: Text, person_id: Text
   is_willing(db, notice_id, caller_id, person_id) and calls_held(db, caller_id) < 3
 }
 
+// Being in touch wipes `last_missed`, but the calls that were missed about this notice stay on record.
+pub spec fn last_to_miss(db: State, notice_id: Text, person_id: Text) -> Text? {
+  if db.last_missed.row(person_id) is some(caller_id) { return caller_id }
+  misses = try db.recipients.row((notice_id, person_id))?.misses
+  if misses.is_empty() { none } else { misses[misses.size - 1].caller_id }
+}
+
 // If any free caller isn't the one who last missed this person, then nor is the chosen one, and the
 // chosen one has no more calls than they do.
 pub spec fn is_fair_choice(db: State, notice_id: Text, chosen_id: Text, person_id: Text) -> Bool {
-  missed_by = db.last_missed.row(person_id)
+  missed_by = last_to_miss(db, notice_id, person_id)
   is_free(db, notice_id, chosen_id, person_id) and every other_id: Text {
     if is_free(db, notice_id, other_id, person_id) and missed_by != some(other_id) {
       missed_by != some(chosen_id) and calls_held(db, chosen_id) <= calls_held(db, other_id)
@@ -103,7 +110,7 @@ pub spec fn new_calls_are_right(before: State, db: State) -> Bool {
       db.asked.row((call.notice_id, call.caller_id, person_id)) is not none
         and every other_id: Text {
           if other_id != call.caller_id and is_free(db, call.notice_id, other_id, person_id) {
-            db.last_missed.row(person_id) != some(call.caller_id)
+            last_to_miss(db, call.notice_id, person_id) != some(call.caller_id)
           }
         }
     }

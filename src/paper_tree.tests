@@ -74,9 +74,12 @@ pub fn PaperTree.share_out(edit self) {
   for (notice, person) in @queue() {
     if @lists.any(it => it.person == person) { continue }
     free = @free_callers(notice, person)
-    others = free.filter(caller => @last_missed.get(person) != caller)
+    missers = (@part(notice, person)?.misses else []).map(miss => miss.by)
+    missed_by = @last_missed.get(person) else (missers.last() else "")
+    others = free.filter(caller => caller != missed_by)
     choices = if others.is_empty() { free } else { others }
     caller = choices.min_by(name => (@load(name), @given_count(notice, name))) else continue
+    expect free.size == 1 or not @is_straight_back(Listing { notice, caller, person })
     @lists.push(Listing { notice, caller, person })
     @given.add(Listing { notice, caller, person })
   }
@@ -88,6 +91,14 @@ pub fn PaperTree.share_out(edit self) {
       @timers[:quiet(caller)] = @now + 20m
     }
   }
+}
+
+// The harm, read from the record alone: the last call that they missed was this very one.
+fn PaperTree.is_straight_back(self, call: Listing) -> Bool {
+  parts = @sheets.filter_map(sheet => copy sheet.parts.get(call.person))
+  misses = parts.flat_map(it => it.misses)
+  latest = misses.max_by(it => it.at) else return false
+  latest.by == call.caller and (@part(call.notice, call.person)?.misses else []).has(latest)
 }
 
 fn PaperTree.given_count(self, notice: Int, caller: Text) -> Int {
