@@ -12,9 +12,6 @@
    phoned can sign in and offer too, but a caller can't offer for them.
 4. **Who can't "be reached", so that their calls are handed on?** We took it to include a caller who
    goes quiet. One who has calls and records nothing for 20 minutes loses them to the others.
-5. **Does a missed call still count once the person has been in touch?** The brief doesn't say. It
-   stops counting when they acknowledge or are reached about any notice, or their number changes.
-   The caller who missed them may then be given them at once, even if another is free.
 
 ## Rules that must always hold
 
@@ -65,8 +62,9 @@
 - Between equally busy volunteers, a call goes to whoever has been given the fewest on that notice,
   and then to whoever was put on the roll first.
 - A call stays with its caller when another volunteer turns up, since they may be dialling it.
-- No caller is given the same person again within 15 minutes of missing them, while that miss still
-  counts (question 5).
+- No caller is given the same person again within 15 minutes of missing them. That wait ends early
+  if the person acknowledges or is reached about any notice, or their number changes. The miss then
+  stops counting for other notices, but for its own a different caller is still preferred.
 - Handing calls back, or going quiet, withdraws your offer on every open notice. You can offer again.
 - A caller can still record a call that has been handed on, as when the person rings back. If the
   person had already heard, only their reply is added.

@@ -46,7 +46,8 @@ under the person who is to be phoned.
 **Of `mend`,** which shares out the calls as part of every change. A volunteer is *free* for someone
 if they have fewer than three calls, and haven't just tried that person.
 - A call goes to the free volunteer with the fewest outstanding, except that the caller who last got
-  no answer from that person is passed over whenever another is free.
+  no answer from that person is passed over whenever another is free. Once their misses have been
+  forgotten, that's whoever last missed them about this notice.
 - Nobody who can be phoned is left waiting while a volunteer is free to ring them.
 - Nobody who has left is on a list or has one, and nobody is on a list while their calls are on hold.
 - A call that's still needed stays with its caller until they stop or have tried it.

@@ -13,10 +13,17 @@ pub fn choose(db: State, notice_id: Text, person_id: Text) -> Text? {
 
   free = free_callers(db, notice_id, person_id)
   lists = db.calls.all().to_list()
-  missed_by = db.last_missed.get(person_id)
+  missed_by = who_missed(db, notice_id, person_id)
   free.min_by(
     id => (missed_by == id, outstanding(lists, id), db.asked.count_under((notice_id, id)))
   )
+}
+
+// Someone who has been in touch about something else still hasn't picked up about this notice.
+fn who_missed(db: State, notice_id: Text, person_id: Text) -> Text? {
+  if db.last_missed.get(person_id) is some(caller_id) { return caller_id }
+  recipient = try db.recipients.get((notice_id, person_id))
+  recipient.misses.last()?.caller_id
 }
 
 fn free_callers(db: State, notice_id: Text, person_id: Text) -> List<Text> {

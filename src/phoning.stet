@@ -93,7 +93,7 @@ export mutation missed(
 // `mend` gives the caller a new time if they still have calls.
 fn restart_time(edit db: State, caller_id: Str) { db.record_by.remove(caller_id) }
 
-// Once someone has been in touch, any caller may be given them about other news.
+// Once someone has been in touch, no caller has to wait to try them again.
 pub fn forget_misses(edit db: State, person_id: Str) {
   db.last_missed.remove(person_id)
   _ = db.rests.remove_range(:under(person_id))
