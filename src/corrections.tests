@@ -129,6 +129,25 @@ test "an undo doesn't bring back a miss from before the person last heard some n
   })
 }
 
+test "a reply that was put down to the wrong person isn't shown to them, or passed off as theirs"
+    with test_tabs {
+  play(() => {
+    trip = call_off_trip(["Ann", "Bo"], ["Pat"])
+    trip.volunteer("Ann")
+
+    // Ann has just spoken to Pat, and presses Bo's button.
+    _ = trip.client("Ann").send(Server.phoning.reached(trip.notice_id, trip.id("Bo"), "I'm unwell"))
+    undo(trip, "Ann", "Bo")
+    trip.client("Bo").send(Server.board.acknowledge(trip.notice_id, false, "See you there"))
+    expect trip.open_board("Bo").texts(css(".reply")) == ["You replied: “See you there”"]
+
+    tab = open_progress(trip)
+    expect tab.texts(css(".replies p")) == ["See you there", "I'm unwell"]
+    expect tab.texts(css(".replies li")).map(it => it.contains("may be someone else's"))
+      == [false, true]
+  })
+}
+
 fn status_of(trip: Trip, name: Str) -> Status? {
   unreached = trip.lee.send(Server.progress.of_notice(trip.notice_id)).unreached
   unreached.first_where(it => it.name == name)?.status
