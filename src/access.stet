@@ -4,7 +4,7 @@ import calls
 import server/backend { Staff, Tx, User }
 import server/private_rows { Private }
 import ../share/phone { Phone }
-import ./recording_spec { id_of }
+import ./recording_spec { id_of, is_their_word }
 import ./roles { Role }
 import ./state { Notice, Person, Recipient, Reply, State }
 
@@ -81,8 +81,12 @@ pub fn open_notice(db: State, viewer: Viewer, id: Str) -> Notice {
 }
 
 // Returns none if the viewer may not read it.
-pub fn reply(viewer: Viewer, stored: Private<Reply>) -> Reply? {
-  claim (result is not none) == (viewer.is_leader or stored.owner == viewer.id)
+pub fn reply(db: State, viewer: Viewer, notice_id: Str, stored: Private<Reply>) -> Reply? {
+  claim (result is not none)
+    == (viewer.is_leader
+      or (stored.owner == viewer.id
+        and stored.read(private_rows.read_as(viewer.id)) is some(saved)
+        and is_their_word(db, notice_id, viewer.id, saved)))
 
   reader = private_rows.read_as(if viewer.is_leader { stored.owner } else { viewer.id })
   copy try stored.read(reader)

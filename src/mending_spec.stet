@@ -40,7 +40,8 @@ pub spec fn is_free(db: State, notice_id: Text, caller_id: Text, person_id: Text
   is_willing(db, notice_id, caller_id, person_id) and calls_held(db, caller_id) < 3
 }
 
-// Being in touch wipes `last_missed`, but the calls that were missed about this notice stay on record.
+// Being in touch wipes `last_missed`, but the calls that were missed about this notice stay on
+// record.
 pub spec fn last_to_miss(db: State, notice_id: Text, person_id: Text) -> Text? {
   if db.last_missed.row(person_id) is some(caller_id) { return caller_id }
   misses = try db.recipients.row((notice_id, person_id))?.misses

@@ -35,6 +35,14 @@ pub spec fn may_record_call(db: State, user: User, notice_id: Text, person_id: T
     and (is_leader(user) or db.asked.row((notice_id, caller_id, person_id)) is not none)
 }
 
+// They wrote it themselves, or the record still says that they had heard when a caller took it.
+pub spec fn is_their_word(db: State, notice_id: Text, person_id: Text, reply: Reply) -> Bool {
+  reply.taken_by is none
+    or (db.recipients.row((notice_id, person_id)) is some(part)
+      and ((part.acknowledged_at is some(time) and time <= reply.at)
+        or (part.phoned is some(call) and call.at <= reply.at)))
+}
+
 // This is the only reply that has been saved since `before`.
 pub spec fn adds_reply(
   before: State,

@@ -26,7 +26,7 @@ pub fn add(
 // One person's replies to a notice, oldest first.
 pub fn given_by(db: State, viewer: Viewer, notice_id: Str, person_id: Str) -> List<ShownReply> {
   db.replies.all().under((notice_id, person_id)).to_list().filter_map(((key, stored)) => {
-    reply = try access.reply(viewer, stored)
+    reply = try access.reply(db, viewer, notice_id, stored)
     ShownReply {
       id: key.2,
       name: roll.name_of(db, person_id),
