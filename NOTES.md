@@ -72,6 +72,8 @@
   resumes them. A leader can also pause someone's calls. Either way they count as unreached.
 - The caller or a leader can undo "reached", unless the person has since acknowledged on the page.
   Their missed calls then count again, apart from any made before they heard some other notice.
+- After an undo, a reply that a caller had taken for the person may be someone else's. The leaders
+  still see it, with a warning, and the person doesn't.
 - A notice's author counts as having heard. Another leader who acknowledges it is added to it.
 - "The whole club" is whoever is on the roll when the notice is posted. A leader can add more later.
 - Someone who leaves the club still counts as unreached on a notice that they hadn't heard.

@@ -64,9 +64,10 @@ if they have fewer than three calls, and haven't just tried that person.
   Their past notices have none that weren't sent to them.
 
 A saved number or reply can only be shown through two functions. They show a number only to its
-owner, their current caller and the leaders, and a reply only to its owner and the leaders. One rule
-also looks inside a reply, to see who took it. That each screen asks as the right person, and gives
-nothing away by a count or a refusal, is only tested.
+owner, their current caller and the leaders, and a reply only to its owner and the leaders. A reply
+from a call that was undone is shown to the leaders alone. One rule also looks inside a reply, to see
+who took it. That each screen asks as the right person, and gives nothing away by a count or a
+refusal, is only tested.
 
 ## What's only tested
 - That the 15-minute and 20-minute timers run when they're due. That neither runs early is checked

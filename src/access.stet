@@ -89,7 +89,20 @@ pub fn reply(db: State, viewer: Viewer, notice_id: Str, stored: Private<Reply>) 
         and is_their_word(db, notice_id, viewer.id, saved)))
 
   reader = private_rows.read_as(if viewer.is_leader { stored.owner } else { viewer.id })
-  copy try stored.read(reader)
+  found = try stored.read(reader)
+  if not viewer.is_leader and is_in_doubt(db, notice_id, viewer.id, found) { return none }
+  copy found
+}
+
+// A caller can only take a reply from someone who has heard. If the record no longer says that they
+// had, the call was undone, and the words may be someone else's.
+pub fn is_in_doubt(db: State, notice_id: Str, person_id: Str, found: Reply) -> Bool {
+  claim result == not is_their_word(db, notice_id, person_id, found)
+
+  part = db.recipients.get((notice_id, person_id))
+  heard_before = part?.acknowledged_at is some(time) and time <= found.at
+  phoned_before = part?.phoned is some(call) and call.at <= found.at
+  found.taken_by is not none and not heard_before and not phoned_before
 }
 
 // ## Calls

@@ -142,7 +142,7 @@ test "a reply that was put down to the wrong person isn't shown to them, or pass
     expect trip.open_board("Bo").texts(css(".reply")) == ["You replied: “See you there”"]
 
     tab = open_progress(trip)
-    expect tab.texts(css(".replies p")) == ["See you there", "I'm unwell"]
+    expect tab.texts(css(".replies .reply")) == ["See you there", "I'm unwell"]
     expect tab.texts(css(".replies li")).map(it => it.contains("may be someone else's"))
       == [false, true]
   })

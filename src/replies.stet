@@ -7,7 +7,14 @@ import ./roll
 import ./state { Reply, ReplyText, State }
 
 // `taken_by` is the name of the caller who wrote it down, if there was one.
-pub data ShownReply { key id: Text, name: Text, text: Text, at: Moment, taken_by: Text? }
+pub data ShownReply {
+  key id: Text,
+  name: Text,
+  text: Text,
+  at: Moment,
+  taken_by: Text?,
+  is_in_doubt: Bool,  // Only a leader is sent one that is.
+}
 
 pub fn add(
   edit db: State,
@@ -33,6 +40,7 @@ pub fn given_by(db: State, viewer: Viewer, notice_id: Str, person_id: Str) -> Li
       text: reply.text,
       at: reply.at,
       taken_by: reply.taken_by.map(id => roll.name_of(db, id)),
+      is_in_doubt: access.is_in_doubt(db, notice_id, person_id, reply),
     }
   })
 }

@@ -63,7 +63,7 @@ view OwnReplies(card: Card) {
       <p class="done"><Icon name={icons.circle_check}/>"You've acknowledged this."</p>
       <button class="link end" on.click={@is_replying = true}>"Send a reply"</button>
     </div>
-    for reply in card.replies {
+    for reply in card.replies if not reply.is_in_doubt {
       <p class="reply">
         if reply.taken_by is some(caller) { "{caller} passed on: " } else { "You replied: " }
         "“{reply.text}”"

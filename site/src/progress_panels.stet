@@ -22,6 +22,9 @@ pub view Replies(replies: [ShownReply]) {
               if reply.taken_by is some(caller) { ", through {caller}" }
               ", {locale.moment_time(reply.at)}"
             </small>
+            if reply.is_in_doubt {
+              <p class="danger">"The call was undone, so this may be someone else's."</p>
+            }
           </div>
         </li>
       }
