@@ -2,6 +2,7 @@ import test_tabs { BrowserTab, css, role }
 import server/scenarios { TestClient, becomes_true, wait }
 import ./account { joined, signed_in }
 import ./board
+import ./corrections
 import ./main { play }
 import ./people { invited, phone_only }
 import ./progress { open_progress }
@@ -169,6 +170,28 @@ test "someone who is added later is phoned, and stops a closing that overlooked 
     expect trip.card("Ann").has_acknowledged
     seen = Seen.of(Closing { id: trip.notice_id, recipient_count: 2 })
     expect trip.lee.send(Server.notices.close(seen)) fails e and e.message.contains("changed")
+  })
+}
+
+test "a leader who was told that everyone had heard can't close over a call that's just been undone"
+    with test_tabs {
+  play(() => {
+    trip = call_off_trip(["Ann"], ["Pat"])
+    trip.volunteer("Ann")
+    trip.reach("Ann", "Pat")
+    tab = open_progress(trip)
+    tab.click("Close this notice")
+    expect tab.is_visible("It will move to the past notices.")
+    trip.client("Ann").send(Server.corrections.not_reached(trip.notice_id, trip.id("Pat")))
+    wait(each(0s, 5s))
+    tab.click("Close it")
+    expect trip.client("Ann").send(Server.board.past(none)).notices.is_empty()
+    expect trip.list_of("Ann") == ["Pat"]
+
+    tab.click("Close this notice")
+    expect tab.is_visible("1 person hasn't heard, and nobody will be asked to phone them.")
+    tab.click("Close it")
+    expect tab.is_visible("Never reached")
   })
 }
 
