@@ -134,7 +134,12 @@ fn set_up_users(name: Str) -> Customer {
   _ = user.send(Server.phoning.reached(notice_id, callee_id, none))
   _ = admin.send(Server.people.add_list("pasted-{name}, 03 555 0100"))
   spare_id = admin.send(Server.notices.post(:chosen([user_id]), posting("Spare news for {name}")))
-  admin.send(Server.notices.close(Seen.of(Closing { id: spare_id, recipient_count: 2 })))
+  admin.send(Server.notices.close(Seen.of(Closing {
+    id: spare_id,
+    recipient_count: 2,
+    unreached_ids: [user_id],
+  })))
+
   Customer {
     people: [user],
     staff: [copy admin, copy clerk],  // They may see every user's data.

@@ -230,6 +230,9 @@ fn Evening.take_step(edit self) {
       seen = Seen.of(Closing {
         id: @notice_ids[notice],
         recipient_count: @paper.sheets[notice].parts.size,
+        unreached_ids: everyone
+          .filter(it => @paper.is_unreached(notice, it))
+          .map(it => @trip.id(it)),
       })
 
       expect is_accepted(() => @trip.lee.send(Server.notices.close(seen))) == @paper.close(notice)

@@ -3,6 +3,7 @@ import calls { Seen }
 import server/backend { Staff, Tx }
 import ./access
 import ./news_mail
+import ./recording_spec { is_unreached }
 import ./state { Headline, Message, Notice, Recipient, State }
 
 pub data Posting {
@@ -58,12 +59,18 @@ export mutation add_people(
 
 // What a leader saw when they chose to close a notice. If people have been added since, they're
 // asked to look again.
-pub data Closing { key id: Text, recipient_count: Int }
+pub data Closing { key id: Text, recipient_count: Int, unreached_ids: List<Text> }
 
 export mutation close(staff: Staff, edit db: State, edit tx: Tx, seen: Seen<Closing>) {
+  claim if succeeds {
+    every person_id: Text {
+      if is_unreached(db, seen.value.id, person_id) { seen.value.unreached_ids.has(person_id) }
+    }
+  }
+
   id = seen.value.id
   notice = access.open_notice(db, access.leader(db, staff), id)
-  seen.check_unchanged(Closing { id, recipient_count: db.recipients.count_under(id) })
+  seen.check_unchanged(Closing { ..seen.value, recipient_count: db.recipients.count_under(id) })
   db.notices.put(id, Notice { ..notice, closed_at: tx.now })
 }
 

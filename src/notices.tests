@@ -168,7 +168,7 @@ test "someone who is added later is phoned, and stops a closing that overlooked 
 
     trip.lee.send(Server.notices.add_people(trip.notice_id, [trip.id("Ann")]))
     expect trip.card("Ann").has_acknowledged
-    seen = Seen.of(Closing { id: trip.notice_id, recipient_count: 2 })
+    seen = Seen.of(Closing { id: trip.notice_id, recipient_count: 2, unreached_ids: [] })
     expect trip.lee.send(Server.notices.close(seen)) fails e and e.message.contains("changed")
   })
 }

@@ -79,7 +79,12 @@ test "someone whose answer is overtaken by the closing is told so" with test_tab
     tab = trip.open_board("Ann")
     tab.set_network(:late_request(2s))
     tab.click("Got it, and I can make calls")
-    trip.lee.send(Server.notices.close(Seen.of(Closing { id: trip.notice_id, recipient_count: 2 })))
+    trip.lee.send(Server.notices.close(Seen.of(Closing {
+      id: trip.notice_id,
+      recipient_count: 2,
+      unreached_ids: [trip.id("Ann")],
+    })))
+
     expect becomes_true(10s, () => tab.has_text(css("body"), "A leader has closed that notice."))
   })
 }

@@ -10,7 +10,12 @@ import ./layout { FormButtons }
 import ./people_picker { PeoplePicker }
 
 pub view NoticeActions(progress: Progress) {
-  live closing = Closing { id: progress.news.id, recipient_count: progress.news.recipient_count }
+  live closing = Closing {
+    id: progress.news.id,
+    recipient_count: progress.news.recipient_count,
+    unreached_ids: progress.unreached.map(it => it.id),
+  }
+
   live decision = calls.deciding_on(@closing)
   var is_adding = false
 
