@@ -81,6 +81,7 @@
   left. Everyone has to hear, and volunteer, afresh.
 - A deadline has to be in the future. Once it passes, the notice is marked overdue and the calls go
   on. Only a leader closes a notice, and a closed one can't be reopened or acknowledged.
+- A closing is refused if someone is unreached who wasn't when the leader pressed Close.
 - Members who have an account or an invitation are emailed each notice. That doesn't count as hearing.
 - No two people on the roll have the same name or email address, though they may share a phone.
 - Times are shown in the reader's own time zone.

@@ -59,6 +59,7 @@ if they have fewer than three calls, and haven't just tried that person.
 - Acknowledging, handing back, and recording a call as reached or missed are accepted exactly when
   they're allowed, and save what they say, with any reply. A voicemail leaves the person unreached.
   A pause or an undo that's accepted takes effect, and a new number never lifts a pause.
+- A closing never leaves anyone unreached but those whom the leader's request names.
 - When a leader is sent the unreached, they're exactly the notice's people who haven't heard.
 - A member's board has exactly the open notices that were sent to them, and exactly their own calls.
   Their past notices have none that weren't sent to them.

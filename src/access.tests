@@ -1,11 +1,11 @@
-import calls { Edit, Seen }
+import calls { Edit }
 import server/access_test { Customer }
 import server/request_search
 import server/scenarios { anonymous }
 import server/two_worlds
 import ./account { joined, signed_in }
 import ./main { play }
-import ./notices { Audience, Closing, posting }
+import ./notices { Audience, posting }
 import ./people { invited, phone_of, phone_only }
 import ./phoning
 import ./roll { Details }
@@ -134,12 +134,7 @@ fn set_up_users(name: Str) -> Customer {
   _ = user.send(Server.phoning.reached(notice_id, callee_id, none))
   _ = admin.send(Server.people.add_list("pasted-{name}, 03 555 0100"))
   spare_id = admin.send(Server.notices.post(:chosen([user_id]), posting("Spare news for {name}")))
-  admin.send(Server.notices.close(Seen.of(Closing {
-    id: spare_id,
-    recipient_count: 2,
-    unreached_ids: [user_id],
-  })))
-
+  admin.send(Server.notices.close(spare_id, [user_id]))
   Customer {
     people: [user],
     staff: [copy admin, copy clerk],  // They may see every user's data.

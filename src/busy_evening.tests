@@ -1,14 +1,14 @@
 // Plays random evenings against the real server, and keeps a paper tree beside it. After every step
 // and every timer, what people are shown has to be just what's on the paper. The paper also says
 // which steps are refused, and when each timer is due.
-import calls { Edit, Seen }
+import calls { Edit }
 import random
 import server/scenarios { kill, start, wait }
 import ../share/phone { Phone }
 import ./account { signed_in }
 import ./board { Card }
 import ./main { play }
-import ./notices { Closing, Posting, posting }
+import ./notices { Posting, posting }
 import ./paper_tree { Listing, PaperTree, by_phone, everyone, leader, members }
 import ./people { named, phone_of }
 import ./progress { Status }
@@ -227,15 +227,9 @@ fn Evening.take_step(edit self) {
       expect is_accepted(() => @trip.lee.send(adding)) == @paper.add_person(notice, stray.person)
     }
     :close => {
-      seen = Seen.of(Closing {
-        id: @notice_ids[notice],
-        recipient_count: @paper.sheets[notice].parts.size,
-        unreached_ids: everyone
-          .filter(it => @paper.is_unreached(notice, it))
-          .map(it => @trip.id(it)),
-      })
-
-      expect is_accepted(() => @trip.lee.send(Server.notices.close(seen))) == @paper.close(notice)
+      unreached = everyone.filter(name => @paper.is_unreached(notice, name))
+      closing = Server.notices.close(@notice_ids[notice], unreached.map(name => @trip.id(name)))
+      expect is_accepted(() => @trip.lee.send(closing)) == @paper.close(notice)
     }
     :restart => {
       kill()

@@ -1,9 +1,11 @@
 // What a leader does to a notice.
-import calls { Seen }
+import calls
 import server/backend { Staff, Tx }
 import ./access
+import ./mending_spec { is_open }
 import ./news_mail
 import ./recording_spec { is_unreached }
+import ./roll
 import ./state { Headline, Message, Notice, Recipient, State }
 
 pub data Posting {
@@ -57,20 +59,29 @@ export mutation add_people(
   add_recipients(edit db, edit tx, id, chosen)
 }
 
-// What a leader saw when they chose to close a notice. If people have been added since, they're
-// asked to look again.
-pub data Closing { key id: Text, recipient_count: Int, unreached_ids: List<Text> }
-
-export mutation close(staff: Staff, edit db: State, edit tx: Tx, seen: Seen<Closing>) {
+// `unreached_ids` is who the leader knew hadn't heard. A closing is final, so if there's now anyone
+// else, they're asked to look again. It's no reason to stop them that more people have heard.
+export mutation close(
+  staff: Staff,
+  edit db: State,
+  edit tx: Tx,
+  id: Text,
+  unreached_ids: List<Text>,
+) {
   claim if succeeds {
-    every person_id: Text {
-      if is_unreached(db, seen.value.id, person_id) { seen.value.unreached_ids.has(person_id) }
+    not is_open(db, id) and every person_id: Text {
+      if is_unreached(db, id, person_id) { unreached_ids.has(person_id) }
     }
   }
 
-  id = seen.value.id
   notice = access.open_notice(db, access.leader(db, staff), id)
-  seen.check_unchanged(Closing { ..seen.value, recipient_count: db.recipients.count_under(id) })
+  for ((_, person_id), recipient) in db.recipients.all().under(id).to_list() {
+    if recipient.has_heard() or unreached_ids.has(person_id) { continue }
+    fail calls.invalid(
+      "The list has changed: {roll.name_of(db, person_id)} hasn't heard. Please look again."
+    )
+  }
+
   db.notices.put(id, Notice { ..notice, closed_at: tx.now })
 }
 

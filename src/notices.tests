@@ -168,8 +168,8 @@ test "someone who is added later is phoned, and stops a closing that overlooked 
 
     trip.lee.send(Server.notices.add_people(trip.notice_id, [trip.id("Ann")]))
     expect trip.card("Ann").has_acknowledged
-    seen = Seen.of(Closing { id: trip.notice_id, recipient_count: 2, unreached_ids: [] })
-    expect trip.lee.send(Server.notices.close(seen)) fails e and e.message.contains("changed")
+    expect trip.lee.send(Server.notices.close(trip.notice_id, [])) fails e
+      and e.message.contains("changed")
   })
 }
 
@@ -192,6 +192,18 @@ test "a leader who was told that everyone had heard can't close over a call that
     expect tab.is_visible("1 person hasn't heard, and nobody will be asked to phone them.")
     tab.click("Close it")
     expect tab.is_visible("Never reached")
+  })
+}
+
+test "a closing isn't stopped because someone else has heard" with test_tabs {
+  play(() => {
+    trip = call_off_trip(["Ann"], ["Pat"])
+    tab = open_progress(trip)
+    tab.click("Close this notice")
+    trip.acknowledge("Ann")
+    wait(5s)
+    tab.click("Close it")
+    expect tab.is_visible("Never reached") and column(tab, 1) == ["Pat"]
   })
 }
 

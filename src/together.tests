@@ -1,12 +1,11 @@
 // What happens between people: acting at once, slow or lost requests, and a restart.
-import calls { Seen }
 import tasks
 import test_tabs { css }
 import server/scenarios { becomes_true, power_loss, start, wait }
 import ./account { signed_in }
 import ./board { list_on }
 import ./main { play }
-import ./notices { Closing, posting }
+import ./notices { posting }
 import ./phoning
 import ./progress
 import ./scenes { call_off_trip }
@@ -79,12 +78,7 @@ test "someone whose answer is overtaken by the closing is told so" with test_tab
     tab = trip.open_board("Ann")
     tab.set_network(:late_request(2s))
     tab.click("Got it, and I can make calls")
-    trip.lee.send(Server.notices.close(Seen.of(Closing {
-      id: trip.notice_id,
-      recipient_count: 2,
-      unreached_ids: [trip.id("Ann")],
-    })))
-
+    trip.lee.send(Server.notices.close(trip.notice_id, [trip.id("Ann")]))
     expect becomes_true(10s, () => tab.has_text(css("body"), "A leader has closed that notice."))
   })
 }

@@ -1,22 +1,14 @@
 // What a leader can do to a notice that's open.
-import calls
 import icons { Icon }
 import widgets/combobox { Option }
 import widgets/dialog { Dialog }
-import ../../src/notices { Closing }
+import ../../src/notices
 import ../../src/people
 import ../../src/progress { Progress }
 import ./layout { FormButtons }
 import ./people_picker { PeoplePicker }
 
 pub view NoticeActions(progress: Progress) {
-  live closing = Closing {
-    id: progress.news.id,
-    recipient_count: progress.news.recipient_count,
-    unreached_ids: progress.unreached.map(it => it.id),
-  }
-
-  live decision = calls.deciding_on(@closing)
   var is_adding = false
 
   <div class="part">
@@ -29,8 +21,9 @@ pub view NoticeActions(progress: Progress) {
         class="end"
         class.primary={progress.unreached.is_empty()}
         on.click={
-          if await confirm_closing(progress.unreached.size) {
-            await Server.notices.close(@decision.seen)
+          unreached_ids = progress.unreached.map(it => it.id)
+          if await confirm_closing(unreached_ids.size) {
+            await Server.notices.close(progress.news.id, unreached_ids)
           }
         }
       >
