@@ -1,5 +1,5 @@
 import calls { Edit }
-import server/scenarios { TestClient, anonymous, checkpoint }
+import server/scenarios { TestClient, anonymous, checkpoint, wait }
 import ./account { mailed_code, signed_in }
 import ./main { play }
 import ./people
@@ -85,6 +85,19 @@ test "a phone-only member can be invited later, and only the newest link works" 
     expect signed_in("ann").send(Server.account.me()).id == id
     expect admin.send(Server.people.invite(id, "thief@example.com")) fails e
       and e.message == "ann can already sign in."
+  })
+}
+
+test "a leader who is sent a new invitation is still a leader" {
+  play(() => {
+    admin = signed_in("admin")
+    id = admin.send(Server.people.add("Zoe", "021 555 0001", "zoe@example.com"))
+    admin.send(Server.people.set_role(id, :leader))
+    wait(240h)  // The first link has expired.
+    since = checkpoint()
+    admin.send(Server.people.invite(id, "zoe@example.com"))
+    anonymous().send(Server.reset.set_password(mailed_code("zoe", since), "a-password"))
+    expect signed_in("zoe").send(Server.account.me()).role is :leader
   })
 }
 
