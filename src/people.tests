@@ -101,6 +101,46 @@ test "a leader who is sent a new invitation is still a leader" {
   })
 }
 
+type RollChange = give(Role) | invite(is_new_address: Bool) | leave | rejoin | renumber
+type RollChanges = List<(Bool, RollChange)> where it.size <= 8
+
+test "a role only changes when an admin gives another, and a leader can't take over a higher one" (
+  first_role: Role,
+  changes: RollChanges,
+) {
+  set_time_limit(2m)
+  play(() => {
+    (admin, lee) = (signed_in("admin"), invited("Lee", :leader).0)
+    id = admin.send(Server.people.add("Zoe", "021 555 0001", "zoe@example.com"))
+    admin.send(Server.people.set_role(id, first_role))
+    var role = first_role
+    for step, (is_admin, change) in changes {
+      was = entry_of(admin, "Zoe")
+      client = if is_admin { copy admin } else { copy lee }
+      reply = match change {
+        :give(given) => client.post_call(Server.people.set_role(id, given))
+        :invite(is_new_address) => {
+          email: Text = if is_new_address { "zoe{step}@example.com" } else { was.email else "" }
+          client.post_call(Server.people.invite(id, email))
+        }
+        :leave => client.post_call(Server.people.set_left(id, true))
+        :rejoin => client.post_call(Server.people.set_left(id, false))
+        :renumber => {
+          details = Details { ..was.details, phone: phone_of("{step}") }
+          client.post_call(Server.people.update(id, Edit.of(was.details, details)))
+        }
+      }
+
+      expect reply.status() is 200 | 400 | 403
+      if change is :give(given) and is_admin { role = given }
+
+      now = entry_of(admin, "Zoe")
+      expect now.role == role
+      if not is_admin and role is not :member { expect now.email == was.email }
+    }
+  })
+}
+
 test "two people on the roll can't have the same name or the same address" {
   play(() => {
     admin = signed_in("admin")
