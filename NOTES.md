@@ -84,4 +84,5 @@
 - A closing is refused if someone is unreached who wasn't when the leader pressed Close.
 - Members who have an account or an invitation are emailed each notice. That doesn't count as hearing.
 - No two people on the roll have the same name or email address, though they may share a phone.
+- A new invitation ends the earlier link, and keeps any role that the person was given.
 - Times are shown in the reader's own time zone.

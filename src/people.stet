@@ -125,12 +125,13 @@ fn send_invitation(staff: Staff, edit db: State, edit tx: Tx, id: Str, email: St
   if person.has_left { fail calls.invalid("{person.name} has left the club.") }
 
   // An earlier invitation may have gone to the wrong address, so its link has to stop working.
-  if person.account_id is some(earlier) {
-    if tx.members.get(earlier)?.invited != true {
-      fail calls.invalid("{person.name} can already sign in.")
-    }
-
-    members.withdraw_invitation(edit tx, earlier, members.as_staff(staff), database)
+  // That removes its account, and the new one takes over the role.
+  var rank = Role.member.rank()
+  if person.account_id is some(earlier_id) {
+    earlier = tx.members.get(earlier_id) else panic("an account is only removed to replace it")
+    if not earlier.invited { fail calls.invalid("{person.name} can already sign in.") }
+    rank = earlier.role
+    members.withdraw_invitation(edit tx, earlier_id, members.as_staff(staff), database)
   }
 
   if tx.members.any_by_name(email) is not none {
@@ -138,6 +139,10 @@ fn send_invitation(staff: Staff, edit db: State, edit tx: Tx, id: Str, email: St
   }
 
   member = password_reset.invite(edit tx, email, members.as_staff(staff), database)
+  if rank != member.role {
+    members.set_role(edit tx, member.id, rank, members.as_staff(staff), database)
+  }
+
   db.people.put(id, Person { ..person, account_id: member.id })
 }
 
