@@ -1,5 +1,5 @@
 import calls { Edit }
-import server/scenarios { TestClient, anonymous, checkpoint, wait }
+import server/scenarios { TestClient, anonymous, checkpoint, kill, start, wait }
 import ./account { mailed_code, signed_in }
 import ./main { play }
 import ./people
@@ -155,5 +155,17 @@ test "two people on the roll can't have the same name or the same address" {
     expect admin.send(Server.people.update(id, renaming)) fails e
       and e.message == "Admin is already on the roll."
     expect admin.send(Server.people.list()).size == 2
+  })
+}
+
+test "an admin who is added to take over isn't given a name that's on the roll" {
+  play(() => {
+    for login in ["second", "third"] {
+      kill()
+      start(["ADMIN_EMAIL={login}@example.com"])
+    }
+
+    everyone = signed_in("third").send(Server.people.list())
+    expect everyone.map(it => it.details.name) == ["Admin", "Admin 2", "Admin 3"]
   })
 }
