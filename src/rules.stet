@@ -59,6 +59,15 @@ pub State is saved_state.Stored {
     kept_people = tx.keeps_rule("nobody is removed from the roll", nobody_removed)
     proved require kept_people
 
+    // This isn't a unique index, since a roll that was saved without this rule has to load.
+    no_namesakes = people.all_new_values(
+      before.people,
+      person => unicode.name_key(person.name),
+      key => people.all().values().count(person => unicode.name_key(person.name) == key) == 1,
+    )
+
+    tx.guard_rule("nobody is given a name that's already on the roll", no_namesakes)
+
     by_leader = notices.all_changes(before.notices, (_, _, _) => is_leader)
     kept_by_leader = tx.keeps_rule("only a leader posts or closes a notice", by_leader)
     proved require kept_by_leader

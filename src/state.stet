@@ -3,6 +3,7 @@ part rules
 part call_rules
 part miss_rules
 
+import unicode
 import server/members
 import server/private_rows { Private }
 import server/saved_state { Tx }

@@ -11,7 +11,7 @@ const notice = Notice {
 fn example() -> State {
   var db = State {}
   for id in ["lee", "ann", "bo", "cy", "di"] {
-    db.people.insert(id, Person { name: "Name", account_id: id })
+    db.people.insert(id, Person { name: Name.of(id) else panic("that's a name"), account_id: id })
   }
 
   db.notices.insert("news", notice)
@@ -48,6 +48,23 @@ test "only a leader says who has left, and nobody is removed from the roll" {
   expect broken_by("ann", db => db.people.put("ann", gone))
     == "only a leader gives out accounts, or says who has left"
   expect broken_by("lee", db => db.people.remove("ann")) == "nobody is removed from the roll"
+}
+
+test "nobody is given a name that's already on the roll" {
+  rule = "nobody is given a name that's already on the roll"
+  expect broken_by("lee", db => db.people.put("new", Person { name: "Eru" })) == ""
+  expect broken_by("lee", db => db.people.put("new", Person { name: "BO" })) == rule
+  expect broken_by("ann", db => db.people.put("ann", Person { name: "Bo", account_id: "ann" }))
+    == rule
+
+  // Namesakes who are already there can still be edited.
+  var before = example()
+  before.people.put("new", Person { name: "Bo" })
+  expect broken_by(
+    "lee",
+    db => db.people.put("new", Person { name: "Bo", has_left: true }),
+    before: before,
+  ) == ""
 }
 
 test "only a leader posts or closes a notice, and its words never change" {
