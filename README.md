@@ -41,7 +41,8 @@ stop at what the server saves and sends, and say nothing of the page.
 - Only a leader changes someone else's name or number, or says that someone has left.
 
 The store also tests each of those as it saves. Nobody can be on two lists, since the calls are saved
-under the person who is to be phoned.
+under the person who is to be phoned. That nobody is given a name that's already on the roll is
+checked on every change, and isn't proved.
 
 **Of `mend`,** which shares out the calls as part of every change. A volunteer is *free* for someone
 if they have fewer than three calls, and haven't just tried that person.

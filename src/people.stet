@@ -25,7 +25,8 @@ pub fn add_first_admin() {
     database,
     Role.admin.rank(),
     (draft, admin) => {
-      draft.state.people.insert(draft.tx.new_id(), Person { name: "Admin", account_id: admin.id })
+      name = roll.name_for_admin(draft.state)
+      draft.state.people.insert(draft.tx.new_id(), Person { name, account_id: admin.id })
     },
   )
 }

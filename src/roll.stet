@@ -31,10 +31,25 @@ pub fn add(edit db: State, edit tx: Tx, name: Name, phone: Phone) -> Text {
 
 // Someone who was entered twice would be phoned twice, so namesakes have to be told apart.
 fn check_is_new(db: State, name: Str) {
-  wanted = unicode.name_key(name)
-  if db.people.all().values().any(person => unicode.name_key(person.name) == wanted) {
+  if has_name(db, name) {
     fail calls.invalid("{name} is already on the roll.", field: "name")
   }
+}
+
+fn has_name(db: State, name: Str) -> Bool {
+  wanted = unicode.name_key(name)
+  db.people.all().values().any(person => unicode.name_key(person.name) == wanted)
+}
+
+// What a new admin is called until they enter their own name.
+pub fn name_for_admin(db: State) -> Name {
+  var name: Text = "Admin", number = 1
+  while has_name(db, name) {
+    number += 1
+    name = "Admin {number}"
+  }
+
+  Name.of(name) else panic("that's a short name")
 }
 
 pub fn update(edit db: State, viewer: Viewer, id: Str, change: Edit<Details>) -> Details {
