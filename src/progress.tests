@@ -124,3 +124,17 @@ test "the leader sees each reply, what each caller is doing, and who told whom" 
     expect tab.count(css("[role=treeitem]")) == 5
   })
 }
+
+test "a reply that the leader is typing is kept when the last person acknowledges" {
+  play(() => {
+    trip = call_off_trip(["Ann"], [])
+    tab = open_progress(trip)
+    tab.click("Actions for Ann")
+    tab.click("I reached them")
+    tab.type("Any reply for the leaders?", "Has the club's beacon")
+    trip.acknowledge("Ann")
+    expect becomes_true(5s, () => tab.has_text(css("main"), "Everyone has heard."))
+    tab.click("They've heard")
+    expect tab.texts(css(".replies .reply")) == ["Has the club's beacon"]
+  })
+}
