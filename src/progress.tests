@@ -138,3 +138,28 @@ test "a reply that the leader is typing is kept when the last person acknowledge
     expect tab.texts(css(".replies .reply")) == ["Has the club's beacon"]
   })
 }
+
+type Meanwhile = acknowledges | is_reached | is_missed | is_paused | leaves
+
+test "a form about someone stays open, whatever happens to them meanwhile" {
+  set_time_limit(2m)
+  (item, field) =
+    each(("I reached them", "Any reply for the leaders?"), ("Change their number", "Phone number"))
+  play(() => {
+    trip = call_off_trip(["Ann"], [])
+    tab = open_progress(trip)
+    tab.click("Actions for Ann")
+    tab.click(item)
+    tab.type(field, "03 555 01")
+    match each(Meanwhile.all) {
+      :acknowledges => trip.acknowledge("Ann")
+      :is_reached => trip.reach("Lee", "Ann")
+      :is_missed => trip.miss("Lee", "Ann")
+      :is_paused => trip.set_paused("Ann", true)
+      :leaves => trip.lee.send(Server.people.set_left(trip.id("Ann"), true))
+    }
+
+    wait(5s)
+    expect tab.count(css("dialog[open]")) == 1 and tab.value(field) == "03 555 01"
+  })
+}
