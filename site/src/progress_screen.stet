@@ -5,7 +5,7 @@ import ./layout { Shell }
 import ./news_parts { NewsText, Tally }
 import ./notice_actions { NoticeActions }
 import ./progress_panels { Callers, Replies, Tree }
-import ./unreached_table { UnreachedTable }
+import ./unreached_table { StillToReach }
 
 view ProgressScreen(id: Text) at "/notices/{id}" in Shell {
   live progress = await Server.progress.of_notice(id)
@@ -21,14 +21,7 @@ view ProgressScreen(id: Text) at "/notices/{id}" in Shell {
   </article>
   <Advice progress={@progress}/>
   <Figures progress={@progress}/>
-  if not @progress.unreached.is_empty() {
-    <section class="stack">
-      <h2>
-        if @progress.news.closed_at is none { "Still to reach" } else { "Never reached" }
-      </h2>
-      <UnreachedTable progress={@progress}/>
-    </section>
-  }
+  <StillToReach progress={@progress}/>
   <div class="columns">
     <Replies replies={@progress.replies}/>
     <Callers callers={@progress.callers}/>

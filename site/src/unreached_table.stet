@@ -44,7 +44,31 @@ fn status_label(person: Unreached) -> Text {
   }
 }
 
-pub view UnreachedTable(progress: Progress) {
+// The forms are kept here, so that they stay open if the last person hears meanwhile.
+pub view StillToReach(progress: Progress) {
+  var reached: Contact? = none
+  var editing_id: Text? = none
+
+  if not progress.unreached.is_empty() {
+    <section class="stack">
+      <h2>
+        if progress.news.closed_at is none { "Still to reach" } else { "Never reached" }
+      </h2>
+      <UnreachedTable progress={progress} on.reach={@reached = value} on.edit={@editing_id = value}/>
+    </section>
+  }
+  if @editing_id is some(id) { <NumberEditor id={id} on.close={@editing_id = none}/> }
+  if @reached is some(person) {
+    <ReachedForm
+      notice_id={progress.news.id}
+      person_id={person.id}
+      name={person.name}
+      on.close={@reached = none}
+    />
+  }
+}
+
+view UnreachedTable(progress: Progress, on.reach: Contact, on.edit: Text) {
   live by_id = Map.of(progress.unreached, person => (copy person.id, copy person))
   live columns = [
     data_table.column("name", "Name"),
@@ -55,8 +79,6 @@ pub view UnreachedTable(progress: Progress) {
   ]
   live table =
     data_table.table(progress.unreached.map(row_for), row => row.id, @columns, default_sort: "name")
-  var reached: Contact? = none
-  var editing_id: Text? = none
 
   <data_table.Table table={@table} label="Still to reach">
     view cell(row, field) {
@@ -74,23 +96,14 @@ pub view UnreachedTable(progress: Progress) {
           <Actions
             notice_id={progress.news.id}
             person={person}
-            on.reach={@reached = Contact { id: row.id, name: row.name }}
-            on.edit={@editing_id = row.id}
+            on.reach={on.reach(Contact { id: row.id, name: row.name })}
+            on.edit={on.edit(row.id)}
           />
         }
       }
     }
   </data_table.Table>
   if @table.page_count > 1 { <data_table.Footer table={@table}/> }
-  if @editing_id is some(id) { <NumberEditor id={id} on.close={@editing_id = none}/> }
-  if @reached is some(person) {
-    <ReachedForm
-      notice_id={progress.news.id}
-      person_id={person.id}
-      name={person.name}
-      on.close={@reached = none}
-    />
-  }
 }
 
 view NumberEditor(id: Text, on.close) {
