@@ -86,3 +86,11 @@ test "a pasted list is added whole, or not at all" {
     expect column(tab, 4) == ["Signs in", "Invited", "Phone only"]
   })
 }
+
+test "a pasted list with a bad email address is refused with its line" {
+  play(() => {
+    email = each("cy@", "cy@example", "Cy <cy@example.com>", "cy@example.com; di@example.com")
+    pasting = Server.people.add_list("Bo, 03 555 0102, bo@example.com\nCy, 03 555 0103, {email}")
+    expect signed_in("admin").send(pasting) fails e and e.message.starts_with("Line 2 needs")
+  })
+}
