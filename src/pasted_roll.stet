@@ -1,6 +1,7 @@
 // Reads a membership list that was pasted from a spreadsheet, or typed with commas.
 import calls
 import unicode
+import server/account
 import ../share/phone { Phone }
 import ./state { Name }
 
@@ -29,7 +30,7 @@ fn parse_line(line: Str) -> Newcomer? {
   if cells.size > 3 { return none }
   [name, phone, ..] = cells else return none
   email = cells.get(2)
-  if email is some(address) and not address.has('@') { return none }
+  if email is some(address) and not account.is_email(address) { return none }
   Newcomer { name: try Name.of(name), phone: try Phone.of(phone), email }
 }
 
