@@ -60,6 +60,8 @@ if they have fewer than three calls, and haven't just tried that person.
 - Acknowledging, handing back, and recording a call as reached or missed are accepted exactly when
   they're allowed, and save what they say, with any reply. A voicemail leaves the person unreached.
   A pause or an undo that's accepted takes effect, and a new number never lifts a pause.
+- Acknowledging, recording a call, pausing and undoing each change one person's part in one notice,
+  so none of them counts anyone as having heard anything else.
 - A closing never leaves anyone unreached but those whom the leader's request names.
 - When a leader is sent the unreached, they're exactly the notice's people who haven't heard.
 - A member's board has exactly the open notices that were sent to them, and exactly their own calls.

@@ -5,7 +5,7 @@ import ./access { Viewer }
 import ./mending_spec { is_open }
 import ./news { News, Try }
 import ./phoning
-import ./recording_spec { adds_reply, id_of, may_read }
+import ./recording_spec { adds_reply, changes_one_part, id_of, may_read }
 import ./replies { ShownReply }
 import ./roll
 import ./state { Call, Recipient, Reply, ReplyText, State }
@@ -137,7 +137,8 @@ export mutation acknowledge(
   claim succeeds == (is_open(old db, notice_id) and may_read(old db, user, notice_id))
   claim if succeeds and id_of(old db, user.id) is some(id) {
     was_offered = (old db).recipients.row((notice_id, id))?.help == :offered
-    db.recipients.row((notice_id, id)) is some(part)
+    changes_one_part(old db, db, notice_id, id)
+      and db.recipients.row((notice_id, id)) is some(part)
       and part.acknowledged_at is not none
       and (part.help is :offered) == (can_call or was_offered)
       and if reply is some(text) {

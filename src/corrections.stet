@@ -3,7 +3,7 @@ import calls
 import server/backend { Staff, Tx, User }
 import ./access
 import ./phoning
-import ./recording_spec { is_unreached }
+import ./recording_spec { changes_one_part, is_unreached }
 import ./roll
 import ./state { Hold, State }
 
@@ -16,6 +16,7 @@ export mutation set_paused(
   person_id: Text,
   is_paused: Bool,
 ) {
+  claim changes_one_part(old db, db, notice_id, person_id)
   claim if succeeds {
     db.recipients.row((notice_id, person_id))?.hold
       == if is_paused { some(Hold.paused) } else { none }
@@ -34,6 +35,7 @@ export mutation not_reached(
   notice_id: Text,
   person_id: Text,
 ) {
+  claim changes_one_part(old db, db, notice_id, person_id)
   claim if succeeds { is_unreached(db, notice_id, person_id) }
   claim phoning.only_misses_are_recalled(old db, db, person_id)
 

@@ -4,7 +4,9 @@ import server/backend { Tx, User }
 import ../share/limits { redial_wait }
 import ./access
 import ./mending_spec { is_open }
-import ./recording_spec { has_heard, adds_reply, id_of, is_unreached, may_record_call }
+import ./recording_spec {
+  adds_reply, changes_one_part, has_heard, id_of, is_unreached, may_record_call,
+}
 import ./replies
 import ./roll
 import ./state { Help, Miss, Phoning, Recipient, Reply, ReplyText, State }
@@ -23,6 +25,7 @@ export mutation reached(
 ) -> Bool {
   spec user_id = id_of(old db, user.id)
   claim succeeds == may_record_call(old db, user, notice_id, person_id)
+  claim changes_one_part(old db, db, notice_id, person_id)
   claim if succeeds {
     has_heard(db, notice_id, person_id)
       and result == not has_heard(old db, notice_id, person_id)
@@ -63,6 +66,7 @@ export mutation missed(
   claim succeeds
     == (may_record_call(old db, user, notice_id, person_id)
       and is_unreached(old db, notice_id, person_id))
+  claim changes_one_part(old db, db, notice_id, person_id)
 
   // Even a voicemail leaves them unreached.
   claim if succeeds {

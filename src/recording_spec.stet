@@ -35,6 +35,13 @@ pub spec fn may_record_call(db: State, user: User, notice_id: Text, person_id: T
     and (is_leader(user) or db.asked.row((notice_id, caller_id, person_id)) is not none)
 }
 
+// Nobody else's part has changed since `before`, and nor has theirs in any other notice.
+pub spec fn changes_one_part(before: State, db: State, notice_id: Text, person_id: Text) -> Bool {
+  every key: (Text, Text) {
+    key == (notice_id, person_id) or db.recipients.row(key) == before.recipients.row(key)
+  }
+}
+
 // They wrote it themselves, or the record still says that they had heard when a caller took it.
 pub spec fn is_their_word(db: State, notice_id: Text, person_id: Text, reply: Reply) -> Bool {
   reply.taken_by is none

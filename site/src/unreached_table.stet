@@ -54,7 +54,11 @@ pub view StillToReach(progress: Progress) {
       <h2>
         if progress.news.closed_at is none { "Still to reach" } else { "Never reached" }
       </h2>
-      <UnreachedTable progress={progress} on.reach={@reached = value} on.edit={@editing_id = value}/>
+      <UnreachedTable
+        progress={progress}
+        on.reach={@reached = value}
+        on.edit={@editing_id = value}
+      />
     </section>
   }
   if @editing_id is some(id) { <NumberEditor id={id} on.close={@editing_id = none}/> }
