@@ -48,7 +48,9 @@ checked on every change, and isn't proved.
 if they have fewer than three calls, and haven't just tried that person.
 - A call goes to the free volunteer with the fewest outstanding, except that the caller who last got
   no answer from that person is passed over whenever another is free. Once their misses have been
-  forgotten, that's whoever last missed them about this notice.
+  forgotten, that's whoever last missed them about this notice. "The fewest" is proved of `give`,
+  which hands out every call today. Code that went round it would only be stopped from choosing
+  someone who was already busier than another free volunteer.
 - Nobody who can be phoned is left waiting while a volunteer is free to ring them.
 - Nobody who has left is on a list or has one, and nobody is on a list while their calls are on hold.
 - A call that's still needed stays with its caller until they stop or have tried it.
@@ -64,8 +66,9 @@ if they have fewer than three calls, and haven't just tried that person.
   so none of them counts anyone as having heard anything else.
 - A closing never leaves anyone unreached but those whom the leader's request names.
 - When a leader is sent the unreached, they're exactly the notice's people who haven't heard.
-- A member's board has exactly the open notices that were sent to them, and exactly their own calls.
-  Their past notices have none that weren't sent to them.
+- A member's board has exactly the open notices that were sent to them, and exactly their own calls,
+  each with that person's number. Their past notices have none that weren't sent to them.
+- A notice's count of who has heard is worked out as complete exactly when nobody is unreached.
 
 A saved number or reply can only be shown through two functions. They show a number only to its
 owner, their current caller and the leaders, and a reply only to its owner and the leaders. A reply
@@ -80,6 +83,7 @@ refusal, is only tested.
 - That missed calls are forgotten when they should be, and that an undo brings back the right ones.
 - Who a notice or an update goes to, and that a valid post, closing, pause, undo or change to the
   roll is accepted.
+- That the past notices leave none out, and that only an admin's choice changes a role.
 - Who may see an email address, and that the leaders' screens refuse a member.
 - The mail, and everything on the page, including its counts, lists and tree.
 - People acting at once, lost replies, restarts, and a club of 500 on the built server.

@@ -4,7 +4,7 @@ import calls
 import server/backend { Staff, Tx, User }
 import server/private_rows { Private }
 import ../share/phone { Phone }
-import ./recording_spec { id_of, is_their_word }
+import ./recording_spec { id_of, is_their_word, number_of }
 import ./roles { Role }
 import ./state { Notice, Person, Recipient, Reply, State }
 
@@ -41,16 +41,10 @@ pub fn person_to_change(db: State, viewer: Viewer, id: Str) -> Person {
 
 // Returns none if they have no number, or if the viewer may not see it.
 pub fn phone(db: State, viewer: Viewer, person_id: Str) -> Phone? {
-  claim if result is not none {
-    viewer.is_leader
-      or viewer.id == person_id
-      or (db.calls.row(person_id) is some(call) and call.caller_id == viewer.id)
-  }
-
-  claim if result is some(number) {
-    db.phones.row(person_id) is some(saved)
-      and saved.read(private_rows.read_as(person_id)) == number
-  }
+  spec may_see = viewer.is_leader
+    or viewer.id == person_id
+    or (db.calls.row(person_id) is some(call) and call.caller_id == viewer.id)
+  claim result == if may_see { number_of(db, person_id) } else { none }
 
   is_their_caller = db.calls.get(person_id)?.caller_id == viewer.id
   if not (viewer.is_leader or viewer.id == person_id or is_their_caller) { return none }

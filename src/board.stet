@@ -5,7 +5,7 @@ import ./access { Viewer }
 import ./mending_spec { is_open }
 import ./news { News, Try }
 import ./phoning
-import ./recording_spec { adds_reply, changes_one_part, id_of, may_read }
+import ./recording_spec { adds_reply, changes_one_part, id_of, may_read, number_of }
 import ./replies { ShownReply }
 import ./roll
 import ./state { Call, Recipient, Reply, ReplyText, State }
@@ -89,7 +89,7 @@ fn to_call(db: State, viewer: Viewer, notice_id: Str) -> List<Callee> {
 }
 
 spec fn is_list_of(db: State, caller_id: Text, notice_id: Text, list: [Callee]) -> Bool {
-  every id: Text {
+  list.all(it => it.phone == number_of(db, it.id)) and every id: Text {
     list.any(it => it.id == id) == (db.calls.row(id) == Call { notice_id, caller_id })
   }
 }

@@ -6,6 +6,7 @@ import ./callers
 import ./mending_spec {
   all_calls_are_sound, calls_held, is_fair_choice, is_seen_to, is_sound, nobody_is_left_waiting,
   nobody_is_overloaded, only_calls_are_noted, has_calls, new_calls_are_right, callers_are_timed,
+  new_calls_went_to_the_least_busy,
 }
 import ./state { Call, State }
 
@@ -49,6 +50,7 @@ fn give_out_calls(edit db: State, now: Moment) {
   proved require all_calls_are_sound(db)
   claim all_calls_are_sound(db) and nobody_is_overloaded(old db, db) and nobody_is_left_waiting(db)
   claim only_calls_are_noted(old db, db) and new_calls_are_right(old db, db)
+  claim new_calls_went_to_the_least_busy(old db, db)
   claim every person_id: Text {
     if (old db).calls.row(person_id) is some(call) { db.calls.row(person_id) == call }
   }
@@ -57,6 +59,8 @@ fn give_out_calls(edit db: State, now: Moment) {
   for done, (notice_id, person_id) in waiting {
     invariant all_calls_are_sound(db) and nobody_is_overloaded(old db, db)
     invariant only_calls_are_noted(old db, db) and new_calls_are_right(old db, db)
+    invariant new_calls_went_to_the_least_busy(old db, db)
+    invariant every id: Text { calls_held(old db, id) <= calls_held(db, id) }
     invariant every i in 0..done { is_seen_to(db, waiting[i].0, waiting[i].1) }
 
     if db.calls.has(person_id) { continue }

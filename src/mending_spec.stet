@@ -118,6 +118,20 @@ pub spec fn new_calls_are_right(before: State, db: State) -> Bool {
   }
 }
 
+// No new call has gone to someone who already had more than a caller who is still free for it.
+pub spec fn new_calls_went_to_the_least_busy(before: State, db: State) -> Bool {
+  every person_id: Text {
+    if db.calls.row(person_id) is some(call) and before.calls.row(person_id) != some(call) {
+      every other_id: Text {
+        if is_free(db, call.notice_id, other_id, person_id)
+            and last_to_miss(db, call.notice_id, person_id) != some(other_id) {
+          calls_held(before, call.caller_id) <= calls_held(db, other_id)
+        }
+      }
+    }
+  }
+}
+
 // Just those who have calls are timed. New calls don't restart a time that's already running.
 pub spec fn callers_are_timed(before: State, db: State, now: Moment) -> Bool {
   every id: Text {

@@ -1,5 +1,6 @@
 // A notice as it's shown to anyone who may see it.
 import ./access { Viewer }
+import ./recording_spec { is_unreached }
 import ./roll
 import ./state { MissKind, State }
 
@@ -18,8 +19,16 @@ pub data News {
 }
 
 pub fn describe(db: State, viewer: Viewer, id: Str) -> News {
+  // The page says that all have heard, and puts the calls away, when these two counts are equal.
+  claim if succeeds {
+    (result.heard_count == result.recipient_count)
+      == every person_id: Text { not is_unreached(db, id, person_id) }
+  }
+
   notice = access.notice(db, viewer, id)
-  recipients = db.recipients.all().under(id).values()
+  recipients = db.recipients.all().under(id).to_list()
+  prove every row in recipients { is_unreached(db, id, row.0.1) == not row.1.has_heard() }
+
   News {
     id,
     headline: notice.headline,
@@ -31,7 +40,7 @@ pub fn describe(db: State, viewer: Viewer, id: Str) -> News {
     is_update: notice.updates is not none,
     has_update: db.notices.count_by(it => it.updates, id) > 0,
     recipient_count: recipients.size,
-    heard_count: recipients.count(recipient => recipient.has_heard()),
+    heard_count: recipients.count(row => row.1.has_heard()),
   }
 }
 

@@ -2,6 +2,7 @@
 // apart from access.stet on purpose, so that one slip can't change both.
 import server/backend { User }
 import server/private_rows
+import ../share/phone { Phone }
 import ./mending_spec { is_open }
 import ./roles { Role }
 import ./state { Reply, State }
@@ -12,6 +13,11 @@ pub spec fn id_of(db: State, account_id: Text) -> Text? {
 }
 
 pub spec fn is_leader(user: User) -> Bool { user.role >= Role.leader.rank() }
+
+pub spec fn number_of(db: State, person_id: Text) -> Phone? {
+  stored = try db.phones.row(person_id)
+  stored.read(private_rows.read_as(person_id))
+}
 
 pub spec fn has_heard(db: State, notice_id: Text, person_id: Text) -> Bool {
   db.recipients.row((notice_id, person_id)) is some(part)
