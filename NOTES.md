@@ -7,11 +7,26 @@
 2. **Do the limits hold for each notice, or for the whole club?** We took the stricter reading. With
    two notices open, a person is still on one list at most, and a caller still has three calls at
    most. Someone who needs both is phoned about one and then the other. Acknowledging one notice
-   doesn't stop a call about the other, which they haven't heard.
+   doesn't stop a call about the other, which they haven't heard, though the brief says that it takes
+   them off "any list".
 3. **Who is a volunteer?** Whoever offers to make calls about a notice, on the page. Someone who was
    phoned can sign in and offer too, but a caller can't offer for them.
 4. **Who can't "be reached", so that their calls are handed on?** We took it to include a caller who
    goes quiet. One who has calls and records nothing for 20 minutes loses them to the others.
+5. **Should the 20 minutes run while the server is down?** They do. After an outage that long, every
+   caller who had calls has lost their offer, and nobody has those calls until someone offers again.
+   The alternative is to give each caller a fresh 20 minutes when the server starts.
+6. **Should there be a limit on replies and missed calls?** There's none, and neither can be removed.
+   So one member with a script can make a notice too big for the leaders' screen. A limit for each
+   person on each notice would stop that, but needs a number from the club.
+7. **Should a miss on an old number count against a new one?** A miss doesn't say which number was
+   rung, so in two cases it does. "Wrong number" that's pressed just after the number was corrected
+   stops the calls to the new one, until a leader resumes them. And an undo brings back the rest of
+   the 15 minutes for a miss on the old one. The alternative is to save the number with each miss.
+8. **Should an update keep a pause or a wrong number?** It keeps neither, so those people are phoned
+   again. That errs toward everyone hearing, but the leader has to pause them afresh.
+9. **Can a reply be recorded once its notice is closed or replaced?** It can't. A caller who was
+   typing one is shown their text, and has to pass it on some other way.
 
 ## Rules that must always hold
 
@@ -67,16 +82,18 @@
   stops counting for other notices, but for its own a different caller is still preferred.
 - Handing calls back, or going quiet, withdraws your offer on every open notice. You can offer again.
 - A caller can still record a call that has been handed on, as when the person rings back. If the
-  person had already heard, only their reply is added.
+  person had already heard, that stands, and their reply is added, with no undo.
 - A wrong number stops that notice's calls to the person, until the number is changed or a leader
   resumes them. A leader can also pause someone's calls. Either way they count as unreached.
+- Any edit to a number counts as a new number, even if it only changes the spacing.
 - The caller or a leader can undo "reached", unless the person has since acknowledged on the page.
   Their missed calls then count again, apart from any made before they heard some other notice.
 - After an undo, a reply that a caller had taken for the person may be someone else's. The leaders
   still see it, with a warning, and the person doesn't.
 - A notice's author counts as having heard. Another leader who acknowledges it is added to it.
 - "The whole club" is whoever is on the roll when the notice is posted. A leader can add more later.
-- Someone who leaves the club still counts as unreached on a notice that they hadn't heard.
+- Someone who leaves the club still counts as unreached on a notice that they hadn't heard. If
+  they rejoin while it's open, any offer that they'd made to help stands again.
 - An update closes the notice that it replaces, and goes to the same people, apart from any who have
   left. Everyone has to hear, and volunteer, afresh.
 - A deadline has to be in the future. Once it passes, the notice is marked overdue and the calls go
@@ -84,5 +101,6 @@
 - A closing is refused if someone is unreached who wasn't when the leader pressed Close.
 - Members who have an account or an invitation are emailed each notice. That doesn't count as hearing.
 - No two people on the roll have the same name or email address, though they may share a phone.
+  A member who tries to take a name is told if it's on the roll.
 - A new invitation ends the earlier link, and keeps any role that the person was given.
 - Times are shown in the reader's own time zone.

@@ -32,10 +32,10 @@ stop at what the server saves and sends, and say nothing of the page.
   or was given your call. Only such a caller records missing you, or takes a reply for you, and
   always in their own name. A missed call or a reply is never changed or removed.
 - Every missed call, of any kind, makes its caller the one who last missed you, and starts their 15
-  minutes. That's only forgotten early if you have a new number, or if you've heard an open notice
+  minutes. That's only forgotten early if your number is edited, or if you've heard an open notice
   and the change is yours or such a caller's. An undo can only bring back a miss that's on record.
 - Only a leader pauses or resumes your calls. A wrong number never replaces a pause, and only a
-  leader or a new number lifts it.
+  leader or an edit to the number lifts it.
 - Only a leader posts or closes a notice, or adds people to it. Its words never change, and nobody
   is dropped from it. Once it's closed, it can't be reopened and its record is fixed.
 - Only a leader changes someone else's name or number, or says that someone has left.
