@@ -86,6 +86,7 @@ fn try_corrections(trip: Trip, outsider: Str) {
   expect client.post_call(Server.corrections.set_paused(trip.notice_id, pat_id, true)).status()
     == 403
   expect client.post_call(Server.corrections.not_reached(trip.notice_id, pat_id)).status() == 403
+  expect client.post_call(Server.notices.close(trip.notice_id, [pat_id])).status() == 403
   expect client.post_call(Server.people.add_list("Yan, 03 555 0103")).status() == 403
 }
 
