@@ -19,6 +19,8 @@ pub data News {
 }
 
 pub fn describe(db: State, viewer: Viewer, id: Str) -> News {
+  claim if succeeds { result.id == id and access.may_read(db, viewer, id) }
+
   // The page says that all have heard, and puts the calls away, when these two counts are equal.
   claim if succeeds {
     (result.heard_count == result.recipient_count)
