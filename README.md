@@ -72,9 +72,9 @@ if they have fewer than three calls, and haven't just tried that person.
 
 A saved number or reply can only be shown through two functions. They show a number only to its
 owner, their current caller and the leaders, and a reply only to its owner and the leaders. A reply
-from a call that was undone is shown to the leaders alone. One rule also looks inside a reply, to see
-who took it. That each screen asks as the right person, and gives nothing away by a count or a
-refusal, is only tested.
+that a caller took is only shown to its owner if the record says that they had heard by then. One
+rule also looks inside a reply, to see who took it. That an undo hides the call's reply, and that
+each screen asks as the right person and gives nothing away by a count or a refusal, are only tested.
 
 ## What's only tested
 - That the 15-minute and 20-minute timers run when they're due. That neither runs early is checked
