@@ -1,18 +1,6 @@
 # Notes
 
 ## Open questions
-1. **What if someone didn't pick up, and no different caller is free?** The brief doesn't say. They
-   wait for one. After 15 minutes the caller who missed them may be given them again, since
-   otherwise a club with one volunteer would never try twice.
-2. **Do the limits hold for each notice, or for the whole club?** We took the stricter reading. With
-   two notices open, a person is still on one list at most, and a caller still has three calls at
-   most. Someone who needs both is phoned about one and then the other. Acknowledging one notice
-   doesn't stop a call about the other, which they haven't heard, though the brief says that it takes
-   them off "any list".
-3. **Who is a volunteer?** Whoever offers to make calls about a notice, on the page. Someone who was
-   phoned can sign in and offer too, but a caller can't offer for them.
-4. **Who can't "be reached", so that their calls are handed on?** We took it to include a caller who
-   goes quiet. One who has calls and records nothing for 20 minutes loses them to the others.
 5. **Should the 20 minutes run while the server is down?** They do. After an outage that long, every
    caller who had calls has lost their offer, and nobody has those calls until someone offers again.
    The alternative is to give each caller a fresh 20 minutes when the server starts.
@@ -23,10 +11,6 @@
    rung, so in two cases it does. "Wrong number" that's pressed just after the number was corrected
    stops the calls to the new one, until a leader resumes them. And an undo brings back the rest of
    the 15 minutes for a miss on the old one. The alternative is to save the number with each miss.
-8. **Should an update keep a pause or a wrong number?** It keeps neither, so those people are phoned
-   again. That errs toward everyone hearing, but the leader has to pause them afresh.
-9. **Can a reply be recorded once its notice is closed or replaced?** It can't. A caller who was
-   typing one is shown their text, and has to pass it on some other way.
 
 ## Rules that must always hold
 
@@ -43,8 +27,8 @@
 - **Someone who has left** can't sign in, and is neither phoned nor given calls.
 
 ### Calls
-- Nobody is on two callers' lists at once.
-- Nobody has more than three people to call.
+- Nobody is on two callers' lists at once, however many notices are open.
+- Nobody has more than three people to call, over all the open notices.
 - Only someone who has acknowledged the news, and has offered to help, is given calls about it.
 - Nobody is on a list for news that they've heard, so acknowledging takes you off at once.
 - Nobody is on a list for a notice that's closed.
@@ -71,15 +55,22 @@
 - Your email address is seen only by the leaders.
 
 ## Other rules that a user would notice
+- A volunteer is whoever offers to make calls about a notice, on the page. Someone who was phoned
+  can sign in and offer too, but a caller can't offer for them.
+- Someone who hasn't heard two notices is phoned about one and then the other. Acknowledging one
+  doesn't stop a call about the other.
 - Everyone gets one try before anyone gets a second. After that, the notice with the earliest
   deadline goes first, and then the people who have no account. Ties go to the older notice, and
   then to whoever was put on the roll first.
 - Between equally busy volunteers, a call goes to whoever has been given the fewest on that notice,
   and then to whoever was put on the roll first.
 - A call stays with its caller when another volunteer turns up, since they may be dialling it.
+- Someone who didn't pick up waits for a different caller. If none is free after 15 minutes, the
+  caller who missed them may be given them again.
 - No caller is given the same person again within 15 minutes of missing them. That wait ends early
   if the person acknowledges or is reached about any notice, or their number changes. The miss then
   stops counting for other notices, but for its own a different caller is still preferred.
+- A caller who has calls and records nothing for 20 minutes goes quiet, and loses them to the others.
 - Handing calls back, or going quiet, withdraws your offer on every open notice. You can offer again.
 - A caller can still record a call that has been handed on, as when the person rings back. If the
   person had already heard, that stands, and their reply is added, with no undo.
@@ -95,7 +86,10 @@
 - Someone who leaves the club still counts as unreached on a notice that they hadn't heard. If
   they rejoin while it's open, any offer that they'd made to help stands again.
 - An update closes the notice that it replaces, and goes to the same people, apart from any who have
-  left. Everyone has to hear, and volunteer, afresh.
+  left. Everyone has to hear, and volunteer, afresh. It keeps no pause or wrong number, so those
+  people are phoned again.
+- A reply can't be recorded once its notice is closed or replaced. A caller who was typing one is
+  shown their text, and has to pass it on some other way.
 - A deadline has to be in the future. Once it passes, the notice is marked overdue and the calls go
   on. Only a leader closes a notice, and a closed one can't be reopened or acknowledged.
 - A closing is refused if someone is unreached who wasn't when the leader pressed Close.
