@@ -5,7 +5,7 @@ import ./board { list_on }
 import ./main { play }
 import ./notices { posting }
 import ./people { phone_of }
-import ./progress { Status, open_progress }
+import ./progress { open_progress }
 import ./roll { Details, column }
 import ./scenes { Trip, call_off_trip }
 import ./account
@@ -148,11 +148,6 @@ test "a reply that was put down to the wrong person isn't shown to them, or pass
   })
 }
 
-fn status_of(trip: Trip, name: Str) -> Status? {
-  unreached = trip.lee.send(Server.progress.of_notice(trip.notice_id)).unreached
-  unreached.first_where(it => it.name == name)?.status
-}
-
 test "a new number doesn't lift a leader's pause, whoever enters it" {
   play(() => {
     trip = call_off_trip(["Ann", "Bo"], [])
@@ -166,7 +161,7 @@ test "a new number doesn't lift a leader's pause, whoever enters it" {
       trip.lee.send(Server.people.update(trip.id("Bo"), change))
     }
 
-    expect status_of(trip, "Bo") == :paused and trip.list_of("Ann").is_empty()
+    expect trip.status_of("Bo") == :paused and trip.list_of("Ann").is_empty()
   })
 }
 
@@ -176,6 +171,6 @@ test "a wrong number doesn't take the place of a leader's pause" {
     trip.volunteer("Ann")
     trip.set_paused("Pat", true)
     trip.miss(each("Ann", "Lee"), "Pat", kind: :wrong_number)
-    expect status_of(trip, "Pat") == :paused
+    expect trip.status_of("Pat") == :paused
   })
 }

@@ -6,6 +6,7 @@ import ./corrections
 import ./notices { posting }
 import ./people { invited, phone_only }
 import ./phoning { MissKind }
+import ./progress { Status }
 
 // Lee, a leader, has told some members and some phone-only people that the trip is off.
 pub data Trip {
@@ -39,6 +40,12 @@ pub fn Trip.card(self, name: Str) -> Card {
 }
 
 pub fn Trip.list_of(self, name: Str) -> List<Text> { @card(name).to_call.map(it => it.name) }
+
+// What the leaders are shown, or none if the person has heard.
+pub fn Trip.status_of(self, name: Str) -> Status? {
+  unreached = @lee.send(Server.progress.of_notice(@notice_id)).unreached
+  unreached.first_where(it => it.name == name)?.status
+}
 
 pub fn Trip.acknowledge(self, name: Str) {
   @client(name).send(Server.board.acknowledge(@notice_id, false))

@@ -1,5 +1,5 @@
 import test_tabs { css }
-import server/scenarios { kill, start, wait }
+import server/scenarios { becomes_true, kill, start, wait }
 import ./board { list_on }
 import ./main { play }
 import ./scenes { call_off_trip }
@@ -68,14 +68,46 @@ test "a volunteer who has nobody to call isn't counted as quiet" {
   })
 }
 
-test "a limit that passes while the server is down is acted on once it's back" {
+fn outage(length: Duration) {
+  kill()
+  wait(length)
+  start([])
+}
+
+test "a caller has a fresh 20 minutes after an outage, and stays quiet once they've run out" {
   play(() => {
-    trip = call_off_trip(["Ann", "Bo"], ["Pat"])
-    for name in ["Ann", "Bo"] { trip.volunteer(name) }
-    kill()
-    wait(1h)
-    start([])
-    wait(5s)
-    expect trip.list_of("Ann").is_empty() and trip.list_of("Bo") == ["Pat"]
+    trip = call_off_trip(["Ann"], ["Pat"])
+    trip.volunteer("Ann")
+    wait(5m)
+    outage(each(25m, 1s))
+    wait(2s)
+    expect trip.list_of("Ann") == ["Pat"]
+    wait(19m + 53s)
+    expect trip.list_of("Ann") == ["Pat"] and trip.card("Ann").help is :offered
+    wait(10s)
+    expect trip.card("Ann").help is :went_quiet and trip.status_of("Pat") == :waiting
+    outage(1m)
+    expect trip.card("Ann").help is :went_quiet and trip.status_of("Pat") == :waiting
+  })
+}
+
+test "a page that was open through an outage shows the new time" with test_tabs {
+  play(() => {
+    tab = call_off_trip(["Ann"], ["Pat"]).open_board("Ann")
+    tab.click("Got it, and I can make calls")
+    expect tab.has_text(css(".record-by"), "9:20")
+    outage(25m)
+    expect becomes_true(1m, () => tab.has_text(css("article"), "9:45"))
+    expect list_on(tab) == ["Pat"]
+  })
+}
+
+test "the 15 minutes go by the clock, even while the server is down" {
+  play(() => {
+    trip = call_off_trip(["Ann"], ["Pat"])
+    trip.volunteer("Ann")
+    trip.miss("Ann", "Pat")
+    outage(16m)
+    expect becomes_true(1s, () => trip.list_of("Ann") == ["Pat"])
   })
 }
