@@ -162,6 +162,15 @@ fn Evening.pass_time(edit self, length: Duration) {
   @paper.now = end
 }
 
+fn Evening.suffer_outage(edit self, length: Duration) {
+  kill()
+  wait(length)
+  start([])
+  @paper.start_after(length)
+  wait(2s)
+  @check(@paper.after_timers())
+}
+
 // ## Steps
 
 table Step    | weight: Int {
@@ -177,7 +186,7 @@ table Step    | weight: Int {
   update      | 1
   add_person  | 1
   close       | 1
-  restart     | 1
+  outage      | 3
   wait        | 7
 }
 
@@ -231,10 +240,7 @@ fn Evening.take_step(edit self) {
       closing = Server.notices.close(@notice_ids[notice], unreached.map(name => @trip.id(name)))
       expect is_accepted(() => @trip.lee.send(closing)) == @paper.close(notice)
     }
-    :restart => {
-      kill()
-      start([])
-    }
+    :outage => @suffer_outage(@pick([0s, 1m, 9m, 25m]))
     :wait => @pass_time(@pick([4m, 9m, 16m]))
   }
 }
@@ -341,8 +347,10 @@ fn Evening.post(edit self, updates: Int?) {
 fn play_evening(seed: Int) {
   play(() => {
     trip = call_off_trip(members[1..], by_phone)
+    now = Moment.epoch() + 1ms * Clock.now().ms()  // The server counts whole milliseconds.
     var paper = PaperTree {
-      now: Moment.epoch() + 1ms * Clock.now().ms(),  // The server counts whole milliseconds.
+      now,
+      started_at: now,
       numbers: Map.of(everyone, name => (copy name, Text(phone_of(name)))),
     }
 

@@ -24,6 +24,7 @@ pub type Timer = rest(person: Text, caller: Text) | quiet(caller: Text)
 
 pub data PaperTree {
   now: Moment,
+  started_at: Moment,
   numbers: Map<Text, Text>,
   left: Set<Text> = Set(),
   sheets: List<Sheet> = [],
@@ -123,9 +124,23 @@ pub fn PaperTree.after_timers(self) -> List<PaperTree> {
   due.flat_map(timer => {
     var next = copy self
     next.timers.swap_remove(timer)
-    if timer is :quiet(caller) { next.stop(caller, :went_quiet) }
+    if timer is :quiet(caller) {
+      expect @now - @started_at >= 20m  // The harm: they had no chance to record anything.
+      next.stop(caller, :went_quiet)
+    }
+
     next.share_out()
     next.after_timers()
+  })
+}
+
+// The server has been down, and whatever rests ended meanwhile are due at once.
+pub fn PaperTree.start_after(edit self, outage: Duration) {
+  @now += outage
+  @started_at = @now
+  @timers = Map.of(@timers.keys(), timer => match timer {
+    :quiet(_) => (copy timer, @now + 20m)
+    :rest(_, _) => (copy timer, max(@now, @timers.get(timer) else @now))
   })
 }
 
