@@ -1,9 +1,6 @@
 # Notes
 
 ## Open questions
-5. **Should the 20 minutes run while the server is down?** They do. After an outage that long, every
-   caller who had calls has lost their offer, and nobody has those calls until someone offers again.
-   The alternative is to give each caller a fresh 20 minutes when the server starts.
 6. **Should there be a limit on replies and missed calls?** There's none, and neither can be removed.
    So one member with a script can make a notice too big for the leaders' screen. A limit for each
    person on each notice would stop that, but needs a number from the club.
@@ -37,6 +34,8 @@
 - Nobody is left waiting while a volunteer is free to phone them.
 - Calls that are handed back go to other volunteers.
 - Nobody picks their own calls. Only you can hand yours back, unless you go quiet.
+- Nobody goes quiet unless the server has been running for the whole of their 20 minutes.
+- No other person can restart a caller's running time.
 - Only a leader pauses or resumes someone's calls. Neither a wrong number nor a new one ends a pause.
 
 ### The record
@@ -71,6 +70,10 @@
   if the person acknowledges or is reached about any notice, or their number changes. The miss then
   stops counting for other notices, but for its own a different caller is still preferred.
 - A caller who has calls and records nothing for 20 minutes goes quiet, and loses them to the others.
+- When the server starts, however short the outage was, each caller who has calls keeps them and
+  their offer, and has a fresh 20 minutes. Someone who had gone quiet or handed back stays so. The
+  15-minute waits and the deadlines go by the clock.
+- If the server starts but can't save, as on a full disk, the fresh 20 minutes begin once it can.
 - Handing calls back, or going quiet, withdraws your offer on every open notice. You can offer again.
 - A caller can still record a call that has been handed on, as when the person rings back. If the
   person had already heard, that stands, and their reply is added, with no undo.

@@ -26,8 +26,10 @@ stop at what the server saves and sends, and say nothing of the page.
 - Nobody is on a list for news that they've heard, or for a notice that's closed.
 - No button picks who gets a call, or notes that one was given. Only `mend` does, as below.
 - Only you can acknowledge for yourself, which is final, or offer your help. Your offer ends only if
-  you hand your calls back or your time has run out, and then on every open notice. Nobody else can
-  restart your time while it's running and you still have calls.
+  you hand your calls back or your time has run out, and then on every open notice. No other person
+  can restart your time while it's running and you still have calls.
+- A change that's counted as a start of the server is made for no user, keeps every offer, and sets
+  every caller's time to 20 minutes later.
 - You only count as phoned on the word of someone who has acknowledged the news, and who is a leader
   or was given your call. Only such a caller records missing you, or takes a reply for you, and
   always in their own name. A missed call or a reply is never changed or removed.
@@ -79,6 +81,8 @@ each screen asks as the right person and gives nothing away by a count or a refu
 ## What's only tested
 - That the 15-minute and 20-minute timers run when they're due. That neither runs early is checked
   each time.
+- That each start of the server is saved as one, before anyone can go quiet. A machine that was
+  frozen, or whose clock jumped ahead, hasn't started again, so its callers get no fresh 20 minutes.
 - The order in which people are phoned, and ties between equally busy callers.
 - That missed calls are forgotten when they should be, and that an undo brings back the right ones.
 - Who a notice or an update goes to, and that a valid post, closing, pause, undo or change to the
@@ -86,9 +90,9 @@ each screen asks as the right person and gives nothing away by a count or a refu
 - That the past notices leave none out, and that only an admin's choice changes a role.
 - Who may see an email address, and that the leaders' screens refuse a member.
 - The mail, and everything on the page, including its counts, lists and tree.
-- People acting at once, lost replies, restarts, and a club of 500 on the built server.
+- People acting at once, lost replies, outages, and a club of 500 on the built server.
 
-src/busy_evening.tests tries the first four on random evenings. After every step and every timer, it
+src/busy_evening.tests tries the first five on random evenings. After every step and every timer, it
 compares the boards and the leader's list with src/paper_tree.tests, a plain version of the rules.
 
 ## Finding your way

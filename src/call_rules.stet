@@ -46,9 +46,23 @@ fn State.lists_are_untouched(self, before: State) -> Bool {
 
 // A mutation never sets a caller's time. It ends it, and `mend` starts another.
 fn State.times_are_rightly_ended(self, before: State, tx: Tx) -> Bool {
+  is_start = @starts != before.starts
   @record_by.all_changes(before.record_by, (caller_id, _, now) => {
-    now is none and (before.is_user(tx, caller_id) or before.has_gone_quiet(caller_id, tx.now))
+    now is none
+      and (is_start or before.is_user(tx, caller_id) or before.has_gone_quiet(caller_id, tx.now))
   })
+}
+
+fn State.is_fresh_start(self, before: State, tx: Tx) -> Bool {
+  tx.user_id == ""
+    and @recipients.all_changes(before.recipients, (_, _, _) => false)
+    and @all_are_due_at(tx.now + 20m)
+}
+
+fn State.all_are_due_at(self, due: Moment) -> Bool {
+  claim result == every id: Text { @record_by.row(id) is none or @record_by.row(id) == due }
+
+  @record_by.all().to_list().all(((_, time)) => time == due)
 }
 
 fn State.offers_are_rightly_ended(self, before: State, tx: Tx) -> Bool {

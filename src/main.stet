@@ -16,6 +16,7 @@ import ./access
 import ./people
 import ./routes
 import ./state { database }
+import ./timers
 
 // Only access.stet can show a saved phone number or reply. One rule also looks at who took a reply.
 claim never uses private_rows.read_as except [
@@ -34,6 +35,7 @@ fn main() {
     // After a deploy, a returning visitor then downloads only what has changed in the scripts.
     earlier_pages.remember(edit page, database.upload_folder().path)
     people.add_first_admin()
+    is_start_saved = timers.try_to_save_start()
 
     // Up to four cores serve requests. They share what's provided above, and each has its own
     // copy of anything that's created inside this call (stet doc SERVICE.cores).
@@ -47,6 +49,7 @@ fn main() {
         store: database.upkeep(),
         router => {
           routes.add(edit router)
+          timers.add_to(edit router, is_start_saved)
 
           router.public_page("GET /*", page)
           router.health("/healthz", () => true)

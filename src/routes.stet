@@ -12,7 +12,6 @@ import ./phoning
 import ./progress
 import ./reset
 import ./state { database }
-import ./timers
 
 // To keep one user from filling the server, add `calls_per_tenant` (`stet doc OVERLOAD`).
 pub fn config() -> http.Config {
@@ -32,7 +31,6 @@ pub fn add(edit router: backend.Router) {
   progress.add_routes(edit router)
   reset.add_routes(edit router)
   backend.add_sign_out(edit router, database)
-  timers.add_to(edit router)
   router.background(() => account_mail.send_links(database))
   router.background(() => news_mail.send_all())
 }

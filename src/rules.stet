@@ -15,8 +15,10 @@ pub State is saved_state.Stored {
     )
     proved require kept_lists
 
-    kept_times =
-      tx.keeps_rule("only you restart your 20 minutes", after.times_are_rightly_ended(before, tx))
+    kept_times = tx.keeps_rule(
+      "no other person restarts your 20 minutes",
+      after.times_are_rightly_ended(before, tx),
+    )
     proved require kept_times
 
     mending.mend(edit after, tx.now)
@@ -31,6 +33,7 @@ pub State is saved_state.Stored {
       recipients,
       calls: _,
       record_by: _,
+      starts,
       asked: _,
       last_missed: _,
       rests: _,
@@ -127,6 +130,12 @@ pub State is saved_state.Stored {
       after.offers_are_rightly_ended(before, tx),
     )
     proved require kept_offers
+
+    kept_start = tx.keeps_rule(
+      "a start keeps every offer, and gives every caller a fresh 20 minutes",
+      starts == before.starts or after.is_fresh_start(before, tx),
+    )
+    proved require kept_start
 
     kept_stopping = tx.keeps_rule(
       "a caller who stops does so on every open notice",

@@ -128,6 +128,9 @@ pub type State {
   // When each caller who has calls will be taken to have gone quiet.
   pub record_by: store.Table<Text, Moment, store.InMemory, RecordByIndexes> = store.Table(),
 
+  // How many times the server has started, by which the rules tell a start from any other change.
+  pub starts: Int = 0,
+
   // When each call was last given out, by notice, caller and person.
   pub asked: store.Table<(Text, Text, Text), Moment> = store.Table(),
 
@@ -145,6 +148,13 @@ pub type State {
 pub State is store.Tables
 
 pub fn State.is_in_club(self, person_id: Str) -> Bool { @people.get(person_id)?.has_left == false }
+
+// Nobody could record a call while the server was down. So this ends every caller's time, and
+// `mend` gives each a new one.
+pub fn State.note_start(edit self) {
+  @starts += 1
+  _ = @record_by.remove_range(:all)
+}
 
 // Gives the oldest first.
 pub fn State.open_notice_ids(self) -> List<Text> {

@@ -225,8 +225,8 @@ test "nobody picks their own calls, or anyone else's" {
   expect broken_by(user, db => db.calls.remove("bo"), before: before) == rule
 }
 
-test "only you restart your 20 minutes, and nobody shortens or stretches them" {
-  (rule, before) = ("only you restart your 20 minutes", ann_is_calling())
+test "no other person restarts your 20 minutes, and nobody shortens or stretches them" {
+  (rule, before) = ("no other person restarts your 20 minutes", ann_is_calling())
   expect broken_by("ann", db => db.record_by.remove("ann"), before: before) == ""
   expect broken_by(each("di", "lee", ""), db => db.record_by.remove("ann"), before: before) == rule
   expect broken_by(
@@ -239,6 +239,18 @@ test "only you restart your 20 minutes, and nobody shortens or stretches them" {
     db => db.record_by.remove("ann"),
     before: ann_is_calling(due: Moment.epoch()),
   ) == ""
+}
+
+test "a start keeps every offer, and gives every caller a fresh 20 minutes" {
+  rule = "a start keeps every offer, and gives every caller a fresh 20 minutes"
+  before = ann_is_calling(due: Moment.epoch())
+  expect broken_by("", db => db.note_start(), before: before) == ""
+  expect broken_by(each("di", "lee"), db => db.note_start(), before: before) == rule
+  expect broken_by("", db => { db.starts += 1 }, before: before) == rule
+  expect broken_by("", db => {
+    db.note_start()
+    set_help(edit db, "ann", :went_quiet)
+  }, before: before) == rule
 }
 
 test "your offer only ends if you hand back or go quiet" {

@@ -1,12 +1,42 @@
 // The changes that happen at a set time. As with any other, `mend` then shares out the calls.
 import server/backend { Tx }
 import server/jobs
+import server/rules
 import ./phoning
 import ./state { database, State }
 
-pub fn add_to(edit router: backend.Router) {
+// Gives every caller a fresh 20 minutes, and returns whether that was saved. If it wasn't, as on a
+// full disk, the server can still show people their lists.
+pub fn try_to_save_start() -> Bool {
+  claim if result { save_start returned _ }
+
+  save_start() catch e {
+    Log.line("couldn't restart the callers' times yet: {e}")
+    return false
+  }
+
+  true
+}
+
+fn save_start() {
+  database.change(rules.no_caller(), (db, tx) => {
+    tx.allow_when_full()
+    db.note_start()
+  })
+}
+
+pub fn add_to(edit router: backend.Router, is_start_saved: Bool) {
   router.background(() => jobs.when_due(database, db => db.rests.times(it => it.ends), end_rest))
-  router.background(() => jobs.when_due(database, db => db.record_by.times(it => it.due), hand_on))
+  router.background(() => watch_callers(is_start_saved))
+}
+
+// Until the start is saved, the callers' times still count the outage. If this fails, it's run
+// again.
+fn watch_callers(is_start_saved: Bool) {
+  claim before jobs.when_due { is_start_saved or save_start returned _ }
+
+  if not is_start_saved { save_start() }
+  jobs.when_due(database, db => db.record_by.times(it => it.due), hand_on)
 }
 
 fn end_rest(edit db: State, edit tx: Tx, key: (Text, Text)) {

@@ -1,5 +1,5 @@
 import test_tabs { css }
-import server/scenarios { becomes_true, kill, start, wait }
+import server/scenarios { becomes_true, kill, set_disk_fault, start, wait }
 import ./board { list_on }
 import ./main { play }
 import ./scenes { call_off_trip }
@@ -109,5 +109,33 @@ test "the 15 minutes go by the clock, even while the server is down" {
     trip.miss("Ann", "Pat")
     outage(16m)
     expect becomes_true(1s, () => trip.list_of("Ann") == ["Pat"])
+  })
+}
+
+test "a start keeps each caller's own calls, and brings back nobody who had handed theirs back" {
+  play(() => {
+    trip = call_off_trip(["Ann", "Bo", "Cy"], ["Pat", "Quin", "Rua", "Sam"])
+    for name in ["Ann", "Bo", "Cy"] { trip.volunteer(name) }
+    trip.client("Cy").send(Server.phoning.hand_back())
+    outage(1h)
+    wait(5s)
+    expect trip.list_of("Ann") == ["Pat", "Quin", "Rua"] and trip.list_of("Bo") == ["Sam"]
+    expect trip.card("Cy").help is :handed_back
+  })
+}
+
+test "on a full disk the server still starts, and the 20 minutes wait until it can save" {
+  play(() => {
+    trip = call_off_trip(["Ann"], ["Pat"])
+    trip.volunteer("Ann")
+    set_disk_fault(:full)
+    outage(25m)
+    wait(1m)
+    expect trip.list_of("Ann") == ["Pat"]
+    set_disk_fault(:ok)
+    wait(19m + 55s)
+    expect trip.list_of("Ann") == ["Pat"]
+    wait(70s)  // The server tries again at least once a minute.
+    expect trip.card("Ann").help is :went_quiet
   })
 }
