@@ -174,3 +174,54 @@ test "a wrong number doesn't take the place of a leader's pause" {
     expect trip.status_of("Pat") == :paused
   })
 }
+
+test "a wrong number doesn't stop the calls to one that has changed since the call was given"
+    with test_tabs {
+  play(() => {
+    trip = call_off_trip(["Ann", "Bo"], ["Pat"])
+    for name in ["Ann", "Bo"] { trip.volunteer(name) }
+    trip.set_number("Pat", "03 555 0199")
+    anns = trip.open_board("Ann")
+    anns.click("More for Pat")
+    anns.click("Wrong number")
+    expect trip.status_of("Pat") == :with_caller("Bo")
+    expect anns.has_text(css("body"), "Pat has a new number, and will be tried again.")
+
+    bos = trip.open_board("Bo")
+    expect bos.texts(css(".calls a")) == ["03 555 0199"]
+    expect bos.has_text(css(".last-try"), "Ann got no answer")
+    bos.click("More for Pat")
+    bos.click("Wrong number")
+    expect bos.has_text(css("body"), "The leaders will see that Pat's number is wrong.")
+    expect list_on(bos).is_empty() and column(open_progress(trip), 3) == ["Wrong number"]
+  })
+}
+
+// Ann found that Pat's number was wrong, and a leader has corrected it.
+fn corrected_trip() -> Trip {
+  trip = call_off_trip(["Ann"], ["Pat"])
+  trip.volunteer("Ann")
+  trip.miss("Ann", "Pat", kind: :wrong_number)
+  trip.set_number("Pat", "03 555 0199")
+  expect trip.list_of("Ann") == ["Pat"]
+  trip
+}
+
+test "a call that's given out because of a new number is about that number" {
+  play(() => {
+    trip = corrected_trip()
+    trip.miss("Ann", "Pat", kind: :wrong_number)
+    expect trip.status_of("Pat") == :wrong_number
+  })
+}
+
+test "a leader's wrong number stops the calls, unless they were given the call before the change" {
+  play(() => {
+    (trip, was_given) = (call_off_trip([], ["Pat"]), each(false, true))
+    if was_given { trip.volunteer("Lee") }
+    trip.set_number("Pat", "03 555 0199")
+    trip.set_number("Pat", phone_of("Pat"))  // Putting it back is another change.
+    trip.miss("Lee", "Pat", kind: :wrong_number)
+    expect trip.status_of("Pat") == if was_given { :waiting } else { :wrong_number }
+  })
+}

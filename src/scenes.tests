@@ -1,12 +1,15 @@
 // What the scenes about calls share.
+import calls { Edit }
 import test_tabs { BrowserTab }
 import server/scenarios { TestClient }
+import ../share/phone { Phone }
 import ./board { Card }
 import ./corrections
 import ./notices { posting }
 import ./people { invited, phone_only }
 import ./phoning { MissKind }
 import ./progress { Status }
+import ./roll { Details }
 
 // Lee, a leader, has told some members and some phone-only people that the trip is off.
 pub data Trip {
@@ -65,6 +68,12 @@ pub fn Trip.miss(self, caller: Str, name: Str, kind: MissKind = :no_answer) {
 
 pub fn Trip.set_paused(self, name: Str, is_paused: Bool) {
   @lee.send(Server.corrections.set_paused(@notice_id, @id(name), is_paused))
+}
+
+pub fn Trip.set_number(self, name: Str, phone: Phone) {
+  entry = @lee.send(Server.people.list()).first_where(it => it.id == @id(name))
+  saved = entry?.details else panic("{name} isn't on the roll")
+  _ = @lee.send(Server.people.update(@id(name), Edit.of(saved, Details { ..saved, phone })))
 }
 
 // Returns the same trip, with a second notice in place of the first, which stays open.
