@@ -35,7 +35,7 @@ data Board {
   beats_left: Int?,
 }
 
-data Unreached { notice_id: Text, name: Text, status: Status, tried_by: List<Text> }
+data Unreached { notice_id: Text, name: Text, status: Status, tries: List<(Text, MissKind)> }
 data Shown { boards: List<Board> = [], unreached: List<Unreached> = [] }
 
 fn Evening.shown(self) -> Shown {
@@ -60,7 +60,7 @@ fn Evening.shown(self) -> Shown {
         notice_id,
         name: it.name,
         status: it.status,
-        tried_by: it.tries.map(miss => miss.caller),
+        tries: it.tries.map(miss => (copy miss.caller, miss.kind)),
       })
     }
   }
@@ -99,7 +99,7 @@ fn expected(paper: PaperTree, notice_ids: [Text]) -> Shown {
         notice_id: notice_ids[notice],
         name,
         status: status_of(paper, notice, name),
-        tried_by: misses.map(it => it.by),
+        tries: misses.map(it => (copy it.by, it.kind)),
       })
     }
   }

@@ -9,11 +9,12 @@ pub const by_phone: List<Text> = ["Pat", "Quin", "Rua", "Sam", "Tui", "Uma"]
 pub const everyone: List<Text> = members + by_phone
 
 pub data Event { by: Text, at: Moment }
+pub data MissedCall { by: Text, at: Moment, kind: MissKind }
 
 pub data Part {
   acknowledged_at: Moment? = none,
   phoned: Event? = none,
-  misses: List<Event> = [],
+  misses: List<MissedCall> = [],
   hold: Hold? = none,
   help: Help = :not_offered,
 }
@@ -30,6 +31,7 @@ pub data PaperTree {
   sheets: List<Sheet> = [],
   lists: List<Listing> = [],
   given: Set<Listing> = Set(),
+  given_since_change: Set<Listing> = Set(),  // since the person's number last changed
   last_missed: Map<Text, Text> = Map(),
   timers: Map<Timer, Moment> = Map(),
 }
@@ -83,6 +85,7 @@ pub fn PaperTree.share_out(edit self) {
     expect free.size == 1 or not @is_straight_back(Listing { notice, caller, person })
     @lists.push(Listing { notice, caller, person })
     @given.add(Listing { notice, caller, person })
+    @given_since_change.add(Listing { notice, caller, person })
   }
 
   for caller in members {
@@ -190,9 +193,10 @@ pub fn PaperTree.reach(edit self, call: Listing) -> Bool {
 pub fn PaperTree.miss(edit self, call: Listing, kind: MissKind) -> Bool {
   var part = @part(call.notice, call.person) else return false
   if not @may_record(call) or not @is_unreached(call.notice, call.person) { return false }
-  miss = Event { by: call.caller, at: @now }
+  is_doubtful = kind is :wrong_number and @given.has(call) and not @given_since_change.has(call)
+  miss = MissedCall { by: call.caller, at: @now, kind: if is_doubtful { :no_answer } else { kind } }
   part.misses.push(miss)
-  if kind is :wrong_number and part.hold != :paused { part.hold = :wrong_number }
+  if miss.kind is :wrong_number and part.hold != :paused { part.hold = :wrong_number }
   @sheets[call.notice].parts[call.person] = part
   @count_miss(call.person, miss)
   @timers.swap_remove(:quiet(call.caller))
@@ -221,7 +225,7 @@ pub fn PaperTree.undo(edit self, call: Listing) -> Bool {
   true
 }
 
-fn PaperTree.count_miss(edit self, person: Text, miss: Event) {
+fn PaperTree.count_miss(edit self, person: Text, miss: MissedCall) {
   @last_missed[person] = miss.by
   if @now < miss.at + 15m { @timers[:rest(person, miss.by)] = miss.at + 15m }
 }
@@ -235,6 +239,7 @@ pub fn PaperTree.set_number(edit self, by: Text, person: Text, number: Text?) ->
   if @left.has(by) { return false }
   if @numbers.get(person) == number { return true }
   if number is some(it) { @numbers[person] = it } else { @numbers.swap_remove(person) }
+  @given_since_change = Set.of(@given_since_change.into_list().filter(it => it.person != person))
   @forget_misses(person)
   for edit sheet in @sheets {
     if sheet.is_open and edit sheet.parts.get(person) is some(part) and part.hold == :wrong_number {
