@@ -79,7 +79,11 @@
   person had already heard, that stands, and their reply is added, with no undo.
 - A wrong number stops that notice's calls to the person, until the number is changed or a leader
   resumes them. A leader can also pause someone's calls. Either way they count as unreached.
-- Any edit to a number counts as a new number, even if it only changes the spacing.
+- If the number has changed since a caller was last given the call, their "Wrong number" is recorded
+  and treated as "No answer", and they're told that the person has a new number. A call that's given
+  out because of the change comes after it. A leader who was never given the call stops the calls.
+- Any edit to a number counts as a new number, even if it only changes the spacing, removes the
+  number or puts back an earlier one.
 - The caller or a leader can undo "reached", unless the person has since acknowledged on the page.
   Their missed calls then count again, apart from any made before they heard some other notice.
 - After an undo, a reply that a caller had taken for the person may be someone else's. The leaders

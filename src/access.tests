@@ -129,7 +129,7 @@ fn set_up_users(name: Str) -> Customer {
   old_id = admin.send(Server.notices.post(audience, posting("Old news for {name}")))
   notice_id = admin.send(Server.notices.post_update(old_id, posting("News for {name}")))
   user.send(Server.board.acknowledge(notice_id, true, ReplyText.of("Thanks from {name}")))
-  user.send(Server.phoning.missed(notice_id, callee_id, :no_answer))
+  _ = user.send(Server.phoning.missed(notice_id, callee_id, :no_answer))
   _ = user.send(Server.phoning.reached(notice_id, callee_id, ReplyText.of("Told by {name}")))
   user.send(Server.corrections.not_reached(notice_id, callee_id))
   _ = user.send(Server.phoning.reached(notice_id, callee_id, none))

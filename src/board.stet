@@ -75,7 +75,7 @@ fn to_call(db: State, viewer: Viewer, notice_id: Str) -> List<Callee> {
 
   var ids = db.calls.all_with_key(it => it.caller, viewer.id).keys()
   ids.retain(id => db.calls.get(id)?.notice_id == some(notice_id))
-  ids.sort_by(id => db.asked.get((notice_id, viewer.id, id)) else Moment.epoch())
+  ids.sort_by(id => db.asked.get((notice_id, viewer.id, id))?.at else Moment.epoch())
   prove every id: Text {
     ids.has(id) == (db.calls.row(id) == Call { notice_id, caller_id: viewer.id })
   }

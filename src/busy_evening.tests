@@ -265,8 +265,12 @@ fn Evening.record_call(edit self, call: Listing) {
     expect accepted == @paper.reach(call)
   } else {
     kind = @favor([MissKind.no_answer, :left_message], [:wrong_number])
-    expect is_accepted(() => client.send(Server.phoning.missed(notice_id, id, kind)))
-      == @paper.miss(call, kind)
+    var recorded: MissKind? = none
+    _ = is_accepted(() => {
+      recorded = client.send(Server.phoning.missed(notice_id, id, kind))
+    })
+
+    expect recorded == @paper.miss(call, kind)
   }
 }
 

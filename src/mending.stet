@@ -8,7 +8,7 @@ import ./mending_spec {
   nobody_is_overloaded, only_calls_are_noted, has_calls, new_calls_are_right, callers_are_timed,
   new_calls_went_to_the_least_busy,
 }
-import ./state { Call, State }
+import ./state { Asking, Call, State }
 
 pub fn mend(edit db: State, now: Moment) {
   claim all_calls_are_sound(db)
@@ -74,7 +74,8 @@ fn give(edit db: State, person_id: Text, call: Call, now: Moment) {
   proved require db.calls.row(person_id) is none
   proved require is_fair_choice(db, call.notice_id, call.caller_id, person_id)
   claim db.calls.row(person_id) == call and db.calls.differs_only_at((old db).calls, person_id)
-  claim db.asked.row((call.notice_id, call.caller_id, person_id)) == now
+  claim db.asked.row((call.notice_id, call.caller_id, person_id))
+      == Asking { at: now, number_version: db.number_version(person_id) }
     and db.asked.differs_only_at((old db).asked, (call.notice_id, call.caller_id, person_id))
   claim identical(db, State { ..old db, calls: db.calls, asked: db.asked })
   claim every id: Text {
@@ -82,7 +83,8 @@ fn give(edit db: State, person_id: Text, call: Call, now: Moment) {
   }
 
   db.calls.put(person_id, call)
-  db.asked.put((call.notice_id, call.caller_id, person_id), now)
+  asking = Asking { at: now, number_version: db.number_version(person_id) }
+  db.asked.put((call.notice_id, call.caller_id, person_id), asking)
 }
 
 // A caller's time runs only while they have someone to call.

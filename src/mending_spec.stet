@@ -93,22 +93,25 @@ pub spec fn nobody_is_overloaded(before: State, db: State) -> Bool {
   }
 }
 
-// A row in `asked` lets a caller say that someone has heard, so each new one is a call on their
-// list.
+// A row in `asked` lets a caller say that someone has heard, so each new one is a call that has
+// just been put on their list.
 pub spec fn only_calls_are_noted(before: State, db: State) -> Bool {
   every key: (Text, Text, Text) {
     db.asked.row(key) == before.asked.row(key)
       or (db.asked.row(key) is not none
+        and db.calls.row(key.2) != before.calls.row(key.2)
         and db.calls.row(key.2) == Call { notice_id: key.0, caller_id: key.1 })
   }
 }
 
-// Each new call can be recorded by its caller. And however several were shared out at once, nobody
-// has gone back to the caller who missed them while another is still free.
+// Each new call can be recorded by its caller, and is about the person's present number. And
+// however several were shared out at once, nobody has gone back to the caller who missed them while
+// another is still free.
 pub spec fn new_calls_are_right(before: State, db: State) -> Bool {
   every person_id: Text {
     if db.calls.row(person_id) is some(call) and before.calls.row(person_id) != some(call) {
-      db.asked.row((call.notice_id, call.caller_id, person_id)) is not none
+      db.asked.row((call.notice_id, call.caller_id, person_id)) is some(asking)
+        and db.people.row(person_id)?.number_version == asking.number_version
         and every other_id: Text {
           if other_id != call.caller_id and is_free(db, call.notice_id, other_id, person_id) {
             last_to_miss(db, call.notice_id, person_id) != some(call.caller_id)

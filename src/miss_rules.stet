@@ -18,6 +18,14 @@ fn State.misses_are_vouched_for(self, before: State, tx: Tx) -> Bool {
   })
 }
 
+fn State.misses_fit_their_numbers(self, before: State) -> Bool {
+  @recipients.all_changes(before.recipients, ((notice_id, person_id), was, now) => {
+    miss = new_miss(was, now) else return true
+    asking = before.asked.get((notice_id, miss.caller_id, person_id)) else return true
+    miss.kind is not :wrong_number or asking.number_version == @number_version(person_id)
+  })
+}
+
 fn State.misses_are_noted(self, before: State) -> Bool {
   @recipients.all_changes(before.recipients, ((_, person_id), was, now) => {
     miss = new_miss(was, now) else return true
@@ -70,6 +78,17 @@ fn State.may_forget_misses(self, before: State, tx: Tx, person_id: Str) -> Bool 
 
 fn State.has_new_number(self, before: State, person_id: Str) -> Bool {
   @phones.get(person_id) != before.phones.get(person_id)
+}
+
+fn State.number_edits_are_counted(self, before: State) -> Bool {
+  @people.all_changes(before.people, (id, _, _) => @number_edit_is_counted(before, id))
+    and @phones.all_changes(before.phones, (id, _, _) => @number_edit_is_counted(before, id))
+}
+
+fn State.number_edit_is_counted(self, before: State, person_id: Str) -> Bool {
+  was = before.people.get(person_id) else return true
+  edits = if @has_new_number(before, person_id) { 1 } else { 0 }
+  @number_version(person_id) == was.number_version + edits
 }
 
 fn State.holds_are_right(self, before: State, tx: Tx) -> Bool {

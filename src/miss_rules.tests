@@ -21,6 +21,11 @@ fn edit_bo(edit db: State, change: fn(edit Recipient)) {
   _ = db.recipients.update(("news", "bo"), change)
 }
 
+fn renumber_bo(edit db: State) {
+  db.phones.put("bo", Private("bo", "021 555 0199"))
+  _ = db.people.update("bo", bo => { bo.number_version += 1 })
+}
+
 fn forget_bo(edit db: State) {
   db.last_missed.remove("bo")
   db.rests.remove(("bo", "ann"))
@@ -75,7 +80,7 @@ test "nobody makes up or wipes a missed call, or changes its 15 minutes" {
 test "misses are forgotten on a new number, or on the word of someone who has heard or their caller" {
   var before = ann_has_missed()
   renumbered = broken_by("bo", db => {
-    db.phones.put("bo", Private("bo", "021 555 0199"))
+    renumber_bo(edit db)
     forget_bo(edit db)
   }, before: before)
 
@@ -137,9 +142,30 @@ test "a wrong number takes a call that found it, and never replaces a pause" {
 test "your new number lifts a wrong number, but not a pause" {
   hold = each(Hold.all)
   broken = broken_by("bo", db => {
-    db.phones.put("bo", Private("bo", "021 555 0199"))
+    renumber_bo(edit db)
     edit_bo(edit db, bo => { bo.hold = none })
   }, before: ann_has_missed(hold: hold))
 
   expect broken == if hold is :wrong_number { "" } else { hold_rule }
+}
+
+test "every edit to a number is counted" {
+  (is_edited, count) = (each(false, true), each(0, 1, 2))
+  broken = broken_by(each("bo", "lee"), db => {
+    if is_edited { db.phones.put("bo", Private("bo", "021 555 0199")) }
+    _ = db.people.update("bo", bo => { bo.number_version += count })
+  })
+
+  is_right = count == if is_edited { 1 } else { 0 }
+  expect broken == if is_right { "" } else { "every edit to a number is counted" }
+}
+
+const old_number_rule = "a miss on an old number isn't put down to a new one"
+
+test "a caller who was given an old number can't report the new one as wrong" {
+  var before = example()
+  renumber_bo(edit before)
+  (user, kind) = (each("ann", "lee"), each(MissKind.all))
+  broken = broken_by(user, db => miss_bo(edit db, miss_by(user, kind: kind)), before: before)
+  expect broken == if user == "ann" and kind is :wrong_number { old_number_rule } else { "" }
 }

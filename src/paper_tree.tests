@@ -190,9 +190,10 @@ pub fn PaperTree.reach(edit self, call: Listing) -> Bool {
   true
 }
 
-pub fn PaperTree.miss(edit self, call: Listing, kind: MissKind) -> Bool {
-  var part = @part(call.notice, call.person) else return false
-  if not @may_record(call) or not @is_unreached(call.notice, call.person) { return false }
+// Returns what it's recorded as, if it's allowed.
+pub fn PaperTree.miss(edit self, call: Listing, kind: MissKind) -> MissKind? {
+  var part = try @part(call.notice, call.person)
+  if not @may_record(call) or not @is_unreached(call.notice, call.person) { return none }
   is_doubtful = kind is :wrong_number and @given.has(call) and not @given_since_change.has(call)
   miss = MissedCall { by: call.caller, at: @now, kind: if is_doubtful { :no_answer } else { kind } }
   part.misses.push(miss)
@@ -200,7 +201,7 @@ pub fn PaperTree.miss(edit self, call: Listing, kind: MissKind) -> Bool {
   @sheets[call.notice].parts[call.person] = part
   @count_miss(call.person, miss)
   @timers.swap_remove(:quiet(call.caller))
-  true
+  miss.kind
 }
 
 pub fn PaperTree.undo(edit self, call: Listing) -> Bool {

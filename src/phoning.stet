@@ -5,7 +5,7 @@ import ../share/limits { redial_wait }
 import ./access
 import ./mending_spec { is_open }
 import ./recording_spec {
-  adds_reply, changes_one_part, has_heard, id_of, is_unreached, may_record_call,
+  adds_reply, changes_one_part, has_heard, id_of, is_renumbered, is_unreached, may_record_call,
 }
 import ./replies
 import ./roll
@@ -54,6 +54,7 @@ export mutation reached(
   is_news
 }
 
+// Returns what the call was recorded as, which isn't always `kind`.
 export mutation missed(
   user: User,
   edit db: State,
@@ -61,7 +62,7 @@ export mutation missed(
   notice_id: Text,
   person_id: Text,
   kind: MissKind,
-) {
+) -> MissKind {
   spec was = (old db).recipients.row((notice_id, person_id))
   claim succeeds
     == (may_record_call(old db, user, notice_id, person_id)
@@ -74,8 +75,13 @@ export mutation missed(
       and id_of(old db, user.id) is some(caller_id)
       and db.record_by.row(caller_id) is none
       and db.recipients.row((notice_id, person_id)) is some(part)
-      and part.misses == (was?.misses else []) + [Miss { caller_id, at: tx.now, kind }]
-      and (part.hold is not none) == (kind is :wrong_number or was?.hold is not none)
+      and part.misses == (was?.misses else []) + [Miss { caller_id, at: tx.now, kind: result }]
+      and (part.hold is not none) == (result is :wrong_number or was?.hold is not none)
+  }
+
+  claim if succeeds and id_of(old db, user.id) is some(caller_id) {
+    is_doubtful = kind is :wrong_number and is_renumbered(old db, notice_id, caller_id, person_id)
+    result == if is_doubtful { :no_answer } else { kind }
   }
 
   caller = access.viewer(db, user)
@@ -86,12 +92,17 @@ export mutation missed(
     )
   }
 
-  recipient.misses.push(Miss { caller_id: caller.id, at: tx.now, kind })
-  if kind is :wrong_number and recipient.hold is none { recipient.hold = :wrong_number }
+  // If the number has changed since they were given the call, it may be the old one that was wrong.
+  has_new_number = db.asked.get((notice_id, caller.id, person_id)) is some(asking)
+    and asking.number_version != db.number_version(person_id)
+  recorded: MissKind = if kind is :wrong_number and has_new_number { :no_answer } else { kind }
+  recipient.misses.push(Miss { caller_id: caller.id, at: tx.now, kind: recorded })
+  if recorded is :wrong_number and recipient.hold is none { recipient.hold = :wrong_number }
   db.recipients.put((notice_id, person_id), recipient)
   db.last_missed.put(person_id, caller.id)
   db.rests.put((person_id, caller.id), tx.now + redial_wait)
   restart_time(edit db, caller.id)
+  recorded
 }
 
 // `mend` gives the caller a new time if they still have calls.

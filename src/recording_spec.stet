@@ -41,6 +41,12 @@ pub spec fn may_record_call(db: State, user: User, notice_id: Text, person_id: T
     and (is_leader(user) or db.asked.row((notice_id, caller_id, person_id)) is not none)
 }
 
+// The number has been edited since this caller was last given the call.
+pub spec fn is_renumbered(db: State, notice_id: Text, caller_id: Text, person_id: Text) -> Bool {
+  db.asked.row((notice_id, caller_id, person_id)) is some(asking)
+    and asking.number_version != (db.people.row(person_id)?.number_version else 0)
+}
+
 // Nobody else's part has changed since `before`, and nor has theirs in any other notice.
 pub spec fn changes_one_part(before: State, db: State, notice_id: Text, person_id: Text) -> Bool {
   every key: (Text, Text) {

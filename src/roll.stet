@@ -64,14 +64,16 @@ pub fn update(edit db: State, viewer: Viewer, id: Str, change: Edit<Details>) ->
     check_is_new(db, details.name)
   }
 
-  db.people.put(id, Person { ..person, name: details.name })
   old_number = db.phones.get(id)
   match details.phone {
     some(phone) => db.phones.put(id, Private(id, phone))
     none => db.phones.remove(id)
   }
 
-  if db.phones.get(id) != old_number { try_new_number(edit db, id) }
+  is_new_number = db.phones.get(id) != old_number
+  number_version = person.number_version + if is_new_number { 1 } else { 0 }
+  db.people.put(id, Person { ..person, name: details.name, number_version })
+  if is_new_number { try_new_number(edit db, id) }
   details
 }
 

@@ -71,6 +71,10 @@ pub State is saved_state.Stored {
 
     tx.guard_rule("nobody is given a name that's already on the roll", no_namesakes)
 
+    kept_versions =
+      tx.keeps_rule("every edit to a number is counted", after.number_edits_are_counted(before))
+    proved require kept_versions
+
     by_leader = notices.all_changes(before.notices, (_, _, _) => is_leader)
     kept_by_leader = tx.keeps_rule("only a leader posts or closes a notice", by_leader)
     proved require kept_by_leader
@@ -164,6 +168,12 @@ pub State is saved_state.Stored {
       after.misses_are_vouched_for(before, tx),
     )
     proved require kept_misses
+
+    kept_numbers = tx.keeps_rule(
+      "a miss on an old number isn't put down to a new one",
+      after.misses_fit_their_numbers(before),
+    )
+    proved require kept_numbers
 
     kept_handing_on =
       tx.keeps_rule("every missed call counts against its caller", after.misses_are_noted(before))

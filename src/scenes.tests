@@ -63,7 +63,7 @@ pub fn Trip.reach(self, caller: Str, name: Str) {
 }
 
 pub fn Trip.miss(self, caller: Str, name: Str, kind: MissKind = :no_answer) {
-  @client(caller).send(Server.phoning.missed(@notice_id, @id(name), kind))
+  _ = @client(caller).send(Server.phoning.missed(@notice_id, @id(name), kind))
 }
 
 pub fn Trip.set_paused(self, name: Str, is_paused: Bool) {

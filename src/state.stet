@@ -27,7 +27,15 @@ pub type ReplyText = Text
   where not it.is_blank() and it.char_count() <= 500, "Enter a reply of up to 500 characters."
 
 // Someone on the club's roll. One with no account can only be phoned.
-pub data Person { name: Name, account_id: Text? = none, has_left: Bool = false }
+pub data Person {
+  name: Name,
+  account_id: Text? = none,
+  has_left: Bool = false,
+
+  // Goes up with each edit to their number. A time couldn't say which of two things came first,
+  // since one change can both edit a number and give out its call.
+  number_version: Int = 0,
+}
 
 pub data PersonIndexes { account: store.Index<Text> }
 
@@ -97,6 +105,14 @@ pub CallIndexes is store.Indexes<Text, Call> {
   fn add_keys(edit self, _person_id: Text, call: Call) { @caller.add(call.caller_id) }
 }
 
+// The latest time that a call was put on a caller's list, and the number that it then had.
+pub data Asking { at: Moment, number_version: Int = 0 }
+
+pub Asking is store.Row {
+  version = 2
+  fn upgrade(take at: Moment) -> Asking { Asking { at } }
+}
+
 pub data RestIndexes { ends: store.Due }
 
 pub RestIndexes is store.Indexes<(Text, Text), Moment> {
@@ -131,8 +147,8 @@ pub type State {
   // How many times the server has started, by which the rules tell a start from any other change.
   pub starts: Int = 0,
 
-  // When each call was last given out, by notice, caller and person.
-  pub asked: store.Table<(Text, Text, Text), Moment> = store.Table(),
+  // Each call that has been given out, by notice, caller and person.
+  pub asked: store.Table<(Text, Text, Text), Asking> = store.Table(),
 
   // The caller who last got no answer from each person. This and `rests` go by the person and not
   // the notice, since an unanswered phone is unanswered whatever the call was about.
@@ -148,6 +164,10 @@ pub type State {
 pub State is store.Tables
 
 pub fn State.is_in_club(self, person_id: Str) -> Bool { @people.get(person_id)?.has_left == false }
+
+pub fn State.number_version(self, person_id: Str) -> Int {
+  @people.get(person_id)?.number_version else 0
+}
 
 // Nobody could record a call while the server was down. So this ends every caller's time, and
 // `mend` gives each a new one.

@@ -20,8 +20,8 @@ fn example() -> State {
     db.recipients.insert(("news", id), Recipient { acknowledged_at: Moment.epoch() })
   }
 
-  db.asked.insert(("news", "ann", "bo"), Moment.epoch())
-  db.asked.insert(("news", "cy", "bo"), Moment.epoch())
+  db.asked.insert(("news", "ann", "bo"), Asking { at: Moment.epoch() })
+  db.asked.insert(("news", "cy", "bo"), Asking { at: Moment.epoch() })
   db
 }
 
@@ -214,8 +214,11 @@ fn set_help(edit db: State, id: Str, help: Help, notice_id: Str = "news") {
 test "nobody picks their own calls, or anyone else's" {
   (rule, before, user) =
     ("nobody picks their own calls, or anyone else's", ann_is_calling(), each("di", "lee"))
-  expect broken_by(user, db => db.asked.put(("news", user, "bo"), Moment.epoch()), before: before)
-    == rule
+  expect broken_by(
+    user,
+    db => db.asked.put(("news", user, "bo"), Asking { at: Moment.epoch() }),
+    before: before,
+  ) == rule
   expect broken_by(user, db => db.asked.remove(("news", "ann", "bo")), before: before) == rule
   expect broken_by(
     user,

@@ -121,9 +121,11 @@ view CallTile(notice_id: Str, callee: Callee, on.reach) {
 }
 
 pub fn record_miss(notice_id: Text, person_id: Text, name: Text, kind: MissKind) {
-  await Server.phoning.missed(notice_id, person_id, kind)
-  next = if kind is :wrong_number {
+  recorded = await Server.phoning.missed(notice_id, person_id, kind)
+  next = if recorded is :wrong_number {
     "The leaders will see that {name}'s number is wrong."
+  } else if kind is :wrong_number {
+    "{name} has a new number, and will be tried again."
   } else {
     "{name} will be tried again."
   }
