@@ -225,3 +225,33 @@ test "a leader's wrong number stops the calls, unless they were given the call b
     expect trip.status_of("Pat") == if was_given { :waiting } else { :wrong_number }
   })
 }
+
+test "an undo doesn't bring back a miss on an old number, but does one on the new" {
+  play(() => {
+    trip = corrected_trip()
+    trip.reach("Ann", "Pat")
+    undo(trip, "Ann", "Pat")
+    expect trip.card("Ann").to_call.map(it => (copy it.name, it.tries.size)) == [("Pat", 1)]
+
+    wait(5m)
+    trip.miss("Ann", "Pat")
+    trip.reach("Ann", "Pat")
+    undo(trip, "Ann", "Pat")
+    wait(14m + 55s)
+    expect trip.status_of("Pat") == :waiting
+    wait(10s)
+    expect trip.list_of("Ann") == ["Pat"]
+  })
+}
+
+test "after an undo, a miss on an old number still prefers a different caller for its own notice" {
+  play(() => {
+    trip = call_off_trip(["Ann", "Bo"], ["Pat", "Quin"])
+    for name in ["Ann", "Bo"] { trip.volunteer(name) }
+    for name in ["Pat", "Quin"] { trip.miss("Ann", name) }
+    trip.set_number("Pat", "03 555 0199")
+    trip.reach("Ann", "Pat")
+    undo(trip, "Ann", "Pat")
+    expect trip.list_of("Ann").is_empty() and trip.list_of("Bo") == ["Quin", "Pat"]
+  })
+}
