@@ -21,8 +21,9 @@ fn State.misses_are_vouched_for(self, before: State, tx: Tx) -> Bool {
 fn State.misses_fit_their_numbers(self, before: State) -> Bool {
   @recipients.all_changes(before.recipients, ((notice_id, person_id), was, now) => {
     miss = new_miss(was, now) else return true
+    if miss.number_version != @number_version(person_id) { return false }
     asking = before.asked.get((notice_id, miss.caller_id, person_id)) else return true
-    miss.kind is not :wrong_number or asking.number_version == @number_version(person_id)
+    miss.kind is not :wrong_number or asking.number_version == miss.number_version
   })
 }
 
@@ -51,10 +52,12 @@ fn State.rests_are_right(self, before: State, tx: Tx) -> Bool {
   })
 }
 
+// A miss from before their number last changed doesn't count.
 pub fn State.has_miss(self, person_id: Str, fits: fn(Miss) -> Bool) -> Bool {
-  @notices.all()
-    .keys()
-    .any(id => @recipients.get((id, person_id)) is some(part) and part.misses.any(fits))
+  @notices.all().keys().any(id => {
+    part = @recipients.get((id, person_id)) else return false
+    part.misses.any(miss => miss.number_version == @number_version(person_id) and fits(miss))
+  })
 }
 
 // This change records a miss, or undoes a call that had made the misses be forgotten.

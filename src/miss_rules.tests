@@ -166,6 +166,28 @@ test "a caller who was given an old number can't report the new one as wrong" {
   var before = example()
   renumber_bo(edit before)
   (user, kind) = (each("ann", "lee"), each(MissKind.all))
-  broken = broken_by(user, db => miss_bo(edit db, miss_by(user, kind: kind)), before: before)
+  miss = Miss { ..miss_by(user, kind: kind), number_version: 1 }
+  broken = broken_by(user, db => miss_bo(edit db, miss), before: before)
   expect broken == if user == "ann" and kind is :wrong_number { old_number_rule } else { "" }
+}
+
+test "a miss is saved with the version that the number has" {
+  miss = Miss { ..miss_by("ann"), number_version: 1 }
+  expect broken_by("ann", db => miss_bo(edit db, miss)) == old_number_rule
+}
+
+test "an undo can't bring back a miss from before the number changed" {
+  var before = ann_has_missed()
+  forget_bo(edit before)
+  renumber_bo(edit before)
+  edit_bo(edit before, bo => { bo.phoned = Phoning { caller_id: "ann", at: Moment.epoch() } })
+  expect broken_by("ann", db => {
+    edit_bo(edit db, bo => { bo.phoned = none })
+    db.last_missed.put("bo", "ann")
+  }, before: before) == "who last missed someone follows the record"
+
+  expect broken_by("ann", db => {
+    edit_bo(edit db, bo => { bo.phoned = none })
+    db.rests.put(("bo", "ann"), Moment.epoch() + 15m)
+  }, before: before) == "a caller's 15 minutes follow the record"
 }

@@ -9,7 +9,7 @@ pub const by_phone: List<Text> = ["Pat", "Quin", "Rua", "Sam", "Tui", "Uma"]
 pub const everyone: List<Text> = members + by_phone
 
 pub data Event { by: Text, at: Moment }
-pub data MissedCall { by: Text, at: Moment, kind: MissKind }
+pub data MissedCall { by: Text, at: Moment, kind: MissKind, is_on_old_number: Bool = false }
 
 pub data Part {
   acknowledged_at: Moment? = none,
@@ -220,7 +220,7 @@ pub fn PaperTree.undo(edit self, call: Listing) -> Bool {
     has_heard_since = parts.any(
       it => (it.acknowledged_at else miss.at) > miss.at or (it.phoned?.at else miss.at) > miss.at
     )
-    if not has_heard_since { @count_miss(person, miss) }
+    if not has_heard_since and not miss.is_on_old_number { @count_miss(person, miss) }
   }
 
   true
@@ -243,8 +243,9 @@ pub fn PaperTree.set_number(edit self, by: Text, person: Text, number: Text?) ->
   @given_since_change = Set.of(@given_since_change.into_list().filter(it => it.person != person))
   @forget_misses(person)
   for edit sheet in @sheets {
-    if sheet.is_open and edit sheet.parts.get(person) is some(part) and part.hold == :wrong_number {
-      part.hold = none
+    if edit sheet.parts.get(person) is some(part) {
+      for edit miss in part.misses { miss.is_on_old_number = true }
+      if sheet.is_open and part.hold == :wrong_number { part.hold = none }
     }
   }
 

@@ -75,7 +75,7 @@ export mutation missed(
       and id_of(old db, user.id) is some(caller_id)
       and db.record_by.row(caller_id) is none
       and db.recipients.row((notice_id, person_id)) is some(part)
-      and part.misses == (was?.misses else []) + [Miss { caller_id, at: tx.now, kind: result }]
+      and part.misses == (was?.misses else []) + [Miss { caller_id, at: tx.now, kind: result, number_version: db.number_version(person_id) }]
       and (part.hold is not none) == (result is :wrong_number or was?.hold is not none)
   }
 
@@ -93,10 +93,11 @@ export mutation missed(
   }
 
   // If the number has changed since they were given the call, it may be the old one that was wrong.
+  number_version = db.number_version(person_id)
   has_new_number = db.asked.get((notice_id, caller.id, person_id)) is some(asking)
-    and asking.number_version != db.number_version(person_id)
+    and asking.number_version != number_version
   recorded: MissKind = if kind is :wrong_number and has_new_number { :no_answer } else { kind }
-  recipient.misses.push(Miss { caller_id: caller.id, at: tx.now, kind: recorded })
+  recipient.misses.push(Miss { caller_id: caller.id, at: tx.now, kind: recorded, number_version })
   if recorded is :wrong_number and recipient.hold is none { recipient.hold = :wrong_number }
   db.recipients.put((notice_id, person_id), recipient)
   db.last_missed.put(person_id, caller.id)

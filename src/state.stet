@@ -71,8 +71,9 @@ pub data Phoning { caller_id: Text, at: Moment }
 
 pub type MissKind = no_answer | left_message | wrong_number
 
-// A call that didn't get through.
-pub data Miss { caller_id: Text, at: Moment, kind: MissKind }
+// A call that didn't get through. `number_version` is the person's at the time that it was
+// recorded.
+pub data Miss { caller_id: Text, at: Moment, kind: MissKind, number_version: Int = 0 }
 
 // Why nobody is being asked to phone someone who hasn't heard.
 pub type Hold = wrong_number | paused
