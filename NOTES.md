@@ -4,10 +4,6 @@
 6. **Should there be a limit on replies and missed calls?** There's none, and neither can be removed.
    So one member with a script can make a notice too big for the leaders' screen. A limit for each
    person on each notice would stop that, but needs a number from the club.
-7. **Should a miss on an old number count against a new one?** A miss doesn't say which number was
-   rung, so in two cases it does. "Wrong number" that's pressed just after the number was corrected
-   stops the calls to the new one, until a leader resumes them. And an undo brings back the rest of
-   the 15 minutes for a miss on the old one. The alternative is to save the number with each miss.
 
 ## Rules that must always hold
 
@@ -85,7 +81,8 @@
 - Any edit to a number counts as a new number, even if it only changes the spacing, removes the
   number or puts back an earlier one.
 - The caller or a leader can undo "reached", unless the person has since acknowledged on the page.
-  Their missed calls then count again, apart from any made before they heard some other notice.
+  Their missed calls then count again, apart from any recorded before they heard some other notice,
+  or before their number last changed.
 - After an undo, a reply that a caller had taken for the person may be someone else's. The leaders
   still see it, with a warning, and the person doesn't.
 - A notice's author counts as having heard. Another leader who acknowledges it is added to it.

@@ -7,6 +7,13 @@ another volunteer. The leader sees who is still unreached, every reply, and who 
 
 NOTES.md has the club's rules, and the questions that the brief left open.
 
+The app can't know which number a caller dialled. So "Wrong number" only stops the calls if the
+number hasn't changed since that caller was last given the call, and otherwise counts as "No answer".
+If they did ring the new number and it's wrong too, it's rung once more before the calls stop. And
+someone who reports the old number after they've been given the call again stops the calls to the
+new one, as does a leader who was never given the call. Edits that were made before the app began to
+count them aren't known.
+
 ## Starting it
 
     ADMIN_EMAIL=you@example.com ADMIN_PASSWORD=a-long-password stet run --watch
@@ -35,7 +42,10 @@ stop at what the server saves and sends, and say nothing of the page.
   always in their own name. A missed call or a reply is never changed or removed.
 - Every missed call, of any kind, makes its caller the one who last missed you, and starts their 15
   minutes. That's only forgotten early if your number is edited, or if you've heard an open notice
-  and the change is yours or such a caller's. An undo can only bring back a miss that's on record.
+  and the change is yours or such a caller's. An undo can only bring back a miss that's on record,
+  and was recorded since your number last changed.
+- Every edit to your number is counted. A caller who hasn't been given your call since the last edit
+  can't record a wrong number, unless they're a leader who was never given it.
 - Only a leader pauses or resumes your calls. A wrong number never replaces a pause, and only a
   leader or an edit to the number lifts it.
 - Only a leader posts or closes a notice, or adds people to it. Its words never change, and nobody
@@ -56,14 +66,16 @@ if they have fewer than three calls, and haven't just tried that person.
 - Nobody who can be phoned is left waiting while a volunteer is free to ring them.
 - Nobody who has left is on a list or has one, and nobody is on a list while their calls are on hold.
 - A call that's still needed stays with its caller until they stop or have tried it.
-- You're only noted as having been given a call when it's put on your list.
+- You're only noted as having been given a call when it's put on your list, and then with the number
+  that the person has after that change.
 - Everyone who has calls has a time to record one by. It starts at 20 minutes, and being given more
   calls doesn't move it.
 
 **Of today's mutations and queries:**
 - Acknowledging, handing back, and recording a call as reached or missed are accepted exactly when
   they're allowed, and save what they say, with any reply. A voicemail leaves the person unreached.
-  A pause or an undo that's accepted takes effect, and a new number never lifts a pause.
+  "Wrong number" is saved as "No answer" exactly when the number has changed since that caller was
+  last given the call. A pause or an undo that's accepted takes effect, and a new number never lifts a pause.
 - Acknowledging, recording a call, pausing and undoing each change one person's part in one notice,
   so none of them counts anyone as having heard anything else.
 - A closing never leaves anyone unreached but those whom the leader's request names.

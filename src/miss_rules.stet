@@ -54,9 +54,10 @@ fn State.rests_are_right(self, before: State, tx: Tx) -> Bool {
 
 // A miss from before their number last changed doesn't count.
 pub fn State.has_miss(self, person_id: Str, fits: fn(Miss) -> Bool) -> Bool {
+  number_version = @number_version(person_id)
   @notices.all().keys().any(id => {
-    part = @recipients.get((id, person_id)) else return false
-    part.misses.any(miss => miss.number_version == @number_version(person_id) and fits(miss))
+    @recipients.get((id, person_id)) is some(part)
+      and part.misses.any(miss => miss.number_version == number_version and fits(miss))
   })
 }
 

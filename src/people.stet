@@ -96,7 +96,17 @@ data Additions { newcomers: List<Newcomer> }
 
 Additions is backend.Change {
   fn save(self, staff: Staff, edit db: State, edit tx: Tx) -> Int {
-    for newcomer in @newcomers { _ = enroll(staff, edit db, edit tx, newcomer) }
+    for newcomer in @newcomers {
+      invariant every id: Text {
+        if (old db).people.row(id) is some(person) {
+          db.people.row(id)?.number_version == person.number_version
+            and db.phones.row(id) == (old db).phones.row(id)
+        }
+      }
+
+      _ = enroll(staff, edit db, edit tx, newcomer)
+    }
+
     @newcomers.size
   }
 }

@@ -75,7 +75,15 @@ export mutation missed(
       and id_of(old db, user.id) is some(caller_id)
       and db.record_by.row(caller_id) is none
       and db.recipients.row((notice_id, person_id)) is some(part)
-      and part.misses == (was?.misses else []) + [Miss { caller_id, at: tx.now, kind: result, number_version: db.number_version(person_id) }]
+      and part.misses
+        == (was?.misses else []) + [
+          Miss {
+            caller_id,
+            at: tx.now,
+            kind: result,
+            number_version: db.number_version(person_id),
+          },
+        ]
       and (part.hold is not none) == (result is :wrong_number or was?.hold is not none)
   }
 
@@ -116,7 +124,7 @@ pub fn forget_misses(edit db: State, person_id: Str) {
 }
 
 // A call that was recorded by mistake made `forget_misses` run for nothing. This brings back the
-// misses since the person really did hear some news.
+// misses since the person really did hear some news, or their number changed.
 pub fn recall_misses(edit db: State, person_id: Str, now: Moment) {
   claim only_misses_are_recalled(old db, db, person_id)
 
@@ -125,6 +133,13 @@ pub fn recall_misses(edit db: State, person_id: Str, now: Moment) {
   for miss in parts.flat_map(it => it.misses).sorted_by(miss => miss.at) {
     invariant only_misses_are_recalled(old db, db, person_id)
 
+    prove any id: Text {
+      db.notices.row(id) is not none
+        and db.recipients.row((id, person_id)) is some(part)
+        and part.misses.has(miss)
+    }
+
+    if miss.number_version != db.number_version(person_id) { continue }
     if times_heard.any(time => time > miss.at) { continue }
     prove db.has_miss(person_id, it => it == miss)
     db.last_missed.put(person_id, miss.caller_id)
