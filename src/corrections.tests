@@ -83,10 +83,6 @@ test "nobody else can undo a call, and nor can anyone once the person has acknow
   })
 }
 
-fn undo(trip: Trip, caller: Str, name: Str) {
-  trip.client(caller).send(Server.corrections.not_reached(trip.notice_id, trip.id(name)))
-}
-
 test "after an undo, someone who didn't pick up still goes to a different caller" {
   play(() => {
     trip = call_off_trip(["Ann", "Bo"], ["Pat", "Quin"])
@@ -94,7 +90,7 @@ test "after an undo, someone who didn't pick up still goes to a different caller
     for name in ["Pat", "Quin"] { trip.miss("Ann", name) }
     wait(each(1m, 16m))
     trip.reach("Ann", "Pat")
-    undo(trip, "Ann", "Pat")
+    trip.undo("Ann", "Pat")
     expect trip.list_of("Ann").is_empty() and trip.list_of("Bo") == ["Quin", "Pat"]
   })
 }
@@ -108,7 +104,7 @@ test "after an undo, a caller still waits out their 15 minutes, even if that was
     trip.notice_id = trip.lee.send(Server.notices.post_update(trip.notice_id, posting("Back on")))
     trip.volunteer("Ann")
     trip.reach("Lee", "Pat")
-    undo(trip, "Lee", "Pat")
+    trip.undo("Lee", "Pat")
     wait(4m)
     expect trip.list_of("Ann").is_empty()
     wait(61s)
@@ -124,7 +120,7 @@ test "an undo doesn't bring back a miss from before the person last heard some n
     trip.miss("Ann", "Pat")
     wait(1m)
     for news in [trip, hut] { news.reach("Lee", "Pat") }
-    undo(hut, "Lee", "Pat")
+    hut.undo("Lee", "Pat")
     expect hut.list_of("Ann") == ["Pat"]
   })
 }
@@ -137,7 +133,7 @@ test "a reply that was put down to the wrong person isn't shown to them, or pass
 
     // Ann has just spoken to Pat, and presses Bo's button.
     _ = trip.client("Ann").send(Server.phoning.reached(trip.notice_id, trip.id("Bo"), "I'm unwell"))
-    undo(trip, "Ann", "Bo")
+    trip.undo("Ann", "Bo")
     trip.client("Bo").send(Server.board.acknowledge(trip.notice_id, false, "See you there"))
     expect trip.open_board("Bo").texts(css(".reply")) == ["You replied: “See you there”"]
 
@@ -230,13 +226,13 @@ test "an undo doesn't bring back a miss on an old number, but does one on the ne
   play(() => {
     trip = corrected_trip()
     trip.reach("Ann", "Pat")
-    undo(trip, "Ann", "Pat")
+    trip.undo("Ann", "Pat")
     expect trip.card("Ann").to_call.map(it => (copy it.name, it.tries.size)) == [("Pat", 1)]
 
     wait(5m)
     trip.miss("Ann", "Pat")
     trip.reach("Ann", "Pat")
-    undo(trip, "Ann", "Pat")
+    trip.undo("Ann", "Pat")
     wait(14m + 55s)
     expect trip.status_of("Pat") == :waiting
     wait(10s)
@@ -251,7 +247,7 @@ test "after an undo, a miss on an old number still prefers a different caller fo
     for name in ["Pat", "Quin"] { trip.miss("Ann", name) }
     trip.set_number("Pat", "03 555 0199")
     trip.reach("Ann", "Pat")
-    undo(trip, "Ann", "Pat")
+    trip.undo("Ann", "Pat")
     expect trip.list_of("Ann").is_empty() and trip.list_of("Bo") == ["Quin", "Pat"]
   })
 }

@@ -66,6 +66,10 @@ pub fn Trip.miss(self, caller: Str, name: Str, kind: MissKind = :no_answer) {
   _ = @client(caller).send(Server.phoning.missed(@notice_id, @id(name), kind))
 }
 
+pub fn Trip.undo(self, caller: Str, name: Str) {
+  @client(caller).send(Server.corrections.not_reached(@notice_id, @id(name)))
+}
+
 pub fn Trip.set_paused(self, name: Str, is_paused: Bool) {
   @lee.send(Server.corrections.set_paused(@notice_id, @id(name), is_paused))
 }
