@@ -201,6 +201,12 @@ pub State is saved_state.Stored {
     )
     proved require kept_signed
 
+    kept_few_replies = tx.keeps_rule(
+      "a member writes at most 10 replies for one person on a notice",
+      is_leader or after.replies_are_few(before, tx),
+    )
+    proved require kept_few_replies
+
     kept_replies =
       tx.keeps_rule("a reply is never changed", replies.all_old_rows(before.replies, _ => false))
     proved require kept_replies
@@ -248,5 +254,13 @@ fn State.replies_are_signed(self, before: State, tx: Tx) -> Bool {
       some(caller_id) => before.may_vouch(tx, notice_id, caller_id, person_id)
       none => before.is_user(tx, person_id)
     }
+  })
+}
+
+// Only the replies that this change touches are tested, since those that are over the limit stay.
+fn State.replies_are_few(self, before: State, tx: Tx) -> Bool {
+  @replies.all_changes(before.replies, ((notice_id, person_id, _), _, _) => {
+    (writer_id, _) = before.people.find(it => it.account, tx.user_id) else return false
+    @replies.count_by(it => it.writer, (notice_id, person_id, writer_id)) <= 10
   })
 }

@@ -129,6 +129,15 @@ pub RecordByIndexes is store.Indexes<Text, Moment> {
 // `taken_by` is the caller who wrote it down, unless it was made on the page.
 pub data Reply { text: ReplyText, at: Moment, taken_by: Text? }
 
+pub data ReplyIndexes { writer: store.Index<(Text, Text, Text)> }  // by notice, person and writer
+
+pub ReplyIndexes is store.Indexes<(Text, Text, Text), Private<Reply>> {
+  fn add_keys(edit self, key: (Text, Text, Text), stored: Private<Reply>) {
+    writer_id = stored.read_for_index(@writer).taken_by else key.1
+    @writer.add((key.0, key.1, writer_id))
+  }
+}
+
 // Every id of a person here is their id on the roll, and not their account's.
 pub type State {
   pub people: store.Table<Text, Person, store.InMemory, PersonIndexes> = store.Table(),  // by id
@@ -159,7 +168,8 @@ pub type State {
   pub rests: store.Table<(Text, Text), Moment, store.InMemory, RestIndexes> = store.Table(),
 
   // By notice, person and id.
-  pub replies: store.Table<(Text, Text, Text), Private<Reply>> = store.Table(),
+  pub replies: store.Table<(Text, Text, Text), Private<Reply>, store.InMemory, ReplyIndexes> =
+    store.Table(),
 }
 
 pub State is store.Tables

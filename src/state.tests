@@ -105,9 +105,9 @@ test "a closed notice is never reopened, and its record never changes" {
   expect broken_by("bo", db => add_reply(edit db, "bo"), before: before) == rule
 }
 
-fn add_reply(edit db: State, person_id: Str, taken_by: Text? = none) {
+fn add_reply(edit db: State, person_id: Str, taken_by: Text? = none, id: Str = "1") {
   reply = Reply { text: "Thanks", at: Moment.epoch(), taken_by }
-  db.replies.put(("news", person_id, "1"), Private(person_id, reply))
+  db.replies.put(("news", person_id, id), Private(person_id, reply))
 }
 
 test "only a leader adds someone to a notice" {
@@ -299,4 +299,23 @@ test "a reply is your own, or names the caller who took it" {
   // Whoever owns the row can read it.
   anns = Private("ann", Reply { text: "Thanks", at: Moment.epoch(), taken_by: "ann" })
   expect broken_by("ann", db => db.replies.put(("news", "bo", "1"), anns)) == rule
+}
+
+test "a member writes at most 10 replies for one person on a notice" {
+  (earlier_writer, writer, count) =
+    (each("ann", "bo", "lee"), each("ann", "bo", "lee"), each(9, 10, 12))
+  var before = example()
+  for i in 0..count { write_for_bo(edit before, earlier_writer, "old {i}") }
+  broken = broken_by(writer, db => write_for_bo(edit db, writer, "new"), before: before)
+  is_over = writer == earlier_writer and writer != "lee" and count >= 10
+  expect broken
+    == if is_over {
+      "a member writes at most 10 replies for one person on a notice"
+    } else {
+      ""
+    }
+}
+
+fn write_for_bo(edit db: State, writer: Str, id: Str) {
+  add_reply(edit db, "bo", taken_by: if writer == "bo" { none } else { some(Text(writer)) }, id: id)
 }
