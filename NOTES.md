@@ -42,6 +42,7 @@
   or was given your call. A voicemail doesn't count.
 - Only such a caller records a missed call to you, or takes a reply for you, and it bears their name.
   Neither is ever changed or removed.
+- At any limit, a member can still acknowledge, and still record reaching someone, without a reply.
 - Only a leader adds someone to a notice. A closed one is never reopened, and its record is fixed.
 
 ### Privacy
@@ -85,6 +86,9 @@
   or before their number last changed.
 - After an undo, a reply that a caller had taken for the person may be someone else's. The leaders
   still see it, with a warning, and the person doesn't.
+- A member may write 10 replies for any one person on a notice, whether for themselves or taken by
+  phone. Each writer has their own 10, and those from undone calls count. A request with an eleventh
+  is refused whole, and the text stays in the form.
 - A notice's author counts as having heard. Another leader who acknowledges it is added to it.
 - "The whole club" is whoever is on the roll when the notice is posted. A leader can add more later.
 - Someone who leaves the club still counts as unreached on a notice that they hadn't heard. If

@@ -40,6 +40,7 @@ stop at what the server saves and sends, and say nothing of the page.
 - You only count as phoned on the word of someone who has acknowledged the news, and who is a leader
   or was given your call. Only such a caller records missing you, or takes a reply for you, and
   always in their own name. A missed call or a reply is never changed or removed.
+- A member never adds a reply that takes them over 10 for one person on a notice.
 - Every missed call, of any kind, makes its caller the one who last missed you, and starts their 15
   minutes. That's only forgotten early if your number is edited, or if you've heard an open notice
   and the change is yours or such a caller's. An undo can only bring back a miss that's on record,
@@ -73,7 +74,8 @@ if they have fewer than three calls, and haven't just tried that person.
 
 **Of today's mutations and queries:**
 - Acknowledging, handing back, and recording a call as reached or missed are accepted exactly when
-  they're allowed, and save what they say, with any reply. A voicemail leaves the person unreached.
+  they're allowed, and save what they say, with any reply. No limit stops you from acknowledging,
+  offering or recording "reached" without a reply. A voicemail leaves the person unreached.
   "Wrong number" is saved as "No answer" exactly when the number has changed since that caller was
   last given the call. A pause or an undo that's accepted takes effect, and a new number never lifts a pause.
 - Acknowledging, recording a call, pausing and undoing each change one person's part in one notice,
@@ -87,7 +89,7 @@ if they have fewer than three calls, and haven't just tried that person.
 A saved number or reply can only be shown through two functions. They show a number only to its
 owner, their current caller and the leaders, and a reply only to its owner and the leaders. A reply
 that a caller took is only shown to its owner if the record says that they had heard by then. One
-rule also looks inside a reply, to see who took it. That an undo hides the call's reply, and that
+rule and one index also look inside a reply, to see who took it. That an undo hides the call's reply, and that
 each screen asks as the right person and gives nothing away by a count or a refusal, are only tested.
 
 ## What's only tested
@@ -99,6 +101,7 @@ each screen asks as the right person and gives nothing away by a count or a refu
 - That missed calls are forgotten when they should be, and that an undo brings back the right ones.
 - Who a notice or an update goes to, and that a valid post, closing, pause, undo or change to the
   roll is accepted.
+- Whose 10 a reply counts toward. The limit, its rule and its claims all ask the same index.
 - That the past notices leave none out, and that only an admin's choice changes a role.
 - Who may see an email address, and that the leaders' screens refuse a member.
 - The mail, and everything on the page, including its counts, lists and tree.

@@ -8,3 +8,6 @@ pub const redial_wait = 15m
 
 // How long a caller who has calls may record nothing, before those are handed on.
 pub const quiet_limit = 20m
+
+// How many replies a member may write for one person on a notice.
+pub const max_replies = 10

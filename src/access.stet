@@ -3,6 +3,7 @@
 import calls
 import server/backend { Staff, Tx, User }
 import server/private_rows { Private }
+import ../share/limits { max_replies }
 import ../share/phone { Phone }
 import ./recording_spec { id_of, is_their_word, number_of }
 import ./roles { Role }
@@ -97,6 +98,13 @@ pub fn is_in_doubt(db: State, notice_id: Str, person_id: Str, found: Reply) -> B
   heard_before = part?.acknowledged_at is some(time) and time <= found.at
   phoned_before = part?.phoned is some(call) and call.at <= found.at
   found.taken_by is not none and not heard_before and not phoned_before
+}
+
+pub fn check_may_reply(db: State, viewer: Viewer, notice_id: Str, person_id: Str) {
+  written = db.replies.count_by(it => it.writer, (notice_id, person_id, viewer.id))
+  if not viewer.is_leader and written >= max_replies {
+    fail calls.invalid("That's the limit of {max_replies} replies. Please ring a leader.", field: "reply")
+  }
 }
 
 // ## Calls

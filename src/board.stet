@@ -5,7 +5,7 @@ import ./access { Viewer }
 import ./mending_spec { is_open }
 import ./news { News, Try }
 import ./phoning
-import ./recording_spec { adds_reply, changes_one_part, id_of, may_read, number_of }
+import ./recording_spec { adds_reply, changes_one_part, id_of, may_read, may_reply, number_of }
 import ./replies { ShownReply }
 import ./roll
 import ./state { Call, Recipient, Reply, ReplyText, State }
@@ -134,7 +134,8 @@ export mutation acknowledge(
   can_call: Bool,
   reply: ReplyText? = none,
 ) {
-  claim succeeds == (is_open(old db, notice_id) and may_read(old db, user, notice_id))
+  claim succeeds == (is_open(old db, notice_id) and may_read(old db, user, notice_id)
+    and (reply is none or (id_of(old db, user.id) is some(id) and may_reply(old db, user, notice_id, id))))
   claim if succeeds and id_of(old db, user.id) is some(id) {
     was_offered = (old db).recipients.row((notice_id, id))?.help == :offered
     changes_one_part(old db, db, notice_id, id)
@@ -148,6 +149,7 @@ export mutation acknowledge(
 
   viewer = access.viewer(db, user)
   _ = access.open_notice(db, viewer, notice_id)
+  if reply is not none { access.check_may_reply(db, viewer, notice_id, viewer.id) }
   own = db.recipients.get((notice_id, viewer.id)) else Recipient {}
   db.recipients.put((notice_id, viewer.id), Recipient {
     ..own,

@@ -41,6 +41,12 @@ pub spec fn may_record_call(db: State, user: User, notice_id: Text, person_id: T
     and (is_leader(user) or db.asked.row((notice_id, caller_id, person_id)) is not none)
 }
 
+pub spec fn may_reply(db: State, user: User, notice_id: Text, person_id: Text) -> Bool {
+  is_leader(user)
+    or (id_of(db, user.id) is some(writer_id)
+      and db.replies.rows_with(it => it.writer, (notice_id, person_id, writer_id)).size() < 10)
+}
+
 // The number has been edited since this caller was last given the call.
 pub spec fn is_renumbered(db: State, notice_id: Text, caller_id: Text, person_id: Text) -> Bool {
   db.asked.row((notice_id, caller_id, person_id)) is some(asking)
