@@ -5,7 +5,8 @@ import ../share/limits { redial_wait }
 import ./access
 import ./mending_spec { is_open }
 import ./recording_spec {
-  adds_reply, changes_one_part, has_heard, id_of, is_renumbered, is_unreached, may_record_call, may_reply,
+  adds_reply, changes_one_part, has_heard, id_of, is_renumbered, is_unreached, may_record_call,
+  may_reply,
 }
 import ./replies
 import ./roll
@@ -24,7 +25,9 @@ export mutation reached(
   reply: ReplyText?,
 ) -> Bool {
   spec user_id = id_of(old db, user.id)
-  claim succeeds == (may_record_call(old db, user, notice_id, person_id) and (reply is none or may_reply(old db, user, notice_id, person_id)))
+  claim succeeds
+    == (may_record_call(old db, user, notice_id, person_id)
+      and (reply is none or may_reply(old db, user, notice_id, person_id)))
   claim changes_one_part(old db, db, notice_id, person_id)
   claim if succeeds {
     has_heard(db, notice_id, person_id)

@@ -1,9 +1,12 @@
 import calls { Edit }
+import tasks
+import test_tabs { css }
 import server/scenarios { kill, start, wait }
 import ./main { play }
 import ./people { phone_of }
 import ./roll { Details }
-import ./scenes { call_off_trip }
+import ./scenes { Trip, call_off_trip }
+import ./progress
 
 with scenarios
 
@@ -156,5 +159,59 @@ test "a different caller is preferred even if the person has been in touch about
 
     trip.set_paused("Cy", false)
     expect trip.list_of("Ann").is_empty() and trip.list_of("Bo") == ["Pat", "Cy"]
+  })
+}
+
+const too_many = "You've tried Pat many times. Please wait before you try again."
+
+// Ann has recorded 10 missed calls to Pat, all at once.
+fn tried_trip() -> Trip {
+  trip = call_off_trip(["Ann"], ["Pat"])
+  trip.volunteer("Ann")
+  for _ in 0..10 { trip.miss("Ann", "Pat") }
+  trip
+}
+
+test "after 10 missed calls to one person, a member can record one every 15 minutes" {
+  play(() => {
+    trip = tried_trip()
+    expect trip.miss("Ann", "Pat", kind: each(MissKind.all)) fails e and e.message == too_many
+    wait(14m + 55s)
+    expect trip.miss("Ann", "Pat") fails e and e.message == too_many
+    wait(10s)
+    expect trip.list_of("Ann") == ["Pat"]
+    trip.miss("Ann", "Pat")
+    expect trip.miss("Ann", "Pat") fails e and e.message == too_many
+  })
+}
+
+test "a caller who has to wait is told so, and can still record reaching the person"
+    with test_tabs {
+  play(() => {
+    trip = tried_trip()
+    trip.set_number("Pat", "03 555 0199")
+    tab = trip.open_board("Ann")
+    tab.click("No answer from Pat")
+    expect tab.has_text(css("body"), too_many)
+    tab.click("Reached Pat")
+    tab.click("They've heard")
+    expect trip.status_of("Pat") is none
+  })
+}
+
+test "each member has their own 10 missed calls to each person, and a leader has no limit" {
+  play(() => {
+    trip = call_off_trip(["Ann", "Bo"], ["Pat", "Quin"])
+    for name in ["Ann", "Bo"] { trip.volunteer(name) }
+    for name in ["Pat", "Quin"] { trip.miss("Ann", name) }
+    pairs = [("Ann", "Pat"), ("Ann", "Quin"), ("Bo", "Pat"), ("Lee", "Pat")]
+    _ = tasks.map(List.filled_by(48, i => pairs[i % 4]), ((caller, name)) => {
+      trip.miss(caller, name) catch e { expect e.message == too_many.replace("Pat", name) }
+    })
+
+    unreached = trip.lee.send(Server.progress.of_notice(trip.notice_id)).unreached
+    counts =
+      unreached.map(it => ["Ann", "Bo", "Lee"].map(by => it.tries.count(t => t.caller == by)))
+    expect counts == [[10, 10, 12], [10, 0, 0]]
   })
 }
