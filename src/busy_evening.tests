@@ -14,7 +14,7 @@ import ./people { named, phone_of }
 import ./progress { Status }
 import ./roll { Details }
 import ./scenes { Trip, call_off_trip }
-import ./state { Help, MissKind }
+import ./state { Help, MissKind, ReplyText }
 import ./phoning
 import ./corrections
 
@@ -162,6 +162,13 @@ fn Evening.pass_time(edit self, length: Duration) {
   @paper.now = end
 }
 
+// Exactly 15 minutes after a miss, a request's few milliseconds would decide what it's told.
+fn is_edge_of_wait(paper: PaperTree) -> Bool {
+  paper.sheets.any(
+    sheet => sheet.parts.any((_, part) => part.misses.any(it => it.at + 15m == paper.now))
+  )
+}
+
 fn Evening.suffer_outage(edit self, length: Duration) {
   kill()
   wait(length)
@@ -177,6 +184,7 @@ table Step    | weight: Int {
   acknowledge | 16
   call        | 22
   stray_call  | 6
+  flood       | 4
   undo        | 6
   hand_back   | 2
   pause       | 5
@@ -217,9 +225,10 @@ fn Evening.take_step(edit self) {
   notice = @favor(@paper.open_notices(), List.filled_by(@paper.sheets.size, i => i))
   stray = Listing { notice, caller: @pick(members), person: @pick(everyone) }
   match step {
-    :acknowledge => @acknowledge(notice, stray.caller)
+    :acknowledge => @acknowledge(notice, stray.caller, @rng.below(2) == 0)
     :call => @record_call(@favor(copy @paper.lists, [stray]))
     :stray_call => @record_call(@favor(@paper.given.into_list(), [stray]))
+    :flood => @flood(@favor(copy @paper.lists, [stray]))
     :undo => @undo(stray)
     :hand_back => {
       client = @trip.client(stray.caller)
@@ -245,32 +254,52 @@ fn Evening.take_step(edit self) {
   }
 }
 
-fn Evening.acknowledge(edit self, notice: Int, name: Text) {
+fn reply_if(has_reply: Bool) -> ReplyText? {
+  if has_reply { "Thanks" } else { none }
+}
+
+fn Evening.acknowledge(edit self, notice: Int, name: Text, has_reply: Bool) {
   can_call = @rng.below(6) > 0
-  request = Server.board.acknowledge(@notice_ids[notice], can_call)
+  request = Server.board.acknowledge(@notice_ids[notice], can_call, reply_if(has_reply))
   expect is_accepted(() => @trip.client(name).send(request))
-    == @paper.acknowledge(name, notice, can_call)
+    == @paper.acknowledge(name, notice, can_call, has_reply)
 }
 
 fn Evening.record_call(edit self, call: Listing) {
-  (client, notice_id, id) =
-    (@trip.client(call.caller), @notice_ids[call.notice], @trip.id(call.person))
-  if @rng.below(3) == 0 {
-    was_unreached = @paper.is_unreached(call.notice, call.person)
-    accepted = is_accepted(() => {
-      was_news = client.send(Server.phoning.reached(notice_id, id, none))
-      expect was_news == was_unreached
-    })
+  if @rng.below(3) == 0 { @reach(call, @rng.below(2) == 0) } else { @miss(call) }
+}
 
-    expect accepted == @paper.reach(call)
-  } else {
-    kind = @favor([MissKind.no_answer, :left_message], [:wrong_number])
-    var recorded: MissKind? = none
-    _ = is_accepted(() => {
-      recorded = client.send(Server.phoning.missed(notice_id, id, kind))
-    })
+fn Evening.reach(edit self, call: Listing, has_reply: Bool) {
+  request =
+    Server.phoning.reached(@notice_ids[call.notice], @trip.id(call.person), reply_if(has_reply))
+  was_unreached = @paper.is_unreached(call.notice, call.person)
+  accepted = is_accepted(() => {
+    was_news = @trip.client(call.caller).send(request)
+    expect was_news == was_unreached
+  })
 
-    expect recorded == @paper.miss(call, kind)
+  expect accepted == @paper.reach(call, has_reply)
+}
+
+fn Evening.miss(edit self, call: Listing) {
+  kind = @favor([MissKind.no_answer, :left_message], [:wrong_number])
+  request = Server.phoning.missed(@notice_ids[call.notice], @trip.id(call.person), kind)
+  var recorded: MissKind? = none
+  _ = is_accepted(() => { recorded = @trip.client(call.caller).send(request) })
+  expect recorded == @paper.miss(call, kind)
+}
+
+// Someone presses one button again and again, up to about their limit.
+fn Evening.flood(edit self, call: Listing) {
+  button = @rng.below(4)
+  for _ in 0..9 + @rng.below(3) {
+    match button {
+      0 => @acknowledge(call.notice, call.caller, true)
+      1 => @reach(call, true)
+      else => @miss(call)
+    }
+
+    @paper.share_out()
   }
 }
 
@@ -362,6 +391,7 @@ fn play_evening(seed: Int) {
     var evening = Evening { notice_ids: [copy trip.notice_id], trip, paper, rng: random.new(seed) }
     for _ in 0..100 {
       evening.pass_time(beat)
+      while is_edge_of_wait(evening.paper) { evening.pass_time(beat) }
       evening.take_step()
       evening.paper.share_out()
       evening.check([copy evening.paper])

@@ -27,6 +27,15 @@ fn State.misses_fit_their_numbers(self, before: State) -> Bool {
   })
 }
 
+fn State.misses_are_few(self, before: State) -> Bool {
+  @recipients.all_changes(before.recipients, (_, was, now) => {
+    miss = new_miss(was, now) else return true
+    earlier = was?.misses else []
+    earlier.count(it => it.caller_id == miss.caller_id) < 10
+      or earlier.all(it => it.caller_id != miss.caller_id or it.at + 15m <= miss.at)
+  })
+}
+
 fn State.misses_are_noted(self, before: State) -> Bool {
   @recipients.all_changes(before.recipients, ((_, person_id), was, now) => {
     miss = new_miss(was, now) else return true

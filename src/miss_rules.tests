@@ -191,3 +191,23 @@ test "an undo can't bring back a miss from before the number changed" {
     db.rests.put(("bo", "ann"), Moment.epoch() + 15m)
   }, before: before) == "a caller's 15 minutes follow the record"
 }
+
+test "after 10 missed calls to one person, a member's are 15 minutes apart" {
+  (earlier_caller, user) = (each("ann", "lee"), each("ann", "lee"))
+  (count, gap) = (each(9, 10, 12), each(15m - 1ms, 15m))
+  var before = example()
+  edit_bo(edit before, bo => {
+    bo.misses = List.filled(count - 1, Miss { ..miss_by(earlier_caller), at: Moment.epoch() - 1h })
+    bo.misses.push(Miss { ..miss_by(earlier_caller), at: Moment.epoch() - gap })
+  })
+
+  broken = broken_by(user, db => {
+    edit_bo(edit db, bo => bo.misses.push(miss_by(user)))
+    db.last_missed.put("bo", user)
+    db.rests.put(("bo", user), Moment.epoch() + 15m)
+  }, before: before)
+
+  rule = "after 10 missed calls to one person, a member's are 15 minutes apart"
+  is_too_soon = user == "ann" and earlier_caller == "ann" and count >= 10 and gap < 15m
+  expect broken == if is_too_soon { rule } else { "" }
+}

@@ -32,6 +32,7 @@ pub data PaperTree {
   lists: List<Listing> = [],
   given: Set<Listing> = Set(),
   given_since_change: Set<Listing> = Set(),  // since the person's number last changed
+  replies: List<Listing> = [],  // Each one's `caller` is whoever wrote it.
   last_missed: Map<Text, Text> = Map(),
   timers: Map<Timer, Moment> = Map(),
 }
@@ -149,13 +150,20 @@ pub fn PaperTree.start_after(edit self, outage: Duration) {
 
 // ## What members and callers record
 
-pub fn PaperTree.acknowledge(edit self, name: Text, notice: Int, can_call: Bool) -> Bool {
+pub fn PaperTree.acknowledge(edit self, name: Text, notice: Int, can_call: Bool, has_reply: Bool) -> Bool {
   var part = @part(notice, name) else return false
   if @left.has(name) or not @sheets[notice].is_open { return false }
+  if has_reply and not @add_reply(Listing { notice, caller: name, person: name }) { return false }
   if part.acknowledged_at is none { part.acknowledged_at = @now }
   if can_call { part.help = :offered }
   @sheets[notice].parts[name] = part
   @forget_misses(name)
+  true
+}
+
+fn PaperTree.add_reply(edit self, reply: Listing) -> Bool {
+  if reply.caller != leader and @replies.count(it => it == reply) >= 10 { return false }
+  @replies.push(reply)
   true
 }
 
@@ -180,9 +188,9 @@ fn PaperTree.may_record(self, call: Listing) -> Bool {
     and (call.caller == leader or @given.has(call))
 }
 
-pub fn PaperTree.reach(edit self, call: Listing) -> Bool {
+pub fn PaperTree.reach(edit self, call: Listing, has_reply: Bool) -> Bool {
   var part = @part(call.notice, call.person) else return false
-  if not @may_record(call) { return false }
+  if not @may_record(call) or (has_reply and not @add_reply(call)) { return false }
   if @is_unreached(call.notice, call.person) { part.phoned = Event { by: call.caller, at: @now } }
   @sheets[call.notice].parts[call.person] = part
   @forget_misses(call.person)
@@ -194,6 +202,8 @@ pub fn PaperTree.reach(edit self, call: Listing) -> Bool {
 pub fn PaperTree.miss(edit self, call: Listing, kind: MissKind) -> MissKind? {
   var part = try @part(call.notice, call.person)
   if not @may_record(call) or not @is_unreached(call.notice, call.person) { return none }
+  own = part.misses.filter(it => it.by == call.caller)
+  if call.caller != leader and own.size >= 10 and @now - own[own.size - 1].at < 15m { return none }
   is_doubtful = kind is :wrong_number and @given.has(call) and not @given_since_change.has(call)
   miss = MissedCall { by: call.caller, at: @now, kind: if is_doubtful { :no_answer } else { kind } }
   part.misses.push(miss)

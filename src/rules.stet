@@ -175,6 +175,12 @@ pub State is saved_state.Stored {
     )
     proved require kept_numbers
 
+    kept_few_misses = tx.keeps_rule(
+      "after 10 missed calls to one person, a member's are 15 minutes apart",
+      is_leader or after.misses_are_few(before),
+    )
+    proved require kept_few_misses
+
     kept_handing_on =
       tx.keeps_rule("every missed call counts against its caller", after.misses_are_noted(before))
     proved require kept_handing_on
