@@ -5,7 +5,7 @@ acknowledge it on the page, and those who offer to help are each given up to thr
 If someone doesn't pick up, or a caller hands their calls back or goes quiet, the calls pass to
 another volunteer. The leader sees who is still unreached, every reply, and who told whom.
 
-NOTES.md has the club's rules, and the questions that the brief left open.
+NOTES.md has the club's rules.
 
 The app can't know which number a caller dialled. So "Wrong number" only stops the calls if the
 number hasn't changed since that caller was last given the call, and otherwise counts as "No answer".
@@ -40,7 +40,8 @@ stop at what the server saves and sends, and say nothing of the page.
 - You only count as phoned on the word of someone who has acknowledged the news, and who is a leader
   or was given your call. Only such a caller records missing you, or takes a reply for you, and
   always in their own name. A missed call or a reply is never changed or removed.
-- A member never adds a reply that takes them over 10 for one person on a notice.
+- A member never adds a reply that takes them over 10 for one person on a notice. Once they've
+  recorded 10 missed calls to that person, each further one is at least 15 minutes after their last.
 - Every missed call, of any kind, makes its caller the one who last missed you, and starts their 15
   minutes. That's only forgotten early if your number is edited, or if you've heard an open notice
   and the change is yours or such a caller's. An undo can only bring back a miss that's on record,
@@ -116,8 +117,8 @@ compares the boards and the leader's list with src/paper_tree.tests, a plain ver
   miss_rules.stet.
 - src/mending.stet shares out the calls, with call_queue.stet and callers.stet. Their claims are in
   the terms of src/mending_spec.stet, and the mutations' in those of src/recording_spec.stet.
-- site/src/app.stet is where the page starts. share/limits.stet has the two waiting times, which the
-  rules, the specs and the paper tree restate.
+- site/src/app.stet is where the page starts. share/limits.stet has the waiting times and the limits,
+  which the rules, the specs and the paper tree restate.
 
 The page uses Stet's look, data table, tree view, dialogs, menus, toasts and MultiSelect. It leaves
 out tabs, since a leader needs the unreached, the callers and the replies in sight together.

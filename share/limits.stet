@@ -11,3 +11,7 @@ pub const quiet_limit = 20m
 
 // How many replies a member may write for one person on a notice.
 pub const max_replies = 10
+
+// How many missed calls to one person a member may record on a notice, before each further one has
+// to come `redial_wait` after their last.
+pub const max_quick_misses = 10

@@ -3,7 +3,7 @@
 import calls
 import server/backend { Staff, Tx, User }
 import server/private_rows { Private }
-import ../share/limits { max_replies }
+import ../share/limits { max_quick_misses, max_replies, redial_wait }
 import ../share/phone { Phone }
 import ./recording_spec { id_of, is_their_word, number_of }
 import ./roles { Role }
@@ -103,7 +103,10 @@ pub fn is_in_doubt(db: State, notice_id: Str, person_id: Str, found: Reply) -> B
 pub fn check_may_reply(db: State, viewer: Viewer, notice_id: Str, person_id: Str) {
   written = db.replies.count_by(it => it.writer, (notice_id, person_id, viewer.id))
   if not viewer.is_leader and written >= max_replies {
-    fail calls.invalid("That's the limit of {max_replies} replies. Please ring a leader.", field: "reply")
+    fail calls.invalid(
+      "That's the limit of {max_replies} replies. Please ring a leader.",
+      field: "reply",
+    )
   }
 }
 
@@ -121,6 +124,12 @@ pub fn person_to_phone(db: State, viewer: Viewer, notice_id: Str, person_id: Str
   }
 
   recipient(db, viewer, notice_id, person_id)
+}
+
+pub fn may_miss_again(viewer: Viewer, person: Recipient, now: Moment) -> Bool {
+  viewer.is_leader
+    or person.misses.count(miss => miss.caller_id == viewer.id) < max_quick_misses
+    or not person.misses.any(miss => miss.caller_id == viewer.id and now < miss.at + redial_wait)
 }
 
 pub fn call_to_take_back(db: State, viewer: Viewer, notice_id: Str, person_id: Str) -> Recipient {

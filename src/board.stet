@@ -134,8 +134,11 @@ export mutation acknowledge(
   can_call: Bool,
   reply: ReplyText? = none,
 ) {
-  claim succeeds == (is_open(old db, notice_id) and may_read(old db, user, notice_id)
-    and (reply is none or (id_of(old db, user.id) is some(id) and may_reply(old db, user, notice_id, id))))
+  claim succeeds
+    == (is_open(old db, notice_id)
+      and may_read(old db, user, notice_id)
+      and (reply is none
+        or (id_of(old db, user.id) is some(id) and may_reply(old db, user, notice_id, id))))
   claim if succeeds and id_of(old db, user.id) is some(id) {
     was_offered = (old db).recipients.row((notice_id, id))?.help == :offered
     changes_one_part(old db, db, notice_id, id)

@@ -32,7 +32,7 @@ pub data PaperTree {
   lists: List<Listing> = [],
   given: Set<Listing> = Set(),
   given_since_change: Set<Listing> = Set(),  // since the person's number last changed
-  replies: List<Listing> = [],  // Each one's `caller` is whoever wrote it.
+  replies: List<Listing> = [],               // Each one's `caller` is whoever wrote it.
   last_missed: Map<Text, Text> = Map(),
   timers: Map<Timer, Moment> = Map(),
 }
@@ -150,7 +150,13 @@ pub fn PaperTree.start_after(edit self, outage: Duration) {
 
 // ## What members and callers record
 
-pub fn PaperTree.acknowledge(edit self, name: Text, notice: Int, can_call: Bool, has_reply: Bool) -> Bool {
+pub fn PaperTree.acknowledge(
+  edit self,
+  name: Text,
+  notice: Int,
+  can_call: Bool,
+  has_reply: Bool,
+) -> Bool {
   var part = @part(notice, name) else return false
   if @left.has(name) or not @sheets[notice].is_open { return false }
   if has_reply and not @add_reply(Listing { notice, caller: name, person: name }) { return false }

@@ -6,7 +6,7 @@ import ./access
 import ./mending_spec { is_open }
 import ./recording_spec {
   adds_reply, changes_one_part, has_heard, id_of, is_renumbered, is_unreached, may_record_call,
-  may_reply,
+  may_reply, must_wait,
 }
 import ./replies
 import ./roll
@@ -70,7 +70,8 @@ export mutation missed(
   spec was = (old db).recipients.row((notice_id, person_id))
   claim succeeds
     == (may_record_call(old db, user, notice_id, person_id)
-      and is_unreached(old db, notice_id, person_id))
+      and is_unreached(old db, notice_id, person_id)
+      and not must_wait(old db, user, notice_id, person_id, tx.now))
   claim changes_one_part(old db, db, notice_id, person_id)
 
   // Even a voicemail leaves them unreached.
@@ -101,6 +102,12 @@ export mutation missed(
   if recipient.has_heard() {
     fail calls.invalid(
       "{roll.name_of(db, person_id)} has heard now, so there's no need to try again."
+    )
+  }
+
+  if not access.may_miss_again(caller, recipient, tx.now) {
+    fail calls.invalid(
+      "You've tried {roll.name_of(db, person_id)} many times. Please wait before you try again."
     )
   }
 

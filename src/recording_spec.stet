@@ -47,6 +47,21 @@ pub spec fn may_reply(db: State, user: User, notice_id: Text, person_id: Text) -
       and db.replies.rows_with(it => it.writer, (notice_id, person_id, writer_id)).size() < 10)
 }
 
+// They're a member who has missed this person 10 times, and did so within the last 15 minutes.
+pub spec fn must_wait(
+  db: State,
+  user: User,
+  notice_id: Text,
+  person_id: Text,
+  now: Moment,
+) -> Bool {
+  not is_leader(user)
+    and id_of(db, user.id) is some(caller_id)
+    and db.recipients.row((notice_id, person_id)) is some(part)
+    and part.misses.count(miss => miss.caller_id == caller_id) >= 10
+    and any miss in part.misses { miss.caller_id == caller_id and miss.at + 15m > now }
+}
+
 // The number has been edited since this caller was last given the call.
 pub spec fn is_renumbered(db: State, notice_id: Text, caller_id: Text, person_id: Text) -> Bool {
   db.asked.row((notice_id, caller_id, person_id)) is some(asking)

@@ -3,7 +3,6 @@ import test_tabs { css }
 import server/scenarios
 import ./account { signed_in }
 import ./board { list_on }
-import ./corrections
 import ./main { play }
 import ./people
 import ./phoning
