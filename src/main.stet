@@ -25,6 +25,9 @@ claim never uses private_rows.read_as except [
   state.State.replies_are_signed,
 ]
 
+// An index could give a row's contents away too. This one only has who wrote each reply.
+claim never uses private_rows.Private.read_for_index except [state.ReplyIndexes.add_keys]
+
 fn main() {
   system.private_file_modes()  // so that this machine's other users can't read what it saves
   host = settings.host("HOST") else "127.0.0.1"

@@ -135,7 +135,7 @@ pub fn forget_misses(edit db: State, person_id: Str) {
 }
 
 // A call that was recorded by mistake made `forget_misses` run for nothing. This brings back the
-// misses since the person really did hear some news, or their number changed.
+// misses since the person last really heard some news, and since their number last changed.
 pub fn recall_misses(edit db: State, person_id: Str, now: Moment) {
   claim only_misses_are_recalled(old db, db, person_id)
 
