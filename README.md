@@ -78,7 +78,8 @@ if they have fewer than three calls, and haven't just tried that person.
   they're allowed, and save what they say, with any reply. No limit stops you from acknowledging,
   offering or recording "reached" without a reply. A voicemail leaves the person unreached.
   "Wrong number" is saved as "No answer" exactly when the number has changed since that caller was
-  last given the call. A pause or an undo that's accepted takes effect, and a new number never lifts a pause.
+  last given the call.
+- A pause or an undo that's accepted takes effect, and a new number never lifts a pause.
 - Acknowledging, recording a call, pausing and undoing each change one person's part in one notice,
   so none of them counts anyone as having heard anything else.
 - A closing never leaves anyone unreached but those whom the leader's request names.
@@ -90,25 +91,26 @@ if they have fewer than three calls, and haven't just tried that person.
 A saved number or reply can only be shown through two functions. They show a number only to its
 owner, their current caller and the leaders, and a reply only to its owner and the leaders. A reply
 that a caller took is only shown to its owner if the record says that they had heard by then. One
-rule and one index also look inside a reply, to see who took it. That an undo hides the call's reply, and that
-each screen asks as the right person and gives nothing away by a count or a refusal, are only tested.
+rule and one index also look inside a reply, to see who took it. That an undo hides the call's
+reply, and that each screen asks as the right person and gives nothing away by a count or a refusal,
+are only tested.
 
 ## What's only tested
 - That the 15-minute and 20-minute timers run when they're due. That neither runs early is checked
   each time.
 - That each start of the server is saved as one, before anyone can go quiet. A machine that was
   frozen, or whose clock jumped ahead, hasn't started again, so its callers get no fresh 20 minutes.
+- Whose 10 a reply counts toward. The limit, its rule and its claims all ask the same index.
 - The order in which people are phoned, and ties between equally busy callers.
 - That missed calls are forgotten when they should be, and that an undo brings back the right ones.
 - Who a notice or an update goes to, and that a valid post, closing, pause, undo or change to the
   roll is accepted.
-- Whose 10 a reply counts toward. The limit, its rule and its claims all ask the same index.
 - That the past notices leave none out, and that only an admin's choice changes a role.
 - Who may see an email address, and that the leaders' screens refuse a member.
 - The mail, and everything on the page, including its counts, lists and tree.
 - People acting at once, lost replies, outages, and a club of 500 on the built server.
 
-src/busy_evening.tests tries the first five on random evenings. After every step and every timer, it
+src/busy_evening.tests tries the first six on random evenings. After every step and every timer, it
 compares the boards and the leader's list with src/paper_tree.tests, a plain version of the rules.
 
 ## Finding your way
@@ -129,6 +131,6 @@ Stet's pages are experimental, and `stet doc KNOWN.pages` lists their known bugs
 For a hosting service, run `stet release --verify --target x86_64-linux-gnu` and then `stet deploy docker`, which adds a Dockerfile and out/backup. Ship everything in out/, and give it these settings. `stet doc DEPLOY BACKUPS` has the rest.
 - HOST=0.0.0.0 serves other machines, and PORT is 8080 by default. HOSTS lists the names that people call it by, separated by commas, such as notes.example.com or a router's nas.lan or nas.fritz.box. The server refuses any other, apart from an address or a local name such as localhost.
 - STET_BEHIND_PROXY=https says that a proxy in front of it handles TLS. With no proxy, as on a local network, set it to `none`. Passwords and cookies then travel unencrypted.
-- DATA is the folder that it saves in, which has to be on a disk that lasts. After the first start, set DATA_THERE=1, so that it won't start empty if that disk is missing. Back it up with `out/backup --from FOLDER --to NEW_FOLDER`, and never with cp.
+- DATA is the folder that it saves in, which has to be on a disk that lasts. After the first start, set DATA_THERE=1, so that it won't start empty if that disk is missing. Back it up with `out/backup --from FOLDER --to NEW_FOLDER`, and never with cp. Do that before each upgrade, since an earlier release may refuse what a later one has saved.
 - ADMIN_EMAIL and ADMIN_PASSWORD add an admin. Use an address that's yours, since its mail can reset the password. If no admin can sign in, a new address adds another.
 - SMTP is the mail relay's HOST:PORT, and SMTP_LOGIN is user:password@HOST if it needs a login. MAIL_FROM is the sender's address, and SITE_URL is where a mail's links lead.
