@@ -404,6 +404,11 @@ test "the lists follow the rules all evening" with scenarios {
   play_evening(each(1..=12))
 }
 
+test "they do on an evening when nine rests end during one outage" with scenarios {
+  set_time_limit(5m)
+  play_evening(139)
+}
+
 // `stet test --for 5m` tries new ones.
 test "they do on any other evening too" (seed: u32) with scenarios {
   set_time_limit(5m)

@@ -121,9 +121,11 @@ fn PaperTree.queue(self) -> List<(Int, Text)> {
   queue
 }
 
-// Every way that things could stand once the timers that are due have run, in whatever order.
+// Every way that things could stand once the timers that are due have run. The earliest go first,
+// and ties in whatever order.
 pub fn PaperTree.after_timers(self) -> List<PaperTree> {
-  due = @timers.keys().filter(timer => @timers.get(timer) == @now)
+  earliest = min(@timers.values().min() else @now, @now)
+  due = @timers.keys().filter(timer => @timers.get(timer) == earliest)
   if due.is_empty() { return [copy self] }
   due.flat_map(timer => {
     var next = copy self
@@ -138,14 +140,13 @@ pub fn PaperTree.after_timers(self) -> List<PaperTree> {
   })
 }
 
-// The server has been down, and whatever rests ended meanwhile are due at once.
+// The server has been down, and the rests have gone by the clock.
 pub fn PaperTree.start_after(edit self, outage: Duration) {
   @now += outage
   @started_at = @now
-  @timers = Map.of(@timers.keys(), timer => match timer {
-    :quiet(_) => (copy timer, @now + 20m)
-    :rest(_, _) => (copy timer, max(@now, @timers.get(timer) else @now))
-  })
+  for caller in members {
+    if @load(caller) > 0 { @timers[:quiet(caller)] = @now + 20m }
+  }
 }
 
 // ## What members and callers record
