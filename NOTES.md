@@ -87,9 +87,9 @@ None.
 - A member may write 10 replies for any one person on a notice, whether for themselves or taken by
   phone. Each writer has their own 10, and those from undone calls count. A request with an eleventh
   is refused whole, and the text stays in the form.
-- Once a member has recorded 10 missed calls to one person on a notice, another is accepted only when
-  15 minutes have passed since their last. That holds even if a new number has put the person back
-  on their list.
+- Once a member has recorded 10 missed calls to one person on a notice, another is accepted only
+  when 15 minutes have passed since their last. That holds even if a new number has put the person
+  back on their list.
 - Leaders have neither of those limits. Whatever was saved before a limit applied stays, and counts.
 - A notice's author counts as having heard. Another leader who acknowledges it is added to it.
 - "The whole club" is whoever is on the roll when the notice is posted. A leader can add more later.
