@@ -23,6 +23,8 @@ None.
 - Only someone who has acknowledged the news, and has offered to help, is given calls about it.
 - Nobody is on a list for news that they've heard, so acknowledging takes you off at once.
 - Nobody is on a list for a notice that's closed.
+- Nobody with an empty list is given a call unless they themselves checked in within the last 10
+  minutes. So a volunteer who is standing by isn't free.
 - A call goes to the free volunteer who has the fewest outstanding.
 - Someone who didn't pick up goes next to a different caller whenever one is free, even a busier one.
 - Nobody is left waiting while a volunteer is free to phone them.
@@ -42,11 +44,14 @@ None.
   Neither is ever changed or removed.
 - At any limit, a member can still acknowledge, and still record reaching someone, without a reply.
 - Only a leader adds someone to a notice. A closed one is never reopened, and its record is fixed.
+- A leader who was told that everyone has heard is told again if that stops being true while the
+  notice is open.
 
 ### Privacy
 - Your number is seen only by you, the leaders, and the caller who has you on their list right now.
 - Your replies are seen only by you and the leaders.
 - Your email address is seen only by the leaders.
+- The mails that ask for a caller or tell a leader how things stand never give a number or a reply.
 
 ## Other rules that a user would notice
 - A volunteer is whoever offers to make calls about a notice, on the page. Someone who was phoned
@@ -108,3 +113,39 @@ None.
   A member who tries to take a name is told if it's on the roll.
 - A new invitation ends the earlier link, and keeps any role that the person was given.
 - Times are shown in the reader's own time zone.
+
+### Standing by
+- You *check in* by offering to help, even as you post, by recording a call as reached or missed, or
+  by pressing "I'm ready". One check-in covers all your notices. A request that's refused isn't one.
+- A volunteer with nobody to call on any notice is *standing by* once their last check-in is 10
+  minutes old. They keep their offers, and their board says so and has the button. That starts as
+  soon as their last call is taken off their list, so they aren't given another in its place.
+- "I'm ready" never renews an offer that has ended, or restarts a caller's 20 minutes.
+- Someone standing by is *wanted* whenever pressing it would give them a call. Their board then says
+  "Someone is waiting for a call.", and they're emailed "Can you make a call?", which names nobody.
+  They get one such mail at most between check-ins, even if that one was dropped.
+- An open notice's list of callers shows who is standing by, and who is wanted for any notice. Its
+  warning that nobody is making calls also shows if someone is waiting and all its volunteers are
+  standing by.
+
+### Telling the leader
+- These mails go to the notice's author, or to every leader and admin if the author has left or is
+  no longer one. That includes a leader who has only been invited. Each gives the headline, how many
+  have heard, up to ten names of the unreached, and a link to the leaders' screen. Those who are
+  paused or have left are named last.
+- "Calls have stopped" is sent once for each spell of 20 minutes or more in which some people are
+  unreached and none of them is on any caller's list, even for other news. That leaves out those who
+  are paused or have left, and counts a wrong or missing number.
+- "Overdue" is sent once, if anyone is unreached as the deadline passes. A later undo doesn't send it.
+- "Everyone has heard" is sent once for each spell in which that's true for 2 minutes.
+- "Not everyone has heard" is sent when someone is unreached after that mail was sent, or may have
+  been. It also goes to any other leader who was told. If it's dropped, or they aren't a leader just
+  then, they're sent it when someone is next unreached while they're a leader.
+
+### All of that mail
+- It's sent within a minute of being due, if mail is working, and never counts as hearing.
+- Its 2, 10 and 20 minutes go by the clock, even through an outage. A restart neither loses a mail
+  nor makes it due again.
+- A mail that's held up is dropped if it's no longer true, or its reader may no longer see it. It
+  isn't passed on to anyone else. One that's still sent has the latest count and names.
+- Nothing is sent about a closed or replaced notice, or to someone who has left.
