@@ -9,6 +9,9 @@ pub const redial_wait = 15m
 // How long a caller who has calls may record nothing, before those are handed on.
 pub const quiet_limit = 20m
 
+// How long after checking in a volunteer who has nobody to call may still be given someone.
+pub const ready_time = 10m
+
 // How many replies a member may write for one person on a notice.
 pub const max_replies = 10
 

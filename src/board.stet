@@ -5,6 +5,7 @@ import ./access { Viewer }
 import ./mending_spec { is_open }
 import ./news { News, Try }
 import ./phoning
+import ./readiness
 import ./recording_spec { adds_reply, changes_one_part, id_of, may_read, may_reply, number_of }
 import ./replies { ShownReply }
 import ./roll
@@ -160,6 +161,7 @@ export mutation acknowledge(
     help: if can_call { :offered } else { own.help },
   })
 
+  if can_call { readiness.check_in(edit db, viewer.id, tx.now) }
   phoning.forget_misses(edit db, viewer.id)
   if reply is some(text) { replies.add(edit db, edit tx, notice_id, viewer.id, text) }
 }

@@ -186,6 +186,7 @@ table Step    | weight: Int {
   stray_call  | 6
   flood       | 4
   undo        | 6
+  ready       | 8
   hand_back   | 2
   pause       | 5
   new_number  | 5
@@ -230,6 +231,10 @@ fn Evening.take_step(edit self) {
     :stray_call => @record_call(@favor(@paper.given.into_list(), [stray]))
     :flood => @flood(@favor(copy @paper.lists, [stray]))
     :undo => @undo(stray)
+    :ready => {
+      name = @favor(members.filter(it => @paper.is_standing_by(it)), members)
+      expect is_accepted(() => @trip.ready(name)) == @paper.press_ready(name)
+    }
     :hand_back => {
       client = @trip.client(stray.caller)
       expect is_accepted(() => client.send(Server.phoning.hand_back()))

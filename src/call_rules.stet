@@ -88,3 +88,20 @@ fn State.offers_end_together(self, before: State) -> Bool {
       or @open_notice_ids().all(id => @recipients.get((id, caller_id))?.help != :offered)
   })
 }
+
+// ## Who is there to take a call
+
+fn State.check_ins_are_right(self, before: State, tx: Tx) -> Bool {
+  @ready_until.all_changes(before.ready_until, (person_id, was, now) => {
+    until = now else return was is some(end) and end <= tx.now
+    until == tx.now + 10m and before.is_user(tx, person_id)
+  })
+}
+
+fn State.new_callers_are_there(self, before: State, now: Moment) -> Bool {
+  @calls.all_changes(before.calls, (_, _, given) => {
+    call = given else return true
+    (@ready_until.get(call.caller_id) is some(until) and now < until)
+      or not before.all_calls((_, earlier) => earlier.caller_id != call.caller_id)
+  })
+}

@@ -1,17 +1,18 @@
 // Which volunteer gets a call.
 import ../share/limits { max_calls }
 import ./mending_spec { is_fair_choice, is_free }
+import ./readiness
 import ./state { Call, State }
 
 // Whoever last missed this person is the last resort. Among the others it's the one with the fewest
 // outstanding, and a tie goes to whoever has been given the fewest calls about this notice.
-pub fn choose(db: State, notice_id: Text, person_id: Text) -> Text? {
+pub fn choose(db: State, notice_id: Text, person_id: Text, now: Moment) -> Text? {
   claim match result {
-    some(caller_id) => is_fair_choice(db, notice_id, caller_id, person_id)
-    none => every caller_id: Text { not is_free(db, notice_id, caller_id, person_id) }
+    some(caller_id) => is_fair_choice(db, notice_id, caller_id, person_id, now)
+    none => every caller_id: Text { not is_free(db, notice_id, caller_id, person_id, now) }
   }
 
-  free = free_callers(db, notice_id, person_id)
+  free = free_callers(db, notice_id, person_id, now)
   lists = db.calls.all().to_list()
   missed_by = who_missed(db, notice_id, person_id)
   free.min_by(
@@ -26,12 +27,12 @@ fn who_missed(db: State, notice_id: Text, person_id: Text) -> Text? {
   recipient.misses.last()?.caller_id
 }
 
-fn free_callers(db: State, notice_id: Text, person_id: Text) -> List<Text> {
-  claim every id: Text { result.has(id) == is_free(db, notice_id, id, person_id) }
+fn free_callers(db: State, notice_id: Text, person_id: Text, now: Moment) -> List<Text> {
+  claim every id: Text { result.has(id) == is_free(db, notice_id, id, person_id, now) }
 
   keys = db.recipients.all_with_key(it => it.volunteers, notice_id).keys()
   prove every id: Text {
-    if is_free(db, notice_id, id, person_id) { keys.has((notice_id, id)) }
+    if is_free(db, notice_id, id, person_id, now) { keys.has((notice_id, id)) }
   }
 
   volunteers = keys.map(key => key.1)
@@ -40,9 +41,12 @@ fn free_callers(db: State, notice_id: Text, person_id: Text) -> List<Text> {
   }
 
   lists = db.calls.all().to_list()
-  volunteers.filter(
-    id => outstanding(lists, id) < max_calls and may_call(db, notice_id, id, person_id)
-  )
+  volunteers.filter(id => {
+    held = outstanding(lists, id)
+    held < max_calls
+      and (held > 0 or readiness.has_checked_in(db, id, now))
+      and may_call(db, notice_id, id, person_id)
+  })
 }
 
 pub fn may_call(db: State, notice_id: Str, caller_id: Str, person_id: Str) -> Bool {

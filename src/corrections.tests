@@ -234,6 +234,7 @@ test "an undo doesn't bring back a miss on an old number, but does one on the ne
     trip.reach("Ann", "Pat")
     trip.undo("Ann", "Pat")
     wait(14m + 55s)
+    trip.ready("Ann")
     expect trip.status_of("Pat") == :waiting
     wait(10s)
     expect trip.list_of("Ann") == ["Pat"]

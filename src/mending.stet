@@ -13,9 +13,9 @@ import ./state { Asking, Call, State }
 pub fn mend(edit db: State, now: Moment) {
   claim all_calls_are_sound(db)
   claim nobody_is_overloaded(old db, db)
-  claim nobody_is_left_waiting(db)
+  claim nobody_is_left_waiting(db, now)
   claim only_calls_are_noted(old db, db)
-  claim new_calls_are_right(old db, db)
+  claim new_calls_are_right(old db, db, now)
   claim callers_are_timed(old db, db, now)
 
   // A call never moves while its caller may be dialling it.
@@ -48,9 +48,11 @@ fn take_back_calls(edit db: State) {
 
 fn give_out_calls(edit db: State, now: Moment) {
   proved require all_calls_are_sound(db)
-  claim all_calls_are_sound(db) and nobody_is_overloaded(old db, db) and nobody_is_left_waiting(db)
-  claim only_calls_are_noted(old db, db) and new_calls_are_right(old db, db)
-  claim new_calls_went_to_the_least_busy(old db, db)
+  claim all_calls_are_sound(db)
+    and nobody_is_overloaded(old db, db)
+    and nobody_is_left_waiting(db, now)
+  claim only_calls_are_noted(old db, db) and new_calls_are_right(old db, db, now)
+  claim new_calls_went_to_the_least_busy(old db, db, now)
   claim every person_id: Text {
     if (old db).calls.row(person_id) is some(call) { db.calls.row(person_id) == call }
   }
@@ -58,13 +60,13 @@ fn give_out_calls(edit db: State, now: Moment) {
   waiting = call_queue.in_order(db)
   for done, (notice_id, person_id) in waiting {
     invariant all_calls_are_sound(db) and nobody_is_overloaded(old db, db)
-    invariant only_calls_are_noted(old db, db) and new_calls_are_right(old db, db)
-    invariant new_calls_went_to_the_least_busy(old db, db)
+    invariant only_calls_are_noted(old db, db) and new_calls_are_right(old db, db, now)
+    invariant new_calls_went_to_the_least_busy(old db, db, now)
     invariant every id: Text { calls_held(old db, id) <= calls_held(db, id) }
-    invariant every i in 0..done { is_seen_to(db, waiting[i].0, waiting[i].1) }
+    invariant every i in 0..done { is_seen_to(db, waiting[i].0, waiting[i].1, now) }
 
     if db.calls.has(person_id) { continue }
-    caller_id = callers.choose(db, notice_id, person_id) else continue
+    caller_id = callers.choose(db, notice_id, person_id, now) else continue
     give(edit db, person_id, Call { notice_id, caller_id }, now)
   }
 }
@@ -72,7 +74,7 @@ fn give_out_calls(edit db: State, now: Moment) {
 // Every call is given out here, so these two requirements are proved of them all.
 fn give(edit db: State, person_id: Text, call: Call, now: Moment) {
   proved require db.calls.row(person_id) is none
-  proved require is_fair_choice(db, call.notice_id, call.caller_id, person_id)
+  proved require is_fair_choice(db, call.notice_id, call.caller_id, person_id, now)
   claim db.calls.row(person_id) == call and db.calls.differs_only_at((old db).calls, person_id)
   claim db.asked.row((call.notice_id, call.caller_id, person_id))
       == Asking { at: now, number_version: db.number_version(person_id) }

@@ -1,5 +1,6 @@
 // These run `mend` on a State with no server. People's ids are their names.
 import server/private_rows { Private }
+import ./readiness
 import ./state { Help, Miss, Notice, Person, Recipient }
 
 const start = Moment.epoch()
@@ -26,6 +27,7 @@ fn acknowledge(edit db: State, names: [Text], help: Help, notices: [Text] = ["ne
   for notice in notices {
     for name in names {
       db.recipients.put((notice, name), Recipient { acknowledged_at: start, help })
+      if help is :offered { readiness.check_in(edit db, name, start) }
     }
   }
 
@@ -107,4 +109,28 @@ test "everyone gets one try before anyone gets a second" {
   db.recipients.put(("news", "p"), Recipient { misses: [miss] })
   acknowledge(edit db, ["A"], :offered)
   expect list_of(db, "A") == "qrs"
+}
+
+test "a volunteer with an empty list is only given a call for 10 minutes after they check in" {
+  var db = club(["A", "p"])
+  db.phones.remove("p")
+  acknowledge(edit db, ["A"], :offered)
+  db.phones.insert("p", Private("p", "021 555 0123"))
+  later = each(10m - 1ms, 10m)
+  mend(edit db, start + later)
+  expect list_of(db, "A") == if later < 10m { "p" } else { "" }
+}
+
+test "a caller who hasn't checked in lately is given more only while someone is still on their list" {
+  var db = club(["A", "p", "q", "r", "s", "t"])
+  acknowledge(edit db, ["A"], :offered)
+  db.recipients.put(("news", "p"), Recipient { acknowledged_at: start })
+  mend(edit db, start + 15m)
+  expect list_of(db, "A") == "qrs"
+  for name in ["q", "r", "s"] {
+    db.recipients.put(("news", name), Recipient { hold: :paused })
+  }
+
+  mend(edit db, start + 15m)
+  expect list_of(db, "A") == ""
 }

@@ -36,8 +36,21 @@ pub spec fn is_willing(db: State, notice_id: Text, caller_id: Text, person_id: T
     and db.rests.row((person_id, caller_id)) is none
 }
 
-pub spec fn is_free(db: State, notice_id: Text, caller_id: Text, person_id: Text) -> Bool {
-  is_willing(db, notice_id, caller_id, person_id) and calls_held(db, caller_id) < 3
+// They have someone to call already, or else they checked in less than 10 minutes ago.
+pub spec fn is_there(db: State, caller_id: Text, now: Moment) -> Bool {
+  calls_held(db, caller_id) > 0 or (db.ready_until.row(caller_id) is some(until) and until > now)
+}
+
+pub spec fn is_free(
+  db: State,
+  notice_id: Text,
+  caller_id: Text,
+  person_id: Text,
+  now: Moment,
+) -> Bool {
+  is_willing(db, notice_id, caller_id, person_id)
+    and calls_held(db, caller_id) < 3
+    and is_there(db, caller_id, now)
 }
 
 // Being in touch wipes `last_missed`, but the calls that were missed about this notice stay on
@@ -50,10 +63,16 @@ pub spec fn last_to_miss(db: State, notice_id: Text, person_id: Text) -> Text? {
 
 // If any free caller isn't the one who last missed this person, then nor is the chosen one, and the
 // chosen one has no more calls than they do.
-pub spec fn is_fair_choice(db: State, notice_id: Text, chosen_id: Text, person_id: Text) -> Bool {
+pub spec fn is_fair_choice(
+  db: State,
+  notice_id: Text,
+  chosen_id: Text,
+  person_id: Text,
+  now: Moment,
+) -> Bool {
   missed_by = last_to_miss(db, notice_id, person_id)
-  is_free(db, notice_id, chosen_id, person_id) and every other_id: Text {
-    if is_free(db, notice_id, other_id, person_id) and missed_by != some(other_id) {
+  is_free(db, notice_id, chosen_id, person_id, now) and every other_id: Text {
+    if is_free(db, notice_id, other_id, person_id, now) and missed_by != some(other_id) {
       missed_by != some(chosen_id) and calls_held(db, chosen_id) <= calls_held(db, other_id)
     }
   }
@@ -71,15 +90,15 @@ pub spec fn all_calls_are_sound(db: State) -> Bool {
 }
 
 // They're on a list, or else no volunteer is free to take them.
-pub spec fn is_seen_to(db: State, notice_id: Text, person_id: Text) -> Bool {
+pub spec fn is_seen_to(db: State, notice_id: Text, person_id: Text, now: Moment) -> Bool {
   db.calls.row(person_id) is not none
-    or every caller_id: Text { not is_free(db, notice_id, caller_id, person_id) }
+    or every caller_id: Text { not is_free(db, notice_id, caller_id, person_id, now) }
 }
 
-pub spec fn nobody_is_left_waiting(db: State) -> Bool {
+pub spec fn nobody_is_left_waiting(db: State, now: Moment) -> Bool {
   every notice_id: Text {
     every person_id: Text {
-      if awaits_call(db, notice_id, person_id) { is_seen_to(db, notice_id, person_id) }
+      if awaits_call(db, notice_id, person_id) { is_seen_to(db, notice_id, person_id, now) }
     }
   }
 }
@@ -107,13 +126,13 @@ pub spec fn only_calls_are_noted(before: State, db: State) -> Bool {
 // Each new call can be recorded by its caller, and is about the person's present number. And
 // however several were shared out at once, nobody has gone back to the caller who missed them while
 // another is still free.
-pub spec fn new_calls_are_right(before: State, db: State) -> Bool {
+pub spec fn new_calls_are_right(before: State, db: State, now: Moment) -> Bool {
   every person_id: Text {
     if db.calls.row(person_id) is some(call) and before.calls.row(person_id) != some(call) {
       db.asked.row((call.notice_id, call.caller_id, person_id)) is some(asking)
         and db.people.row(person_id)?.number_version == asking.number_version
         and every other_id: Text {
-          if other_id != call.caller_id and is_free(db, call.notice_id, other_id, person_id) {
+          if other_id != call.caller_id and is_free(db, call.notice_id, other_id, person_id, now) {
             last_to_miss(db, call.notice_id, person_id) != some(call.caller_id)
           }
         }
@@ -122,11 +141,11 @@ pub spec fn new_calls_are_right(before: State, db: State) -> Bool {
 }
 
 // No new call has gone to someone who already had more than a caller who is still free for it.
-pub spec fn new_calls_went_to_the_least_busy(before: State, db: State) -> Bool {
+pub spec fn new_calls_went_to_the_least_busy(before: State, db: State, now: Moment) -> Bool {
   every person_id: Text {
     if db.calls.row(person_id) is some(call) and before.calls.row(person_id) != some(call) {
       every other_id: Text {
-        if is_free(db, call.notice_id, other_id, person_id)
+        if is_free(db, call.notice_id, other_id, person_id, now)
             and last_to_miss(db, call.notice_id, person_id) != some(other_id) {
           calls_held(before, call.caller_id) <= calls_held(db, other_id)
         }

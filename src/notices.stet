@@ -4,6 +4,7 @@ import server/backend { Staff, Tx }
 import ./access
 import ./mending_spec { is_open }
 import ./news_mail
+import ./readiness
 import ./recording_spec { is_unreached }
 import ./roll
 import ./state { Headline, Message, Notice, Recipient, State }
@@ -119,6 +120,7 @@ fn publish(
     help: if can_call { :offered } else { :not_offered },
   })
 
+  if can_call { readiness.check_in(edit db, author.id, tx.now) }
   add_recipients(edit db, edit tx, id, others)
   id
 }

@@ -21,7 +21,7 @@ pub data Part {
 
 pub data Sheet { parts: Map<Text, Part>, needed_by: Moment?, is_open: Bool = true }
 pub data Listing { notice: Int, caller: Text, person: Text }
-pub type Timer = rest(person: Text, caller: Text) | quiet(caller: Text)
+pub type Timer = rest(person: Text, caller: Text) | quiet(caller: Text) | checked_in(caller: Text)
 
 pub data PaperTree {
   now: Moment,
@@ -68,7 +68,16 @@ pub fn PaperTree.is_willing(self, notice: Int, caller: Text, person: Text) -> Bo
 }
 
 pub fn PaperTree.free_callers(self, notice: Int, person: Text) -> List<Text> {
-  members.filter(caller => @is_willing(notice, caller, person) and @load(caller) < 3)
+  members.filter(caller => {
+    @is_willing(notice, caller, person) and @load(caller) < 3 and not @is_standing_by(caller)
+  })
+}
+
+pub fn PaperTree.is_standing_by(self, caller: Text) -> Bool {
+  @open_notices().any(notice => @part(notice, caller)?.help == :offered)
+    and not @left.has(caller)
+    and @load(caller) == 0
+    and not @timers.has(:checked_in(caller))
 }
 
 pub fn PaperTree.share_out(edit self) {
@@ -122,10 +131,13 @@ fn PaperTree.queue(self) -> List<(Int, Text)> {
 }
 
 // Every way that things could stand once the timers that are due have run. The earliest go first,
-// and ties in whatever order.
+// and ties in whatever order. A check-in that ends on this very beat may do so before any of them.
 pub fn PaperTree.after_timers(self) -> List<PaperTree> {
   earliest = min(@timers.values().min() else @now, @now)
-  due = @timers.keys().filter(timer => @timers.get(timer) == earliest)
+  due = @timers.keys().filter(timer => {
+    @timers.get(timer) == earliest or (timer is :checked_in(_) and @timers.get(timer) == @now)
+  })
+
   if due.is_empty() { return [copy self] }
   due.flat_map(timer => {
     var next = copy self
@@ -140,12 +152,15 @@ pub fn PaperTree.after_timers(self) -> List<PaperTree> {
   })
 }
 
-// The server has been down, and the rests have gone by the clock.
+// The server has been down, and the rests and the check-ins have gone by the clock.
 pub fn PaperTree.start_after(edit self, outage: Duration) {
   @now += outage
   @started_at = @now
   for caller in members {
     if @load(caller) > 0 { @timers[:quiet(caller)] = @now + 20m }
+    if @timers.get(:checked_in(caller)) is some(end) and end < @now {
+      @timers.swap_remove(:checked_in(caller))
+    }
   }
 }
 
@@ -162,7 +177,11 @@ pub fn PaperTree.acknowledge(
   if @left.has(name) or not @sheets[notice].is_open { return false }
   if has_reply and not @add_reply(Listing { notice, caller: name, person: name }) { return false }
   if part.acknowledged_at is none { part.acknowledged_at = @now }
-  if can_call { part.help = :offered }
+  if can_call {
+    part.help = :offered
+    @check_in(name)
+  }
+
   @sheets[notice].parts[name] = part
   @forget_misses(name)
   true
@@ -171,6 +190,14 @@ pub fn PaperTree.acknowledge(
 fn PaperTree.add_reply(edit self, reply: Listing) -> Bool {
   if reply.caller != leader and @replies.count(it => it == reply) >= 10 { return false }
   @replies.push(reply)
+  true
+}
+
+fn PaperTree.check_in(edit self, caller: Text) { @timers[:checked_in(caller)] = @now + 10m }
+
+pub fn PaperTree.press_ready(edit self, caller: Text) -> Bool {
+  if @left.has(caller) { return false }
+  @check_in(caller)
   true
 }
 
@@ -202,6 +229,7 @@ pub fn PaperTree.reach(edit self, call: Listing, has_reply: Bool) -> Bool {
   @sheets[call.notice].parts[call.person] = part
   @forget_misses(call.person)
   @timers.swap_remove(:quiet(call.caller))
+  @check_in(call.caller)
   true
 }
 
@@ -218,6 +246,7 @@ pub fn PaperTree.miss(edit self, call: Listing, kind: MissKind) -> MissKind? {
   @sheets[call.notice].parts[call.person] = part
   @count_miss(call.person, miss)
   @timers.swap_remove(:quiet(call.caller))
+  @check_in(call.caller)
   miss.kind
 }
 
@@ -287,6 +316,7 @@ pub fn PaperTree.post(edit self, names: [Text], needed_by: Moment?, can_call: Bo
     help: if can_call { :offered } else { :not_offered },
   }
 
+  if can_call { @check_in(leader) }
   @sheets.push(Sheet { parts, needed_by })
   true
 }

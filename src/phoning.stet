@@ -4,6 +4,7 @@ import server/backend { Tx, User }
 import ../share/limits { redial_wait }
 import ./access
 import ./mending_spec { is_open }
+import ./readiness
 import ./recording_spec {
   adds_reply, changes_one_part, has_heard, id_of, is_renumbered, is_unreached, may_record_call,
   may_reply, must_wait,
@@ -51,6 +52,7 @@ export mutation reached(
 
   forget_misses(edit db, person_id)
   restart_time(edit db, caller.id)
+  readiness.check_in(edit db, caller.id, tx.now)
   if reply is some(text) {
     replies.add(edit db, edit tx, notice_id, person_id, text, taken_by: caller.id)
   }
@@ -122,6 +124,7 @@ export mutation missed(
   db.last_missed.put(person_id, caller.id)
   db.rests.put((person_id, caller.id), tx.now + redial_wait)
   restart_time(edit db, caller.id)
+  readiness.check_in(edit db, caller.id, tx.now)
   recorded
 }
 
@@ -171,6 +174,11 @@ pub spec fn only_misses_are_recalled(before: State, db: State, person_id: Text) 
         or (key.0 == person_id
           and db.has_miss(key.0, miss => miss.caller_id == key.1 and row == miss.at + 15m))
     })
+}
+
+// "I'm ready". It may arrive from an old screen, so it leaves their offers and their time alone.
+export mutation ready(user: User, edit db: State, edit tx: Tx) {
+  readiness.check_in(edit db, access.viewer(db, user).id, tx.now)
 }
 
 export mutation hand_back(user: User, edit db: State) {

@@ -98,6 +98,7 @@ test "with no other caller, the same one tries again after 15 minutes, even acro
     wait(14m)
     kill()
     start([])
+    trip.ready("Ann")
     expect trip.list_of("Ann").is_empty()
     wait(61s)
     expect trip.list_of("Ann") == ["Pat"]
@@ -112,7 +113,9 @@ test "two callers don't pass a dead phone straight back and forth" {
     wait(5m)
     trip.miss("Bo", "Pat")
     expect trip.list_of("Ann").is_empty() and trip.list_of("Bo").is_empty()
-    wait(11m)
+    wait(9m)
+    for name in ["Ann", "Bo"] { trip.ready(name) }
+    wait(2m)
     expect trip.list_of("Ann") == ["Pat"]
   })
 }
@@ -134,6 +137,7 @@ test "after the 15 minutes, a different caller is still preferred to the one who
     trip.set_paused("Sam", true)
     trip.miss("Bo", "Sam", kind: each(:no_answer, :left_message, :wrong_number))
     wait(16m)
+    trip.ready("Bo")
     trip.reach("Ann", "Pat")
     trip.set_paused("Sam", false)
     expect trip.list_of("Ann") == ["Quin", "Rua", "Sam"] and trip.list_of("Bo").is_empty()
@@ -177,6 +181,7 @@ test "after 10 missed calls to one person, a member can record one every 15 minu
     trip = tried_trip()
     expect trip.miss("Ann", "Pat", kind: each(MissKind.all)) fails e and e.message == too_many
     wait(14m + 55s)
+    trip.ready("Ann")
     expect trip.miss("Ann", "Pat") fails e and e.message == too_many
     wait(10s)
     expect trip.list_of("Ann") == ["Pat"]

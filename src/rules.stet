@@ -33,6 +33,7 @@ pub State is saved_state.Stored {
       recipients,
       calls: _,
       record_by: _,
+      ready_until: _,
       starts,
       asked: _,
       last_missed: _,
@@ -134,6 +135,18 @@ pub State is saved_state.Stored {
       after.offers_are_rightly_ended(before, tx),
     )
     proved require kept_offers
+
+    kept_check_ins = tx.keeps_rule(
+      "only you can check in, and that lasts 10 minutes",
+      after.check_ins_are_right(before, tx),
+    )
+    proved require kept_check_ins
+
+    kept_presence = tx.keeps_rule(
+      "nobody with an empty list is given a call unless they've just checked in",
+      after.new_callers_are_there(before, tx.now),
+    )
+    proved require kept_presence
 
     kept_start = tx.keeps_rule(
       "a start keeps every offer, and gives every caller a fresh 20 minutes",

@@ -58,6 +58,8 @@ pub fn Trip.volunteer(self, name: Str) {
   @client(name).send(Server.board.acknowledge(@notice_id, true))
 }
 
+pub fn Trip.ready(self, name: Str) { @client(name).send(Server.phoning.ready()) }
+
 pub fn Trip.reach(self, caller: Str, name: Str) {
   _ = @client(caller).send(Server.phoning.reached(@notice_id, @id(name), none))
 }

@@ -126,6 +126,12 @@ pub RecordByIndexes is store.Indexes<Text, Moment> {
   fn add_keys(edit self, _caller_id: Text, time: Moment) { @due.add(time) }
 }
 
+pub data ReadyIndexes { ends: store.Due }
+
+pub ReadyIndexes is store.Indexes<Text, Moment> {
+  fn add_keys(edit self, _caller_id: Text, until: Moment) { @ends.add(until) }
+}
+
 // `taken_by` is the caller who wrote it down, unless it was made on the page.
 pub data Reply { text: ReplyText, at: Moment, taken_by: Text? }
 
@@ -153,6 +159,9 @@ pub type State {
 
   // When each caller who has calls will be taken to have gone quiet.
   pub record_by: store.Table<Text, Moment, store.InMemory, RecordByIndexes> = store.Table(),
+
+  // When each person's latest check-in runs out. A timer removes it then, and may be late.
+  pub ready_until: store.Table<Text, Moment, store.InMemory, ReadyIndexes> = store.Table(),
 
   // How many times the server has started, by which the rules tell a start from any other change.
   pub starts: Int = 0,

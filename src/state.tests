@@ -319,3 +319,26 @@ test "a member writes at most 10 replies for one person on a notice" {
 fn write_for_bo(edit db: State, writer: Str, id: Str) {
   add_reply(edit db, "bo", taken_by: if writer == "bo" { none } else { some(Text(writer)) }, id: id)
 }
+
+test "only you can check in, and that lasts 10 minutes" {
+  (rule, end) = ("only you can check in, and that lasts 10 minutes", Moment.epoch() + 10m)
+  expect broken_by("ann", db => db.ready_until.put("ann", end)) == ""
+  expect broken_by(each("bo", "lee", ""), db => db.ready_until.put("ann", end)) == rule
+  expect broken_by("ann", db => db.ready_until.put("ann", end + 1ms)) == rule
+
+  var before = example()
+  before.ready_until.put("ann", Moment.epoch())
+  before.ready_until.put("di", Moment.epoch() + 1ms)
+  expect broken_by("", db => db.ready_until.remove("ann"), before: before) == ""
+  expect broken_by("", db => db.ready_until.remove("di"), before: before) == rule
+}
+
+test "nobody with an empty list is given a call unless they've just checked in" {
+  var db = with_calls("ann", ["bo", "cy"])
+  now = Moment.epoch()
+  expect db.new_callers_are_there(with_calls("ann", ["bo"]), now)
+  expect not db.new_callers_are_there(with_calls("di", ["bo"]), now)
+  db.ready_until.put("ann", now + 1ms)
+  expect db.new_callers_are_there(example(), now)
+  expect not db.new_callers_are_there(example(), now + 1ms)
+}

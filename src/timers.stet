@@ -27,6 +27,9 @@ fn save_start() {
 
 pub fn add_to(edit router: backend.Router, is_start_saved: Bool) {
   router.background(() => jobs.when_due(database, db => db.rests.times(it => it.ends), end_rest))
+  router.background(
+    () => jobs.when_due(database, db => db.ready_until.times(it => it.ends), end_check_in)
+  )
   router.background(() => watch_callers(is_start_saved))
 }
 
@@ -42,6 +45,12 @@ fn watch_callers(is_start_saved: Bool) {
 fn end_rest(edit db: State, edit tx: Tx, key: (Text, Text)) {
   check_is_due(db.rests.get(key), tx.now)
   db.rests.remove(key)
+}
+
+// Who is standing by goes by the clock. This change is what makes the open pages look again.
+fn end_check_in(edit db: State, edit tx: Tx, person_id: Str) {
+  check_is_due(db.ready_until.get(person_id), tx.now)
+  db.ready_until.remove(person_id)
 }
 
 fn hand_on(edit db: State, edit tx: Tx, caller_id: Str) {

@@ -13,6 +13,7 @@ test "a caller who records nothing for 20 minutes has their calls handed on" wit
     expect trip.open_board("Ann").has_text(css(".record-by"), "9:20")
     wait(19m)
     expect trip.list_of("Ann") == ["Pat", "Quin"]
+    trip.ready("Bo")
     wait(61s)
     expect trip.list_of("Bo") == ["Pat", "Quin"]
 
@@ -34,7 +35,9 @@ test "a quiet caller loses their calls about every open notice" {
     for news in [trip, hut] { news.volunteer("Ann") }
     expect trip.list_of("Ann") == ["Pat"] and hut.list_of("Ann") == ["Quin"]
     hut.volunteer("Bo")
-    wait(20m + 1s)
+    wait(19m)
+    trip.ready("Bo")
+    wait(61s)
     for news in [trip, hut] {
       expect news.card("Ann").help is :went_quiet and news.list_of("Ann").is_empty()
     }
@@ -108,6 +111,7 @@ test "the 15 minutes go by the clock, even while the server is down" {
     trip.volunteer("Ann")
     trip.miss("Ann", "Pat")
     outage(16m)
+    trip.ready("Ann")
     expect becomes_true(1s, () => trip.list_of("Ann") == ["Pat"])
   })
 }
