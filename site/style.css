@@ -58,6 +58,11 @@ main > .alert { max-width: none }
 .calls .row { flex-wrap: nowrap; margin-top: auto }
 .calls .row > button:not(.icon) { flex: 1 }
 @media (max-width: 40rem) { .answers button { flex: 1 1 100% } }
+.standing-by { max-width: none; padding: 1.1rem var(--inset); border: 1px solid var(--border); border-radius: 1rem; background: var(--card) }
+.standing-by.wanted { border: 2px solid var(--marker); background: color-mix(in srgb, var(--marker) 14%, var(--card)) }
+.standing-by > div { flex: 999 1 18rem }
+.standing-by h2 { margin-block: 0 .25rem; font: 700 1.6rem/1.2 var(--font-heading) }
+.standing-by button { flex: 1 1 9rem; min-height: 2.75rem }
 .quiet-board { padding-block: 3rem min(26%, 16rem); border-radius: 1rem; background: url(/ranges.svg) bottom / 100% auto no-repeat }
 .posting { width: 100%; max-width: 42rem; margin-inline: auto }
 .posting > h1, .posting > p { margin-block: 0 }

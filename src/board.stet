@@ -1,11 +1,11 @@
 // The notice board as one person sees it, and how they answer a notice.
-import server/backend { Tx, User }
+import server/backend { Now, Tx, User }
 import ../share/phone { Phone }
 import ./access { Viewer }
 import ./mending_spec { is_open }
 import ./news { News, Try }
 import ./phoning
-import ./readiness
+import ./readiness { Readiness }
 import ./recording_spec { adds_reply, changes_one_part, id_of, may_read, may_reply, number_of }
 import ./replies { ShownReply }
 import ./roll
@@ -28,12 +28,13 @@ pub data Card {
   help: Help,
   to_call: List<Callee>,
   record_by: Moment?,
+  readiness: Readiness,  // This and `record_by` are the same on all of their cards.
   earlier: List<Contact>,
   replies: List<ShownReply>,
 }
 
 // Gives what the viewer has yet to acknowledge first, and otherwise the newest first.
-export query cards(user: User, db: State) -> List<Card> {
+export query cards(user: User, db: State, now: Now) -> List<Card> {
   claim if succeeds {
     every id: Text {
       result.any(card => card.news.id == id) == (is_open(db, id) and may_read(db, user, id))
@@ -45,13 +46,14 @@ export query cards(user: User, db: State) -> List<Card> {
   }
 
   viewer = access.viewer(db, user)
+  own_readiness = readiness.of(db, viewer.id, now)
   found = db.open_notice_ids()
     .filter(id => access.may_read(db, viewer, id))
-    .map(id => card_for(db, viewer, id))
+    .map(id => card_for(db, viewer, id, own_readiness))
   found.reversed().sorted_by(card => card.has_acknowledged or not card.is_recipient)
 }
 
-fn card_for(db: State, viewer: Viewer, notice_id: Str) -> Card {
+fn card_for(db: State, viewer: Viewer, notice_id: Str, own_readiness: Readiness) -> Card {
   claim if succeeds {
     result.news.id == notice_id and is_list_of(db, viewer.id, notice_id, result.to_call)
   }
@@ -65,6 +67,7 @@ fn card_for(db: State, viewer: Viewer, notice_id: Str) -> Card {
     help: own.help,
     to_call: to_call(db, viewer, notice_id),
     record_by: db.record_by.get(viewer.id),
+    readiness: own_readiness,
     earlier: earlier(db, viewer, notice_id),
     replies: replies.given_by(db, viewer, notice_id, viewer.id),
   }

@@ -12,6 +12,7 @@ import ./notices { Posting, posting }
 import ./paper_tree { Listing, PaperTree, by_phone, everyone, leader, members }
 import ./people { named, phone_of }
 import ./progress { Status }
+import ./readiness { Readiness }
 import ./roll { Details }
 import ./scenes { Trip, call_off_trip }
 import ./state { Help, MissKind, ReplyText }
@@ -33,10 +34,12 @@ data Board {
   to_call: List<(Text, Text)>,  // a name and a number
   may_ring_back: List<Text>,
   beats_left: Int?,
+  readiness: Readiness,
 }
 
 data Unreached { notice_id: Text, name: Text, status: Status, tries: List<(Text, MissKind)> }
-data Shown { boards: List<Board> = [], unreached: List<Unreached> = [] }
+data Caller { notice_id: Text, name: Text, readiness: Readiness }
+data Shown { boards: List<Board> = [], unreached: List<Unreached> = [], callers: List<Caller> = [] }
 
 fn Evening.shown(self) -> Shown {
   var shown = Shown {}
@@ -49,13 +52,19 @@ fn Evening.shown(self) -> Shown {
         to_call: card.to_call.map(it => (copy it.name, Text(it.phone else ""))).sorted(),
         may_ring_back: card.earlier.map(it => it.name),
         beats_left: card.record_by.map(time => beats_until(@paper, time)),
+        readiness: card.readiness,
       })
     }
   }
 
   for notice in @paper.open_notices() {
     notice_id = @notice_ids[notice]
-    for it in @trip.lee.send(Server.progress.of_notice(notice_id)).unreached {
+    seen = @trip.lee.send(Server.progress.of_notice(notice_id))
+    for it in seen.callers.filter(it => it.help is :offered) {
+      shown.callers.push(Caller { notice_id, name: it.name, readiness: it.readiness })
+    }
+
+    for it in seen.unreached {
       shown.unreached.push(Unreached {
         notice_id,
         name: it.name,
@@ -88,11 +97,21 @@ fn expected(paper: PaperTree, notice_ids: [Text]) -> Shown {
           paper.given.has(call) and not list.has(call) and paper.is_unreached(notice, person)
         }),
         beats_left: paper.timers.get(:quiet(member)).map(time => beats_until(paper, time)),
+        readiness: readiness_of(paper, member),
       })
     }
   }
 
   for notice in paper.open_notices() {
+    for name in members {
+      if paper.left.has(name) or paper.part(notice, name)?.help != :offered { continue }
+      shown.callers.push(Caller {
+        notice_id: notice_ids[notice],
+        name,
+        readiness: readiness_of(paper, name),
+      })
+    }
+
     for name in everyone.filter(it => paper.is_unreached(notice, it)) {
       misses = paper.part(notice, name)?.misses else []
       shown.unreached.push(Unreached {
@@ -105,6 +124,11 @@ fn expected(paper: PaperTree, notice_ids: [Text]) -> Shown {
   }
 
   shown
+}
+
+fn readiness_of(paper: PaperTree, name: Text) -> Readiness {
+  if paper.is_wanted(name) { return :wanted }
+  if paper.is_standing_by(name) { :standing_by } else { :active }
 }
 
 fn status_of(paper: PaperTree, notice: Int, name: Text) -> Status {

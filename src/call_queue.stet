@@ -25,6 +25,13 @@ pub fn in_order(db: State) -> List<(Text, Text)> {
   unheard.sorted_by(((notice_id, person_id)) => place_in_queue(db, notice_id, person_id))
 }
 
+// Those who need a call and have no caller, as a notice and a person.
+pub fn on_no_list(db: State) -> List<(Text, Text)> {
+  open_recipients(db).filter(((notice_id, person_id)) => {
+    needs_call(db, notice_id, person_id) and not db.calls.has(person_id)
+  })
+}
+
 fn open_recipients(db: State) -> List<(Text, Text)> {
   claim every notice_id: Text {
     every person_id: Text {

@@ -107,6 +107,15 @@ pub fn PaperTree.share_out(edit self) {
   }
 }
 
+// This tries the button on a copy.
+pub fn PaperTree.is_wanted(self, caller: Text) -> Bool {
+  if not @is_standing_by(caller) { return false }
+  var trial = copy self
+  trial.check_in(caller)
+  trial.share_out()
+  trial.load(caller) > 0
+}
+
 // The harm, read from the record alone: the last call that they missed was this very one.
 fn PaperTree.is_straight_back(self, call: Listing) -> Bool {
   parts = @sheets.filter_map(sheet => copy sheet.parts.get(call.person))

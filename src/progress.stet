@@ -1,8 +1,9 @@
 // How far a notice has got, for the leaders.
-import server/backend { Staff }
+import server/backend { Now, Staff }
 import ../share/phone { Phone }
 import ./access { Viewer }
 import ./news { News, Try }
+import ./readiness { Readiness }
 import ./recording_spec { is_unreached }
 import ./replies { ShownReply }
 import ./roll
@@ -24,7 +25,14 @@ pub data Unreached { key id: Text, name: Text, phone: Phone?, status: Status, tr
 // `phoned_by` is an id, and is none for someone who first read it on the page.
 pub data Heard { key id: Text, name: Text, at: Moment, phoned_by: Text?, has_acknowledged: Bool }
 
-pub data Caller { key id: Text, name: Text, help: Help, to_call: List<Text>, reached_count: Int }
+pub data Caller {
+  key id: Text,
+  name: Text,
+  help: Help,
+  readiness: Readiness,
+  to_call: List<Text>,
+  reached_count: Int,
+}
 
 pub data Progress {
   news: News,
@@ -36,7 +44,7 @@ pub data Progress {
   replies: List<ShownReply> = [],  // newest first
 }
 
-export query of_notice(staff: Staff, db: State, id: Text) -> Progress {
+export query of_notice(staff: Staff, db: State, now: Now, id: Text) -> Progress {
   claim if succeeds {
     every person_id: Text {
       result.unreached.any(it => it.id == person_id) == is_unreached(db, id, person_id)
@@ -72,9 +80,17 @@ export query of_notice(staff: Staff, db: State, id: Text) -> Progress {
     progress.replies.append(replies.given_by(db, viewer, id, person_id))
   }
 
+  wanted_ids = readiness.wanted_ids(db, now)
   for ((_, person_id), recipient) in recipients {
     if recipient.help is :not_offered { continue }
-    progress.callers.push(caller(db, progress, person_id, recipient.help))
+    is_on_offer = recipient.help is :offered and notice.closed_at is none
+    shown: Readiness = if is_on_offer and readiness.is_standing_by(db, person_id, now) {
+      if wanted_ids.has(person_id) { :wanted } else { :standing_by }
+    } else {
+      :active
+    }
+
+    progress.callers.push(caller(db, progress, person_id, recipient.help, shown))
   }
 
   progress.heard.sort_by(person => person.at)
@@ -118,12 +134,13 @@ fn status(db: State, notice_id: Str, person_id: Str) -> Status {
   if call.notice_id == notice_id { :with_caller(name) } else { :with_other_notice(name) }
 }
 
-fn caller(db: State, progress: Progress, id: Str, help: Help) -> Caller {
+fn caller(db: State, progress: Progress, id: Str, help: Help, shown: Readiness) -> Caller {
   on_list = some(Call { notice_id: progress.news.id, caller_id: id })
   Caller {
     id,
     name: roll.name_of(db, id),
     help: if help is :offered and not db.is_in_club(id) { :handed_back } else { help },
+    readiness: shown,
     to_call: progress.unreached.filter(it => db.calls.get(it.id) == on_list).map(it => it.name),
     reached_count: progress.heard.count(person => person.phoned_by == id),
   }

@@ -1,7 +1,12 @@
 // Whether a volunteer is there to make a call. One who has nobody to call, and hasn't checked in
 // lately, is standing by, and isn't given anyone.
 import ../share/limits { ready_time }
+import ./call_queue
+import ./callers
 import ./state { State }
+
+// Someone who is `wanted` is standing by too. `active` is anyone else, volunteer or not.
+pub type Readiness = active | standing_by | wanted
 
 pub fn check_in(edit db: State, person_id: Str, now: Moment) {
   db.ready_until.put(person_id, now + ready_time)
@@ -9,4 +14,38 @@ pub fn check_in(edit db: State, person_id: Str, now: Moment) {
 
 pub fn has_checked_in(db: State, person_id: Str, now: Moment) -> Bool {
   db.ready_until.get(person_id) is some(until) and now < until
+}
+
+pub fn of(db: State, person_id: Text, now: Moment) -> Readiness {
+  if not is_standing_by(db, person_id, now) { return :active }
+  if could_take_one(db, person_id, call_queue.on_no_list(db)) { :wanted } else { :standing_by }
+}
+
+// This is quicker than asking `of` about each volunteer.
+pub fn wanted_ids(db: State, now: Moment) -> List<Text> {
+  waiting = call_queue.on_no_list(db)
+  if waiting.is_empty() { return [] }
+  db.people.all()
+    .keys()
+    .filter(id => is_standing_by(db, id, now) and could_take_one(db, id, waiting))
+}
+
+pub fn is_standing_by(db: State, person_id: Text, now: Moment) -> Bool {
+  not offers_of(db, person_id).is_empty()
+    and db.is_in_club(person_id)
+    and db.calls.count_by(it => it.caller, person_id) == 0
+    and not has_checked_in(db, person_id, now)
+}
+
+// Nobody else is free for those who are waiting, so a check-in would get them one of these.
+fn could_take_one(db: State, caller_id: Text, waiting: [(Text, Text)]) -> Bool {
+  offers = offers_of(db, caller_id)
+  waiting.any(((notice_id, person_id)) => {
+    offers.has(notice_id) and callers.may_call(db, notice_id, caller_id, person_id)
+  })
+}
+
+// The open notices that they've offered to make calls about.
+fn offers_of(db: State, person_id: Text) -> List<Text> {
+  db.open_notice_ids().filter(id => db.recipients.get((id, person_id))?.help == :offered)
 }

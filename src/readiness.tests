@@ -1,9 +1,12 @@
-import calls { Edit }
 import tasks
-import server/scenarios { kill, start, wait }
+import test_tabs { css }
+import server/scenarios { becomes_true, kill, start, wait }
+import ./board { list_on }
 import ./main { play }
 import ./notices { Posting, posting }
+import ./progress { open_progress }
 import ./scenes { Trip, call_off_trip }
+import ./phoning
 
 with scenarios
 
@@ -108,5 +111,66 @@ test "of two volunteers who press the button at once, one gets the call" {
     wait(16m)
     _ = tasks.map(["Ann", "Bo"], name => trip.ready(name))
     expect trip.list_of("Ann") + trip.list_of("Bo") == ["Pat"]
+  })
+}
+
+const waiting_call = "Someone is waiting for a call."
+
+test "an open board says when you're standing by and when you're wanted, and has the button"
+    with test_tabs {
+  play(() => {
+    trip = unanswered_trip()
+    (anns, bos) = (trip.open_board("Ann"), trip.open_board("Bo"))
+    wait(9m + 50s)
+    expect not anns.is_visible("I'm ready") and anns.has_text(css("article"), "Keep this page open")
+    wait(15s)
+    expect anns.has_text(css(".standing-by"), "You're standing by.")
+      and anns.is_visible("I'm ready")
+    expect not anns.is_visible(waiting_call) and not anns.screen().contains("Keep this page open")
+    wait(5m)
+    expect anns.is_visible(waiting_call) and bos.is_visible(waiting_call)
+    expect list_on(anns).is_empty()
+
+    wait(2m)
+    bos.click("I'm ready")
+    expect list_on(bos) == ["Pat"] and bos.has_text(css(".record-by"), "9:37")
+    expect bos.count(css(".standing-by")) == 0
+    expect becomes_true(5s, () => not anns.is_visible(waiting_call))
+    expect anns.is_visible("I'm ready")
+  })
+}
+
+test "the leader sees who is standing by or wanted, and is warned when that's everyone"
+    with test_tabs {
+  play(() => {
+    (trip, warning) = (unanswered_trip(), "Nobody is making calls.")
+    tab = open_progress(trip)
+    wait(2m)
+    trip.miss("Bo", "Pat")
+    wait(8m + 5s)
+    expect tab.texts(css(".callers small")) == ["Standing by", "Has no calls about this"]
+    expect not tab.screen().contains(warning)
+    wait(5m)
+    expect tab.texts(css(".callers small")) == ["Standing by, and wanted for a call", "Standing by"]
+    expect tab.screen().contains(warning)
+
+    trip.set_paused("Pat", true)
+    expect becomes_true(5s, () => not tab.screen().contains(warning))
+    expect tab.texts(css(".callers small")) == ["Standing by", "Standing by"]
+  })
+}
+
+test "nobody is standing by who has a call about other news, or whose offer has ended" {
+  play(() => {
+    trip = call_off_trip(["Ann", "Bo", "Cy"], ["Pat"])
+    hut = trip.with_more_news()
+    for name in ["Ann", "Bo", "Cy"] { trip.acknowledge(name) }
+    for name in ["Ann", "Bo", "Cy"] { trip.volunteer(name) }
+    trip.client("Cy").send(Server.phoning.hand_back())
+    wait(15m)
+    expect ["Ann", "Bo", "Cy", "Lee"].map(name => hut.readiness_of(name))
+      == [:active, :standing_by, :active, :active]
+    trip.lee.send(Server.notices.close(trip.notice_id, [trip.id("Pat")]))
+    expect hut.readiness_of(each("Ann", "Bo")) is :active
   })
 }

@@ -9,6 +9,7 @@ import ./notices { posting }
 import ./people { invited, phone_only }
 import ./phoning { MissKind }
 import ./progress { Status }
+import ./readiness { Readiness }
 import ./roll { Details }
 
 // Lee, a leader, has told some members and some phone-only people that the trip is off.
@@ -43,6 +44,8 @@ pub fn Trip.card(self, name: Str) -> Card {
 }
 
 pub fn Trip.list_of(self, name: Str) -> List<Text> { @card(name).to_call.map(it => it.name) }
+
+pub fn Trip.readiness_of(self, name: Str) -> Readiness { @card(name).readiness }
 
 // What the leaders are shown, or none if the person has heard.
 pub fn Trip.status_of(self, name: Str) -> Status? {

@@ -2,6 +2,7 @@
 import icons { Icon }
 import ../../src/account
 import ../../src/board
+import ../../src/phoning
 import ./layout { Shell }
 import ./notice_card { NoticeCard, is_unread }
 
@@ -21,6 +22,9 @@ view BoardScreen() at "/" in Shell {
       <a class="button" href="/notices/new"><Icon name={icons.megaphone}/>"Post news"</a>
     }
   </header>
+  if @cards.first() is some(card) and card.readiness is not :active {
+    <StandingBy is_wanted={card.readiness is :wanted}/>
+  }
   if @me.details.phone is none {
     <p class="alert warning">
       <span>
@@ -38,4 +42,19 @@ view BoardScreen() at "/" in Shell {
     </div>
   }
   for card in @cards key card.news.id { <NoticeCard card={card} is_leader={@is_leader}/> }
+}
+
+// One press covers all of their notices, so this goes above them.
+view StandingBy(is_wanted: Bool) {
+  <div class="row standing-by" class.wanted={is_wanted}>
+    <div role="status">
+      if is_wanted { <h2>"Someone is waiting for a call."</h2> }
+      <p>
+        "You're standing by. Your offer stands, but we won't give you a call until you're ready."
+      </p>
+    </div>
+    <button class.primary={is_wanted} on.click={await Server.phoning.ready()}>
+      <Icon name={icons.phone_outgoing}/>"I'm ready"
+    </button>
+  </div>
 }

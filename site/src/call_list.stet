@@ -26,7 +26,9 @@ pub view CallList(card: Card) {
           if card.to_call.is_empty() { "Stop helping" } else { "Hand my calls back" }
         </button>
       </div>
-      if card.to_call.is_empty() {
+      if card.readiness is not :active {
+        <p class="muted">"You'll only be given a call once you've pressed “I'm ready”, above."</p>
+      } else if card.to_call.is_empty() {
         <p class="muted">
           "There's nobody for you to ring right now. Keep this page open, and any new call will appear here."
         </p>

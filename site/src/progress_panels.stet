@@ -50,6 +50,8 @@ pub view Callers(callers: [Caller]) {
 
 fn doing(caller: Caller) -> Text {
   match caller.help {
+    :offered if caller.readiness is :wanted => "Standing by, and wanted for a call"
+    :offered if caller.readiness is :standing_by => "Standing by"
     :offered if caller.to_call.is_empty() => "Has no calls about this"
     :offered => "Ringing {locale.list(caller.to_call)}"
     :went_quiet => "Went quiet, so their calls were handed on"

@@ -57,7 +57,7 @@ view Advice(progress: Progress) {
     </p>
   }
   if progress.unreached.any(it => it.status is :waiting)
-      and not progress.callers.any(it => it.help is :offered) {
+      and not progress.callers.any(it => it.help is :offered and it.readiness is :active) {
     <p class="alert warning">
       <Icon name={icons.phone_off}/>
       "Nobody is making calls. Ring someone below, and ask them to sign in and help."
