@@ -105,3 +105,9 @@ fn State.new_callers_are_there(self, before: State, now: Moment) -> Bool {
       or not before.all_calls((_, earlier) => earlier.caller_id != call.caller_id)
   })
 }
+
+fn State.asking_waits_for_check_in(self, before: State, now: Moment) -> Bool {
+  @first_wanted.all_changes(before.first_wanted, (person_id, was, _) => {
+    was is none or @ready_until.get(person_id) == now + 10m
+  })
+}

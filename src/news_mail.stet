@@ -1,10 +1,9 @@
 // The email that tells members there's news on the board. Being sent it doesn't count as hearing.
-import error
 import json { Json }
-import smtp
 import server/backend { Tx }
 import server/jobs
 import server/mail
+import ./letters
 import ./mail_settings { Mailer }
 import ./roll
 import ./state { database, State }
@@ -39,23 +38,16 @@ fn send(mailer: Mailer, site_url: Href, job: jobs.Job<Letter>) {
   person = db.people.get(job.value.person_id) else panic("nobody is removed from the roll")
   if notice.closed_at is not none or person.has_left { return }
 
-  account = database.members().get(person.account_id else return) else return
-  address = smtp.Address.parse_international(account.name)
-    else fail jobs.give_up(error.other("bad address"))
-  letter = smtp.Mail {
-    sender: smtp.Mailbox { name: "Phone Tree", address: mailer.sender },
-    to: [smtp.Mailbox { name: "", address }],
-    subject: notice.headline.words().list().join(" "),
-    text: """
-      {notice.message}
+  text = """
+    {notice.message}
 
-      From {roll.name_of(db, notice.author_id)}
+    From {roll.name_of(db, notice.author_id)}
 
-      Please let us know that you've seen this, so that nobody has to phone you:
-      {site_url}
+    Please let us know that you've seen this, so that nobody has to phone you:
+    {site_url}
 
-      """,
-  }
+    """
 
+  letter = letters.to(person, mailer, notice.headline.words().list().join(" "), text) else return
   jobs.require_sent(mail.try_send_smtp(mailer.relay, job.idempotency_key, letter))
 }

@@ -10,6 +10,7 @@ pub type Readiness = active | standing_by | wanted
 
 pub fn check_in(edit db: State, person_id: Str, now: Moment) {
   db.ready_until.put(person_id, now + ready_time)
+  db.first_wanted.remove(person_id)
 }
 
 pub fn has_checked_in(db: State, person_id: Str, now: Moment) -> Bool {

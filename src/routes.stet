@@ -12,6 +12,7 @@ import ./phoning
 import ./progress
 import ./reset
 import ./state { database }
+import ./volunteer_mail
 
 // To keep one user from filling the server, add `calls_per_tenant` (`stet doc OVERLOAD`).
 pub fn config() -> http.Config {
@@ -33,6 +34,7 @@ pub fn add(edit router: backend.Router) {
   backend.add_sign_out(edit router, database)
   router.background(() => account_mail.send_links(database))
   router.background(() => news_mail.send_all())
+  router.background(() => volunteer_mail.send_all())
 }
 
 // Says who sent each request.

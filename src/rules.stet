@@ -22,6 +22,7 @@ pub State is saved_state.Stored {
     proved require kept_times
 
     mending.mend(edit after, tx.now)
+    volunteer_mail.ask_the_wanted(edit after, edit tx)
   }
 
   fn rules(before: State, after: State, edit tx: Tx) {
@@ -34,6 +35,7 @@ pub State is saved_state.Stored {
       calls: _,
       record_by: _,
       ready_until: _,
+      first_wanted: _,
       starts,
       asked: _,
       last_missed: _,
@@ -147,6 +149,12 @@ pub State is saved_state.Stored {
       after.new_callers_are_there(before, tx.now),
     )
     proved require kept_presence
+
+    kept_one_mail = tx.keeps_rule(
+      "a volunteer is only asked again once they've checked in",
+      after.asking_waits_for_check_in(before, tx.now),
+    )
+    proved require kept_one_mail
 
     kept_start = tx.keeps_rule(
       "a start keeps every offer, and gives every caller a fresh 20 minutes",

@@ -12,6 +12,7 @@ import ../share/phone { Phone }
 import ./mending
 import ./mending_spec { is_open }
 import ./roles { Role }
+import ./volunteer_mail
 
 // A form shows the message that follows each `where`.
 pub type Name = Text
@@ -162,6 +163,9 @@ pub type State {
 
   // When each person's latest check-in runs out. A timer removes it then, and may be late.
   pub ready_until: store.Table<Text, Moment, store.InMemory, ReadyIndexes> = store.Table(),
+
+  // When each volunteer was first wanted since their last check-in, and so had their one mail.
+  pub first_wanted: store.Table<Text, Moment> = store.Table(),
 
   // How many times the server has started, by which the rules tell a start from any other change.
   pub starts: Int = 0,

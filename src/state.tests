@@ -342,3 +342,16 @@ test "nobody with an empty list is given a call unless they've just checked in" 
   expect db.new_callers_are_there(example(), now)
   expect not db.new_callers_are_there(example(), now + 1ms)
 }
+
+test "a volunteer is only asked again once they've checked in" {
+  rule = "a volunteer is only asked again once they've checked in"
+  var before = example()
+  before.first_wanted.put("ann", Moment.epoch() - 1h)
+  user = each("ann", "lee", "")
+  expect broken_by(user, db => db.first_wanted.remove("ann"), before: before) == rule
+  expect broken_by(user, db => db.first_wanted.put("ann", Moment.epoch()), before: before) == rule
+  expect broken_by("ann", db => {
+    db.ready_until.put("ann", Moment.epoch() + 10m)
+    db.first_wanted.remove("ann")
+  }, before: before) == ""
+}

@@ -1,0 +1,67 @@
+// "Can you make a call?", the email to a volunteer who is standing by while someone waits.
+import json { Json }
+import server/backend { Tx }
+import server/jobs
+import server/mail
+import ./letters
+import ./mail_settings { Mailer }
+import ./readiness
+import ./state { database, State }
+
+data Request { caller_id: Text, wanted_at: Moment }
+
+Request is Json { is_saved = true }
+
+data Requests {}
+
+Requests is jobs.Queue {
+  name = "volunteers"
+  Value = Request
+}
+
+// This runs as part of every change, once the calls have been shared out.
+pub fn ask_the_wanted(edit db: State, edit tx: Tx) {
+  for caller_id in readiness.wanted_ids(db, tx.now) {
+    if db.first_wanted.has(caller_id) { continue }
+    db.first_wanted.put(caller_id, tx.now)
+    Requests {}.add(edit tx, caller_id, Request { caller_id, wanted_at: tx.now })
+  }
+}
+
+// Sends the requests until the server stops. account_mail.stet logs what's wrong with the settings.
+pub fn send_all() {
+  mailer = mail_settings.mailer() catch _ { return }
+  site_url = mail_settings.site_url() catch _ { return }
+  Requests {}.run_calls(
+    database,
+    :exact,
+    job => send(mailer, site_url, job),
+    options: letters.urgent,
+  )
+}
+
+// The text leaves out even the headline, which could name someone who is to be phoned.
+fn send(mailer: Mailer, site_url: Href, job: jobs.Job<Request>) {
+  if not is_current(job.value) { return }
+  caller =
+    database.state().people.get(job.value.caller_id) else panic("nobody is removed from the roll")
+  text = """
+    You offered to make calls, and someone is waiting for one.
+
+    If you can ring them now, open the board and press "I'm ready":
+    {site_url}
+
+    """
+
+  letter = letters.to(caller, mailer, "Can you make a call?", text) else return
+  jobs.require_sent(
+    mail.try_send_smtp_if(mailer.relay, job.idempotency_key, letter, () => is_current(job.value))
+  )
+}
+
+// If they've checked in since and are wanted again, that has a request of its own.
+fn is_current(request: Request) -> Bool {
+  db = database.state()
+  db.first_wanted.get(request.caller_id) == request.wanted_at
+    and readiness.of(db, request.caller_id, Clock.now()) is :wanted
+}
