@@ -12,6 +12,10 @@ pub const quiet_limit = 20m
 // How long after checking in a volunteer who has nobody to call may still be given someone.
 pub const ready_time = 10m
 
+// How long nobody may be phoning about a notice, before its leader is told that the calls have
+// stopped.
+pub const stopped_wait = 20m
+
 // How many replies a member may write for one person on a notice.
 pub const max_replies = 10
 

@@ -2,6 +2,7 @@
 // themselves.
 import calls
 import server/backend { Staff, Tx, User }
+import server/members { Members }
 import server/private_rows { Private }
 import ../share/limits { max_quick_misses, max_replies, redial_wait }
 import ../share/phone { Phone }
@@ -30,6 +31,14 @@ fn on_roll(db: State, account_id: Str, rank: Int) -> Viewer {
     else fail calls.forbidden("You aren't on the club's roll.")
 
   Viewer { id, is_leader: rank >= Role.leader.rank() }
+}
+
+// For mail, whose reader isn't signed in.
+pub fn is_leader(db: State, accounts: Members, person_id: Str) -> Bool {
+  account_id = db.people.get(person_id)?.account_id else return false
+  db.is_in_club(person_id)
+    and accounts.get(account_id) is some(account)
+    and account.role >= Role.leader.rank()
 }
 
 // ## People

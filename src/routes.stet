@@ -5,6 +5,7 @@ import ./account
 import ./account_mail
 import ./board
 import ./corrections
+import ./leader_mail
 import ./news_mail
 import ./notices
 import ./people
@@ -34,6 +35,7 @@ pub fn add(edit router: backend.Router) {
   backend.add_sign_out(edit router, database)
   router.background(() => account_mail.send_links(database))
   router.background(() => news_mail.send_all())
+  router.background(() => leader_mail.send_all())
   router.background(() => volunteer_mail.send_all())
 }
 

@@ -22,6 +22,7 @@ pub State is saved_state.Stored {
     proved require kept_times
 
     mending.mend(edit after, tx.now)
+    watching.keep_watch(edit after, tx.now)
     volunteer_mail.ask_the_wanted(edit after, edit tx)
   }
 
@@ -40,6 +41,7 @@ pub State is saved_state.Stored {
       asked: _,
       last_missed: _,
       rests: _,
+      watches: _,
       replies,
     } = after
 

@@ -5,7 +5,7 @@ import server/scenarios { TestClient }
 import ../share/phone { Phone }
 import ./board { Card }
 import ./corrections
-import ./notices { posting }
+import ./notices { Posting, posting }
 import ./people { invited, phone_only }
 import ./phoning { MissKind }
 import ./progress { Status }
@@ -20,13 +20,14 @@ pub data Trip {
   clients: Map<Text, TestClient>,
 }
 
-pub fn call_off_trip(members: [Text], by_phone: [Text]) -> Trip {
+pub fn call_off_trip(members: [Text], by_phone: [Text], needed_in: Duration? = none) -> Trip {
   (lee, lee_id) = invited("Lee", :leader)
   var ids = Map<Text, Text>(), clients = Map<Text, TestClient>()
   (clients["Lee"], ids["Lee"]) = (copy lee, lee_id)
   for name in members { (clients[name], ids[name]) = invited(name) }
   for name in by_phone { ids[name] = phone_only(lee, name) }
-  notice_id = lee.send(Server.notices.post(:chosen(ids.values()), posting("Trip is off")))
+  news = Posting { ..posting("Trip is off"), needed_by: needed_in.map(time => Clock.now() + time) }
+  notice_id = lee.send(Server.notices.post(:chosen(ids.values()), news))
   Trip { lee, notice_id, ids, clients }
 }
 

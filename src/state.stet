@@ -13,6 +13,7 @@ import ./mending
 import ./mending_spec { is_open }
 import ./roles { Role }
 import ./volunteer_mail
+import ./watching
 
 // A form shows the message that follows each `where`.
 pub type Name = Text
@@ -133,6 +134,28 @@ pub ReadyIndexes is store.Indexes<Text, Moment> {
   fn add_keys(edit self, _caller_id: Text, until: Moment) { @ends.add(until) }
 }
 
+// How a notice's calls are going. They're also `under_way` if all of the unreached are paused or
+// have left.
+pub type Stage = under_way | stopped | all_heard
+
+// What an open notice's leader has yet to be told.
+pub data Watch {
+  stage: Stage = :under_way,
+  since: Moment,
+  report_at: Moment? = none,   // when to report this spell, unless that's been done
+  overdue_at: Moment? = none,  // the deadline, while someone is set to miss it
+}
+
+pub data Deadline {}
+pub data WatchIndexes { reports: store.Due, deadlines: store.Due<Deadline> }
+
+pub WatchIndexes is store.Indexes<Text, Watch> {
+  fn add_keys(edit self, _notice_id: Text, watch: Watch) {
+    @reports.add(watch.report_at)
+    @deadlines.add(watch.overdue_at)
+  }
+}
+
 // `taken_by` is the caller who wrote it down, unless it was made on the page.
 pub data Reply { text: ReplyText, at: Moment, taken_by: Text? }
 
@@ -179,6 +202,9 @@ pub type State {
 
   // Until when a caller isn't to be given someone who didn't pick up, by person and caller.
   pub rests: store.Table<(Text, Text), Moment, store.InMemory, RestIndexes> = store.Table(),
+
+  // By notice, for just the open ones.
+  pub watches: store.Table<Text, Watch, store.InMemory, WatchIndexes> = store.Table(),
 
   // By notice, person and id.
   pub replies: store.Table<(Text, Text, Text), Private<Reply>, store.InMemory, ReplyIndexes> =

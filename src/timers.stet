@@ -4,6 +4,7 @@ import server/jobs
 import server/rules
 import ./phoning
 import ./state { database, State }
+import ./watching
 
 // Gives every caller a fresh 20 minutes, and returns whether that was saved. If it wasn't, as on a
 // full disk, the server can still show people their lists.
@@ -29,6 +30,16 @@ pub fn add_to(edit router: backend.Router, is_start_saved: Bool) {
   router.background(() => jobs.when_due(database, db => db.rests.times(it => it.ends), end_rest))
   router.background(
     () => jobs.when_due(database, db => db.ready_until.times(it => it.ends), end_check_in)
+  )
+  router.background(
+    () => jobs.when_due(database, db => db.watches.times(it => it.reports), watching.report_spell)
+  )
+  router.background(
+    () => jobs.when_due(
+      database,
+      db => db.watches.times(it => it.deadlines),
+      watching.report_deadline,
+    )
   )
   router.background(() => watch_callers(is_start_saved))
 }

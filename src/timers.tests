@@ -71,7 +71,7 @@ test "a volunteer who has nobody to call isn't counted as quiet" {
   })
 }
 
-fn outage(length: Duration) {
+pub fn outage(length: Duration) {
   kill()
   wait(length)
   start([])

@@ -1,0 +1,98 @@
+// The emails that tell a leader how a notice is going. watching.stet says when each is due.
+import json { Json }
+import server/backend { Tx }
+import server/jobs
+import server/mail
+import server/members { Members }
+import ../share/limits { stopped_wait }
+import ./access
+import ./letters
+import ./mail_settings { Mailer }
+import ./roll
+import ./state { database, State }
+import ./watching
+
+// A spell is known by when it began.
+pub type Topic = stopped(since: Moment) | overdue
+
+Topic is Json { is_saved = true }
+
+data Report { notice_id: Text, reader_id: Text, topic: Topic }
+
+Report is Json { is_saved = true }
+
+data Reports {}
+
+Reports is jobs.Queue {
+  name = "leaders"
+  Value = Report
+}
+
+pub fn queue(edit tx: Tx, notice_id: Str, reader_id: Str, topic: Topic) {
+  Reports {}.add(edit tx, reader_id, Report { notice_id, reader_id, topic })
+}
+
+// Sends the reports until the server stops. account_mail.stet logs what's wrong with the settings.
+pub fn send_all() {
+  mailer = mail_settings.mailer() catch _ { return }
+  site_url = mail_settings.site_url() catch _ { return }
+  Reports {}.run_calls(
+    database,
+    :exact,
+    job => send(mailer, site_url, job),
+    options: letters.urgent,
+  )
+}
+
+fn send(mailer: Mailer, site_url: Href, job: jobs.Job<Report>) {
+  (db, report) = (database.state(), job.value)
+  if not is_current(db, database.members(), report) { return }
+  reader = db.people.get(report.reader_id) else panic("nobody is removed from the roll")
+  letter = letters.to(reader, mailer, subject(report.topic), text(db, site_url, report))
+    else panic("a leader has an account")
+  jobs.require_sent(mail.try_send_smtp_if(mailer.relay, job.idempotency_key, letter, () => {
+    is_current(database.state(), database.members(), report)
+  }))
+}
+
+fn is_current(db: State, accounts: Members, report: Report) -> Bool {
+  watch = db.watches.get(report.notice_id) else return false
+  access.is_leader(db, accounts, report.reader_id) and match report.topic {
+    :stopped(since) => watch.stage is :stopped and watch.since == since
+    :overdue => watch.stage is not :all_heard
+  }
+}
+
+// ## The words
+
+table subject(topic: Topic) -> Str {
+  :stopped(_) => "Calls have stopped"
+  :overdue    => "Overdue"
+}
+
+fn explanation(topic: Topic) -> Text {
+  match topic {
+    :stopped(_) =>
+      "Nobody has had a call to make about this for {stopped_wait.ms() / 60_000} minutes or more."
+    :overdue => "The deadline has passed, and not everyone has heard."
+  }
+}
+
+const max_names = 10
+
+fn text(db: State, site_url: Href, report: Report) -> Text {
+  id = report.notice_id
+  headline = db.notices.get(id)?.headline else panic("a notice is never removed")
+  unreached = watching.unreached_ids(db, id)
+    .sorted_by(person_id => not watching.is_to_be_phoned(db, id, person_id))
+  total = db.recipients.count_under(id)
+  var tally: Text = "{total - unreached.size} of {total} have heard."
+  if not unreached.is_empty() { tally.add(" Still to reach:") }
+  for person_id in unreached[..min(unreached.size, max_names)] {
+    tally.add("\n- {roll.name_of(db, person_id)}")
+  }
+
+  if unreached.size > max_names { tally.add("\nand {unreached.size - max_names} more") }
+  link: Href = "{site_url}/notices/{id}"
+  "{headline}\n\n{explanation(report.topic)}\n\n{tally}\n\nSee how things stand:\n{link}\n"
+}

@@ -1,0 +1,82 @@
+// Follows how each open notice is going, and works out when its leader has to be told.
+import server/backend { Tx }
+import ../share/limits { stopped_wait }
+import ./access
+import ./leader_mail
+import ./state { Stage, State, Watch }
+
+// This runs as part of every change, once the calls have been shared out.
+pub fn keep_watch(edit db: State, now: Moment) {
+  open_ids = db.open_notice_ids()
+  for id in db.watches.all().keys() {
+    if not open_ids.has(id) { db.watches.remove(id) }
+  }
+
+  for id in open_ids {
+    needed_by = db.notices.get(id)?.needed_by
+    was = db.watches.get(id)
+    watch =
+      follow(was else Watch { since: now, overdue_at: needed_by }, stage_of(db, id), needed_by, now)
+    if was != watch { db.watches.put(id, watch) }
+  }
+}
+
+fn stage_of(db: State, notice_id: Text) -> Stage {
+  unreached = unreached_ids(db, notice_id)
+  if unreached.is_empty() { return :all_heard }
+  is_stopped = unreached.any(id => is_to_be_phoned(db, notice_id, id))
+    and not unreached.any(id => db.calls.has(id) and is_to_be_phoned(db, notice_id, id))
+  if is_stopped { :stopped } else { :under_way }
+}
+
+pub fn unreached_ids(db: State, notice_id: Text) -> List<Text> {
+  rows = db.recipients.all().under(notice_id).to_list()
+  rows.filter(row => not row.1.has_heard()).map(row => row.0.1)
+}
+
+// Someone whose number is wrong or missing still is, since a leader has to put that right.
+pub fn is_to_be_phoned(db: State, notice_id: Text, person_id: Text) -> Bool {
+  db.is_in_club(person_id) and db.recipients.get((notice_id, person_id))?.hold != :paused
+}
+
+fn follow(take was: Watch, stage: Stage, needed_by: Moment?, now: Moment) -> Watch {
+  var watch = was
+  if stage != watch.stage {
+    watch.stage = stage
+    watch.since = now
+    watch.report_at = if stage is :stopped { now + stopped_wait } else { none }
+  }
+
+  // Someone who is only unreached after the deadline, as by an undo, didn't miss it.
+  if stage is :all_heard {
+    watch.overdue_at = none
+  } else if needed_by is some(deadline) and now < deadline {
+    watch.overdue_at = deadline
+  }
+
+  watch
+}
+
+// ## The timers' steps
+
+pub fn report_spell(edit db: State, edit tx: Tx, notice_id: Str) {
+  watch = db.watches.get(notice_id) else panic("a row that's due is there")
+  db.watches.put(notice_id, Watch { ..watch, report_at: none })
+  for reader_id in readers(db, tx, notice_id) {
+    leader_mail.queue(edit tx, notice_id, reader_id, :stopped(watch.since))
+  }
+}
+
+pub fn report_deadline(edit db: State, edit tx: Tx, notice_id: Str) {
+  watch = db.watches.get(notice_id) else panic("a row that's due is there")
+  db.watches.put(notice_id, Watch { ..watch, overdue_at: none })
+  for reader_id in readers(db, tx, notice_id) {
+    leader_mail.queue(edit tx, notice_id, reader_id, :overdue)
+  }
+}
+
+fn readers(db: State, tx: Tx, notice_id: Str) -> List<Text> {
+  author_id = db.notices.get(notice_id)?.author_id else panic("a notice is never removed")
+  if access.is_leader(db, tx.members, author_id) { return [author_id] }
+  db.people.all().keys().filter(id => access.is_leader(db, tx.members, id))
+}
