@@ -16,6 +16,9 @@ pub const ready_time = 10m
 // stopped.
 pub const stopped_wait = 20m
 
+// How long everyone has to have heard before the leader is told, so that a slip can be undone.
+pub const all_heard_wait = 2m
+
 // How many replies a member may write for one person on a notice.
 pub const max_replies = 10
 

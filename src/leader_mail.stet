@@ -4,6 +4,7 @@ import server/backend { Tx }
 import server/jobs
 import server/mail
 import server/members { Members }
+import server/rules
 import ../share/limits { stopped_wait }
 import ./access
 import ./letters
@@ -13,7 +14,7 @@ import ./state { database, State }
 import ./watching
 
 // A spell is known by when it began.
-pub type Topic = stopped(since: Moment) | overdue
+pub type Topic = stopped(since: Moment) | overdue | all_heard(since: Moment) | not_all_heard
 
 Topic is Json { is_saved = true }
 
@@ -29,45 +30,90 @@ Reports is jobs.Queue {
 }
 
 pub fn queue(edit tx: Tx, notice_id: Str, reader_id: Str, topic: Topic) {
-  Reports {}.add(edit tx, reader_id, Report { notice_id, reader_id, topic })
+  // An owner's mails go one at a time, so a correction can't overtake what it corrects.
+  Reports {}.add(edit tx, "{notice_id} {reader_id}", Report { notice_id, reader_id, topic })
 }
 
 // Sends the reports until the server stops. account_mail.stet logs what's wrong with the settings.
 pub fn send_all() {
   mailer = mail_settings.mailer() catch _ { return }
   site_url = mail_settings.site_url() catch _ { return }
-  Reports {}.run_calls(
+  Reports {}.run(
     database,
     :exact,
     job => send(mailer, site_url, job),
+    save,
     options: letters.urgent,
   )
 }
 
-fn send(mailer: Mailer, site_url: Href, job: jobs.Job<Report>) {
+type Outcome = sent | dropped
+
+fn send(mailer: Mailer, site_url: Href, job: jobs.Job<Report>) -> Outcome {
   (db, report) = (database.state(), job.value)
-  if not is_current(db, database.members(), report) { return }
+  if not is_current(db, database.members(), report) { return :dropped }
   reader = db.people.get(report.reader_id) else panic("nobody is removed from the roll")
   letter = letters.to(reader, mailer, subject(report.topic), text(db, site_url, report))
     else panic("a leader has an account")
-  jobs.require_sent(mail.try_send_smtp_if(mailer.relay, job.idempotency_key, letter, () => {
-    is_current(database.state(), database.members(), report)
-  }))
+
+  var is_newly_told = false
+  verdict = mail.try_send_smtp_if(mailer.relay, job.idempotency_key, letter, () => {
+    if report.topic is not :all_heard(_) {
+      return is_current(database.state(), database.members(), report)
+    }
+
+    is_newly_told = note_told(report) else return false
+    true
+  })
+
+  // After any other failure, the mail may have gone.
+  if is_newly_told and verdict is :retry(_) | :busy(_) { forget_told(report) }
+  jobs.require_sent(verdict)
+  :sent
+}
+
+// This is saved just before the mail's last line is sent, so that neither a crash nor an undo
+// can come between the two unnoticed. Returns none if it's too late to send it, and otherwise
+// whether they were yet to be told.
+fn note_told(report: Report) -> Bool? {
+  database.change(rules.no_caller(), (db, tx) => {
+    if not is_current(db, tx.members, report) { return none }
+    var watch = try db.watches.get(report.notice_id)
+    is_new = watch.told.add(report.reader_id)
+    db.watches.put(report.notice_id, watch)
+    some(is_new)
+  })
+}
+
+fn forget_told(report: Report) {
+  database.change(rules.no_caller(), (db, _) => {
+    _ = db.watches.update(report.notice_id, watch => { watch.told.swap_remove(report.reader_id) })
+  })
+}
+
+// A leader whose correction is dropped still thinks that everyone has heard.
+fn save(edit db: State, edit _tx: Tx, report: Report, outcome: Outcome) {
+  if outcome is :dropped and report.topic is :not_all_heard {
+    _ = db.watches.update(report.notice_id, watch => { watch.owed.add(report.reader_id) })
+  }
 }
 
 fn is_current(db: State, accounts: Members, report: Report) -> Bool {
   watch = db.watches.get(report.notice_id) else return false
   access.is_leader(db, accounts, report.reader_id) and match report.topic {
     :stopped(since) => watch.stage is :stopped and watch.since == since
-    :overdue => watch.stage is not :all_heard
+    :all_heard(since) => watch.stage is :all_heard and watch.since == since
+    :overdue | :not_all_heard => watch.stage is not :all_heard
   }
 }
 
 // ## The words
 
 table subject(topic: Topic) -> Str {
-  :stopped(_) => "Calls have stopped"
-  :overdue    => "Overdue"
+  :stopped(_)    => "Calls have stopped"
+  :overdue       => "Overdue"
+  :all_heard(_)  => "Everyone has heard"
+  :not_all_heard => "Not everyone has heard"
 }
 
 fn explanation(topic: Topic) -> Text {
@@ -75,6 +121,9 @@ fn explanation(topic: Topic) -> Text {
     :stopped(_) =>
       "Nobody has had a call to make about this for {stopped_wait.ms() / 60_000} minutes or more."
     :overdue => "The deadline has passed, and not everyone has heard."
+    :all_heard(_) => "There's nobody left to phone about this."
+    :not_all_heard =>
+      "It seemed that everyone had heard, but a call has been undone or someone has been added."
   }
 }
 

@@ -1,10 +1,10 @@
 import calls { Edit }
-import server/scenarios { kill, set_peer, start, wait }
+import server/scenarios { kill, listen_at, mail_relay_address, set_peer, start, wait, write_bytes }
 import ./account { signed_in }
-import ./letters { postbox }
+import ./letters { Postbox, postbox }
 import ./main { play }
 import ./notices { posting }
-import ./people { invited, phone_of }
+import ./people { invited, phone_of, phone_only }
 import ./readiness { unanswered_trip }
 import ./roll { Details }
 import ./scenes { Trip, call_off_trip }
@@ -12,11 +12,14 @@ import ./timers { outage }
 import ./volunteer_mail { ask_ann, ask_bo }
 import ./roles
 import ./board
+import ./corrections
 
 with scenarios
 
 const stopped: Text = "lee: Calls have stopped"
 const overdue: Text = "lee: Overdue"
+const all_heard: Text = "lee: Everyone has heard"
+const not_all_heard: Text = "lee: Not everyone has heard"
 
 // Only Pat has yet to hear, and nobody has offered to make calls.
 fn uncalled_trip(needed_in: Duration? = none) -> Trip {
@@ -158,6 +161,168 @@ test "a notice is overdue if anyone at all is unreached as the deadline passes, 
     trip.reach("Lee", "Pat")
     trip.undo("Lee", "Pat")
     expect post.mail_by(1h) == []
+  })
+}
+
+// ## Everyone has heard
+
+test "the leader is told that everyone has heard after 2 minutes, and again if that's undone" {
+  play(() => {
+    trip = uncalled_trip()
+    trip.volunteer("Ann")
+    var post = postbox()
+    post.wait_until(5m)
+    trip.reach("Ann", "Pat")
+    post.wait_until(6m)
+    trip.undo("Ann", "Pat")
+    post.wait_until(7m)
+    trip.reach("Ann", "Pat")
+    expect post.mail_at(9m) == [all_heard] and post.mail_by(30m) == []
+
+    trip.undo("Lee", "Pat")
+    wait(5s)
+    expect post.since.outgoing_calls("MAIL lee@example.com")[0].body.contains("- Pat")
+    expect post.mail_now() == [ask_ann, not_all_heard]
+    expect trip.status_of("Pat") == :waiting and trip.readiness_of("Ann") is :wanted
+    post.wait_until(32m)
+    trip.reach("Ann", "Pat")
+    expect post.mail_at(34m) == [all_heard] and post.mail_by(2h) == []
+  })
+}
+
+// Lee has reached the last person, and has been told that everyone has heard.
+fn finished_trip() -> (Trip, Postbox) {
+  trip = uncalled_trip()
+  trip.reach("Lee", "Pat")
+  var post = postbox()
+  expect post.mail_at(2m) == [all_heard]
+  (trip, post)
+}
+
+test "adding people after that is corrected once, even across a restart" {
+  play(() => {
+    var (trip, post) = finished_trip()
+    outage(1m)
+    for name in ["Quin", "Rua"] {
+      trip.lee.send(Server.notices.add_people(trip.notice_id, [phone_only(trip.lee, name)]))
+    }
+
+    expect post.mail_now() == [not_all_heard]
+  })
+}
+
+test "there's nothing to correct if the mail never went" {
+  play(() => {
+    trip = uncalled_trip()
+    trip.reach("Lee", "Pat")
+    var post = postbox()
+    set_peer("smtp", each(:down, :status(451), :status(421)))
+    post.wait_until(3m)
+    trip.undo("Lee", "Pat")
+    set_peer("smtp", :ok)
+    expect post.mail_by(20m) == []
+  })
+}
+
+test "a correction that's dropped is sent if someone is unreached again" {
+  play(() => {
+    var (trip, post) = finished_trip()
+    set_peer("smtp", :down)
+    trip.undo("Lee", "Pat")
+    trip.reach("Lee", "Pat")
+    set_peer("smtp", :ok)
+    expect post.mail_by(3m + 30s) == []
+    trip.undo("Lee", "Pat")
+    expect post.mail_now() == [not_all_heard]
+  })
+}
+
+test "if the author who was told is no longer a leader, the others are told, and then they are" {
+  play(() => {
+    var (trip, post) = finished_trip()
+    set_role(trip, "Lee", :member)
+    signed_in("admin").send(Server.corrections.not_reached(trip.notice_id, trip.id("Pat")))
+    expect post.mail_now() == ["admin: Not everyone has heard"]
+    set_role(trip, "Lee", :leader)
+    expect post.mail_now() == [not_all_heard]
+  })
+}
+
+test "a leader who was told in the author's place is told again, though the author is back" {
+  play(() => {
+    trip = uncalled_trip()
+    trip.reach("Lee", "Pat")
+    set_role(trip, "Lee", :member)
+    var post = postbox()
+    expect post.mail_at(2m) == ["admin: Everyone has heard"]
+    set_role(trip, "Lee", :leader)
+    signed_in("admin").send(Server.corrections.not_reached(trip.notice_id, trip.id("Pat")))
+    expect post.mail_now() == ["admin: Not everyone has heard", not_all_heard]
+  })
+}
+
+test "an undo while the relay is slow to take the mail is corrected after it" {
+  play(() => {
+    trip = uncalled_trip()
+    trip.reach("Lee", "Pat")
+    var post = postbox()
+    set_peer("smtp", :slow(20s))
+    post.wait_until(2m + 10s)
+    trip.undo("Lee", "Pat")
+    post.wait_until(5m)
+    expect post.take_all().map(it => it.header("subject"))
+      == ["Everyone has heard", "Not everyone has heard"]
+  })
+}
+
+// Plays the relay's next line by hand, and returns what the server says to it.
+fn relay_says(line: Str) -> Text { write_bytes("relay", "{line}\r\n", 2s).bytes().utf8_lossy() }
+
+type Ending = undone_first | refused | cut_off
+
+test "only a mail that the relay may have taken is corrected" {
+  play(() => {
+    trip = uncalled_trip()
+    trip.reach("Lee", "Pat")
+    var post = postbox()
+    kill()
+    listen_at("relay", 2525)
+    start(["SMTP=127.0.0.1:2525"])
+    post.wait_until(2m)
+    for line in ["220 hello", "250 hello", "250 ok", "250 ok"] { _ = relay_says(line) }
+    ending = each(Ending.all)
+    if ending is :undone_first { trip.undo("Lee", "Pat") }
+    expect relay_says("354 go on").ends_with("\r\n.\r\n") == (ending is not :undone_first)
+    if ending is :refused { _ = relay_says("451 try later") }
+
+    wait(5s)
+    trip.undo("Lee", "Pat")
+    kill()
+    start(["SMTP={mail_relay_address("smtp")}"])
+    expect post.mail_by(15m) == if ending is :cut_off { [not_all_heard] } else { [] }
+  })
+}
+
+test "whatever fails, the leader isn't left thinking that everyone has heard" {
+  set_time_limit(5m)
+  play(() => {
+    trip = call_off_trip([], ["Pat"])
+    trip.reach("Lee", "Pat")
+    var post = postbox()
+    post.wait_until(2m - 1s)
+    undoing = Server.corrections.not_reached(trip.notice_id, trip.id("Pat"))
+    simulate(() => {
+      wait(1500ms)
+      _ = trip.lee.post_call(undoing)
+      wait(500ms)
+    })
+
+    trip.lee.send(undoing)
+    wait(12m)
+    subjects = post.take_all().map(it => it.header("subject"))
+    if subjects.has("Everyone has heard") {
+      expect subjects.last_where(it => it != "Calls have stopped") == "Not everyone has heard"
+    }
   })
 }
 

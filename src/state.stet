@@ -144,6 +144,12 @@ pub data Watch {
   since: Moment,
   report_at: Moment? = none,   // when to report this spell, unless that's been done
   overdue_at: Moment? = none,  // the deadline, while someone is set to miss it
+
+  // Who may have been sent "Everyone has heard" since anyone was last unreached.
+  told: Set<Text> = Set(),
+
+  // Who should have had "Not everyone has heard", but wasn't a leader then, or had theirs dropped.
+  owed: Set<Text> = Set(),
 }
 
 pub data Deadline {}

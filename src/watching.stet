@@ -1,12 +1,12 @@
 // Follows how each open notice is going, and works out when its leader has to be told.
 import server/backend { Tx }
-import ../share/limits { stopped_wait }
+import ../share/limits { all_heard_wait, stopped_wait }
 import ./access
-import ./leader_mail
+import ./leader_mail { Topic }
 import ./state { Stage, State, Watch }
 
 // This runs as part of every change, once the calls have been shared out.
-pub fn keep_watch(edit db: State, now: Moment) {
+pub fn keep_watch(edit db: State, edit tx: Tx) {
   open_ids = db.open_notice_ids()
   for id in db.watches.all().keys() {
     if not open_ids.has(id) { db.watches.remove(id) }
@@ -15,8 +15,9 @@ pub fn keep_watch(edit db: State, now: Moment) {
   for id in open_ids {
     needed_by = db.notices.get(id)?.needed_by
     was = db.watches.get(id)
-    watch =
-      follow(was else Watch { since: now, overdue_at: needed_by }, stage_of(db, id), needed_by, now)
+    var watch = copy was else Watch { since: tx.now, overdue_at: needed_by }
+    follow(edit watch, stage_of(db, id), needed_by, tx.now)
+    if watch.stage is not :all_heard { correct(db, edit tx, id, edit watch) }
     if was != watch { db.watches.put(id, watch) }
   }
 }
@@ -39,12 +40,15 @@ pub fn is_to_be_phoned(db: State, notice_id: Text, person_id: Text) -> Bool {
   db.is_in_club(person_id) and db.recipients.get((notice_id, person_id))?.hold != :paused
 }
 
-fn follow(take was: Watch, stage: Stage, needed_by: Moment?, now: Moment) -> Watch {
-  var watch = was
+fn follow(edit watch: Watch, stage: Stage, needed_by: Moment?, now: Moment) {
   if stage != watch.stage {
     watch.stage = stage
     watch.since = now
-    watch.report_at = if stage is :stopped { now + stopped_wait } else { none }
+    watch.report_at = match stage {
+      :under_way => none
+      :stopped => now + stopped_wait
+      :all_heard => now + all_heard_wait
+    }
   }
 
   // Someone who is only unreached after the deadline, as by an undo, didn't miss it.
@@ -53,8 +57,21 @@ fn follow(take was: Watch, stage: Stage, needed_by: Moment?, now: Moment) -> Wat
   } else if needed_by is some(deadline) and now < deadline {
     watch.overdue_at = deadline
   }
+}
 
-  watch
+// Someone is unreached, so no leader may be left thinking that everyone has heard.
+fn correct(db: State, edit tx: Tx, notice_id: Text, edit watch: Watch) {
+  if not watch.told.is_empty() {
+    for id in watch.told { watch.owed.add(id) }
+    for id in readers(db, tx, notice_id) { watch.owed.add(id) }
+    watch.told.clear()
+  }
+
+  for id in copy watch.owed {
+    if not access.is_leader(db, tx.members, id) { continue }
+    leader_mail.queue(edit tx, notice_id, id, :not_all_heard)
+    watch.owed.swap_remove(id)
+  }
 }
 
 // ## The timers' steps
@@ -62,8 +79,14 @@ fn follow(take was: Watch, stage: Stage, needed_by: Moment?, now: Moment) -> Wat
 pub fn report_spell(edit db: State, edit tx: Tx, notice_id: Str) {
   watch = db.watches.get(notice_id) else panic("a row that's due is there")
   db.watches.put(notice_id, Watch { ..watch, report_at: none })
+  topic: Topic = if watch.stage is :stopped {
+    :stopped(watch.since)
+  } else {
+    :all_heard(watch.since)
+  }
+
   for reader_id in readers(db, tx, notice_id) {
-    leader_mail.queue(edit tx, notice_id, reader_id, :stopped(watch.since))
+    leader_mail.queue(edit tx, notice_id, reader_id, topic)
   }
 }
 
