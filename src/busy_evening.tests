@@ -1,15 +1,16 @@
 // Plays random evenings against the real server, and keeps a paper tree beside it. After every step
-// and every timer, what people are shown has to be just what's on the paper. The paper also says
-// which steps are refused, and when each timer is due.
+// and every timer, what people are shown and mailed has to be just what's on the paper. The paper
+// also says which steps are refused, and when each timer is due.
 import calls { Edit }
 import random
 import server/scenarios { kill, start, wait }
 import ../share/phone { Phone }
 import ./account { signed_in }
 import ./board { Card }
+import ./letters { Postbox, postbox, reader_of }
 import ./main { play }
 import ./notices { Posting, posting }
-import ./paper_tree { Listing, PaperTree, by_phone, everyone, leader, members }
+import ./paper_tree { Letter, Listing, PaperTree, by_phone, everyone, leader, members }
 import ./people { named, phone_of }
 import ./progress { Status }
 import ./readiness { Readiness }
@@ -23,7 +24,7 @@ import ./corrections
 // milliseconds add.
 const beat = 10s
 
-data Evening { trip: Trip, paper: PaperTree, notice_ids: List<Text>, rng: random.Rng }
+data Evening { trip: Trip, paper: PaperTree, notice_ids: List<Text>, box: Postbox, rng: random.Rng }
 
 // ## What people are shown
 
@@ -145,10 +146,32 @@ fn status_of(paper: PaperTree, notice: Int, name: Text) -> Status {
 
 // `possible` has more than one tree only if several timers were due at once.
 fn Evening.check(edit self, possible: [PaperTree]) {
-  shown = @shown()
-  @paper = copy (possible.first_where(it => expected(it, @notice_ids) == shown) else possible[0])
+  (shown, delivered) = (@shown(), @delivered())
+  fitting = possible.filter(it => expected(it, @notice_ids) == shown and it.explains(delivered))
+  @paper = copy (fitting.first() else possible[0])
   expect shown == expected(@paper, @notice_ids)
+  if not @paper.explains(delivered) { expect delivered == @paper.letters }
   check_lists(@paper)
+
+  // In one order of the timers, but not another, someone's one mail may have been dropped.
+  for name in members {
+    if fitting.any(it => it.mailed.has(name)) and fitting.any(it => not it.mailed.has(name)) {
+      @paper.mailed.swap_remove(name)
+      @paper.possibly_mailed.add(name)
+    }
+  }
+
+  @paper.letters.clear()
+  @paper.possible_letters.clear()
+}
+
+// The mail since the last check, apart from the notices' own.
+fn Evening.delivered(edit self) -> List<Letter> {
+  @box.take_all().filter(it => it.header("subject") != "Hut is full").map(it => Letter {
+    to: members.first_where(name => name.lower_ascii() == reader_of(it)) else reader_of(it),
+    subject: it.header("subject"),
+    notice: @notice_ids.find_where(id => it.body.contains(id)),
+  })
 }
 
 // The paper could share a mistake with the server, so this asks whether anyone is harmed.
@@ -209,6 +232,7 @@ table Step    | weight: Int {
   call        | 22
   stray_call  | 6
   flood       | 4
+  finish      | 2
   undo        | 6
   ready       | 8
   hand_back   | 2
@@ -254,6 +278,7 @@ fn Evening.take_step(edit self) {
     :call => @record_call(@favor(copy @paper.lists, [stray]))
     :stray_call => @record_call(@favor(@paper.given.into_list(), [stray]))
     :flood => @flood(@favor(copy @paper.lists, [stray]))
+    :finish => @finish(notice)
     :undo => @undo(stray)
     :ready => {
       name = @favor(members.filter(it => @paper.is_standing_by(it)), members)
@@ -328,7 +353,15 @@ fn Evening.flood(edit self, call: Listing) {
       else => @miss(call)
     }
 
-    @paper.share_out()
+    @paper.settle()
+  }
+}
+
+// The leader rings round everyone who is left.
+fn Evening.finish(edit self, notice: Int) {
+  for person in everyone.filter(name => @paper.is_unreached(notice, name)) {
+    @reach(Listing { notice, caller: leader, person }, false)
+    @paper.settle()
   }
 }
 
@@ -417,12 +450,15 @@ fn play_evening(seed: Int) {
     }
 
     expect paper.post(everyone, none, false)
-    var evening = Evening { notice_ids: [copy trip.notice_id], trip, paper, rng: random.new(seed) }
+    paper.settle()
+    notice_ids: List<Text> = [copy trip.notice_id]
+    var evening = Evening { notice_ids, trip, paper, box: postbox(), rng: random.new(seed) }
     for _ in 0..100 {
       evening.pass_time(beat)
       while is_edge_of_wait(evening.paper) { evening.pass_time(beat) }
       evening.take_step()
-      evening.paper.share_out()
+      evening.paper.settle()
+      wait(1s)  // for the mail
       evening.check([copy evening.paper])
     }
   })
@@ -433,9 +469,9 @@ test "the lists follow the rules all evening" with scenarios {
   play_evening(each(1..=12))
 }
 
-test "they do on an evening when nine rests end during one outage" with scenarios {
+test "they do on an evening when ten rests end during one outage" with scenarios {
   set_time_limit(5m)
-  play_evening(139)
+  play_evening(70)
 }
 
 // `stet test --for 5m` tries new ones.

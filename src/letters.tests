@@ -23,7 +23,7 @@ pub fn Postbox.take_subjects(edit self) -> List<Text> {
   @take_all().map(letter => "{reader_of(letter)}: {letter.header("subject")}").sorted()
 }
 
-fn reader_of(letter: OutgoingCall) -> Text { letter.text["MAIL ".size..].cut('@').0 }
+pub fn reader_of(letter: OutgoingCall) -> Text { letter.text["MAIL ".size..].cut('@').0 }
 
 pub fn Postbox.mail_by(edit self, time: Duration) -> List<Text> {
   @wait_until(time)

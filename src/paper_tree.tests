@@ -21,7 +21,15 @@ pub data Part {
 
 pub data Sheet { parts: Map<Text, Part>, needed_by: Moment?, is_open: Bool = true }
 pub data Listing { notice: Int, caller: Text, person: Text }
-pub type Timer = rest(person: Text, caller: Text) | quiet(caller: Text) | checked_in(caller: Text)
+
+pub type Timer =
+  | rest(person: Text, caller: Text)
+  | quiet(caller: Text)
+  | checked_in(caller: Text)
+  | spell(notice: Int)
+  | deadline(notice: Int)
+
+pub data Letter { to: Text, subject: Text, notice: Int? = none }
 
 pub data PaperTree {
   now: Moment,
@@ -35,6 +43,14 @@ pub data PaperTree {
   replies: List<Listing> = [],               // Each one's `caller` is whoever wrote it.
   last_missed: Map<Text, Text> = Map(),
   timers: Map<Timer, Moment> = Map(),
+
+  // The mail that's due. One that soon stopped being true may have gone first, or been dropped.
+  letters: List<Letter> = [],
+  possible_letters: List<Letter> = [],
+  mailed: Set<Text> = Set(),  // since they last checked in
+  possibly_mailed: Set<Text> = Set(),
+  spells: Map<Int, Text> = Map(),  // by notice, the subject of the mail that it's heading for
+  announced: Set<Int> = Set(),     // The leader's latest word of these is that everyone has heard.
 }
 
 pub fn PaperTree.part(self, notice: Int, name: Text) -> Part? {
@@ -156,7 +172,9 @@ pub fn PaperTree.after_timers(self) -> List<PaperTree> {
       next.stop(caller, :went_quiet)
     }
 
-    next.share_out()
+    if timer is :spell(notice) { next.report_spell(notice) }
+    if timer is :deadline(notice) { next.report_deadline(notice) }
+    next.settle()
     next.after_timers()
   })
 }
@@ -171,6 +189,72 @@ pub fn PaperTree.start_after(edit self, outage: Duration) {
       @timers.swap_remove(:checked_in(caller))
     }
   }
+}
+
+// ## Mail
+
+// What follows every change.
+pub fn PaperTree.settle(edit self) {
+  @share_out()
+  for caller in members {
+    request = Letter { to: caller, subject: "Can you make a call?" }
+    if not @is_wanted(caller) {
+      @doubt(request)
+    } else if @mailed.add(caller) {
+      if @possibly_mailed.has(caller) { @possible_letters.push(request) } else { @letters.push(request) }
+    }
+  }
+
+  for notice in 0..@sheets.size { @follow(notice) }
+}
+
+fn PaperTree.doubt(edit self, letter: Letter) {
+  if @letters.find(letter) is some(at) { @possible_letters.push(@letters.remove(at)) }
+}
+
+fn PaperTree.has_unreached(self, notice: Int) -> Bool {
+  @sheets[notice].is_open and everyone.any(name => @is_unreached(notice, name))
+}
+
+fn PaperTree.spell_of(self, notice: Int) -> Text {
+  if not @sheets[notice].is_open { return "" }
+  if not @has_unreached(notice) { return "Everyone has heard" }
+  counted = everyone.filter(name => {
+    @is_unreached(notice, name) and @part(notice, name)?.hold != :paused and not @left.has(name)
+  })
+
+  if counted.is_empty() or @lists.any(it => counted.has(it.person)) { "" } else { "Calls have stopped" }
+}
+
+fn PaperTree.follow(edit self, notice: Int) {
+  if @has_unreached(notice) and @announced.swap_remove(notice) {
+    @letters.push(Letter { to: leader, subject: "Not everyone has heard", notice })
+  }
+
+  (was, subject) = (copy (@spells.get(notice) else ""), @spell_of(notice))
+  if subject == was { return }
+  if @timers.swap_remove(:spell(notice)) is some(due) and due <= @now { @report_spell(notice) }
+  @doubt(Letter { to: leader, subject: was, notice })
+  @spells[notice] = subject
+  if subject == "Everyone has heard" { @timers[:spell(notice)] = @now + 2m }
+  if subject == "Calls have stopped" { @timers[:spell(notice)] = @now + 20m }
+}
+
+fn PaperTree.report_spell(edit self, notice: Int) {
+  subject = copy (@spells.get(notice) else panic("it has a timer"))
+  if subject == "Everyone has heard" { @announced.add(notice) }
+  @letters.push(Letter { to: leader, subject, notice })
+}
+
+fn PaperTree.report_deadline(edit self, notice: Int) {
+  if @has_unreached(notice) { @letters.push(Letter { to: leader, subject: "Overdue", notice }) }
+}
+
+pub fn PaperTree.explains(self, delivered: [Letter]) -> Bool {
+  (@letters + delivered).all(letter => {
+    extra = delivered.count(it => it == letter) - @letters.count(it => it == letter)
+    0 <= extra <= @possible_letters.count(it => it == letter)
+  })
 }
 
 // ## What members and callers record
@@ -202,7 +286,11 @@ fn PaperTree.add_reply(edit self, reply: Listing) -> Bool {
   true
 }
 
-fn PaperTree.check_in(edit self, caller: Text) { @timers[:checked_in(caller)] = @now + 10m }
+fn PaperTree.check_in(edit self, caller: Text) {
+  @timers[:checked_in(caller)] = @now + 10m
+  @mailed.swap_remove(caller)
+  @possibly_mailed.swap_remove(caller)
+}
 
 pub fn PaperTree.press_ready(edit self, caller: Text) -> Bool {
   if @left.has(caller) { return false }
@@ -326,6 +414,7 @@ pub fn PaperTree.post(edit self, names: [Text], needed_by: Moment?, can_call: Bo
   }
 
   if can_call { @check_in(leader) }
+  if needed_by is some(time) { @timers[:deadline(@sheets.size)] = time }
   @sheets.push(Sheet { parts, needed_by })
   true
 }
