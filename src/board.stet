@@ -154,6 +154,11 @@ export mutation acknowledge(
       }
   }
 
+  claim if succeeds and id_of(old db, user.id) is some(id) {
+    db.ready_until.row(id)
+      == if can_call { some(tx.now + 10m) } else { (old db).ready_until.row(id) }
+  }
+
   viewer = access.viewer(db, user)
   _ = access.open_notice(db, viewer, notice_id)
   if reply is not none { access.check_may_reply(db, viewer, notice_id, viewer.id) }

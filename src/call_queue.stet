@@ -1,6 +1,7 @@
 // Who needs a call, and in what order.
 import ./mending_spec { awaits_call }
 import ./state { State }
+import ./watching_spec { is_waiting }
 
 pub fn needs_call(db: State, notice_id: Str, person_id: Str) -> Bool {
   recipient = db.recipients.get((notice_id, person_id)) else return false
@@ -27,6 +28,12 @@ pub fn in_order(db: State) -> List<(Text, Text)> {
 
 // Those who need a call and have no caller, as a notice and a person.
 pub fn on_no_list(db: State) -> List<(Text, Text)> {
+  claim every notice_id: Text {
+    every person_id: Text {
+      result.has((notice_id, person_id)) == is_waiting(db, notice_id, person_id)
+    }
+  }
+
   open_recipients(db).filter(((notice_id, person_id)) => {
     needs_call(db, notice_id, person_id) and not db.calls.has(person_id)
   })

@@ -102,8 +102,14 @@ fn State.new_callers_are_there(self, before: State, now: Moment) -> Bool {
   @calls.all_changes(before.calls, (_, _, given) => {
     call = given else return true
     (@ready_until.get(call.caller_id) is some(until) and now < until)
-      or not before.all_calls((_, earlier) => earlier.caller_id != call.caller_id)
+      or before.is_calling(call.caller_id)
   })
+}
+
+fn State.is_calling(self, caller_id: Text) -> Bool {
+  claim result == mending_spec.has_calls(self, caller_id)
+
+  @calls.all().values().map(call => call.caller_id).has(caller_id)
 }
 
 fn State.asking_waits_for_check_in(self, before: State, now: Moment) -> Bool {

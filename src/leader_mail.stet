@@ -4,6 +4,7 @@ import server/backend { Tx }
 import server/jobs
 import server/mail
 import server/members { Members }
+import server/private_rows
 import server/rules
 import ../share/limits { stopped_wait }
 import ./access
@@ -50,6 +51,9 @@ pub fn send_all() {
 type Outcome = sent | dropped
 
 fn send(mailer: Mailer, site_url: Href, job: jobs.Job<Report>) -> Outcome {
+  // It can't give a number or a reply. The exception is a rule that every change is tested by.
+  claim never uses private_rows.read_as except [state.State.replies_are_signed]
+
   (db, report) = (database.state(), job.value)
   if not is_current(db, database.members(), report) { return :dropped }
   reader = db.people.get(report.reader_id) else panic("nobody is removed from the roll")

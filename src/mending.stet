@@ -6,7 +6,7 @@ import ./callers
 import ./mending_spec {
   all_calls_are_sound, calls_held, is_fair_choice, is_seen_to, is_sound, nobody_is_left_waiting,
   nobody_is_overloaded, only_calls_are_noted, has_calls, new_calls_are_right, callers_are_timed,
-  new_calls_went_to_the_least_busy,
+  new_calls_went_to_the_least_busy, new_calls_went_to_those_there,
 }
 import ./state { Asking, Call, State }
 
@@ -16,6 +16,7 @@ pub fn mend(edit db: State, now: Moment) {
   claim nobody_is_left_waiting(db, now)
   claim only_calls_are_noted(old db, db)
   claim new_calls_are_right(old db, db, now)
+  claim new_calls_went_to_those_there(old db, db, now)
   claim callers_are_timed(old db, db, now)
 
   // A call never moves while its caller may be dialling it.
@@ -53,6 +54,7 @@ fn give_out_calls(edit db: State, now: Moment) {
     and nobody_is_left_waiting(db, now)
   claim only_calls_are_noted(old db, db) and new_calls_are_right(old db, db, now)
   claim new_calls_went_to_the_least_busy(old db, db, now)
+  claim new_calls_went_to_those_there(old db, db, now)
   claim every person_id: Text {
     if (old db).calls.row(person_id) is some(call) { db.calls.row(person_id) == call }
   }
@@ -62,6 +64,7 @@ fn give_out_calls(edit db: State, now: Moment) {
     invariant all_calls_are_sound(db) and nobody_is_overloaded(old db, db)
     invariant only_calls_are_noted(old db, db) and new_calls_are_right(old db, db, now)
     invariant new_calls_went_to_the_least_busy(old db, db, now)
+    invariant new_calls_went_to_those_there(old db, db, now)
     invariant every id: Text { calls_held(old db, id) <= calls_held(db, id) }
     invariant every i in 0..done { is_seen_to(db, waiting[i].0, waiting[i].1, now) }
 

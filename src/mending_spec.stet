@@ -154,6 +154,16 @@ pub spec fn new_calls_went_to_the_least_busy(before: State, db: State, now: Mome
   }
 }
 
+// Whoever has been given a call since `before` had one then, or has just checked in.
+pub spec fn new_calls_went_to_those_there(before: State, db: State, now: Moment) -> Bool {
+  every person_id: Text {
+    if db.calls.row(person_id) is some(call) and before.calls.row(person_id) != some(call) {
+      has_calls(before, call.caller_id)
+        or (before.ready_until.row(call.caller_id) is some(until) and until > now)
+    }
+  }
+}
+
 // Just those who have calls are timed. New calls don't restart a time that's already running.
 pub spec fn callers_are_timed(before: State, db: State, now: Moment) -> Bool {
   every id: Text {

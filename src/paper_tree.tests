@@ -201,7 +201,11 @@ pub fn PaperTree.settle(edit self) {
     if not @is_wanted(caller) {
       @doubt(request)
     } else if @mailed.add(caller) {
-      if @possibly_mailed.has(caller) { @possible_letters.push(request) } else { @letters.push(request) }
+      if @possibly_mailed.has(caller) {
+        @possible_letters.push(request)
+      } else {
+        @letters.push(request)
+      }
     }
   }
 
@@ -223,7 +227,11 @@ fn PaperTree.spell_of(self, notice: Int) -> Text {
     @is_unreached(notice, name) and @part(notice, name)?.hold != :paused and not @left.has(name)
   })
 
-  if counted.is_empty() or @lists.any(it => counted.has(it.person)) { "" } else { "Calls have stopped" }
+  if counted.is_empty() or @lists.any(it => counted.has(it.person)) {
+    ""
+  } else {
+    "Calls have stopped"
+  }
 }
 
 fn PaperTree.follow(edit self, notice: Int) {
@@ -247,7 +255,9 @@ fn PaperTree.report_spell(edit self, notice: Int) {
 }
 
 fn PaperTree.report_deadline(edit self, notice: Int) {
-  if @has_unreached(notice) { @letters.push(Letter { to: leader, subject: "Overdue", notice }) }
+  if @has_unreached(notice) {
+    @letters.push(Letter { to: leader, subject: "Overdue", notice })
+  }
 }
 
 pub fn PaperTree.explains(self, delivered: [Letter]) -> Bool {

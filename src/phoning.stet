@@ -35,6 +35,7 @@ export mutation reached(
       and result == not has_heard(old db, notice_id, person_id)
       and user_id is some(id)
       and db.record_by.row(id) is none
+      and db.ready_until.row(id) == tx.now + 10m
   }
 
   claim if succeeds and reply is some(text) {
@@ -81,6 +82,7 @@ export mutation missed(
     is_unreached(db, notice_id, person_id)
       and id_of(old db, user.id) is some(caller_id)
       and db.record_by.row(caller_id) is none
+      and db.ready_until.row(caller_id) == tx.now + 10m
       and db.recipients.row((notice_id, person_id)) is some(part)
       and part.misses
         == (was?.misses else []) + [
@@ -178,6 +180,14 @@ pub spec fn only_misses_are_recalled(before: State, db: State, person_id: Text) 
 
 // "I'm ready". It may arrive from an old screen, so it leaves their offers and their time alone.
 export mutation ready(user: User, edit db: State, edit tx: Tx) {
+  claim succeeds == (id_of(old db, user.id) is not none)
+  claim if id_of(old db, user.id) is some(id) { db.ready_until.row(id) == tx.now + 10m }
+  claim identical(db, State {
+    ..old db,
+    ready_until: db.ready_until,
+    first_wanted: db.first_wanted,
+  })
+
   readiness.check_in(edit db, access.viewer(db, user).id, tx.now)
 }
 

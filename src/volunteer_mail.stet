@@ -3,10 +3,12 @@ import json { Json }
 import server/backend { Tx }
 import server/jobs
 import server/mail
+import server/private_rows
 import ./letters
 import ./mail_settings { Mailer }
 import ./readiness
 import ./state { database, State }
+import ./watching_spec { is_wanted }
 
 data Request { caller_id: Text, wanted_at: Moment }
 
@@ -21,7 +23,20 @@ Requests is jobs.Queue {
 
 // This runs as part of every change, once the calls have been shared out.
 pub fn ask_the_wanted(edit db: State, edit tx: Tx) {
-  for caller_id in readiness.wanted_ids(db, tx.now) {
+  claim every id: Text {
+    was = (old db).first_wanted.row(id)
+    db.first_wanted.row(id)
+      == if was is none and is_wanted(old db, id, tx.now) { some(tx.now) } else { was }
+  }
+
+  wanted_ids = readiness.wanted_ids(db, tx.now)
+  for done, caller_id in wanted_ids {
+    invariant every id: Text {
+      was = (old db).first_wanted.row(id)
+      db.first_wanted.row(id)
+        == if was is none and wanted_ids[..done].has(id) { some(tx.now) } else { was }
+    }
+
     if db.first_wanted.has(caller_id) { continue }
     db.first_wanted.put(caller_id, tx.now)
     Requests {}.add(edit tx, caller_id, Request { caller_id, wanted_at: tx.now })
@@ -42,6 +57,8 @@ pub fn send_all() {
 
 // The text leaves out even the headline, which could name someone who is to be phoned.
 fn send(mailer: Mailer, site_url: Href, job: jobs.Job<Request>) {
+  claim never uses private_rows.read_as  // so it can't give a number or a reply
+
   if not is_current(job.value) { return }
   caller =
     database.state().people.get(job.value.caller_id) else panic("nobody is removed from the roll")
