@@ -74,6 +74,7 @@ def set_up_club(admin, log_path):
 def make_calls(volunteer, notice_id):
     """Returns the names that this volunteer rang."""
     names = []
+    volunteer.call("phoning/ready")
     while to_call := volunteer.call("board/cards")[0]["to_call"]:
         assert len(to_call) <= 3
         assert volunteer.call("phoning/reached", notice_id=notice_id, person_id=to_call[0]["id"], reply=None)
@@ -81,12 +82,22 @@ def make_calls(volunteer, notice_id):
     return names
 
 
+def check_overdue_mail(log_path):
+    def report():
+        with open(log_path) as log:
+            return re.search(r"1 of 501 have heard(.*?)and 490 more", log.read(), re.DOTALL)
+
+    assert re.findall(r"Member \d+", wait_for("the overdue mail", report)[1]) == [f"Member {i}" for i in range(10)]
+
+
 def phone_round(log_path):
     wait_for("the server", is_serving)
     admin = signed_in("admin")
     volunteers = set_up_club(admin, log_path)
-    posting = {"headline": "Trip is off", "message": "The river is up.", "needed_by": None, "can_call": False}
+    deadline = time.strftime("%Y-%m-%dT%H:%M:%SZ", time.gmtime(time.time() + 5))
+    posting = {"headline": "Trip is off", "message": "The river is up.", "needed_by": deadline, "can_call": False}
     notice_id = admin.call("notices/post", audience="everyone", posting=posting)
+    check_overdue_mail(log_path)
 
     started = time.time()
     with ThreadPoolExecutor(VOLUNTEERS) as pool:
