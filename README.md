@@ -5,6 +5,10 @@ acknowledge it on the page, and those who offer to help are each given up to thr
 If someone doesn't pick up, or a caller hands their calls back or goes quiet, the calls pass to
 another volunteer. The leader sees who is still unreached, every reply, and who told whom.
 
+Calls only go to volunteers who are there. One who has nobody to call, and hasn't checked in for
+10 minutes, stands by until they press "I'm ready", and is emailed when someone is waiting. The
+leader is emailed when the calls stop, when the deadline is missed, and when everyone has heard.
+
 NOTES.md has the club's rules.
 
 The app can't know which number a caller dialled. So "Wrong number" only stops the calls if the
@@ -13,6 +17,10 @@ If they did ring the new number and it's wrong too, it's rung once more before t
 someone who reports the old number after they've been given the call again stops the calls to the
 new one, as does a leader who was never given the call. Edits that were made before the app began to
 count them aren't known.
+
+A mail can arrive twice, with the same Message-ID, if the server or the connection fails just as the
+relay takes it. If the app can't tell whether "Everyone has heard" went, it assumes so, and corrects
+it if need be.
 
 ## Starting it
 
@@ -30,6 +38,8 @@ stop at what the server saves and sends, and say nothing of the page.
 
 **Of every change that the server can make,** including any that's added later:
 - Nobody is given more than three calls, and only an informed volunteer has any.
+- Nobody whose list was empty is given a call unless they checked in less than 10 minutes ago. Only
+  you can check in, and the note that you've been asked to make a call stays until you do.
 - Nobody is on a list for news that they've heard, or for a notice that's closed.
 - No button picks who gets a call, or notes that one was given. Only `mend` does, as below.
 - Only you can acknowledge for yourself, which is final, or offer your help. Your offer ends only if
@@ -59,7 +69,7 @@ under the person who is to be phoned. That nobody is given a name that's already
 checked on every change, and isn't proved.
 
 **Of `mend`,** which shares out the calls as part of every change. A volunteer is *free* for someone
-if they have fewer than three calls, and haven't just tried that person.
+if they have fewer than three calls, aren't standing by, and haven't just tried that person.
 - A call goes to the free volunteer with the fewest outstanding, except that the caller who last got
   no answer from that person is passed over whenever another is free. Once their misses have been
   forgotten, that's whoever last missed them about this notice. "The fewest" is proved of `give`,
@@ -73,7 +83,24 @@ if they have fewer than three calls, and haven't just tried that person.
 - Everyone who has calls has a time to record one by. It starts at 20 minutes, and being given more
   calls doesn't move it.
 
+**Of `keep_watch` and `ask_the_wanted`,** which run after `mend` in every change:
+- Just the open notices are followed. Each is marked as stopped, or as heard by everyone, exactly
+  when that's so. A new spell is due to be reported in 20 or 2 minutes, and one that goes on keeps
+  its time, so that neither function makes it due again.
+- If someone is unreached, a correction is queued for each leader who is noted as having been told
+  that everyone had heard. Anyone else who was told stays noted. Noting who was told, and delivering
+  the correction, are only tested.
+- A volunteer is noted as having been asked exactly when they're first wanted since a check-in. That
+  one mail goes with each such note is only tested.
+- Who is *standing by* is worked out just as NOTES.md says. They're *wanted* exactly when someone is
+  waiting whom they'd be free for if they checked in.
+
+The code that sends those mails can't look inside a saved number or reply. It does send the
+headline, whatever the leader typed in it.
+
 **Of today's mutations and queries:**
+- "I'm ready" is accepted from anyone on the roll, and only checks them in. So it touches no offer
+  and no caller's time. Recording a call checks you in too, and acknowledging does if you offer.
 - Acknowledging, handing back, and recording a call as reached or missed are accepted exactly when
   they're allowed, and save what they say, with any reply. No limit stops you from acknowledging,
   offering or recording "reached" without a reply. A voicemail leaves the person unreached.
@@ -96,8 +123,8 @@ reply, and that each screen asks as the right person and gives nothing away by a
 are only tested.
 
 ## What's only tested
-- That the 15-minute and 20-minute timers run when they're due. That neither runs early is checked
-  each time.
+- That the timers run when they're due. That a check-in, a 15-minute wait or a caller's 20 minutes
+  doesn't end early is checked each time.
 - That each start of the server is saved as one, before anyone can go quiet. A machine that was
   frozen, or whose clock jumped ahead, hasn't started again, so its callers get no fresh 20 minutes.
 - Whose 10 a reply counts toward. The limit, its rule and its claims all ask the same index.
@@ -105,13 +132,18 @@ are only tested.
 - That missed calls are forgotten when they should be, and that an undo brings back the right ones.
 - Who a notice or an update goes to, and that a valid post, closing, pause, undo or change to the
   roll is accepted.
+- That "I'm ready" gives a wanted volunteer a call, that offering as you post is a check-in, and that
+  no other button is.
+- When "Overdue" is due, and that each mail goes once, or is dropped when it's no longer true.
 - That the past notices leave none out, and that only an admin's choice changes a role.
 - Who may see an email address, and that the leaders' screens refuse a member.
-- The mail, and everything on the page, including its counts, lists and tree.
+- Who each mail goes to and what it says, and everything on the page, including its counts, lists
+  and tree.
 - People acting at once, lost replies, outages, and a club of 500 on the built server.
 
-src/busy_evening.tests tries the first six on random evenings. After every step and every timer, it
-compares the boards and the leader's list with src/paper_tree.tests, a plain version of the rules.
+src/busy_evening.tests tries the first eight on random evenings. After every step and every timer, it
+compares the boards, the leader's lists and the mail with src/paper_tree.tests, a plain version of
+the rules.
 
 ## Finding your way
 - src/state.stet has the saved data, and src/access.stet who may do what.
@@ -119,6 +151,8 @@ compares the boards and the leader's list with src/paper_tree.tests, a plain ver
   miss_rules.stet.
 - src/mending.stet shares out the calls, with call_queue.stet and callers.stet. Their claims are in
   the terms of src/mending_spec.stet, and the mutations' in those of src/recording_spec.stet.
+- src/readiness.stet says who is standing by, and volunteer_mail.stet asks them. src/watching.stet
+  follows each notice, and leader_mail.stet reports it. Their claims use src/watching_spec.stet.
 - site/src/app.stet is where the page starts. share/limits.stet has the waiting times and the limits,
   which the rules, the specs and the paper tree restate.
 
@@ -132,5 +166,6 @@ For a hosting service, run `stet release --verify --target x86_64-linux-gnu` and
 - HOST=0.0.0.0 serves other machines, and PORT is 8080 by default. HOSTS lists the names that people call it by, separated by commas, such as notes.example.com or a router's nas.lan or nas.fritz.box. The server refuses any other, apart from an address or a local name such as localhost.
 - STET_BEHIND_PROXY=https says that a proxy in front of it handles TLS. With no proxy, as on a local network, set it to `none`. Passwords and cookies then travel unencrypted.
 - DATA is the folder that it saves in, which has to be on a disk that lasts. After the first start, set DATA_THERE=1, so that it won't start empty if that disk is missing. Back it up with `out/backup --from FOLDER --to NEW_FOLDER`, and never with cp. Do that before each upgrade, since an earlier release may refuse what a later one has saved.
+- On data from a release that had no check-ins, each volunteer with an empty list starts out standing by. The 2 and 20 minutes of each open notice begin at the upgrade, and one that's already overdue is reported. So close any finished notices first, if you don't want mail about them.
 - ADMIN_EMAIL and ADMIN_PASSWORD add an admin. Use an address that's yours, since its mail can reset the password. If no admin can sign in, a new address adds another.
 - SMTP is the mail relay's HOST:PORT, and SMTP_LOGIN is user:password@HOST if it needs a login. MAIL_FROM is the sender's address, and SITE_URL is where a mail's links lead.
