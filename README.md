@@ -88,8 +88,9 @@ if they have fewer than three calls, aren't standing by, and haven't just tried 
   when that's so. A new spell is due to be reported in 20 or 2 minutes, and one that goes on keeps
   its time, so that neither function makes it due again.
 - If someone is unreached, a correction is queued for each leader who is noted as having been told
-  that everyone had heard. Anyone else who was told stays noted. Noting who was told, and delivering
-  the correction, are only tested.
+  that everyone had heard, and anyone else who was told stays noted. That's proved of `next_watch`,
+  which works out each notice's new record. Noting who was told, finding who is a leader and
+  delivering the correction are only tested.
 - A volunteer is noted as having been asked exactly when they're first wanted since a check-in. That
   one mail goes with each such note is only tested.
 - Who is *standing by* is worked out just as NOTES.md says. They're *wanted* exactly when someone is

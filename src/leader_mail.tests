@@ -39,7 +39,10 @@ test "the leader is told once for each spell in which the calls have stopped" {
     trip = unanswered_trip()
     var post = postbox()
     expect post.mail_at(15m) == [ask_ann, ask_bo]
+    since = copy post.since
     expect post.mail_at(20m) == [stopped]
+    lines = since.outgoing_calls("MAIL")[0].body.lines().map(line => Text(line))
+    expect lines.has("3 of 4 have heard. Still to reach:") and lines.has("- Pat")
     expect post.mail_by(2h) == []
     for name in ["Ann", "Bo"] { expect trip.card(name).help is :offered }
 
