@@ -70,6 +70,11 @@ fn give_out_calls(edit db: State, now: Moment) {
 
     if db.calls.has(person_id) { continue }
     caller_id = callers.choose(db, notice_id, person_id, now) else continue
+    prove has_calls(db, caller_id) or (db.ready_until.row(caller_id) is some(until) and until > now)
+    prove if has_calls(db, caller_id) {
+      has_calls(old db, caller_id) or (db.ready_until.row(caller_id) is some(until) and until > now)
+    }
+
     give(edit db, person_id, Call { notice_id, caller_id }, now)
   }
 }
