@@ -1,7 +1,11 @@
 # Notes
 
 ## Open questions
-None.
+- **Should a member be able to tick someone whose call they were never given?** The ticket on
+  households lets a caller tick "others at the same number". But you only count as phoned on the word
+  of a leader or of someone who was given your call, and a box would also give away your number. Those
+  rules stand, so such a person has no box. If a house is split between two callers, it's still rung
+  twice, unless a leader records it.
 
 ## Rules that must always hold
 
@@ -40,6 +44,9 @@ None.
 - Only you can acknowledge for yourself, or offer your own help.
 - You only count as phoned on the word of someone who has acknowledged the news, and who is a leader
   or was given your call. A voicemail doesn't count.
+- Nobody counts as having heard just because they share a phone. The caller has to tick them.
+- Recording a household in one go counts the same people as having heard, on the same caller's word,
+  as recording them one at a time would.
 - Only such a caller records a missed call to you, or takes a reply for you, and it bears their name.
   Neither is ever changed or removed.
 - At any limit, a member can still acknowledge, and still record reaching someone, without a reply.
@@ -113,6 +120,25 @@ None.
   A member who tries to take a name is told if it's on the roll.
 - A new invitation ends the earlier link, and keeps any role that the person was given.
 - Times are shown in the reader's own time zone.
+
+### Households
+- Each form for recording that someone was reached has a box, such as "I also spoke to Quin", for each
+  other person at that number who was sent the notice and hasn't heard it. That includes those who
+  are paused or have left. The boxes are in order of name, start unticked, and don't change while the
+  form is open.
+- Two numbers are the same if their digits are, once a leading "+64" is read as "0". So "+64 (0)3" has
+  a zero too many. People who have no number don't share one.
+- A member only has a box for someone whose call they've been given on that notice, now or earlier.
+  Nor may a box give away a new number. So each of the two people has to be on the member's list, or
+  have the number that they had when the member was last given their call.
+- Everyone ticked is recorded as reached by that caller, at that time, even if a number has been
+  edited since the form opened. A reply is only for the person whom the form is about, and so is a
+  missed call.
+- The form is saved whole or not at all. If anyone on it has heard meanwhile, that stands, and the
+  rest is saved.
+- The message that follows names just those who were newly recorded, and its "Undo" takes them all
+  back. It passes over anyone who has since acknowledged, or whose call is no longer that member's to
+  undo. If that leaves nobody, it says why. A leader can undo each one separately.
 
 ### Standing by
 - You *check in* by offering to help, even as you post, by recording a call as reached or missed, or
