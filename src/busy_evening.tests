@@ -231,6 +231,7 @@ table Step    | weight: Int {
   acknowledge | 16
   call        | 22
   stray_call  | 6
+  household   | 6
   flood       | 4
   finish      | 2
   undo        | 6
@@ -264,11 +265,11 @@ fn is_accepted(send: fn() fails calls.CallError) -> Bool {
   true
 }
 
-fn Evening.take_step(edit self) {
+fn Evening.take_step(edit self, steps: [Step]) {
   step = if @paper.open_notices().size < 2 {
     Step.post
   } else {
-    @pick(Step.all.flat_map(it => List.filled(it.weight, it)))
+    @pick(steps.flat_map(it => List.filled(it.weight, it)))
   }
 
   notice = @favor(@paper.open_notices(), List.filled_by(@paper.sheets.size, i => i))
@@ -277,6 +278,7 @@ fn Evening.take_step(edit self) {
     :acknowledge => @acknowledge(notice, stray.caller, @rng.below(2) == 0)
     :call => @record_call(@favor(copy @paper.lists, [stray]))
     :stray_call => @record_call(@favor(@paper.given.into_list(), [stray]))
+    :household => @reach_household(@favor(copy @paper.lists, [stray]))
     :flood => @flood(@favor(copy @paper.lists, [stray]))
     :finish => @finish(notice)
     :undo => @undo(stray)
@@ -323,16 +325,30 @@ fn Evening.record_call(edit self, call: Listing) {
   if @rng.below(3) == 0 { @reach(call, @rng.below(2) == 0) } else { @miss(call) }
 }
 
-fn Evening.reach(edit self, call: Listing, has_reply: Bool) {
-  request =
-    Server.phoning.reached(@notice_ids[call.notice], @trip.id(call.person), reply_if(has_reply))
-  was_unreached = @paper.is_unreached(call.notice, call.person)
+fn Evening.reach(edit self, call: Listing, has_reply: Bool, ticked: [Text] = []) {
+  request = Server.phoning.reached(
+    @notice_ids[call.notice],
+    @trip.id(call.person),
+    reply_if(has_reply),
+    ticked.map(name => @trip.id(name)),
+  )
+
+  unreached = everyone.filter(name => @paper.is_unreached(call.notice, name))
   accepted = is_accepted(() => {
-    was_news = @trip.client(call.caller).send(request)
-    expect was_news == was_unreached
+    told = @trip.client(call.caller).send(request).map(id => @trip.name_of(id))
+    expect told.sorted()
+      == unreached.filter(name => name == call.person or ticked.has(name)).sorted()
   })
 
-  expect accepted == @paper.reach(call, has_reply)
+  expect accepted == @paper.reach_with(call, has_reply, ticked)
+}
+
+// A request can tick anyone, even twice, whatever boxes its form had.
+fn Evening.reach_household(edit self, call: Listing) {
+  given = everyone.filter(person => @paper.given.has(Listing { ..call, person }))
+  var ticked = List<Text>()
+  for _ in 0..=@rng.below(2) { ticked.push(@favor(given, everyone)) }
+  @reach(call, @rng.below(2) == 0, ticked: ticked)
 }
 
 fn Evening.miss(edit self, call: Listing) {
@@ -439,7 +455,7 @@ fn Evening.post(edit self, updates: Int?) {
   expect is_accepted(() => @notice_ids.push(@trip.lee.send(request))) == is_allowed
 }
 
-fn play_evening(seed: Int) {
+fn play_evening(seed: Int, steps: [Step] = Step.all) {
   play(() => {
     trip = call_off_trip(members[1..], by_phone)
     now = Moment.epoch() + 1ms * Clock.now().ms()  // The server counts whole milliseconds.
@@ -456,7 +472,7 @@ fn play_evening(seed: Int) {
     for _ in 0..100 {
       evening.pass_time(beat)
       while is_edge_of_wait(evening.paper) { evening.pass_time(beat) }
-      evening.take_step()
+      evening.take_step(steps)
       evening.paper.settle()
       wait(1s)  // for the mail
       evening.check([copy evening.paper])
@@ -469,9 +485,10 @@ test "the lists follow the rules all evening" with scenarios {
   play_evening(each(1..=12))
 }
 
+// Its seed was found before there were households, and another kind of step would change the play.
 test "they do on an evening when ten rests end during one outage" with scenarios {
   set_time_limit(5m)
-  play_evening(70)
+  play_evening(70, steps: Step.all.filter(it => it is not :household))
 }
 
 // `stet test --for 5m` tries new ones.

@@ -340,6 +340,18 @@ pub fn PaperTree.reach(edit self, call: Listing, has_reply: Bool) -> Bool {
   true
 }
 
+// A household is recorded one at a time, on a copy that's kept only if each of them is allowed.
+pub fn PaperTree.reach_with(edit self, call: Listing, has_reply: Bool, ticked: [Text]) -> Bool {
+  var trial = copy self
+  if not trial.reach(call, has_reply) { return false }
+  for person in ticked {
+    if not trial.reach(Listing { ..call, person }, false) { return false }
+  }
+
+  self = trial
+  true
+}
+
 // Returns what it's recorded as, if it's allowed.
 pub fn PaperTree.miss(edit self, call: Listing, kind: MissKind) -> MissKind? {
   var part = try @part(call.notice, call.person)

@@ -6,8 +6,8 @@ import ./access
 import ./mending_spec { is_open }
 import ./readiness
 import ./recording_spec {
-  adds_reply, changes_one_part, has_heard, id_of, is_renumbered, is_unreached, may_record_call,
-  may_reply, must_wait,
+  adds_reply, changes_one_part, changes_only_parts, has_heard, id_of, is_renumbered, is_unreached,
+  may_record_call, may_reply, must_wait, once_phoned,
 }
 import ./replies
 import ./roll
@@ -15,8 +15,12 @@ import ./state { Help, Miss, Phoning, Recipient, Reply, ReplyText, State }
 
 pub type MissKind = state.MissKind
 
-// Returns whether this call is what gave them the news. They may have heard some other way while
-// the phone was ringing. That stands, and their reply is still kept.
+// Returns those to whom this call gave the news. Someone may have heard some other way while the
+// phone was ringing. That stands, and their reply is still kept.
+//
+// `ticked_ids` are the others whom the caller spoke to. Each has to be someone whom they could
+// record alone. The numbers aren't compared, since one may have been edited while the form was
+// open.
 export mutation reached(
   user: User,
   edit db: State,
@@ -24,41 +28,58 @@ export mutation reached(
   notice_id: Text,
   person_id: Text,
   reply: ReplyText?,
-) -> Bool {
+  ticked_ids: List<Text> = [],
+) -> List<Text> {
   spec user_id = id_of(old db, user.id)
+  spec spoken_to = [person_id] + ticked_ids
   claim succeeds
-    == (may_record_call(old db, user, notice_id, person_id)
+    == (spoken_to.all(id => may_record_call(old db, user, notice_id, id))
       and (reply is none or may_reply(old db, user, notice_id, person_id)))
-  claim changes_one_part(old db, db, notice_id, person_id)
+  claim changes_only_parts(old db, db, notice_id, spoken_to)
+  claim if succeeds and user_id is some(caller_id) {
+    every id in spoken_to {
+      db.recipients.row((notice_id, id))
+        == once_phoned((old db).recipients.row((notice_id, id)), Phoning { caller_id, at: tx.now })
+    }
+  }
+
   claim if succeeds {
-    has_heard(db, notice_id, person_id)
-      and result == not has_heard(old db, notice_id, person_id)
-      and user_id is some(id)
-      and db.record_by.row(id) is none
-      and db.ready_until.row(id) == tx.now + 10m
+    spoken_to.all(id => has_heard(db, notice_id, id))
+      and (every id: Text {
+        result.has(id) == (spoken_to.has(id) and not has_heard(old db, notice_id, id))
+      })
+      and user_id is some(caller_id)
+      and db.record_by.row(caller_id) is none
+      and db.ready_until.row(caller_id) == tx.now + 10m
   }
 
   claim if succeeds and reply is some(text) {
     adds_reply(old db, db, notice_id, person_id, Reply { text, at: tx.now, taken_by: user_id })
   }
 
+  claim if reply is none { identical(db.replies, (old db).replies) }
+
   caller = access.viewer(db, user)
-  var recipient = access.person_to_phone(db, caller, notice_id, person_id)
-  if reply is not none { access.check_may_reply(db, caller, notice_id, person_id) }
-  is_news = not recipient.has_heard()
-  if is_news {
-    recipient.phoned = Phoning { caller_id: caller.id, at: tx.now }
-    db.recipients.put((notice_id, person_id), recipient)
+  var told_ids = List<Text>()
+  for id in [copy person_id] + ticked_ids {
+    var recipient = access.person_to_phone(db, caller, notice_id, id)
+    if not recipient.has_heard() {
+      recipient.phoned = Phoning { caller_id: caller.id, at: tx.now }
+      db.recipients.put((notice_id, id), recipient)
+      told_ids.push(id)
+    }
+
+    forget_misses(edit db, id)
   }
 
-  forget_misses(edit db, person_id)
   restart_time(edit db, caller.id)
   readiness.check_in(edit db, caller.id, tx.now)
   if reply is some(text) {
+    access.check_may_reply(db, caller, notice_id, person_id)
     replies.add(edit db, edit tx, notice_id, person_id, text, taken_by: caller.id)
   }
 
-  is_news
+  told_ids
 }
 
 // Returns what the call was recorded as, which isn't always `kind`.

@@ -50,6 +50,33 @@ test "only a leader, or someone who was given the call, can record it" {
   })
 }
 
+test "those who are ticked are recorded with the call, and nobody is recorded twice" {
+  play(() => {
+    trip = call_off_trip(["Ann"], ["Pat", "Quin", "Rua", "Sam"])
+    trip.volunteer("Ann")
+    trip.reach("Lee", "Rua")
+    expect trip.reach_with("Ann", "Pat", ["Quin", "Rua", "Quin", "Pat"]) == ["Pat", "Quin"]
+    heard = trip.lee.send(Server.progress.of_notice(trip.notice_id)).heard[2..]
+    expect heard.map(it => (copy it.name, trip.name_of(it.phoned_by else "")))
+      == [("Rua", "Lee"), ("Pat", "Ann"), ("Quin", "Ann")]
+    expect heard[1].at == heard[2].at and trip.list_of("Ann") == ["Sam"]
+  })
+}
+
+test "a member who ticks someone whose call they were never given saves nothing" {
+  play(() => {
+    trip = call_off_trip(["Ann"], ["Pat", "Quin", "Rua", "Sam"])
+    trip.set_number("Sam", phone_of("Pat"))
+    trip.volunteer("Ann")
+    before = trip.lee.send(Server.progress.of_notice(trip.notice_id))
+    ticked_ids = ["Quin", "Sam"].map(name => trip.id(name))
+    request = Server.phoning.reached(trip.notice_id, trip.id("Pat"), "Thanks", ticked_ids)
+    expect trip.client("Ann").send(request) fails e
+      and e.message == "That person isn't on your list."
+    expect trip.lee.send(Server.progress.of_notice(trip.notice_id)) == before
+  })
+}
+
 test "a call that's finished after it was handed on still counts" {
   play(() => {
     trip = call_off_trip(["Ann", "Bo"], ["Pat"])

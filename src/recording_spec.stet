@@ -5,7 +5,7 @@ import server/private_rows
 import ../share/phone { Phone }
 import ./mending_spec { is_open }
 import ./roles { Role }
-import ./state { Reply, State }
+import ./state { Phoning, Recipient, Reply, State }
 
 // Their id on the roll.
 pub spec fn id_of(db: State, account_id: Text) -> Text? {
@@ -72,6 +72,23 @@ pub spec fn is_renumbered(db: State, notice_id: Text, caller_id: Text, person_id
 pub spec fn changes_one_part(before: State, db: State, notice_id: Text, person_id: Text) -> Bool {
   every key: (Text, Text) {
     key == (notice_id, person_id) or db.recipients.row(key) == before.recipients.row(key)
+  }
+}
+
+// The same, for several people.
+pub spec fn changes_only_parts(before: State, db: State, notice_id: Text, ids: [Text]) -> Bool {
+  every key: (Text, Text) {
+    (key.0 == notice_id and ids.has(key.1)) or db.recipients.row(key) == before.recipients.row(key)
+  }
+}
+
+// What recording a call does to one person's part, whoever else was on the call.
+pub spec fn once_phoned(row: Recipient?, call: Phoning) -> Recipient? {
+  part = try row
+  if part.acknowledged_at is none and part.phoned is none {
+    Recipient { ..part, phoned: call }
+  } else {
+    part
   }
 }
 

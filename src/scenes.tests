@@ -33,6 +33,10 @@ pub fn call_off_trip(members: [Text], by_phone: [Text], needed_in: Duration? = n
 
 pub fn Trip.id(self, name: Str) -> Text { @ids.get(name) else panic("{name} isn't on the trip") }
 
+pub fn Trip.name_of(self, id: Str) -> Text {
+  copy (@ids.keys().first_where(name => @id(name) == id) else panic("they aren't on the trip"))
+}
+
 pub fn Trip.client(self, name: Str) -> TestClient {
   @clients.get(name) else panic("{name} has no account")
 }
@@ -66,6 +70,12 @@ pub fn Trip.ready(self, name: Str) { @client(name).send(Server.phoning.ready()) 
 
 pub fn Trip.reach(self, caller: Str, name: Str) {
   _ = @client(caller).send(Server.phoning.reached(@notice_id, @id(name), none))
+}
+
+// Returns who was newly recorded.
+pub fn Trip.reach_with(self, caller: Str, name: Str, ticked: [Text]) -> List<Text> {
+  request = Server.phoning.reached(@notice_id, @id(name), none, ticked.map(it => @id(it)))
+  @client(caller).send(request).map(id => @name_of(id))
 }
 
 pub fn Trip.miss(self, caller: Str, name: Str, kind: MissKind = :no_answer) {

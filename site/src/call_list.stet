@@ -140,8 +140,8 @@ pub view ReachedForm(notice_id: Str, person_id: Str, name: Str, on.close) {
     <form
       key={person_id}
       on.submit={
-        was_news = await Server.phoning.reached(notice_id, person_id, form)
-        if was_news {
+        told_ids = await Server.phoning.reached(notice_id, person_id, form)
+        if told_ids.has(person_id) {
           offer_undo(notice_id, person_id, name)
         } else {
           toasts.show("{name} had already heard. Thanks all the same.")
