@@ -141,10 +141,13 @@ pub fn may_miss_again(viewer: Viewer, person: Recipient, now: Moment) -> Bool {
     or not person.misses.any(miss => miss.caller_id == viewer.id and now < miss.at + redial_wait)
 }
 
+pub fn may_take_back(db: State, viewer: Viewer, notice_id: Str, person_id: Str) -> Bool {
+  viewer.is_leader or db.recipients.get((notice_id, person_id))?.phoned?.caller_id == viewer.id
+}
+
 pub fn call_to_take_back(db: State, viewer: Viewer, notice_id: Str, person_id: Str) -> Recipient {
   _ = open_notice(db, viewer, notice_id)
-  caller_id = db.recipients.get((notice_id, person_id))?.phoned?.caller_id
-  if not viewer.is_leader and caller_id != viewer.id {
+  if not may_take_back(db, viewer, notice_id, person_id) {
     fail calls.forbidden("Only their caller or a leader can undo that.")
   }
 

@@ -278,7 +278,10 @@ fn Evening.take_step(edit self, steps: [Step]) {
     :acknowledge => @acknowledge(notice, stray.caller, @rng.below(2) == 0)
     :call => @record_call(@favor(copy @paper.lists, [stray]))
     :stray_call => @record_call(@favor(@paper.given.into_list(), [stray]))
-    :household => @reach_household(@favor(copy @paper.lists, [stray]))
+    :household => match @rng.below(3) {
+      0 => @undo_household(@favor(@paper.given.into_list(), [stray]))
+      else => @reach_household(@favor(copy @paper.lists, [stray]))
+    }
     :flood => @flood(@favor(copy @paper.lists, [stray]))
     :finish => @finish(notice)
     :undo => @undo(stray)
@@ -388,6 +391,15 @@ fn Evening.undo(edit self, stray: Listing) {
   request = Server.corrections.not_reached(@notice_ids[stray.notice], @trip.id(person))
   expect is_accepted(() => @trip.client(caller).send(request))
     == @paper.undo(Listing { ..stray, caller, person })
+}
+
+fn Evening.undo_household(edit self, call: Listing) {
+  phoned = everyone.filter(name => @paper.part(call.notice, name)?.phoned is not none)
+  var others = List<Text>()
+  for _ in 0..=@rng.below(3) { others.push(@favor(phoned, everyone)) }
+  trip = Trip { ..@trip, notice_id: @notice_ids[call.notice] }
+  expect is_accepted(() => trip.undo(call.caller, call.person, others))
+    == @paper.undo_with(call, others)
 }
 
 // Half the time, this is someone whose calls are on hold.

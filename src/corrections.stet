@@ -1,9 +1,9 @@
 // For when the ordinary round of calls isn't right for someone.
 import calls
 import server/backend { Staff, Tx, User }
-import ./access
+import ./access { Viewer }
 import ./phoning
-import ./recording_spec { changes_one_part, is_unreached }
+import ./recording_spec { changes_one_part, changes_only_parts, is_unreached, may_undo }
 import ./roll
 import ./state { Hold, State }
 
@@ -27,27 +27,48 @@ export mutation set_paused(
   db.recipients.put((notice_id, person_id), recipient)
 }
 
-// Takes back a record that someone was reached, so that they're phoned after all.
+// Takes back a record that someone was reached, so that they're phoned after all. `other_ids` were
+// recorded from the same call. Whoever can't be taken back is passed over, unless that's everyone.
 export mutation not_reached(
   user: User,
   edit db: State,
   edit tx: Tx,
   notice_id: Text,
   person_id: Text,
+  other_ids: List<Text> = [],
 ) {
-  claim changes_one_part(old db, db, notice_id, person_id)
-  claim if succeeds { is_unreached(db, notice_id, person_id) }
-  claim phoning.only_misses_are_recalled(old db, db, person_id)
+  spec named = [person_id] + other_ids
+  claim changes_only_parts(old db, db, notice_id, named)
+  claim if succeeds { named.any(id => is_unreached(db, notice_id, id)) }
+  claim if succeeds {
+    every id in named {
+      is_unreached(db, notice_id, id)
+        == (is_unreached(old db, notice_id, id) or may_undo(old db, user, notice_id, id))
+    }
+  }
 
-  var recipient = access.call_to_take_back(db, access.viewer(db, user), notice_id, person_id)
-  if recipient.acknowledged_at is not none {
+  claim phoning.only_misses_are_recalled(old db, db, named)
+
+  viewer = access.viewer(db, user)
+  _ = access.open_notice(db, viewer, notice_id)
+  ids = ([copy person_id] + other_ids).filter(id => can_undo(db, viewer, notice_id, id))
+  if ids.is_empty()
+      and access.call_to_take_back(db, viewer, notice_id, person_id).acknowledged_at is not none {
     fail calls.invalid(
       "{roll.name_of(db, person_id)} has acknowledged it on the page, so they have heard."
     )
   }
 
-  if recipient.phoned is none { return }
-  recipient.phoned = none
-  db.recipients.put((notice_id, person_id), recipient)
-  phoning.recall_misses(edit db, person_id, tx.now)
+  for id in ids {
+    _ = db.recipients.update((notice_id, id), part => { part.phoned = none })
+  }
+
+  for id in ids { phoning.recall_misses(edit db, id, tx.now) }
+}
+
+fn can_undo(db: State, viewer: Viewer, notice_id: Str, person_id: Str) -> Bool {
+  part = db.recipients.get((notice_id, person_id)) else return false
+  part.phoned is not none
+    and part.acknowledged_at is none
+    and access.may_take_back(db, viewer, notice_id, person_id)
 }

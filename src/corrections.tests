@@ -83,6 +83,37 @@ test "nobody else can undo a call, and nor can anyone once the person has acknow
   })
 }
 
+test "undoing a household passes over someone who has acknowledged, or whose call isn't yours now" {
+  play(() => {
+    trip = call_off_trip(["Ann", "Bo", "Cy"], ["Pat"])
+    trip.volunteer("Ann")
+    _ = trip.reach_with("Ann", "Bo", ["Cy", "Pat"])
+    trip.acknowledge("Bo")
+    trip.undo("Lee", "Cy")
+    is_recorded_again = each(false, true)
+    if is_recorded_again { trip.reach("Lee", "Cy") }
+
+    trip.undo("Ann", "Bo", ["Cy", "Pat"])
+    expect trip.status_of("Bo") is none and trip.status_of("Pat") == :with_caller("Ann")
+    expect (trip.status_of("Cy") is none) == is_recorded_again
+    expect trip.undo("Ann", "Bo", ["Cy", "Pat"]) fails e
+      and e.message == "Bo has acknowledged it on the page, so they have heard."
+  })
+}
+
+test "undoing a household brings back each person's missed calls" {
+  play(() => {
+    trip = call_off_trip(["Ann"], ["Pat", "Quin", "Rua"])
+    trip.volunteer("Ann")
+    for name in ["Pat", "Quin"] { trip.miss("Ann", name) }
+    _ = trip.reach_with("Ann", "Pat", ["Quin"])
+    trip.undo("Ann", "Pat", ["Quin"])
+    expect trip.list_of("Ann") == ["Rua"]
+    wait(15m + 5s)
+    expect trip.list_of("Ann").sorted() == ["Pat", "Quin", "Rua"]
+  })
+}
+
 test "after an undo, someone who didn't pick up still goes to a different caller" {
   play(() => {
     trip = call_off_trip(["Ann", "Bo"], ["Pat", "Quin"])

@@ -391,6 +391,17 @@ pub fn PaperTree.undo(edit self, call: Listing) -> Bool {
   true
 }
 
+// Each is undone if it could be alone, and it's allowed if any of them is.
+pub fn PaperTree.undo_with(edit self, call: Listing, others: [Text]) -> Bool {
+  var is_allowed = @undo(call)
+  for person in others {
+    was_unreached = @is_unreached(call.notice, person)
+    if @undo(Listing { ..call, person }) and not was_unreached { is_allowed = true }
+  }
+
+  is_allowed
+}
+
 fn PaperTree.count_miss(edit self, person: Text, miss: MissedCall) {
   @last_missed[person] = miss.by
   if @now < miss.at + 15m { @timers[:rest(person, miss.by)] = miss.at + 15m }

@@ -163,12 +163,12 @@ pub fn forget_misses(edit db: State, person_id: Str) {
 // A call that was recorded by mistake made `forget_misses` run for nothing. This brings back the
 // misses since the person last really heard some news, and since their number last changed.
 pub fn recall_misses(edit db: State, person_id: Str, now: Moment) {
-  claim only_misses_are_recalled(old db, db, person_id)
+  claim only_misses_are_recalled(old db, db, [person_id])
 
   parts = db.notices.all().keys().filter_map(id => db.recipients.get((id, person_id)))
   times_heard = parts.filter_map(it => it.acknowledged_at) + parts.filter_map(it => it.phoned?.at)
   for miss in parts.flat_map(it => it.misses).sorted_by(miss => miss.at) {
-    invariant only_misses_are_recalled(old db, db, person_id)
+    invariant only_misses_are_recalled(old db, db, [person_id])
 
     prove any id: Text {
       db.notices.row(id) is not none
@@ -185,16 +185,16 @@ pub fn recall_misses(edit db: State, person_id: Str, now: Moment) {
   }
 }
 
-pub spec fn only_misses_are_recalled(before: State, db: State, person_id: Text) -> Bool {
+pub spec fn only_misses_are_recalled(before: State, db: State, person_ids: [Text]) -> Bool {
   (every id: Text {
     row = db.last_missed.row(id)
     row == before.last_missed.row(id)
-      or (id == person_id and db.has_miss(id, miss => row == miss.caller_id))
+      or (person_ids.has(id) and db.has_miss(id, miss => row == miss.caller_id))
   })
     and (every key: (Text, Text) {
       row = db.rests.row(key)
       row == before.rests.row(key)
-        or (key.0 == person_id
+        or (person_ids.has(key.0)
           and db.has_miss(key.0, miss => miss.caller_id == key.1 and row == miss.at + 15m))
     })
 }

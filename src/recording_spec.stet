@@ -41,6 +41,13 @@ pub spec fn may_record_call(db: State, user: User, notice_id: Text, person_id: T
     and (is_leader(user) or db.asked.row((notice_id, caller_id, person_id)) is not none)
 }
 
+pub spec fn may_undo(db: State, user: User, notice_id: Text, person_id: Text) -> Bool {
+  db.recipients.row((notice_id, person_id)) is some(part)
+    and part.acknowledged_at is none
+    and part.phoned is some(call)
+    and (is_leader(user) or id_of(db, user.id) == call.caller_id)
+}
+
 pub spec fn may_reply(db: State, user: User, notice_id: Text, person_id: Text) -> Bool {
   is_leader(user)
     or (id_of(db, user.id) is some(writer_id)

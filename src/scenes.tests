@@ -82,8 +82,9 @@ pub fn Trip.miss(self, caller: Str, name: Str, kind: MissKind = :no_answer) {
   _ = @client(caller).send(Server.phoning.missed(@notice_id, @id(name), kind))
 }
 
-pub fn Trip.undo(self, caller: Str, name: Str) {
-  @client(caller).send(Server.corrections.not_reached(@notice_id, @id(name)))
+pub fn Trip.undo(self, caller: Str, name: Str, others: [Text] = []) {
+  other_ids = others.map(it => @id(it))
+  @client(caller).send(Server.corrections.not_reached(@notice_id, @id(name), other_ids))
 }
 
 pub fn Trip.set_paused(self, name: Str, is_paused: Bool) {
