@@ -5,8 +5,8 @@ import server/backend { Staff, Tx, User }
 import server/members { Members }
 import server/private_rows { Private }
 import ../share/limits { max_quick_misses, max_replies, redial_wait }
-import ../share/phone { Phone }
-import ./recording_spec { id_of, is_their_word, number_of }
+import ../share/phone { Phone, digits_of }
+import ./recording_spec { id_of, is_their_word, may_be_matched, number_of, share_a_phone }
 import ./roles { Role }
 import ./state { Notice, Person, Recipient, Reply, State }
 
@@ -135,6 +135,47 @@ pub fn person_to_phone(db: State, viewer: Viewer, notice_id: Str, person_id: Str
   recipient(db, viewer, notice_id, person_id)
 }
 
+// The ids of the unreached who share a phone, with a list for each phone. This reads numbers that
+// the viewer may no longer see, so that it works when someone rings back, and gives none of them
+// out.
+pub fn households(db: State, viewer: Viewer, notice_id: Str) -> List<List<Text>> {
+  claim every a: Text {
+    every b: Text {
+      if a != b {
+        result.any(ids => ids.has(a) and ids.has(b))
+          == (may_be_matched(db, viewer.id, viewer.is_leader, notice_id, a)
+            and may_be_matched(db, viewer.id, viewer.is_leader, notice_id, b)
+            and share_a_phone(db, a, b))
+      }
+    }
+  }
+
+  person_ids = if viewer.is_leader {
+    db.recipients.all().under(notice_id).keys().map(key => key.1)
+  } else {
+    db.asked.all().under((notice_id, viewer.id)).keys().map(key => key.2)
+  }
+
+  var by_number = Map<Text, List<Text>>()
+  for id in person_ids {
+    part = db.recipients.get((notice_id, id)) else continue
+    if part.has_heard() or not knows_number(db, viewer, notice_id, id) { continue }
+    stored = db.phones.get(id) else continue
+    number = stored.read(private_rows.read_as(id)) else continue
+    by_number.get_or_insert(digits_of(number), []).push(id)
+  }
+
+  by_number.values().filter(ids => ids.size > 1)
+}
+
+// Whoever knows one of two people's numbers learns the other's on being told that they share it.
+fn knows_number(db: State, viewer: Viewer, notice_id: Str, person_id: Str) -> Bool {
+  viewer.is_leader
+    or db.calls.get(person_id)?.caller_id == viewer.id
+    or db.asked.get((notice_id, viewer.id, person_id))?.number_version
+      == db.number_version(person_id)
+}
+
 pub fn may_miss_again(viewer: Viewer, person: Recipient, now: Moment) -> Bool {
   viewer.is_leader
     or person.misses.count(miss => miss.caller_id == viewer.id) < max_quick_misses
@@ -152,6 +193,12 @@ pub fn call_to_take_back(db: State, viewer: Viewer, notice_id: Str, person_id: S
   }
 
   recipient(db, viewer, notice_id, person_id)
+}
+
+// An undo may name someone whose call is no longer the viewer's, but not one whose call never was.
+pub fn check_had_call(db: State, viewer: Viewer, notice_id: Str, person_id: Str) {
+  if db.asked.has((notice_id, viewer.id, person_id)) { return }
+  _ = call_to_take_back(db, viewer, notice_id, person_id)
 }
 
 // Someone's part in an open notice. It's for a mutation to change, and not for showing.

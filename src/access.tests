@@ -59,6 +59,28 @@ test "a volunteer can't tell the number of someone whom another has phoned" with
   })
 }
 
+test "a caller can't tell that someone who isn't on their list has moved in with someone who is"
+    with scenarios {
+  set_time_limit(5m)
+  name = each("Quin", "Rua")
+  two_worlds.run(play, worlds => {
+    // Ann has had Quin's call, and has never had Rua's.
+    trip = call_off_trip(["Ann"], ["Pat", "Quin", "Rua"])
+    trip.set_paused("Rua", true)
+    trip.volunteer("Ann")
+    trip.set_paused("Quin", true)
+    saved = Details { name, phone: phone_of(name) }
+    edits = [phone_of("Pat"), "03 555 0102"].map(phone => Edit.of(saved, Details { name, phone }))
+    _ = worlds.secretly_either(
+      owner: trip.lee,
+      outsiders: [trip.client("Ann"), anonymous()],
+      () => trip.lee.post_call(Server.people.update(trip.id(name), edits[0])),
+      () => trip.lee.post_call(Server.people.update(trip.id(name), edits[1])),
+    )
+    try_corrections(trip, "Ann")
+  })
+}
+
 test "another member can't tell that someone has replied" with scenarios {
   set_time_limit(5m)
   two_worlds.run(play, worlds => {
@@ -125,13 +147,16 @@ fn set_up_users(name: Str) -> Customer {
     (invited("clerk-{name}", :leader), invited("left-{name}", :leader))
   first_session.send(Server.account.change_password("a-password", "a-password"))
   (user, callee_id) = (signed_in(name), phone_only(admin, "callee-{name}"))
-  audience: Audience = :chosen([user_id, leaver_id, callee_id])
+  housemate_ids = ["partner", "child"].map(it => phone_only(admin, "{it}-{name}"))
+  audience: Audience = :chosen([user_id, leaver_id, callee_id] + housemate_ids)
   old_id = admin.send(Server.notices.post(audience, posting("Old news for {name}")))
   notice_id = admin.send(Server.notices.post_update(old_id, posting("News for {name}")))
   user.send(Server.board.acknowledge(notice_id, true, ReplyText.of("Thanks from {name}")))
   _ = user.send(Server.phoning.missed(notice_id, callee_id, :no_answer))
   _ = user.send(Server.phoning.reached(notice_id, callee_id, ReplyText.of("Told by {name}")))
   user.send(Server.corrections.not_reached(notice_id, callee_id))
+  _ = user.send(Server.phoning.reached(notice_id, callee_id, none, housemate_ids))
+  user.send(Server.corrections.not_reached(notice_id, callee_id, housemate_ids))
   _ = user.send(Server.phoning.reached(notice_id, callee_id, none))
   _ = admin.send(Server.people.add_list("pasted-{name}, 03 555 0100"))
   spare_id = admin.send(Server.notices.post(:chosen([user_id]), posting("Spare news for {name}")))

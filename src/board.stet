@@ -2,6 +2,7 @@
 import server/backend { Now, Tx, User }
 import ../share/phone { Phone }
 import ./access { Viewer }
+import ./households { Household }
 import ./mending_spec { is_open }
 import ./news { News, Try }
 import ./phoning
@@ -30,6 +31,7 @@ pub data Card {
   record_by: Moment?,
   readiness: Readiness,  // This and `record_by` are the same on all of their cards.
   earlier: List<Contact>,
+  households: List<Household>,
   replies: List<ShownReply>,
 }
 
@@ -69,6 +71,7 @@ fn card_for(db: State, viewer: Viewer, notice_id: Str, own_readiness: Readiness)
     record_by: db.record_by.get(viewer.id),
     readiness: own_readiness,
     earlier: earlier(db, viewer, notice_id),
+    households: households.on_notice(db, viewer, notice_id),
     replies: replies.given_by(db, viewer, notice_id, viewer.id),
   }
 }

@@ -7,6 +7,7 @@ import server/scenarios { kill, start, wait }
 import ../share/phone { Phone }
 import ./account { signed_in }
 import ./board { Card }
+import ./households { Household, names_in }
 import ./letters { Postbox, postbox, reader_of }
 import ./main { play }
 import ./notices { Posting, posting }
@@ -34,6 +35,7 @@ data Board {
   help: Help,
   to_call: List<(Text, Text)>,  // a name and a number
   may_ring_back: List<Text>,
+  boxes: List<List<Text>>,  // on the form for each of `everyone`
   beats_left: Int?,
   readiness: Readiness,
 }
@@ -52,6 +54,7 @@ fn Evening.shown(self) -> Shown {
         help: card.help,
         to_call: card.to_call.map(it => (copy it.name, Text(it.phone else ""))).sorted(),
         may_ring_back: card.earlier.map(it => it.name),
+        boxes: everyone.map(name => boxes(card.households, name)),
         beats_left: card.record_by.map(time => beats_until(@paper, time)),
         readiness: card.readiness,
       })
@@ -78,6 +81,10 @@ fn Evening.shown(self) -> Shown {
   shown
 }
 
+fn boxes(households: [Household], name: Text) -> List<Text> {
+  names_in(households).filter(names => names.has(name)).flat_map(it => it).filter(it => it != name)
+}
+
 fn beats_until(paper: PaperTree, time: Moment) -> Int { (time - paper.now).ms() / beat.ms() }
 
 fn expected(paper: PaperTree, notice_ids: [Text]) -> Shown {
@@ -97,6 +104,7 @@ fn expected(paper: PaperTree, notice_ids: [Text]) -> Shown {
           call = Listing { notice, caller: member, person }
           paper.given.has(call) and not list.has(call) and paper.is_unreached(notice, person)
         }),
+        boxes: everyone.map(person => paper.boxes(Listing { notice, caller: member, person })),
         beats_left: paper.timers.get(:quiet(member)).map(time => beats_until(paper, time)),
         readiness: readiness_of(paper, member),
       })
@@ -231,7 +239,7 @@ table Step    | weight: Int {
   acknowledge | 16
   call        | 22
   stray_call  | 6
-  household   | 6
+  household   | 10
   flood       | 4
   finish      | 2
   undo        | 6
@@ -278,8 +286,9 @@ fn Evening.take_step(edit self, steps: [Step]) {
     :acknowledge => @acknowledge(notice, stray.caller, @rng.below(2) == 0)
     :call => @record_call(@favor(copy @paper.lists, [stray]))
     :stray_call => @record_call(@favor(@paper.given.into_list(), [stray]))
-    :household => match @rng.below(3) {
-      0 => @undo_household(@favor(@paper.given.into_list(), [stray]))
+    :household => match @rng.below(4) {
+      0 => @move_in()
+      1 => @undo_household(@favor(@paper.given.into_list(), [stray]))
       else => @reach_household(@favor(copy @paper.lists, [stray]))
     }
     :flood => @flood(@favor(copy @paper.lists, [stray]))
@@ -394,7 +403,11 @@ fn Evening.undo(edit self, stray: Listing) {
 }
 
 fn Evening.undo_household(edit self, call: Listing) {
-  phoned = everyone.filter(name => @paper.part(call.notice, name)?.phoned is not none)
+  phoned = everyone.filter(person => {
+    @paper.part(call.notice, person)?.phoned is not none
+      and (call.caller == leader or @paper.given.has(Listing { ..call, person }))
+  })
+
   var others = List<Text>()
   for _ in 0..=@rng.below(3) { others.push(@favor(phoned, everyone)) }
   trip = Trip { ..@trip, notice_id: @notice_ids[call.notice] }
@@ -430,6 +443,17 @@ fn Evening.change_number(edit self, notice: Int) {
 
   expect is_accepted(() => { _ = @trip.client(by).send(request) })
     == @paper.set_number(by, person, phone.map(it => Text(it)))
+}
+
+// Three people, or fewer, take the same number, however each of them writes it.
+fn Evening.move_in(edit self) {
+  for _ in 0..3 {
+    person = @pick(everyone)
+    number = @pick(["03 555 0101", "(03) 555-0101", "+64 3 555 0101"])
+    @trip.set_number(person, Phone.of(number))
+    expect @paper.set_number(leader, person, number)
+    @paper.settle()
+  }
 }
 
 fn Evening.leave_or_return(edit self) {

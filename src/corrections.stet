@@ -51,6 +51,7 @@ export mutation not_reached(
 
   viewer = access.viewer(db, user)
   _ = access.open_notice(db, viewer, notice_id)
+  for id in other_ids { access.check_had_call(db, viewer, notice_id, id) }
   ids = ([copy person_id] + other_ids).filter(id => can_undo(db, viewer, notice_id, id))
   if ids.is_empty()
       and access.call_to_take_back(db, viewer, notice_id, person_id).acknowledged_at is not none {

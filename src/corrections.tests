@@ -101,6 +101,17 @@ test "undoing a household passes over someone who has acknowledged, or whose cal
   })
 }
 
+test "an undo that names someone whose call the member never had takes nobody back" {
+  play(() => {
+    trip = call_off_trip(["Ann"], ["Pat", "Quin"])
+    trip.reach("Lee", "Quin")
+    trip.volunteer("Ann")
+    trip.reach("Ann", "Pat")
+    expect trip.undo("Ann", "Pat", ["Quin"]) fails e and e.kind is :forbidden
+    expect trip.card("Ann").news.heard_count == 4
+  })
+}
+
 test "undoing a household brings back each person's missed calls" {
   play(() => {
     trip = call_off_trip(["Ann"], ["Pat", "Quin", "Rua"])

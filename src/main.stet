@@ -18,8 +18,10 @@ import ./routes
 import ./state { database }
 import ./timers
 
-// Only access.stet can show a saved phone number or reply. One rule also looks at who took a reply.
+// Only access.stet can show a saved phone number or reply, or say who shares a phone. One rule also
+// looks at who took a reply.
 claim never uses private_rows.read_as except [
+  access.households,
   access.phone,
   access.reply,
   state.State.replies_are_signed,

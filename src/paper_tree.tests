@@ -340,6 +340,23 @@ pub fn PaperTree.reach(edit self, call: Listing, has_reply: Bool) -> Bool {
   true
 }
 
+// Whom a caller's form for this person offers to tick.
+pub fn PaperTree.boxes(self, call: Listing) -> List<Text> {
+  dialled = @dialled(call) else return []
+  everyone.filter(person => person != call.person and @dialled(Listing { ..call, person }) == dialled)
+}
+
+// The keys that reach someone who is unreached, if the caller has the call and knows them.
+fn PaperTree.dialled(self, call: Listing) -> Text? {
+  is_listed = @lists.any(it => it.caller == call.caller and it.person == call.person)
+  is_known = @given_since_change.has(call) or (is_listed and @given.has(call))
+  if not @is_unreached(call.notice, call.person) { return none }
+  if call.caller != leader and not is_known { return none }
+  var keys = (try @numbers.get(call.person)).replace("+64", "0")
+  for mark in [" ", "(", ")", "-"] { keys = keys.replace(mark, "") }
+  keys
+}
+
 // A household is recorded one at a time, on a copy that's kept only if each of them is allowed.
 pub fn PaperTree.reach_with(edit self, call: Listing, has_reply: Bool, ticked: [Text]) -> Bool {
   var trial = copy self
@@ -391,8 +408,13 @@ pub fn PaperTree.undo(edit self, call: Listing) -> Bool {
   true
 }
 
-// Each is undone if it could be alone, and it's allowed if any of them is.
+// Each is undone if it could be alone, and it's allowed if any of them is. It can't name a stranger.
 pub fn PaperTree.undo_with(edit self, call: Listing, others: [Text]) -> Bool {
+  for person in others {
+    if @part(call.notice, person) is none { return false }
+    if call.caller != leader and not @given.has(Listing { ..call, person }) { return false }
+  }
+
   var is_allowed = @undo(call)
   for person in others {
     was_unreached = @is_unreached(call.notice, person)

@@ -2,6 +2,7 @@
 import server/backend { Now, Staff }
 import ../share/phone { Phone }
 import ./access { Viewer }
+import ./households { Household }
 import ./news { News, Try }
 import ./readiness { Readiness }
 import ./recording_spec { is_unreached }
@@ -38,6 +39,7 @@ pub data Progress {
   news: News,
   author_id: Text,
   may_phone: Bool,
+  households: List<Household>,
   unreached: List<Unreached> = [],
   heard: List<Heard> = [],  // in the order that they heard
   callers: List<Caller> = [],
@@ -58,6 +60,7 @@ export query of_notice(staff: Staff, db: State, now: Now, id: Text) -> Progress 
     author_id: notice.author_id,
     may_phone: notice.closed_at is none
       and db.recipients.get((id, viewer.id))?.acknowledged_at is not none,
+    households: households.on_notice(db, viewer, id),
   }
 
   recipients = db.recipients.all().under(id).to_list()

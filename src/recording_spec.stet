@@ -2,7 +2,7 @@
 // apart from access.stet on purpose, so that one slip can't change both.
 import server/backend { User }
 import server/private_rows
-import ../share/phone { Phone }
+import ../share/phone { Phone, digits_of }
 import ./mending_spec { is_open }
 import ./roles { Role }
 import ./state { Phoning, Recipient, Reply, State }
@@ -39,6 +39,28 @@ pub spec fn may_record_call(db: State, user: User, notice_id: Text, person_id: T
     and db.recipients.row((notice_id, person_id)) is not none
     and db.recipients.row((notice_id, caller_id))?.acknowledged_at is not none
     and (is_leader(user) or db.asked.row((notice_id, caller_id, person_id)) is not none)
+}
+
+pub spec fn share_a_phone(db: State, a: Text, b: Text) -> Bool {
+  number_of(db, a) is some(first)
+    and number_of(db, b) is some(second)
+    and digits_of(first) == digits_of(second)
+}
+
+// They're unreached, and the caller is a leader, or was given their call and has been shown the
+// number that they have now.
+pub spec fn may_be_matched(
+  db: State,
+  caller_id: Text,
+  leads: Bool,
+  notice_id: Text,
+  person_id: Text,
+) -> Bool {
+  is_unreached(db, notice_id, person_id)
+    and (leads
+      or (db.asked.row((notice_id, caller_id, person_id)) is not none
+        and (db.calls.row(person_id)?.caller_id == caller_id
+          or not is_renumbered(db, notice_id, caller_id, person_id))))
 }
 
 pub spec fn may_undo(db: State, user: User, notice_id: Text, person_id: Text) -> Bool {

@@ -91,7 +91,7 @@ pub fn Trip.set_paused(self, name: Str, is_paused: Bool) {
   @lee.send(Server.corrections.set_paused(@notice_id, @id(name), is_paused))
 }
 
-pub fn Trip.set_number(self, name: Str, phone: Phone) {
+pub fn Trip.set_number(self, name: Str, phone: Phone?) {
   entry = @lee.send(Server.people.list()).first_where(it => it.id == @id(name))
   saved = entry?.details else panic("{name} isn't on the roll")
   _ = @lee.send(Server.people.update(@id(name), Edit.of(saved, Details { ..saved, phone })))
