@@ -42,6 +42,20 @@ test "a person who is reached twice as they acknowledge is counted once, with ev
   })
 }
 
+test "two callers who record one household at once are each told just whom they recorded" {
+  play(() => {
+    trip = call_off_trip(["Ann"], ["Pat", "Quin", "Rua"])
+    trip.volunteer("Ann")
+    told = tasks.map([("Ann", "Pat"), ("Lee", "Rua")], ((caller, name)) => {
+      trip.reach_with(caller, name, ["Quin"])
+    })
+
+    expect told == [["Pat", "Quin"], ["Rua"]] or told == [["Pat"], ["Rua", "Quin"]]
+    heard = trip.lee.send(Server.progress.of_notice(trip.notice_id)).heard
+    expect heard.filter(it => it.phoned_by == trip.id("Ann")).map(it => it.name) == told[0]
+  })
+}
+
 test "of two leaders who post an update at once, one is told to read the other's" {
   play(() => {
     trip = call_off_trip(["Ann"], [])

@@ -67,6 +67,7 @@ pub view StillToReach(progress: Progress) {
       notice_id={progress.news.id}
       person_id={person.id}
       name={person.name}
+      households={progress.households}
       on.close={@reached = none}
     />
   }
