@@ -153,11 +153,11 @@ fn set_up_users(name: Str) -> Customer {
   notice_id = admin.send(Server.notices.post_update(old_id, posting("News for {name}")))
   user.send(Server.board.acknowledge(notice_id, true, ReplyText.of("Thanks from {name}")))
   _ = user.send(Server.phoning.missed(notice_id, callee_id, :no_answer))
-  _ = user.send(Server.phoning.reached(notice_id, callee_id, ReplyText.of("Told by {name}")))
+  _ = user.send(Server.phoning.reached(notice_id, callee_id, ReplyText.of("Told by {name}"), []))
   user.send(Server.corrections.not_reached(notice_id, callee_id))
   _ = user.send(Server.phoning.reached(notice_id, callee_id, none, housemate_ids))
   user.send(Server.corrections.not_reached(notice_id, callee_id, housemate_ids))
-  _ = user.send(Server.phoning.reached(notice_id, callee_id, none))
+  _ = user.send(Server.phoning.reached(notice_id, callee_id, none, []))
   _ = admin.send(Server.people.add_list("pasted-{name}, 03 555 0100"))
   spare_id = admin.send(Server.notices.post(:chosen([user_id]), posting("Spare news for {name}")))
   admin.send(Server.notices.close(spare_id, [user_id]))

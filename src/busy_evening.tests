@@ -347,7 +347,7 @@ fn Evening.reach(edit self, call: Listing, has_reply: Bool, ticked: [Text] = [])
 
   unreached = everyone.filter(name => @paper.is_unreached(call.notice, name))
   accepted = is_accepted(() => {
-    told = @trip.client(call.caller).send(request).map(id => @trip.name_of(id))
+    told = @trip.client(call.caller).send(request).map(it => it.name)
     expect told.sorted()
       == unreached.filter(name => name == call.person or ticked.has(name)).sorted()
   })

@@ -174,7 +174,8 @@ test "a reply that was put down to the wrong person isn't shown to them, or pass
     trip.volunteer("Ann")
 
     // Ann has just spoken to Pat, and presses Bo's button.
-    _ = trip.client("Ann").send(Server.phoning.reached(trip.notice_id, trip.id("Bo"), "I'm unwell"))
+    _ = trip.client("Ann")
+      .send(Server.phoning.reached(trip.notice_id, trip.id("Bo"), "I'm unwell", []))
     trip.undo("Ann", "Bo")
     trip.client("Bo").send(Server.board.acknowledge(trip.notice_id, false, "See you there"))
     expect trip.open_board("Bo").texts(css(".reply")) == ["You replied: “See you there”"]

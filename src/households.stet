@@ -9,6 +9,9 @@ pub data Housemate { key id: Text, name: Text }
 pub data Household { people: List<Housemate> }
 
 pub fn on_notice(db: State, viewer: Viewer, notice_id: Str) -> List<Household> {
-  access.households(db, viewer, notice_id)
-    .map(ids => Household { people: ids.map(id => Housemate { id, name: roll.name_of(db, id) }) })
+  access.households(db, viewer, notice_id).map(ids => Household { people: named(db, ids) })
+}
+
+pub fn named(db: State, ids: [Text]) -> List<Housemate> {
+  ids.map(id => Housemate { id, name: roll.name_of(db, id) })
 }

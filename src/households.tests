@@ -270,7 +270,8 @@ test "a form that's refused records nobody, and keeps its ticks" with test_tabs 
     trip = pats_house()
     tab = anns_board(trip)
     for _ in 0..10 {
-      _ = trip.client("Ann").send(Server.phoning.reached(trip.notice_id, trip.id("Pat"), "Thanks"))
+      _ = trip.client("Ann")
+        .send(Server.phoning.reached(trip.notice_id, trip.id("Pat"), "Thanks", []))
       trip.undo("Ann", "Pat")
     }
 

@@ -343,7 +343,9 @@ pub fn PaperTree.reach(edit self, call: Listing, has_reply: Bool) -> Bool {
 // Whom a caller's form for this person offers to tick.
 pub fn PaperTree.boxes(self, call: Listing) -> List<Text> {
   dialled = @dialled(call) else return []
-  everyone.filter(person => person != call.person and @dialled(Listing { ..call, person }) == dialled)
+  everyone.filter(
+    person => person != call.person and @dialled(Listing { ..call, person }) == dialled
+  )
 }
 
 // The keys that reach someone who is unreached, if the caller has the call and knows them.
@@ -408,7 +410,8 @@ pub fn PaperTree.undo(edit self, call: Listing) -> Bool {
   true
 }
 
-// Each is undone if it could be alone, and it's allowed if any of them is. It can't name a stranger.
+// Each is undone if it could be alone, and it's allowed if any of them is. It can't name a
+// stranger.
 pub fn PaperTree.undo_with(edit self, call: Listing, others: [Text]) -> Bool {
   for person in others {
     if @part(call.notice, person) is none { return false }

@@ -3,6 +3,7 @@ import calls
 import server/backend { Tx, User }
 import ../share/limits { redial_wait }
 import ./access
+import ./households { Housemate }
 import ./mending_spec { is_open }
 import ./readiness
 import ./recording_spec {
@@ -28,8 +29,8 @@ export mutation reached(
   notice_id: Text,
   person_id: Text,
   reply: ReplyText?,
-  ticked_ids: List<Text> = [],
-) -> List<Text> {
+  ticked_ids: List<Text>,
+) -> List<Housemate> {
   spec user_id = id_of(old db, user.id)
   spec spoken_to = [person_id] + ticked_ids
   claim succeeds
@@ -46,7 +47,8 @@ export mutation reached(
   claim if succeeds {
     spoken_to.all(id => has_heard(db, notice_id, id))
       and (every id: Text {
-        result.has(id) == (spoken_to.has(id) and not has_heard(old db, notice_id, id))
+        result.any(it => it.id == id)
+          == (spoken_to.has(id) and not has_heard(old db, notice_id, id))
       })
       and user_id is some(caller_id)
       and db.record_by.row(caller_id) is none
@@ -79,7 +81,7 @@ export mutation reached(
     replies.add(edit db, edit tx, notice_id, person_id, text, taken_by: caller.id)
   }
 
-  told_ids
+  households.named(db, told_ids)
 }
 
 // Returns what the call was recorded as, which isn't always `kind`.

@@ -84,7 +84,7 @@ test "another leader has to acknowledge the news before they phone, and a member
     admin = signed_in("admin")
     tab = admin.open_tab("/notices/{trip.notice_id}")
     expect not tab.is_visible("Actions for Pat")
-    expect admin.send(Server.phoning.reached(trip.notice_id, trip.id("Pat"), none)) fails e
+    expect admin.send(Server.phoning.reached(trip.notice_id, trip.id("Pat"), none, [])) fails e
       and e.kind is :forbidden
     admin.send(Server.board.acknowledge(trip.notice_id, false))
     expect becomes_true(5s, () => tab.is_visible("Actions for Pat"))
@@ -105,7 +105,7 @@ test "the leader sees each reply, what each caller is doing, and who told whom" 
     wait(2m)
     trip.volunteer("Bo")
     _ = trip.client("Bo")
-      .send(Server.phoning.reached(trip.notice_id, trip.id("Rua"), "Needs a lift"))
+      .send(Server.phoning.reached(trip.notice_id, trip.id("Rua"), "Needs a lift", []))
 
     tab = open_progress(trip)
     expect tab.texts(css(".replies p")) == ["Needs a lift", "I have the van"]

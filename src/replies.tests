@@ -18,7 +18,7 @@ fn send_own(trip: Trip, name: Str) {
 }
 
 fn take_down(trip: Trip, caller: Str, name: Str) {
-  _ = trip.client(caller).send(Server.phoning.reached(trip.notice_id, trip.id(name), "Thanks"))
+  _ = trip.client(caller).send(Server.phoning.reached(trip.notice_id, trip.id(name), "Thanks", []))
 }
 
 fn saved_count(trip: Trip, name: Str) -> Int {

@@ -69,13 +69,13 @@ pub fn Trip.volunteer(self, name: Str) {
 pub fn Trip.ready(self, name: Str) { @client(name).send(Server.phoning.ready()) }
 
 pub fn Trip.reach(self, caller: Str, name: Str) {
-  _ = @client(caller).send(Server.phoning.reached(@notice_id, @id(name), none))
+  _ = @client(caller).send(Server.phoning.reached(@notice_id, @id(name), none, []))
 }
 
 // Returns who was newly recorded.
 pub fn Trip.reach_with(self, caller: Str, name: Str, ticked: [Text]) -> List<Text> {
   request = Server.phoning.reached(@notice_id, @id(name), none, ticked.map(it => @id(it)))
-  @client(caller).send(request).map(id => @name_of(id))
+  @client(caller).send(request).map(it => it.name)
 }
 
 pub fn Trip.miss(self, caller: Str, name: Str, kind: MissKind = :no_answer) {

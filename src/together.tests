@@ -32,7 +32,8 @@ test "a person who is reached twice as they acknowledge is counted once, with ev
       if name == "Bo" {
         trip.client(name).send(Server.board.acknowledge(trip.notice_id, false, "Seen it"))
       } else {
-        _ = trip.client(name).send(Server.phoning.reached(trip.notice_id, trip.id("Bo"), "Thanks"))
+        _ = trip.client(name)
+          .send(Server.phoning.reached(trip.notice_id, trip.id("Bo"), "Thanks", []))
       }
     })
 

@@ -78,7 +78,8 @@ def make_calls(volunteer, notice_id):
     while to_call := volunteer.call("board/cards")[0]["to_call"]:
         assert len(to_call) <= 3
         person_id = to_call[0]["id"]
-        assert volunteer.call("phoning/reached", notice_id=notice_id, person_id=person_id, reply=None) == [person_id]
+        [told] = volunteer.call("phoning/reached", notice_id=notice_id, person_id=person_id, reply=None, ticked_ids=[])
+        assert told["id"] == person_id
         names.append(to_call[0]["name"])
     return names
 

@@ -137,13 +137,7 @@ pub fn record_miss(notice_id: Text, person_id: Text, name: Text, kind: MissKind)
   toasts.show("Thanks for trying. {next}")
 }
 
-pub view ReachedForm(
-  notice_id: Str,
-  person_id: Str,
-  name: Str,
-  households: [Household],
-  on.close,
-) {
+pub view ReachedForm(notice_id: Str, person_id: Str, name: Str, households: [Household], on.close) {
   // These stay as they were when the form opened, so that editing a number can't lose a tick.
   var housemates = housemates_of(households, person_id)
 
@@ -151,8 +145,7 @@ pub view ReachedForm(
     <form
       key={person_id}
       on.submit={
-        told_ids = await Server.phoning.reached(notice_id, person_id, form)
-        told = ([Housemate { id: person_id, name }] + @housemates).filter(it => told_ids.has(it.id))
+        told = await Server.phoning.reached(notice_id, person_id, form)
         if told.is_empty() {
           toasts.show("{name} had already heard. Thanks all the same.")
         } else {
@@ -179,8 +172,8 @@ pub view ReachedForm(
 }
 
 fn housemates_of(households: [Household], person_id: Str) -> List<Housemate> {
-  household = households.first_where(it => it.people.any(person => person.id == person_id))
-    else return []
+  household =
+    households.first_where(it => it.people.any(person => person.id == person_id)) else return []
   var others = household.people.filter(person => person.id != person_id)
   locale.sort_by(edit others, person => person.name)
   others
