@@ -92,6 +92,25 @@ def check_overdue_mail(log_path):
     assert re.findall(r"Member \d+", wait_for("the overdue mail", report)[1]) == [f"Member {i}" for i in range(10)]
 
 
+def record_one_big_house(admin):
+    """Everyone moves to one number, and is recorded from one call, which is then undone."""
+    for entry in admin.call("people/list"):
+        saved = entry["details"]
+        admin.call("people/update", id=entry["id"], change={"was": saved, "now": saved | {"phone": "03 555 0101"}})
+    posting = {"headline": "Hut is full", "message": "Bring a tent.", "needed_by": None, "can_call": True}
+    notice_id = admin.call("notices/post", audience="everyone", posting=posting)
+
+    started = time.time()
+    [household] = admin.call("board/cards")[0]["households"]
+    first, *others = [person["id"] for person in household["people"]]
+    told = admin.call("phoning/reached", notice_id=notice_id, person_id=first, reply=None, ticked_ids=others)
+    assert told == household["people"]
+    assert admin.call("progress/of_notice", id=notice_id)["unreached"] == []
+    admin.call("corrections/not_reached", notice_id=notice_id, person_id=first, other_ids=others)
+    assert len(admin.call("progress/of_notice", id=notice_id)["unreached"]) == MEMBERS
+    print(f"a household of {len(told)} was recorded and undone in {time.time() - started:.2f} s")
+
+
 def phone_round(log_path):
     wait_for("the server", is_serving)
     admin = signed_in("admin")
@@ -109,6 +128,7 @@ def phone_round(log_path):
     assert sorted(rung) == sorted(f"Member {i}" for i in range(VOLUNTEERS, MEMBERS))
     assert admin.call("progress/of_notice", id=notice_id)["unreached"] == []
     print(f"{len(rung)} calls were recorded in {time.time() - started:.1f} s")
+    record_one_big_house(admin)
 
 
 with tempfile.TemporaryDirectory() as folder, open(f"{folder}/log", "w") as log:
