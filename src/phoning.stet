@@ -7,8 +7,8 @@ import ./households { Housemate }
 import ./mending_spec { is_open }
 import ./readiness
 import ./recording_spec {
-  adds_reply, changes_one_part, changes_only_parts, has_heard, id_of, is_renumbered, is_unreached,
-  may_record_call, may_reply, must_wait, once_phoned,
+  adds_reply, are_phoned, changes_one_part, changes_only_parts, has_heard, id_of, is_renumbered,
+  is_unreached, may_record_call, may_reply, must_wait,
 }
 import ./replies
 import ./roll
@@ -32,27 +32,23 @@ export mutation reached(
   ticked_ids: List<Text>,
 ) -> List<Housemate> {
   spec user_id = id_of(old db, user.id)
-  spec spoken_to = [person_id] + ticked_ids
+  spec named = [person_id] + ticked_ids
   claim succeeds
-    == (spoken_to.all(id => may_record_call(old db, user, notice_id, id))
+    == (named.all(id => may_record_call(old db, user, notice_id, id))
       and (reply is none or may_reply(old db, user, notice_id, person_id)))
-  claim changes_only_parts(old db, db, notice_id, spoken_to)
-  claim if succeeds and user_id is some(caller_id) {
-    every id in spoken_to {
-      db.recipients.row((notice_id, id))
-        == once_phoned((old db).recipients.row((notice_id, id)), Phoning { caller_id, at: tx.now })
-    }
+  claim changes_only_parts(old db, db, notice_id, named)
+  claim if succeeds {
+    named.all(id => has_heard(db, notice_id, id))
+      and user_id is some(caller_id)
+      and are_phoned(old db, db, notice_id, named, Phoning { caller_id, at: tx.now })
+      and db.record_by.row(caller_id) is none
+      and db.ready_until.row(caller_id) == tx.now + 10m
   }
 
   claim if succeeds {
-    spoken_to.all(id => has_heard(db, notice_id, id))
-      and (every id: Text {
-        result.any(it => it.id == id)
-          == (spoken_to.has(id) and not has_heard(old db, notice_id, id))
-      })
-      and user_id is some(caller_id)
-      and db.record_by.row(caller_id) is none
-      and db.ready_until.row(caller_id) == tx.now + 10m
+    every id: Text {
+      result.any(it => it.id == id) == (named.has(id) and not has_heard(old db, notice_id, id))
+    }
   }
 
   claim if succeeds and reply is some(text) {
@@ -62,26 +58,47 @@ export mutation reached(
   claim if reply is none { identical(db.replies, (old db).replies) }
 
   caller = access.viewer(db, user)
-  var told_ids = List<Text>()
-  for id in [copy person_id] + ticked_ids {
-    var recipient = access.person_to_phone(db, caller, notice_id, id)
-    if not recipient.has_heard() {
-      recipient.phoned = Phoning { caller_id: caller.id, at: tx.now }
-      db.recipients.put((notice_id, id), recipient)
-      told_ids.push(id)
-    }
+  spoken_to = [copy person_id] + ticked_ids
+  for done, id in spoken_to {
+    invariant spoken_to[..done].all(it => may_record_call(db, user, notice_id, it))
 
-    forget_misses(edit db, id)
+    _ = access.person_to_phone(db, caller, notice_id, id)
   }
 
+  if reply is not none { access.check_may_reply(db, caller, notice_id, person_id) }
+  call = Phoning { caller_id: caller.id, at: tx.now }
+  told_ids = note_phoned(edit db, notice_id, spoken_to, call)
+  forget_all_misses(edit db, spoken_to)
   restart_time(edit db, caller.id)
   readiness.check_in(edit db, caller.id, tx.now)
   if reply is some(text) {
-    access.check_may_reply(db, caller, notice_id, person_id)
     replies.add(edit db, edit tx, notice_id, person_id, text, taken_by: caller.id)
   }
 
   households.named(db, told_ids)
+}
+
+// Returns those who hadn't heard.
+fn note_phoned(edit db: State, notice_id: Text, ids: [Text], call: Phoning) -> List<Text> {
+  claim are_phoned(old db, db, notice_id, ids, call)
+  claim every id: Text {
+    result.has(id) == (ids.has(id) and is_unreached(old db, notice_id, id))
+  }
+
+  var told_ids = List<Text>()
+  for done, person_id in ids {
+    invariant are_phoned(old db, db, notice_id, ids[..done], call)
+    invariant every id: Text {
+      told_ids.has(id) == (ids[..done].has(id) and is_unreached(old db, notice_id, id))
+    }
+
+    recipient = db.recipients.get((notice_id, person_id)) else panic("they were sent the notice")
+    if recipient.has_heard() { continue }
+    db.recipients.put((notice_id, person_id), Recipient { ..recipient, phoned: call })
+    told_ids.push(person_id)
+  }
+
+  told_ids
 }
 
 // Returns what the call was recorded as, which isn't always `kind`.
@@ -160,6 +177,25 @@ fn restart_time(edit db: State, caller_id: Str) { db.record_by.remove(caller_id)
 pub fn forget_misses(edit db: State, person_id: Str) {
   db.last_missed.remove(person_id)
   _ = db.rests.remove_range(:under(person_id))
+}
+
+fn forget_all_misses(edit db: State, ids: [Text]) {
+  claim are_forgotten(old db, db, ids)
+
+  for done, id in ids {
+    invariant are_forgotten(old db, db, ids[..done])
+
+    forget_misses(edit db, id)
+  }
+}
+
+spec fn are_forgotten(before: State, db: State, ids: [Text]) -> Bool {
+  (every id: Text {
+    db.last_missed.row(id) == if ids.has(id) { none } else { before.last_missed.row(id) }
+  })
+    and (every key: (Text, Text) {
+      db.rests.row(key) == if ids.has(key.0) { none } else { before.rests.row(key) }
+    })
 }
 
 // A call that was recorded by mistake made `forget_misses` run for nothing. This brings back the

@@ -41,26 +41,20 @@ pub spec fn may_record_call(db: State, user: User, notice_id: Text, person_id: T
     and (is_leader(user) or db.asked.row((notice_id, caller_id, person_id)) is not none)
 }
 
-pub spec fn share_a_phone(db: State, a: Text, b: Text) -> Bool {
-  number_of(db, a) is some(first)
-    and number_of(db, b) is some(second)
-    and digits_of(first) == digits_of(second)
-}
-
-// They're unreached, and the caller is a leader, or was given their call and has been shown the
-// number that they have now.
-pub spec fn may_be_matched(
+// The number by which someone's housemates are found. It's none unless they're unreached, and the
+// caller is a leader, or was given their call and has been shown the number that they have now.
+pub spec fn matched_digits(
   db: State,
   caller_id: Text,
   leads: Bool,
   notice_id: Text,
   person_id: Text,
-) -> Bool {
-  is_unreached(db, notice_id, person_id)
-    and (leads
-      or (db.asked.row((notice_id, caller_id, person_id)) is not none
-        and (db.calls.row(person_id)?.caller_id == caller_id
-          or not is_renumbered(db, notice_id, caller_id, person_id))))
+) -> Text? {
+  was_shown = db.asked.row((notice_id, caller_id, person_id)) is not none
+    and (db.calls.row(person_id)?.caller_id == caller_id
+      or not is_renumbered(db, notice_id, caller_id, person_id))
+  if not is_unreached(db, notice_id, person_id) or not (leads or was_shown) { return none }
+  digits_of(try number_of(db, person_id))
 }
 
 pub spec fn may_undo(db: State, user: User, notice_id: Text, person_id: Text) -> Bool {
@@ -111,8 +105,22 @@ pub spec fn changes_only_parts(before: State, db: State, notice_id: Text, ids: [
   }
 }
 
-// What recording a call does to one person's part, whoever else was on the call.
-pub spec fn once_phoned(row: Recipient?, call: Phoning) -> Recipient? {
+// Each of these people's parts is as if they alone had been reached, and no other has changed.
+pub spec fn are_phoned(
+  before: State,
+  db: State,
+  notice_id: Text,
+  ids: [Text],
+  call: Phoning,
+) -> Bool {
+  every key: (Text, Text) {
+    was = before.recipients.row(key)
+    db.recipients.row(key)
+      == if key.0 == notice_id and ids.has(key.1) { once_phoned(was, call) } else { was }
+  }
+}
+
+spec fn once_phoned(row: Recipient?, call: Phoning) -> Recipient? {
   part = try row
   if part.acknowledged_at is none and part.phoned is none {
     Recipient { ..part, phoned: call }
