@@ -5,6 +5,9 @@ acknowledge it on the page, and those who offer to help are each given up to thr
 If someone doesn't pick up, or a caller hands their calls back or goes quiet, the calls pass to
 another volunteer. The leader sees who is still unreached, every reply, and who told whom.
 
+One call can record a whole household: the caller ticks the others at that number whom they spoke
+to. A leader can tick any of them, and a member those whose call they've been given.
+
 Calls only go to volunteers who are there. One who has nobody to call, and hasn't checked in for
 10 minutes, stands by until they press "I'm ready", and is emailed when someone is waiting. The
 leader is emailed when the calls stop, when the deadline is missed, and when everyone has heard.
@@ -107,9 +110,16 @@ headline, whatever the leader typed in it.
   offering or recording "reached" without a reply. A voicemail leaves the person unreached.
   "Wrong number" is saved as "No answer" exactly when the number has changed since that caller was
   last given the call.
-- A pause or an undo that's accepted takes effect, and a new number never lifts a pause.
-- Acknowledging, recording a call, pausing and undoing each change one person's part in one notice,
-  so none of them counts anyone as having heard anything else.
+- A call with others ticked is accepted exactly when each of them could be recorded alone, and any
+  reply is allowed. Each one's part is then just as if they had been, so anyone who had heard is left
+  as they were. The answer lists exactly those who are newly recorded, and a reply is only saved for
+  the person whom the form is about.
+- A pause that's accepted takes effect, and a new number never lifts a pause. An undo that's accepted
+  takes back exactly those whom it names who haven't acknowledged, and whose call it's the user's to
+  undo.
+- Acknowledging, recording a call, pausing and undoing only change the parts of the people whom the
+  request names, in one notice. So nobody counts as having heard just by sharing a phone, and nobody
+  as having heard anything else.
 - A closing never leaves anyone unreached but those whom the leader's request names.
 - When a leader is sent the unreached, they're exactly the notice's people who haven't heard.
 - A member's board has exactly the open notices that were sent to them, and exactly their own calls,
@@ -122,6 +132,12 @@ that a caller took is only shown to its owner if the record says that they had h
 rule and one index also look inside a reply, to see who took it. That an undo hides the call's
 reply, and that each screen asks as the right person and gives nothing away by a count or a refusal,
 are only tested.
+
+A third function reads numbers to find the households, and returns only ids. It puts two people
+together exactly when both are unreached and their numbers have the same digits. For a member, it
+also has to be that they were given each one's call, and either have that person on their list or
+were last given the call with today's number. Reading a number's digits, with its "+64", and turning
+the households into boxes are only tested.
 
 ## What's only tested
 - That the timers run when they're due. That a check-in, a 15-minute wait or a caller's 20 minutes
@@ -140,7 +156,8 @@ are only tested.
 - Who may see an email address, and that the leaders' screens refuse a member.
 - Who each mail goes to and what it says, and everything on the page, including its counts, lists
   and tree.
-- People acting at once, lost replies, outages, and a club of 500 on the built server.
+- People acting at once, lost replies, outages, and a club of 500 on the built server, even with
+  all of them at one number.
 
 src/busy_evening.tests tries the first eight on random evenings. After every step and every timer, it
 compares the boards, the leader's lists and the mail with src/paper_tree.tests, a plain version of
@@ -152,6 +169,7 @@ the rules.
   miss_rules.stet.
 - src/mending.stet shares out the calls, with call_queue.stet and callers.stet. Their claims are in
   the terms of src/mending_spec.stet, and the mutations' in those of src/recording_spec.stet.
+- src/households.stet lists who shares a phone, for the form in site/src/call_list.stet.
 - src/readiness.stet says who is standing by, and volunteer_mail.stet asks them. src/watching.stet
   follows each notice, and leader_mail.stet reports it. Their claims use src/watching_spec.stet.
 - site/src/app.stet is where the page starts. share/limits.stet has the waiting times and the limits,
