@@ -36,33 +36,36 @@ makes someone a leader, and admins can demote or remove each other.
 `stet test` runs the tests, and `stet prove` the proofs. They need Node 22.15 or later, and Chromium.
 
 ## What's proved
-The proofs assume that Stet's store and sign-in work as they say, and cover calls that return. They
-stop at what the server saves and sends, and say nothing of the page.
+The proofs assume that Stet's store and sign-in work as they say, and cover requests that finish.
+They stop at what the server saves and sends. So it's only tested that the page shows that rightly,
+and sends what the user chose, such as who a notice is for and who was ticked. "You" means whoever
+signs in as you, and a leader chooses the address that your invitation goes to.
 
 **Of every change that the server can make,** including any that's added later:
 - Nobody is given more than three calls, and only an informed volunteer has any.
 - Nobody whose list was empty is given a call unless they checked in less than 10 minutes ago. Only
-  you can check in, and the note that you've been asked to make a call stays until you do.
+  you can check in, and once you're noted as having been asked to make a call, that stays until
+  you do.
 - Nobody is on a list for news that they've heard, or for a notice that's closed.
 - No button picks who gets a call, or notes that one was given. Only `mend` does, as below.
 - Only you can acknowledge for yourself, which is final, or offer your help. Your offer ends only if
   you hand your calls back or your time has run out, and then on every open notice. No other person
   can restart your time while it's running and you still have calls.
-- A change that's counted as a start of the server is made for no user, keeps every offer, and sets
-  every caller's time to 20 minutes later.
+- When a start of the server is saved, every offer is kept and every caller has a fresh 20 minutes.
+  No user's request can count as a start.
 - You only count as phoned on the word of someone who has acknowledged the news, and who is a leader
   or was given your call. Only such a caller records missing you, or takes a reply for you, and
   always in their own name. A missed call or a reply is never changed or removed.
 - A member never adds a reply that takes them over 10 for one person on a notice. Once they've
   recorded 10 missed calls to that person, each further one is at least 15 minutes after their last.
 - Every missed call, of any kind, makes its caller the one who last missed you, and starts their 15
-  minutes. That's only forgotten early if your number is edited, or if you've heard an open notice
-  and the change is yours or such a caller's. An undo can only bring back a miss that's on record,
+  minutes. Both can be cleared early in just two ways: by an edit to your number, or by you or such
+  a caller once you've heard an open notice. An undo can only bring back a miss that's on record,
   and was recorded since your number last changed.
 - Every edit to your number is counted. A caller who hasn't been given your call since the last edit
   can't record a wrong number, unless they're a leader who was never given it.
-- Only a leader pauses or resumes your calls. A wrong number never replaces a pause, and only a
-  leader or an edit to the number lifts it.
+- Only a leader pauses your calls or ends a pause, and a wrong number never replaces one. Calls that
+  a wrong number has stopped are only resumed by a leader or by an edit to the number.
 - Only a leader posts or closes a notice, or adds people to it. Its words never change, and nobody
   is dropped from it. Once it's closed, it can't be reopened and its record is fixed.
 - Only a leader changes someone else's name or number, or says that someone has left.
@@ -71,25 +74,30 @@ The store also tests each of those as it saves. Nobody can be on two lists, sinc
 under the person who is to be phoned. That nobody is given a name that's already on the roll is
 checked on every change, and isn't proved.
 
-**Of `mend`,** which shares out the calls as part of every change. A volunteer is *free* for someone
-if they have fewer than three calls, aren't standing by, and haven't just tried that person.
+The next two lists are proved of three functions. That every change runs them is only tested.
+
+**Of `mend`,** which shares out the calls. A volunteer is *free* for someone if they've offered on
+that notice, have fewer than three calls, aren't standing by, and haven't just tried that person.
 - A call goes to the free volunteer with the fewest outstanding, except that the caller who last got
   no answer from that person is passed over whenever another is free. Once their misses have been
   forgotten, that's whoever last missed them about this notice. "The fewest" is proved of `give`,
   which hands out every call today. Code that went round it would only be stopped from choosing
   someone who was already busier than another free volunteer.
-- Nobody who can be phoned is left waiting while a volunteer is free to ring them.
-- Nobody who has left is on a list or has one, and nobody is on a list while their calls are on hold.
+- Nobody is left waiting while a volunteer is free to ring them, unless they have no number, have
+  left, or are paused or have a wrong number. Someone who is on a list for one notice does wait for
+  the others, even if those are more urgent.
+- Nobody who has left is on a list or has one. Nobody is on a list for a notice on which they're
+  paused or have a wrong number.
 - A call that's still needed stays with its caller until they stop or have tried it.
 - You're only noted as having been given a call when it's put on your list, and then with the number
   that the person has after that change.
 - Everyone who has calls has a time to record one by. It starts at 20 minutes, and being given more
   calls doesn't move it.
 
-**Of `keep_watch` and `ask_the_wanted`,** which run after `mend` in every change:
-- Just the open notices are followed. Each is marked as stopped, or as heard by everyone, exactly
-  when that's so. A new spell is due to be reported in 20 or 2 minutes, and one that goes on keeps
-  its time, so that neither function makes it due again.
+**Of `keep_watch` and `ask_the_wanted`,** which decide what mail is due:
+- Each open notice, and no closed one, is marked exactly when its calls have stopped or everyone has
+  heard. The leader's mail is then set for 20 minutes later if the calls have stopped, or 2 if
+  everyone has heard. While that lasts, neither function moves that time or sets it again.
 - If someone is unreached, a correction is queued for each leader who is noted as having been told
   that everyone had heard, and anyone else who was told stays noted. That's proved of `next_watch`,
   which works out each notice's new record. Noting who was told, finding who is a leader and
@@ -97,10 +105,10 @@ if they have fewer than three calls, aren't standing by, and haven't just tried 
 - A volunteer is noted as having been asked exactly when they're first wanted since a check-in. That
   one mail goes with each such note is only tested.
 - Who is *standing by* is worked out just as NOTES.md says. They're *wanted* exactly when someone is
-  waiting whom they'd be free for if they checked in.
+  waiting whom they'd be free for if they checked in. Passing that to the screens is only tested.
 
-The code that sends those mails can't look inside a saved number or reply. It does send the
-headline, whatever the leader typed in it.
+The code that sends those mails can't look inside a saved number or reply. A leader's mail does give
+the headline and people's names, whatever was typed in those.
 
 **Of today's mutations and queries:**
 - "I'm ready" is accepted from anyone on the roll, and only checks them in. So it touches no offer
@@ -111,20 +119,22 @@ headline, whatever the leader typed in it.
   "Wrong number" is saved as "No answer" exactly when the number has changed since that caller was
   last given the call.
 - A call with others ticked is accepted exactly when each of them could be recorded alone, and any
-  reply is allowed. Each one's part is then just as if they had been, so anyone who had heard is left
-  as they were. The answer lists exactly those who are newly recorded, and a reply is only saved for
-  the person whom the form is about.
+  reply is allowed. Each one's record is then just as if they had been recorded alone, so anyone who
+  had heard is left as they were. The answer lists exactly those who are newly recorded, and a reply
+  is only saved for the person whom the form is about.
 - A pause that's accepted takes effect, and a new number never lifts a pause. An undo that's accepted
   takes back exactly those whom it names who haven't acknowledged, and whose call it's the user's to
   undo.
-- Acknowledging, recording a call, pausing and undoing only change the parts of the people whom the
-  request names, in one notice. So nobody counts as having heard just by sharing a phone, and nobody
-  as having heard anything else.
-- A closing never leaves anyone unreached but those whom the leader's request names.
-- When a leader is sent the unreached, they're exactly the notice's people who haven't heard.
+- Acknowledging, recording a call, pausing and undoing only change the records of the people whom
+  the request names, on that one notice. So none of those four counts someone as having heard just
+  because they share a phone. That isn't proved of other changes, such as an edit to a number.
+- "Close this notice" never leaves anyone unreached but those whom the leader's request names. An
+  update closes a notice without that check.
+- The unreached that the leaders' screen is sent are exactly the notice's people who haven't heard.
 - A member's board has exactly the open notices that were sent to them, and exactly their own calls,
   each with that person's number. Their past notices have none that weren't sent to them.
-- A notice's count of who has heard is worked out as complete exactly when nobody is unreached.
+- A notice's count says that all have heard exactly when nobody is unreached. Any other count, such
+  as "3 of 5", is only tested.
 
 A saved number or reply can only be shown through two functions. They show a number only to its
 owner, their current caller and the leaders, and a reply only to its owner and the leaders. A reply
