@@ -71,3 +71,76 @@ I saw each of these. README.md or NOTES.md names all but the last two.
   click, or taps 0.3 s apart, counted once.
 - **Whoever invites a phone-only member can acknowledge as them,** by sending the invitation to an
   address of their own.
+
+## 2027-01-09, a second look, at 2c97de3
+
+The code is as it was at 7c76b0a, so the findings above stand and aren't repeated. I looked elsewhere,
+over HTTP, in Chromium and in scenes. That covered upgrades from 2033a6a and 2ba8357 with a form open,
+a relay that refuses, defers or hangs on some addresses, 600 invitations at once, odd addresses and
+pasted rows, admins demoting each other at once, Back and nine tabs, typing while a notice is replaced,
+paging the unreached as they hear, small screens and large text. No saved data was lost, and I found
+no way into someone else's account or record. With 500 members, 500 past notices and 50 open ones, a
+change took half a second. I couldn't try a backup, since `stet deploy docker` doesn't run here.
+
+### Bugs, worst first
+
+1. **Typing someone's whole name in the list of people can pick someone else.**
+   - Input: Ian Reid and Brian Reid are on the roll. In "Post news", Lee chooses "Just the people on
+     the trip", types "Ian Reid", presses Enter, and then presses "Post it".
+   - Right answer: the notice goes to Ian Reid, whose name is exactly what was typed.
+   - What it did: Enter picked Brian Reid, as the field then showed, and the notice went to him alone.
+     So Ian was neither phoned nor shown as unreached, and Brian can't be dropped. "Add people" does
+     the same, and "Pat" picks Jo Paterson ahead of Pat.
+
+2. **On a small phone, or with large text, a caller can't record a wrong number or a voicemail.**
+   - Input: Ann offers to help, and is given Pat, Quin and Rua. Her screen is 320 pixels wide, or it's
+     390 and the browser's text size is 20 pixels in place of 16.
+   - Right answer: each call shows its menu, which is her only way to "Wrong number" and "Left a
+     message". Without it she can only say "No answer", so a wrong number goes on being rung.
+   - What it did: the menu's button was wholly beyond the card's edge, and a swipe didn't bring it into
+     view. "Hand my calls back" was cut short too. At 360 pixels the button shows, but not with text
+     of 18.
+
+3. **Someone who was invited but never set a password is phoned as late as those who can sign in.**
+   - Input: Ann, Bo, Cy and Di can sign in. Ivy is added after them with an address, and doesn't use
+     her invitation. Eight days later, when it has expired, Lee posts to all five, and Ann offers.
+   - Right answer: Ivy is on Ann's list. NOTES.md puts "the people who have no account" first, and
+     elsewhere tells an account from an invitation. The roll counts Ivy among those who "can only be
+     reached by phone", and though she's emailed, she can't acknowledge.
+   - What it did: Ann was given Bo, Cy and Di, and Ivy was left waiting. It's the same while the
+     invitation is fresh.
+
+4. **A doubled space gets a second person of the same name onto the roll.** This is the last review's
+   fourth bug, from an ordinary slip in typing.
+   - Input: with `Joan Petrie` on the roll, add `Joan  Petrie`, with two spaces. A pasted list does it
+     too, and so does a no-break space in the form.
+   - Right answer: it's refused. "No two people on the roll have the same name" (NOTES.md).
+   - What it did: it was saved. The roll and the list of people to pick from showed "Joan Petrie" twice.
+
+### For the owner to decide
+
+I saw each of these. README.md or NOTES.md gives the rule behind the first four.
+
+- **Urgent news waits behind old news.** Pat is on Ann's list for a notice with no deadline, and Ann
+  records nothing. Lee posts to Pat and Bo with 15 minutes to go, and Bo offers at once. Bo was given
+  nobody, and the deadline passed. Pat was only freed after 20 minutes, when Bo was standing by.
+- **An undo just after the deadline loses "Overdue".** Ann records Pat by mistake 5 seconds before it,
+  and presses "Undo" 8 seconds later. Lee's first mail was "Calls have stopped", 40 minutes on.
+- **"Stop helping" on one notice hands back the calls on another, without asking.** That card said
+  "There's nobody for you to ring right now", while Ann had three calls on the card below.
+- **A volunteer can read every unreached person's number, and the leaders see no sign of it.** Ann
+  records each call as reached to be given the next, and then undoes them all. By direct requests she
+  had 60 numbers in under a second. The leaders then saw "0 reached" and no tries.
+- **Enter in an update's headline posts it with the old message.** Lee changed the headline to
+  "Saturday's trip is back on" and pressed Enter. It went out over "The river is up. Stay home.",
+  closed the first notice and ended its offers.
+- **An update's mail doesn't say that it's an update.** If the headline is left as the form fills it
+  in, the mail has the same subject as the one that the member has already acknowledged.
+- **An address can't be corrected once its invitation has been used,** even by an admin. That leaves
+  out someone who changes their address, and keeps in a stranger who got a mistyped invitation. The
+  only way round is to say that the person has left, and free their name for a new entry. Nor can an
+  invitation be withdrawn, except by sending another.
+- **A caller has only the message's 10 seconds to undo a call.** After that their board doesn't show
+  whom they reached, so they can't add a later reply either. A leader can still undo it.
+- **A leader's open menu moves when the list changes.** Lee was about to press "I got no answer" when
+  Ann offered to help. The menu rose 105 pixels, and a click at the same spot paused that person.
