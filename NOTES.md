@@ -1,12 +1,5 @@
 # Notes
 
-## Open questions
-- **Should a member be able to tick someone whose call they were never given?** The ticket on
-  households lets a caller tick "others at the same number". But you only count as phoned on the word
-  of a leader or of someone who was given your call, and a box would also give away your number. Those
-  rules stand, so such a person has no box. If a house is split between two callers, it's still rung
-  twice, unless a leader records it.
-
 ## Rules that must always hold
 
 ### Who may see and do what
@@ -130,7 +123,8 @@
   a zero too many. People who have no number don't share one.
 - A member only has a box for someone whose call they've been given on that notice, now or earlier.
   Nor may a box give away a new number. So each of the two people has to be on the member's list, or
-  have the number that they had when the member was last given their call.
+  have the number that they had when the member was last given their call. A house that's split
+  between two callers is therefore rung twice, unless a leader records it.
 - Everyone ticked is recorded as reached by that caller, at that time, even if a number has been
   edited since the form opened. A reply is only for the person whom the form is about, and so is a
   missed call.
