@@ -1,0 +1,126 @@
+// Scenes in which a leader chooses who hears, in "Post news" or "Add people".
+import test_tabs { BrowserTab, css, role }
+import server/scenarios { TestClient }
+import ./letters { postbox }
+import ./main { play }
+import ./notices { posting }
+import ./people { invited, phone_only }
+import ./board
+import ./progress
+
+with scenarios, test_tabs
+
+table Form | field: Str           | button: Str {
+  post     | "People on the trip" | "Post it"
+  add      | "People to add"      | "Add them"
+}
+
+const roll: List<Text> = ["Quin", "Pat", "Jo Paterson", "Ian Reid", "Brian Reid"]
+
+data Club { lee: TestClient, ids: Map<Text, Text> }
+
+// Only Pat has an email address.
+fn club_of(names: [Text]) -> Club {
+  lee = invited("Lee", :leader).0
+  var ids = Map<Text, Text>()
+  for name in names {
+    ids[name] = if name == "Pat" { invited(name).1 } else { phone_only(lee, name) }
+  }
+
+  Club { lee, ids }
+}
+
+fn Club.id(self, name: Str) -> Text { @ids.get(name) else panic("{name} isn't on the roll") }
+
+// Who is unreached on each open notice.
+fn Club.unreached(self) -> List<List<Text>> {
+  @lee.send(Server.board.cards()).map(card => {
+    @lee.send(Server.progress.of_notice(card.news.id)).unreached.map(it => it.name).sorted()
+  })
+}
+
+data Picker { tab: BrowserTab, form: Form }
+
+fn Club.post_news(self) -> Picker {
+  tab = @lee.open_tab("/notices/new")
+  tab.type("Headline", "Trip is off")
+  tab.type("Message", "The river is up.")
+  tab.click("I'll make calls too")
+  tab.type("Who needs to hear?", "Just the people on the trip")
+  Picker { tab, form: :post }
+}
+
+// Opens "Add people" on a notice that has gone to this person alone.
+fn Club.add_to_notice_for(self, name: Str) -> Picker {
+  id = @lee.send(Server.notices.post(:chosen([@id(name)]), posting("Trip is off")))
+  tab = @lee.open_tab("/notices/{id}")
+  tab.click("Add people")
+  Picker { tab, form: :add }
+}
+
+fn Picker.type(self, text: Str) { @tab.type(@form.field, text) }
+fn Picker.send(self) { @tab.click(@form.button) }
+fn Picker.is_open(self) -> Bool { @tab.is_visible(role(:button, @form.button)) }
+
+fn Picker.picked(self) -> List<Text> {
+  @tab.texts(css(".chip")).map(it => it.replace("×", "").trim())
+}
+
+fn Picker.pick(self, name: Str) {
+  @type(name)
+  @tab.click(role(:option, name))
+}
+
+fn Picker.is_refused_for(self, text: Str) -> Bool {
+  @is_open() and @tab.has_text(css("form"), "“{text}” hasn't been picked.")
+}
+
+// ## A name that's typed but not picked
+
+test "a notice isn't posted while a name is left unpicked, and all that was entered is kept" {
+  play(() => {
+    club = club_of(roll)
+    picker = club.post_news()
+    var box = postbox()
+    picker.pick("Pat")
+    picker.type("Quin")
+    picker.tab.press("tab")
+    picker.send()
+    expect club.unreached() == [] and box.mail_now() == []
+    expect picker.is_refused_for("Quin") and picker.picked() == ["Pat"]
+    expect ["Headline", "Message", "People on the trip"].map(it => picker.tab.value(it))
+      == ["Trip is off", "The river is up.", "Quin"]
+
+    names: List<Text> = match each("pick", "clear", "whole club") {
+      "pick" => {
+        picker.pick("Quin")
+        ["Pat", "Quin"]
+      }
+      "clear" => {
+        picker.type("")
+        ["Pat"]
+      }
+      else => {
+        picker.tab.type("Who needs to hear?", "everyone")
+        (roll + ["Admin"]).sorted()
+      }
+    }
+
+    picker.send()
+    expect club.unreached() == [names] and box.mail_now().has("pat: Trip is off")
+  })
+}
+
+test "nobody is added while a name is left unpicked" {
+  play(() => {
+    club = club_of(roll)
+    picker = club.add_to_notice_for("Pat")
+    picker.pick("Ian Reid")
+    picker.type("Quin")
+    picker.send()
+    expect club.unreached() == [["Pat"]] and picker.is_refused_for("Quin")
+    picker.pick("Quin")
+    picker.send()
+    expect club.unreached() == [["Ian Reid", "Pat", "Quin"]] and not picker.is_open()
+  })
+}
