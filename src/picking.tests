@@ -66,6 +66,8 @@ fn Picker.picked(self) -> List<Text> {
   @tab.texts(css(".chip")).map(it => it.replace("×", "").trim())
 }
 
+fn Picker.listed(self) -> List<Text> { @tab.texts(css("[role=option]")) }
+
 fn Picker.pick(self, name: Str) {
   @type(name)
   @tab.click(role(:option, name))
@@ -122,5 +124,70 @@ test "nobody is added while a name is left unpicked" {
     picker.pick("Quin")
     picker.send()
     expect club.unreached() == [["Ian Reid", "Pat", "Quin"]] and not picker.is_open()
+  })
+}
+
+table Typing | text: Str {
+  whole_name | "Quin"
+  part       | "rei"
+  misspelt   | " Quinn "
+  spaces     | "  "
+  nothing    | ""
+}
+
+table Key   | key: Str {
+  tab       | "tab"
+  escape    | "escape"
+  backspace | "backspace"
+}
+
+type Move = type_in(Typing) | press(Key) | pick_first | go_and_come_back
+type Moves = List<Move> where it.size <= 3
+
+fn Picker.make(self, move: Move) {
+  match move {
+    :type_in(typing) => @type(typing.text)
+    :press(key) => {
+      // With no list to close, Escape would close the dialog.
+      if key is :escape { @tab.click(@form.field) }
+      if key is not :escape or not @listed().is_empty() { @tab.press_in(@form.field, key.key) }
+    }
+    :pick_first => {
+      @tab.click(@form.field)
+      if @listed().first() is some(name) { @tab.click(role(:option, name)) }
+    }
+    :go_and_come_back if @form is :post => {
+      for who in ["everyone", "chosen"] { @tab.type("Who needs to hear?", who) }
+    }
+    :go_and_come_back => {
+      @tab.press_in("Cancel", "enter")
+      @tab.click("Add people")
+    }
+  }
+}
+
+test "whatever is done in the list, the news goes to all that it shows, or else to nobody" (
+  earlier: Moves,
+  typing: Typing,
+  later: Moves,
+) {
+  set_time_limit(3m)
+  play(() => {
+    club = club_of(roll + ["Ann"])
+    picker = if each(Form.all) is :post { club.post_news() } else { club.add_to_notice_for("Ann") }
+    before = club.unreached()
+    picker.pick("Pat")
+    for move in earlier + [:type_in(typing)] + later { picker.make(move) }
+
+    (picked, text) = (picker.picked(), picker.tab.value(picker.form.field))
+    picker.tab.press_in(picker.form.button, "space")
+    if text.is_blank() and not picked.is_empty() {
+      expect club.unreached()
+        == [(before.flat_map(it => it) + picked.filter(it => it != "Lee")).sorted()]
+    } else {
+      expect club.unreached() == before and picker.picked() == picked
+      expect picker.tab.value(picker.form.field) == text
+      expect picker.is_refused_for(text.trim()) == not text.is_blank()
+    }
   })
 }
