@@ -33,6 +33,7 @@
 
 ### The record
 - Only a leader posts a notice, and its words never change afterwards.
+- A notice is never posted, or added to, while a typed name is left unpicked.
 - Nobody is dropped from a notice. Whoever hasn't heard is shown to the leaders as unreached.
 - Only you can acknowledge for yourself, or offer your own help.
 - You only count as phoned on the word of someone who has acknowledged the news, and who is a leader
@@ -113,6 +114,11 @@
   A member who tries to take a name is told if it's on the roll.
 - A new invitation ends the earlier link, and keeps any role that the person was given.
 - Times are shown in the reader's own time zone.
+
+### Choosing who hears
+- While the list of people holds text that hasn't been picked, "Post it" and "Add them" are refused.
+  The form quotes the text, and keeps all that was entered. Spaces alone don't count, and switching
+  to "The whole club" drops the text.
 
 ### Households
 - Each form for recording that someone was reached has a box, such as "I also spoke to Quin", for each

@@ -1,12 +1,12 @@
 // What a leader can do to a notice that's open.
 import icons { Icon }
-import widgets/combobox { Option }
 import widgets/dialog { Dialog }
 import ../../src/notices
 import ../../src/people
 import ../../src/progress { Progress }
 import ./layout { FormButtons }
 import ./people_picker { PeoplePicker }
+import ./picks { Picks }
 
 pub view NoticeActions(progress: Progress) {
   var is_adding = false
@@ -56,17 +56,17 @@ view AddPeopleForm(progress: Progress, on.close) {
   live included = Set.of(progress.heard.map(it => it.id) + progress.unreached.map(it => it.id))
   live others =
     (@everyone else []).filter(it => it.standing is not :left and not @included.has(it.id))
-  var chosen = List<Option>()
+  var picks = Picks {}
 
   <Dialog aria-label="Add people" on.close={on.close()}>
     <form
       on.submit={
-        await Server.notices.add_people(progress.news.id, @chosen.map(it => it.value))
+        await Server.notices.add_people(progress.news.id, @picks.ids())
         on.close()
       }
     >
       <h2>"Who else needs to hear?"</h2>
-      <PeoplePicker label="People to add" people={@others} chosen={edit @chosen}/>
+      <PeoplePicker label="People to add" people={@others} picks={edit @picks}/>
       <FormButtons submit="Add them" on.cancel={on.close()}/>
     </form>
   </Dialog>

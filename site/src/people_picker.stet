@@ -3,18 +3,18 @@ import locale
 import text_search
 import widgets/combobox { MultiSelect, Option }
 import ../../src/people { Entry }
+import ./picks { Picks }
 
-pub view PeoplePicker(label: Str, people: [Entry], edit chosen: List<Option>) {
-  var typed = ""
-
+pub view PeoplePicker(label: Str, people: [Entry], edit picks: Picks) {
   <MultiSelect
     aria-label={label}
     placeholder="Type a name"
-    chosen={@chosen}
-    options={matches(people, @typed)}
+    chosen={@picks.chosen}
+    options={matches(people, @picks.typed)}
     no_options="Nobody else on the roll matches."
-    on.search={@typed = value}
-    on.change={@chosen = value}
+    on.mount={@picks.typed = ""}  // A field that comes back is empty.
+    on.search={@picks.typed = value}
+    on.change={@picks.chosen = value}
   />
 }
 

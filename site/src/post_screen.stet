@@ -1,11 +1,11 @@
 // Where a leader writes a notice, or an update that takes the place of one.
 import router
-import widgets/combobox { Option }
 import ../../src/notices { Audience }
 import ../../src/people
 import ../../src/progress
 import ./layout { Field, FormButtons, Shell }
 import ./people_picker { PeoplePicker }
+import ./picks { Picks }
 
 type Who = everyone | chosen
 
@@ -13,12 +13,7 @@ view PostScreen() at "/notices/new" in Shell {
   live everyone = await Server.people.list()
   live members = @everyone.filter(entry => entry.standing is not :left)
   var who = Who.everyone
-  var chosen = List<Option>()
-  live audience: Audience = if @who is :everyone {
-    :everyone
-  } else {
-    :chosen(@chosen.map(it => it.value))
-  }
+  var picks = Picks {}
 
   <title>"Post news"</title>
 
@@ -26,7 +21,8 @@ view PostScreen() at "/notices/new" in Shell {
   <form
     class="card posting"
     on.submit={
-      _ = await Server.notices.post(@audience, form)
+      audience: Audience = if @who is :everyone { :everyone } else { :chosen(@picks.ids()) }
+      _ = await Server.notices.post(audience, form)
       router.push("/")
     }
   >
@@ -40,7 +36,7 @@ view PostScreen() at "/notices/new" in Shell {
         </select>
       </label>
       if @who is :chosen {
-        <PeoplePicker label="People on the trip" people={@members} chosen={edit @chosen}/>
+        <PeoplePicker label="People on the trip" people={@members} picks={edit @picks}/>
       }
     </PostingFields>
     <FormButtons submit="Post it" on.cancel={router.push("/")}/>
