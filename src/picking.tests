@@ -191,3 +191,71 @@ test "whatever is done in the list, the news goes to all that it shows, or else 
     }
   })
 }
+
+// ## Whom Enter picks
+
+fn Picker.enter(self, text: Str) {
+  @type(text)
+  @tab.press("enter")
+}
+
+fn Picker.says(self, text: Str) -> Bool { @is_open() and @tab.has_text(css("form"), text) }
+
+test "a whole name is listed first, then those that begin with the text, and Enter picks the first" {
+  play(() => {
+    club = club_of(roll)
+    picker = club.post_news()
+    lists = ["ian reid ", "Ian", "Pat", "Reid"].map(text => {
+      picker.type(text)
+      picker.listed()
+    })
+
+    expect lists == [
+      ["Ian Reid", "Brian Reid"],
+      ["Ian Reid", "Brian Reid"],
+      ["Pat", "Jo Paterson"],
+      ["Brian Reid", "Ian Reid"],
+    ]
+
+    for name in ["Ian Reid", "Pat"] { picker.enter(name) }
+    picker.send()
+    expect club.unreached() == [["Ian Reid", "Pat"]]
+  })
+}
+
+test "Enter picks nobody for the name of someone who is already on the notice" {
+  play(() => {
+    club = club_of(roll)
+    picker = club.add_to_notice_for("Ian Reid")
+    picker.enter("Ian Reid")
+    expect picker.picked() == [] and picker.says("Ian Reid is already on the notice.")
+    expect club.unreached() == [["Ian Reid"]]
+  })
+}
+
+test "Enter picks nobody for the name of someone who is already picked" {
+  play(() => {
+    picker = club_of(roll).post_news()
+    picker.pick("Pat")
+    picker.enter("Pat")
+    expect picker.picked() == ["Pat"] and picker.says("Pat is already picked.")
+  })
+}
+
+test "Enter picks nobody for the name of someone who has left, but an arrow or a click still can" {
+  play(() => {
+    club = club_of(roll)
+    club.lee.send(Server.people.set_left(club.id("Pat"), true))
+    picker = club.post_news()
+    picker.enter("Pat")
+    expect picker.picked() == [] and picker.says("Pat has left the club.")
+
+    if each(true, false) {
+      for key in ["down", "enter"] { picker.tab.press(key) }
+    } else {
+      picker.tab.click(role(:option, "Jo Paterson"))
+    }
+
+    expect picker.picked() == ["Jo Paterson"] and not picker.says("Pat has left the club.")
+  })
+}
