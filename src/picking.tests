@@ -1,6 +1,6 @@
 // Scenes in which a leader chooses who hears, in "Post news" or "Add people".
 import test_tabs { BrowserTab, css, role }
-import server/scenarios { TestClient }
+import server/scenarios { TestClient, wait }
 import ./letters { postbox }
 import ./main { play }
 import ./notices { posting }
@@ -257,5 +257,69 @@ test "Enter picks nobody for the name of someone who has left, but an arrow or a
     }
 
     expect picker.picked() == ["Jo Paterson"] and not picker.says("Pat has left the club.")
+  })
+}
+
+// These are in order of name, and each is inside another or has one inside it.
+const lookalikes: List<Text> = [
+  "Ahemi", "Ann", "ann-marie", "Anna", "Hemi", "Hēmi", "Hēmi Ann", "Jo Ann", "Joanna",
+]
+
+type Place = free | picked | on_notice | left
+type Places = List<Place> where it.size <= 9
+
+fn plain(text: Str) -> Text { text.replace("ē", "e").replace("Ē", "e").lower_ascii() }
+
+// The order that README.md gives, of names that are already in order.
+fn best_first(names: [Text], text: Str) -> List<Text> {
+  (whole, others) = (names.filter(it => it == text), names.filter(it => it != text))
+  whole
+    + others.filter(it => plain(it).starts_with(plain(text)))
+    + others.filter(
+      it => plain(it).contains(plain(text)) and not plain(it).starts_with(plain(text))
+    )
+}
+
+test "whoever is on the roll, a whole name picks its owner or nobody, and a part picks the first" (
+  places: Places,
+  form: Form,
+  is_shouted: Bool,
+  closes_list: Bool,
+) {
+  set_time_limit(3m)
+  play(() => {
+    club = club_of(lookalikes.reversed() + ["Quin"])
+    picker = if form is :post { club.post_news() } else { club.add_to_notice_for("Quin") }
+    var reasons = Map<Text, Text>()
+    for i, place in places {
+      name = lookalikes[i]
+      if place is :picked {
+        picker.pick(name)
+        reasons[name] = "{name} is already picked."
+      } else if place is :left {
+        club.lee.send(Server.people.set_left(club.id(name), true))
+        reasons[name] = "{name} has left the club."
+      } else if place is :on_notice and form is :add {
+        notice_id = club.lee.send(Server.board.cards())[0].news.id
+        club.lee.send(Server.notices.add_people(notice_id, [club.id(name)]))
+        reasons[name] = "{name} is already on the notice."
+      }
+    }
+
+    wait(5s)
+    (free, before) = (lookalikes.filter(name => not reasons.has(name)), picker.picked())
+    for text in lookalikes + ["an", "hem", "nna", "jo"] {
+      picker.type(if is_shouted { " {text.upper_ascii().replace("ē", "Ē")} " } else { text })
+      listed = best_first(free, text)
+      expect picker.listed() == listed
+      if closes_list { picker.tab.press("tab") }
+      picker.tab.press_in(form.field, "enter")
+      if reasons.get(text) is some(reason) {
+        expect picker.picked() == before and picker.says(reason)
+      } else {
+        expect picker.picked() == before + listed[..min(1, listed.size)]
+        if not listed.is_empty() { picker.tab.press("backspace") }
+      }
+    }
   })
 }
