@@ -34,6 +34,7 @@
 ### The record
 - Only a leader posts a notice, and its words never change afterwards.
 - A notice is never posted, or added to, while a typed name is left unpicked.
+- Typing someone's whole name and Enter never picks anyone else.
 - Nobody is dropped from a notice. Whoever hasn't heard is shown to the leaders as unreached.
 - Only you can acknowledge for yourself, or offer your own help.
 - You only count as phoned on the word of someone who has acknowledged the news, and who is a leader
@@ -119,6 +120,10 @@
 - While the list of people holds text that hasn't been picked, "Post it" and "Add them" are refused.
   The form quotes the text, and keeps all that was entered. Spaces alone don't count, and switching
   to "The whole club" drops the text.
+- A name that's typed without its accents still counts as whole, after any that matches exactly.
+- The reason that Enter has picked nobody takes the list's place, until the next key. The other
+  matches can still be picked by a click, or by an arrow and then Enter.
+- Enter in the empty list picks nobody, unless an arrow has just chosen them.
 
 ### Households
 - Each form for recording that someone was reached has a box, such as "I also spoke to Quin", for each

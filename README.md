@@ -12,6 +12,12 @@ Calls only go to volunteers who are there. One who has nobody to call, and hasn'
 10 minutes, stands by until they press "I'm ready", and is emailed when someone is waiting. The
 leader is emailed when the calls stop, when the deadline is missed, and when everyone has heard.
 
+When a leader types in a list of people, the person whose whole name it is comes first, then the
+names that begin with the text, and then the other matches, each group in order of name. Capitals,
+and spaces at either end, make no difference. Enter picks the first, so check the pick if you typed
+only part of a name. If the whole name is that of someone who is already picked, is already on the
+notice or has left, Enter picks nobody, and the list says why.
+
 NOTES.md has the club's rules.
 
 The app can't know which number a caller dialled. So "Wrong number" only stops the calls if the

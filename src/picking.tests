@@ -253,10 +253,33 @@ test "Enter picks nobody for the name of someone who has left, but an arrow or a
     if each(true, false) {
       for key in ["down", "enter"] { picker.tab.press(key) }
     } else {
+      picker.type("Pat")
       picker.tab.click(role(:option, "Jo Paterson"))
     }
 
     expect picker.picked() == ["Jo Paterson"] and not picker.says("Pat has left the club.")
+  })
+}
+
+test "an arrow's choice is forgotten once the list has closed" {
+  play(() => {
+    picker = club_of(roll).add_to_notice_for("Pat")
+    for _ in 0..2 {
+      picker.type("Ian Reid")
+      for key in ["down", "escape", "enter"] { picker.tab.press(key) }
+      expect picker.picked() == ["Ian Reid"]
+    }
+  })
+}
+
+test "Enter in the empty list picks nobody, unless an arrow has chosen them" {
+  play(() => {
+    picker = club_of(roll).post_news()
+    picker.type("Quin")
+    picker.enter(each("", "  "))
+    expect picker.picked() == [] and picker.listed().size == 7
+    for key in ["down", "enter"] { picker.tab.press(key) }
+    expect picker.picked() == ["Brian Reid"]
   })
 }
 

@@ -54,8 +54,6 @@ fn confirm_closing(unreached: Int) -> Bool {
 view AddPeopleForm(progress: Progress, on.close) {
   live everyone = Server.people.list()
   live included = Set.of(progress.heard.map(it => it.id) + progress.unreached.map(it => it.id))
-  live others =
-    (@everyone else []).filter(it => it.standing is not :left and not @included.has(it.id))
   var picks = Picks {}
 
   <Dialog aria-label="Add people" on.close={on.close()}>
@@ -66,7 +64,7 @@ view AddPeopleForm(progress: Progress, on.close) {
       }
     >
       <h2>"Who else needs to hear?"</h2>
-      <PeoplePicker label="People to add" people={@others} picks={edit @picks}/>
+      <PeoplePicker label="People to add" people={@everyone else []} on_notice={@included} picks={edit @picks}/>
       <FormButtons submit="Add them" on.cancel={on.close()}/>
     </form>
   </Dialog>

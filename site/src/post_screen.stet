@@ -11,7 +11,7 @@ type Who = everyone | chosen
 
 view PostScreen() at "/notices/new" in Shell {
   live everyone = await Server.people.list()
-  live members = @everyone.filter(entry => entry.standing is not :left)
+  live club_size = @everyone.count(entry => entry.standing is not :left)
   var who = Who.everyone
   var picks = Picks {}
 
@@ -31,12 +31,12 @@ view PostScreen() at "/notices/new" in Shell {
       <label>
         "Who needs to hear?"
         <select value={edit @who}>
-          <option value="everyone">"The whole club ({@members.size})"</option>
+          <option value="everyone">"The whole club ({@club_size})"</option>
           <option value="chosen">"Just the people on the trip"</option>
         </select>
       </label>
       if @who is :chosen {
-        <PeoplePicker label="People on the trip" people={@members} picks={edit @picks}/>
+        <PeoplePicker label="People on the trip" people={@everyone} picks={edit @picks}/>
       }
     </PostingFields>
     <FormButtons submit="Post it" on.cancel={router.push("/")}/>
