@@ -5,6 +5,7 @@ import ./letters { postbox }
 import ./main { play }
 import ./notices { posting }
 import ./people { invited, phone_only }
+import ./scenes { call_off_trip }
 import ./board
 import ./progress
 
@@ -344,5 +345,48 @@ test "whoever is on the roll, a whole name picks its owner or nobody, and a part
         if not listed.is_empty() { picker.tab.press("backspace") }
       }
     }
+  })
+}
+
+// ## Enter never sends
+
+test "Enter after a misspelt name, in the empty list or in another field doesn't post" {
+  play(() => {
+    club = club_of(roll)
+    picker = club.post_news()
+    tab = picker.tab
+    picker.pick("Pat")
+    picker.enter("Quinn")
+    expect picker.says("Nobody else on the roll matches.")
+    picker.type("")
+    for field in [
+      "People on the trip",
+      "Headline",
+      "Everyone needs to know by (optional)",
+      "I'll make calls too",
+    ] {
+      tab.press_in(field, "enter")
+      expect club.unreached() == []
+    }
+
+    while not tab.is_focused("Post it") { tab.press("tab") }
+    tab.press("enter")
+    expect club.unreached() == [["Pat"]]
+  })
+}
+
+test "Enter in an update's headline doesn't send it over the old message" {
+  play(() => {
+    trip = call_off_trip(["Ann"], ["Pat"])
+    trip.volunteer("Ann")
+    tab = trip.lee.open_tab("/notices/{trip.notice_id}/update")
+    tab.type("Headline", "Trip is back on")
+    tab.press("enter")
+    expect trip.client("Ann").send(Server.board.cards()).map(it => it.news.headline)
+      == ["Trip is off"]
+    expect trip.list_of("Ann") == ["Pat"] and tab.value("Headline") == "Trip is back on"
+
+    for key in ["end", "enter", "a"] { tab.press_in("Message", key) }
+    expect tab.value("Message") == "The river is up.\na"
   })
 }
