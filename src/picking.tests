@@ -3,6 +3,7 @@ import test_tabs { BrowserTab, css, role }
 import server/scenarios { TestClient, wait }
 import ./letters { postbox }
 import ./main { play }
+import ./news { News }
 import ./notices { posting }
 import ./people { invited, phone_only }
 import ./scenes { call_off_trip }
@@ -388,5 +389,55 @@ test "Enter in an update's headline doesn't send it over the old message" {
 
     for key in ["end", "enter", "a"] { tab.press_in("Message", key) }
     expect tab.value("Message") == "The river is up.\na"
+  })
+}
+
+fn Club.news(self) -> List<News> { @lee.send(Server.board.cards()).map(it => it.news) }
+
+// Opens each form that sends news, filled in so that the server would accept it.
+fn Club.ready_to_send(self) -> Picker {
+  if each("update", "picked") == "update" {
+    tab = @add_to_notice_for("Pat").tab
+    tab.click("Cancel")
+    tab.click("Post an update")
+    tab.type("Headline", "Trip is back on")
+    return Picker { tab, form: :post }
+  }
+
+  picker = if each(Form.all) is :post { @post_news() } else { @add_to_notice_for("Pat") }
+  picker.pick("Quin")
+  picker
+}
+
+test "no Enter in any field sends news, and any press of the button does" {
+  set_time_limit(3m)
+  play(() => {
+    club = club_of(["Pat", "Quin"])
+    Picker { tab, form } = club.ready_to_send()
+    before = club.news()
+
+    // Enter on an empty deadline's calendar would fill in the present, which the server refuses.
+    if form is :post {
+      tab.type("Everyone needs to know by (optional)", "2099-01-01T09:00")
+    }
+
+    // Tab finds the fields, so that this covers any that are added later.
+    tab.focus(if form is :post { "Headline" } else { form.field })
+    while not tab.is_focused("Cancel") {
+      for key in ["enter", "shift+enter", "ctrl+enter", "alt+enter", "meta+enter"] {
+        tab.press(key)
+        expect club.news() == before
+      }
+
+      tab.press("tab")
+    }
+
+    match each("click", "tap", "enter", "space") {
+      "click" => tab.click(form.button)
+      "tap" => tab.tap(form.button)
+      key => tab.press_in(form.button, key)
+    }
+
+    expect club.news() != before
   })
 }
