@@ -33,7 +33,8 @@
 
 ### The record
 - Only a leader posts a notice, and its words never change afterwards.
-- A notice is never posted, or added to, while a typed name is left unpicked.
+- A notice is only posted, or added to, when the leader presses its button, and never while a typed
+  name is left unpicked.
 - Typing someone's whole name and Enter never picks anyone else.
 - Nobody is dropped from a notice. Whoever hasn't heard is shown to the leaders as unreached.
 - Only you can acknowledge for yourself, or offer your own help.
@@ -124,6 +125,7 @@
 - The reason that Enter has picked nobody takes the list's place, until the next key. The other
   matches can still be picked by a click, or by an arrow and then Enter.
 - Enter in the empty list picks nobody, unless an arrow has just chosen them.
+- Enter in a field never sends a notice, an update or "Add people". It makes a new line in the message.
 
 ### Households
 - Each form for recording that someone was reached has a box, such as "I also spoke to Quin", for each

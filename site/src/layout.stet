@@ -77,6 +77,13 @@ pub view FormButtons(submit: Str, on.cancel) {
   </footer>
 }
 
+// For a form whose news can't be taken back. Enter in a field presses the form's first submit
+// button, so that's one that does nothing. Chromium would pass over a disabled one.
+pub view SendButtons(submit: Str, on.cancel) {
+  <button hidden on.click={event.prevent_default()}></button>
+  <FormButtons submit={submit} on.cancel={on.cancel()}/>
+}
+
 pub view PhoneLink(phone: Str?) {
   if phone is some(number) {
     <a class="phone" href={Href.tel(number)}>{number}</a>

@@ -4,7 +4,7 @@ import widgets/dialog { Dialog }
 import ../../src/notices
 import ../../src/people
 import ../../src/progress { Progress }
-import ./layout { FormButtons }
+import ./layout { SendButtons }
 import ./people_picker { PeoplePicker }
 import ./picks { Picks }
 
@@ -65,7 +65,7 @@ view AddPeopleForm(progress: Progress, on.close) {
     >
       <h2>"Who else needs to hear?"</h2>
       <PeoplePicker label="People to add" people={@everyone else []} on_notice={@included} picks={edit @picks}/>
-      <FormButtons submit="Add them" on.cancel={on.close()}/>
+      <SendButtons submit="Add them" on.cancel={on.close()}/>
     </form>
   </Dialog>
 }

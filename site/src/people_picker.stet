@@ -23,8 +23,8 @@ pub view PeoplePicker(
   var why_not: Text? = none
   var was_arrow = false
 
-  // MultiSelect picks its first option at any Enter, so this hears each key before it does. Whoever
-  // has just used an arrow has chosen for themselves.
+  // At any Enter, MultiSelect picks its first option, or closes a list that has none. So this hears
+  // each key before it does. Whoever has just used an arrow has chosen for themselves.
   fn screen_key(key: KeyboardEvent) {
     is_plain_enter = key.key == "Enter" and not key.is_composing and not @was_arrow
     @was_arrow = key.key is "ArrowUp" | "ArrowDown"
@@ -33,7 +33,7 @@ pub view PeoplePicker(
 
     has_text = not unicode.trim(@picks.typed).is_empty()
     if has_text { open_list() }
-    if not has_text or @why_not is not none {
+    if not has_text or @why_not is not none or @options.is_empty() {
       key.prevent_default()
       key.stop_immediate_propagation()
     }

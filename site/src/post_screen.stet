@@ -3,7 +3,7 @@ import router
 import ../../src/notices { Audience }
 import ../../src/people
 import ../../src/progress
-import ./layout { Field, FormButtons, Shell }
+import ./layout { Field, SendButtons, Shell }
 import ./people_picker { PeoplePicker }
 import ./picks { Picks }
 
@@ -39,7 +39,7 @@ view PostScreen() at "/notices/new" in Shell {
         <PeoplePicker label="People on the trip" people={@everyone} picks={edit @picks}/>
       }
     </PostingFields>
-    <FormButtons submit="Post it" on.cancel={router.push("/")}/>
+    <SendButtons submit="Post it" on.cancel={router.push("/")}/>
   </form>
 }
 
@@ -65,7 +65,7 @@ view UpdateScreen(id: Text) at "/notices/{id}/update" in Shell {
       message={@earlier.news.message}
       needed_by={@earlier.news.needed_by}
     ></PostingFields>
-    <FormButtons submit="Post it" on.cancel={router.push("/notices/{id}")}/>
+    <SendButtons submit="Post it" on.cancel={router.push("/notices/{id}")}/>
   </form>
 }
 
