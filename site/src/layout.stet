@@ -80,7 +80,7 @@ pub view FormButtons(submit: Str, on.cancel) {
 // For a form whose news can't be taken back. Enter in a field presses the form's first submit
 // button, so that's one that does nothing. Chromium would pass over a disabled one.
 pub view SendButtons(submit: Str, on.cancel) {
-  <button hidden on.click={event.prevent_default()}></button>
+  <button hidden on.click={event.prevent_default()}>"Keep editing"</button>
   <FormButtons submit={submit} on.cancel={on.cancel()}/>
 }
 

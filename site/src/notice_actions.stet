@@ -64,7 +64,12 @@ view AddPeopleForm(progress: Progress, on.close) {
       }
     >
       <h2>"Who else needs to hear?"</h2>
-      <PeoplePicker label="People to add" people={@everyone else []} on_notice={@included} picks={edit @picks}/>
+      <PeoplePicker
+        label="People to add"
+        people={@everyone else []}
+        on_notice={@included}
+        picks={edit @picks}
+      />
       <SendButtons submit="Add them" on.cancel={on.close()}/>
     </form>
   </Dialog>
