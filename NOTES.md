@@ -116,6 +116,9 @@
   A member who tries to take a name is told if it's on the roll.
 - A new invitation ends the earlier link, and keeps any role that the person was given.
 - Times are shown in the reader's own time zone.
+- Every button, number and sentence on the board is whole and within reach, without scrolling
+  sideways, from 320 pixels wide and with text of up to 20 pixels. Your own name in the top bar is
+  shortened if there's no room for it.
 
 ### Choosing who hears
 - While the list of people holds text that hasn't been picked, "Post it" and "Add them" are refused.

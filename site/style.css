@@ -13,17 +13,22 @@
 .brand { display: inline-flex; align-items: center; gap: .5rem; color: inherit; text-decoration: none }
 .brand { font: 700 1.25rem var(--font-heading) }
 main > .alert { max-width: none }
+.toast { overflow-wrap: anywhere }
 .columns > form { align-self: start }
 .phone { white-space: nowrap; font-variant-numeric: tabular-nums }
 .person { display: inline-flex; align-items: center; gap: .5rem; color: inherit; text-decoration: none }
+.person .wide-only { max-width: calc(100vw - 40rem); overflow: hidden; white-space: nowrap; text-overflow: ellipsis }
 
 /* A notice */
 .notice { display: block; overflow: hidden; border: 1px solid var(--border); border-radius: 1rem; background: var(--card) }
+/* It hides what overflows, so its words and buttons have to wrap. */
+.notice { overflow-wrap: anywhere }
+:is(.news, .part) :is(button, .button, .badge, .phone) { max-width: 100%; white-space: normal }
 .notice > :not(dialog), .part > * { max-width: none; margin-block: 0 }
 .notice.unread { border-color: var(--marker); box-shadow: 0 0 0 3px color-mix(in srgb, var(--marker) 18%, transparent) }
 .news { display: flex; flex-wrap: wrap; gap: 1.25rem 3rem; padding: var(--inset) }
 .news > aside { display: grid; flex: 1 1 14rem; align-content: start; justify-items: start; gap: .6rem }
-.news-text { flex: 999 1 24rem; min-width: 0; overflow-wrap: anywhere }
+.news-text { flex: 999 1 24rem; min-width: 0 }
 .news-text h2 { margin-block: 0 .25rem; font: 700 1.6rem/1.2 var(--font-heading) }
 .news-text .badge { margin-bottom: .6rem }
 .message { max-width: 44rem; margin-top: .9rem; font-size: 1.1rem; line-height: 1.55; white-space: pre-line }
@@ -49,14 +54,17 @@ main > .alert { max-width: none }
 .own-replies .reply { color: var(--muted-foreground) }
 .calls { display: grid; grid-template-columns: repeat(auto-fill, minmax(min(17rem, 100%), 1fr)); gap: 1rem; margin: 0; padding: 0; list-style: none }
 .calls:empty { display: none }
-.calls > li { display: flex; flex-direction: column; gap: .8rem; margin: 0; padding: 1rem; border: 1px solid var(--border); border-radius: .75rem; background: var(--card) }
-.calls .person { gap: .8rem; overflow-wrap: anywhere }
+.calls > li { display: flex; flex-direction: column; gap: .8rem; margin: 0; padding: min(1rem, 4vw); border: 1px solid var(--border); border-radius: .75rem; background: var(--card) }
+.calls > li { container-type: inline-size }
+.calls .person { gap: .8rem }
 .calls h4 { margin: 0; font-size: 1.05rem }
 .calls .phone { font-size: 1.35rem; font-weight: 600 }
 .record-by { font-size: .9rem }
 .last-try { display: block; color: var(--muted-foreground) }
-.calls .row { flex-wrap: nowrap; margin-top: auto }
+.calls .row { margin-top: auto }
 .calls .row > button:not(.icon) { flex: 1 }
+@container (max-width: 19.25rem) { .calls .row > button.primary { flex-basis: 100% } }
+@container (max-width: 13rem) { .calls .avatar { display: none } }
 @media (max-width: 40rem) { .answers button { flex: 1 1 100% } }
 .standing-by { max-width: none; padding: 1.1rem var(--inset); border: 1px solid var(--border); border-radius: 1rem; background: var(--card) }
 .standing-by.wanted { border: 2px solid var(--marker); background: color-mix(in srgb, var(--marker) 14%, var(--card)) }

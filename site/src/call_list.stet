@@ -3,6 +3,7 @@ import avatar { Avatar }
 import icons { Icon }
 import locale
 import widgets/dialog { Dialog }
+import widgets/floating { Placement }
 import widgets/menus { Menu, MenuItem }
 import widgets/toasts
 import ../../src/board { Callee, Card, Contact }
@@ -111,7 +112,11 @@ view CallTile(notice_id: Str, callee: Callee, on.reach) {
       >
         <Icon name={icons.phone_missed}/>"No answer"
       </button>
-      <Menu aria-label="More for {callee.name}" class="ghost icon">
+      <Menu
+        aria-label="More for {callee.name}"
+        class="ghost icon"
+        placement={Placement { align: :end }}
+      >
         view label() { <Icon name={icons.ellipsis_vertical}/> }
         <MenuItem on.click={await record_miss(notice_id, callee.id, callee.name, :left_message)}>
           "Left a message"
