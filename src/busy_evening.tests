@@ -3,9 +3,9 @@
 // also says which steps are refused, and when each timer is due.
 import calls { Edit }
 import random
-import server/scenarios { kill, start, wait }
+import server/scenarios { anonymous, checkpoint, kill, start, wait }
 import ../share/phone { Phone }
-import ./account { signed_in }
+import ./account { mailed_code, signed_in }
 import ./board { Card }
 import ./households { Household, names_in }
 import ./letters { Postbox, postbox, reader_of }
@@ -20,6 +20,7 @@ import ./scenes { Trip, call_off_trip }
 import ./state { Help, MissKind, ReplyText }
 import ./phoning
 import ./corrections
+import ./reset
 
 // Each step has a beat to itself. Timers then fall on beats too, whatever a request's few
 // milliseconds add.
@@ -173,9 +174,10 @@ fn Evening.check(edit self, possible: [PaperTree]) {
   @paper.possible_letters.clear()
 }
 
-// The mail since the last check, apart from the notices' own.
+// The mail since the last check, apart from the invitations and the notices' own.
 fn Evening.delivered(edit self) -> List<Letter> {
-  @box.take_all().filter(it => it.header("subject") != "Hut is full").map(it => Letter {
+  left_out: List<Text> = ["Hut is full", "You're invited to the club's phone tree"]
+  @box.take_all().filter(it => not left_out.has(it.header("subject"))).map(it => Letter {
     to: members.first_where(name => name.lower_ascii() == reader_of(it)) else reader_of(it),
     subject: it.header("subject"),
     notice: @notice_ids.find_where(id => it.body.contains(id)),
@@ -248,6 +250,7 @@ table Step    | weight: Int {
   pause       | 5
   new_number  | 5
   leave       | 3
+  invite      | 5
   post        | 1
   update      | 1
   add_person  | 1
@@ -306,6 +309,7 @@ fn Evening.take_step(edit self, steps: [Step]) {
     :pause => @pause(notice)
     :new_number => @change_number(notice)
     :leave => @leave_or_return()
+    :invite => @invite(@pick(by_phone))
     :post => @post(updates: none)
     :update => @post(updates: notice)
     :add_person => {
@@ -468,6 +472,18 @@ fn Evening.leave_or_return(edit self) {
   }
 }
 
+// Someone who had no address is invited, and may or may not set a password.
+fn Evening.invite(edit self, person: Text) {
+  since = checkpoint()
+  request = Server.people.invite(@trip.id(person), "{person.lower_ascii()}@example.com")
+  is_allowed = not @paper.left.has(person) and not @paper.with_password.has(person)
+  expect is_accepted(() => @trip.lee.send(request)) == is_allowed
+  if is_allowed and @rng.below(3) == 0 {
+    anonymous().send(Server.reset.set_password(mailed_code(person, since), "a-password"))
+    @paper.with_password.add(person)
+  }
+}
+
 fn Evening.post(edit self, updates: Int?) {
   needed_by = if @rng.below(2) == 0 { some(@paper.now + 10m * (1 + @rng.below(9))) } else { none }
   can_call = @rng.below(3) == 0
@@ -521,10 +537,10 @@ test "the lists follow the rules all evening" with scenarios {
   play_evening(each(1..=12))
 }
 
-// Its seed was found before there were households, and another kind of step would change the play.
+// Its seed was found before these kinds of step were added, and they would change the play.
 test "they do on an evening when ten rests end during one outage" with scenarios {
   set_time_limit(5m)
-  play_evening(70, steps: Step.all.filter(it => it is not :household))
+  play_evening(70, steps: Step.all.filter(it => it is not :household | :invite))
 }
 
 // `stet test --for 5m` tries new ones.

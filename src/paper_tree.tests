@@ -36,6 +36,7 @@ pub data PaperTree {
   started_at: Moment,
   numbers: Map<Text, Text>,
   left: Set<Text> = Set(),
+  with_password: Set<Text> = Set.of(members),
   sheets: List<Sheet> = [],
   lists: List<Listing> = [],
   given: Set<Listing> = Set(),
@@ -149,7 +150,7 @@ fn PaperTree.queue(self) -> List<(Int, Text)> {
   queue.retain(((notice, person)) => @needs_call(notice, person))
 
   // A sort keeps ties in order, so the last of these counts the most.
-  queue.sort_by(((_, person)) => members.has(person))
+  queue.sort_by(((_, person)) => @with_password.has(person))
   queue.sort_by(((notice, _)) => @sheets[notice].needed_by else (@now + 9_000h))
   queue.sort_by(((notice, person)) => @part(notice, person)?.misses.size else 0)
   queue
