@@ -25,6 +25,8 @@
 - A call goes to the free volunteer who has the fewest outstanding.
 - Someone who didn't pick up goes next to a different caller whenever one is free, even a busier one.
 - Nobody is left waiting while a volunteer is free to phone them.
+- When tries and deadlines are equal, people who have no password come before those who have one in
+  the order of calls.
 - Calls that are handed back go to other volunteers.
 - Nobody picks their own calls. Only you can hand yours back, unless you go quiet.
 - Nobody goes quiet unless the server has been running for the whole of their 20 minutes.
@@ -62,8 +64,9 @@
 - Someone who hasn't heard two notices is phoned about one and then the other. Acknowledging one
   doesn't stop a call about the other.
 - Everyone gets one try before anyone gets a second. After that, the notice with the earliest
-  deadline goes first, and then the people who have no account. Ties go to the older notice, and
-  then to whoever was put on the roll first.
+  deadline goes first, and then the people who have no password. That includes anyone who hasn't
+  used their invitation, expired or not. Ties go to the older notice, and then to whoever was put on
+  the roll first. Setting a password doesn't take you off a list.
 - Between equally busy volunteers, a call goes to whoever has been given the fewest on that notice,
   and then to whoever was put on the roll first.
 - A call stays with its caller when another volunteer turns up, since they may be dialling it.

@@ -1,5 +1,6 @@
 // Who needs a call, and in what order.
-import ./mending_spec { awaits_call }
+import server/members { Members }
+import ./mending_spec { awaits_call, may_go_before }
 import ./state { State }
 import ./watching_spec { is_waiting }
 
@@ -14,16 +15,20 @@ pub fn needs_call(db: State, notice_id: Str, person_id: Str) -> Bool {
 }
 
 // Everyone who needs a call, as a notice and a person, with the most pressing first.
-pub fn in_order(db: State) -> List<(Text, Text)> {
+pub fn in_order(db: State, accounts: Members) -> List<(Text, Text)> {
   claim every notice_id: Text {
     every person_id: Text {
       result.has((notice_id, person_id)) == awaits_call(db, notice_id, person_id)
     }
   }
 
+  claim every later in 0..result.size {
+    every earlier in 0..later { may_go_before(db, accounts, result[earlier], result[later]) }
+  }
+
   var unheard = open_recipients(db)
   unheard.retain(((notice_id, person_id)) => needs_call(db, notice_id, person_id))
-  unheard.sorted_by(((notice_id, person_id)) => place_in_queue(db, notice_id, person_id))
+  unheard.sorted_by(((notice_id, person_id)) => place_in_queue(db, accounts, notice_id, person_id))
 }
 
 // Those who need a call and have no caller, as a notice and a person.
@@ -62,10 +67,17 @@ fn open_recipients(db: State) -> List<(Text, Text)> {
 }
 
 // Everyone gets one try before anyone gets a second, so that a few dead phones can't use up the
-// callers. Then the earliest deadline goes first, and then those who have no other way to hear.
-fn place_in_queue(db: State, notice_id: Str, person_id: Str) -> (Int, Bool, Moment, Bool) {
+// callers. Then the earliest deadline goes first, and then those who can't acknowledge for
+// themselves.
+fn place_in_queue(
+  db: State,
+  accounts: Members,
+  notice_id: Str,
+  person_id: Str,
+) -> (Int, Bool, Moment, Bool) {
   tries = db.recipients.get((notice_id, person_id))?.misses.size else 0
   needed_by = db.notices.get(notice_id)?.needed_by
-  has_account = db.people.get(person_id)?.account_id is not none
-  (tries, needed_by is none, needed_by else Moment.epoch(), has_account)
+  account_id = db.people.get(person_id)?.account_id
+  has_password = account_id is some(id) and accounts.get(id)?.invited == false
+  (tries, needed_by is none, needed_by else Moment.epoch(), has_password)
 }

@@ -1,5 +1,6 @@
 // Shares out the calls. Mutations only record what has happened, such as that someone has heard or
 // has offered to help. `mend` then runs as part of every change, and puts the callers' lists right.
+import server/members { Members }
 import ../share/limits { quiet_limit }
 import ./call_queue
 import ./callers
@@ -10,7 +11,7 @@ import ./mending_spec {
 }
 import ./state { Asking, Call, State }
 
-pub fn mend(edit db: State, now: Moment) {
+pub fn mend(edit db: State, accounts: Members, now: Moment) {
   claim all_calls_are_sound(db)
   claim nobody_is_overloaded(old db, db)
   claim nobody_is_left_waiting(db, now)
@@ -27,7 +28,7 @@ pub fn mend(edit db: State, now: Moment) {
   }
 
   take_back_calls(edit db)
-  give_out_calls(edit db, now)
+  give_out_calls(edit db, accounts, now)
   time_callers(edit db, now)
 }
 
@@ -47,7 +48,7 @@ fn take_back_calls(edit db: State) {
   }
 }
 
-fn give_out_calls(edit db: State, now: Moment) {
+fn give_out_calls(edit db: State, accounts: Members, now: Moment) {
   proved require all_calls_are_sound(db)
   claim all_calls_are_sound(db)
     and nobody_is_overloaded(old db, db)
@@ -59,7 +60,7 @@ fn give_out_calls(edit db: State, now: Moment) {
     if (old db).calls.row(person_id) is some(call) { db.calls.row(person_id) == call }
   }
 
-  waiting = call_queue.in_order(db)
+  waiting = call_queue.in_order(db, accounts)
   for done, (notice_id, person_id) in waiting {
     invariant all_calls_are_sound(db) and nobody_is_overloaded(old db, db)
     invariant only_calls_are_noted(old db, db) and new_calls_are_right(old db, db, now)

@@ -1,9 +1,13 @@
 // These run `mend` on a State with no server. People's ids are their names.
+import system { FakeDisk }
 import server/private_rows { Private }
+import server/saved_state
 import ./readiness
-import ./state { Help, Miss, Notice, Person, Recipient }
+import ./state { Help, Miss, Notice, Person, Recipient, database, store_options }
 
 const start = Moment.epoch()
+
+fn no_accounts() -> Members { saved_state.fake_tx("", start).members }
 
 // A club in which everyone has a phone and has been sent the notice "news".
 fn club(names: [Text]) -> State {
@@ -23,7 +27,13 @@ fn post(edit db: State, id: Str, needed_by: Moment? = none) {
   for name in db.people.all().keys() { db.recipients.insert((id, name), Recipient {}) }
 }
 
-fn acknowledge(edit db: State, names: [Text], help: Help, notices: [Text] = ["news"]) {
+fn acknowledge(
+  edit db: State,
+  names: [Text],
+  help: Help,
+  notices: [Text] = ["news"],
+  accounts: Members? = none,
+) {
   for notice in notices {
     for name in names {
       db.recipients.put((notice, name), Recipient { acknowledged_at: start, help })
@@ -31,7 +41,7 @@ fn acknowledge(edit db: State, names: [Text], help: Help, notices: [Text] = ["ne
     }
   }
 
-  mend(edit db, start)
+  mend(edit db, accounts else no_accounts(), start)
 }
 
 fn list_of(db: State, caller: Str) -> Text {
@@ -58,15 +68,21 @@ test "calls that are handed back go to whoever has the fewest" {
   expect (list_of(db, "A"), list_of(db, "B"), list_of(db, "C")) == ("", "qs", "pr")
 }
 
-test "those with no account are phoned first, and nobody who has left or has no number" {
+test "those with no account are phoned first, and nobody who has left or has no number"
+    with Fs, Disk = FakeDisk() {
   var db = club(["A", "p", "q", "r", "s", "t", "u"])
-  for name in ["p", "q"] {
-    db.people.put(name, Person { name: "Name", account_id: name })
+  var tx = saved_state.fake_tx("", start)
+  with saved_state.Store = database.open(store_options) {
+    for name in ["p", "q"] {
+      password = members.hash_password("a-password", database)
+      account = members.add_account(edit tx, "{name}@example.com", password, database)
+      db.people.put(name, Person { name: "Name", account_id: account.id })
+    }
   }
 
   db.people.put("r", Person { name: "Name", has_left: true })
   db.phones.remove("s")
-  acknowledge(edit db, ["A"], :offered)
+  acknowledge(edit db, ["A"], :offered, accounts: tx.members)
   expect list_of(db, "A") == "ptu"
 }
 
@@ -117,7 +133,7 @@ test "a volunteer with an empty list is only given a call for 10 minutes after t
   acknowledge(edit db, ["A"], :offered)
   db.phones.insert("p", Private("p", "021 555 0123"))
   later = each(10m - 1ms, 10m)
-  mend(edit db, start + later)
+  mend(edit db, no_accounts(), start + later)
   expect list_of(db, "A") == if later < 10m { "p" } else { "" }
 }
 
@@ -125,12 +141,12 @@ test "a caller who hasn't checked in lately is given more only while someone is 
   var db = club(["A", "p", "q", "r", "s", "t"])
   acknowledge(edit db, ["A"], :offered)
   db.recipients.put(("news", "p"), Recipient { acknowledged_at: start })
-  mend(edit db, start + 15m)
+  mend(edit db, no_accounts(), start + 15m)
   expect list_of(db, "A") == "qrs"
   for name in ["q", "r", "s"] {
     db.recipients.put(("news", name), Recipient { hold: :paused })
   }
 
-  mend(edit db, start + 15m)
+  mend(edit db, no_accounts(), start + 15m)
   expect list_of(db, "A") == ""
 }

@@ -1,5 +1,6 @@
 // The club's rules about who phones whom, in the terms that the claims use. None of this
 // runs. It's written apart from the code on purpose, so that one slip can't change both.
+import server/members { Members }
 import ./state { Call, State }
 
 pub spec fn calls_held(db: State, caller_id: Text) -> Int {
@@ -24,6 +25,30 @@ pub spec fn awaits_call(db: State, notice_id: Text, person_id: Text) -> Bool {
     and db.people.row(person_id) is some(person)
     and not person.has_left
     and db.phones.row(person_id) is not none
+}
+
+// Being invited makes an account, which has no password until the invitation is used.
+spec fn has_password(db: State, accounts: Members, person_id: Text) -> Bool {
+  db.people.row(person_id)?.account_id is some(account_id)
+    and accounts.get(account_id) is some(account)
+    and not account.invited
+}
+
+// Each is a notice and a person. With equal tries and deadlines, someone who has a password is
+// never ahead of someone who has none.
+pub spec fn may_go_before(
+  db: State,
+  accounts: Members,
+  first: (Text, Text),
+  second: (Text, Text),
+) -> Bool {
+  if db.recipients.row(first)?.misses.size == db.recipients.row(second)?.misses.size
+      and db.notices.row(first.0)?.needed_by == db.notices.row(second.0)?.needed_by
+      and has_password(db, accounts, first.1) {
+    has_password(db, accounts, second.1)
+  } else {
+    true
+  }
 }
 
 // They're an informed volunteer, and haven't just tried this person.

@@ -21,7 +21,7 @@ pub State is saved_state.Stored {
     )
     proved require kept_times
 
-    mending.mend(edit after, tx.now)
+    mending.mend(edit after, tx.members, tx.now)
     watching.keep_watch(edit after, edit tx)
     volunteer_mail.ask_the_wanted(edit after, edit tx)
   }
