@@ -43,9 +43,10 @@ makes someone a leader, and admins can demote or remove each other.
 
 ## What's proved
 The proofs assume that Stet's store and sign-in work as they say, and cover requests that finish.
-They stop at what the server saves and sends. So it's only tested that the page shows that rightly,
-and sends what the user chose, such as who a notice is for and who was ticked. "You" means whoever
-signs in as you, and a leader chooses the address that your invitation goes to.
+Apart from two about the list of people, they stop at what the server saves and sends. So it's only
+tested that the page shows that rightly, and sends what the user chose, such as who a notice is for
+and who was ticked. "You" means whoever signs in as you, and a leader chooses the address that your
+invitation goes to.
 
 **Of every change that the server can make,** including any that's added later:
 - Nobody is given more than three calls, and only an informed volunteer has any.
@@ -94,6 +95,8 @@ that notice, have fewer than three calls, aren't standing by, and haven't just t
   the others, even if those are more urgent.
 - Nobody who has left is on a list or has one. Nobody is on a list for a notice on which they're
   paused or have a wrong number.
+- In the queue of calls, when tries and deadlines are equal, nobody who has a password is ahead of
+  someone who has none. That calls are given out in the queue's order is only tested.
 - A call that's still needed stays with its caller until they stop or have tried it.
 - You're only noted as having been given a call when it's put on your list, and then with the number
   that the person has after that change.
@@ -155,13 +158,19 @@ also has to be that they were given each one's call, and either have that person
 were last given the call with today's number. Reading a number's digits, with its "+64", and turning
 the households into boxes are only tested.
 
+**Of two functions behind the list of people:**
+- The picks can be read for sending exactly when the typed text is blank, and are then just those who
+  were picked. That each form reads them that way, with the text that's in its field, is only tested.
+- If the text is someone's whole name, the best match is someone of that name. The rest of the order,
+  and whom Enter picks or refuses to, are only tested.
+
 ## What's only tested
 - That the timers run when they're due. That a check-in, a 15-minute wait or a caller's 20 minutes
   doesn't end early is checked each time.
 - That each start of the server is saved as one, before anyone can go quiet. A machine that was
   frozen, or whose clock jumped ahead, hasn't started again, so its callers get no fresh 20 minutes.
 - Whose 10 a reply counts toward. The limit, its rule and its claims all ask the same index.
-- The order in which people are phoned, and ties between equally busy callers.
+- The rest of the order in which people are phoned, and ties between equally busy callers.
 - That missed calls are forgotten when they should be, and that an undo brings back the right ones.
 - Who a notice or an update goes to, and that a valid post, closing, pause, undo or change to the
   roll is accepted.
@@ -172,6 +181,8 @@ the households into boxes are only tested.
 - Who may see an email address, and that the leaders' screens refuse a member.
 - Who each mail goes to and what it says, and everything on the page, including its counts, lists
   and tree.
+- That only its button sends a notice, and that the board fits a small phone, both in Chromium. A
+  test can't enlarge the browser's text, so it narrows the window in proportion instead.
 - People acting at once, lost replies, outages, and a club of 500 on the built server, even with
   all of them at one number.
 
@@ -188,6 +199,8 @@ the rules.
 - src/households.stet lists who shares a phone, for the form in site/src/call_list.stet.
 - src/readiness.stet says who is standing by, and volunteer_mail.stet asks them. src/watching.stet
   follows each notice, and leader_mail.stet reports it. Their claims use src/watching_spec.stet.
+- site/src/people_picker.stet is the list of people, with its rules in picks.stet and
+  name_search.stet.
 - site/src/app.stet is where the page starts. share/limits.stet has the waiting times and the limits,
   which the rules, the specs and the paper tree restate.
 
