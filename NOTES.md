@@ -131,7 +131,8 @@
 - The reason that Enter has picked nobody takes the list's place, until the next key. The other
   matches can still be picked by a click, or by an arrow and then Enter.
 - Enter in the empty list picks nobody, unless an arrow has just chosen them.
-- Enter in a field never sends a notice, an update or "Add people". It makes a new line in the message.
+- Enter in a field never sends a notice, an update or "Add people". In the message, it makes a new
+  line.
 
 ### Households
 - Each form for recording that someone was reached has a box, such as "I also spoke to Quin", for each

@@ -1,4 +1,5 @@
 // Scenes in which a leader chooses who hears, in "Post news" or "Add people".
+import random
 import test_tabs { BrowserTab, css, role }
 import server/scenarios { TestClient, wait }
 import ./letters { postbox }
@@ -144,7 +145,19 @@ table Key   | key: Str {
 }
 
 type Move = type_in(Typing) | press(Key) | pick_first | go_and_come_back
-type Moves = List<Move> where it.size <= 3
+
+fn one_of<T: Copy>(edit rng: random.Rng, choices: [T]) -> T {
+  copy choices[rng.below(choices.size)]
+}
+
+fn draw_move(edit rng: random.Rng) -> Move {
+  match rng.below(6) {
+    0..=2 => :type_in(one_of(edit rng, Typing.all))
+    3 => :press(one_of(edit rng, Key.all))
+    4 => :pick_first
+    else => :go_and_come_back
+  }
+}
 
 fn Picker.make(self, move: Move) {
   match move {
@@ -168,18 +181,15 @@ fn Picker.make(self, move: Move) {
   }
 }
 
-test "whatever is done in the list, the news goes to all that it shows, or else to nobody" (
-  earlier: Moves,
-  typing: Typing,
-  later: Moves,
-) {
+test "whatever is done in the list, the news goes to all that it shows, or else to nobody" {
   set_time_limit(3m)
   play(() => {
+    var rng = random.new(each(1..=24))
     club = club_of(roll + ["Ann"])
     picker = if each(Form.all) is :post { club.post_news() } else { club.add_to_notice_for("Ann") }
     before = club.unreached()
     picker.pick("Pat")
-    for move in earlier + [:type_in(typing)] + later { picker.make(move) }
+    for _ in 0..6 { picker.make(draw_move(edit rng)) }
 
     (picked, text) = (picker.picked(), picker.tab.value(picker.form.field))
     picker.tab.press_in(picker.form.button, "space")
@@ -291,7 +301,6 @@ const lookalikes: List<Text> = [
 ]
 
 type Place = free | picked | on_notice | left
-type Places = List<Place> where it.size <= 9
 
 fn plain(text: Str) -> Text { text.replace("ē", "e").replace("Ē", "e").lower_ascii() }
 
@@ -305,19 +314,16 @@ fn best_first(names: [Text], text: Str) -> List<Text> {
     )
 }
 
-test "whoever is on the roll, a whole name picks its owner or nobody, and a part picks the first" (
-  places: Places,
-  form: Form,
-  is_shouted: Bool,
-  closes_list: Bool,
-) {
+test "whoever is on the roll, a whole name picks its owner or nobody, and a part picks the first" {
   set_time_limit(3m)
   play(() => {
+    var rng = random.new(each(1..=6))
+    form = each(Form.all)
     club = club_of(lookalikes.reversed() + ["Quin"])
     picker = if form is :post { club.post_news() } else { club.add_to_notice_for("Quin") }
     var reasons = Map<Text, Text>()
-    for i, place in places {
-      name = lookalikes[i]
+    for name in lookalikes {
+      place = one_of(edit rng, [Place.free, :free, :picked, :on_notice, :left])
       if place is :picked {
         picker.pick(name)
         reasons[name] = "{name} is already picked."
@@ -334,6 +340,7 @@ test "whoever is on the roll, a whole name picks its owner or nobody, and a part
     wait(5s)
     (free, before) = (lookalikes.filter(name => not reasons.has(name)), picker.picked())
     for text in lookalikes + ["an", "hem", "nna", "jo"] {
+      (is_shouted, closes_list) = (rng.below(2) == 0, rng.below(2) == 0)
       picker.type(if is_shouted { " {text.upper_ascii().replace("ē", "Ē")} " } else { text })
       listed = best_first(free, text)
       expect picker.listed() == listed
