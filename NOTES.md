@@ -127,7 +127,8 @@
 - While the list of people holds text that hasn't been picked, "Post it" and "Add them" are refused.
   The form quotes the text, and keeps all that was entered. Spaces alone don't count, and switching
   to "The whole club" drops the text.
-- A name that's typed without its accents still counts as whole, after any that matches exactly.
+- A name that's typed with other accents or spacing still counts as whole, after any that matches
+  exactly.
 - The reason that Enter has picked nobody takes the list's place, until the next key. The other
   matches can still be picked by a click, or by an arrow and then Enter.
 - Enter in the empty list picks nobody, unless an arrow has just chosen them.

@@ -2,8 +2,8 @@
 import text_search { fold }
 import unicode { name_key, trim }
 
-// The best comes first. People often leave out macrons, so a name without them is still whole.
-pub type Fit = whole | whole_but_for_accents | start | inside
+// The best comes first. A name is nearly whole if only its accents or its spacing differ.
+pub type Fit = whole | nearly_whole | start | inside
 
 // `obstacle` is a sentence that says why they can't be picked.
 pub data Candidate { id: Text, name: Text, obstacle: Text? }
@@ -23,14 +23,19 @@ pub fn best_first(people: [Candidate], typed: Str) -> List<Match> {
 
 fn fit_of(name: Str, typed: Str) -> Fit? {
   if name_key(name) == name_key(typed) { return :whole }
-  (folded, wanted) = (fold(trim(name)), fold(trim(typed)))
-  if folded == wanted { return :whole_but_for_accents }
+  (folded, wanted) = (plain(name), plain(typed))
+  if folded == wanted { return :nearly_whole }
   if folded.starts_with(wanted) { return :start }
   if folded.contains(wanted) { :inside } else { none }
+}
+
+// People often leave out macrons, and can't see a doubled or no-break space in a name.
+fn plain(text: Str) -> Text {
+  fold(trim(text)).replace("\u{a0}", " ").words().list().join(" ")
 }
 
 // If the text is the whole name of someone who can't be picked, this says why.
 pub fn obstacle_to(matches: [Match]) -> Text? {
   best = try matches.first()
-  if best.fit is :whole | :whole_but_for_accents { best.person.obstacle } else { none }
+  if best.fit is :whole | :nearly_whole { best.person.obstacle } else { none }
 }

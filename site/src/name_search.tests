@@ -7,6 +7,12 @@ test "a whole name that's typed without its macron doesn't stand for a longer on
   expect obstacle_to(best_first(people, each("hem", "hemi w", "Pat", ""))) is none
 }
 
+test "a name that was saved with odd spacing is found as it's shown" {
+  name = each("Ian  Reid", "Ian\u{a0}Reid")
+  matches = best_first([free("Brian Reid"), free(name)], "Ian Reid")
+  expect matches.map(it => it.person.name) == [Text(name), "Brian Reid"]
+}
+
 test "on an old roll that has a name twice, it means the one who can be picked" {
   matches = best_first([gone("Pat"), free("pat ")], "Pat")
   expect matches.map(it => it.person.name) == ["pat ", "Pat"] and obstacle_to(matches) is none
