@@ -55,7 +55,7 @@ pub view PeoplePicker(
   />
 }
 
-// The list may have been closed, by Escape or by leaving the field.
+// Escape or leaving the field closes the list, and MultiSelect has no way to open it but a click.
 action open_list() {
   overlap if running
 
