@@ -4,7 +4,8 @@ import server/scenarios { becomes_true }
 import ./account { signed_in }
 import ./main { play }
 import ./people { phone_of }
-import ./scenes { call_off_trip }
+import ./progress { open_progress }
+import ./scenes { call_off_trip, trip_with_ann_calling }
 import ./phoning
 
 with scenarios, test_tabs
@@ -61,6 +62,39 @@ test "acknowledging takes you off your caller's screen, and a reply they were ty
     ]
     expect bo.texts(css(".tally")) == ["All 3 have heard"]
     expect trip.card("Bo").phoned_by is none and trip.card("Ann").replies.is_empty()
+  })
+}
+
+test "a caller who is beaten to someone has nothing to undo, and the reply is still kept" {
+  play(() => {
+    trip = trip_with_ann_calling()
+    tab = trip.open_board("Ann")
+    tab.click("Reached Pat")
+    trip.reach("Lee", "Pat")
+    tab.type("Any reply for the leaders?", "Has the beacon")
+    tab.click("They've heard")
+    expect tab.is_visible("Pat had already heard. Thanks all the same.")
+    expect not tab.is_visible("Undo")
+
+    lees = open_progress(trip)
+    expect lees.texts(css(".replies .reply")) == ["Has the beacon"]
+    expect lees.has_text(css(".replies small"), "Pat, through Ann")
+    expect lees.texts(css(".callers strong")) == ["Ann"]
+    expect lees.texts(css(".callers .badge")) == ["0 reached"]
+  })
+}
+
+test "stopping on a card that has no calls hands back those on the other" {
+  play(() => {
+    trip = trip_with_ann_calling()
+    hut = trip.with_more_news()
+    hut.volunteer("Ann")
+    expect hut.list_of("Ann").is_empty()
+    tab = trip.open_board("Ann")
+    tab.click(css("article[aria-label='Hut is full'] button", text: "Stop helping"))
+    handed_back = "You've handed your calls back. 2 people have yet to hear."
+    expect tab.texts(css("article")).map(it => it.contains(handed_back)) == [true, true]
+    expect trip.status_of("Pat") == :waiting and hut.status_of("Pat") == :waiting
   })
 }
 

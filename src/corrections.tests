@@ -7,7 +7,7 @@ import ./notices { posting }
 import ./people { phone_of }
 import ./progress { open_progress }
 import ./roll { Details, column }
-import ./scenes { Trip, call_off_trip }
+import ./scenes { Trip, call_off_trip, trip_with_ann_calling }
 import ./account
 
 with scenarios
@@ -28,6 +28,24 @@ test "a wrong number isn't handed on until a leader has corrected it" with test_
     tab.type("Phone number", "03 555 0199")
     tab.click("Save")
     expect trip.card("Bo").to_call.map(it => it.phone) == [some("03 555 0199")]
+  })
+}
+
+test "resuming the calls after a wrong number doesn't cut short its caller's 15 minutes"
+    with test_tabs {
+  play(() => {
+    trip = trip_with_ann_calling()
+    trip.miss("Ann", "Pat", kind: :wrong_number)
+    missed_at = Clock.now()
+    tab = open_progress(trip)
+    tab.click("Actions for Pat")
+    tab.click("Resume their calls")
+    expect column(tab, 1) == ["Pat", "Quin"]
+    expect column(tab, 3) == ["Waiting for another try", "On Ann's list"]
+    wait(missed_at + 14m + 50s - Clock.now())
+    expect trip.list_of("Ann") == ["Quin"]
+    wait(15s)
+    expect trip.list_of("Ann") == ["Quin", "Pat"]
   })
 }
 
@@ -80,6 +98,24 @@ test "nobody else can undo a call, and nor can anyone once the person has acknow
     trip.acknowledge("Cy")
     expect trip.lee.send(undoing) fails e
       and e.message == "Cy has acknowledged it on the page, so they have heard."
+  })
+}
+
+test "only a leader's undo of a call that wasn't made is accepted, and nobody's after the closing" {
+  play(() => {
+    trip = trip_with_ann_calling()
+    trip.undo("Lee", "Pat")
+    expect trip.list_of("Ann") == ["Pat", "Quin"]
+    expect trip.undo("Ann", "Pat") fails e
+      and e.message == "Only their caller or a leader can undo that."
+
+    trip.reach("Ann", "Pat")
+    trip.lee.send(Server.notices.close(trip.notice_id, [trip.id("Quin")]))
+    for name in ["Ann", "Lee"] {
+      expect trip.undo(name, "Pat") fails e and e.message == "A leader has closed that notice."
+    }
+
+    expect trip.status_of("Pat") is none and trip.status_of("Quin") == :closed
   })
 }
 

@@ -1,7 +1,7 @@
 import calls { Edit }
 import server/scenarios { kill, listen_at, mail_relay_address, set_peer, start, wait, write_bytes }
 import ./account { signed_in }
-import ./letters { Postbox, postbox }
+import ./letters { Postbox, postbox, reader_of }
 import ./main { play }
 import ./notices { posting }
 import ./people { invited, phone_of, phone_only }
@@ -190,6 +190,30 @@ test "the leader is told that everyone has heard after 2 minutes, and again if t
     post.wait_until(32m)
     trip.reach("Ann", "Pat")
     expect post.mail_at(34m) == [all_heard] and post.mail_by(2h) == []
+  })
+}
+
+test "the mails about a missed deadline, a late call and its undo each say how things stand" {
+  play(() => {
+    trip = call_off_trip([], ["Pat"], needed_in: 5m)
+    var post = postbox()
+    post.wait_until(5m + 5s)
+    trip.reach("Lee", "Pat")
+    wait(2m + 5s)
+    trip.undo("Lee", "Pat")
+    wait(5s)
+
+    pat_is_left = "1 of 2 have heard. Still to reach:\n- Pat"
+    link = "See how things stand:\nhttps://app.example/notices/{trip.notice_id}"
+    mails = post.take_all()
+    expect mails.map(it => "{reader_of(it)}: {it.header("subject")}")
+      == [overdue, all_heard, not_all_heard]
+    expect mails.map(it => it.body.trim().lines().join("\n"))
+      == [
+        "The deadline has passed, and not everyone has heard.\n\n{pat_is_left}",
+        "There's nobody left to phone about this.\n\n2 of 2 have heard.",
+        "It seemed that everyone had heard, but a call has been undone or someone has been added.\n\n{pat_is_left}",
+      ].map(news => Text("Trip is off\n\n{news}\n\n{link}"))
   })
 }
 

@@ -7,7 +7,7 @@ import ./main { play }
 import ./people { invited, phone_only }
 import ./progress { open_progress }
 import ./roll { column }
-import ./scenes { call_off_trip }
+import ./scenes { call_off_trip, trip_with_ann_calling }
 
 with scenarios
 
@@ -150,6 +150,26 @@ test "an update has to be heard afresh, and the old news can't be passed on" wit
     expect trip.reach("Ann", "Quin") fails e and e.message == changed
     expect trip.lee.send(Server.notices.post_update(trip.notice_id, posting("Again"))) fails e
       and e.message == changed
+  })
+}
+
+test "an update is marked as one, and the notice that it replaces keeps its record" with test_tabs {
+  play(() => {
+    trip = trip_with_ann_calling()
+    trip.reach("Ann", "Pat")
+    _ = trip.lee.send(Server.notices.post_update(trip.notice_id, posting("Trip is back on")))
+    anns = trip.open_board("Ann")
+    expect anns.texts(css("article .badge")) == ["Update: this replaces earlier news"]
+    expect anns.texts(css(".tally")) == ["1 of 4 have heard"]
+
+    anns.click("Past")
+    expect anns.texts(css("article h2")) == ["Trip is off"]
+    expect anns.has_text(css("article .badge"), "Replaced by an update")
+    expect anns.texts(css(".tally")) == ["3 of 4 have heard"]
+
+    lees = open_progress(trip)
+    expect lees.is_visible("Never reached")
+    expect column(lees, 1) == ["Quin"] and column(lees, 3) == ["Not reached"]
   })
 }
 

@@ -7,7 +7,7 @@ import ./main { play }
 import ./notices { posting }
 import ./people { phone_of }
 import ./roll { Details, column }
-import ./scenes { Trip, call_off_trip }
+import ./scenes { Trip, call_off_trip, trip_with_ann_calling }
 import ./phoning
 import ./board
 
@@ -122,6 +122,31 @@ test "the leader sees each reply, what each caller is doing, and who told whom" 
     }
 
     expect tab.count(css("[role=treeitem]")) == 5
+  })
+}
+
+test "a caller who leaves the club has stopped calling, and their offer stands if they rejoin" {
+  play(() => {
+    trip = trip_with_ann_calling()
+    trip.lee.send(Server.people.set_left(trip.id("Ann"), true))
+    tab = open_progress(trip)
+    expect tab.texts(css(".callers small")) == ["Has stopped calling"]
+    expect column(tab, 1) == ["Pat", "Quin"]
+    expect column(tab, 3) == ["Waiting for a caller", "Waiting for a caller"]
+
+    is_prompt = each(true, false)
+    if not is_prompt { wait(11m) }
+    tab.click("Roll")
+    tab.click("Actions for Ann")
+    tab.click("Has rejoined")
+    tab.back()
+    (doing, status) = if is_prompt {
+      ("Ringing Pat and Quin", "On Ann's list")
+    } else {
+      ("Standing by, and wanted for a call", "Waiting for a caller")
+    }
+
+    expect tab.texts(css(".callers small")) == [doing] and column(tab, 3) == [status, status]
   })
 }
 

@@ -31,6 +31,14 @@ pub fn call_off_trip(members: [Text], by_phone: [Text], needed_in: Duration? = n
   Trip { lee, notice_id, ids, clients }
 }
 
+// Ann has just offered to help, and has Pat and Quin on her list.
+pub fn trip_with_ann_calling() -> Trip {
+  trip = call_off_trip(["Ann"], ["Pat", "Quin"])
+  trip.volunteer("Ann")
+  expect trip.list_of("Ann") == ["Pat", "Quin"]
+  trip
+}
+
 pub fn Trip.id(self, name: Str) -> Text { @ids.get(name) else panic("{name} isn't on the trip") }
 
 pub fn Trip.name_of(self, id: Str) -> Text {

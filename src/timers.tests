@@ -2,7 +2,9 @@ import test_tabs { css }
 import server/scenarios { becomes_true, kill, set_disk_fault, start, wait }
 import ./board { list_on }
 import ./main { play }
-import ./scenes { call_off_trip }
+import ./progress { open_progress }
+import ./roll { column }
+import ./scenes { call_off_trip, trip_with_ann_calling }
 
 with scenarios
 
@@ -23,6 +25,18 @@ test "a caller who records nothing for 20 minutes has their calls handed on" wit
     tab.click("I can make calls")
     trip.miss("Bo", "Pat")
     expect trip.list_of("Ann") == ["Pat"]
+  })
+}
+
+test "the leader sees that the only caller has gone quiet, and is warned" with test_tabs {
+  play(() => {
+    trip = trip_with_ann_calling()
+    wait(20m + 5s)
+    tab = open_progress(trip)
+    expect tab.texts(css(".callers small")) == ["Went quiet, so their calls were handed on"]
+    expect column(tab, 1) == ["Pat", "Quin"]
+    expect column(tab, 3) == ["Waiting for a caller", "Waiting for a caller"]
+    expect tab.has_text(css(".alert"), "Nobody is making calls.")
   })
 }
 
