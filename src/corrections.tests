@@ -4,13 +4,17 @@ import server/scenarios { wait }
 import ./board { list_on }
 import ./main { play }
 import ./notices { posting }
-import ./people { phone_of }
+import ./people { phone_of, phone_only }
 import ./progress { open_progress }
 import ./roll { Details, column }
 import ./scenes { Trip, call_off_trip, trip_with_ann_calling }
 import ./account
 
 with scenarios
+
+const not_theirs = "Only their caller or a leader can undo that."
+const not_sent = "They weren't sent this notice."
+const on_the_page = "Bo has acknowledged it on the page, so they have heard."
 
 test "a wrong number isn't handed on until a leader has corrected it" with test_tabs {
   play(() => {
@@ -93,8 +97,7 @@ test "nobody else can undo a call, and nor can anyone once the person has acknow
     trip.acknowledge("Bo")
     trip.reach("Ann", "Cy")
     undoing = Server.corrections.not_reached(trip.notice_id, trip.id("Cy"))
-    expect trip.client("Bo").send(undoing) fails e
-      and e.message == "Only their caller or a leader can undo that."
+    expect trip.client("Bo").send(undoing) fails e and e.message == not_theirs
     trip.acknowledge("Cy")
     expect trip.lee.send(undoing) fails e
       and e.message == "Cy has acknowledged it on the page, so they have heard."
@@ -106,8 +109,7 @@ test "only a leader's undo of a call that wasn't made is accepted, and nobody's 
     trip = trip_with_ann_calling()
     trip.undo("Lee", "Pat")
     expect trip.list_of("Ann") == ["Pat", "Quin"]
-    expect trip.undo("Ann", "Pat") fails e
-      and e.message == "Only their caller or a leader can undo that."
+    expect trip.undo("Ann", "Pat") fails e and e.message == not_theirs
 
     trip.reach("Ann", "Pat")
     trip.lee.send(Server.notices.close(trip.notice_id, [trip.id("Quin")]))
@@ -132,8 +134,7 @@ test "undoing a household passes over someone who has acknowledged, or whose cal
     trip.undo("Ann", "Bo", ["Cy", "Pat"])
     expect trip.status_of("Bo") is none and trip.status_of("Pat") == :with_caller("Ann")
     expect (trip.status_of("Cy") is none) == is_recorded_again
-    expect trip.undo("Ann", "Bo", ["Cy", "Pat"]) fails e
-      and e.message == "Bo has acknowledged it on the page, so they have heard."
+    expect trip.undo("Ann", "Bo", ["Cy", "Pat"]) fails e and e.message == on_the_page
   })
 }
 
@@ -146,6 +147,60 @@ test "an undo that names someone whose call the member never had takes nobody ba
     expect trip.undo("Ann", "Pat", ["Quin"]) fails e and e.kind is :forbidden
     expect trip.card("Ann").news.heard_count == 4
   })
+}
+
+// Ann reached Pat and Bo, who has since acknowledged. She was also given Quin, who is unreached,
+// and Rua, whom Lee reached. Lee reached Sam before she offered, and Tui isn't on the notice.
+fn tangled_trip() -> Trip {
+  var trip = call_off_trip(["Ann", "Bo"], ["Pat", "Quin", "Rua", "Sam"])
+  trip.ids["Tui"] = phone_only(trip.lee, "Tui")
+  trip.reach("Lee", "Sam")
+  trip.volunteer("Ann")
+  trip.reach("Lee", "Rua")
+  for name in ["Pat", "Bo"] { trip.reach("Ann", name) }
+  trip.acknowledge("Bo")
+  trip
+}
+
+const named_beside_pat: List<Text> = ["Bo", "Quin", "Rua", "Sam", "Tui"]
+
+test "an undo of one person says why it can't be done" {
+  play(() => {
+    trip = tangled_trip()
+    expect named_beside_pat.map(name => refusal_of(() => trip.undo("Ann", name)))
+      == [on_the_page, not_theirs, not_theirs, not_theirs, not_theirs]
+    expect named_beside_pat.map(name => refusal_of(() => trip.undo("Lee", name)))
+      == [on_the_page, "", "", "", not_sent]
+  })
+}
+
+test "an undo of several is refused for a stranger among the others, and passes over the first" {
+  play(() => {
+    (trip, user) = (tangled_trip(), each("Ann", "Lee"))
+    refusals = named_beside_pat.map(name => {
+      trip.undo(user, name, ["Pat"])
+      expect trip.status_of("Pat") is not none
+      trip.reach("Ann", "Pat")
+
+      refusal = refusal_of(() => trip.undo(user, "Pat", [name]))
+      expect (trip.status_of("Pat") is not none) == refusal.is_empty()
+      trip.reach("Ann", "Pat")
+      refusal
+    })
+
+    expect refusals
+      == if user == "Ann" {
+        ["", "", "", not_theirs, not_theirs]
+      } else {
+        ["", "", "", "", not_sent]
+      }
+  })
+}
+
+// Gives "" for a request that's accepted.
+fn refusal_of(send: fn() fails calls.CallError) -> Text {
+  send() catch e { return copy e.message }
+  ""
 }
 
 test "undoing a household brings back each person's missed calls" {
