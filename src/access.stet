@@ -141,30 +141,37 @@ pub fn may_miss_again(viewer: Viewer, person: Recipient, now: Moment) -> Bool {
     or not person.misses.any(miss => miss.caller_id == viewer.id and now < miss.at + redial_wait)
 }
 
-pub fn may_take_back(db: State, viewer: Viewer, notice_id: Str, person_id: Str) -> Bool {
-  viewer.is_leader or db.recipients.get((notice_id, person_id))?.phoned?.caller_id == viewer.id
-}
-
-pub fn call_to_take_back(db: State, viewer: Viewer, notice_id: Str, person_id: Str) -> Recipient {
-  _ = open_notice(db, viewer, notice_id)
-  if not may_take_back(db, viewer, notice_id, person_id) {
-    fail calls.forbidden("Only their caller or a leader can undo that.")
-  }
-
-  recipient(db, viewer, notice_id, person_id)
-}
-
-// An undo may name someone whose call is no longer the viewer's, but not one whose call never was.
-pub fn check_had_call(db: State, viewer: Viewer, notice_id: Str, person_id: Str) {
-  if db.asked.has((notice_id, viewer.id, person_id)) { return }
-  _ = call_to_take_back(db, viewer, notice_id, person_id)
-}
-
 // Someone's part in an open notice. It's for a mutation to change, and not for showing.
 pub fn recipient(db: State, viewer: Viewer, notice_id: Str, person_id: Str) -> Recipient {
   _ = open_notice(db, viewer, notice_id)
-  db.recipients.get((notice_id, person_id))
-    else fail calls.not_found("They weren't sent this notice.")
+  db.recipients.get((notice_id, person_id)) else fail not_on_notice()
+}
+
+pub fn not_on_notice() -> calls.CallError { calls.not_found("They weren't sent this notice.") }
+
+// ## Undoing a call
+
+// Whether the viewer may take back the record that someone was reached, and if not, why not.
+pub type UndoVerdict =
+  | allowed
+  | never_their_call
+  | not_their_record  // They were given the call, but aren't on record as having got through.
+  | not_on_notice
+  | acknowledged
+  | unreached
+
+// A leader may undo any call, and a member their own, unless the person has since acknowledged. A
+// member learns nothing here about someone whom they didn't reach.
+pub fn undo_verdict(db: State, viewer: Viewer, notice_id: Str, person_id: Str) -> UndoVerdict {
+  found = db.recipients.get((notice_id, person_id))
+  if not viewer.is_leader and found?.phoned?.caller_id != viewer.id {
+    was_given = db.asked.has((notice_id, viewer.id, person_id))
+    return if was_given { :not_their_record } else { :never_their_call }
+  }
+
+  part = found else return :not_on_notice
+  if part.acknowledged_at is not none { return :acknowledged }
+  if part.phoned is none { :unreached } else { :allowed }
 }
 
 // ## Households

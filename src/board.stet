@@ -7,7 +7,7 @@ import ./mending_spec { is_open }
 import ./news { News, Try }
 import ./phoning
 import ./readiness { Readiness }
-import ./recording_spec { adds_reply, changes_one_part, id_of, may_read, may_reply, number_of }
+import ./recording_spec { adds_reply, changes_only_parts, id_of, may_read, may_reply, number_of }
 import ./replies { ShownReply }
 import ./roll
 import ./state { Call, Recipient, Reply, ReplyText, State }
@@ -148,7 +148,7 @@ export mutation acknowledge(
         or (id_of(old db, user.id) is some(id) and may_reply(old db, user, notice_id, id))))
   claim if succeeds and id_of(old db, user.id) is some(id) {
     was_offered = (old db).recipients.row((notice_id, id))?.help == :offered
-    changes_one_part(old db, db, notice_id, id)
+    changes_only_parts(old db, db, notice_id, [id])
       and db.recipients.row((notice_id, id)) is some(part)
       and part.acknowledged_at is not none
       and (part.help is :offered) == (can_call or was_offered)

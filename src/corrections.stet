@@ -1,10 +1,10 @@
 // For when the ordinary round of calls isn't right for someone.
 import calls
 import server/backend { Staff, Tx, User }
-import ./access { Viewer }
+import ./access { UndoVerdict }
 import ./mending_spec { is_open }
 import ./phoning
-import ./recording_spec { changes_one_part, changes_only_parts, is_unreached, may_undo }
+import ./recording_spec { changes_only_parts, is_unreached, may_undo }
 import ./roll
 import ./state { Hold, Recipient, State }
 
@@ -17,7 +17,7 @@ export mutation set_paused(
   person_id: Text,
   is_paused: Bool,
 ) {
-  claim changes_one_part(old db, db, notice_id, person_id)
+  claim changes_only_parts(old db, db, notice_id, [person_id])
   claim if succeeds {
     db.recipients.row((notice_id, person_id))?.hold
       == if is_paused { some(Hold.paused) } else { none }
@@ -50,13 +50,13 @@ export mutation not_reached(
 
   claim phoning.only_misses_are_recalled(old db, db, named)
 
-  ids = to_take_back(db, user, notice_id, person_id, other_ids)
+  ids = people_to_undo(db, user, notice_id, person_id, other_ids)
   clear_calls(edit db, notice_id, ids)
   recall_all_misses(edit db, ids, tx.now)
 }
 
 // This is only empty if a leader names someone who is unreached already.
-fn to_take_back(
+fn people_to_undo(
   db: State,
   user: User,
   notice_id: Text,
@@ -74,23 +74,36 @@ fn to_take_back(
 
   viewer = access.viewer(db, user)
   _ = access.open_notice(db, viewer, notice_id)
-  for id in other_ids { access.check_had_call(db, viewer, notice_id, id) }
-  ids = ([copy person_id] + other_ids).filter(id => can_undo(db, viewer, notice_id, id))
-  if ids.is_empty()
-      and access.call_to_take_back(db, viewer, notice_id, person_id).acknowledged_at is not none {
-    fail calls.invalid(
-      "{roll.name_of(db, person_id)} has acknowledged it on the page, so they have heard."
-    )
+
+  // The others may have heard some other way since the call, but can't be strangers to it.
+  for id in other_ids {
+    verdict = access.undo_verdict(db, viewer, notice_id, id)
+    if verdict is :never_their_call | :not_on_notice { fail refusal(db, id, verdict) }
+  }
+
+  named = [copy person_id] + other_ids
+  ids = named.filter(id => access.undo_verdict(db, viewer, notice_id, id) is :allowed)
+
+  // If that leaves nobody, the answer is the one that the first person would get alone. Otherwise
+  // they're passed over, whoever they are, which changes nothing and tells the user nothing.
+  if ids.is_empty() {
+    verdict = access.undo_verdict(db, viewer, notice_id, person_id)
+    if verdict is not :unreached { fail refusal(db, person_id, verdict) }
   }
 
   ids
 }
 
-fn can_undo(db: State, viewer: Viewer, notice_id: Str, person_id: Str) -> Bool {
-  part = db.recipients.get((notice_id, person_id)) else return false
-  part.phoned is not none
-    and part.acknowledged_at is none
-    and access.may_take_back(db, viewer, notice_id, person_id)
+fn refusal(db: State, person_id: Str, verdict: UndoVerdict) -> calls.CallError {
+  match verdict {
+    :never_their_call | :not_their_record =>
+      calls.forbidden("Only their caller or a leader can undo that.")
+    :not_on_notice => access.not_on_notice()
+    :acknowledged => calls.invalid(
+      "{roll.name_of(db, person_id)} has acknowledged it on the page, so they have heard."
+    )
+    :allowed | :unreached => panic("that undo is accepted")
+  }
 }
 
 fn clear_calls(edit db: State, notice_id: Text, ids: [Text]) {

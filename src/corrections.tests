@@ -167,9 +167,9 @@ const named_beside_pat: List<Text> = ["Bo", "Quin", "Rua", "Sam", "Tui"]
 test "an undo of one person says why it can't be done" {
   play(() => {
     trip = tangled_trip()
-    expect named_beside_pat.map(name => refusal_of(() => trip.undo("Ann", name)))
+    expect named_beside_pat.map(name => answer_to(() => trip.undo("Ann", name)))
       == [on_the_page, not_theirs, not_theirs, not_theirs, not_theirs]
-    expect named_beside_pat.map(name => refusal_of(() => trip.undo("Lee", name)))
+    expect named_beside_pat.map(name => answer_to(() => trip.undo("Lee", name)))
       == [on_the_page, "", "", "", not_sent]
   })
 }
@@ -177,18 +177,18 @@ test "an undo of one person says why it can't be done" {
 test "an undo of several is refused for a stranger among the others, and passes over the first" {
   play(() => {
     (trip, user) = (tangled_trip(), each("Ann", "Lee"))
-    refusals = named_beside_pat.map(name => {
+    answers = named_beside_pat.map(name => {
       trip.undo(user, name, ["Pat"])
       expect trip.status_of("Pat") is not none
       trip.reach("Ann", "Pat")
 
-      refusal = refusal_of(() => trip.undo(user, "Pat", [name]))
-      expect (trip.status_of("Pat") is not none) == refusal.is_empty()
+      answer = answer_to(() => trip.undo(user, "Pat", [name]))
+      expect (trip.status_of("Pat") is not none) == answer.is_empty()
       trip.reach("Ann", "Pat")
-      refusal
+      answer
     })
 
-    expect refusals
+    expect answers
       == if user == "Ann" {
         ["", "", "", not_theirs, not_theirs]
       } else {
@@ -198,7 +198,7 @@ test "an undo of several is refused for a stranger among the others, and passes 
 }
 
 // Gives "" for a request that's accepted.
-fn refusal_of(send: fn() fails calls.CallError) -> Text {
+fn answer_to(send: fn() fails calls.CallError) -> Text {
   send() catch e { return copy e.message }
   ""
 }

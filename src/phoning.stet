@@ -7,7 +7,7 @@ import ./households { Housemate }
 import ./mending_spec { is_open }
 import ./readiness
 import ./recording_spec {
-  adds_reply, are_phoned, changes_one_part, changes_only_parts, has_heard, id_of, is_renumbered,
+  adds_reply, are_phoned, changes_only_parts, has_heard, id_of, is_renumbered,
   is_unreached, may_record_call, may_reply, must_wait,
 }
 import ./replies
@@ -115,7 +115,7 @@ export mutation missed(
     == (may_record_call(old db, user, notice_id, person_id)
       and is_unreached(old db, notice_id, person_id)
       and not must_wait(old db, user, notice_id, person_id, tx.now))
-  claim changes_one_part(old db, db, notice_id, person_id)
+  claim changes_only_parts(old db, db, notice_id, [person_id])
 
   // Even a voicemail leaves them unreached.
   claim if succeeds {

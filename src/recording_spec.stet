@@ -91,14 +91,7 @@ pub spec fn is_renumbered(db: State, notice_id: Text, caller_id: Text, person_id
     and asking.number_version != (db.people.row(person_id)?.number_version else 0)
 }
 
-// Nobody else's part has changed since `before`, and nor has theirs in any other notice.
-pub spec fn changes_one_part(before: State, db: State, notice_id: Text, person_id: Text) -> Bool {
-  every key: (Text, Text) {
-    key == (notice_id, person_id) or db.recipients.row(key) == before.recipients.row(key)
-  }
-}
-
-// The same, for several people.
+// Since `before`, only these people's parts have changed, and only in this notice.
 pub spec fn changes_only_parts(before: State, db: State, notice_id: Text, ids: [Text]) -> Bool {
   every key: (Text, Text) {
     (key.0 == notice_id and ids.has(key.1)) or db.recipients.row(key) == before.recipients.row(key)
