@@ -5,11 +5,11 @@ import server/scenarios { anonymous }
 import server/two_worlds
 import ./account { joined, signed_in }
 import ./main { play }
-import ./notices { Audience, posting }
+import ./notices { Audience }
 import ./people { invited, phone_of, phone_only }
 import ./phoning
 import ./roll { Details }
-import ./scenes { Trip, call_off_trip }
+import ./scenes { Trip, call_off_trip, posting }
 import ./state { ReplyText }
 import ./board
 import ./corrections

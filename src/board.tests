@@ -4,13 +4,10 @@ import server/scenarios { becomes_true }
 import ./account { signed_in }
 import ./main { play }
 import ./people { phone_of }
-import ./progress { open_progress }
-import ./scenes { call_off_trip, trip_with_ann_calling }
+import ./scenes { call_off_trip, list_on, trip_with_ann_calling }
 import ./phoning
 
 with scenarios, test_tabs
-
-pub fn list_on(tab: BrowserTab) -> List<Text> { tab.texts(css(".calls h4")) }
 
 test "a volunteer sees three names and numbers, and the next once they've reached one" {
   play(() => {
@@ -76,7 +73,7 @@ test "a caller who is beaten to someone has nothing to undo, and the reply is st
     expect tab.is_visible("Pat had already heard. Thanks all the same.")
     expect not tab.is_visible("Undo")
 
-    lees = open_progress(trip)
+    lees = trip.open_progress()
     expect lees.texts(css(".replies .reply")) == ["Has the beacon"]
     expect lees.has_text(css(".replies small"), "Pat, through Ann")
     expect lees.texts(css(".callers strong")) == ["Ann"]

@@ -7,16 +7,16 @@ import server/scenarios { anonymous, checkpoint, kill, start, wait }
 import ../share/phone { Phone }
 import ./account { mailed_code, signed_in }
 import ./board { Card }
-import ./households { Household, names_in }
+import ./households { Household }
 import ./letters { Postbox, postbox, reader_of }
 import ./main { play }
-import ./notices { Posting, posting }
+import ./notices { Posting }
 import ./paper_tree { Letter, Listing, PaperTree, by_phone, everyone, leader, members }
 import ./people { named, phone_of }
 import ./progress { Status }
 import ./readiness { Readiness }
 import ./roll { Details }
-import ./scenes { Trip, call_off_trip }
+import ./scenes { Trip, call_off_trip, names_in, posting }
 import ./state { Help, MissKind, ReplyText }
 import ./phoning
 import ./corrections

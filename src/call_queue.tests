@@ -2,9 +2,9 @@ import server/scenarios { anonymous, checkpoint, kill, start, wait }
 import ./account { mailed_code, signed_in }
 import ./letters { postbox }
 import ./main { play }
-import ./notices { posting }
+import ./notices
 import ./people { invited, phone_of, phone_only }
-import ./scenes { Trip }
+import ./scenes { Trip, posting }
 import ./reset
 
 with scenarios

@@ -1,13 +1,12 @@
 import calls { Edit }
 import test_tabs { css }
 import server/scenarios { wait }
-import ./board { list_on }
+import ./board
 import ./main { play }
-import ./notices { posting }
+import ./notices
 import ./people { phone_of, phone_only }
-import ./progress { open_progress }
-import ./roll { Details, column }
-import ./scenes { Trip, call_off_trip, trip_with_ann_calling }
+import ./roll { Details }
+import ./scenes { Trip, call_off_trip, column, list_on, posting, trip_with_ann_calling }
 import ./account
 
 with scenarios
@@ -25,7 +24,7 @@ test "a wrong number isn't handed on until a leader has corrected it" with test_
     anns.click("Wrong number")
     expect list_on(anns).is_empty() and trip.list_of("Bo").is_empty()
 
-    tab = open_progress(trip)
+    tab = trip.open_progress()
     expect column(tab, 3) == ["Wrong number"]
     tab.click("Actions for Pat")
     tab.click("Change their number")
@@ -41,7 +40,7 @@ test "resuming the calls after a wrong number doesn't cut short its caller's 15 
     trip = trip_with_ann_calling()
     trip.miss("Ann", "Pat", kind: :wrong_number)
     missed_at = Clock.now()
-    tab = open_progress(trip)
+    tab = trip.open_progress()
     tab.click("Actions for Pat")
     tab.click("Resume their calls")
     expect column(tab, 1) == ["Pat", "Quin"]
@@ -57,7 +56,7 @@ test "someone whose calls are paused is still shown as unreached" with test_tabs
   play(() => {
     trip = call_off_trip(["Ann"], ["Pat"])
     trip.volunteer("Ann")
-    tab = open_progress(trip)
+    tab = trip.open_progress()
     tab.click("Actions for Pat")
     tab.click("Pause their calls")
     expect trip.list_of("Ann").is_empty()
@@ -82,7 +81,7 @@ test "a caller who records the wrong person can undo it, and so can a leader" wi
     expect list_on(anns) == ["Quin", "Pat"]
 
     trip.reach("Ann", "Quin")
-    tab = open_progress(trip)
+    tab = trip.open_progress()
     tab.hover(css("[role=treeitem]", showing: "Quin"))
     tab.click("Quin hasn't heard")
     tab.click("Phone them again")
@@ -271,7 +270,7 @@ test "a reply that was put down to the wrong person isn't shown to them, or pass
     trip.client("Bo").send(Server.board.acknowledge(trip.notice_id, false, "See you there"))
     expect trip.open_board("Bo").texts(css(".reply")) == ["You replied: “See you there”"]
 
-    tab = open_progress(trip)
+    tab = trip.open_progress()
     expect tab.texts(css(".replies .reply")) == ["See you there", "I'm unwell"]
     expect tab.texts(css(".replies li")).map(it => it.contains("may be someone else's"))
       == [false, true]
@@ -323,7 +322,7 @@ test "a wrong number doesn't stop the calls to one that has changed since the ca
     bos.click("More for Pat")
     bos.click("Wrong number")
     expect bos.has_text(css("body"), "The leaders will see that Pat's number is wrong.")
-    expect list_on(bos).is_empty() and column(open_progress(trip), 3) == ["Wrong number"]
+    expect list_on(bos).is_empty() and column(trip.open_progress(), 3) == ["Wrong number"]
   })
 }
 

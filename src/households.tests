@@ -1,12 +1,10 @@
 import test_tabs { BrowserTab, css }
 import server/scenarios { becomes_true, wait }
-import ./board { list_on }
 import ./main { play }
-import ./notices { posting }
+import ./notices
 import ./people { phone_only }
-import ./progress { open_progress }
-import ./roll { column }
-import ./scenes { Trip, call_off_trip }
+import ./progress
+import ./scenes { Trip, call_off_trip, column, list_on, names_in, posting }
 import ./phoning
 
 with scenarios
@@ -18,10 +16,6 @@ fn pats_house() -> Trip {
   trip.set_number("Quin", "(03) 555-0101")
   trip.set_number("Rua", "021 555 0199")
   trip
-}
-
-pub fn names_in(households: [Household]) -> List<List<Text>> {
-  households.map(household => household.people.map(it => it.name))
 }
 
 fn on_board(trip: Trip, name: Str) -> List<List<Text>> { names_in(trip.card(name).households) }
@@ -127,7 +121,7 @@ test "one call records a household, and its reply is one person's" with test_tab
     expect tab.is_visible("Pat and Quin have heard. Thank you!")
     expect tab.texts(css(".tally")) == ["4 of 5 have heard"] and list_on(tab) == ["Rua"]
 
-    lees = open_progress(trip)
+    lees = trip.open_progress()
     expect ["Ann", "Pat", "Quin"].map(name => level_of(lees, name) else "") == ["2", "3", "3"]
     expect lees.texts(css(".callers .badge")) == ["2 reached"]
     expect lees.texts(css(".replies .reply")) == ["We'll come on Sunday"]
@@ -172,7 +166,7 @@ test "the message's Undo takes back the household" with test_tabs {
     record_pat_and_quin(tab)
     tab.click("Undo")
     expect tab.texts(css(".tally")) == ["2 of 5 have heard"]
-    expect list_on(tab) == ["Rua", "Pat", "Quin"] and has_warning(open_progress(trip))
+    expect list_on(tab) == ["Rua", "Pat", "Quin"] and has_warning(trip.open_progress())
   })
 }
 
@@ -180,7 +174,7 @@ test "a leader undoes one of a household" with test_tabs {
   play(() => {
     trip = pats_house()
     record_pat_and_quin(anns_board(trip))
-    lees = open_progress(trip)
+    lees = trip.open_progress()
     lees.hover(css("[role=treeitem]", showing: "Quin"))
     lees.click("Quin hasn't heard")
     lees.click("Phone them again")
@@ -211,7 +205,7 @@ test "a leader records a household from the leaders' screen" with test_tabs {
   play(() => {
     trip = pats_house()
     trip.acknowledge("Ann")
-    tab = open_progress(trip)
+    tab = trip.open_progress()
     tab.click("Actions for Quin")
     tab.click("I reached them")
     tab.click("I also spoke to Pat")

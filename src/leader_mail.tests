@@ -3,13 +3,10 @@ import server/scenarios { kill, listen_at, mail_relay_address, set_peer, start, 
 import ./account { signed_in }
 import ./letters { Postbox, postbox, reader_of }
 import ./main { play }
-import ./notices { posting }
+import ./notices
 import ./people { invited, phone_of, phone_only }
-import ./readiness { unanswered_trip }
 import ./roll { Details }
-import ./scenes { Trip, call_off_trip }
-import ./timers { outage }
-import ./volunteer_mail { ask_ann, ask_bo }
+import ./scenes { Trip, ask_ann, ask_bo, call_off_trip, outage, posting, unanswered_trip }
 import ./roles
 import ./board
 import ./corrections

@@ -1,7 +1,7 @@
 import server/scenarios { Checkpoint, checkpoint, set_peer, wait }
 import ./main { play }
-import ./notices { Audience, Posting, posting }
-import ./scenes { call_off_trip }
+import ./notices { Audience, Posting }
+import ./scenes { call_off_trip, posting }
 import ./progress
 
 with scenarios

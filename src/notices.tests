@@ -5,18 +5,10 @@ import ./board
 import ./corrections
 import ./main { play }
 import ./people { invited, phone_only }
-import ./progress { open_progress }
-import ./roll { column }
-import ./scenes { call_off_trip, trip_with_ann_calling }
+import ./progress
+import ./scenes { call_off_trip, column, posting, trip_with_ann_calling }
 
 with scenarios
-
-pub fn posting(headline: Str) -> Posting {
-  Posting {
-    headline: Headline.of(headline) else panic("that isn't a headline"),
-    message: "The river is up.",
-  }
-}
 
 fn write_notice(leader: TestClient) -> BrowserTab {
   tab = leader.open_tab("/")
@@ -109,7 +101,7 @@ test "closing a notice stops its calls, and keeps the record of who never heard"
   play(() => {
     trip = call_off_trip(["Ann", "Bo"], ["Pat"])
     trip.volunteer("Ann")
-    tab = open_progress(trip)
+    tab = trip.open_progress()
     tab.click("Close this notice")
     expect tab.is_visible("2 people haven't heard, and nobody will be asked to phone them.")
     tab.click("Close it")
@@ -137,7 +129,7 @@ test "an update has to be heard afresh, and the old news can't be passed on" wit
     _ = joined("Outsider")
     trip.volunteer("Ann")
     trip.reach("Ann", "Pat")
-    tab = open_progress(trip)
+    tab = trip.open_progress()
     tab.click("Post an update")
     expect tab.value("Message") == "The river is up."
     tab.type("Headline", "Trip is back on")
@@ -167,7 +159,7 @@ test "an update is marked as one, and the notice that it replaces keeps its reco
     expect anns.has_text(css("article .badge"), "Replaced by an update")
     expect anns.texts(css(".tally")) == ["3 of 4 have heard"]
 
-    lees = open_progress(trip)
+    lees = trip.open_progress()
     expect lees.is_visible("Never reached")
     expect column(lees, 1) == ["Quin"] and column(lees, 3) == ["Not reached"]
   })
@@ -179,7 +171,7 @@ test "someone who is added later is phoned, and stops a closing that overlooked 
     trip = call_off_trip(["Ann"], [])
     _ = phone_only(trip.lee, "Pat")
     trip.volunteer("Ann")
-    tab = open_progress(trip)
+    tab = trip.open_progress()
     tab.click("Add people")
     tab.type("People to add", "pa")
     tab.click(role(:option, "Pat"))
@@ -199,7 +191,7 @@ test "a leader who was told that everyone had heard can't close over a call that
     trip = call_off_trip(["Ann"], ["Pat"])
     trip.volunteer("Ann")
     trip.reach("Ann", "Pat")
-    tab = open_progress(trip)
+    tab = trip.open_progress()
     tab.click("Close this notice")
     expect tab.is_visible("It will move to the past notices.")
     trip.client("Ann").send(Server.corrections.not_reached(trip.notice_id, trip.id("Pat")))
@@ -218,7 +210,7 @@ test "a leader who was told that everyone had heard can't close over a call that
 test "a closing isn't stopped because someone else has heard" with test_tabs {
   play(() => {
     trip = call_off_trip(["Ann"], ["Pat"])
-    tab = open_progress(trip)
+    tab = trip.open_progress()
     tab.click("Close this notice")
     trip.acknowledge("Ann")
     wait(5s)

@@ -7,8 +7,8 @@ import ./households { Housemate }
 import ./mending_spec { is_open }
 import ./readiness
 import ./recording_spec {
-  adds_reply, are_phoned, changes_only_parts, has_heard, id_of, is_renumbered,
-  is_unreached, may_record_call, may_reply, must_wait,
+  adds_reply, are_phoned, changes_only_parts, has_heard, id_of, is_renumbered, is_unreached,
+  may_record_call, may_reply, must_wait,
 }
 import ./replies
 import ./roll

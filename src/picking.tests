@@ -5,9 +5,9 @@ import server/scenarios { TestClient, wait }
 import ./letters { postbox }
 import ./main { play }
 import ./news { News }
-import ./notices { posting }
+import ./notices
 import ./people { invited, phone_only }
-import ./scenes { call_off_trip }
+import ./scenes { call_off_trip, posting }
 import ./board
 import ./progress
 

@@ -4,16 +4,14 @@ import test_tabs { BrowserTab, css }
 import server/scenarios { becomes_true, wait }
 import ./account { signed_in }
 import ./main { play }
-import ./notices { posting }
+import ./notices
 import ./people { phone_of }
-import ./roll { Details, column }
-import ./scenes { Trip, call_off_trip, trip_with_ann_calling }
+import ./roll { Details }
+import ./scenes { Trip, call_off_trip, column, posting, trip_with_ann_calling }
 import ./phoning
 import ./board
 
 with scenarios, test_tabs
-
-pub fn open_progress(trip: Trip) -> BrowserTab { trip.lee.open_tab("/notices/{trip.notice_id}") }
 
 fn figures(tab: BrowserTab) -> List<Text> { tab.texts(css(".stats dd")) }
 
@@ -47,7 +45,7 @@ test "the leader is warned when nobody is calling, and can finish the job alone"
   play(() => {
     trip = call_off_trip(["Ann"], ["Pat"])
     trip.volunteer("Ann")
-    tab = open_progress(trip)
+    tab = trip.open_progress()
     expect tab.count(css(".alert")) == 0
     trip.client("Ann").send(Server.phoning.hand_back())
     expect becomes_true(5s, () => tab.has_text(css("main"), "Nobody is making calls."))
@@ -107,7 +105,7 @@ test "the leader sees each reply, what each caller is doing, and who told whom" 
     _ = trip.client("Bo")
       .send(Server.phoning.reached(trip.notice_id, trip.id("Rua"), "Needs a lift", []))
 
-    tab = open_progress(trip)
+    tab = trip.open_progress()
     expect tab.texts(css(".replies p")) == ["Needs a lift", "I have the van"]
     expect tab.texts(css(".replies small")).map(it => Text(it.cut(':').0))
       == ["Rua, through Bo, 9", "Ann, 9"]
@@ -129,7 +127,7 @@ test "a caller who leaves the club has stopped calling, and their offer stands i
   play(() => {
     trip = trip_with_ann_calling()
     trip.lee.send(Server.people.set_left(trip.id("Ann"), true))
-    tab = open_progress(trip)
+    tab = trip.open_progress()
     expect tab.texts(css(".callers small")) == ["Has stopped calling"]
     expect column(tab, 1) == ["Pat", "Quin"]
     expect column(tab, 3) == ["Waiting for a caller", "Waiting for a caller"]
@@ -153,7 +151,7 @@ test "a caller who leaves the club has stopped calling, and their offer stands i
 test "a reply that the leader is typing is kept when the last person acknowledges" {
   play(() => {
     trip = call_off_trip(["Ann"], [])
-    tab = open_progress(trip)
+    tab = trip.open_progress()
     tab.click("Actions for Ann")
     tab.click("I reached them")
     tab.type("Any reply for the leaders?", "Has the club's beacon")
@@ -172,7 +170,7 @@ test "a form about someone stays open, whatever happens to them meanwhile" {
     each(("I reached them", "Any reply for the leaders?"), ("Change their number", "Phone number"))
   play(() => {
     trip = call_off_trip(["Ann"], [])
-    tab = open_progress(trip)
+    tab = trip.open_progress()
     tab.click("Actions for Ann")
     tab.click(item)
     tab.type(field, "03 555 01")

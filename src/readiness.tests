@@ -1,26 +1,12 @@
 import tasks
 import test_tabs { css }
 import server/scenarios { becomes_true, kill, start, wait }
-import ./board { list_on }
 import ./main { play }
-import ./notices { Posting, posting }
-import ./progress { open_progress }
-import ./scenes { Trip, call_off_trip }
+import ./notices { Posting }
+import ./scenes { Trip, call_off_trip, list_on, posting, unanswered_trip }
 import ./phoning
 
 with scenarios
-
-// Ann and Bo have each tried Pat, and have put their phones down.
-pub fn unanswered_trip() -> Trip {
-  trip = call_off_trip(["Ann", "Bo"], ["Pat"])
-  for name in ["Ann", "Bo"] { trip.acknowledge(name) }
-  for name in ["Ann", "Bo"] {
-    trip.volunteer(name)
-    trip.miss(name, "Pat")
-  }
-
-  trip
-}
 
 test "a call waits for a volunteer who is there, and the others keep their offers" {
   play(() => {
@@ -144,7 +130,7 @@ test "the leader sees who is standing by or wanted, and is warned when that's ev
     with test_tabs {
   play(() => {
     (trip, warning) = (unanswered_trip(), "Nobody is making calls.")
-    tab = open_progress(trip)
+    tab = trip.open_progress()
     wait(2m)
     trip.miss("Bo", "Pat")
     wait(8m + 5s)

@@ -2,12 +2,12 @@ import tasks
 import test_tabs { css }
 import server/scenarios
 import ./account { signed_in }
-import ./board { list_on }
+import ./board
 import ./main { play }
 import ./people
 import ./phoning
 import ./progress
-import ./scenes { Trip, call_off_trip }
+import ./scenes { Trip, call_off_trip, list_on }
 
 with scenarios
 

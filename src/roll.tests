@@ -4,13 +4,9 @@ import server/scenarios { checkpoint }
 import ./account { joined, mailed_code, signed_in }
 import ./main { play }
 import ./people { invited, phone_of, phone_only }
+import ./scenes { column }
 
 with scenarios, test_tabs
-
-// The texts in one column of the only table on the screen, counting from 1.
-pub fn column(tab: BrowserTab, number: Int) -> List<Text> {
-  tab.texts(css("tbody tr > :nth-child({number})"))
-}
 
 fn add_by_form(tab: BrowserTab, name: Str, phone: Str, email: Str) {
   tab.click("Add someone")

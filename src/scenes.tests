@@ -1,16 +1,19 @@
-// What the scenes about calls share.
+// What the scenes share. letters.tests has the postbox, and account.tests and people.tests add
+// people and sign them in.
 import calls { Edit }
-import test_tabs { BrowserTab }
-import server/scenarios { TestClient }
+import test_tabs { BrowserTab, css }
+import server/scenarios { TestClient, kill, start, wait }
 import ../share/phone { Phone }
 import ./board { Card }
 import ./corrections
-import ./notices { Posting, posting }
+import ./households { Household }
+import ./notices { Posting }
 import ./people { invited, phone_only }
 import ./phoning { MissKind }
 import ./progress { Status }
 import ./readiness { Readiness }
 import ./roll { Details }
+import ./state { Headline }
 
 // Lee, a leader, has told some members and some phone-only people that the trip is off.
 pub data Trip {
@@ -18,6 +21,15 @@ pub data Trip {
   notice_id: Text,
   ids: Map<Text, Text>,
   clients: Map<Text, TestClient>,
+}
+
+// ## Setting a scene
+
+pub fn posting(headline: Str) -> Posting {
+  Posting {
+    headline: Headline.of(headline) else panic("that isn't a headline"),
+    message: "The river is up.",
+  }
 }
 
 pub fn call_off_trip(members: [Text], by_phone: [Text], needed_in: Duration? = none) -> Trip {
@@ -39,6 +51,26 @@ pub fn trip_with_ann_calling() -> Trip {
   trip
 }
 
+// Ann and Bo have each tried Pat, and have put their phones down.
+pub fn unanswered_trip() -> Trip {
+  trip = call_off_trip(["Ann", "Bo"], ["Pat"])
+  for name in ["Ann", "Bo"] { trip.acknowledge(name) }
+  for name in ["Ann", "Bo"] {
+    trip.volunteer(name)
+    trip.miss(name, "Pat")
+  }
+
+  trip
+}
+
+// Returns the same trip, with a second notice in place of the first, which stays open.
+pub fn Trip.with_more_news(self) -> Trip {
+  notice_id = @lee.send(Server.notices.post(:chosen(@ids.values()), posting("Hut is full")))
+  Trip { ..self, notice_id }
+}
+
+// ## Who is who
+
 pub fn Trip.id(self, name: Str) -> Text { @ids.get(name) else panic("{name} isn't on the trip") }
 
 pub fn Trip.name_of(self, id: Str) -> Text {
@@ -49,7 +81,18 @@ pub fn Trip.client(self, name: Str) -> TestClient {
   @clients.get(name) else panic("{name} has no account")
 }
 
+// ## What people are shown
+
 pub fn Trip.open_board(self, name: Str) -> BrowserTab { @client(name).open_tab("/") }
+pub fn Trip.open_progress(self) -> BrowserTab { @lee.open_tab("/notices/{@notice_id}") }
+
+// The names on a board's list of calls.
+pub fn list_on(tab: BrowserTab) -> List<Text> { tab.texts(css(".calls h4")) }
+
+// The texts in one column of the only table on the screen, counting from 1.
+pub fn column(tab: BrowserTab, number: Int) -> List<Text> {
+  tab.texts(css("tbody tr > :nth-child({number})"))
+}
 
 pub fn Trip.card(self, name: Str) -> Card {
   cards = @client(name).send(Server.board.cards())
@@ -65,6 +108,16 @@ pub fn Trip.status_of(self, name: Str) -> Status? {
   unreached = @lee.send(Server.progress.of_notice(@notice_id)).unreached
   unreached.first_where(it => it.name == name)?.status
 }
+
+pub fn names_in(households: [Household]) -> List<List<Text>> {
+  households.map(household => household.people.map(it => it.name))
+}
+
+// "Can you make a call?", as a Postbox gives it.
+pub const ask_ann: Text = "ann: Can you make a call?"
+pub const ask_bo: Text = "bo: Can you make a call?"
+
+// ## What happens
 
 pub fn Trip.acknowledge(self, name: Str) {
   @client(name).send(Server.board.acknowledge(@notice_id, false))
@@ -105,8 +158,8 @@ pub fn Trip.set_number(self, name: Str, phone: Phone?) {
   _ = @lee.send(Server.people.update(@id(name), Edit.of(saved, Details { ..saved, phone })))
 }
 
-// Returns the same trip, with a second notice in place of the first, which stays open.
-pub fn Trip.with_more_news(self) -> Trip {
-  notice_id = @lee.send(Server.notices.post(:chosen(@ids.values()), posting("Hut is full")))
-  Trip { ..self, notice_id }
+pub fn outage(length: Duration) {
+  kill()
+  wait(length)
+  start([])
 }

@@ -2,10 +2,9 @@
 import test_tabs { BoundingBox, BrowserTab, css }
 import server/scenarios { TestClient, wait }
 import ./account { signed_in }
-import ./board { list_on }
 import ./main { play }
 import ./notices { Posting }
-import ./scenes { Trip, call_off_trip }
+import ./scenes { Trip, call_off_trip, list_on }
 import ./state { Headline, Message, ReplyText }
 import ./progress
 import ./phoning

@@ -1,10 +1,7 @@
 import test_tabs { css }
 import server/scenarios { becomes_true, kill, set_disk_fault, start, wait }
-import ./board { list_on }
 import ./main { play }
-import ./progress { open_progress }
-import ./roll { column }
-import ./scenes { call_off_trip, trip_with_ann_calling }
+import ./scenes { call_off_trip, column, list_on, outage, trip_with_ann_calling }
 
 with scenarios
 
@@ -32,7 +29,7 @@ test "the leader sees that the only caller has gone quiet, and is warned" with t
   play(() => {
     trip = trip_with_ann_calling()
     wait(20m + 5s)
-    tab = open_progress(trip)
+    tab = trip.open_progress()
     expect tab.texts(css(".callers small")) == ["Went quiet, so their calls were handed on"]
     expect column(tab, 1) == ["Pat", "Quin"]
     expect column(tab, 3) == ["Waiting for a caller", "Waiting for a caller"]
@@ -83,12 +80,6 @@ test "a volunteer who has nobody to call isn't counted as quiet" {
     wait(1h)
     expect trip.card("Ann").help is :offered
   })
-}
-
-pub fn outage(length: Duration) {
-  kill()
-  wait(length)
-  start([])
 }
 
 test "a caller has a fresh 20 minutes after an outage, and stays quiet once they've run out" {

@@ -3,12 +3,12 @@ import tasks
 import test_tabs { css }
 import server/scenarios { becomes_true, power_loss, start, wait }
 import ./account { signed_in }
-import ./board { list_on }
+import ./board
 import ./main { play }
-import ./notices { posting }
+import ./notices
 import ./phoning
 import ./progress
-import ./scenes { call_off_trip }
+import ./scenes { call_off_trip, list_on, posting }
 
 with scenarios
 

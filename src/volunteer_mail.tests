@@ -1,16 +1,12 @@
 import server/scenarios { kill, set_peer, start, wait }
 import ./letters { postbox }
 import ./main { play }
-import ./notices { posting }
+import ./notices
 import ./people { phone_only }
-import ./readiness { unanswered_trip }
-import ./scenes { Trip, call_off_trip }
+import ./scenes { Trip, ask_ann, ask_bo, call_off_trip, posting, unanswered_trip }
 import ./phoning
 
 with scenarios
-
-pub const ask_ann: Text = "ann: Can you make a call?"
-pub const ask_bo: Text = "bo: Can you make a call?"
 
 fn readiness_of_both(trip: Trip) -> List<readiness.Readiness> {
   ["Ann", "Bo"].map(name => trip.readiness_of(name))
