@@ -16,7 +16,7 @@ import ./people { named, phone_of }
 import ./progress { Status }
 import ./readiness { Readiness }
 import ./roll { Details }
-import ./scenes { Trip, call_off_trip, names_in, posting }
+import ./scenes { Trip, call_off_trip, names_in, one_of, posting }
 import ./state { Help, MissKind, ReplyText }
 import ./phoning
 import ./corrections
@@ -259,11 +259,10 @@ table Step    | weight: Int {
   wait        | 7
 }
 
-fn Evening.pick<T: Copy>(edit self, choices: [T]) -> T { copy choices[@rng.below(choices.size)] }
-
 // Picks one of `likely` three times in four.
 fn Evening.favor<T: Copy>(edit self, likely: [T], others: [T]) -> T {
-  @pick(if likely.is_empty() or @rng.below(4) == 0 { others } else { likely })
+  is_unlikely = likely.is_empty() or @rng.below(4) == 0
+  one_of(edit @rng, if is_unlikely { others } else { likely })
 }
 
 // Any failure but a refusal fails the test.
@@ -280,11 +279,16 @@ fn Evening.take_step(edit self, steps: [Step]) {
   step = if @paper.open_notices().size < 2 {
     Step.post
   } else {
-    @pick(steps.flat_map(it => List.filled(it.weight, it)))
+    one_of(edit @rng, steps.flat_map(it => List.filled(it.weight, it)))
   }
 
   notice = @favor(@paper.open_notices(), List.filled_by(@paper.sheets.size, i => i))
-  stray = Listing { notice, caller: @pick(members), person: @pick(everyone) }
+  stray = Listing {
+    notice,
+    caller: one_of(edit @rng, members),
+    person: one_of(edit @rng, everyone),
+  }
+
   match step {
     :acknowledge => @acknowledge(notice, stray.caller, @rng.below(2) == 0)
     :call => @record_call(@favor(copy @paper.lists, [stray]))
@@ -309,7 +313,7 @@ fn Evening.take_step(edit self, steps: [Step]) {
     :pause => @pause(notice)
     :new_number => @change_number(notice)
     :leave => @leave_or_return()
-    :invite => @invite(@pick(by_phone))
+    :invite => @invite(one_of(edit @rng, by_phone))
     :post => @post(updates: none)
     :update => @post(updates: notice)
     :add_person => {
@@ -321,8 +325,8 @@ fn Evening.take_step(edit self, steps: [Step]) {
       closing = Server.notices.close(@notice_ids[notice], unreached.map(name => @trip.id(name)))
       expect is_accepted(() => @trip.lee.send(closing)) == @paper.close(notice)
     }
-    :outage => @suffer_outage(@pick([0s, 1m, 9m, 25m]))
-    :wait => @pass_time(@pick([4m, 9m, 16m]))
+    :outage => @suffer_outage(one_of(edit @rng, [0s, 1m, 9m, 25m]))
+    :wait => @pass_time(one_of(edit @rng, [4m, 9m, 16m]))
   }
 }
 
@@ -422,7 +426,8 @@ fn Evening.undo_household(edit self, call: Listing) {
 // Half the time, this is someone whose calls are on hold.
 fn Evening.pick_held(edit self, notice: Int) -> Text {
   held = everyone.filter(name => @paper.part(notice, name)?.hold is not none)
-  @pick(if held.is_empty() or @rng.below(2) == 0 { everyone } else { held })
+  is_anyone = held.is_empty() or @rng.below(2) == 0
+  one_of(edit @rng, if is_anyone { everyone } else { held })
 }
 
 fn Evening.pause(edit self, notice: Int) {
@@ -452,8 +457,8 @@ fn Evening.change_number(edit self, notice: Int) {
 // Three people, or fewer, take the same number, however each of them writes it.
 fn Evening.move_in(edit self) {
   for _ in 0..3 {
-    person = @pick(everyone)
-    number = @pick(["03 555 0101", "(03) 555-0101", "+64 3 555 0101"])
+    person = one_of(edit @rng, everyone)
+    number = one_of(edit @rng, ["03 555 0101", "(03) 555-0101", "+64 3 555 0101"])
     @trip.set_number(person, Phone.of(number))
     expect @paper.set_number(leader, person, number)
     @paper.settle()

@@ -1,13 +1,13 @@
 // Scenes in which a leader chooses who hears, in "Post news" or "Add people".
 import random
 import test_tabs { BrowserTab, css, role }
-import server/scenarios { TestClient, wait }
+import server/scenarios { wait }
 import ./letters { postbox }
 import ./main { play }
 import ./news { News }
 import ./notices
-import ./people { invited, phone_only }
-import ./scenes { call_off_trip, posting }
+import ./people
+import ./scenes { Trip, call_off_trip, one_of, plan_trip, posting }
 import ./board
 import ./progress
 
@@ -20,32 +20,20 @@ table Form | field: Str           | button: Str {
 
 const roll: List<Text> = ["Quin", "Pat", "Jo Paterson", "Ian Reid", "Brian Reid"]
 
-data Club { lee: TestClient, ids: Map<Text, Text> }
-
 // Only Pat has an email address.
-fn club_of(names: [Text]) -> Club {
-  lee = invited("Lee", :leader).0
-  var ids = Map<Text, Text>()
-  for name in names {
-    ids[name] = if name == "Pat" { invited(name).1 } else { phone_only(lee, name) }
-  }
-
-  Club { lee, ids }
-}
-
-fn Club.id(self, name: Str) -> Text { @ids.get(name) else panic("{name} isn't on the roll") }
+fn trip_of(names: [Text]) -> Trip { plan_trip(names, ["Pat"]) }
 
 // Who is unreached on each open notice.
-fn Club.unreached(self) -> List<List<Text>> {
-  @lee.send(Server.board.cards()).map(card => {
-    @lee.send(Server.progress.of_notice(card.news.id)).unreached.map(it => it.name).sorted()
+fn unreached(trip: Trip) -> List<List<Text>> {
+  trip.lee.send(Server.board.cards()).map(card => {
+    trip.lee.send(Server.progress.of_notice(card.news.id)).unreached.map(it => it.name).sorted()
   })
 }
 
 data Picker { tab: BrowserTab, form: Form }
 
-fn Club.post_news(self) -> Picker {
-  tab = @lee.open_tab("/notices/new")
+fn post_news(trip: Trip) -> Picker {
+  tab = trip.lee.open_tab("/notices/new")
   tab.type("Headline", "Trip is off")
   tab.type("Message", "The river is up.")
   tab.click("I'll make calls too")
@@ -54,9 +42,9 @@ fn Club.post_news(self) -> Picker {
 }
 
 // Opens "Add people" on a notice that has gone to this person alone.
-fn Club.add_to_notice_for(self, name: Str) -> Picker {
-  id = @lee.send(Server.notices.post(:chosen([@id(name)]), posting("Trip is off")))
-  tab = @lee.open_tab("/notices/{id}")
+fn add_to_notice_for(trip: Trip, name: Str) -> Picker {
+  id = trip.lee.send(Server.notices.post(:chosen([trip.id(name)]), posting("Trip is off")))
+  tab = trip.lee.open_tab("/notices/{id}")
   tab.click("Add people")
   Picker { tab, form: :add }
 }
@@ -84,14 +72,14 @@ fn Picker.is_refused_for(self, text: Str) -> Bool {
 
 test "a notice isn't posted while a name is left unpicked, and all that was entered is kept" {
   play(() => {
-    club = club_of(roll)
-    picker = club.post_news()
+    trip = trip_of(roll)
+    picker = post_news(trip)
     var box = postbox()
     picker.pick("Pat")
     picker.type("Quin")
     picker.tab.press("tab")
     picker.send()
-    expect club.unreached() == [] and box.mail_now() == []
+    expect unreached(trip) == [] and box.mail_now() == []
     expect picker.is_refused_for("Quin") and picker.picked() == ["Pat"]
     expect ["Headline", "Message", "People on the trip"].map(it => picker.tab.value(it))
       == ["Trip is off", "The river is up.", "Quin"]
@@ -112,21 +100,21 @@ test "a notice isn't posted while a name is left unpicked, and all that was ente
     }
 
     picker.send()
-    expect club.unreached() == [names] and box.mail_now().has("pat: Trip is off")
+    expect unreached(trip) == [names] and box.mail_now().has("pat: Trip is off")
   })
 }
 
 test "nobody is added while a name is left unpicked" {
   play(() => {
-    club = club_of(roll)
-    picker = club.add_to_notice_for("Pat")
+    trip = trip_of(roll)
+    picker = add_to_notice_for(trip, "Pat")
     picker.pick("Ian Reid")
     picker.type("Quin")
     picker.send()
-    expect club.unreached() == [["Pat"]] and picker.is_refused_for("Quin")
+    expect unreached(trip) == [["Pat"]] and picker.is_refused_for("Quin")
     picker.pick("Quin")
     picker.send()
-    expect club.unreached() == [["Ian Reid", "Pat", "Quin"]] and not picker.is_open()
+    expect unreached(trip) == [["Ian Reid", "Pat", "Quin"]] and not picker.is_open()
   })
 }
 
@@ -145,10 +133,6 @@ table Key   | key: Str {
 }
 
 type Move = type_in(Typing) | press(Key) | pick_first | go_and_come_back
-
-fn one_of<T: Copy>(edit rng: random.Rng, choices: [T]) -> T {
-  copy choices[rng.below(choices.size)]
-}
 
 fn draw_move(edit rng: random.Rng) -> Move {
   match rng.below(6) {
@@ -185,19 +169,19 @@ test "whatever is done in the list, the news goes to all that it shows, or else 
   set_time_limit(3m)
   play(() => {
     var rng = random.new(each(1..=24))
-    club = club_of(roll + ["Ann"])
-    picker = if each(Form.all) is :post { club.post_news() } else { club.add_to_notice_for("Ann") }
-    before = club.unreached()
+    trip = trip_of(roll + ["Ann"])
+    picker = if each(Form.all) is :post { post_news(trip) } else { add_to_notice_for(trip, "Ann") }
+    before = unreached(trip)
     picker.pick("Pat")
     for _ in 0..6 { picker.make(draw_move(edit rng)) }
 
     (picked, text) = (picker.picked(), picker.tab.value(picker.form.field))
     picker.tab.press_in(picker.form.button, "space")
     if text.is_blank() and not picked.is_empty() {
-      expect club.unreached()
+      expect unreached(trip)
         == [(before.flat_map(it => it) + picked.filter(it => it != "Lee")).sorted()]
     } else {
-      expect club.unreached() == before and picker.picked() == picked
+      expect unreached(trip) == before and picker.picked() == picked
       expect picker.tab.value(picker.form.field) == text
       expect picker.is_refused_for(text.trim()) == not text.is_blank()
     }
@@ -215,8 +199,8 @@ fn Picker.says(self, text: Str) -> Bool { @is_open() and @tab.has_text(css("form
 
 test "a whole name is listed first, then those that begin with the text, and Enter picks the first" {
   play(() => {
-    club = club_of(roll)
-    picker = club.post_news()
+    trip = trip_of(roll)
+    picker = post_news(trip)
     lists = ["ian reid ", "Ian", "Pat", "Reid"].map(text => {
       picker.type(text)
       picker.listed()
@@ -231,23 +215,23 @@ test "a whole name is listed first, then those that begin with the text, and Ent
 
     for name in ["Ian Reid", "Pat"] { picker.enter(name) }
     picker.send()
-    expect club.unreached() == [["Ian Reid", "Pat"]]
+    expect unreached(trip) == [["Ian Reid", "Pat"]]
   })
 }
 
 test "Enter picks nobody for the name of someone who is already on the notice" {
   play(() => {
-    club = club_of(roll)
-    picker = club.add_to_notice_for("Ian Reid")
+    trip = trip_of(roll)
+    picker = add_to_notice_for(trip, "Ian Reid")
     picker.enter("Ian Reid")
     expect picker.picked() == [] and picker.says("Ian Reid is already on the notice.")
-    expect club.unreached() == [["Ian Reid"]]
+    expect unreached(trip) == [["Ian Reid"]]
   })
 }
 
 test "Enter picks nobody for the name of someone who is already picked" {
   play(() => {
-    picker = club_of(roll).post_news()
+    picker = post_news(trip_of(roll))
     picker.pick("Pat")
     picker.enter("Pat")
     expect picker.picked() == ["Pat"] and picker.says("Pat is already picked.")
@@ -256,9 +240,9 @@ test "Enter picks nobody for the name of someone who is already picked" {
 
 test "Enter picks nobody for the name of someone who has left, but an arrow or a click still can" {
   play(() => {
-    club = club_of(roll)
-    club.lee.send(Server.people.set_left(club.id("Pat"), true))
-    picker = club.post_news()
+    trip = trip_of(roll)
+    trip.lee.send(Server.people.set_left(trip.id("Pat"), true))
+    picker = post_news(trip)
     picker.enter("Pat")
     expect picker.picked() == [] and picker.says("Pat has left the club.")
 
@@ -275,7 +259,7 @@ test "Enter picks nobody for the name of someone who has left, but an arrow or a
 
 test "an arrow's choice is forgotten once the list has closed" {
   play(() => {
-    picker = club_of(roll).add_to_notice_for("Pat")
+    picker = add_to_notice_for(trip_of(roll), "Pat")
     for _ in 0..2 {
       picker.type("Ian Reid")
       for key in ["down", "escape", "enter"] { picker.tab.press(key) }
@@ -286,7 +270,7 @@ test "an arrow's choice is forgotten once the list has closed" {
 
 test "Enter in the empty list picks nobody, unless an arrow has chosen them" {
   play(() => {
-    picker = club_of(roll).post_news()
+    picker = post_news(trip_of(roll))
     picker.type("Quin")
     picker.enter(each("", "  "))
     expect picker.picked() == [] and picker.listed().size == 7
@@ -319,8 +303,8 @@ test "whoever is on the roll, a whole name picks its owner or nobody, and a part
   play(() => {
     var rng = random.new(each(1..=6))
     form = each(Form.all)
-    club = club_of(lookalikes.reversed() + ["Quin"])
-    picker = if form is :post { club.post_news() } else { club.add_to_notice_for("Quin") }
+    trip = trip_of(lookalikes.reversed() + ["Quin"])
+    picker = if form is :post { post_news(trip) } else { add_to_notice_for(trip, "Quin") }
     var reasons = Map<Text, Text>()
     for name in lookalikes {
       place = one_of(edit rng, [Place.free, :free, :picked, :on_notice, :left])
@@ -328,11 +312,11 @@ test "whoever is on the roll, a whole name picks its owner or nobody, and a part
         picker.pick(name)
         reasons[name] = "{name} is already picked."
       } else if place is :left {
-        club.lee.send(Server.people.set_left(club.id(name), true))
+        trip.lee.send(Server.people.set_left(trip.id(name), true))
         reasons[name] = "{name} has left the club."
       } else if place is :on_notice and form is :add {
-        notice_id = club.lee.send(Server.board.cards())[0].news.id
-        club.lee.send(Server.notices.add_people(notice_id, [club.id(name)]))
+        notice_id = trip.lee.send(Server.board.cards())[0].news.id
+        trip.lee.send(Server.notices.add_people(notice_id, [trip.id(name)]))
         reasons[name] = "{name} is already on the notice."
       }
     }
@@ -360,8 +344,8 @@ test "whoever is on the roll, a whole name picks its owner or nobody, and a part
 
 test "Enter after a misspelt name, in the empty list or in another field doesn't post" {
   play(() => {
-    club = club_of(roll)
-    picker = club.post_news()
+    trip = trip_of(roll)
+    picker = post_news(trip)
     tab = picker.tab
     picker.pick("Pat")
     picker.enter("Quinn")
@@ -374,12 +358,12 @@ test "Enter after a misspelt name, in the empty list or in another field doesn't
       "I'll make calls too",
     ] {
       tab.press_in(field, "enter")
-      expect club.unreached() == []
+      expect unreached(trip) == []
     }
 
     while not tab.is_focused("Post it") { tab.press("tab") }
     tab.press("enter")
-    expect club.unreached() == [["Pat"]]
+    expect unreached(trip) == [["Pat"]]
   })
 }
 
@@ -399,19 +383,21 @@ test "Enter in an update's headline doesn't send it over the old message" {
   })
 }
 
-fn Club.news(self) -> List<News> { @lee.send(Server.board.cards()).map(it => it.news) }
+fn news_on_board(trip: Trip) -> List<News> {
+  trip.lee.send(Server.board.cards()).map(it => it.news)
+}
 
 // Opens each form that sends news, filled in so that the server would accept it.
-fn Club.ready_to_send(self) -> Picker {
+fn ready_to_send(trip: Trip) -> Picker {
   if each("update", "picked") == "update" {
-    tab = @add_to_notice_for("Pat").tab
+    tab = add_to_notice_for(trip, "Pat").tab
     tab.click("Cancel")
     tab.click("Post an update")
     tab.type("Headline", "Trip is back on")
     return Picker { tab, form: :post }
   }
 
-  picker = if each(Form.all) is :post { @post_news() } else { @add_to_notice_for("Pat") }
+  picker = if each(Form.all) is :post { post_news(trip) } else { add_to_notice_for(trip, "Pat") }
   picker.pick("Quin")
   picker
 }
@@ -419,9 +405,9 @@ fn Club.ready_to_send(self) -> Picker {
 test "no Enter in any field sends news, and any press of the button does" {
   set_time_limit(3m)
   play(() => {
-    club = club_of(["Pat", "Quin"])
-    Picker { tab, form } = club.ready_to_send()
-    before = club.news()
+    trip = trip_of(["Pat", "Quin"])
+    Picker { tab, form } = ready_to_send(trip)
+    before = news_on_board(trip)
 
     // Enter on an empty deadline's calendar would fill in the present, which the server refuses.
     if form is :post {
@@ -433,7 +419,7 @@ test "no Enter in any field sends news, and any press of the button does" {
     while not tab.is_focused("Cancel") {
       for key in ["enter", "shift+enter", "ctrl+enter", "alt+enter", "meta+enter"] {
         tab.press(key)
-        expect club.news() == before
+        expect news_on_board(trip) == before
       }
 
       tab.press("tab")
@@ -445,6 +431,6 @@ test "no Enter in any field sends news, and any press of the button does" {
       key => tab.press_in(form.button, key)
     }
 
-    expect club.news() != before
+    expect news_on_board(trip) != before
   })
 }

@@ -1,6 +1,7 @@
 // What the scenes share. letters.tests has the postbox, and account.tests and people.tests add
 // people and sign them in.
 import calls { Edit }
+import random
 import test_tabs { BrowserTab, css }
 import server/scenarios { TestClient, kill, start, wait }
 import ../share/phone { Phone }
@@ -15,15 +16,32 @@ import ./readiness { Readiness }
 import ./roll { Details }
 import ./state { Headline }
 
-// Lee, a leader, has told some members and some phone-only people that the trip is off.
+// Lee, a leader, and the people on a trip. Its methods are about one notice, and `notice_id` is
+// empty until he has posted that.
 pub data Trip {
   lee: TestClient,
-  notice_id: Text,
+  notice_id: Text = "",
   ids: Map<Text, Text>,
   clients: Map<Text, TestClient>,
 }
 
 // ## Setting a scene
+
+// Puts these people on the roll, in this order. Only the `members` among them can sign in.
+pub fn plan_trip(names: [Text], members: [Text]) -> Trip {
+  (lee, lee_id) = invited("Lee", :leader)
+  var ids = Map<Text, Text>(), clients = Map<Text, TestClient>()
+  (clients["Lee"], ids["Lee"]) = (copy lee, lee_id)
+  for name in names {
+    if members.has(name) {
+      (clients[name], ids[name]) = invited(name)
+    } else {
+      ids[name] = phone_only(lee, name)
+    }
+  }
+
+  Trip { lee, ids, clients }
+}
 
 pub fn posting(headline: Str) -> Posting {
   Posting {
@@ -32,15 +50,11 @@ pub fn posting(headline: Str) -> Posting {
   }
 }
 
+// Lee has told some members and some phone-only people that the trip is off.
 pub fn call_off_trip(members: [Text], by_phone: [Text], needed_in: Duration? = none) -> Trip {
-  (lee, lee_id) = invited("Lee", :leader)
-  var ids = Map<Text, Text>(), clients = Map<Text, TestClient>()
-  (clients["Lee"], ids["Lee"]) = (copy lee, lee_id)
-  for name in members { (clients[name], ids[name]) = invited(name) }
-  for name in by_phone { ids[name] = phone_only(lee, name) }
+  trip = plan_trip(members + by_phone, members)
   news = Posting { ..posting("Trip is off"), needed_by: needed_in.map(time => Clock.now() + time) }
-  notice_id = lee.send(Server.notices.post(:chosen(ids.values()), news))
-  Trip { lee, notice_id, ids, clients }
+  Trip { ..trip, notice_id: trip.lee.send(Server.notices.post(:chosen(trip.ids.values()), news)) }
 }
 
 // Ann has just offered to help, and has Pat and Quin on her list.
@@ -162,4 +176,10 @@ pub fn outage(length: Duration) {
   kill()
   wait(length)
   start([])
+}
+
+// ## Random scenes
+
+pub fn one_of<T: Copy>(edit rng: random.Rng, choices: [T]) -> T {
+  copy choices[rng.below(choices.size)]
 }
