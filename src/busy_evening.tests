@@ -468,7 +468,7 @@ fn Evening.move_in(edit self) {
 fn Evening.leave_or_return(edit self) {
   person = @favor(everyone.filter(name => @paper.left.has(name)), everyone[1..])
   is_leaving = not @paper.left.has(person)
-  @trip.lee.send(Server.people.set_left(@trip.id(person), is_leaving))
+  @trip.set_left(person, is_leaving)
   if is_leaving {
     @paper.left.add(person)
   } else {

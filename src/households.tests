@@ -31,7 +31,7 @@ test "a household has just those who were sent the notice and haven't heard, eve
     for name in ["Pat", "Quin", "Rua", "Sam", "Tui"] { trip.set_number(name, "03 555 0101") }
     trip.reach("Lee", "Pat")
     trip.set_paused("Quin", true)
-    trip.lee.send(Server.people.set_left(trip.id("Rua"), true))
+    trip.set_left("Rua", true)
     expect for_leaders(trip) == [["Quin", "Rua", "Sam"]]
   })
 }

@@ -1,12 +1,12 @@
-import calls { Edit }
 import server/scenarios { kill, listen_at, mail_relay_address, set_peer, start, wait, write_bytes }
 import ./account { signed_in }
 import ./letters { Postbox, postbox, reader_of }
 import ./main { play }
 import ./notices
-import ./people { invited, phone_of, phone_only }
-import ./roll { Details }
-import ./scenes { Trip, ask_ann, ask_bo, call_off_trip, outage, posting, unanswered_trip }
+import ./people { invited, phone_only }
+import ./scenes {
+  Trip, ask_ann, ask_bo, call_off_trip, outage, posting, set_left_by, unanswered_trip,
+}
 import ./roles
 import ./board
 import ./corrections
@@ -76,13 +76,9 @@ test "a wrong or missing number counts, but not someone who is paused, has left 
     obstacle = each(Obstacle.all)
     match obstacle {
       :paused => trip.set_paused("Pat", true)
-      :left => trip.lee.send(Server.people.set_left(trip.id("Pat"), true))
+      :left => trip.set_left("Pat", true)
       :wrong_number => trip.miss("Lee", "Pat", kind: :wrong_number)
-      :no_number => {
-        saved = Details { name: "Pat", phone: phone_of("Pat") }
-        change = Edit.of(saved, Details { ..saved, phone: none })
-        _ = trip.lee.send(Server.people.update(trip.id("Pat"), change))
-      }
+      :no_number => trip.set_number("Pat", none)
       :other_news => {
         wait(1m)
         trip.with_more_news().volunteer("Ann")
@@ -130,14 +126,14 @@ test "every leader is told if the author is no longer one, and a restart sends n
     _ = invited("Kim", :leader)
     (_, gone_id) = invited("Gone", :leader)
     admin = signed_in("admin")
-    admin.send(Server.people.set_left(gone_id, true))
+    set_left_by(admin, gone_id, true)
     trip = uncalled_trip(needed_in: 30m)
     var post = postbox()
     post.wait_until(10m)
     if each(true, false) {
       set_role(trip, "Lee", :member)
     } else {
-      admin.send(Server.people.set_left(trip.id("Lee"), true))
+      set_left_by(admin, trip.id("Lee"), true)
     }
 
     expect post.mail_at(20m) == ["admin: Calls have stopped", "kim: Calls have stopped"]

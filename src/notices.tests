@@ -6,7 +6,7 @@ import ./corrections
 import ./main { play }
 import ./people { invited, phone_only }
 import ./progress
-import ./scenes { call_off_trip, column, posting, trip_with_ann_calling }
+import ./scenes { call_off_trip, column, posting, set_left_by, trip_with_ann_calling }
 
 with scenarios
 
@@ -22,7 +22,7 @@ test "a notice goes to the whole club, and counts who has acknowledged it" with 
   play(() => {
     (admin, ann) = (signed_in("admin"), joined("Ann"))
     _ = phone_only(admin, "Bo")
-    admin.send(Server.people.set_left(phone_only(admin, "Gone"), true))
+    set_left_by(admin, phone_only(admin, "Gone"), true)
     tab = ann.open_tab("/")
     expect tab.is_visible("No news is good news") and not tab.is_visible("Post news")
 
@@ -91,7 +91,7 @@ test "only a leader can post, and only to people who are in the club" {
       and e.kind is :forbidden
     expect admin.send(Server.notices.post(:chosen(["nobody"]), posting("Off"))) fails e
       and e.message == "Someone you chose isn't on the roll."
-    admin.send(Server.people.set_left(ann_id, true))
+    set_left_by(admin, ann_id, true)
     expect admin.send(Server.notices.post(:chosen([ann_id]), posting("Off"))) fails e
       and e.message == "Ann has left the club."
   })
@@ -237,7 +237,7 @@ test "the second page of past notices starts where the first one ends" {
 test "someone who has left stays unreached on a notice, but isn't sent its update" {
   play(() => {
     trip = call_off_trip(["Ann"], ["Pat"])
-    trip.lee.send(Server.people.set_left(trip.id("Pat"), true))
+    trip.set_left("Pat", true)
     unreached = trip.lee.send(Server.progress.of_notice(trip.notice_id)).unreached
     expect unreached.map(it => it.status) == [:waiting, :left]
     id = trip.lee.send(Server.notices.post_update(trip.notice_id, posting("Back on")))

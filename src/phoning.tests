@@ -1,10 +1,8 @@
-import calls { Edit }
 import tasks
 import test_tabs { css }
 import server/scenarios { kill, start, wait }
 import ./main { play }
 import ./people { phone_of }
-import ./roll { Details }
 import ./scenes { Trip, call_off_trip }
 import ./progress
 
@@ -101,7 +99,7 @@ test "someone who leaves the club loses their calls, and isn't phoned" {
   play(() => {
     trip = call_off_trip(["Ann", "Bo"], ["Pat", "Quin"])
     for name in ["Ann", "Bo"] { trip.volunteer(name) }
-    for name in ["Ann", "Pat"] { trip.lee.send(Server.people.set_left(trip.id(name), true)) }
+    for name in ["Ann", "Pat"] { trip.set_left(name, true) }
     expect trip.list_of("Bo") == ["Quin"]
   })
 }
@@ -178,14 +176,10 @@ test "a different caller is preferred even if the person has been in touch about
     for name in ["Ann", "Bo"] { trip.volunteer(name) }
     trip.set_paused("Cy", true)
     for name in ["Pat", "Cy"] { trip.miss("Ann", name) }
-    details = Details { name: "Cy", phone: phone_of("Cy") }
-    new_number = Edit.of(details, Details { ..details, phone: "03 555 0199" })
     match each(1..=3) {
       1 => hut.acknowledge("Cy")
       2 => hut.reach("Lee", "Cy")
-      else => {
-        _ = trip.lee.send(Server.people.update(trip.id("Cy"), new_number))
-      }
+      else => trip.set_number("Cy", "03 555 0199")
     }
 
     trip.set_paused("Cy", false)

@@ -6,7 +6,6 @@ import ./letters { postbox }
 import ./main { play }
 import ./news { News }
 import ./notices
-import ./people
 import ./scenes { Trip, call_off_trip, one_of, plan_trip, posting }
 import ./board
 import ./progress
@@ -241,7 +240,7 @@ test "Enter picks nobody for the name of someone who is already picked" {
 test "Enter picks nobody for the name of someone who has left, but an arrow or a click still can" {
   play(() => {
     trip = trip_of(roll)
-    trip.lee.send(Server.people.set_left(trip.id("Pat"), true))
+    trip.set_left("Pat", true)
     picker = post_news(trip)
     picker.enter("Pat")
     expect picker.picked() == [] and picker.says("Pat has left the club.")
@@ -312,7 +311,7 @@ test "whoever is on the roll, a whole name picks its owner or nobody, and a part
         picker.pick(name)
         reasons[name] = "{name} is already picked."
       } else if place is :left {
-        trip.lee.send(Server.people.set_left(trip.id(name), true))
+        trip.set_left(name, true)
         reasons[name] = "{name} has left the club."
       } else if place is :on_notice and form is :add {
         notice_id = trip.lee.send(Server.board.cards())[0].news.id

@@ -126,7 +126,7 @@ test "the leader sees each reply, what each caller is doing, and who told whom" 
 test "a caller who leaves the club has stopped calling, and their offer stands if they rejoin" {
   play(() => {
     trip = trip_with_ann_calling()
-    trip.lee.send(Server.people.set_left(trip.id("Ann"), true))
+    trip.set_left("Ann", true)
     tab = trip.open_progress()
     expect tab.texts(css(".callers small")) == ["Has stopped calling"]
     expect column(tab, 1) == ["Pat", "Quin"]
@@ -179,7 +179,7 @@ test "a form about someone stays open, whatever happens to them meanwhile" {
       :is_reached => trip.reach("Lee", "Ann")
       :is_missed => trip.miss("Lee", "Ann")
       :is_paused => trip.set_paused("Ann", true)
-      :leaves => trip.lee.send(Server.people.set_left(trip.id("Ann"), true))
+      :leaves => trip.set_left("Ann", true)
     }
 
     wait(5s)

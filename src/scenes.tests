@@ -166,6 +166,12 @@ pub fn Trip.set_paused(self, name: Str, is_paused: Bool) {
   @lee.send(Server.corrections.set_paused(@notice_id, @id(name), is_paused))
 }
 
+pub fn Trip.set_left(self, name: Str, has_left: Bool) { set_left_by(@lee, @id(name), has_left) }
+
+pub fn set_left_by(leader: TestClient, id: Text, has_left: Bool) {
+  leader.send(Server.people.set_left(id, has_left))
+}
+
 pub fn Trip.set_number(self, name: Str, phone: Phone?) {
   entry = @lee.send(Server.people.list()).first_where(it => it.id == @id(name))
   saved = entry?.details else panic("{name} isn't on the roll")

@@ -100,7 +100,7 @@ test "a request that's held up is sent if it's still true, and counts even if it
     match meanwhile {
       :nothing => {}
       :bo_is_ready => trip.ready("Bo")
-      :ann_leaves => trip.lee.send(Server.people.set_left(trip.id("Ann"), true))
+      :ann_leaves => trip.set_left("Ann", true)
       :ann_hands_back => trip.client("Ann").send(Server.phoning.hand_back())
     }
 
