@@ -8,7 +8,7 @@ import ../share/phone { Phone }
 import ./account { mailed_code, signed_in }
 import ./board { Card }
 import ./households { Household }
-import ./letters { Postbox, postbox, reader_of }
+import ./letters { Postbox, reader_of }
 import ./main { play }
 import ./notices { Posting }
 import ./paper_tree { Letter, Listing, PaperTree, by_phone, everyone, leader, members }
@@ -26,7 +26,13 @@ import ./reset
 // milliseconds add.
 const beat = 10s
 
-data Evening { trip: Trip, paper: PaperTree, notice_ids: List<Text>, box: Postbox, rng: random.Rng }
+data Evening {
+  trip: Trip,
+  paper: PaperTree,
+  notice_ids: List<Text>,
+  postbox: Postbox,
+  rng: random.Rng,
+}
 
 // ## What people are shown
 
@@ -177,7 +183,7 @@ fn Evening.check(edit self, possible: [PaperTree]) {
 // The mail since the last check, apart from the invitations and the notices' own.
 fn Evening.delivered(edit self) -> List<Letter> {
   left_out: List<Text> = ["Hut is full", "You're invited to the club's phone tree"]
-  @box.take_all().filter(it => not left_out.has(it.header("subject"))).map(it => Letter {
+  @postbox.take_all().filter(it => not left_out.has(it.header("subject"))).map(it => Letter {
     to: members.first_where(name => name.lower_ascii() == reader_of(it)) else reader_of(it),
     subject: it.header("subject"),
     notice: @notice_ids.find_where(id => it.body.contains(id)),
@@ -525,7 +531,7 @@ fn play_evening(seed: Int, steps: [Step] = Step.all) {
     expect paper.post(everyone, none, false)
     paper.settle()
     notice_ids: List<Text> = [copy trip.notice_id]
-    var evening = Evening { notice_ids, trip, paper, box: postbox(), rng: random.new(seed) }
+    var evening = Evening { notice_ids, trip, paper, postbox: Postbox(), rng: random.new(seed) }
     for _ in 0..100 {
       evening.pass_time(beat)
       while is_edge_of_wait(evening.paper) { evening.pass_time(beat) }

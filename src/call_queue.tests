@@ -1,6 +1,6 @@
 import server/scenarios { anonymous, checkpoint, kill, start, wait }
 import ./account { mailed_code, signed_in }
-import ./letters { postbox }
+import ./letters { Postbox }
 import ./main { play }
 import ./notices
 import ./people { invited, phone_of, phone_only }
@@ -22,9 +22,9 @@ fn trip_with_ivy(invited_before: Duration) -> (Trip, Text) {
   wait(invited_before)
   start([])
 
-  var box = postbox()
+  var postbox = Postbox()
   notice_id = signed_in("lee").send(Server.notices.post(:chosen(ids.values()), posting("Off")))
-  expect box.mail_now().has("ivy: Off")
+  expect postbox.mail_now().has("ivy: Off")
   clients = Map.of(["Ann"], name => (Text(name), signed_in("ann")))
   (Trip { lee, notice_id, ids, clients }, code)
 }

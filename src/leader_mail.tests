@@ -1,6 +1,6 @@
 import server/scenarios { kill, listen_at, mail_relay_address, set_peer, start, wait, write_bytes }
 import ./account { signed_in }
-import ./letters { Postbox, postbox, reader_of }
+import ./letters { Postbox, reader_of }
 import ./main { play }
 import ./notices
 import ./people { invited, phone_only }
@@ -34,21 +34,21 @@ fn set_role(trip: Trip, name: Str, role: roles.Role) {
 test "the leader is told once for each spell in which the calls have stopped" {
   play(() => {
     trip = unanswered_trip()
-    var post = postbox()
-    expect post.mail_at(15m) == [ask_ann, ask_bo]
-    since = copy post.since
-    expect post.mail_at(20m) == [stopped]
+    var postbox = Postbox()
+    expect postbox.mail_at(15m) == [ask_ann, ask_bo]
+    since = copy postbox.since
+    expect postbox.mail_at(20m) == [stopped]
     lines = since.outgoing_calls("MAIL")[0].body.lines().map(line => Text(line))
     expect lines.has("3 of 4 have heard. Still to reach:") and lines.has("- Pat")
-    expect post.mail_by(2h) == []
+    expect postbox.mail_by(2h) == []
     for name in ["Ann", "Bo"] { expect trip.card(name).help is :offered }
 
     trip.ready("Ann")
     expect trip.list_of("Ann") == ["Pat"]
     trip.miss("Ann", "Pat")
     expect trip.readiness_of("Bo") is :wanted
-    expect post.mail_at(2h + 15m) == [ask_ann]
-    expect post.mail_at(2h + 20m) == [stopped]
+    expect postbox.mail_at(2h + 15m) == [ask_ann]
+    expect postbox.mail_at(2h + 20m) == [stopped]
   })
 }
 
@@ -56,15 +56,15 @@ test "the 20 minutes begin when a caller goes quiet, and that caller isn't maile
   play(() => {
     trip = uncalled_trip()
     trip.volunteer("Ann")
-    var post = postbox()
-    post.wait_until(15m)
+    var postbox = Postbox()
+    postbox.wait_until(15m)
     expect trip.readiness_of("Ann") is :active
     for time in [19m, 21m] {
-      post.wait_until(time)
+      postbox.wait_until(time)
       trip.ready("Ann")
     }
 
-    expect post.mail_at(40m) == [stopped] and post.mail_by(2h) == []
+    expect postbox.mail_at(40m) == [stopped] and postbox.mail_by(2h) == []
   })
 }
 
@@ -85,8 +85,9 @@ test "a wrong or missing number counts, but not someone who is paused, has left 
       }
     }
 
-    var post = postbox()
-    expect post.mail_by(21m) == if obstacle is :wrong_number | :no_number { [stopped] } else { [] }
+    var postbox = Postbox()
+    expect postbox.mail_by(21m)
+      == if obstacle is :wrong_number | :no_number { [stopped] } else { [] }
   })
 }
 
@@ -97,9 +98,9 @@ test "a report has the headline, the count, ten names and a link, and no number 
     trip.client("Ann").send(Server.board.acknowledge(trip.notice_id, false, "I'm unwell"))
     trip.set_paused("Walker 10", true)
     trip.reach("Lee", "Walker 11")
-    var post = postbox()
-    post.wait_until(21m)
-    [letter] = post.take_all() else panic("Lee gets one letter")
+    var postbox = Postbox()
+    postbox.wait_until(21m)
+    [letter] = postbox.take_all() else panic("Lee gets one letter")
     expect letter.body.trim().lines().map(line => Text(line))
       == [
         "Trip is off",
@@ -128,35 +129,35 @@ test "every leader is told if the author is no longer one, and a restart sends n
     admin = signed_in("admin")
     set_left_by(admin, gone_id, true)
     trip = uncalled_trip(needed_in: 30m)
-    var post = postbox()
-    post.wait_until(10m)
+    var postbox = Postbox()
+    postbox.wait_until(10m)
     if each(true, false) {
       set_role(trip, "Lee", :member)
     } else {
       set_left_by(admin, trip.id("Lee"), true)
     }
 
-    expect post.mail_at(20m) == ["admin: Calls have stopped", "kim: Calls have stopped"]
-    expect post.mail_at(30m) == ["admin: Overdue", "kim: Overdue"]
-    post.wait_until(35m)
+    expect postbox.mail_at(20m) == ["admin: Calls have stopped", "kim: Calls have stopped"]
+    expect postbox.mail_at(30m) == ["admin: Overdue", "kim: Overdue"]
+    postbox.wait_until(35m)
     outage(1s)
-    expect post.mail_by(2h) == []
+    expect postbox.mail_by(2h) == []
   })
 }
 
 test "a notice is overdue if anyone at all is unreached as the deadline passes, and not after it" {
   play(() => {
     trip = uncalled_trip(needed_in: 1m)
-    var post = postbox()
+    var postbox = Postbox()
     trip.set_paused("Pat", true)
     trip.reach("Lee", "Pat")
     undone_at = each(50s, 70s)
-    post.wait_until(undone_at)
+    postbox.wait_until(undone_at)
     trip.undo("Lee", "Pat")
-    expect post.mail_by(80s) == if undone_at < 1m { [overdue] } else { [] }
+    expect postbox.mail_by(80s) == if undone_at < 1m { [overdue] } else { [] }
     trip.reach("Lee", "Pat")
     trip.undo("Lee", "Pat")
-    expect post.mail_by(1h) == []
+    expect postbox.mail_by(1h) == []
   })
 }
 
@@ -166,31 +167,31 @@ test "the leader is told that everyone has heard after 2 minutes, and again if t
   play(() => {
     trip = uncalled_trip()
     trip.volunteer("Ann")
-    var post = postbox()
-    post.wait_until(5m)
+    var postbox = Postbox()
+    postbox.wait_until(5m)
     trip.reach("Ann", "Pat")
-    post.wait_until(6m)
+    postbox.wait_until(6m)
     trip.undo("Ann", "Pat")
-    post.wait_until(7m)
+    postbox.wait_until(7m)
     trip.reach("Ann", "Pat")
-    expect post.mail_at(9m) == [all_heard] and post.mail_by(30m) == []
+    expect postbox.mail_at(9m) == [all_heard] and postbox.mail_by(30m) == []
 
     trip.undo("Lee", "Pat")
     wait(5s)
-    expect post.since.outgoing_calls("MAIL lee@example.com")[0].body.contains("- Pat")
-    expect post.mail_now() == [ask_ann, not_all_heard]
+    expect postbox.since.outgoing_calls("MAIL lee@example.com")[0].body.contains("- Pat")
+    expect postbox.mail_now() == [ask_ann, not_all_heard]
     expect trip.status_of("Pat") == :waiting and trip.readiness_of("Ann") is :wanted
-    post.wait_until(32m)
+    postbox.wait_until(32m)
     trip.reach("Ann", "Pat")
-    expect post.mail_at(34m) == [all_heard] and post.mail_by(2h) == []
+    expect postbox.mail_at(34m) == [all_heard] and postbox.mail_by(2h) == []
   })
 }
 
 test "the mails about a missed deadline, a late call and its undo each say how things stand" {
   play(() => {
     trip = call_off_trip([], ["Pat"], needed_in: 5m)
-    var post = postbox()
-    post.wait_until(5m + 5s)
+    var postbox = Postbox()
+    postbox.wait_until(5m + 5s)
     trip.reach("Lee", "Pat")
     wait(2m + 5s)
     trip.undo("Lee", "Pat")
@@ -198,7 +199,7 @@ test "the mails about a missed deadline, a late call and its undo each say how t
 
     pat_is_left = "1 of 2 have heard. Still to reach:\n- Pat"
     link = "See how things stand:\nhttps://app.example/notices/{trip.notice_id}"
-    mails = post.take_all()
+    mails = postbox.take_all()
     expect mails.map(it => "{reader_of(it)}: {it.header("subject")}")
       == [overdue, all_heard, not_all_heard]
     expect mails.map(it => it.body.trim().lines().join("\n"))
@@ -214,20 +215,20 @@ test "the mails about a missed deadline, a late call and its undo each say how t
 fn finished_trip() -> (Trip, Postbox) {
   trip = uncalled_trip()
   trip.reach("Lee", "Pat")
-  var post = postbox()
-  expect post.mail_at(2m) == [all_heard]
-  (trip, post)
+  var postbox = Postbox()
+  expect postbox.mail_at(2m) == [all_heard]
+  (trip, postbox)
 }
 
 test "adding people after that is corrected once, even across a restart" {
   play(() => {
-    var (trip, post) = finished_trip()
+    var (trip, postbox) = finished_trip()
     outage(1m)
     for name in ["Quin", "Rua"] {
       trip.lee.send(Server.notices.add_people(trip.notice_id, [phone_only(trip.lee, name)]))
     }
 
-    expect post.mail_now() == [not_all_heard]
+    expect postbox.mail_now() == [not_all_heard]
   })
 }
 
@@ -235,36 +236,36 @@ test "there's nothing to correct if the mail never went" {
   play(() => {
     trip = uncalled_trip()
     trip.reach("Lee", "Pat")
-    var post = postbox()
+    var postbox = Postbox()
     set_peer("smtp", each(:down, :status(451), :status(421)))
-    post.wait_until(3m)
+    postbox.wait_until(3m)
     trip.undo("Lee", "Pat")
     set_peer("smtp", :ok)
-    expect post.mail_by(20m) == []
+    expect postbox.mail_by(20m) == []
   })
 }
 
 test "a correction that's dropped is sent if someone is unreached again" {
   play(() => {
-    var (trip, post) = finished_trip()
+    var (trip, postbox) = finished_trip()
     set_peer("smtp", :down)
     trip.undo("Lee", "Pat")
     trip.reach("Lee", "Pat")
     set_peer("smtp", :ok)
-    expect post.mail_by(3m + 30s) == []
+    expect postbox.mail_by(3m + 30s) == []
     trip.undo("Lee", "Pat")
-    expect post.mail_now() == [not_all_heard]
+    expect postbox.mail_now() == [not_all_heard]
   })
 }
 
 test "if the author who was told is no longer a leader, the others are told, and then they are" {
   play(() => {
-    var (trip, post) = finished_trip()
+    var (trip, postbox) = finished_trip()
     set_role(trip, "Lee", :member)
     signed_in("admin").send(Server.corrections.not_reached(trip.notice_id, trip.id("Pat")))
-    expect post.mail_now() == ["admin: Not everyone has heard"]
+    expect postbox.mail_now() == ["admin: Not everyone has heard"]
     set_role(trip, "Lee", :leader)
-    expect post.mail_now() == [not_all_heard]
+    expect postbox.mail_now() == [not_all_heard]
   })
 }
 
@@ -273,11 +274,11 @@ test "a leader who was told in the author's place is told again, though the auth
     trip = uncalled_trip()
     trip.reach("Lee", "Pat")
     set_role(trip, "Lee", :member)
-    var post = postbox()
-    expect post.mail_at(2m) == ["admin: Everyone has heard"]
+    var postbox = Postbox()
+    expect postbox.mail_at(2m) == ["admin: Everyone has heard"]
     set_role(trip, "Lee", :leader)
     signed_in("admin").send(Server.corrections.not_reached(trip.notice_id, trip.id("Pat")))
-    expect post.mail_now() == ["admin: Not everyone has heard", not_all_heard]
+    expect postbox.mail_now() == ["admin: Not everyone has heard", not_all_heard]
   })
 }
 
@@ -285,12 +286,12 @@ test "an undo while the relay is slow to take the mail is corrected after it" {
   play(() => {
     trip = uncalled_trip()
     trip.reach("Lee", "Pat")
-    var post = postbox()
+    var postbox = Postbox()
     set_peer("smtp", :slow(20s))
-    post.wait_until(2m + 10s)
+    postbox.wait_until(2m + 10s)
     trip.undo("Lee", "Pat")
-    post.wait_until(5m)
-    expect post.take_all().map(it => it.header("subject"))
+    postbox.wait_until(5m)
+    expect postbox.take_all().map(it => it.header("subject"))
       == ["Everyone has heard", "Not everyone has heard"]
   })
 }
@@ -304,11 +305,11 @@ test "only a mail that the relay may have taken is corrected" {
   play(() => {
     trip = uncalled_trip()
     trip.reach("Lee", "Pat")
-    var post = postbox()
+    var postbox = Postbox()
     kill()
     listen_at("relay", 2525)
     start(["SMTP=127.0.0.1:2525"])
-    post.wait_until(2m)
+    postbox.wait_until(2m)
     for line in ["220 hello", "250 hello", "250 ok", "250 ok"] { _ = relay_says(line) }
     ending = each(Ending.all)
     if ending is :undone_first { trip.undo("Lee", "Pat") }
@@ -319,7 +320,7 @@ test "only a mail that the relay may have taken is corrected" {
     trip.undo("Lee", "Pat")
     kill()
     start(["SMTP={mail_relay_address("smtp")}"])
-    expect post.mail_by(15m) == if ending is :cut_off { [not_all_heard] } else { [] }
+    expect postbox.mail_by(15m) == if ending is :cut_off { [not_all_heard] } else { [] }
   })
 }
 
@@ -328,8 +329,8 @@ test "whatever fails, the leader isn't left thinking that everyone has heard" {
   play(() => {
     trip = call_off_trip([], ["Pat"])
     trip.reach("Lee", "Pat")
-    var post = postbox()
-    post.wait_until(2m - 1s)
+    var postbox = Postbox()
+    postbox.wait_until(2m - 1s)
     undoing = Server.corrections.not_reached(trip.notice_id, trip.id("Pat"))
     simulate(() => {
       wait(1500ms)
@@ -339,7 +340,7 @@ test "whatever fails, the leader isn't left thinking that everyone has heard" {
 
     trip.lee.send(undoing)
     wait(12m)
-    subjects = post.take_all().map(it => it.header("subject"))
+    subjects = postbox.take_all().map(it => it.header("subject"))
     if subjects.has("Everyone has heard") {
       expect subjects.last_where(it => it != "Calls have stopped") == "Not everyone has heard"
     }
@@ -351,12 +352,12 @@ test "whatever fails, the leader isn't left thinking that everyone has heard" {
 test "mail that fell due while the server was down is sent as it starts" {
   play(() => {
     _ = unanswered_trip()
-    var post = postbox()
-    post.wait_until(5m)
+    var postbox = Postbox()
+    postbox.wait_until(5m)
     outage(20m)
-    expect post.mail_now() == [ask_ann, ask_bo, stopped]
+    expect postbox.mail_now() == [ask_ann, ask_bo, stopped]
     outage(1m)
-    expect post.mail_by(1h) == []
+    expect postbox.mail_by(1h) == []
   })
 }
 
@@ -365,10 +366,10 @@ type Meanwhile = nothing | restart | closed | replaced | demoted | calls_resume
 test "mail that's held up is sent within a minute of the relay's return, unless it's out of date" {
   play(() => {
     trip = unanswered_trip()
-    var post = postbox()
-    post.wait_until(14m)
+    var postbox = Postbox()
+    postbox.wait_until(14m)
     set_peer("smtp", :down)
-    post.wait_until(30m)
+    postbox.wait_until(30m)
     meanwhile = each(Meanwhile.all)
     match meanwhile {
       :nothing => {}
@@ -384,15 +385,15 @@ test "mail that's held up is sent within a minute of the relay's return, unless 
       }
     }
 
-    post.wait_until(40m)
+    postbox.wait_until(40m)
     set_peer("smtp", :ok)
-    expect post.mail_by(41m).filter(it => not it.ends_with("Back on")) == match meanwhile {
+    expect postbox.mail_by(41m).filter(it => not it.ends_with("Back on")) == match meanwhile {
       :nothing | :restart => [ask_ann, ask_bo, stopped]
       :closed | :replaced => []
       :demoted => [ask_ann, ask_bo]
       :calls_resume => [ask_bo]
     }
 
-    if meanwhile is :closed { expect post.mail_by(3h) == [] }
+    if meanwhile is :closed { expect postbox.mail_by(3h) == [] }
   })
 }

@@ -1,11 +1,11 @@
-// What the scenes about mail share. They begin at 9:00, where the ticket's cases have 7:00.
+// What the scenes about mail share.
 import server/scenarios { Checkpoint, OutgoingCall, checkpoint, wait }
 
 // The mail that has arrived since it was last read.
 pub data Postbox { since: Checkpoint, began_at: Moment }
 
 // Leaves out the invitations and the notices' own mail, which are sent as a scene is set up.
-pub fn postbox() -> Postbox {
+pub fn Postbox.new() -> Postbox {
   began_at = Clock.now()
   wait(2s)
   Postbox { since: checkpoint(), began_at }

@@ -68,7 +68,7 @@ test "calls that are handed back go to whoever has the fewest" {
   expect (list_of(db, "A"), list_of(db, "B"), list_of(db, "C")) == ("", "qs", "pr")
 }
 
-test "those with no account are phoned first, and nobody who has left or has no number"
+test "those with no password are phoned first, and nobody who has left or has no number"
     with Fs, Disk = FakeDisk() {
   var db = club(["A", "p", "q", "r", "s", "t", "u"])
   var tx = saved_state.fake_tx("", start)

@@ -2,7 +2,7 @@
 import random
 import test_tabs { BrowserTab, css, role }
 import server/scenarios { wait }
-import ./letters { postbox }
+import ./letters { Postbox }
 import ./main { play }
 import ./news { News }
 import ./notices
@@ -73,12 +73,12 @@ test "a notice isn't posted while a name is left unpicked, and all that was ente
   play(() => {
     trip = trip_of(roll)
     picker = post_news(trip)
-    var box = postbox()
+    var postbox = Postbox()
     picker.pick("Pat")
     picker.type("Quin")
     picker.tab.press("tab")
     picker.send()
-    expect unreached(trip) == [] and box.mail_now() == []
+    expect unreached(trip) == [] and postbox.mail_now() == []
     expect picker.is_refused_for("Quin") and picker.picked() == ["Pat"]
     expect ["Headline", "Message", "People on the trip"].map(it => picker.tab.value(it))
       == ["Trip is off", "The river is up.", "Quin"]
@@ -99,7 +99,7 @@ test "a notice isn't posted while a name is left unpicked, and all that was ente
     }
 
     picker.send()
-    expect unreached(trip) == [names] and box.mail_now().has("pat: Trip is off")
+    expect unreached(trip) == [names] and postbox.mail_now().has("pat: Trip is off")
   })
 }
 

@@ -1,5 +1,5 @@
 import server/scenarios { kill, set_peer, start, wait }
-import ./letters { postbox }
+import ./letters { Postbox }
 import ./main { play }
 import ./notices
 import ./people { phone_only }
@@ -15,20 +15,20 @@ fn readiness_of_both(trip: Trip) -> List<readiness.Readiness> {
 test "everyone who is wanted is mailed, and the first to be ready has the call" {
   play(() => {
     trip = unanswered_trip()
-    var post = postbox()
-    post.wait_until(9m + 55s)
+    var postbox = Postbox()
+    postbox.wait_until(9m + 55s)
     expect readiness_of_both(trip) == [:active, :active]
-    post.wait_until(10m + 5s)
+    postbox.wait_until(10m + 5s)
     expect readiness_of_both(trip) == [:standing_by, :standing_by]
-    post.wait_until(14m + 50s)
+    postbox.wait_until(14m + 50s)
     expect readiness_of_both(trip) == [:standing_by, :standing_by]
-    expect post.mail_at(15m) == [ask_ann, ask_bo]
+    expect postbox.mail_at(15m) == [ask_ann, ask_bo]
     expect readiness_of_both(trip) == [:wanted, :wanted] and trip.status_of("Pat") == :waiting
 
-    post.wait_until(17m)
+    postbox.wait_until(17m)
     trip.ready("Bo")
     expect trip.list_of("Bo") == ["Pat"] and readiness_of_both(trip) == [:standing_by, :active]
-    expect post.mail_by(30m) == []
+    expect postbox.mail_by(30m) == []
   })
 }
 
@@ -37,16 +37,16 @@ test "someone who has stood by isn't given a missed call, but is asked" {
     trip = call_off_trip(["Ann", "Bo"], ["Pat"])
     trip.acknowledge("Bo")
     for name in ["Ann", "Bo"] { trip.volunteer(name) }
-    var post = postbox()
-    expect post.mail_by(12m) == []
+    var postbox = Postbox()
+    expect postbox.mail_by(12m) == []
     trip.miss("Ann", "Pat")
-    expect post.mail_now() == [ask_bo]
+    expect postbox.mail_now() == [ask_bo]
     expect trip.list_of("Bo").is_empty() and trip.readiness_of("Bo") is :wanted
 
-    post.wait_until(13m)
+    postbox.wait_until(13m)
     trip.set_paused("Pat", true)
     expect trip.readiness_of("Bo") is :standing_by
-    expect post.mail_by(1h) == []
+    expect postbox.mail_by(1h) == []
   })
 }
 
@@ -61,9 +61,9 @@ test "one mail and one press cover two notices, and the mail names nobody" {
     for news in [trip, hut] { news.volunteer("Ann") }
     trip.miss("Ann", "Pat")
     hut.miss("Ann", "Quin")
-    var post = postbox()
-    post.wait_until(16m)
-    [letter] = post.take_all() else panic("Ann gets one letter")
+    var postbox = Postbox()
+    postbox.wait_until(16m)
+    [letter] = postbox.take_all() else panic("Ann gets one letter")
     expect letter.body.contains("https://app.example")
     expect letter.header("subject") == "Can you make a call?"
     for secret in ["Pat", "Quin", "555"] { expect not letter.body.contains(secret) }
@@ -76,15 +76,15 @@ test "one mail and one press cover two notices, and the mail names nobody" {
 test "a volunteer who is wanted again is only mailed again if they've checked in" {
   play(() => {
     trip = unanswered_trip()
-    var post = postbox()
-    expect post.mail_at(15m) == [ask_ann, ask_bo]
+    var postbox = Postbox()
+    expect postbox.mail_at(15m) == [ask_ann, ask_bo]
     trip.set_paused("Pat", true)
     trip.ready("Bo")
     wait(10m)
     kill()
     start([])
     trip.set_paused("Pat", false)
-    expect readiness_of_both(trip) == [:wanted, :wanted] and post.mail_now() == [ask_bo]
+    expect readiness_of_both(trip) == [:wanted, :wanted] and postbox.mail_now() == [ask_bo]
   })
 }
 
@@ -93,9 +93,9 @@ type Meanwhile = nothing | bo_is_ready | ann_leaves | ann_hands_back
 test "a request that's held up is sent if it's still true, and counts even if it's dropped" {
   play(() => {
     trip = unanswered_trip()
-    var post = postbox()
+    var postbox = Postbox()
     set_peer("smtp", :down)
-    post.wait_until(16m)
+    postbox.wait_until(16m)
     meanwhile = each(Meanwhile.all)
     match meanwhile {
       :nothing => {}
@@ -104,9 +104,9 @@ test "a request that's held up is sent if it's still true, and counts even if it
       :ann_hands_back => trip.client("Ann").send(Server.phoning.hand_back())
     }
 
-    post.wait_until(18m)
+    postbox.wait_until(18m)
     set_peer("smtp", :ok)
-    expect post.mail_by(19m) == match meanwhile {
+    expect postbox.mail_by(19m) == match meanwhile {
       :nothing => [ask_ann, ask_bo]
       :bo_is_ready => []
       :ann_leaves | :ann_hands_back => [ask_bo]
@@ -114,7 +114,7 @@ test "a request that's held up is sent if it's still true, and counts even if it
 
     if meanwhile is :bo_is_ready {
       trip.miss("Bo", "Pat")
-      expect trip.readiness_of("Ann") is :wanted and post.mail_now() == []
+      expect trip.readiness_of("Ann") is :wanted and postbox.mail_now() == []
     }
   })
 }
@@ -122,15 +122,15 @@ test "a request that's held up is sent if it's still true, and counts even if it
 test "a request from before a check-in isn't sent beside the next one" {
   play(() => {
     trip = unanswered_trip()
-    var post = postbox()
+    var postbox = Postbox()
     set_peer("smtp", :down)
-    post.wait_until(16m)
+    postbox.wait_until(16m)
     trip.ready("Ann")
     trip.miss("Ann", "Pat")
     kill()
     wait(16m)
     set_peer("smtp", :ok)
     start([])
-    expect post.mail_by(33m) == [ask_ann, ask_bo]
+    expect postbox.mail_by(33m) == [ask_ann, ask_bo]
   })
 }
