@@ -4,8 +4,8 @@ import ../share/phone { Phone }
 import ./access { Viewer }
 import ./households { Household }
 import ./mending_spec { is_open }
+import ./misses
 import ./news { News, Try }
-import ./phoning
 import ./readiness { Readiness }
 import ./recording_spec { adds_reply, changes_only_parts, id_of, may_read, may_reply, number_of }
 import ./replies { ShownReply }
@@ -173,6 +173,6 @@ export mutation acknowledge(
   })
 
   if can_call { readiness.check_in(edit db, viewer.id, tx.now) }
-  phoning.forget_misses(edit db, viewer.id)
+  misses.forget(edit db, [viewer.id])
   if reply is some(text) { replies.add(edit db, edit tx, notice_id, viewer.id, text) }
 }

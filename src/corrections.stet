@@ -3,7 +3,7 @@ import calls
 import server/backend { Staff, Tx, User }
 import ./access { UndoVerdict }
 import ./mending_spec { is_open }
-import ./phoning
+import ./misses
 import ./recording_spec { changes_only_parts, is_unreached, may_undo }
 import ./roll
 import ./state { Hold, Recipient, State }
@@ -48,11 +48,11 @@ export mutation not_reached(
     }
   }
 
-  claim phoning.only_misses_are_recalled(old db, db, named)
+  claim misses.are_only_recalled(old db, db, named)
 
   ids = people_to_undo(db, user, notice_id, person_id, other_ids)
   clear_calls(edit db, notice_id, ids)
-  recall_all_misses(edit db, ids, tx.now)
+  misses.recall(edit db, ids, tx.now)
 }
 
 // This is only empty if a leader names someone who is unreached already.
@@ -126,15 +126,5 @@ spec fn are_cleared(before: State, db: State, notice_id: Text, ids: [Text]) -> B
       } else {
         was
       }
-  }
-}
-
-fn recall_all_misses(edit db: State, ids: [Text], now: Moment) {
-  claim phoning.only_misses_are_recalled(old db, db, ids)
-
-  for id in ids {
-    invariant phoning.only_misses_are_recalled(old db, db, ids)
-
-    phoning.recall_misses(edit db, id, now)
   }
 }

@@ -8,6 +8,7 @@ import ./people { phone_of, phone_only }
 import ./roll { Details }
 import ./scenes { Trip, call_off_trip, column, list_on, posting, trip_with_ann_calling }
 import ./account
+import ./phoning
 
 with scenarios
 

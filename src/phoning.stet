@@ -1,10 +1,10 @@
 // What a caller records. mending.stet then decides who phones whom next.
 import calls
 import server/backend { Tx, User }
-import ../share/limits { redial_wait }
 import ./access
 import ./households { Housemate }
 import ./mending_spec { is_open }
+import ./misses
 import ./readiness
 import ./recording_spec {
   adds_reply, are_phoned, changes_only_parts, has_heard, id_of, is_renumbered, is_unreached,
@@ -68,7 +68,7 @@ export mutation reached(
   if reply is not none { access.check_may_reply(db, caller, notice_id, person_id) }
   call = Phoning { caller_id: caller.id, at: tx.now }
   told_ids = note_phoned(edit db, notice_id, spoken_to, call)
-  forget_all_misses(edit db, spoken_to)
+  misses.forget(edit db, spoken_to)
   restart_time(edit db, caller.id)
   readiness.check_in(edit db, caller.id, tx.now)
   if reply is some(text) {
@@ -160,11 +160,11 @@ export mutation missed(
   has_new_number = db.asked.get((notice_id, caller.id, person_id)) is some(asking)
     and asking.number_version != number_version
   recorded: MissKind = if kind is :wrong_number and has_new_number { :no_answer } else { kind }
-  recipient.misses.push(Miss { caller_id: caller.id, at: tx.now, kind: recorded, number_version })
+  miss = Miss { caller_id: caller.id, at: tx.now, kind: recorded, number_version }
+  recipient.misses.push(miss)
   if recorded is :wrong_number and recipient.hold is none { recipient.hold = :wrong_number }
   db.recipients.put((notice_id, person_id), recipient)
-  db.last_missed.put(person_id, caller.id)
-  db.rests.put((person_id, caller.id), tx.now + redial_wait)
+  misses.note(edit db, person_id, miss, tx.now)
   restart_time(edit db, caller.id)
   readiness.check_in(edit db, caller.id, tx.now)
   recorded
@@ -172,70 +172,6 @@ export mutation missed(
 
 // `mend` gives the caller a new time if they still have calls.
 fn restart_time(edit db: State, caller_id: Str) { db.record_by.remove(caller_id) }
-
-// Once someone has been in touch, no caller has to wait to try them again.
-pub fn forget_misses(edit db: State, person_id: Str) {
-  db.last_missed.remove(person_id)
-  _ = db.rests.remove_range(:under(person_id))
-}
-
-fn forget_all_misses(edit db: State, ids: [Text]) {
-  claim are_forgotten(old db, db, ids)
-
-  for done, id in ids {
-    invariant are_forgotten(old db, db, ids[..done])
-
-    forget_misses(edit db, id)
-  }
-}
-
-spec fn are_forgotten(before: State, db: State, ids: [Text]) -> Bool {
-  (every id: Text {
-    db.last_missed.row(id) == if ids.has(id) { none } else { before.last_missed.row(id) }
-  })
-    and (every key: (Text, Text) {
-      db.rests.row(key) == if ids.has(key.0) { none } else { before.rests.row(key) }
-    })
-}
-
-// A call that was recorded by mistake made `forget_misses` run for nothing. This brings back the
-// misses since the person last really heard some news, and since their number last changed.
-pub fn recall_misses(edit db: State, person_id: Str, now: Moment) {
-  claim only_misses_are_recalled(old db, db, [person_id])
-
-  parts = db.notices.all().keys().filter_map(id => db.recipients.get((id, person_id)))
-  times_heard = parts.filter_map(it => it.acknowledged_at) + parts.filter_map(it => it.phoned?.at)
-  for miss in parts.flat_map(it => it.misses).sorted_by(miss => miss.at) {
-    invariant only_misses_are_recalled(old db, db, [person_id])
-
-    prove any id: Text {
-      db.notices.row(id) is not none
-        and db.recipients.row((id, person_id)) is some(part)
-        and part.misses.has(miss)
-    }
-
-    if miss.number_version != db.number_version(person_id) { continue }
-    if times_heard.any(time => time > miss.at) { continue }
-    prove db.has_miss(person_id, it => it == miss)
-    db.last_missed.put(person_id, miss.caller_id)
-    until = miss.at + redial_wait
-    if until > now { db.rests.put((person_id, miss.caller_id), until) }
-  }
-}
-
-pub spec fn only_misses_are_recalled(before: State, db: State, person_ids: [Text]) -> Bool {
-  (every id: Text {
-    row = db.last_missed.row(id)
-    row == before.last_missed.row(id)
-      or (person_ids.has(id) and db.has_miss(id, miss => row == miss.caller_id))
-  })
-    and (every key: (Text, Text) {
-      row = db.rests.row(key)
-      row == before.rests.row(key)
-        or (person_ids.has(key.0)
-          and db.has_miss(key.0, miss => miss.caller_id == key.1 and row == miss.at + 15m))
-    })
-}
 
 // "I'm ready". It may arrive from an old screen, so it leaves their offers and their time alone.
 export mutation ready(user: User, edit db: State, edit tx: Tx) {

@@ -7,7 +7,7 @@ import server/private_rows { Private }
 import ../share/phone { Phone }
 import ./access { Viewer }
 import ./mending_spec { is_open }
-import ./phoning
+import ./misses
 import ./state { Name, Person, Recipient, State }
 
 pub data Details { name: Name, phone: Phone? }
@@ -85,7 +85,7 @@ fn try_new_number(edit db: State, person_id: Str) {
       == if key.1 == person_id and is_open(db, key.0) { without_wrong_number(was) } else { was }
   }
 
-  phoning.forget_misses(edit db, person_id)
+  misses.forget(edit db, [person_id])
   notice_ids = db.open_notice_ids()
   for done, notice_id in notice_ids {
     invariant every key: (Text, Text) {

@@ -204,6 +204,7 @@ pub type State {
 
   // The caller who last got no answer from each person. This and `rests` go by the person and not
   // the notice, since an unanswered phone is unanswered whatever the call was about.
+  // misses.stet keeps them both.
   pub last_missed: store.Table<Text, Text> = store.Table(),
 
   // Until when a caller isn't to be given someone who didn't pick up, by person and caller.

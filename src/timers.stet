@@ -2,6 +2,7 @@
 import server/backend { Tx }
 import server/jobs
 import server/rules
+import ./misses
 import ./phoning
 import ./state { database, State }
 import ./watching
@@ -55,7 +56,7 @@ fn watch_callers(is_start_saved: Bool) {
 
 fn end_rest(edit db: State, edit tx: Tx, key: (Text, Text)) {
   check_is_due(db.rests.get(key), tx.now)
-  db.rests.remove(key)
+  misses.end_rest(edit db, key)
 }
 
 // Who is standing by goes by the clock. This change is what makes the open pages look again.
