@@ -5,6 +5,7 @@ import ./access
 import ./households { Housemate }
 import ./mending_spec { is_open }
 import ./misses
+import ./offers
 import ./readiness
 import ./recording_spec {
   adds_reply, are_phoned, changes_only_parts, has_heard, id_of, is_renumbered, is_unreached,
@@ -12,7 +13,7 @@ import ./recording_spec {
 }
 import ./replies
 import ./roll
-import ./state { Help, Miss, Phoning, Recipient, Reply, ReplyText, State }
+import ./state { Miss, Phoning, Recipient, Reply, ReplyText, State }
 
 pub type MissKind = state.MissKind
 
@@ -194,42 +195,5 @@ export mutation hand_back(user: User, edit db: State) {
     }
   }
 
-  stand_down(edit db, access.viewer(db, user).id, :handed_back)
-}
-
-// Someone who has to stop can't make calls about another notice either, so this covers them all.
-pub fn stand_down(edit db: State, caller_id: Str, why: Help) {
-  require why is :handed_back | :went_quiet
-  claim every key: (Text, Text) {
-    was = (old db).recipients.row(key)
-    db.recipients.row(key)
-      == if key.1 == caller_id and is_open(db, key.0) { stood_down(was, why) } else { was }
-  }
-
-  claim db.record_by.row(caller_id) is none
-    and db.record_by.differs_only_at((old db).record_by, caller_id)
-
-  notice_ids = db.open_notice_ids()
-  for done, notice_id in notice_ids {
-    invariant every key: (Text, Text) {
-      was = (old db).recipients.row(key)
-      db.recipients.row(key)
-        == if key.1 == caller_id and notice_ids[..done].has(key.0) {
-          stood_down(was, why)
-        } else {
-          was
-        }
-    }
-
-    recipient = db.recipients.get((notice_id, caller_id)) else continue
-    if recipient.help is :offered {
-      db.recipients.put((notice_id, caller_id), Recipient { ..recipient, help: why })
-    }
-  }
-
-  db.record_by.remove(caller_id)
-}
-
-spec fn stood_down(row: Recipient?, why: Help) -> Recipient? {
-  if row is some(part) and part.help is :offered { Recipient { ..part, help: why } } else { row }
+  offers.stand_down(edit db, access.viewer(db, user).id, :handed_back)
 }

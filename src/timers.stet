@@ -3,7 +3,7 @@ import server/backend { Tx }
 import server/jobs
 import server/rules
 import ./misses
-import ./phoning
+import ./offers
 import ./state { database, State }
 import ./watching
 
@@ -67,7 +67,7 @@ fn end_check_in(edit db: State, edit tx: Tx, person_id: Str) {
 
 fn hand_on(edit db: State, edit tx: Tx, caller_id: Str) {
   check_is_due(db.record_by.get(caller_id), tx.now)
-  phoning.stand_down(edit db, caller_id, :went_quiet)
+  offers.stand_down(edit db, caller_id, :went_quiet)
 }
 
 // The rules only let a timer act once its time has come, and a proof doesn't know that `when_due`

@@ -2,6 +2,7 @@ import test_tabs { css }
 import server/scenarios { becomes_true, kill, set_disk_fault, start, wait }
 import ./main { play }
 import ./scenes { call_off_trip, column, list_on, outage, trip_with_ann_calling }
+import ./phoning
 
 with scenarios
 
