@@ -5,8 +5,8 @@ import server/backend { Staff, Tx, User }
 import server/members { Members }
 import server/private_rows { Private }
 import ../share/limits { max_quick_misses, max_replies, redial_wait }
-import ../share/phone { Phone, digits_of }
-import ./recording_spec { id_of, is_their_word, matched_digits, number_of }
+import ../share/phone { Phone }
+import ./recording_spec { id_of, is_their_word, number_of, was_shown_number }
 import ./roles { Role }
 import ./state { Notice, Person, Recipient, Reply, State }
 
@@ -176,88 +176,25 @@ pub fn undo_verdict(db: State, viewer: Viewer, notice_id: Str, person_id: Str) -
 
 // ## Households
 
-// The ids of the unreached who share a phone, with a list for each phone. This reads numbers that
-// the viewer may no longer see, so that it works when someone rings back, and gives none of them
-// out.
-pub fn households(db: State, viewer: Viewer, notice_id: Str) -> List<List<Text>> {
-  claim every ids in result {
-    any digits: Text {
-      ids.all(id => matched_digits(db, viewer.id, viewer.is_leader, notice_id, id) == digits)
-    }
+// The people on a notice whose numbers may be compared for the viewer. Whoever knows one of two
+// numbers learns the other on being told that they're the same, so a member has to know both.
+pub fn with_known_numbers(db: State, viewer: Viewer, notice_id: Str) -> List<Text> {
+  claim every id: Text {
+    result.has(id)
+      == if viewer.is_leader {
+        db.recipients.row((notice_id, id)) is not none
+      } else {
+        was_shown_number(db, notice_id, viewer.id, id)
+      }
   }
 
-  claim every pair: (Text, Text) {
-    first = matched_digits(db, viewer.id, viewer.is_leader, notice_id, pair.0)
-    second = matched_digits(db, viewer.id, viewer.is_leader, notice_id, pair.1)
-    if pair.0 != pair.1 and first is not none and first == second {
-      result.any(ids => ids.has(pair.0) and ids.has(pair.1))
-    }
+  if viewer.is_leader {
+    return db.recipients.all().under(notice_id).keys().map(key => key.1)
   }
 
-  person_ids = if viewer.is_leader {
-    db.recipients.all().under(notice_id).keys().map(key => key.1)
-  } else {
-    db.asked.all().under((notice_id, viewer.id)).keys().map(key => key.2)
-  }
-
-  var numbers = List<(Text, Text)>()
-  for done, id in person_ids {
-    invariant every pair: (Text, Text) {
-      numbers.has(pair)
-        == (person_ids[..done].has(pair.0)
-          and matched_digits(db, viewer.id, viewer.is_leader, notice_id, pair.0) == pair.1)
-    }
-
-    part = db.recipients.get((notice_id, id)) else continue
-    if part.has_heard() or not knows_number(db, viewer, notice_id, id) { continue }
-    stored = db.phones.get(id) else continue
-    number = stored.read(private_rows.read_as(id)) else continue
-    numbers.push((id, digits_of(number)))
-  }
-
-  prove every pair: (Text, Text) {
-    numbers.has(pair)
-      == (matched_digits(db, viewer.id, viewer.is_leader, notice_id, pair.0) == pair.1)
-  }
-
-  prove every id: Text {
-    if matched_digits(db, viewer.id, viewer.is_leader, notice_id, id) is some(digits) {
-      numbers.has((id, digits))
-    }
-  }
-
-  sharing(numbers)
-}
-
-// Takes each person's id and number, and groups the ids of those whose number isn't theirs alone.
-fn sharing(numbers: [(Text, Text)]) -> List<List<Text>> {
-  claim every ids in result {
-    any digits: Text { ids.all(id => numbers.has((id, digits))) }
-  }
-
-  claim every a in numbers {
-    every b in numbers {
-      if a.0 != b.0 and a.1 == b.1 { result.any(ids => ids.has(a.0) and ids.has(b.0)) }
-    }
-  }
-
-  var by_number = Map<Text, List<Text>>()
-  for done, (id, digits) in numbers {
-    invariant every pair: (Text, Text) {
-      (by_number.get(pair.1) is some(ids) and ids.has(pair.0)) == numbers[..done].has(pair)
-    }
-
-    by_number.get_or_insert(digits, []).push(id)
-  }
-
-  prove every digits, ids in by_number { ids.all(id => numbers.has((id, digits))) }
-  by_number.values().filter(ids => ids.size > 1)
-}
-
-// Whoever knows one of two people's numbers learns the other's on being told that they share it.
-fn knows_number(db: State, viewer: Viewer, notice_id: Str, person_id: Str) -> Bool {
-  viewer.is_leader
-    or db.calls.get(person_id)?.caller_id == viewer.id
-    or db.asked.get((notice_id, viewer.id, person_id))?.number_version
-      == db.number_version(person_id)
+  given_ids = db.asked.all().under((notice_id, viewer.id)).keys().map(key => key.2)
+  given_ids.filter(id => {
+    asking = db.asked.get((notice_id, viewer.id, id)) else return false
+    db.calls.get(id)?.caller_id == viewer.id or asking.number_version == db.number_version(id)
+  })
 }

@@ -13,17 +13,18 @@ import server/http
 import server/private_rows
 import server/saved_state
 import ./access
+import ./households
 import ./people
 import ./routes
 import ./state { database }
 import ./timers
 
-// Only access.stet can show a saved phone number or reply, or say who shares a phone. One rule also
-// looks at who took a reply.
+// Only access.stet can show a saved phone number or reply. One function also compares numbers to
+// find who shares a phone, and one rule looks at who took a reply.
 claim never uses private_rows.read_as except [
-  access.households,
   access.phone,
   access.reply,
+  households.grouped_ids,
   state.State.replies_are_signed,
 ]
 

@@ -41,8 +41,15 @@ pub spec fn may_record_call(db: State, user: User, notice_id: Text, person_id: T
     and (is_leader(user) or db.asked.row((notice_id, caller_id, person_id)) is not none)
 }
 
+// The caller was given this person's call, and has been shown the number that they have now.
+pub spec fn was_shown_number(db: State, notice_id: Text, caller_id: Text, person_id: Text) -> Bool {
+  db.asked.row((notice_id, caller_id, person_id)) is not none
+    and (db.calls.row(person_id)?.caller_id == caller_id
+      or not is_renumbered(db, notice_id, caller_id, person_id))
+}
+
 // The number by which someone's housemates are found. It's none unless they're unreached, and the
-// caller is a leader, or was given their call and has been shown the number that they have now.
+// caller is a leader or was shown it.
 pub spec fn matched_digits(
   db: State,
   caller_id: Text,
@@ -50,9 +57,7 @@ pub spec fn matched_digits(
   notice_id: Text,
   person_id: Text,
 ) -> Text? {
-  was_shown = db.asked.row((notice_id, caller_id, person_id)) is not none
-    and (db.calls.row(person_id)?.caller_id == caller_id
-      or not is_renumbered(db, notice_id, caller_id, person_id))
+  was_shown = was_shown_number(db, notice_id, caller_id, person_id)
   if not is_unreached(db, notice_id, person_id) or not (leads or was_shown) { return none }
   digits_of(try number_of(db, person_id))
 }
