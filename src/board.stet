@@ -9,16 +9,13 @@ import ./news { News, Try }
 import ./readiness { Readiness }
 import ./recording_spec { adds_reply, changes_only_parts, id_of, may_read, may_reply, number_of }
 import ./replies { ShownReply }
-import ./roll
+import ./roll { NamedPerson }
 import ./state { Call, Recipient, Reply, ReplyText, State }
 
 pub type Help = state.Help
 
 // Someone on the viewer's list.
 pub data Callee { key id: Text, name: Text, phone: Phone?, tries: List<Try> }
-
-// Someone who was on the viewer's list and still hasn't heard, so may ring them back.
-pub data Contact { key id: Text, name: Text }
 
 // A notice, with the viewer's own part in it.
 pub data Card {
@@ -29,8 +26,8 @@ pub data Card {
   help: Help,
   to_call: List<Callee>,
   record_by: Moment?,
-  readiness: Readiness,  // This and `record_by` are the same on all of their cards.
-  earlier: List<Contact>,
+  readiness: Readiness,        // This and `record_by` are the same on all of their cards.
+  earlier: List<NamedPerson>,  // They were on the list and still haven't heard, so may ring back.
   households: List<Household>,
   replies: List<ShownReply>,
 }
@@ -101,11 +98,11 @@ spec fn is_list_of(db: State, caller_id: Text, notice_id: Text, list: [Callee]) 
   }
 }
 
-fn earlier(db: State, viewer: Viewer, notice_id: Str) -> List<Contact> {
+fn earlier(db: State, viewer: Viewer, notice_id: Str) -> List<NamedPerson> {
   db.asked.all().under((notice_id, viewer.id)).keys().filter_map(((_, _, id)) => {
     is_on_list = db.calls.get(id) == some(Call { notice_id, caller_id: viewer.id })
     if is_on_list or (try db.recipients.get((notice_id, id))).has_heard() { return none }
-    Contact { id, name: roll.name_of(db, id) }
+    roll.with_name(db, id)
   })
 }
 

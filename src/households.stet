@@ -3,20 +3,15 @@ import server/private_rows
 import ../share/phone { digits_of }
 import ./access { Viewer }
 import ./recording_spec { matched_digits }
-import ./roll
+import ./roll { NamedPerson }
 import ./state { State }
 
-pub data Housemate { key id: Text, name: Text }
-
 // Two or more people at one number, who haven't heard and whom the viewer may record.
-pub data Household { people: List<Housemate> }
+pub data Household { people: List<NamedPerson> }
 
 pub fn on_notice(db: State, viewer: Viewer, notice_id: Str) -> List<Household> {
-  grouped_ids(db, viewer, notice_id).map(ids => Household { people: named(db, ids) })
-}
-
-pub fn named(db: State, ids: [Text]) -> List<Housemate> {
-  ids.map(id => Housemate { id, name: roll.name_of(db, id) })
+  grouped_ids(db, viewer, notice_id)
+    .map(ids => Household { people: ids.map(id => roll.with_name(db, id)) })
 }
 
 // The ids of the unreached who share a phone, with a list for each phone. This reads numbers that

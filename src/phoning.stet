@@ -2,7 +2,6 @@
 import calls
 import server/backend { Tx, User }
 import ./access
-import ./households { Housemate }
 import ./mending_spec { is_open }
 import ./misses
 import ./offers
@@ -12,7 +11,7 @@ import ./recording_spec {
   may_record_call, may_reply, must_wait,
 }
 import ./replies
-import ./roll
+import ./roll { NamedPerson }
 import ./state { Miss, Phoning, Recipient, Reply, ReplyText, State }
 
 pub type MissKind = state.MissKind
@@ -31,7 +30,7 @@ export mutation reached(
   person_id: Text,
   reply: ReplyText?,
   ticked_ids: List<Text>,
-) -> List<Housemate> {
+) -> List<NamedPerson> {
   spec user_id = id_of(old db, user.id)
   spec named = [person_id] + ticked_ids
   claim succeeds
@@ -76,7 +75,7 @@ export mutation reached(
     replies.add(edit db, edit tx, notice_id, person_id, text, taken_by: caller.id)
   }
 
-  households.named(db, told_ids)
+  told_ids.map(id => roll.with_name(db, id))
 }
 
 // Returns those who hadn't heard.

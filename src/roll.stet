@@ -12,8 +12,15 @@ import ./state { Name, Person, Recipient, State }
 
 pub data Details { name: Name, phone: Phone? }
 
+// Someone as a screen refers to them.
+pub data NamedPerson { key id: Text, name: Text }
+
 pub fn name_of(db: State, person_id: Str) -> Text {
   db.people.get(person_id)?.name else panic("nobody is removed from the roll")
+}
+
+pub fn with_name(db: State, person_id: Str) -> NamedPerson {
+  NamedPerson { id: person_id, name: name_of(db, person_id) }
 }
 
 pub fn details_of(db: State, viewer: Viewer, person_id: Str, person: Person) -> Details {

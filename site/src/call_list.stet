@@ -6,9 +6,10 @@ import widgets/dialog { Dialog }
 import widgets/floating { Placement }
 import widgets/menus { Menu, MenuItem }
 import widgets/toasts
-import ../../src/board { Callee, Card, Contact }
-import ../../src/households { Household, Housemate }
+import ../../src/board { Callee, Card }
+import ../../src/households { Household }
 import ../../src/phoning { MissKind }
+import ../../src/roll { NamedPerson }
 import ./layout { FormButtons, PhoneLink }
 import ./news_parts { LastTry }
 import ../../src/corrections
@@ -17,7 +18,7 @@ pub view CallList(card: Card) {
   live is_complete = card.news.heard_count == card.news.recipient_count
 
   // The form is kept here, so that it stays open if the call leaves the list meanwhile.
-  var reached: Contact? = none
+  var reached: NamedPerson? = none
 
   if card.help is :offered and not @is_complete {
     <section class="part" aria-label="Your calls">
@@ -40,7 +41,7 @@ pub view CallList(card: Card) {
           <CallTile
             notice_id={card.news.id}
             callee={callee}
-            on.reach={@reached = Contact { id: callee.id, name: callee.name }}
+            on.reach={@reached = NamedPerson { id: callee.id, name: callee.name }}
           />
         }
       </ul>
@@ -176,7 +177,7 @@ pub view ReachedForm(notice_id: Str, person_id: Str, name: Str, households: [Hou
   </Dialog>
 }
 
-fn housemates_of(households: [Household], person_id: Str) -> List<Housemate> {
+fn housemates_of(households: [Household], person_id: Str) -> List<NamedPerson> {
   household =
     households.first_where(it => it.people.any(person => person.id == person_id)) else return []
   var others = household.people.filter(person => person.id != person_id)
@@ -184,7 +185,7 @@ fn housemates_of(households: [Household], person_id: Str) -> List<Housemate> {
   others
 }
 
-action offer_undo(notice_id: Text, told: List<Housemate>) {
+action offer_undo(notice_id: Text, told: List<NamedPerson>) {
   overlap if running
 
   (ids, names) = (told.map(it => it.id), locale.list(told.map(it => it.name)))

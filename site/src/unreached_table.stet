@@ -3,8 +3,8 @@ import fields
 import icons { Icon }
 import extra/data_table
 import widgets/menus { Menu, MenuItem }
-import ../../src/board { Contact }
 import ../../src/progress { Progress, Unreached }
+import ../../src/roll { NamedPerson }
 import ./call_list { ReachedForm, record_miss }
 import ./layout { PhoneLink }
 import ./news_parts { LastTry }
@@ -46,7 +46,7 @@ fn status_label(person: Unreached) -> Text {
 
 // The forms are kept here, so that they stay open if the last person hears meanwhile.
 pub view StillToReach(progress: Progress) {
-  var reached: Contact? = none
+  var reached: NamedPerson? = none
   var editing_id: Text? = none
 
   if not progress.unreached.is_empty() {
@@ -73,7 +73,7 @@ pub view StillToReach(progress: Progress) {
   }
 }
 
-view UnreachedTable(progress: Progress, on.reach: Contact, on.edit: Text) {
+view UnreachedTable(progress: Progress, on.reach: NamedPerson, on.edit: Text) {
   live by_id = Map.of(progress.unreached, person => (copy person.id, copy person))
   live columns = [
     data_table.column("name", "Name"),
@@ -101,7 +101,7 @@ view UnreachedTable(progress: Progress, on.reach: Contact, on.edit: Text) {
           <Actions
             notice_id={progress.news.id}
             person={person}
-            on.reach={on.reach(Contact { id: row.id, name: row.name })}
+            on.reach={on.reach(NamedPerson { id: row.id, name: row.name })}
             on.edit={on.edit(row.id)}
           />
         }
