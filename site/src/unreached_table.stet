@@ -5,7 +5,7 @@ import extra/data_table
 import widgets/menus { Menu, MenuItem }
 import ../../src/progress { Progress, Unreached }
 import ../../src/roll { NamedPerson }
-import ./call_list { ReachedForm, record_miss }
+import ./call_outcomes { ReachedForm, record_miss }
 import ./layout { PhoneLink }
 import ./news_parts { LastTry }
 import ./roll_forms { EditForm }
