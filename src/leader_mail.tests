@@ -299,18 +299,24 @@ test "an undo while the relay is slow to take the mail is corrected after it" {
 // Plays the relay's next line by hand, and returns what the server says to it.
 fn relay_says(line: Str) -> Text { write_bytes("relay", "{line}\r\n", 2s).bytes().utf8_lossy() }
 
+// Everyone has heard, and the relay is about to be sent the text of the mail that says so.
+fn trip_with_mail_under_way() -> (Trip, Postbox) {
+  trip = uncalled_trip()
+  trip.reach("Lee", "Pat")
+  var postbox = Postbox()
+  kill()
+  listen_at("relay", 2525)
+  start(["SMTP=127.0.0.1:2525"])
+  postbox.wait_until(2m)
+  for line in ["220 hello", "250 hello", "250 ok", "250 ok"] { _ = relay_says(line) }
+  (trip, postbox)
+}
+
 type Ending = undone_first | refused | cut_off
 
 test "only a mail that the relay may have taken is corrected" {
   play(() => {
-    trip = uncalled_trip()
-    trip.reach("Lee", "Pat")
-    var postbox = Postbox()
-    kill()
-    listen_at("relay", 2525)
-    start(["SMTP=127.0.0.1:2525"])
-    postbox.wait_until(2m)
-    for line in ["220 hello", "250 hello", "250 ok", "250 ok"] { _ = relay_says(line) }
+    var (trip, postbox) = trip_with_mail_under_way()
     ending = each(Ending.all)
     if ending is :undone_first { trip.undo("Lee", "Pat") }
     expect relay_says("354 go on").ends_with("\r\n.\r\n") == (ending is not :undone_first)
@@ -321,6 +327,20 @@ test "only a mail that the relay may have taken is corrected" {
     kill()
     start(["SMTP={mail_relay_address("smtp")}"])
     expect postbox.mail_by(15m) == if ending is :cut_off { [not_all_heard] } else { [] }
+  })
+}
+
+test "a mail that the relay may have taken is corrected, even if a second try is refused" {
+  play(() => {
+    var (trip, postbox) = trip_with_mail_under_way()
+    expect relay_says("354 go on").ends_with("\r\n.\r\n")
+    kill()
+    set_peer("smtp", each(:down, :status(451)))
+    start(["SMTP={mail_relay_address("smtp")}"])
+    postbox.wait_until(8m)
+    trip.undo("Lee", "Pat")
+    set_peer("smtp", :ok)
+    expect postbox.mail_by(15m) == [not_all_heard]
   })
 }
 
