@@ -35,29 +35,21 @@ pub fn queue(edit tx: Tx, notice_id: Str, reader_id: Str, topic: Topic) {
   Reports {}.add(edit tx, "{notice_id} {reader_id}", Report { notice_id, reader_id, topic })
 }
 
-// Sends the reports until the server stops. account_mail.stet logs what's wrong with the settings.
-pub fn send_all() {
-  mailer = mail_settings.mailer() catch _ { return }
-  site_url = mail_settings.site_url() catch _ { return }
-  Reports {}.run(
-    database,
-    :exact,
-    job => send(mailer, site_url, job),
-    save,
-    options: letters.urgent,
-  )
+// Sends the reports until the server stops.
+pub fn send_all(mailer: Mailer) {
+  Reports {}.run(database, :exact, job => send(mailer, job), save, options: letters.urgent)
 }
 
 type Outcome = sent | dropped
 
-fn send(mailer: Mailer, site_url: Href, job: jobs.Job<Report>) -> Outcome {
+fn send(mailer: Mailer, job: jobs.Job<Report>) -> Outcome {
   // It can't give a number or a reply. The exception is a rule that every change is tested by.
   claim never uses private_rows.read_as except [state.State.replies_are_signed]
 
   (db, report) = (database.state(), job.value)
   if not is_current(db, database.members(), report) { return :dropped }
   reader = db.people.get(report.reader_id) else panic("nobody is removed from the roll")
-  letter = letters.to(reader, mailer, subject(report.topic), text(db, site_url, report))
+  letter = letters.to(reader, mailer, subject(report.topic), text(db, mailer.site_url, report))
     else panic("a leader has an account")
 
   var is_newly_told = false

@@ -24,15 +24,13 @@ pub fn queue(db: State, edit tx: Tx, notice_id: Str, person_id: Str) {
   Letters {}.add(edit tx, notice_id, Letter { notice_id, person_id })
 }
 
-// Sends the letters until the server stops. account_mail.stet logs what's wrong with the settings.
-pub fn send_all() {
-  mailer = mail_settings.mailer() catch _ { return }
-  site_url = mail_settings.site_url() catch _ { return }
-  Letters {}.run_calls(database, :one_peer, job => send(mailer, site_url, job))
+// Sends the letters until the server stops.
+pub fn send_all(mailer: Mailer) {
+  Letters {}.run_calls(database, :one_peer, job => send(mailer, job))
 }
 
 // A letter that has been held up, as by an outage, is dropped once its news is out of date.
-fn send(mailer: Mailer, site_url: Href, job: jobs.Job<Letter>) {
+fn send(mailer: Mailer, job: jobs.Job<Letter>) {
   db = database.state()
   notice = db.notices.get(job.value.notice_id) else panic("a notice is never removed")
   person = db.people.get(job.value.person_id) else panic("nobody is removed from the roll")
@@ -44,7 +42,7 @@ fn send(mailer: Mailer, site_url: Href, job: jobs.Job<Letter>) {
     From {roll.name_of(db, notice.author_id)}
 
     Please let us know that you've seen this, so that nobody has to phone you:
-    {site_url}
+    {mailer.site_url}
 
     """
 

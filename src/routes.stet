@@ -6,6 +6,7 @@ import ./account_mail
 import ./board
 import ./corrections
 import ./leader_mail
+import ./mail_settings { with_mailer }
 import ./news_mail
 import ./notices
 import ./people
@@ -33,10 +34,11 @@ pub fn add(edit router: backend.Router) {
   progress.add_routes(edit router)
   reset.add_routes(edit router)
   backend.add_sign_out(edit router, database)
-  router.background(() => account_mail.send_links(database))
-  router.background(() => news_mail.send_all())
-  router.background(() => leader_mail.send_all())
-  router.background(() => volunteer_mail.send_all())
+  router.background(() => mail_settings.log_any_fault())
+  router.background(() => with_mailer(account_mail.send_all))
+  router.background(() => with_mailer(news_mail.send_all))
+  router.background(() => with_mailer(leader_mail.send_all))
+  router.background(() => with_mailer(volunteer_mail.send_all))
 }
 
 // Says who sent each request.

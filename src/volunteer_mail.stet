@@ -43,20 +43,13 @@ pub fn ask_the_wanted(edit db: State, edit tx: Tx) {
   }
 }
 
-// Sends the requests until the server stops. account_mail.stet logs what's wrong with the settings.
-pub fn send_all() {
-  mailer = mail_settings.mailer() catch _ { return }
-  site_url = mail_settings.site_url() catch _ { return }
-  Requests {}.run_calls(
-    database,
-    :exact,
-    job => send(mailer, site_url, job),
-    options: letters.urgent,
-  )
+// Sends the requests until the server stops.
+pub fn send_all(mailer: Mailer) {
+  Requests {}.run_calls(database, :exact, job => send(mailer, job), options: letters.urgent)
 }
 
 // The text leaves out even the headline, which could name someone who is to be phoned.
-fn send(mailer: Mailer, site_url: Href, job: jobs.Job<Request>) {
+fn send(mailer: Mailer, job: jobs.Job<Request>) {
   claim never uses private_rows.read_as  // so it can't give a number or a reply
 
   if not is_current(job.value) { return }
@@ -66,7 +59,7 @@ fn send(mailer: Mailer, site_url: Href, job: jobs.Job<Request>) {
     You offered to make calls, and someone is waiting for one.
 
     If you can ring them now, open the board and press "I'm ready":
-    {site_url}
+    {mailer.site_url}
 
     """
 
