@@ -8,7 +8,7 @@ import ../share/phone { Phone }
 import ./account { mailed_code, signed_in }
 import ./board { Card }
 import ./households { Household }
-import ./letters { Postbox, reader_of }
+import ./mailing { Postbox, reader_of }
 import ./main { play }
 import ./notices { Posting }
 import ./paper_tree { Letter, Listing, PaperTree, by_phone, everyone, leader, members }

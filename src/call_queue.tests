@@ -1,6 +1,6 @@
 import server/scenarios { anonymous, checkpoint, kill, start, wait }
 import ./account { mailed_code, signed_in }
-import ./letters { Postbox }
+import ./mailing { Postbox }
 import ./main { play }
 import ./notices
 import ./people { invited, phone_of, phone_only }

@@ -8,7 +8,7 @@ import server/private_rows
 import server/rules
 import ../share/limits { stopped_wait }
 import ./access
-import ./letters
+import ./mailing
 import ./mail_settings { Mailer }
 import ./roll
 import ./state { database, State }
@@ -37,7 +37,7 @@ pub fn queue(edit tx: Tx, notice_id: Str, reader_id: Str, topic: Topic) {
 
 // Sends the reports until the server stops.
 pub fn send_all(mailer: Mailer) {
-  Reports {}.run(database, :exact, job => send(mailer, job), save, options: letters.urgent)
+  Reports {}.run(database, :exact, job => send(mailer, job), save, options: mailing.urgent)
 }
 
 type Outcome = sent | dropped
@@ -48,12 +48,12 @@ fn send(mailer: Mailer, job: jobs.Job<Report>) -> Outcome {
 
   (db, report) = (database.state(), job.value)
   if not is_current(db, database.members(), report) { return :dropped }
-  reader = db.people.get(report.reader_id) else panic("nobody is removed from the roll")
-  letter = letters.to(reader, mailer, subject(report.topic), text(db, mailer.site_url, report))
+  body = text(db, mailer.site_url, report)
+  email = mailing.email_to(report.reader_id, mailer, subject(report.topic), body)
     else panic("a leader has an account")
 
   var is_newly_told = false
-  verdict = mail.try_send_smtp_if(mailer.relay, job.idempotency_key, letter, () => {
+  verdict = mail.try_send_smtp_if(mailer.relay, job.idempotency_key, email, () => {
     if report.topic is not :all_heard(_) {
       return is_current(database.state(), database.members(), report)
     }

@@ -1,6 +1,6 @@
 import server/scenarios { kill, listen_at, mail_relay_address, set_peer, start, wait, write_bytes }
 import ./account { signed_in }
-import ./letters { Postbox, reader_of }
+import ./mailing { Postbox, reader_of }
 import ./main { play }
 import ./notices
 import ./people { invited, phone_only }

@@ -3,7 +3,7 @@ import json { Json }
 import server/backend { Tx }
 import server/jobs
 import server/mail
-import ./letters
+import ./mailing
 import ./mail_settings { Mailer }
 import ./roll
 import ./state { database, State }
@@ -33,8 +33,7 @@ pub fn send_all(mailer: Mailer) {
 fn send(mailer: Mailer, job: jobs.Job<Letter>) {
   db = database.state()
   notice = db.notices.get(job.value.notice_id) else panic("a notice is never removed")
-  person = db.people.get(job.value.person_id) else panic("nobody is removed from the roll")
-  if notice.closed_at is not none or person.has_left { return }
+  if notice.closed_at is not none or not db.is_in_club(job.value.person_id) { return }
 
   text = """
     {notice.message}
@@ -46,6 +45,7 @@ fn send(mailer: Mailer, job: jobs.Job<Letter>) {
 
     """
 
-  letter = letters.to(person, mailer, notice.headline.words().list().join(" "), text) else return
-  jobs.require_sent(mail.try_send_smtp(mailer.relay, job.idempotency_key, letter))
+  subject = notice.headline.words().list().join(" ")
+  email = mailing.email_to(job.value.person_id, mailer, subject, text) else return
+  jobs.require_sent(mail.try_send_smtp(mailer.relay, job.idempotency_key, email))
 }

@@ -2,7 +2,7 @@
 import random
 import test_tabs { BrowserTab, css, role }
 import server/scenarios { wait }
-import ./letters { Postbox }
+import ./mailing { Postbox }
 import ./main { play }
 import ./news { News }
 import ./notices

@@ -1,4 +1,4 @@
-// What the scenes share. letters.tests has the postbox, and account.tests and people.tests add
+// What the scenes share. mailing.tests has the postbox, and account.tests and people.tests add
 // people and sign them in.
 import calls { Edit }
 import random

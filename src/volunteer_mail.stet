@@ -4,7 +4,7 @@ import server/backend { Tx }
 import server/jobs
 import server/mail
 import server/private_rows
-import ./letters
+import ./mailing
 import ./mail_settings { Mailer }
 import ./readiness
 import ./state { database, State }
@@ -45,7 +45,7 @@ pub fn ask_the_wanted(edit db: State, edit tx: Tx) {
 
 // Sends the requests until the server stops.
 pub fn send_all(mailer: Mailer) {
-  Requests {}.run_calls(database, :exact, job => send(mailer, job), options: letters.urgent)
+  Requests {}.run_calls(database, :exact, job => send(mailer, job), options: mailing.urgent)
 }
 
 // The text leaves out even the headline, which could name someone who is to be phoned.
@@ -53,8 +53,6 @@ fn send(mailer: Mailer, job: jobs.Job<Request>) {
   claim never uses private_rows.read_as  // so it can't give a number or a reply
 
   if not is_current(job.value) { return }
-  caller =
-    database.state().people.get(job.value.caller_id) else panic("nobody is removed from the roll")
   text = """
     You offered to make calls, and someone is waiting for one.
 
@@ -63,9 +61,9 @@ fn send(mailer: Mailer, job: jobs.Job<Request>) {
 
     """
 
-  letter = letters.to(caller, mailer, "Can you make a call?", text) else return
+  email = mailing.email_to(job.value.caller_id, mailer, "Can you make a call?", text) else return
   jobs.require_sent(
-    mail.try_send_smtp_if(mailer.relay, job.idempotency_key, letter, () => is_current(job.value))
+    mail.try_send_smtp_if(mailer.relay, job.idempotency_key, email, () => is_current(job.value))
   )
 }
 

@@ -1,5 +1,5 @@
 import server/scenarios { kill, set_peer, start, wait }
-import ./letters { Postbox }
+import ./mailing { Postbox }
 import ./main { play }
 import ./notices
 import ./people { phone_only }

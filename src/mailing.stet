@@ -3,7 +3,7 @@ import error
 import smtp
 import server/jobs
 import ./mail_settings { Mailer }
-import ./state { database, Person }
+import ./state { database }
 
 // For mail that's due within a minute, including the minute after an outage of the relay. Such a
 // mail is dropped when it's no longer true, and never because it's old.
@@ -15,7 +15,8 @@ pub const urgent = jobs.Options {
 }
 
 // Returns none if they have no account, and so no address.
-pub fn to(reader: Person, mailer: Mailer, subject: Str, text: Str) -> smtp.Mail? {
+pub fn email_to(reader_id: Str, mailer: Mailer, subject: Str, text: Str) -> smtp.Mail? {
+  reader = database.state().people.get(reader_id) else panic("nobody is removed from the roll")
   account = try database.members().get(try reader.account_id)
   address = smtp.Address.parse_international(account.name)
     else fail jobs.give_up(error.other("bad address"))
