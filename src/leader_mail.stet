@@ -52,33 +52,33 @@ fn send(mailer: Mailer, job: jobs.Job<Report>) -> Outcome {
   email = mailing.email_to(report.reader_id, mailer, subject(report.topic), body)
     else panic("a leader has an account")
 
-  var is_newly_told = false
-  verdict = mail.try_send_smtp_if(mailer.relay, job.idempotency_key, email, () => {
-    if report.topic is not :all_heard(_) {
-      return is_current(database.state(), database.members(), report)
-    }
+  was_told = is_told(db, report)
+  verdict = mail.try_send_smtp_if(mailer.relay, job.idempotency_key, email, () => confirm(report))
 
-    is_newly_told = note_told(report) else return false
-    true
-  })
-
-  // After any other failure, the mail may have gone.
-  if is_newly_told and verdict is :retry(_) | :busy(_) { forget_told(report) }
+  // If the relay refused it, a note that this try made is wrong. After any other failure the mail
+  // may have gone. Nothing else can have made the note, since an owner's mails go one at a time.
+  is_refused = verdict is :retry(_) | :busy(_)
+  if is_refused and not was_told and is_told(database.state(), report) { forget_told(report) }
   jobs.require_sent(verdict)
   :sent
 }
 
-// This is saved just before the mail's last line is sent, so that neither a crash nor an undo
-// can come between the two unnoticed. Returns none if it's too late to send it, and otherwise
-// whether they were yet to be told.
-fn note_told(report: Report) -> Bool? {
+// Says whether the mail should still go, just before its last line is sent. "Everyone has heard" is
+// noted in the same change, so that neither a crash nor an undo can come between the two unnoticed.
+fn confirm(report: Report) -> Bool {
+  if report.topic is not :all_heard(_) {
+    return is_current(database.state(), database.members(), report)
+  }
+
   database.change(rules.no_caller(), (db, tx) => {
-    if not is_current(db, tx.members, report) { return none }
-    var watch = try db.watches.get(report.notice_id)
-    is_new = watch.told.add(report.reader_id)
-    db.watches.put(report.notice_id, watch)
-    some(is_new)
+    if not is_current(db, tx.members, report) { return false }
+    _ = db.watches.update(report.notice_id, watch => { watch.told.add(report.reader_id) })
+    true
   })
+}
+
+fn is_told(db: State, report: Report) -> Bool {
+  db.watches.get(report.notice_id) is some(watch) and watch.told.has(report.reader_id)
 }
 
 fn forget_told(report: Report) {
