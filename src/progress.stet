@@ -55,71 +55,37 @@ export query of_notice(staff: Staff, db: State, now: Now, id: Text) -> Progress 
 
   viewer = access.leader(db, staff)
   notice = access.notice(db, viewer, id)
-  var progress = Progress {
+  parts = db.recipients.all().under(id).to_list()
+  prove every person_id: Text {
+    is_unreached(db, id, person_id)
+      == parts.any(part => part.0.1 == person_id and not part.1.has_heard())
+  }
+
+  (unreached, heard) = (unreached_in(db, viewer, parts), heard_in(db, parts))
+  Progress {
     news: news.describe(db, viewer, id),
     author_id: notice.author_id,
     may_phone: notice.closed_at is none
       and db.recipients.get((id, viewer.id))?.acknowledged_at is not none,
     households: households.on_notice(db, viewer, id),
-  }
-
-  recipients = db.recipients.all().under(id).to_list()
-  prove every person_id: Text {
-    is_unreached(db, id, person_id)
-      == recipients.any(row => row.0.1 == person_id and not row.1.has_heard())
-  }
-
-  for done, ((_, person_id), recipient) in recipients {
-    invariant every other_id: Text {
-      progress.unreached.any(it => it.id == other_id)
-        == recipients[..done].any(row => row.0.1 == other_id and not row.1.has_heard())
-    }
-
-    match heard(db, person_id, recipient) {
-      some(person) => progress.heard.push(person)
-      none => progress.unreached.push(unreached(db, viewer, id, person_id))
-    }
-
-    progress.replies.append(replies.given_by(db, viewer, id, person_id))
-  }
-
-  wanted_ids = readiness.wanted_ids(db, now)
-  for ((_, person_id), recipient) in recipients {
-    if recipient.help is :not_offered { continue }
-    is_on_offer = recipient.help is :offered and notice.closed_at is none
-    shown: Readiness = if is_on_offer and readiness.is_standing_by(db, person_id, now) {
-      if wanted_ids.has(person_id) { :wanted } else { :standing_by }
-    } else {
-      :active
-    }
-
-    progress.callers.push(caller(db, progress, person_id, recipient.help, shown))
-  }
-
-  progress.heard.sort_by(person => person.at)
-  progress.replies = progress.replies.sorted_by(reply => reply.id).reversed()
-  progress
-}
-
-fn heard(db: State, id: Str, recipient: Recipient) -> Heard? {
-  at = recipient.phoned?.at else try recipient.acknowledged_at
-  Heard {
-    id,
-    name: roll.name_of(db, id),
-    at,
-    phoned_by: recipient.phoned?.caller_id,
-    has_acknowledged: recipient.acknowledged_at is not none,
+    callers: callers_in(db, parts, unreached, heard, now),
+    replies: replies_in(db, viewer, parts),
+    unreached,
+    heard,
   }
 }
 
-fn unreached(db: State, viewer: Viewer, notice_id: Str, id: Str) -> Unreached {
-  Unreached {
+// A row of `recipients`, whose key is the notice and the person.
+type Part = ((Text, Text), Recipient)
+
+fn unreached_in(db: State, viewer: Viewer, parts: [Part]) -> List<Unreached> {
+  parts.filter(part => not part.1.has_heard()).map((((notice_id, id), _)) => Unreached {
     id,
     name: roll.name_of(db, id),
     phone: access.phone(db, viewer, id),
     status: status(db, notice_id, id),
     tries: news.tries(db, notice_id, id),
-  }
+  })
 }
 
 fn status(db: State, notice_id: Str, person_id: Str) -> Status {
@@ -137,14 +103,48 @@ fn status(db: State, notice_id: Str, person_id: Str) -> Status {
   if call.notice_id == notice_id { :with_caller(name) } else { :with_other_notice(name) }
 }
 
-fn caller(db: State, progress: Progress, id: Str, help: Help, shown: Readiness) -> Caller {
-  on_list = some(Call { notice_id: progress.news.id, caller_id: id })
-  Caller {
-    id,
-    name: roll.name_of(db, id),
-    help: if help is :offered and not db.is_in_club(id) { :handed_back } else { help },
-    readiness: shown,
-    to_call: progress.unreached.filter(it => db.calls.get(it.id) == on_list).map(it => it.name),
-    reached_count: progress.heard.count(person => person.phoned_by == id),
-  }
+fn heard_in(db: State, parts: [Part]) -> List<Heard> {
+  heard = parts.filter_map((((_, id), recipient)) => {
+    at = recipient.phoned?.at else try recipient.acknowledged_at
+    Heard {
+      id,
+      name: roll.name_of(db, id),
+      at,
+      phoned_by: recipient.phoned?.caller_id,
+      has_acknowledged: recipient.acknowledged_at is not none,
+    }
+  })
+
+  heard.sorted_by(person => person.at)
+}
+
+fn replies_in(db: State, viewer: Viewer, parts: [Part]) -> List<ShownReply> {
+  found = parts.flat_map((((notice_id, id), _)) => replies.given_by(db, viewer, notice_id, id))
+  found.sorted_by(reply => reply.id).reversed()
+}
+
+fn callers_in(
+  db: State,
+  parts: [Part],
+  unreached: [Unreached],
+  heard: [Heard],
+  now: Moment,
+) -> List<Caller> {
+  volunteers = parts.filter(part => part.1.help is not :not_offered)
+  overall = readiness.of_each(db, volunteers.map(part => part.0.1), now)
+  List.filled_by(volunteers.size, i => {
+    ((notice_id, id), Recipient { help, .. }) = volunteers[i]
+
+    // Someone may be standing by for other news, though their offer on this notice has ended.
+    is_on_offer = help is :offered and db.notices.get(notice_id)?.closed_at is none
+    on_list = some(Call { notice_id, caller_id: id })
+    Caller {
+      id,
+      name: roll.name_of(db, id),
+      help: if help is :offered and not db.is_in_club(id) { :handed_back } else { help },
+      readiness: if is_on_offer { overall[i] } else { :active },
+      to_call: unreached.filter(it => db.calls.get(it.id) == on_list).map(it => it.name),
+      reached_count: heard.count(person => person.phoned_by == id),
+    }
+  })
 }

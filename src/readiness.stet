@@ -24,10 +24,25 @@ pub fn of(db: State, person_id: Text, now: Moment) -> Readiness {
   claim (result is :wanted) == is_wanted(db, person_id, now)
 
   if not is_standing_by(db, person_id, now) { return :active }
-  if could_take_one(db, person_id, call_queue.on_no_list(db)) { :wanted } else { :standing_by }
+  while_standing_by(db, person_id, call_queue.on_no_list(db))
 }
 
-// This is quicker than asking `of` about each volunteer.
+// Gives what `of` would for each of them, but only finds who is waiting once.
+pub fn of_each(db: State, person_ids: [Text], now: Moment) -> List<Readiness> {
+  claim result.size == person_ids.size
+  claim every i in 0..result.size { result[i] == of(db, person_ids[i], now) }
+
+  waiting = call_queue.on_no_list(db)
+  person_ids.map(id => {
+    if is_standing_by(db, id, now) { while_standing_by(db, id, waiting) } else { :active }
+  })
+}
+
+fn while_standing_by(db: State, person_id: Text, waiting: [(Text, Text)]) -> Readiness {
+  if could_take_one(db, person_id, waiting) { :wanted } else { :standing_by }
+}
+
+// This too is quicker than asking `of` about each volunteer.
 pub fn wanted_ids(db: State, now: Moment) -> List<Text> {
   claim every id: Text { result.has(id) == is_wanted(db, id, now) }
 
@@ -38,7 +53,7 @@ pub fn wanted_ids(db: State, now: Moment) -> List<Text> {
     .filter(id => is_standing_by(db, id, now) and could_take_one(db, id, waiting))
 }
 
-pub fn is_standing_by(db: State, person_id: Text, now: Moment) -> Bool {
+fn is_standing_by(db: State, person_id: Text, now: Moment) -> Bool {
   claim result == stands_by(db, person_id, now)
 
   not offers_of(db, person_id).is_empty()
