@@ -4,8 +4,18 @@ import locale
 import unicode
 import widgets/combobox { MultiSelect, Option }
 import ../../src/people { Entry }
-import ./name_search { Candidate }
+import ./name_search { Candidate, Match }
 import ./picks { Picks }
+
+type LastKey = arrow | refused_enter(why: Text) | other
+type Enter = picks_highlighted | picks_first | picks_nobody | refuses(why: Text)
+
+fn what_enter_does(last_key: LastKey, has_text: Bool, matches: [Match]) -> Enter {
+  if last_key is :arrow { return :picks_highlighted }  // They've chosen for themselves.
+  if name_search.obstacle_to(matches) is some(why) { return :refuses(why) }
+  can_pick = has_text and matches.any(it => it.person.obstacle is none)
+  if can_pick { :picks_first } else { :picks_nobody }
+}
 
 // `people` is the whole roll, since a name that can't be picked mustn't be taken for another.
 pub view PeoplePicker(
@@ -18,22 +28,27 @@ pub view PeoplePicker(
   live options = @matches
     .filter(it => it.person.obstacle is none)
     .map(it => Option { value: it.person.id, label: it.person.name })
+  live has_text = not unicode.trim(@picks.typed).is_empty()
 
-  // Why Enter has just picked nobody. It takes the list's place, where nothing can cover it.
-  var why_not: Text? = none
-  var was_arrow = false
+  // Typing or leaving the field makes this `other`.
+  var last_key = LastKey.other
+
+  // This takes the list's place, where nothing can cover it.
+  live why_not: Text? = if @last_key is :refused_enter(why) { copy why } else { none }
 
   // At any Enter, MultiSelect picks its first option, or closes a list that has none. So this hears
-  // each key before it does. Whoever has just used an arrow has chosen for themselves.
+  // each key before it does.
   fn screen_key(key: KeyboardEvent) {
-    is_plain_enter = key.key == "Enter" and not key.is_composing and not @was_arrow
-    @was_arrow = key.key is "ArrowUp" | "ArrowDown"
-    @why_not = if is_plain_enter { name_search.obstacle_to(@matches) } else { none }
-    if not is_plain_enter { return }
+    if key.key != "Enter" or key.is_composing {
+      @last_key = if key.key is "ArrowUp" | "ArrowDown" { :arrow } else { :other }
+      return
+    }
 
-    has_text = not unicode.trim(@picks.typed).is_empty()
-    if has_text { open_list() }
-    if not has_text or @why_not is not none or @options.is_empty() {
+    enter = what_enter_does(@last_key, @has_text, @matches)
+    @last_key = if enter is :refuses(why) { :refused_enter(why) } else { :other }
+    if enter is :picks_highlighted { return }
+    if @has_text { open_list() }
+    if enter is not :picks_first {
       key.prevent_default()
       key.stop_immediate_propagation()
     }
@@ -49,9 +64,9 @@ pub view PeoplePicker(
       @picks.typed = ""  // A field that comes back is empty.
       element.on_keydown(key => screen_key(key), capture: true)
     }
-    on.search={(@picks.typed, @why_not, @was_arrow) = (value, none, false)}
+    on.search={(@picks.typed, @last_key) = (value, :other)}
     on.change={@picks.chosen = value}
-    on.blur={(@why_not, @was_arrow) = (none, false)}
+    on.blur={@last_key = :other}
   />
 }
 
