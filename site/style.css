@@ -63,7 +63,9 @@ main > .alert { max-width: none }
 .last-try { display: block; color: var(--muted-foreground) }
 .calls .row { margin-top: auto }
 .calls .row > button:not(.icon) { flex: 1 }
+/* In a narrower call, its three buttons only fit on one line if the words "No answer" wrap. */
 @container (max-width: 19.25rem) { .calls .row > button.primary { flex-basis: 100% } }
+/* The avatar and a number such as +64 21 555 0123 need about this much, and the number matters more. */
 @container (max-width: 13rem) { .calls .avatar { display: none } }
 @media (max-width: 40rem) { .answers button { flex: 1 1 100% } }
 .standing-by { max-width: none; padding: 1.1rem var(--inset); border: 1px solid var(--border); border-radius: 1rem; background: var(--card) }
