@@ -287,7 +287,7 @@ type Place = free | picked | on_notice | left
 
 fn plain(text: Str) -> Text { text.replace("ē", "e").replace("Ē", "e").lower_ascii() }
 
-// The order that README.md gives, of names that are already in order.
+// The order that NOTES.md gives, of names that are already in order.
 fn best_first(names: [Text], text: Str) -> List<Text> {
   (whole, others) = (names.filter(it => it == text), names.filter(it => it != text))
   whole
